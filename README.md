@@ -1,0 +1,3 @@
+# Take Apart, Put Back
+
+A repair manual editor for the terminal.

@@ -1,0 +1,225 @@
+// The parts file, which says what a machine is made of, what blocks access to what, and which
+// pieces have to be replaced.
+import unicode
+import ./words { Token }
+
+pub type Count = Int where it >= 1
+
+// A part is known by its position in the catalog. It may have several identical pieces.
+pub data Part {
+  name: Text,
+  plural: Text,
+  quantity: Count = 1,
+  order_number: Text = "",
+  // A piece that has been taken off mustn't be fitted again.
+  is_single_use: Bool = false,
+  // The parts that can't be reached while any piece of this one is fitted.
+  beneath: List<Size> = [],
+  // Added to the drafted sentence that fits this part, such as a torque.
+  fitting_note: Text = "",
+}
+
+pub fn Part.noun(self, count: Int) -> Str {
+  if count == 1 { @name } else { @plural }
+}
+
+// What a name stands for. `untracked` is for things such as oil, which aren't counted.
+pub type Meaning = singular(Size) | plural(Size) | untracked
+
+pub type Catalog {
+  pub readonly title: Text = "",
+  pub readonly parts: List<Part> = [],
+  names: Map<Text, Meaning> = Map(),
+  most_words: Size = 0,
+}
+
+// Finds the longest name that `phrase` starts with, and returns how many tokens it has.
+pub fn Catalog.name_at(self, phrase: [Token]) -> (Meaning, Size)? {
+  for size in reverse 0..min(phrase.size, @most_words) {
+    if @names.get(words.phrase_key(phrase[..size + 1])) is some(meaning) {
+      return (meaning, size + 1)
+    }
+  }
+
+  none
+}
+
+pub data Mistake { line_number: Int, message: Text }
+
+// A line of the file, such as "quantity: 4".
+type Field { line_number: Int, key: Text, value: Text }
+
+fn Field.mistake(self, message: Str) -> Mistake { Mistake { line_number: @line_number, message } }
+
+fn Field.items(self) -> List<Str> { @value.split(',').map(item => unicode.trim(item)) }
+
+pub fn parse(text: Str) -> Catalog {
+  fields = read_fields(text)
+  starts = fields.count(field => field.key == "part")
+  if starts == 0 {
+    fail Mistake { line_number: 1, message: "there's no line such as `part: seal`" }
+  }
+
+  // The first group is about the whole machine, and each of the others is about one part.
+  var groups: List<List<Field>> = [[]]
+  for field in fields {
+    if field.key == "part" { groups.push([]) }
+    groups[groups.size - 1].push(field)
+  }
+
+  var catalog = Catalog {}
+  for field in groups[0] { catalog.read_header(field) }
+  for group in groups[1..] { catalog.add_part(group) }
+
+  // A part may block one that's listed after it, so these are read once every name is known.
+  for id, group in groups[1..] {
+    for field in group {
+      if field.key == "blocks" { catalog.add_blocks(id, field) }
+    }
+  }
+
+  if find_cycle(catalog.parts) is some(id) {
+    fail groups[id + 1][0].mistake("the {catalog.parts[id].name} ends up blocking itself")
+  }
+
+  catalog
+}
+
+fn read_fields(text: Str) -> List<Field> {
+  var fields = List<Field>()
+  for index, line in text.lines() {
+    content = unicode.trim(line)
+    if content.is_empty() or content.starts_with("#") { continue }
+    (key, value) = content.cut(':')
+    field = Field {
+      line_number: index + 1,
+      key: key.trim().lower_ascii(),
+      value: unicode.trim(value else ""),
+    }
+
+    if field.value.is_empty() { fail field.mistake("expected a line such as `quantity: 4`") }
+    fields.push(field)
+  }
+
+  fields
+}
+
+fn Catalog.read_header(edit self, field: Field) {
+  match field.key {
+    "machine" => @title = field.value
+    "untracked" => for name in field.items() { @add_name(name, :untracked, field) }
+    else => fail field.mistake("expected `machine`, `untracked` or `part`")
+  }
+}
+
+fn Catalog.add_part(edit self, group: [Field]) {
+  heading = group[0]
+  var part = Part { name: heading.value, plural: "" }, seen = Set<Text>()
+  for field in group[1..] {
+    if seen.has(field.key) and field.key != "blocks" {
+      fail field.mistake("`{field.key}` is given twice for the {part.name}")
+    }
+
+    seen.add(field.key)
+    part.read_field(field)
+  }
+
+  if part.plural.is_empty() {
+    part.plural = regular_plural(part.name)
+      else fail heading.mistake("name the part in the singular, or give its `plural`")
+  }
+
+  @add_name(part.plural, :plural(@parts.size), heading)
+  if name_key(part.name) != name_key(part.plural) {
+    @add_name(part.name, :singular(@parts.size), heading)
+  }
+
+  @parts.push(part)
+}
+
+fn Part.read_field(edit self, field: Field) {
+  match field.key {
+    "quantity" => {
+      number = field.value.to_int() else fail field.mistake("the quantity has to be a whole number")
+      @quantity = Count.of(number) else fail field.mistake("the quantity has to be at least 1")
+    }
+    "replace" => @is_single_use = match field.value.lower_ascii() {
+      "yes" => true
+      "no" => false
+      else => fail field.mistake("`replace` has to be yes or no")
+    }
+    "number" => @order_number = field.value
+    "plural" => @plural = field.value
+    "note" => @fitting_note = field.value
+    "blocks" => {}
+    else => fail field.mistake(
+      "a part has `quantity`, `blocks`, `replace`, `number`, `note` and `plural`"
+    )
+  }
+}
+
+// Returns none for a name that looks plural already.
+fn regular_plural(name: Str) -> Text? {
+  lower = name.lower_ascii()
+  if ["ss", "sh", "ch", "x"].any(ending => lower.ends_with(ending)) { return "{name}es" }
+  if lower.ends_with("s") { return none }
+  is_after_vowel = ["ay", "ey", "oy", "uy"].any(ending => lower.ends_with(ending))
+  if lower.ends_with("y") and not is_after_vowel { "{name[..name.size - 1]}ies" } else { "{name}s" }
+}
+
+fn name_key(name: Str) -> Text { words.phrase_key(words.tokens(name)) }
+
+fn Catalog.add_name(edit self, name: Str, meaning: Meaning, field: Field) {
+  phrase = words.tokens(name)
+  if phrase.is_empty() or name.has('(') or phrase.any(token => not token.is_word) {
+    fail field.mistake("a name has to be words, with no punctuation between them")
+  }
+
+  key = words.phrase_key(phrase)
+  if @names.has(key) { fail field.mistake("the name `{name}` is used twice") }
+  @names[key] = meaning
+  @most_words = max(@most_words, phrase.size)
+}
+
+fn Catalog.add_blocks(edit self, id: Size, field: Field) {
+  for name in field.items() {
+    match @names.get(name_key(name)) {
+      some(:singular(other)) | some(:plural(other)) => @parts[id].beneath.push_unique(other)
+      else => fail field.mistake("no part is called `{name}`")
+    }
+  }
+}
+
+// Returns a part that lies beneath itself, and so could never be taken off.
+fn find_cycle(parts: [Part]) -> Size? {
+  var blocker_counts = List.filled(parts.size, 0)
+  for part in parts {
+    for id in part.beneath { blocker_counts[id] += 1 }
+  }
+
+  var exposed = List<Size>()
+  for id, count in blocker_counts {
+    if count == 0 { exposed.push(id) }
+  }
+
+  while exposed.pop() is some(top) {
+    for id in parts[top].beneath {
+      blocker_counts[id] -= 1
+      if blocker_counts[id] == 0 { exposed.push(id) }
+    }
+  }
+
+  // Each part that's left is under another that's left, so going outward has to enter a cycle.
+  var stuck = try blocker_counts.find_where(count => count > 0), seen = Set<Size>()
+  while not seen.has(stuck) {
+    seen.add(stuck)
+    for id, part in parts {
+      if blocker_counts[id] > 0 and part.beneath.has(stuck) {
+        stuck = id
+        break
+      }
+    }
+  }
+
+  stuck
+}
