@@ -1,0 +1,192 @@
+// Where every piece is, and what each kind of step does to that. This module knows nothing about
+// sentences or the screen.
+import ./parts { Count, Part }
+
+// Where the pieces of one part are. `replacements` counts the new ones that have been brought in.
+pub data Tally {
+  fitted: Int,
+  on_bench: Int = 0,
+  discarded: Int = 0,
+  replacements: Int = 0,
+  // Which removal last took a piece off, counting from 1.
+  removed_at: Int = 0,
+}
+
+// `discard` and `refit` take pieces from the bench. `reach` is work on a piece that stays fitted.
+pub type Action = remove | discard | refit | fit_new | reach
+
+pub data Move { action: Action, part: Size, count: Count }
+
+// Why a move can't happen at all. Such a move changes nothing.
+pub type Shortage = too_few_fitted | too_few_on_bench | no_room | too_many_to_count
+
+// Apart from an impossible one, a move with a fault still takes place. So one missing sentence
+// flags one step, and not all those after it.
+pub type Fault =
+  | impossible(Shortage)
+  | blocked_by(Size)  // That part is still fitted, and is in the way.
+  | covers(Size)      // That part lies beneath, and isn't all back yet.
+  | needs_new
+
+pub type Machine {
+  pub readonly parts: Frozen<List<Part>>,
+  pub readonly tallies: List<Tally>,
+  // True as long as no move has had a fault.
+  pub readonly is_in_order: Bool = true,
+  removals: Int = 0,
+}
+  claim @tallies.size == @parts.size
+  // No piece appears or vanishes.
+  claim every id, tally in @tallies {
+    tally.fitted + tally.on_bench + tally.discarded == @parts[id].quantity + tally.replacements
+  }
+  claim every id, tally in @tallies {
+    0 <= tally.fitted <= @parts[id].quantity
+      and tally.on_bench >= 0
+      and tally.discarded >= 0
+      and tally.replacements >= 0
+      and tally.removed_at <= @removals
+  }
+  // While a piece is off, whatever covers it is off too, and came off earlier.
+  claim if @is_in_order {
+    every cover in 0..@parts.size {
+      every inner in 0..@parts.size {
+        if @parts[cover].beneath.has(inner) and @tallies[inner].fitted < @parts[inner].quantity {
+          @tallies[cover].fitted == 0 and @tallies[cover].removed_at < @tallies[inner].removed_at
+        }
+      }
+    }
+  }
+
+pub fn Machine.new(take parts: List<Part>) -> Machine {
+  claim result.is_in_order and result.parts.value == old parts
+  claim every id, tally in result.tallies { tally == Tally { fitted: result.parts[id].quantity } }
+
+  tallies = parts.map(part => Tally { fitted: part.quantity })
+  Machine { parts: Frozen.of(parts), tallies }
+}
+
+// How many pieces of a part have yet to be fitted.
+pub fn Machine.missing(self, id: Size) -> Int { @parts[id].quantity - @tallies[id].fitted }
+
+spec fn Machine.is_buried(self, id: Size) -> Bool {
+  any cover in 0..@parts.size { @parts[cover].beneath.has(id) and @tallies[cover].fitted > 0 }
+}
+
+spec fn Machine.has_gap_beneath(self, id: Size) -> Bool {
+  any inner in 0..@parts.size {
+    @parts[id].beneath.has(inner) and @tallies[inner].fitted < @parts[inner].quantity
+  }
+}
+
+spec fn Machine.is_sound(self, move: Move) -> Bool {
+  part = @parts[move.part]
+  tally = @tallies[move.part]
+  can_fit = tally.fitted + move.count <= part.quantity
+    and not @is_buried(move.part)
+    and not @has_gap_beneath(move.part)
+  match move.action {
+    :remove | :reach => move.count <= tally.fitted and not @is_buried(move.part)
+    :discard => move.count <= tally.on_bench
+    :refit => can_fit and move.count <= tally.on_bench and not part.is_single_use
+    :fit_new => can_fit and part.quantity + tally.replacements + move.count <= Int.max_value()
+  }
+}
+
+pub fn Machine.apply(edit self, move: Move) -> Fault? {
+  require move.part < @parts.size
+
+  // A step that reaches through something still fitted is always flagged.
+  claim if move.action != :discard and (old self).is_buried(move.part) { result is not none }
+
+  // So is one that fits a cover over a gap, or reuses a piece that has to be replaced.
+  claim if move.action is :refit | :fit_new and (old self).has_gap_beneath(move.part) {
+    result is not none
+  }
+
+  claim if move.action == :refit and @parts[move.part].is_single_use { result is not none }
+
+  // The part that a flag blames really is in the way, or really is missing.
+  claim if result is some(:blocked_by(cover)) {
+    @parts[cover].beneath.has(move.part) and (old @tallies)[cover].fitted > 0
+  }
+
+  claim if result is some(:covers(inner)) {
+    @parts[move.part].beneath.has(inner) and (old @tallies)[inner].fitted < @parts[inner].quantity
+  }
+
+  // A sound step isn't flagged.
+  claim if (old self).is_sound(move) { result is none }
+
+  // Nothing comes back out of the bin, and no other part is touched.
+  claim @tallies[move.part].discarded >= (old @tallies)[move.part].discarded
+  claim every id, tally in @tallies { id == move.part or tally == (old @tallies)[id] }
+  claim @parts == old @parts and @is_in_order == (old @is_in_order and result is none)
+
+  // Replacements are counted exactly when new pieces are fitted.
+  claim @tallies[move.part].replacements - (old @tallies)[move.part].replacements
+    == if move.action == :fit_new and result is not some(:impossible(_)) { move.count } else { 0 }
+
+  if @shortage(move) is some(shortage) {
+    @is_in_order = false
+    return :impossible(shortage)
+  }
+
+  fault = @fault(move)
+  if fault is not none { @is_in_order = false }
+
+  edit tally = @tallies[move.part]
+  match move.action {
+    :remove => {
+      tally.fitted -= move.count
+      tally.on_bench += move.count
+      @removals += 1
+      tally.removed_at = @removals
+    }
+    :discard => {
+      tally.on_bench -= move.count
+      tally.discarded += move.count
+    }
+    :refit => {
+      tally.on_bench -= move.count
+      tally.fitted += move.count
+    }
+    :fit_new => {
+      tally.replacements += move.count
+      tally.fitted += move.count
+    }
+    :reach => {}
+  }
+
+  fault
+}
+
+fn Machine.shortage(self, move: Move) -> Shortage? {
+  tally = @tallies[move.part]
+  countable = Int.max_value() - @parts[move.part].quantity - tally.replacements
+  match move.action {
+    :remove | :reach if move.count > tally.fitted => :too_few_fitted
+    :refit | :fit_new if move.count > @missing(move.part) => :no_room
+    :refit | :discard if move.count > tally.on_bench => :too_few_on_bench
+    :fit_new if move.count > countable => :too_many_to_count
+    else => none
+  }
+}
+
+fn Machine.fault(self, move: Move) -> Fault? {
+  if move.action == :discard { return none }
+  if @fitted_cover(move.part) is some(cover) { return :blocked_by(cover) }
+  if move.action is :remove | :reach { return none }
+
+  part = @parts[move.part]
+  if part.beneath.first_where(inner => @missing(inner) > 0) is some(inner) { return :covers(inner) }
+  if move.action == :refit and part.is_single_use { :needs_new } else { none }
+}
+
+fn Machine.fitted_cover(self, id: Size) -> Size? {
+  for cover, part in @parts.value {
+    if part.beneath.has(id) and @tallies[cover].fitted > 0 { return cover }
+  }
+
+  none
+}
