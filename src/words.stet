@@ -28,6 +28,9 @@ pub fn tokens(line: Str) -> List<Token> {
   found
 }
 
+// Returns "" past the end.
+pub fn key_at(sentence: [Token], at: Int) -> Str { sentence.get(at)?.key else "" }
+
 // Returns the key by which a run of words is looked up.
 pub fn phrase_key(phrase: [Token]) -> Text { phrase.map(token => token.key[..]).join(" ") }
 

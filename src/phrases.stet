@@ -1,0 +1,167 @@
+// Reads a phrase that names parts, such as "the four cover screws and the old seal".
+import ./parts { Catalog, Count }
+import ./words { Token }
+
+// Some pieces of one part. With no count, it's all those that the verb could apply to. The range
+// is that of the words that name it.
+pub data Target { part: Size, count: Count?, age: Age, start: Size, end: Size }
+
+pub type Age = unstated | new | used
+
+// `unknown` holds words that stand where a part's name should.
+pub type Object = part(Target) | untracked | unknown(Text)
+
+const small_numbers: List<Text> = [
+  "one", "two", "three", "four", "five", "six", "seven", "eight", "nine", "ten", "eleven", "twelve",
+  "thirteen", "fourteen", "fifteen", "sixteen", "seventeen", "eighteen", "nineteen",
+]
+
+const tens: List<Text> = [
+  "twenty", "thirty", "forty", "fifty", "sixty", "seventy", "eighty", "ninety",
+]
+
+// Writes a count as a manual would.
+pub fn spell(count: Int) -> Text {
+  if 1 <= count <= 12 { small_numbers[count - 1] } else { "{count}" }
+}
+
+fn count_of(word: Str) -> Count? {
+  if word is "a" | "an" { return 1 }
+  if word == "both" { return 2 }
+  if word.parse_digits(10) is some(number) { return Count.of(number) }
+  if small_numbers.find_where(name => name == word) is some(index) { return index + 1 }
+
+  (first, rest) = word.cut('-')
+  whole_tens = ((try tens.find_where(name => name == first)) + 2) * 10
+  units = rest else return whole_tens
+  whole_tens + (try small_numbers[..9].find_where(name => name == units)) + 1
+}
+
+// The words that may come before a name.
+type Modifier = number(Count) | age(Age) | every_piece | filler
+
+fn modifier_of(word: Str) -> Modifier? {
+  match word {
+    "new" | "fresh" | "replacement" => :age(:new)
+    "old" | "used" | "worn" | "original" => :age(:used)
+    "each" | "every" => :every_piece
+    "the" | "all" | "any" | "of" | "its" | "their" | "remaining" | "other" | "last" => :filler
+    else => :number(try count_of(word))
+  }
+}
+
+pub fn is_adverb(word: Str) -> Bool { word.ends_with("ly") and not word.ends_with("assembly") }
+
+fn is_pronoun(word: Str) -> Bool { word is "it" | "them" | "one" | "ones" }
+
+const linking_words: Set<Text> = Set.of([
+  "after", "again", "against", "all", "and", "as", "aside", "at", "away", "back", "before", "but",
+  "by", "first", "for", "from", "if", "in", "into", "now", "off", "on", "onto", "or", "out", "over",
+  "so", "that", "then", "through", "to", "together", "under", "until", "using", "when", "which",
+  "while", "with", "without",
+])
+
+// A name only counts if the phrase ends there. So "the cover plate" is never taken for the cover.
+fn is_phrase_end(tokens: [Token], at: Size) -> Bool {
+  token = tokens.get(at) else return true
+  not token.is_word or linking_words.has(token.key) or is_adverb(token.key)
+}
+
+pub fn starts_object(catalog: Catalog, tokens: [Token], at: Size) -> Bool {
+  word = tokens.get(at)?.key else return false
+  modifier_of(word) is not none or is_pronoun(word) or catalog.name_at(tokens[at..]) is not none
+}
+
+// Reads a list of objects from `start`, and returns where it ends. "It" and "them" stand for
+// `recent`. The list is empty if nothing is named there.
+pub fn read_objects(
+  catalog: Catalog,
+  tokens: [Token],
+  start: Size,
+  recent: [Object],
+) -> (List<Object>, Size) {
+  var (objects, end) = read_object(catalog, tokens, start, recent)
+  while not objects.is_empty() and after_separator(tokens, end) is some(next) {
+    (more, more_end) = read_object(catalog, tokens, next, [])
+    if more.is_empty() { break }
+
+    // After "and" may come a misspelled part, or a new clause such as "drain the oil".
+    is_lone_word = more_end == next + 1 and more_end + 1 >= tokens.size
+    is_listed = is_lone_word or modifier_of(tokens[next].key) is not none
+    if more is [:unknown(_)] and not is_listed { break }
+    objects.append(more)
+    end = more_end
+  }
+
+  (objects, end)
+}
+
+// Returns the position after a comma, an "and" or both.
+pub fn after_separator(tokens: [Token], start: Size) -> Size? {
+  var at = start
+  if words.key_at(tokens, at) == "," { at += 1 }
+  if words.key_at(tokens, at) == "and" { at += 1 }
+  if at > start { at } else { none }
+}
+
+// What the words before a name have said so far.
+type Modifiers { count: Count? = none, age: Age = :unstated, is_every_piece: Bool = false }
+
+fn read_object(
+  catalog: Catalog,
+  tokens: [Token],
+  start: Size,
+  recent: [Object],
+) -> (List<Object>, Size) {
+  var said = Modifiers {}, at = start
+  while at < tokens.size {
+    // A name is tried first, since it may begin with a number, as "2 mm shim" does.
+    if catalog.name_at(tokens[at..]) is some((meaning, size)) and is_phrase_end(tokens, at + size) {
+      return ([said.object(meaning, tokens[at..at + size])], at + size)
+    }
+
+    word = tokens[at].key
+    if is_pronoun(word) and is_phrase_end(tokens, at + 1) {
+      if word == "one" { said.count = 1 }
+      return (recent.map(object => said.refer_to(object, tokens[at])), at + 1)
+    }
+
+    match modifier_of(word) {
+      some(:number(count)) if said.count is none => said.count = count
+      // In "two of the four screws", the first number is the one that counts.
+      some(:number(_)) if tokens[start..at].any(token => token.key == "of") => {}
+      some(:age(age)) => said.age = age
+      some(:every_piece) => said.is_every_piece = true
+      some(:filler) => {}
+      some(:number(_)) | none => break
+    }
+
+    at += 1
+  }
+
+  var end = at
+  while not is_phrase_end(tokens, end) { end += 1 }
+  if end == at { ([], start) } else { ([:unknown(words.phrase_key(tokens[at..end]))], end) }
+}
+
+fn Modifiers.object(self, meaning: parts.Meaning, name: [Token]) -> Object {
+  (:singular(part) | :plural(part)) = meaning else return :untracked
+  count: Count? = if meaning is :singular(_) and not @is_every_piece {
+    @count else 1
+  } else {
+    @count
+  }
+
+  :part(Target { part, count, age: @age, start: name[0].start, end: name[name.size - 1].end })
+}
+
+fn Modifiers.refer_to(self, object: Object, pronoun: Token) -> Object {
+  :part(target) = object else return object
+  :part(Target {
+    part: target.part,
+    count: @count else target.count,
+    age: if @age == :unstated { target.age } else { @age },
+    start: pronoun.start,
+    end: pronoun.end,
+  })
+}
