@@ -1,5 +1,6 @@
 // Reads a phrase that names parts, such as "the four cover screws and the old seal".
 import ./parts { Catalog, Count }
+import ./verbs
 import ./words { Token }
 
 // Some pieces of one part. With no count, it's all those that the verb could apply to. The range
@@ -86,8 +87,10 @@ pub fn read_objects(
     if more.is_empty() { break }
 
     // After "and" may come a misspelled part, or a new clause such as "drain the oil".
-    is_lone_word = more_end == next + 1 and more_end + 1 >= tokens.size
-    is_listed = is_lone_word or modifier_of(tokens[next].key) is not none
+    word = tokens[next].key
+    is_last_word = more_end == next + 1 and more_end + 1 >= tokens.size
+    is_listed =
+      modifier_of(word) is not none or (is_last_word and verbs.plain_meaning(word) is none)
     if more is [:unknown(_)] and not is_listed { break }
     objects.append(more)
     end = more_end
