@@ -1,0 +1,140 @@
+// Plays a procedure on the machine, sentence by sentence, and flags the steps that are wrong.
+import ./machine { Action, Fault, Machine, Move }
+import ./parts { Catalog, Count }
+import ./phrases { Target }
+import ./sentences { Instruction, Sentence }
+import ./verbs { Verb }
+
+// A sentence, the moves that took place in it, and what's wrong with it.
+pub data Step { sentence: Sentence, moves: List<Move> = [], flags: List<Text> = [] }
+
+pub type Review {
+  pub readonly steps: List<Step>,
+  start: Machine,
+  // The machine after the last sentence.
+  pub readonly end: Machine,
+}
+
+pub fn Review.new(catalog: Catalog, procedure: Str) -> Review {
+  start = Machine.new(catalog.parts)
+  var end = copy start, steps = List<Step>()
+  for sentence in sentences.read(catalog, procedure) {
+    var step = Step { sentence }
+    for instruction in sentence.instructions { step.follow(instruction, edit end) }
+    steps.push(step)
+  }
+
+  Review { steps, start, end }
+}
+
+// Returns how many sentences start at or before this offset.
+pub fn Review.steps_up_to(self, offset: Size) -> Size {
+  @steps.partition_point(step => step.sentence.start <= offset)
+}
+
+pub fn Review.machine_after(self, step_count: Size) -> Machine {
+  var replayed = copy @start
+  for step in @steps[..step_count] {
+    for move in step.moves { _ = replayed.apply(move) }
+  }
+
+  replayed
+}
+
+pub fn Review.flagged_count(self) -> Size { @steps.count(step => not step.flags.is_empty()) }
+
+fn Step.follow(edit self, instruction: Instruction, edit current: Machine) {
+  match instruction {
+    :unknown_part(name) => @flags.push("The parts file has nothing called “{name}”.")
+    :no_object(verb) => @flags.push("Say which part to {verb}.")
+    :act(verb, target) => for move in moves_for(verb, target, current) {
+      fault = current.apply(move)
+      if fault is some(found) { @flags.push_unique(explain(found, move, current)) }
+      if fault is some(:impossible(_)) { return }
+      @moves.push(move)
+    }
+  }
+}
+
+// Works out what the words mean for the machine as it is now.
+fn moves_for(verb: Verb, target: Target, current: Machine) -> List<Move> {
+  tally = current.tallies[target.part]
+  missing = current.missing(target.part)
+
+  // With no number, a step is about all the pieces that it could apply to. If there are none, it's
+  // about the whole quantity, and so is flagged.
+  available = match verb {
+    :remove | :work_on => tally.fitted
+    :discard => if tally.on_bench > 0 { tally.on_bench } else { tally.fitted }
+    :fit if target.age != :new => min(tally.on_bench, missing)
+    :fit | :renew => missing
+  }
+
+  count = target.count else Count.of(available) else current.parts[target.part].quantity
+  wanted: List<(Action, Int)> = match verb {
+    :remove => [(:remove, count)]
+    :discard if tally.on_bench == 0 and tally.fitted > 0 and target.age != :used => [
+      (:remove, count),
+      (:discard, count),
+    ]
+    :discard => [(:discard, count)]
+    :fit => [(if target.age == :new { :fit_new } else { :refit }, count)]
+    :renew => {
+      removed = max(count - missing, 0)
+      [
+        (:remove, removed),
+        (:discard, removed + min(tally.on_bench, count - removed)),
+        (:fit_new, count),
+      ]
+    }
+    // Loose pieces, and new ones that are still in their box, are within reach.
+    :work_on if tally.on_bench > 0 or target.age == :new => []
+    :work_on => [(:reach, count)]
+  }
+
+  wanted.filter_map(((action, pieces)) => Move {
+    action,
+    part: target.part,
+    count: try Count.of(pieces),
+  })
+}
+
+// Returns words such as "the cover is" or "three screws are".
+pub fn pieces_are(current: Machine, id: Size, count: Int) -> Text {
+  part = current.parts[id]
+  amount = if count == part.quantity { "the" } else { phrases.spell(count) }
+  "{amount} {part.noun(count)} {if count == 1 { "is" } else { "are" }}"
+}
+
+fn explain(fault: Fault, move: Move, current: Machine) -> Text {
+  part = current.parts[move.part]
+  tally = current.tallies[move.part]
+  name = part.noun(part.quantity)
+  match fault {
+    :blocked_by(cover) => {
+      fitted = pieces_are(current, cover, current.tallies[cover].fitted)
+      "Can't reach the {name}: {fitted} still fitted."
+    }
+    :covers(inner) => {
+      missing = pieces_are(current, inner, current.missing(inner))
+      "Too early for the {name}: {missing} still to be fitted beneath."
+    }
+    :needs_new => "A used {part.name} can't go back. Fit a new one."
+    :impossible(:too_many_to_count) => "That's more {part.plural} than can be counted."
+    :impossible(:too_few_fitted) => only(tally.fitted, part, "fitted")
+    :impossible(:no_room) if tally.fitted == part.quantity =>
+      "No room: {pieces_are(current, move.part, tally.fitted)} already fitted."
+    :impossible(:no_room) => only(current.missing(move.part), part, "missing")
+    :impossible(:too_few_on_bench) if move.action == :refit =>
+      "{only(tally.on_bench, part, "on the bench")} What was discarded needs a new one."
+    :impossible(:too_few_on_bench) => only(tally.on_bench, part, "on the bench")
+  }
+}
+
+fn only(count: Int, part: parts.Part, place: Str) -> Text {
+  match count {
+    0 => "No {part.name} is {place}."
+    1 => "Only one {part.name} is {place}."
+    else => "Only {phrases.spell(count)} {part.plural} are {place}."
+  }
+}

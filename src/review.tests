@@ -1,0 +1,75 @@
+import ./samples { housing, opening }
+
+fn flags(procedure: Str) -> List<Text> {
+  Review.new(housing(), procedure).steps.flat_map(step => step.flags)
+}
+
+// Returns the numbers that are fitted, on the bench, discarded and new, once the housing has been
+// opened and these steps have followed with no flag.
+fn counts_after(steps: Str, name: Str) -> (Int, Int, Int, Int) {
+  review = Review.new(housing(), opening + steps)
+  expect review.flagged_count() == 0
+  id = review.end.parts.find_where(part => part.name == name) else panic("no such part")
+  tally = review.end.tallies[id]
+  (tally.fitted, tally.on_bench, tally.discarded, tally.replacements)
+}
+
+test "a step that reaches through something is flagged" {
+  expect flags("Remove the cover.") == ["Can't reach the cover: the cover screws are still fitted."]
+  expect flags("Remove three cover screws. Remove the cover.")
+    == ["Can't reach the cover: one cover screw is still fitted."]
+
+  verb = each("Remove", "Discard", "Inspect", "Replace")
+  expect flags("{verb} the seal.") == ["Can't reach the seal: the cover is still fitted."]
+}
+
+test "refitting is checked too" {
+  expect flags("{opening}Remove a bearing. Refit the cover.")
+    == ["Too early for the cover: one bearing is still to be fitted beneath."]
+  expect flags("{opening}Remove the seal. Refit it.")
+    == ["A used seal can't go back. Fit a new one."]
+  expect flags("{opening}Discard the bearings. Refit the bearings.")
+    == ["No bearing is on the bench. What was discarded needs a new one."]
+}
+
+test "pieces that aren't there" {
+  expect flags("Remove five cover screws.") == ["Only four cover screws are fitted."]
+  expect flags("{opening}Remove the cover screws.") == ["No cover screw is fitted."]
+  expect flags("Fit a new seal.") == ["No room: the seal is already fitted."]
+  expect flags("Remove a cover screw. Fit two new ones.") == ["Only one cover screw is missing."]
+  expect flags("Remove a cover screw. Discard two cover screws.")
+    == ["Only one cover screw is on the bench."]
+  expect flags("{opening}Discard the old seal.") == ["No seal is on the bench."]
+  expect flags("{opening}Discard the seal. Inspect the seal.") == ["No seal is fitted."]
+  expect flags("Renew 9223372036854775807 cover screws.") == ["Only four cover screws are fitted."]
+}
+
+test "a step that can't be read is flagged" {
+  expect flags("Remove the lid. Wait. Discard")
+    == ["The parts file has nothing called “lid”.", "Say which part to discard."]
+}
+
+test "discarding takes a piece from the bench, or else off the machine" {
+  expect counts_after("Remove a bearing. Discard the bearings.", "bearing") == (1, 0, 1, 0)
+  expect counts_after("Discard the seal.", "seal") == (0, 0, 1, 0)
+  expect counts_after("Remove the seal. Fit a new seal. Discard the seal.", "seal") == (1, 0, 1, 1)
+}
+
+test "replacing does whatever is left to do" {
+  before = each("", "Remove the seal.", "Remove and discard the seal.")
+  expect counts_after("{before} Replace the seal.", "seal") == (1, 0, 1, 1)
+  expect counts_after("Remove a bearing. Renew both bearings.", "bearing") == (2, 0, 2, 2)
+}
+
+test "a loose or new piece can be worked on" {
+  expect counts_after("Clean the cover. Discard the seal. Oil the new seal.", "cover")
+    == (0, 1, 0, 0)
+}
+
+test "the machine is known at each sentence" {
+  review = Review.new(housing(), "\nRemove the cover screws. Remove the cover.")
+  expect [0, 1, 25, 26, 43].map(offset => review.steps_up_to(offset)) == [0, 1, 1, 2, 2]
+  expect review.machine_after(0).tallies.map(tally => tally.on_bench) == [0, 0, 0, 0]
+  expect review.machine_after(1).tallies.map(tally => tally.on_bench) == [4, 0, 0, 0]
+  expect review.machine_after(2).tallies == review.end.tallies
+}

@@ -1,0 +1,22 @@
+// Machines and procedures that several modules' tests share.
+import ./parts { Catalog }
+
+pub fn housing() -> Catalog {
+  parts.parse("""
+    machine: Housing
+    part: cover screw
+      quantity: 4
+      number: S-8
+      blocks: cover
+      note: 25 Nm
+    part: cover
+      blocks: seal, bearing
+    part: seal
+      number: R-20
+      replace: yes
+    part: bearing
+      quantity: 2
+    """)
+}
+
+pub const opening = "Remove the four cover screws. Remove the cover.\n"
