@@ -23,6 +23,8 @@ pub fn line_kind(line: Str) -> LineKind {
   if is_remark and rest is not none { :remark } else { :step }
 }
 
+pub fn heading_title(line: Str) -> Str { line.trim().trim_chars("#").trim() }
+
 pub fn read(catalog: Catalog, procedure: Str) -> List<Sentence> {
   var found = List<Sentence>(), recent = List<Object>(), line_start: Size = 0
   for line in procedure.split('\n') {

@@ -1,0 +1,99 @@
+// Writes the planned reassembly as sentences, and finds where they go in the procedure.
+import ./machine { Action, Move }
+import ./parts { Catalog, Count, Part }
+import ./phrases
+import ./reassembly { Refit }
+import ./review { Review }
+import ./sentences
+
+const heading = "Reassembly"
+
+// `text` takes the place of a range of the procedure's bytes.
+pub data Draft { start: Size, end: Size, text: Text }
+
+pub type Refusal =
+  | flagged(offset: Size)  // The sentence that starts there has to be mended first.
+  | nothing_off
+  | ambiguous_names  // The drafted sentences wouldn't be read as they were meant.
+
+// Drafts the last section that's headed "Reassembly", or a new one at the end.
+pub fn write(catalog: Catalog, procedure: Str) -> Draft {
+  section = find_section(procedure)
+  (start, end) = section else (procedure.size, procedure.size)
+  removal = Review.new(catalog, procedure[..start])
+  if removal.steps.first_where(step => not step.flags.is_empty()) is some(step) {
+    fail Refusal.flagged(step.sentence.start)
+  }
+
+  moves = reassembly.plan(removal.end).flat_map(refit => moves_of(refit))
+  if moves.is_empty() { fail Refusal.nothing_off }
+
+  var text = if procedure[..start].ends_with("\n") { "" } else { "\n" }
+  if section is none {
+    if not procedure.ends_with("\n\n") { text.add("\n") }
+    text.add("# {heading}\n")
+  }
+
+  for move in moves { text.add("{sentence_for(move, catalog.parts[move.part])}\n") }
+  if end < procedure.size { text.add("\n") }
+
+  // What's proved of the plan only holds for the text if that reads back as the same moves.
+  drafted = Review.new(catalog, procedure[..start] + text)
+  read_back = drafted.steps[removal.steps.size..].flat_map(step => step.moves)
+  if drafted.flagged_count() > 0 or read_back != moves { fail Refusal.ambiguous_names }
+
+  Draft { start, end, text }
+}
+
+// Returns the range from below the heading to the next one.
+fn find_section(procedure: Str) -> (Size, Size)? {
+  var section: (Size, Size)? = none, line_start: Size = 0
+  for line in procedure.split('\n') {
+    next_start = min(line_start + line.size + 1, procedure.size)
+    if sentences.line_kind(line) == :heading {
+      if edit section is some(open) { open.1 = min(open.1, line_start) }
+      if sentences.heading_title(line).equals_no_case_ascii(heading) {
+        section = (next_start, procedure.size)
+      }
+    }
+
+    line_start = next_start
+  }
+
+  section
+}
+
+fn moves_of(refit: Refit) -> List<Move> {
+  amounts = [
+    (Action.discard, refit.scrapped),
+    (Action.refit, refit.reused),
+    (Action.fit_new, refit.new),
+  ]
+  amounts.filter_map(((action, count)) => Move {
+    action,
+    part: refit.part,
+    count: try Count.of(count),
+  })
+}
+
+fn sentence_for(move: Move, part: Part) -> Text {
+  number = phrases.spell(move.count)
+  noun = part.noun(move.count)
+  amount = if move.count != part.quantity {
+    number
+  } else if move.count == 1 {
+    "the"
+  } else {
+    "the {number}"
+  }
+
+  // In parentheses, the note can't be mistaken for a step.
+  note = part.fitting_note.replace("(", "[").replace(")", "]")
+  aside = if note.is_empty() { "" } else { " ({note})" }
+  match move.action {
+    :discard => "Discard {amount} old {noun}."
+    :refit => "Refit {amount} {noun}{aside}."
+    :fit_new => "Fit {if move.count == 1 { "a" } else { number }} new {noun}{aside}."
+    :remove | :reach => panic("a reassembly only fits and discards")
+  }
+}

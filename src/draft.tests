@@ -1,0 +1,183 @@
+import arrays
+import ./samples { housing, opening }
+
+fn redrafted(catalog: Catalog, procedure: Str) -> Text {
+  draft = write(catalog, procedure)
+  "{procedure[..draft.start]}{draft.text}{procedure[draft.end..]}"
+}
+
+const closing = "Refit the cover.\nRefit the four cover screws (25 Nm).\n"
+
+test "the reassembly is added under a heading" {
+  removal = "{opening}Remove the seal. Remove the bearings. Discard one."
+  expect redrafted(housing(), removal) == """
+    {removal}
+
+    # Reassembly
+    Refit one bearing.
+    Fit a new bearing.
+    Discard the old seal.
+    Fit a new seal.
+    {closing}
+    """
+}
+
+test "an earlier draft is replaced, and the sections around it are kept" {
+  expect redrafted(housing(), "{opening}## reassembly\nRefit the lid.\n# Test\nRun it.\n# End")
+    == "{opening}## reassembly\n{closing}\n# Test\nRun it.\n# End"
+  expect redrafted(housing(), "{opening}# Reassembly") == "{opening}# Reassembly\n{closing}"
+}
+
+test "drafting twice changes nothing" {
+  once = redrafted(housing(), opening)
+  expect redrafted(housing(), once) == once
+}
+
+test "there's no draft from a flagged procedure, or with nothing off" {
+  expect write(housing(), "Wait. Remove the cover.") fails :flagged(6)
+  expect write(housing(), "") fails :nothing_off
+  expect write(housing(), "{opening}{closing}") fails :nothing_off
+}
+
+test "a fitting note is never read as a step" {
+  catalog = parts.parse("part: cap\nnote: See (b). Remove the cap")
+  expect write(catalog, "Remove the cap.").text
+    .ends_with("Refit the cap (See [b]. Remove the cap).\n")
+}
+
+test "a draft that would be misread is refused" {
+  // "Refit the two way valves" would fit the wrong part.
+  catalog = parts.parse("part: way valve\nquantity: 2\npart: two way valve")
+  expect write(catalog, "Remove both way valves.") fails :ambiguous_names
+}
+
+// A slow model, from the words of the spec. It follows each piece by itself, and shares no code
+// with the program.
+
+type Slot = Int where 0 <= it < 5
+type Few = Int where 1 <= it <= 3
+type Place = fitted | bench | bin
+type Deed = take_off | throw_away | put_back | put_new
+type Design { quantity: Few, is_single_use: Bool, blocks: [Bool; 5] }
+type Piece { part: Int, place: Place }
+type Workshop { designs: [Design; 5], pieces: List<Piece> }
+
+// The parts file lists them in this order, which isn't the order in which they cover each other.
+const listing = [2, 0, 4, 1, 3]
+const names: List<Text> = ["bolt", "lid", "ring", "gear", "pin"]
+
+fn Workshop.new(designs: [Design; 5]) -> Workshop {
+  var pieces = List<Piece>()
+  for part, design in designs {
+    pieces.grow_by(design.quantity, Piece { part, place: :fitted })
+  }
+
+  Workshop { designs, pieces }
+}
+
+fn Workshop.blocks(self, outer: Int, inner: Int) -> Bool {
+  outer < inner and @designs[outer].blocks[inner]
+}
+
+fn Workshop.is_over(self, outer: Int, inner: Int) -> Bool {
+  @blocks(outer, inner) or listing.any(middle => @blocks(outer, middle) and @is_over(middle, inner))
+}
+
+fn Workshop.parts_file(self) -> Text {
+  var text = ""
+  for part in listing {
+    text.add("part: {names[part]}\nquantity: {@designs[part].quantity}\n")
+    if @designs[part].is_single_use { text.add("replace: yes\n") }
+    for inner in listing {
+      if @blocks(part, inner) { text.add("blocks: {names[inner]}\n") }
+    }
+  }
+
+  text
+}
+
+fn Workshop.count(self, part: Int, place: Place) -> Int {
+  @pieces.count(piece => piece == Piece { part, place })
+}
+
+fn Workshop.is_whole(self, part: Int) -> Bool { @count(part, :fitted) == @designs[part].quantity }
+
+fn Workshop.shift(edit self, part: Int, from: Place, to: Place) -> Bool {
+  at = @pieces.find(Piece { part, place: from }) else return false
+  @pieces[at].place = to
+  true
+}
+
+// Returns false if a mechanic couldn't do this to one piece, or shouldn't.
+fn Workshop.perform(edit self, deed: Deed, part: Int) -> Bool {
+  is_open = listing.all(outer => not @is_over(outer, part) or @count(outer, :fitted) == 0)
+  is_ready = listing.all(inner => not @is_over(part, inner) or @is_whole(inner))
+  can_fit = is_open and is_ready and not @is_whole(part)
+  match deed {
+    :take_off => is_open and @shift(part, :fitted, :bench)
+    :throw_away => @shift(part, :bench, :bin)
+    :put_back => can_fit and not @designs[part].is_single_use and @shift(part, :bench, :fitted)
+    :put_new => {
+      @pieces.push(Piece { part, place: :fitted })
+      can_fit
+    }
+  }
+}
+
+fn Workshop.follow_drafted(edit self, line: Str) {
+  deed: Deed = if line.starts_with("Refit") {
+    :put_back
+  } else if line.starts_with("Fit") {
+    :put_new
+  } else {
+    :throw_away
+  }
+
+  part = names.find_where(name => line.contains(name)) else panic("no part in {line}")
+  numbers = "two three four five six seven eight nine ten eleven twelve".words().list()
+  counts = line.words().filter_map(word => word.to_int() else (try numbers.find(word)) + 2)
+  count = counts.first() else 1
+  for _ in 0..count { expect @perform(deed, part) }
+}
+
+table wording(deed: Deed) -> (Str, Str) {
+  :take_off   => ("Remove", "")
+  :throw_away => ("Discard", "old ")
+  :put_back   => ("Refit", "")
+  :put_new    => ("Fit", "new ")
+}
+
+test "flags, counts and drafts agree with the model" (
+  designs: [Design; 5],
+  opened: Slot,
+  steps: List<(Deed, Slot, Few)>,
+) {
+  var workshop = Workshop.new(designs), procedure = ""
+  catalog = parts.parse(workshop.parts_file())
+
+  // Random steps seldom get far inside, so the outer parts come off first.
+  opening_steps =
+    List.filled_by(opened, part => (Deed.take_off, Slot(part), designs[part].quantity))
+  for (deed, part, count) in opening_steps + steps {
+    var tried = copy workshop, is_sound = true
+    for _ in 0..count { is_sound = is_sound and tried.perform(deed, part) }
+    (verb, age) = wording(deed)
+    longer = "{procedure}{verb} {count} {age}{names[part]}s.\n"
+    expect Review.new(catalog, longer).flagged_count() == if is_sound { 0 } else { 1 }
+    if is_sound { (workshop, procedure) = (tried, longer) }
+  }
+
+  for id, tally in Review.new(catalog, procedure).end.tallies {
+    expect [tally.fitted, tally.on_bench, tally.discarded] == arrays.map(
+      [Place.fitted, Place.bench, Place.bin],
+      place => workshop.count(listing[id], place),
+    )
+  }
+
+  draft = write(catalog, procedure) catch :nothing_off { Draft { start: 0, end: 0, text: "" } }
+  for line in draft.text.lines() {
+    if line.ends_with(".") { workshop.follow_drafted(line) }
+  }
+
+  expect listing.all(part => workshop.is_whole(part) and workshop.count(part, :bench) == 0)
+}
