@@ -21,9 +21,7 @@ pub fn write(catalog: Catalog, procedure: Str) -> Draft {
   section = find_section(procedure)
   (start, end) = section else (procedure.size, procedure.size)
   removal = Review.new(catalog, procedure[..start])
-  if removal.steps.first_where(step => not step.flags.is_empty()) is some(step) {
-    fail Refusal.flagged(step.sentence.start)
-  }
+  if removal.first_flagged() is some(offset) { fail Refusal.flagged(offset) }
 
   moves = reassembly.plan(removal.end).flat_map(refit => moves_of(refit))
   if moves.is_empty() { fail Refusal.nothing_off }

@@ -43,6 +43,11 @@ pub fn Review.machine_after(self, step_count: Size) -> Machine {
 
 pub fn Review.flagged_count(self) -> Size { @steps.count(step => not step.flags.is_empty()) }
 
+// Returns where the first flagged sentence starts.
+pub fn Review.first_flagged(self) -> Size? {
+  @steps.first_where(step => not step.flags.is_empty())?.sentence.start
+}
+
 fn Step.follow(edit self, instruction: Instruction, edit current: Machine) {
   match instruction {
     :unknown_part(name) => @flags.push("The parts file has nothing called “{name}”.")

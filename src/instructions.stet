@@ -1,0 +1,80 @@
+// The finished instructions, in Markdown: the new parts to order, and then the numbered steps.
+import ./machine { Machine }
+import ./parts { Catalog }
+import ./review { Review }
+import ./sentences
+
+// Why the procedure isn't finished.
+pub type Unfinished = flagged(offset: Size) | loose_end(Text)
+
+pub fn write(catalog: Catalog, procedure: Str) -> Text {
+  checked = Review.new(catalog, procedure)
+  if checked.first_flagged() is some(offset) { fail Unfinished.flagged(offset) }
+  if loose_end(checked.end) is some(problem) { fail Unfinished.loose_end(problem) }
+
+  title = if catalog.title.is_empty() { "Repair instructions" } else { catalog.title[..] }
+  "# {title}\n\n## New parts to order\n\n{order_list(checked.end)}{numbered_steps(procedure)}"
+}
+
+// Describes something that's still off the machine or on the bench.
+pub fn loose_end(current: Machine) -> Text? {
+  claim (result is none) == every id, tally in current.tallies {
+    tally.fitted == current.parts[id].quantity and tally.on_bench == 0
+  }
+
+  for id, tally in current.tallies {
+    missing = current.missing(id)
+    if missing > 0 {
+      return "{review.pieces_are(current, id, missing)} still to be fitted"
+    }
+
+    if tally.on_bench > 0 {
+      return "an old {current.parts[id].name} is left on the bench"
+    }
+  }
+
+  none
+}
+
+fn order_list(end: Machine) -> Text {
+  var list = ""
+  for id, tally in end.tallies {
+    if tally.replacements == 0 { continue }
+    part = end.parts[id]
+    number = if part.order_number.is_empty() { "" } else { ", part number {part.order_number}" }
+    list.add("- {tally.replacements} {part.noun(tally.replacements)}{number}\n")
+  }
+
+  if list.is_empty() { "None.\n" } else { list }
+}
+
+// Each line is one step, and the numbers run on from one section to the next.
+fn numbered_steps(procedure: Str) -> Text {
+  var text = "", step_count = 0, previous = sentences.LineKind.blank
+  for line in procedure.split('\n') {
+    kind = sentences.line_kind(line)
+    if kind == :blank { continue }
+    if previous == :blank and kind != :heading { text.add("\n## Procedure\n") }
+    if not (kind == :step and previous == :step) { text.add("\n") }
+    if kind == :heading {
+      text.add("#{line.trim()}\n")
+    } else if kind == :remark {
+      text.add("> {line.trim()}\n")
+    } else {
+      step_count += 1
+      text.add("{step_count}. {without_marker(line.trim())}\n")
+    }
+
+    previous = kind
+  }
+
+  text
+}
+
+// Drops the writer's own bullet or step number.
+fn without_marker(line: Str) -> Str {
+  (marker, some(rest)) = line.cut(' ') else return line
+  number = marker.strip_suffix(".") else marker.strip_suffix(")")
+  is_number = number is some(digits) and digits.parse_digits(10) is not none
+  if is_number or marker is "-" | "*" { rest.trim_start() } else { line }
+}
