@@ -7,6 +7,7 @@ import screen_io { ScreenIo }
 import system
 import terminal
 import extra/term_ui as ui
+import ./app { App }
 import ./parts { Catalog }
 import ./view
 
@@ -30,11 +31,13 @@ fn read_catalog(file: cli.File) -> Catalog {
 }
 
 // Takes over the terminal, runs the view until it ends, and then puts the terminal back.
-fn run_on_screen(edit catalog: Catalog) -> ui.Ending {
+fn run_on_screen(edit app: App) -> ui.Ending {
   (ending, received) = terminal.full_screen(time_to_stop, screen => with ScreenIo = screen.io() {
-    ui.run(edit catalog, (edit draft, edit provider) => with ui.View = edit provider {
-      view.show(draft)
-    })
+    ui.run(
+      edit app,
+      ui.Options { uses_mouse: false },
+      (edit draft, edit provider) => with ui.View = edit provider { view.show(edit draft) },
+    )
   }) catch e {
     fail Failure { message: "can't use the terminal: {e}" }
   }
@@ -45,8 +48,8 @@ fn run_on_screen(edit catalog: Catalog) -> ui.Ending {
 }
 
 fn run(options: Options) -> ui.Ending {
-  var catalog = read_catalog(options.parts)
-  run_on_screen(edit catalog)
+  var app = App.new(read_catalog(options.parts), "")
+  run_on_screen(edit app)
 }
 
 fn main() -> u8 {

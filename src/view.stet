@@ -1,12 +1,82 @@
 // What the screen shows, and what each key does.
 import extra/term_ui as ui
-import ./parts { Catalog }
+import extra/tui { Style }
+import ./app { App }
+import ./machine { Machine, Move, Tally }
+import ./text_pane { flag_style, muted }
 
-pub fn show(catalog: Catalog) {
-  ui.panel(catalog.title, height: :fill, () => {
-    for part in catalog.parts { ui.label("{part.quantity} {part.noun(part.quantity)}") }
+// This runs again after every key or timer, so the state only changes inside a handler.
+pub fn show(edit app: App) {
+  if ui.is_pressed(:char('q'), mods: :ctrl, help: "quit") { ui.quit() }
+  ui.on_event(event => app.edit_text(event))
+
+  ui.row(height: :fill, () => {
+    title = if app.catalog.title.is_empty() { "Procedure" } else { app.catalog.title[..] }
+    ui.panel(copy title, width: :fill, () => text_pane.show(edit app))
+    ui.panel(
+      "On the bench",
+      width: :percent(34),
+      padding: (1, 0),
+      () => bench(app.machine_at_caret()),
+    )
   })
 
-  if ui.is_pressed(:char('q'), mods: :ctrl, help: "quit") { ui.quit() }
+  ui.panel("This sentence", height: :fixed(4), padding: (1, 0), () => current_sentence(app))
   ui.key_help()
+}
+
+fn bench(current: Machine) {
+  if current.tallies.all(tally => tally.on_bench == 0) { ui.label("Nothing", style: muted) }
+
+  // The latest come first, in case there's no room for them all.
+  ids = List
+    .filled_by(current.parts.size, id => id)
+    .sorted_by(id => -current.tallies[id].removed_at)
+  for id in ids {
+    count = current.tallies[id].on_bench
+    if count == 0 { continue }
+    if current.parts[id].is_single_use {
+      ui.label("{pieces(current, id, count)} (replace)", style: Style { color: :yellow })
+    } else {
+      ui.label(pieces(current, id, count))
+    }
+  }
+
+  tally_list("Discarded", current, ids, tally => tally.discarded)
+  tally_list("New parts fitted", current, ids, tally => tally.replacements)
+}
+
+fn tally_list(title: Str, current: Machine, ids: [Int], count_of: fn(Tally) -> Int) {
+  listed = ids.filter(id => count_of(current.tallies[id]) > 0)
+  if listed.is_empty() { return }
+  ui.label("")
+  ui.label(title, style: Style { bold: true })
+  for id in listed { ui.label(pieces(current, id, count_of(current.tallies[id]))) }
+}
+
+fn pieces(current: Machine, id: Int, count: Int) -> Text {
+  "{count} {current.parts[id].noun(count)}"
+}
+
+fn current_sentence(app: App) {
+  step = app.current_step() else return
+  if not step.flags.is_empty() {
+    ui.text(step.flags.join(" "), style: flag_style)
+  } else if step.moves.is_empty() {
+    ui.label("No part moves.", style: muted)
+  } else {
+    ui.text(step.moves.map(move => describe(move, app.review.end)).join(" "))
+  }
+}
+
+fn describe(move: Move, current: Machine) -> Text {
+  journey = match move.action {
+    :remove => "machine → bench"
+    :discard => "bench → bin"
+    :refit => "bench → machine"
+    :fit_new => "new → machine"
+    :reach => "within reach"
+  }
+
+  "{pieces(current, move.part, move.count)}: {journey}."
 }

@@ -1,0 +1,59 @@
+// A Session runs the view with no terminal.
+import ./samples { housing, opening }
+
+const up = "\x1b[A"
+const down = "\x1b[B"
+const to_end = "\x1b[1;5F"
+
+type Desk { app: App, session: ui.Session }
+
+fn Desk.new(procedure: Str, size: (Int, Int) = (80, 20)) -> Desk {
+  Desk { app: App.new(housing(), procedure), session: ui.Session.new(size) }
+}
+
+fn Desk.frame_after(edit self, keys: Str) -> tui.Frame {
+  @session.send_keys(keys)
+  @session.render((edit provider) => with ui.View = edit provider { show(edit @app) })
+}
+
+// Returns the text on the screen after these keys are typed.
+fn Desk.press(edit self, keys: Str) -> Text { @frame_after(keys).text() }
+
+test "the bench follows the caret" {
+  var desk = Desk.new("# Removal\nRemove the cover screws.\nRemove the cover.\nDiscard the seal.")
+  expect desk.press("").contains("│ Nothing")
+  screws_off = desk.press(down)
+  expect screws_off.contains("│ 4 cover screws  ") and not screws_off.contains("│ 1 cover")
+  expect screws_off.contains("4 cover screws: machine → bench.")
+  expect desk.press(down).contains("│ 1 cover  ")
+  expect desk.press(down).contains("Discarded")
+  expect not desk.press(up).contains("Discarded")
+}
+
+test "a step is flagged as it's typed, and the flag goes when it's mended" {
+  var desk = Desk.new("")
+  flagged = desk.press("Remove the cover.")
+  expect flagged.contains("! Remove the cover.")
+  expect flagged.contains("Can't reach the cover: the cover screws are still fitted.")
+  expect not desk.press("\x01Remove the cover screws.\r").contains("!")
+  expect desk.app.text == "Remove the cover screws.\nRemove the cover."
+}
+
+test "undo and redo" {
+  var desk = Desk.new(opening)
+  expect desk.press("{to_end}\x1b[200~Remove the seal.\x1b[201~").contains("1 seal (replace)")
+  expect not desk.press("\x1a").contains("seal") and desk.app.text == opening
+  expect desk.press("\x12").contains("1 seal (replace)")
+}
+
+test "Up and Down keep their column past a short row" {
+  var desk = Desk.new("Wait here.\n\nWait there.")
+  expect desk.frame_after("\x05{down}{down}").cursor == (13, 3)
+}
+
+test "a long procedure scrolls" {
+  var desk = Desk.new("First.\n{"Wait.\n".repeat(50)}Last.")
+  expect not desk.press("").contains("Last.")
+  expect desk.press("\x1b[6~".repeat(4)).contains("Last.")
+  expect desk.press("\x1b[1;5H").contains("First.")
+}
