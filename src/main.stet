@@ -1,27 +1,33 @@
-// takeapart PARTS
+// takeapart PARTS PROCEDURE
 //
 // An editor for repair manuals, which tracks the parts that are off the machine.
 import cli
 import io
+import printf
 import screen_io { ScreenIo }
 import system
 import terminal
 import extra/term_ui as ui
 import ./app { App }
+import ./document { Document }
 import ./parts { Catalog }
+import ./saving { Saving }
 import ./view
 
 // Edits a repair procedure, and tracks which parts are off the machine at each sentence.
 data Options {
-  parts: cli.File,  // the machine's parts, and what blocks what
+  parts: cli.File,      // the machine's parts, and what blocks what
+  procedure: cli.File,  // the text to edit, which is created if it's missing
 }
 
-Options is cli.Cli { parts as "PARTS" }
+Options is cli.Cli { parts as "PARTS", procedure as "PROCEDURE" }
 
 // How long the program has to finish after a signal such as SIGTERM.
 const time_to_stop = 5s
 
 type Failure { message: LogLine }
+
+type State { app: App, saving: Saving }
 
 fn read_catalog(file: cli.File) -> Catalog {
   text = io.read_text(file.path()) catch e { fail Failure { message: "{e}" } }
@@ -31,12 +37,14 @@ fn read_catalog(file: cli.File) -> Catalog {
 }
 
 // Takes over the terminal, runs the view until it ends, and then puts the terminal back.
-fn run_on_screen(edit app: App) -> ui.Ending {
+fn run_on_screen(edit state: State) -> ui.Ending {
   (ending, received) = terminal.full_screen(time_to_stop, screen => with ScreenIo = screen.io() {
     ui.run(
-      edit app,
+      edit state,
       ui.Options { uses_mouse: false },
-      (edit draft, edit provider) => with ui.View = edit provider { view.show(edit draft) },
+      (edit draft, edit provider) => with ui.View = edit provider {
+        view.show(edit draft.app, edit draft.saving)
+      },
     )
   }) catch e {
     fail Failure { message: "can't use the terminal: {e}" }
@@ -48,8 +56,26 @@ fn run_on_screen(edit app: App) -> ui.Ending {
 }
 
 fn run(options: Options) -> ui.Ending {
-  var app = App.new(read_catalog(options.parts), "")
-  run_on_screen(edit app)
+  catalog = read_catalog(options.parts)
+  opened = Document.open(options.procedure.path()) catch e { fail Failure { message: "{e}" } }
+  var state = State { app: App.new(catalog, opened.text), saving: Saving { document: opened } }
+  ending = run_on_screen(edit state) catch e {
+    save_or_print(edit state)
+    fail e
+  }
+
+  save_or_print(edit state)
+  ending
+}
+
+// However the editor ended, the writer's text has to end up somewhere.
+fn save_or_print(edit state: State) {
+  _ = state.saving.document.save(state.app.text)
+  problem = state.saving.document.problem else return
+  for line in state.app.text.lines() { Console.print(printf.replace_control_chars(line)) }
+  fail Failure {
+    message: "the procedure is printed above, since it isn't saved: {system.unquoted_line(problem.message())}",
+  }
 }
 
 fn main() -> u8 {

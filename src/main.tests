@@ -1,9 +1,14 @@
 // These tests run the real main on a simulated machine.
 import extra/tui
-import server/scenarios { HostProcess, becomes_true, run_command, start_command, write_file }
+import server/scenarios {
+  HostProcess, becomes_true, main_host, read_file, run_command, start_command, wait, write_file,
+}
 
 const gearbox: Str = embed "../examples/gearbox.parts"
-const arguments = "gearbox.parts"
+const arguments = "gearbox.parts repair.txt"
+
+const quit = "\x11"
+const save = "\x13"
 
 fn with_gearbox(story: fn()) {
   scenarios.run(main, autostart: false, files: [("gearbox.parts", gearbox)], story)
@@ -21,12 +26,107 @@ fn press(app: HostProcess, keys: Str, expected: Str) {
   expect becomes_true(5s, () => screen(app).contains(expected))
 }
 
-test "it shows the machine, and Ctrl-Q quits" with scenarios {
+fn start_editor() -> HostProcess {
+  app = start_command(arguments, has_terminal: true)
+  press(app, "", "GX-200")
+  app
+}
+
+test "what's typed is saved, however the editor ends" with scenarios {
   with_gearbox(() => {
-    app = start_command(arguments, has_terminal: true)
-    press(app, "", "GX-200")
-    app.type_text("\x11")
-    expect app.wait_for_exit(5s) == 0
+    app = start_editor()
+    press(app, "Remove the drain plug.", "1 drain plug")
+    match each("quit", "interrupt", "hang up", "kill") {
+      "quit" => app.type_text(quit)
+      "interrupt" => app.type_text("\x03")
+      "hang up" => app.signal(:hup)
+      else => {
+        wait(2s)
+        app.signal(:kill)
+      }
+    }
+
+    expect app.wait_for_exit(10s) is not none
+    expect read_file("repair.txt") == "Remove the drain plug."
+  })
+}
+
+test "a file keeps its line endings, and isn't created with nothing in it" with scenarios {
+  with_gearbox(() => {
+    idle = start_editor()
+    idle.type_text(quit)
+    expect idle.wait_for_exit(5s) == 0 and read_file("repair.txt") is none
+
+    write_file("repair.txt", "Wait.\r\n")
+    app = start_editor()
+    app.type_text("Stop.\r{quit}")
+    expect app.wait_for_exit(5s) == 0 and read_file("repair.txt") == "Stop.\r\nWait.\r\n"
+  })
+}
+
+test "someone else's changes are only overwritten on request" with scenarios {
+  with_gearbox(() => {
+    app = start_editor()
+    write_file("repair.txt", "Theirs.")
+    press(app, "Mine.", "NOT SAVED")
+    press(app, save, "Overwrite it")
+    expect read_file("repair.txt") == "Theirs."
+    app.type_text("\t\r")
+    expect becomes_true(5s, () => read_file("repair.txt") == "Mine.")
+  })
+}
+
+test "of two editors that save at once, one wins and the other prints its text" with scenarios {
+  with_gearbox(() => {
+    (first, second) = (start_editor(), start_editor())
+    simulate(only: [], () => {
+      first.type_text("First.\x03")
+      second.type_text("Second.\x03")
+      _ = (first.wait_for_exit(1m), second.wait_for_exit(1m))
+    })
+
+    (loser, lost, kept) = if first.exit_code() == 1 {
+      (first, "First.", "Second.")
+    } else {
+      (second, "Second.", "First.")
+    }
+
+    expect loser.exit_code() == 1 and read_file("repair.txt") == kept
+    expect loser.terminal_output().contains(lost)
+      and loser.terminal_output().contains("printed above")
+  })
+}
+
+test "a full disk is reported, and the text is saved once there's room" with scenarios {
+  with_gearbox(() => {
+    app = start_editor()
+    main_host().edit_disk(disk => disk.free_bytes = 0)
+    press(app, "Wait.", "NOT SAVED")
+    press(app, quit, "Quit and print my text")
+    main_host().edit_disk(disk => disk.free_bytes = 1 << 20)
+    expect becomes_true(5s, () => read_file("repair.txt") == "Wait.")
+  })
+}
+
+test "whatever fails, the file has the old text or the new" with scenarios {
+  with_gearbox(() => {
+    write_file("repair.txt", "Old.")
+    app = start_editor()
+    code = simulate(() => {
+      app.type_text("New. \x03")
+      app.wait_for_exit(1m)
+    })
+
+    expect read_file("repair.txt") == "New. Old."
+      or (code != 130 and read_file("repair.txt") == "Old.")
+  })
+}
+
+test "a procedure that isn't text is left alone" with scenarios {
+  with_gearbox(() => {
+    write_file("repair.txt", [u8(0xff)])
+    outcome = run_command(arguments)
+    expect outcome.exit_code == 1 and outcome.stderr.contains("UTF-8")
   })
 }
 

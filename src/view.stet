@@ -3,11 +3,12 @@ import extra/term_ui as ui
 import extra/tui { Style }
 import ./app { App }
 import ./machine { Machine, Move, Tally }
+import ./saving { Saving }
 import ./text_pane { flag_style, muted }
 
 // This runs again after every key or timer, so the state only changes inside a handler.
-pub fn show(edit app: App) {
-  if ui.is_pressed(:char('q'), mods: :ctrl, help: "quit") { ui.quit() }
+pub fn show(edit app: App, edit saving: Saving) {
+  saving.handle_events(app.text)
   ui.on_event(event => app.edit_text(event))
 
   ui.row(height: :fill, () => {
@@ -22,7 +23,25 @@ pub fn show(edit app: App) {
   })
 
   ui.panel("This sentence", height: :fixed(4), padding: (1, 0), () => current_sentence(app))
-  ui.key_help()
+  status_line(app, saving)
+  ui.label("^Q quit", style: muted)
+}
+
+fn status_line(app: App, saving: Saving) {
+  ui.row(gap: 2, () => {
+    if saving.document.problem is some(problem) {
+      ui.label("Press ^S: {problem.message()}", style: flag_style, width: :fill)
+    } else {
+      ui.spacer()
+    }
+
+    flagged = app.review.flagged_count()
+    if flagged > 0 { ui.label("{flagged} flagged", style: flag_style) }
+    ui.label(
+      saving.status(app.text),
+      style: if saving.document.problem is none { muted } else { flag_style },
+    )
+  })
 }
 
 fn bench(current: Machine) {

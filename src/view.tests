@@ -1,19 +1,27 @@
 // A Session runs the view with no terminal.
+import system { FakeDisk }
+import ./document { Document }
 import ./samples { housing, opening }
+
+with Fs, Disk, FileInfo, FileControl = FakeDisk.new()
 
 const up = "\x1b[A"
 const down = "\x1b[B"
 const to_end = "\x1b[1;5F"
 
-type Desk { app: App, session: ui.Session }
+type Desk { app: App, saving: Saving, session: ui.Session }
 
 fn Desk.new(procedure: Str, size: (Int, Int) = (80, 20)) -> Desk {
-  Desk { app: App.new(housing(), procedure), session: ui.Session.new(size) }
+  Desk {
+    app: App.new(housing(), procedure),
+    saving: Saving { document: Document.open("repair.txt") },
+    session: ui.Session.new(size),
+  }
 }
 
 fn Desk.frame_after(edit self, keys: Str) -> tui.Frame {
   @session.send_keys(keys)
-  @session.render((edit provider) => with ui.View = edit provider { show(edit @app) })
+  @session.render((edit provider) => with ui.View = edit provider { show(edit @app, edit @saving) })
 }
 
 // Returns the text on the screen after these keys are typed.
@@ -54,6 +62,9 @@ test "Up and Down keep their column past a short row" {
 test "a long procedure scrolls" {
   var desk = Desk.new("First.\n{"Wait.\n".repeat(50)}Last.")
   expect not desk.press("").contains("Last.")
-  expect desk.press("\x1b[6~".repeat(4)).contains("Last.")
+
+  // A page is 12 rows.
+  expect not desk.press("\x1b[6~".repeat(4)).contains("Last.")
+  expect desk.press("\x1b[6~").contains("Last.")
   expect desk.press("\x1b[1;5H").contains("First.")
 }
