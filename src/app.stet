@@ -1,11 +1,18 @@
 // The state of the editor, and what the writer can do to it. There are no ports here.
 import extra/tui
+import ./draft { Draft }
 import ./machine { Machine }
 import ./parts { Catalog }
 import ./review { Review, Step }
 import ./wrapping { Row, Wrapped }
 
+// What's shown over the editor, if anything.
+pub type Mode = editing | confirming(Draft)
+
 pub type App {
+  pub readonly mode: Mode = :editing,
+  // What the last command had to say.
+  pub notice: Text = "",
   pub readonly catalog: Frozen<Catalog>,
   editor: tui.Editor,
   // The editor's text and its review, which `refresh` brings up to date.
@@ -51,6 +58,7 @@ pub fn App.lay_out(edit self, width: Size, height: Size) -> List<Row> {
 
 // Returns false if the event isn't one that moves the caret or changes the text.
 pub fn App.edit_text(edit self, event: tui.Event) -> Bool {
+  @notice.clear()
   goal_column = @goal_column.take()
   match event {
     :key(:up, :plain) => @move_by_rows(-1, goal_column)
@@ -76,6 +84,52 @@ fn App.move_by_rows(edit self, distance: Int, goal_column: Int?) {
   offset = wrapped.offset_at(wrapped.moved(row, distance), column)
   @editor.set_cursor(offset)
   @goal_column = column
+}
+
+pub fn App.resume_editing(edit self) { @mode = :editing }
+
+// After the last flag, this goes back to the first.
+pub fn App.go_to_next_flag(edit self) {
+  later = @review.steps[@review.steps_up_to(@caret())..]
+  next = later.first_where(step => not step.flags.is_empty())?.sentence.start
+    else @review.first_flagged()
+  if next is some(offset) { @go_to(offset, "") } else { @notice = "No step is flagged." }
+}
+
+fn App.go_to(edit self, offset: Size, notice: Str) {
+  @editor.set_cursor(offset)
+  (@notice, @goal_column) = (notice, none)
+}
+
+// A reassembly that's already there may have been edited by hand, so this asks before replacing it.
+pub fn App.draft_reassembly(edit self) {
+  drafted = draft.write(@catalog.value, @text) catch refusal {
+    match refusal {
+      :flagged(offset) => @go_to(offset, "Mend this step before drafting.")
+      :nothing_off => @notice = "Nothing is off the machine."
+      :ambiguous_names => @notice = "Can't draft: a count would read as a part's name."
+    }
+
+    return
+  }
+
+  existing = @text[drafted.start..drafted.end]
+  if existing.trim() == drafted.text.trim() {
+    @notice = "The reassembly is up to date."
+  } else if existing.is_blank() {
+    @insert_draft(drafted)
+  } else {
+    @mode = :confirming(drafted)
+  }
+}
+
+pub fn App.confirm_draft(edit self) {
+  if replace(edit @mode, :editing) is :confirming(drafted) { @insert_draft(drafted) }
+}
+
+fn App.insert_draft(edit self, drafted: Draft) {
+  @replace(drafted.start, drafted.end, drafted.text)
+  @go_to(@caret(), "Drafted. ^Z takes it back.")
 }
 
 // This is one step for undo.

@@ -9,6 +9,8 @@ import ./text_pane { flag_style, muted }
 // This runs again after every key or timer, so the state only changes inside a handler.
 pub fn show(edit app: App, edit saving: Saving) {
   saving.handle_events(app.text)
+  if ui.is_pressed(:char('n'), mods: :ctrl) { app.go_to_next_flag() }
+  if ui.is_pressed(:char('d'), mods: :ctrl) { app.draft_reassembly() }
   ui.on_event(event => app.edit_text(event))
 
   ui.row(height: :fill, () => {
@@ -24,15 +26,26 @@ pub fn show(edit app: App, edit saving: Saving) {
 
   ui.panel("This sentence", height: :fixed(4), padding: (1, 0), () => current_sentence(app))
   status_line(app, saving)
-  ui.label("^Q quit", style: muted)
+  ui.label("^D draft reassembly  ^N next flag  ^Q quit", style: muted)
+  if app.mode is :confirming(_) { confirm_draft(edit app) }
+}
+
+fn confirm_draft(edit app: App) {
+  ui.dialog("confirm draft", "Draft again?", gap: 1, () => {
+    ui.text("This replaces the Reassembly section, with anything that you've written in it.")
+    ui.row(gap: 1, () => {
+      if ui.button("keep", "Keep it") or ui.is_pressed(:escape) { app.resume_editing() }
+      if ui.button("replace", "Replace it") { app.confirm_draft() }
+    })
+  })
 }
 
 fn status_line(app: App, saving: Saving) {
   ui.row(gap: 2, () => {
-    if saving.document.problem is some(problem) {
+    if app.notice.is_empty() and saving.document.problem is some(problem) {
       ui.label("Press ^S: {problem.message()}", style: flag_style, width: :fill)
     } else {
-      ui.spacer()
+      ui.label(app.notice, style: Style { bold: true }, width: :fill)
     }
 
     flagged = app.review.flagged_count()

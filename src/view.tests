@@ -68,3 +68,37 @@ test "a long procedure scrolls" {
   expect desk.press("\x1b[6~").contains("Last.")
   expect desk.press("\x1b[1;5H").contains("First.")
 }
+
+const draft_key = "\x04"
+const next_flag = "\x0e"
+
+test "Ctrl-N goes round the flagged steps" {
+  expect Desk.new(opening).press(next_flag).contains("No step is flagged.")
+  var desk = Desk.new("Wait. Remove the lid.\nWait.\nRemove the cap.")
+  for name in ["“lid”", "“cap”", "“lid”"] { expect desk.press(next_flag).contains(name) }
+}
+
+test "Ctrl-D drafts the reassembly, and one undo takes it back" {
+  var desk = Desk.new(opening)
+  drafted = desk.press(draft_key)
+  expect drafted.contains("Refit the four cover screws (25 Nm).") and drafted.contains("│ Nothing")
+  expect desk.press(draft_key).contains("The reassembly is up to date.")
+  _ = desk.press("\x1a")
+  expect desk.app.text == opening
+}
+
+test "a draft waits for a flagged step to be mended" {
+  var desk = Desk.new("Wait.\nRemove the cover.")
+  expect desk.press(draft_key).contains("Mend this step") and desk.app.caret() == 6
+}
+
+test "a reassembly that's there is only replaced once that's confirmed" {
+  written = "{opening}# Reassembly\nMy own words.\n"
+  var desk = Desk.new(written)
+  expect desk.press("{draft_key}x").contains("Draft again?")
+  expect not desk.press("\r").contains("Draft again?") and desk.app.text == written
+  _ = desk.press("{draft_key}\t\r")
+  expect desk.app.text.ends_with(
+    "# Reassembly\nRefit the cover.\nRefit the four cover screws (25 Nm).\n"
+  )
+}
