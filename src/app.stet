@@ -1,13 +1,14 @@
 // The state of the editor, and what the writer can do to it. There are no ports here.
 import extra/tui
 import ./draft { Draft }
+import ./instructions
 import ./machine { Machine }
 import ./parts { Catalog }
 import ./review { Review, Step }
 import ./wrapping { Row, Wrapped }
 
 // What's shown over the editor, if anything.
-pub type Mode = editing | confirming(Draft)
+pub type Mode = editing | confirming(Draft) | finished(instructions: Text)
 
 pub type App {
   pub readonly mode: Mode = :editing,
@@ -130,6 +131,19 @@ pub fn App.confirm_draft(edit self) {
 fn App.insert_draft(edit self, drafted: Draft) {
   @replace(drafted.start, drafted.end, drafted.text)
   @go_to(@caret(), "Drafted. ^Z takes it back.")
+}
+
+pub fn App.finish(edit self) {
+  finished = instructions.write(@catalog.value, @text) catch unfinished {
+    match unfinished {
+      :flagged(offset) => @go_to(offset, "Mend this step before finishing.")
+      :loose_end(problem) => @go_to(@text.size, "Not finished: {problem}.")
+    }
+
+    return
+  }
+
+  @mode = :finished(finished)
 }
 
 // This is one step for undo.

@@ -1,4 +1,4 @@
-// takeapart PARTS PROCEDURE
+// takeapart PARTS PROCEDURE INSTRUCTIONS
 //
 // An editor for repair manuals, which tracks the parts that are off the machine.
 import cli
@@ -10,24 +10,28 @@ import terminal
 import extra/term_ui as ui
 import ./app { App }
 import ./document { Document }
+import ./finishing { Output }
 import ./parts { Catalog }
 import ./saving { Saving }
 import ./view
 
 // Edits a repair procedure, and tracks which parts are off the machine at each sentence.
 data Options {
-  parts: cli.File,      // the machine's parts, and what blocks what
-  procedure: cli.File,  // the text to edit, which is created if it's missing
+  parts: cli.File,         // the machine's parts, and what blocks what
+  procedure: cli.File,     // the text to edit, which is created if it's missing
+  instructions: cli.File,  // where the finished instructions go, in Markdown
 }
 
-Options is cli.Cli { parts as "PARTS", procedure as "PROCEDURE" }
+Options is cli.Cli {
+  parts as "PARTS", procedure as "PROCEDURE", instructions as "INSTRUCTIONS"
+}
 
 // How long the program has to finish after a signal such as SIGTERM.
 const time_to_stop = 5s
 
 type Failure { message: LogLine }
 
-type State { app: App, saving: Saving }
+type State { app: App, saving: Saving, output: Output }
 
 fn read_catalog(file: cli.File) -> Catalog {
   text = io.read_text(file.path()) catch e { fail Failure { message: "{e}" } }
@@ -43,7 +47,7 @@ fn run_on_screen(edit state: State) -> ui.Ending {
       edit state,
       ui.Options { uses_mouse: false },
       (edit draft, edit provider) => with ui.View = edit provider {
-        view.show(edit draft.app, edit draft.saving)
+        view.show(edit draft.app, edit draft.saving, draft.output)
       },
     )
   }) catch e {
@@ -58,7 +62,15 @@ fn run_on_screen(edit state: State) -> ui.Ending {
 fn run(options: Options) -> ui.Ending {
   catalog = read_catalog(options.parts)
   opened = Document.open(options.procedure.path()) catch e { fail Failure { message: "{e}" } }
-  var state = State { app: App.new(catalog, opened.text), saving: Saving { document: opened } }
+  var state = State {
+    app: App.new(catalog, opened.text),
+    saving: Saving { document: opened },
+    output: Output {
+      path: options.instructions.path(),
+      inputs: [options.parts.path(), options.procedure.path()],
+    },
+  }
+
   ending = run_on_screen(edit state) catch e {
     save_or_print(edit state)
     fail e

@@ -5,7 +5,7 @@ import server/scenarios {
 }
 
 const gearbox: Str = embed "../examples/gearbox.parts"
-const arguments = "gearbox.parts repair.txt"
+const arguments = "gearbox.parts repair.txt repair.md"
 
 const quit = "\x11"
 const save = "\x13"
@@ -119,6 +119,42 @@ test "whatever fails, the file has the old text or the new" with scenarios {
 
     expect read_file("repair.txt") == "New. Old."
       or (code != 130 and read_file("repair.txt") == "Old.")
+  })
+}
+
+test "a repair is written, drafted and finished" with scenarios {
+  with_gearbox(() => {
+    app = start_editor()
+    press(app, "Remove the drain plug. Discard the sealing washer.\x04\x10", "New parts to order")
+    press(app, "\r", "Wrote")
+    expect read_file("repair.md") == """
+      # GX-200 reduction gearbox
+
+      ## New parts to order
+
+      - 1 sealing washer, part number GX-1003
+
+      ## Procedure
+
+      1. Remove the drain plug. Discard the sealing washer.
+
+      ## Reassembly
+
+      2. Fit a new sealing washer.
+      3. Refit the drain plug (30 Nm).
+
+      """
+  })
+}
+
+test "the instructions never replace the parts file or the procedure" with scenarios {
+  with_gearbox(() => {
+    write_file("repair.txt", "Wait.")
+    output = each("gearbox.parts", "./repair.txt")
+    app = start_command("gearbox.parts repair.txt {output}", has_terminal: true)
+    press(app, "", "GX-200")
+    press(app, "\x10\r", "Not written")
+    expect read_file("gearbox.parts") == gearbox and read_file("repair.txt") == "Wait."
   })
 }
 

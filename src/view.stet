@@ -2,15 +2,17 @@
 import extra/term_ui as ui
 import extra/tui { Style }
 import ./app { App }
+import ./finishing { Output }
 import ./machine { Machine, Move, Tally }
 import ./saving { Saving }
 import ./text_pane { flag_style, muted }
 
 // This runs again after every key or timer, so the state only changes inside a handler.
-pub fn show(edit app: App, edit saving: Saving) {
+pub fn show(edit app: App, edit saving: Saving, output: Output) {
   saving.handle_events(app.text)
   if ui.is_pressed(:char('n'), mods: :ctrl) { app.go_to_next_flag() }
   if ui.is_pressed(:char('d'), mods: :ctrl) { app.draft_reassembly() }
+  if ui.is_pressed(:char('p'), mods: :ctrl) { app.finish() }
   ui.on_event(event => app.edit_text(event))
 
   ui.row(height: :fill, () => {
@@ -26,8 +28,12 @@ pub fn show(edit app: App, edit saving: Saving) {
 
   ui.panel("This sentence", height: :fixed(4), padding: (1, 0), () => current_sentence(app))
   status_line(app, saving)
-  ui.label("^D draft reassembly  ^N next flag  ^Q quit", style: muted)
-  if app.mode is :confirming(_) { confirm_draft(edit app) }
+  ui.label("^D draft reassembly  ^N next flag  ^P finish  ^Q quit", style: muted)
+  match app.mode {
+    :editing => {}
+    :confirming(_) => confirm_draft(edit app)
+    :finished(instructions) => finishing.show(edit app, output, instructions)
+  }
 }
 
 fn confirm_draft(edit app: App) {

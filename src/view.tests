@@ -20,8 +20,11 @@ fn Desk.new(procedure: Str, size: (Int, Int) = (80, 20)) -> Desk {
 }
 
 fn Desk.frame_after(edit self, keys: Str) -> tui.Frame {
+  output = Output { path: "repair.md", inputs: [] }
   @session.send_keys(keys)
-  @session.render((edit provider) => with ui.View = edit provider { show(edit @app, edit @saving) })
+  @session.render((edit provider) => with ui.View = edit provider {
+    show(edit @app, edit @saving, output)
+  })
 }
 
 // Returns the text on the screen after these keys are typed.
@@ -101,4 +104,14 @@ test "a reassembly that's there is only replaced once that's confirmed" {
   expect desk.app.text.ends_with(
     "# Reassembly\nRefit the cover.\nRefit the four cover screws (25 Nm).\n"
   )
+}
+
+const finish_key = "\x10"
+
+test "Ctrl-P says what's left to do, and then shows the instructions" {
+  expect Desk.new("Remove the cover.").press(finish_key).contains("Mend this step before finishing")
+  var desk = Desk.new("{opening}Discard the seal.")
+  expect desk.press(finish_key).contains("Not finished: the cover screws are still to be fitted.")
+  expect desk.press("{draft_key}{finish_key}").contains("- 1 seal, part number R-20")
+  expect not desk.press("\x1b").contains("R-20") and not Fs.files.has("repair.md")
 }

@@ -27,7 +27,8 @@ fn main() {
   }
 
   io.save("parts", "machine: Winch\npart: cover\n")
-  :started(child) = exec.start("{program} parts repair.txt", options) else panic("it didn't start")
+  :started(child) =
+    exec.start("{program} parts repair.txt repair.md", options) else panic("it didn't start")
   terminal = Exec.stream(child, :input) else panic("it has no terminal")
   var screen = tui.Pane.new(80, 24, 0)
   wait_for(terminal, edit screen, "Winch")
