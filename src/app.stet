@@ -8,7 +8,12 @@ import ./review { Review, Step }
 import ./wrapping { Row, Wrapped }
 
 // What's shown over the editor, if anything.
-pub type Mode = editing | confirming(Draft) | finished(instructions: Text)
+pub type Mode =
+  | editing
+  | confirming(Draft)
+  | finished(instructions: Text)
+  | parts(selected: Size)
+  | help
 
 pub type App {
   pub readonly mode: Mode = :editing,
@@ -88,6 +93,10 @@ fn App.move_by_rows(edit self, distance: Int, goal_column: Int?) {
 }
 
 pub fn App.resume_editing(edit self) { @mode = :editing }
+
+pub fn App.show_parts(edit self, selected: Size) { @mode = :parts(selected) }
+
+pub fn App.show_help(edit self) { @mode = :help }
 
 // After the last flag, this goes back to the first.
 pub fn App.go_to_next_flag(edit self) {

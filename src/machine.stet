@@ -183,7 +183,8 @@ fn Machine.fault(self, move: Move) -> Fault? {
   if move.action == :refit and part.is_single_use { :needs_new } else { none }
 }
 
-fn Machine.fitted_cover(self, id: Size) -> Size? {
+// Returns a part that blocks this one, and is still fitted.
+pub fn Machine.fitted_cover(self, id: Size) -> Size? {
   for cover, part in @parts.value {
     if part.beneath.has(id) and @tallies[cover].fitted > 0 { return cover }
   }

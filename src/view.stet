@@ -4,6 +4,7 @@ import extra/tui { Style }
 import ./app { App }
 import ./finishing { Output }
 import ./machine { Machine, Move, Tally }
+import ./reference
 import ./saving { Saving }
 import ./text_pane { flag_style, muted }
 
@@ -13,6 +14,8 @@ pub fn show(edit app: App, edit saving: Saving, output: Output) {
   if ui.is_pressed(:char('n'), mods: :ctrl) { app.go_to_next_flag() }
   if ui.is_pressed(:char('d'), mods: :ctrl) { app.draft_reassembly() }
   if ui.is_pressed(:char('p'), mods: :ctrl) { app.finish() }
+  if ui.is_pressed(:function(1)) { app.show_help() }
+  if ui.is_pressed(:function(2)) { app.show_parts(0) }
   ui.on_event(event => app.edit_text(event))
 
   ui.row(height: :fill, () => {
@@ -28,11 +31,13 @@ pub fn show(edit app: App, edit saving: Saving, output: Output) {
 
   ui.panel("This sentence", height: :fixed(4), padding: (1, 0), () => current_sentence(app))
   status_line(app, saving)
-  ui.label("^D draft reassembly  ^N next flag  ^P finish  ^Q quit", style: muted)
+  ui.label("F1 help  F2 parts  ^D draft reassembly  ^N next flag  ^P finish  ^Q quit", style: muted)
   match app.mode {
     :editing => {}
     :confirming(_) => confirm_draft(edit app)
     :finished(instructions) => finishing.show(edit app, output, instructions)
+    :parts(selected) => reference.show_parts(edit app, selected)
+    :help => reference.show_help(edit app)
   }
 }
 

@@ -115,3 +115,17 @@ test "Ctrl-P says what's left to do, and then shows the instructions" {
   expect desk.press("{draft_key}{finish_key}").contains("- 1 seal, part number R-20")
   expect not desk.press("\x1b").contains("R-20") and not Fs.files.has("repair.md")
 }
+
+test "F2 counts every part at the caret" {
+  var desk = Desk.new("Remove two cover screws. Replace one.")
+  rows =
+    desk.press("{to_end}\x1bOQ").lines().map(line => line.trim_prefix("│").words().list().join(" "))
+  expect rows.has("cover screw 4 1 3 1 1 │") and rows.has("seal (replace) 1 0 1 0 0 cover │")
+  expect desk.press("{down}\x1bOQ").contains("This sentence")
+}
+
+test "F1 shows the help, where typing changes nothing" {
+  var desk = Desk.new("")
+  expect desk.press("\x1bOPx").contains("draft the reassembly") and desk.app.text == ""
+  expect desk.press("\x1b").contains("This sentence")
+}
