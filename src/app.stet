@@ -1,5 +1,6 @@
 // The state of the editor, and what the writer can do to it. There are no ports here.
 import extra/tui
+import ./completion
 import ./draft { Draft }
 import ./instructions
 import ./machine { Machine }
@@ -74,6 +75,7 @@ pub fn App.edit_text(edit self, event: tui.Event) -> Bool {
     :key(:home, :ctrl) => @editor.set_cursor(0)
     :key(:end, :ctrl) => @editor.set_cursor(@text.size)
     :key(:enter, :plain) => @replace(@caret(), @caret(), "\n")
+    :key(:tab, :plain) => @complete_name()
     :key(:char('z'), :ctrl) => _ = @editor.undo()
     :key(:char('r'), :ctrl) => _ = @editor.redo()
     else => if not @editor.handle_event(event) { return false }
@@ -81,6 +83,16 @@ pub fn App.edit_text(edit self, event: tui.Event) -> Bool {
 
   @refresh()
   true
+}
+
+fn App.complete_name(edit self) {
+  found = completion.complete(@catalog.parts, @editor.before_cursor) else {
+    @notice = "Type the start of a part's name, and then Tab."
+    return
+  }
+
+  @replace(@caret(), @caret(), found.addition)
+  if found.names.size > 1 { @notice = found.names.join(", ") }
 }
 
 fn App.move_by_rows(edit self, distance: Int, goal_column: Int?) {

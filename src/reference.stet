@@ -54,6 +54,7 @@ const help = """
   ^D  draft the reassembly         ^P  preview and write the instructions
   ^N  go to the next flag          F2  count every part at the caret
   ^Z  undo      ^R  redo           ^K  cut to the line's end    ^Y  paste
+  Tab complete a part's name       Ctrl-Home, Ctrl-End  go to either end
   ^Q  quit      ^S  save now (changes are also saved every second)
 
   # Sentences

@@ -1,6 +1,7 @@
 // A Session runs the view with no terminal.
 import system { FakeDisk }
 import ./document { Document }
+import ./review
 import ./samples { housing, opening }
 
 with Fs, Disk, FileInfo, FileControl = FakeDisk.new()
@@ -128,4 +129,52 @@ test "F1 shows the help, where typing changes nothing" {
   var desk = Desk.new("")
   expect desk.press("\x1bOPx").contains("draft the reassembly") and desk.app.text == ""
   expect desk.press("\x1b").contains("This sentence")
+}
+
+test "Tab completes a part's name" {
+  var desk = Desk.new("")
+  expect desk.press("Remove a co\t").contains("cover screw, cover")
+  expect desk.press(" s\t.").contains("Remove a cover screw.")
+}
+
+type Side = Int where 1 <= it <= 90
+
+// This runs on whatever text and screen size, and fails on any panic.
+test "the review always matches the text" (
+  start: Text,
+  picks: [u8; 24],
+  columns: Side,
+  rows: Side,
+) {
+  keys: List<Str> = [
+    opening,
+    "Discard the seal. ",
+    "é歯\u{301}",
+    "\r",
+    "\t",
+    "\x7f",
+    "\x1b[3~",
+    "\x1b[D",
+    up,
+    down,
+    to_end,
+    "\x1b[5~",
+    "\x1a",
+    "\x12",
+    "\x0b",
+    "\x19",
+    draft_key,
+    next_flag,
+    finish_key,
+    "\x1bOP",
+    "\x1bOQ",
+    "\x1b",
+  ]
+
+  var desk = Desk.new(start, (columns, rows))
+  for pick in picks {
+    key = keys[pick % keys.size]
+    _ = desk.press(if key == opening { "\x1b[200~{key}\x1b[201~" } else { copy key })
+    expect desk.app.review.steps == review.Review.new(housing(), desk.app.text).steps
+  }
 }
