@@ -68,6 +68,18 @@ fn is_phrase_end(tokens: [Token], at: Size) -> Bool {
   not token.is_word or linking_words.has(token.key) or is_adverb(token.key)
 }
 
+// Rules out the small words, and those such as "leave" that don't touch the part.
+pub fn could_be_verb(word: Str) -> Bool {
+  not linking_words.has(word)
+    and not hands_off_words.has(word)
+    and not is_adverb(word)
+    and modifier_of(word) is none
+}
+
+const hands_off_words: Set<Text> = Set.of([
+  "above", "behind", "below", "beneath", "inside", "keep", "leave", "note", "once", "order", "see",
+])
+
 pub fn starts_object(catalog: Catalog, tokens: [Token], at: Size) -> Bool {
   word = tokens.get(at)?.key else return false
   modifier_of(word) is not none or is_pronoun(word) or catalog.name_at(tokens[at..]) is not none

@@ -52,6 +52,7 @@ fn Step.follow(edit self, instruction: Instruction, edit current: Machine) {
   match instruction {
     :unknown_part(name) => @flags.push("The parts file has nothing called “{name}”.")
     :no_object(verb) => @flags.push("Say which part to {verb}.")
+    :misspelled(intended) => @flags.push("Did you mean “{intended}”?")
     :act(verb, target) => for move in moves_for(verb, target, current) {
       fault = current.apply(move)
       if fault is some(found) { @flags.push_unique(explain(found, move, current)) }

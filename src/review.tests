@@ -19,7 +19,7 @@ test "a step that reaches through something is flagged" {
   expect flags("Remove three cover screws. Remove the cover.")
     == ["Can't reach the cover: one cover screw is still fitted."]
 
-  verb = each("Remove", "Discard", "Inspect", "Replace")
+  verb = each("Remove", "Discard", "Inspect", "Replace", "Heat")
   expect flags("{verb} the seal.") == ["Can't reach the seal: the cover is still fitted."]
 }
 

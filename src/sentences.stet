@@ -4,8 +4,12 @@ import ./phrases { Object, Target }
 import ./verbs { Verb }
 import ./words { Token, key_at }
 
-// The last two are steps that would move something, but don't say which part.
-pub type Instruction = act(Verb, Target) | unknown_part(Text) | no_object(verb: Text)
+// All but `act` are steps that would move something, but can't be followed as they're written.
+pub type Instruction =
+  | act(Verb, Target)
+  | unknown_part(Text)
+  | no_object(verb: Text)
+  | misspelled(intended: Text)
 
 // The range is in bytes from the start of the procedure, and a Target's is from the start of the
 // sentence's line.
@@ -76,6 +80,8 @@ fn Reader.read_sentence(edit self, catalog: Catalog, tokens: [Token]) {
       }
     } else if is_command(catalog, tokens, at) {
       at = @read_clause(catalog, tokens, at)
+    } else if starts_clause(tokens, at) {
+      at = @read_other_verb(catalog, tokens, at)
     } else {
       at += 1
     }
@@ -90,17 +96,22 @@ fn is_prohibition(tokens: [Token], at: Size) -> Bool {
   verbs.plain_meaning(verb) is not none
 }
 
+fn starts_clause(tokens: [Token], at: Size) -> Bool {
+  previous = tokens.get(at - 1) else return true
+  not previous.is_word
+    or previous.key is "and" | "or" | "but" | "then" | "now" | "first" | "next" | "always" | "also"
+    or phrases.is_adverb(previous.key)
+}
+
 // Tells a verb that gives an order from the same word in "the fit" or "before you remove it".
 fn is_command(catalog: Catalog, tokens: [Token], at: Size) -> Bool {
   if verbs.plain_meaning(tokens[at].key) is none { return false }
-  if at == 0 or not tokens[at - 1].is_word { return true }
+  if starts_clause(tokens, at) { return true }
   match tokens[at - 1].key {
-    "and" | "or" | "but" | "then" | "now" | "first" | "next" | "always" | "also" => true
     // "To remove the cover, ..." only says what the sentence is for.
     "to" => at > 1 and (phrases.starts_object(catalog, tokens, at + 1) or has_particle(tokens, at))
     "the" | "a" | "an" | "new" | "old" | "you" | "will" | "can" => false
-    else => phrases.is_adverb(tokens[at - 1].key)
-      or (catalog.name_at(tokens[at..]) is none and key_at(tokens, at + 1) is "the" | "a" | "all")
+    else => catalog.name_at(tokens[at..]) is none and key_at(tokens, at + 1) is "the" | "a" | "all"
   }
 }
 
@@ -129,6 +140,25 @@ fn Reader.read_clause(edit self, catalog: Catalog, tokens: [Token], start: Size)
   }
 
   if not objects.is_empty() { (@recent, @has_object) = (objects, true) }
+  end
+}
+
+// No list has every verb. Whatever "Heat the bearing" means, the bearing has to be within reach.
+// Returns where to go on from.
+fn Reader.read_other_verb(edit self, catalog: Catalog, tokens: [Token], at: Size) -> Size {
+  word = tokens[at].key
+  if not tokens[at].is_word or not phrases.could_be_verb(word) { return at + 1 }
+  (objects, end) = phrases.read_objects(catalog, tokens, at + 1, @recent)
+  if not objects.any(object => object is :part(_)) { return at + 1 }
+
+  if verbs.intended_by(word) is some(intended) {
+    @instructions.push(:misspelled(intended))
+  } else if catalog.name_at(tokens[at + 1..]) is none {
+    // With no "the" or number after it, the word may be an adjective, as in "spare bearing".
+    @add_instructions(:work_on, word, objects)
+  }
+
+  (@recent, @has_object) = (objects, true)
   end
 }
 

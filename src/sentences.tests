@@ -12,6 +12,7 @@ fn reading(procedure: Str) -> Text {
       :act(verb, target) => "{verb} {catalog.parts[target.part].name}"
       :unknown_part(name) => "{name}?"
       :no_object(verb) => "{verb} what?"
+      :misspelled(intended) => "did you mean {intended}?"
     })
 
     steps.join(", ")
@@ -23,6 +24,7 @@ fn reading(procedure: Str) -> Text {
 test "plain steps" {
   expect reading("Remove the four screws. Discard the seal.") == "remove screw / discard seal"
   expect reading("refit the cover\nReplace the seal") == "fit cover / renew seal"
+  expect reading("Dispose of the seal.") == "discard seal"
   expect reading("Inspect the drive gear for wear.") == "work_on drive gear"
 }
 
@@ -68,6 +70,18 @@ test "a step that moves something unknown is noticed" {
   expect reading("Take the covr off.") == "covr?"
   expect reading("Remove the cover. Remove") == "remove cover / remove what?"
   expect reading("Remove the oil. Check the level.") == " / "
+}
+
+test "any other verb still has to reach its part" {
+  expect reading("Heat the drive gear, then pull it off.")
+    == "work_on drive gear, remove drive gear"
+  expect reading("With the cover off, leave the seal in place. Do not heat the seal.") == " / "
+  expect reading("Spare seal.") == ""
+}
+
+test "a misspelled verb isn't taken for prose" {
+  expect reading("Remove the seal. Discrad it.") == "remove seal / did you mean discard?"
+  expect reading("Remve seal.") == "did you mean remove?"
 }
 
 test "headings, remarks and asides aren't read" {

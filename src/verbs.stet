@@ -7,8 +7,10 @@ pub type Verb = remove | discard | fit | renew | work_on
 pub fn plain_meaning(word: Str) -> Verb? {
   match word {
     "remove" | "unscrew" | "unbolt" | "undo" | "withdraw" | "extract" | "detach" => :remove
-    "discard" | "scrap" => :discard
+    "unclip" | "unplug" | "unfasten" | "disconnect" => :remove
+    "discard" | "scrap" | "dispose" => :discard
     "fit" | "refit" | "install" | "reinstall" | "insert" | "attach" | "reattach" => :fit
+    "mount" | "reconnect" => :fit
     "renew" | "replace" => :renew
     "inspect" | "examine" | "check" | "measure" | "mark" | "clean" | "wipe" | "oil" | "grease" =>
       :work_on
@@ -34,3 +36,21 @@ pub fn meaning_with_particle(word: Str, particle: Str) -> Verb? {
     else => none
   }
 }
+
+// Returns the verb that this word is one slip of the fingers away from.
+pub fn intended_by(word: Str) -> Text? {
+  copy try common_verbs.first_where(verb => is_one_slip_apart(word.bytes, verb.bytes))
+}
+
+const common_verbs: List<Text> = ["remove", "discard", "refit", "install", "replace", "renew"]
+
+// A slip adds, drops or changes a letter, or swaps two.
+fn is_one_slip_apart(typed: [u8], meant: [u8]) -> Bool {
+  var a = typed, b = meant
+  while not a.is_empty() and a.first() == b.first() { (a, b) = (a[1..], b[1..]) }
+  while not a.is_empty() and a.last() == b.last() { (a, b) = (a[..a.size - 1], b[..b.size - 1]) }
+  max(a.size, b.size) == 1 or (a.size == 2 and a.reversed() == b)
+}
+
+expect ["remvoe", "remov", "remoove", "renove"].all(word => intended_by(word) == "remove")
+expect ["remove", "heat", "review", ""].all(word => intended_by(word) is none)
