@@ -8,23 +8,29 @@ import ./app { App }
 pub data Output { path: Path, inputs: List<Path> }
 
 pub fn show(edit app: App, output: Output, instructions: Str) {
-  ui.dialog("finished", "Finished instructions", width: :percent(94), height: :percent(94), () => {
-    lines = instructions.lines()
-    ui.scroll_list("lines", lines.size, index => {
-      line = lines[index]
-      ui.text(if line.is_empty() { " " } else { line }, style: Style {
-        bold: line.starts_with("#"),
+  ui.dialog(
+    "finished",
+    "Finished instructions",
+    width: :percent(100),
+    height: :percent(100),
+    () => {
+      lines = instructions.lines()
+      ui.scroll_list("lines", lines.size, index => {
+        line = lines[index]
+        ui.text(if line.is_empty() { " " } else { line }, style: Style {
+          bold: line.starts_with("#"),
+        })
       })
-    })
 
-    ui.separator()
-    ui.text("Enter writes {output.path.display()}, replacing any that's there. Esc goes back.")
-    if ui.is_pressed(:escape) { app.resume_editing() }
-    if ui.is_pressed(:enter) {
-      app.resume_editing()
-      app.notice = output.write(instructions) catch e { "Not written: {e}" }
-    }
-  })
+      ui.separator()
+      ui.text("Enter writes {output.path.display()}, replacing any that's there. Esc goes back.")
+      if ui.is_pressed(:escape) { app.resume_editing() }
+      if ui.is_pressed(:enter) {
+        app.resume_editing()
+        app.notice = output.write(instructions) catch e { "Not written: {e}" }
+      }
+    },
+  )
 }
 
 // Returns what to tell the writer.

@@ -57,7 +57,8 @@ fn numbered_steps(procedure: Str) -> Text {
     if previous == :blank and kind != :heading { text.add("\n## Procedure\n") }
     if not (kind == :step and previous == :step) { text.add("\n") }
     if kind == :heading {
-      text.add("#{line.trim()}\n")
+      level = line.trim().skip(0, "#") + 1
+      text.add("{"#".repeat(level)} {sentences.heading_title(line)}\n")
     } else if kind == :remark {
       text.add("> {line.trim()}\n")
     } else {

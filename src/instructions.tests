@@ -10,7 +10,7 @@ test "the instructions start with what to order, and number their steps" {
     - Remove the cover.
 
     Replace the seal. Replace it again.
-    # Reassembly
+    #Reassembly
     Refit the cover.
     Refit three cover screws and a new cover screw.
     """

@@ -5,7 +5,7 @@ import ./app { App }
 import ./machine { Machine }
 
 table Column | title: Str   | width: ui.Length | align: ui.Align {
-  part       | "Part"       | :fill            | :left
+  part       | "Part"       | :at_most(26)     | :left
   stock      | "Stock"      | :fit             | :right
   new        | "+ New"      | :fit             | :right
   fitted     | "= Fitted"   | :fit             | :right
