@@ -1,6 +1,5 @@
 // Types into the built program, PROGRAM, on a terminal of its own, and checks what it draws.
-//
-// Keep this to starting, a key or two and quitting. Test whole screens with a ui.Session.
+// The machine has 1,000 nested parts, which is several times as many as a large gearbox.
 import exec
 import io
 import net
@@ -16,6 +15,24 @@ fn wait_for(terminal: net.Conn, edit screen: tui.Pane, text: Str) {
   }
 }
 
+const part_count = 1000
+
+// Every tenth part has to be replaced. The procedure takes off all but the innermost.
+fn write_inputs() {
+  var parts = "machine: Onion\n", procedure = ""
+  for n in 1..=part_count {
+    parts.add("part: layer {n} ring\nquantity: 2\nnumber: R{n}\n")
+    if n % 10 == 0 { parts.add("replace: yes\n") }
+    if n < part_count {
+      parts.add("blocks: layer {n + 1} ring\n")
+      procedure.add("Inspect the layer {n} rings. Remove both layer {n} rings, and clean them.\n")
+    }
+  }
+
+  io.save("parts", parts)
+  io.save("repair.txt", procedure)
+}
+
 fn main() {
   program = settings.program("PROGRAM") else panic("PROGRAM isn't set")
   options = exec.Start {
@@ -26,15 +43,31 @@ fn main() {
     input_permit: exec.any_input(),
   }
 
-  io.save("parts", "machine: Winch\npart: cover\n")
+  write_inputs()
   :started(child) =
     exec.start("{program} parts repair.txt repair.md", options) else panic("it didn't start")
   terminal = Exec.stream(child, :input) else panic("it has no terminal")
   var screen = tui.Pane.new(80, 24, 0)
-  wait_for(terminal, edit screen, "Winch")
+  wait_for(terminal, edit screen, "Onion")
+
+  // Ctrl-End and a sentence, then Ctrl-D, Ctrl-P, Enter and Ctrl-Q.
+  terminal.add("\x1b[1;5FDiscard a layer 1000 ring.".bytes)
+  wait_for(terminal, edit screen, "bench → bin")
+  terminal.add("\x04\x10".bytes)
+  wait_for(terminal, edit screen, "New parts to order")
+  terminal.add("\r".bytes)
+  wait_for(terminal, edit screen, "Wrote repair.md")
   terminal.add("\x11".bytes)
 
   // Read to the end, since it can't end while the terminal's buffer is full.
   while tasks.limit_waits(10s, () => terminal.next()) is not none {}
   if not exec.wait_for_end(child) is :exited(0) { panic("it didn't end cleanly") }
+
+  instructions = io.read_text("repair.md")
+  if instructions.count("part number") != 100 { panic("the order list is wrong") }
+  if not instructions.ends_with("Refit the two layer 1 rings.\n") {
+    panic("the last step is wrong")
+  }
+
+  if not io.read_text("repair.txt").contains("# Reassembly") { panic("the draft wasn't saved") }
 }
