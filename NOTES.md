@@ -17,3 +17,24 @@
 5. A drafted reassembly leaves nothing off the machine, and nothing on the bench.
 6. Finished instructions have no flagged step, and order exactly the new pieces that they fit.
 7. What I wrote is never lost, and the editor never silently overwrites someone else's changes.
+
+## Other rules
+- A step that reaches through something, or is out of order, is flagged and still takes place, so
+  that one missing sentence gives one flag. A step about pieces that aren't there moves nothing.
+- A plural with no number means all the pieces that the step could apply to. A singular means one.
+- A sentence ends at the end of its line. "It" and "them" look back one sentence at most.
+- "Do not remove …", "To remove …," and "before you remove …" move nothing.
+- A step that moves something that isn't in the parts file is flagged. So is a name with extra words
+  after it ("the cover plate"), and a near miss of a common verb ("Discrad").
+- The bench is shown as it is after the sentence that the caret is in.
+- A draft goes in the last section that's headed "Reassembly", or in a new one at the end. It starts
+  from the machine at that point, and is refused while a step above it is flagged. Text that's
+  already in the section is replaced only after a question, and undo brings it back.
+- A draft refits the last part that came off first, and discards old pieces that it can't use.
+- Instructions can only be finished with every part fitted and the bench clear. Each line becomes one
+  numbered step. They replace their file, unless that's the parts file or the procedure.
+- The procedure is saved every second and at exit. If another program has changed it, it's only
+  overwritten on request. If it can't be saved at exit, it's printed and the exit code is 1.
+- A procedure with CR LF line endings keeps them. A byte order mark is dropped.
+- The parts file is read once, at the start. A mistake in it, such as parts that block each other in
+  a circle, stops the program with the line's number.

@@ -1,3 +1,69 @@
 # Take Apart, Put Back
 
-A repair manual editor for the terminal.
+A terminal editor for repair manuals. You write the removal in plain sentences. It shows which parts
+are on the bench at the caret, flags steps that reach through something still fitted, drafts the
+reassembly, and writes the finished instructions with a list of new parts to order.
+
+    stet build
+    cp examples/seal-change.txt tmp/repair.txt
+    tmp/main examples/gearbox.parts tmp/repair.txt tmp/repair.md
+
+The three files are the parts, the procedure (created if it's missing, and saved as you type) and
+the finished instructions. Press Down to watch the bench fill. Then press Ctrl-D to draft the
+reassembly, Ctrl-P and Enter to write the instructions, and Ctrl-Q to quit. F1 lists the other keys,
+and F2 counts every part at the caret.
+
+## The parts file
+
+    machine: GX-200 reduction gearbox
+    untracked: oil, burrs
+
+    part: cover screw
+      quantity: 4
+      blocks: cover
+      note: 25 Nm, in a cross pattern
+
+    part: cover
+      blocks: seal
+
+    part: seal
+      replace: yes
+      number: GX-1120
+
+Only `part` is required, and names it in the singular. Give `plural` if that's irregular. `blocks`
+lists what can't be reached while the part is fitted, `replace: yes` means that a used piece can't
+go back, `number` is for the order list, and `note` is added to the drafted step that fits the part.
+`untracked` lists things that a step may remove without their being counted.
+
+## The sentences
+
+| Write | Or | It means |
+|-|-|-|
+| Remove the four cover screws. | unscrew, withdraw, take off, lift out | machine to bench |
+| Discard the seal. | scrap, throw away | bench to bin |
+| Refit two of the cover screws. | fit, install, put back, press in | bench to machine |
+| Fit a new seal. | | a new piece, which goes on the order list |
+| Replace the seal. | renew | the old one out and a new one in |
+| Inspect the seal. | any other verb | nothing moves, but it has to be within reach |
+
+Steps can be joined, as in "Remove and discard the seal, then fit a new one." Only commands are
+read, so "The seal must be discarded" moves nothing. A part's name turns cyan when a step about it
+has been understood, and the panel below the text says what that step moved. Headings (`#`), text in
+parentheses, and lines that start with `Note:`, `Caution:` or `Warning:` are for the reader alone.
+
+## What's proved and what's tested
+
+Proved, for any parts and any moves:
+- For each part, the numbers fitted, on the bench and discarded add up to the stock plus the
+  replacements. None is negative, and nothing comes back out of the bin.
+- A move is flagged if a part that's listed as blocking it is still fitted, if it fits a cover over
+  a missing piece, or if it refits a piece that has to be replaced. A sound move isn't flagged.
+- The plan for a reassembly never fits a cover before what lies beneath it. It reuses only pieces
+  from the bench, and none that has to be replaced. It fills every place and clears the bench.
+
+Checked on every draft: its sentences read back as exactly the planned moves, with no flag.
+
+Only tested: reading the parts file, turning sentences into moves, turning the plan into moves, the
+order list and the finished text, the screen, and saving. Flags, counts and drafts are compared with
+a separate piece-by-piece model on generated machines. Saving is tried with signals, a full or
+failing disk and two editors at once.
