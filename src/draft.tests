@@ -1,4 +1,3 @@
-import arrays
 import ./samples { housing, opening }
 
 fn redrafted(catalog: Catalog, procedure: Str) -> Text {
@@ -168,10 +167,9 @@ test "flags, counts and drafts agree with the model" (
   }
 
   for id, tally in Review.new(catalog, procedure).end.tallies {
-    expect [tally.fitted, tally.on_bench, tally.discarded] == arrays.map(
-      [Place.fitted, Place.bench, Place.bin],
-      place => workshop.count(listing[id], place),
-    )
+    expect tally.fitted == workshop.count(listing[id], :fitted)
+    expect tally.on_bench == workshop.count(listing[id], :bench)
+    expect tally.discarded == workshop.count(listing[id], :bin)
   }
 
   draft = write(catalog, procedure) catch :nothing_off { Draft { start: 0, end: 0, text: "" } }
