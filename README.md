@@ -56,10 +56,12 @@ parentheses, and lines that start with `Note:`, `Caution:` or `Warning:` are for
 Proved, for any parts and any moves:
 - For each part, the numbers fitted, on the bench and discarded add up to the stock plus the
   replacements. None is negative, and nothing comes back out of the bin.
-- A move is flagged if a part that's listed as blocking it is still fitted, if it fits a cover over
-  a missing piece, or if it refits a piece that has to be replaced. A sound move isn't flagged.
-- The plan for a reassembly never fits a cover before what lies beneath it. It reuses only pieces
-  from the bench, and none that has to be replaced. It fills every place and clears the bench.
+- A move on the machine is flagged if a part that's listed as blocking it is still fitted, if it
+  fits a cover over a missing piece, or if it refits a piece that has to be replaced. A sound move
+  isn't flagged.
+- After moves with no flag, the plan for the reassembly never fits a cover before what lies beneath
+  it. It reuses only pieces from the bench, and none that has to be replaced. It fills every place
+  and clears the bench.
 
 Checked on every draft: its sentences read back as exactly the planned moves, with no flag.
 
