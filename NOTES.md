@@ -1,12 +1,7 @@
 # Notes
 
 ## Open questions
-- Does "Replace the seal" mean a new seal, or putting the old one back? Manuals use it both ways.
-  SPEC.md uses it for new parts, so here it means a new one.
-- May "Discard the seal" stand without a sentence that removes it? Here it may: if none is on the
-  bench, it takes the seal off first, and is flagged if something is in the way.
-- What should "If it is worn, discard the bearing" order? Here the step counts as done, so the
-  mechanic has the part in case it's needed.
+None.
 
 ## Rules that must always hold
 1. No piece appears or vanishes. For each part, the numbers fitted, on the bench and discarded add
@@ -21,6 +16,10 @@
 ## Other rules
 - A step that reaches through something, or is out of order, is flagged and still takes place, so
   that one missing sentence gives one flag. A step about pieces that aren't there moves nothing.
+- "Replace" means a new part, and never putting the old one back.
+- "Discard" takes a fitted part off first if none is on the bench, and is flagged if something is in
+  the way.
+- A conditional step ("If it is worn, discard the bearing") counts as done.
 - A plural with no number means all the pieces that the step could apply to. A singular means one.
 - A sentence ends at the end of its line. "It" and "them" look back one sentence at most.
 - "Do not remove …", "To remove …," and "before you remove …" move nothing.
