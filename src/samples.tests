@@ -20,3 +20,7 @@ pub fn housing() -> Catalog {
 }
 
 pub const opening = "Remove the four cover screws. Remove the cover.\n"
+
+const gearbox_file: [u8] = embed "../examples/gearbox.parts"
+
+pub fn gearbox() -> Catalog { parts.parse(gearbox_file.utf8_lossy()) }
