@@ -70,3 +70,79 @@ test "some steps with off and out are only work, or none" {
 
   expect outcome(step, opened) == ""
 }
+
+// The tests below try whole families of sentences. Their words come from the workshop, and not from
+// the program's lists, and "frob" stands for every verb that nobody has thought of.
+
+const prying: List<Text> = ["pry", "lever", "drift", "draw", "scrape", "peel", "cut", "pull"]
+const cleaning: List<Text> = ["wipe", "clean", "wash", "blow", "dry"]
+const other_work: List<Text> = ["ease", "work", "turn", "loosen", "grease", "put", "frob"]
+
+// VERB and WAY are filled in.
+const phrasings: List<Text> = [
+  "VERB WAY the seal.",
+  "VERB the seal WAY.",
+  "VERB WAY seal.",
+  "VERB seal WAY.",
+  "Carefully VERB the old seal straight WAY.",
+  "VERB the seal gently WAY with a hook.",
+  "VERB the seal up and WAY.",
+  "VERB WAY and inspect the seal.",
+  "Find a hook and VERB WAY the seal.",
+  "Use a hook to VERB WAY the seal.",
+  "Use a hook to VERB the seal WAY.",
+]
+
+fn phrased(phrasing: Str, verb: Str, way: Str) -> Text {
+  phrasing.replace("VERB", verb).replace("WAY", way)
+}
+
+test "work on a covered part is flagged, whatever the verb" {
+  verb = each(prying + cleaning + other_work)
+  for phrasing in phrasings {
+    for way in ["off", "out", "away", "up", "down", "over"] {
+      step = phrased(phrasing, verb, way)
+      expect (step, flags(step).first()) == (step, some(seal_is_covered))
+    }
+  }
+}
+
+test "other ways to work on a covered part are flagged too" {
+  step = each(
+    "Apply a thin film of oil to the seal.",
+    "Apply 2 to 3 drops of fresh, clean oil to the old seal.",
+    "Apply grease and oil to the housing and the seal.",
+    "Use a brush to apply grease to the seal.",
+    "Use a torch to heat the seal.",
+    "Using a hook lever out the seal.",
+    "Hammer in the seal.",
+    "Press down on the seal.",
+    "Bend back the seal.",
+    "Wipe the seal clean.",
+  )
+
+  expect flags(step) == [seal_is_covered]
+}
+
+test "a new part is within reach until it has been fitted and covered" {
+  step = each("Apply grease to the new seal.", "Oil the new seal.")
+  expect flags("{step} {opened}Discard the seal. {step} Fit a new seal. {step}") == []
+  expect flags("{opened}Replace the seal. Refit the cover. {step}") == [seal_is_covered]
+}
+
+test "a part that's said to come off is counted as off, or else the step is flagged" {
+  (verbs, expected) = each((prying, "remove 1 seal"), (other_work, seal_is_unclear), (cleaning, ""))
+
+  verb = each(verbs)
+  for phrasing in phrasings {
+    for way in ["off", "out", "away"] {
+      step = phrased(phrasing, verb, way)
+      expect (step, outcome(step, opened)) == (step, expected)
+    }
+  }
+}
+
+test "a part is pried from where it sits" {
+  step = "{each(prying)} the seal {each("", "carefully")} from its bore."
+  expect outcome(step, opened) == "remove 1 seal"
+}
