@@ -1,17 +1,20 @@
 # Notes
 
 ## Open questions
-None.
+- Is "Ease the gasket away" as doubtful as "Ease the gasket off"? The ticket only names "off" and
+  "out". Here it's flagged too, so that the gasket can't come off uncounted. "From" isn't, since
+  "Heat the bearing from below" is plain work, and so "Ease the seal from its bore" moves nothing.
 
 ## Rules that must always hold
 1. No piece appears or vanishes. For each part, the numbers fitted, on the bench and discarded add
    up to the original stock plus the replacements.
-2. A step that reaches through something still fitted is always flagged.
+2. A command to work on a part that's behind something still fitted is flagged, whatever its verb.
 3. A drafted reassembly never fits a cover before what lies beneath it.
 4. A drafted reassembly never reuses a discarded piece, or a used one that has to be replaced.
 5. A drafted reassembly leaves nothing off the machine, and nothing on the bench.
 6. Finished instructions have no flagged step, and order exactly the new pieces that they fit.
 7. What I wrote is never lost, and the editor never silently overwrites someone else's changes.
+8. A part that I say comes off is either counted as off, or the step is flagged.
 
 ## Other rules
 - A step that reaches through something, or is out of order, is flagged and still takes place, so
@@ -20,6 +23,8 @@ None.
 - "Discard" takes a fitted part off first if none is on the bench, and is flagged if something is in
   the way.
 - A conditional step ("If it is worn, discard the bearing") counts as done.
+- Verbs in a row that mean the same ("Cut and peel the gasket off") move the part once.
+- A new piece is within reach until its part has been renewed and is all fitted.
 - A plural with no number means all the pieces that the step could apply to. A singular means one.
 - A sentence ends at the end of its line. "It" and "them" look back one sentence at most.
 - "Do not remove …", "To remove …," and "before you remove …" move nothing.

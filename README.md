@@ -40,16 +40,25 @@ go back, `number` is for the order list, and `note` is added to the drafted step
 | Write | Or | It means |
 |-|-|-|
 | Remove the four cover screws. | unscrew, withdraw, take off, lift out | machine to bench |
+| Pry the seal out. | lever, drift, draw, scrape, peel, cut; with off, out, away or from | machine to bench |
 | Discard the seal. | scrap, throw away | bench to bin |
 | Refit two of the cover screws. | fit, install, put back, press in | bench to machine |
 | Fit a new seal. | | a new piece, which goes on the order list |
 | Replace the seal. | renew | the old one out and a new one in |
-| Inspect the seal. | any other verb | nothing moves, but it has to be within reach |
+| Inspect the seal. | any other verb, even with up, down or over; apply … to | nothing moves, but it has to be within reach |
+| Wipe off the seal. | clean, wash, blow, dry; with off or out | the same |
+| Ease out the seal. | any other verb with off, out or away, except leave and keep | nothing moves, and it's flagged if one is fitted: write "remove" |
 
 Steps can be joined, as in "Remove and discard the seal, then fit a new one." Only commands are
 read, so "The seal must be discarded" moves nothing. A part's name turns cyan when a step about it
 has been understood, and the panel below the text says what that step moved. Headings (`#`), text in
 parentheses, and lines that start with `Note:`, `Caution:` or `Warning:` are for the reader alone.
+
+The reading has limits:
+- A part that's only mentioned in passing ("Measure the play in the bearings") isn't checked.
+- "Pull the bearings" alone moves nothing. Say "off", "out", "away" or "from".
+- A verb that the editor doesn't know needs "the" or a number. "Heat bearing" reads like "Spare
+  bearing", and isn't checked.
 
 ## What's proved and what's tested
 

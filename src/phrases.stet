@@ -51,7 +51,9 @@ fn modifier_of(word: Str) -> Modifier? {
   }
 }
 
-pub fn is_adverb(word: Str) -> Bool { word.ends_with("ly") and not word.ends_with("assembly") }
+pub fn is_adverb(word: Str) -> Bool {
+  word.ends_with("ly") and not word.ends_with("assembly") and not verbs.is_applying(word)
+}
 
 fn is_pronoun(word: Str) -> Bool { word is "it" | "them" | "one" | "ones" }
 
@@ -62,10 +64,20 @@ const linking_words: Set<Text> = Set.of([
   "while", "with", "without",
 ])
 
+// These may trail a name, as in "wipe the seal clean", or be part of one, as in "cover down pipe".
+fn is_trailing(word: Str) -> Bool {
+  word is "up" | "down" | "straight" | "well" | "clean" | "dry"
+}
+
 // A name only counts if the phrase ends there. So "the cover plate" is never taken for the cover.
 fn is_phrase_end(tokens: [Token], at: Size) -> Bool {
-  token = tokens.get(at) else return true
-  not token.is_word or linking_words.has(token.key) or is_adverb(token.key)
+  var next = at
+  while is_trailing(words.key_at(tokens, next)) { next += 1 }
+  token = tokens.get(next) else return true
+  not token.is_word
+    or linking_words.has(token.key)
+    or is_adverb(token.key)
+    or (next > at and token.key is "the" | "its")
 }
 
 // Rules out the small words, and those such as "leave" that don't touch the part.
@@ -82,8 +94,13 @@ const hands_off_words: Set<Text> = Set.of([
 
 pub fn starts_object(catalog: Catalog, tokens: [Token], at: Size) -> Bool {
   word = tokens.get(at)?.key else return false
-  modifier_of(word) is not none or is_pronoun(word) or catalog.name_at(tokens[at..]) is not none
+  is_determiner(word) or catalog.name_at(tokens[at..]) is not none
 }
+
+// Words such as "the", "two" and "it", which can only start an object.
+pub fn is_determiner(word: Str) -> Bool { modifier_of(word) is not none or is_pronoun(word) }
+
+pub fn has_part(objects: [Object]) -> Bool { objects.any(object => object is :part(_)) }
 
 // Reads a list of objects from `start`, and returns where it ends. "It" and "them" stand for
 // `recent`. The list is empty if nothing is named there.

@@ -53,12 +53,22 @@ fn Step.follow(edit self, instruction: Instruction, edit current: Machine) {
     :unknown_part(name) => @flags.push("The parts file has nothing called “{name}”.")
     :no_object(verb) => @flags.push("Say which part to {verb}.")
     :misspelled(intended) => @flags.push("Did you mean “{intended}”?")
-    :act(verb, target) => for move in moves_for(verb, target, current) {
-      fault = current.apply(move)
-      if fault is some(found) { @flags.push_unique(explain(found, move, current)) }
-      if fault is some(:impossible(_)) { return }
-      @moves.push(move)
+    :act(verb, target) => {
+      @make(moves_for(verb, target, current), edit current)
+      if verb == :unclear and current.tallies[target.part].fitted > 0 {
+        @flags.push_unique("If the {current.parts[target.part].name} comes off, write “remove”.")
+      }
     }
+  }
+}
+
+// Stops at a move that's impossible.
+fn Step.make(edit self, moves: [Move], edit current: Machine) {
+  for move in moves {
+    fault = current.apply(move)
+    if fault is some(found) { @flags.push_unique(explain(found, move, current)) }
+    if fault is some(:impossible(_)) { return }
+    @moves.push(move)
   }
 }
 
@@ -70,7 +80,7 @@ fn moves_for(verb: Verb, target: Target, current: Machine) -> List<Move> {
   // With no number, a step is about all the pieces that it could apply to. If there are none, it's
   // about the whole quantity, and so is flagged.
   available = match verb {
-    :remove | :work_on => tally.fitted
+    :remove | :work_on | :unclear => tally.fitted
     :discard => if tally.on_bench > 0 { tally.on_bench } else { tally.fitted }
     :fit if target.age != :new => min(tally.on_bench, missing)
     :fit | :renew => missing
@@ -94,8 +104,9 @@ fn moves_for(verb: Verb, target: Target, current: Machine) -> List<Move> {
       ]
     }
     // Loose pieces, and new ones that are still in their box, are within reach.
-    :work_on if tally.on_bench > 0 or target.age == :new => []
-    :work_on => [(:reach, count)]
+    :work_on | :unclear if tally.on_bench > 0 and target.age != :new => []
+    :work_on | :unclear if target.age == :new and (missing > 0 or tally.replacements == 0) => []
+    :work_on | :unclear => [(:reach, count)]
   }
 
   wanted.filter_map(((action, pieces)) => Move {

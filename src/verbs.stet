@@ -1,7 +1,22 @@
 // The verbs that the editor understands.
 
 // `renew` swaps pieces for new ones. `work_on` moves nothing, but has to reach the part.
-pub type Verb = remove | discard | fit | renew | work_on
+// `unclear` is work that may or may not take the part off, as in "ease out".
+pub type Verb = remove | discard | fit | renew | work_on | unclear
+
+pub fn Verb.moves_parts(self) -> Bool { self is not :work_on | :unclear }
+
+// No list has every verb. Whatever "Heat the bearing" means, the bearing has to be within reach.
+pub fn meaning(word: Str, particle: Str) -> Verb {
+  if meaning_with_particle(word, particle) is some(verb) { return verb }
+  plain = plain_meaning(word) else :work_on
+  is_unclear = plain == :work_on and is_outward(particle) and not is_cleaning(word)
+  if is_unclear { :unclear } else { plain }
+}
+
+pub fn is_cleaning(word: Str) -> Bool { word is "wipe" | "clean" | "wash" | "blow" | "dry" }
+
+pub fn is_outward(particle: Str) -> Bool { particle is "off" | "out" | "away" }
 
 // What a verb means by itself. Many mean something else with a particle, as in "lift off".
 pub fn plain_meaning(word: Str) -> Verb? {
@@ -16,21 +31,29 @@ pub fn plain_meaning(word: Str) -> Verb? {
       :work_on
     "lubricate" | "adjust" | "turn" | "rotate" | "loosen" | "slacken" | "tighten" | "torque" =>
       :work_on
-    "take" | "put" | "throw" | "lift" | "pull" | "pry" | "prise" | "screw" => :work_on
-    "press" | "push" | "drive" | "slide" | "tap" | "knock" => :work_on
-    else => none
+    "take" | "put" | "throw" => :work_on
+    else => if is_pull(word) or is_push(word) { :work_on } else { none }
   }
 }
 
+fn is_pull(word: Str) -> Bool {
+  word is "lift" | "pull" | "pry" | "prise" | "lever" | "drift" | "draw" | "scrape" | "peel" | "cut"
+}
+
+fn is_push(word: Str) -> Bool {
+  word is "press" | "push" | "drive" | "slide" | "tap" | "knock" | "screw"
+}
+
+// These name what they work on after "to".
+pub fn is_applying(word: Str) -> Bool { word is "apply" | "reapply" }
+
 // "Put the cover on the bench" doesn't fit it, so "put" needs "back".
 pub fn meaning_with_particle(word: Str, particle: Str) -> Verb? {
-  is_pull = word is "lift" | "pull" | "pry" | "prise"
-  is_push = word is "press" | "push" | "drive" | "slide" | "tap" | "knock" | "screw"
   match particle {
     "off" | "out" | "away" if word == "throw" => :discard
-    "off" | "out" | "away" if is_pull or is_push or word == "take" => :remove
-    "from" if is_pull or is_push => :remove
-    "in" | "into" | "onto" if is_push => :fit
+    "off" | "out" | "away" if is_pull(word) or is_push(word) or word == "take" => :remove
+    "from" if is_pull(word) or is_push(word) => :remove
+    "in" | "into" | "onto" if is_push(word) => :fit
     "on" if word is "slide" | "screw" => :fit
     "back" if word == "put" => :fit
     else => none

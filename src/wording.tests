@@ -146,3 +146,39 @@ test "a part is pried from where it sits" {
   step = "{each(prying)} the seal {each("", "carefully")} from its bore."
   expect outcome(step, opened) == "remove 1 seal"
 }
+
+test "off and out that aren't about taking a part off give no flag" {
+  step = each(
+    "Check the drain plug and turn off the pump.",
+    "Switch off and check the drain plug.",
+    "Guard off, check the drain plug.",
+    "Wipe the dirt and grease off the drain plug.",
+    "Keep sand and swarf out of the bearings.",
+    "Measure the play in the bearings.",
+    "Check for wear and play in the bearings.",
+    "Check for oil on the seal.",
+    "Look for a loose screw in the cover.",
+    "Leave the cover and gasket off and check the drain plug.",
+    "Pull the drain plug.",
+  )
+
+  expect outcome(step) == ""
+}
+
+test "a part comes off once, however many words say so" {
+  step = each(
+    "Loosen and pull the seal out.",
+    "Cut and peel the seal off.",
+    "Ease out and remove the seal.",
+    "Using a hammer and drift, remove the seal.",
+  )
+
+  expect outcome(step, opened) == "remove 1 seal"
+}
+
+test "dirt and tools don't stand in for the part" {
+  expect outcome("Remove the drain plug, wipe off the oil and refit it.")
+    == "remove 1 drain plug, refit 1 drain plug"
+  expect outcome("Discard the seal using a hammer and drift.", opened)
+    == "remove 1 seal, discard 1 seal"
+}
