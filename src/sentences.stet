@@ -3,6 +3,7 @@ import ./parts { Catalog }
 import ./phrases { Object, Target }
 import ./verbs { Verb }
 import ./words { Token, key_at }
+import ./clauses
 
 // All but `act` are steps that would move something, but can't be followed as they're written.
 pub type Instruction =
@@ -78,9 +79,9 @@ fn Reader.read_sentence(edit self, catalog: Catalog, tokens: [Token]) {
       while at < tokens.size and tokens[at].is_word and tokens[at].key is not "then" | "but" {
         at += 1
       }
-    } else if is_command(catalog, tokens, at) {
+    } else if clauses.is_command(catalog, tokens, at) {
       at = @read_clause(catalog, tokens, at)
-    } else if starts_clause(tokens, at) or (at > 1 and tokens[at - 1].key == "to") {
+    } else if clauses.starts_clause(tokens, at) or (at > 1 and tokens[at - 1].key == "to") {
       at = @read_other_verb(catalog, tokens, at)
     } else {
       at += 1
@@ -96,75 +97,16 @@ fn is_prohibition(tokens: [Token], at: Size) -> Bool {
   verbs.plain_meaning(verb) is not none
 }
 
-fn starts_clause(tokens: [Token], at: Size) -> Bool {
-  previous = tokens.get(at - 1) else return true
-  not previous.is_word
-    or previous.key is "and" | "or" | "but" | "then" | "now" | "first" | "next" | "always" | "also"
-    or phrases.is_adverb(previous.key)
-}
-
-// Tells a verb that gives an order from the same word in "the fit" or "before you remove it".
-fn is_command(catalog: Catalog, tokens: [Token], at: Size) -> Bool {
-  if verbs.plain_meaning(tokens[at].key) is none or is_listed_noun(tokens, at) { return false }
-
-  if starts_clause(tokens, at) { return true }
-  is_taken_out = has_particle(tokens, at) and verbs.is_outward(key_at(tokens, at + 1))
-  after_verb = key_at(tokens, if is_taken_out { at + 2 } else { at + 1 })
-  match tokens[at - 1].key {
-    // "To remove the cover, ..." only says what the sentence is for.
-    "to" => {
-      (_, end) = read_command(tokens, at)
-      at > 1 and (phrases.starts_object(catalog, tokens, end) or has_particle(tokens, at))
-    }
-    "the" | "a" | "an" | "new" | "old" | "you" | "will" | "can" => false
-    else => catalog.name_at(tokens[at..]) is none and after_verb is "the" | "a" | "all"
-  }
-}
-
-const kinds_of_dirt: List<Text> = [
-  "debris", "dirt", "dust", "grease", "grit", "oil", "paint", "residue", "rust", "sealant", "water",
-]
-
-// Whether a word that could be a verb only ends a list, as in "use a hammer and drift" or "wipe the
-// dirt and grease off the cover".
-fn is_listed_noun(tokens: [Token], at: Size) -> Bool {
-  if key_at(tokens, at - 1) is not "and" | "or" { return false }
-  (word, next) = (key_at(tokens, at), key_at(tokens, at + 1))
-  if word is "drift" | "lever" { return next is "," | "." | ";" | "" }
-  kinds_of_dirt.has(word)
-    and verbs.is_outward(next)
-    and tokens[..at].any(token => verbs.is_cleaning(token.key) or token.key is "scrape" | "keep")
-}
-
-// Whether a verb that's here, known or not, has something after it to act on.
-fn opens_command(catalog: Catalog, tokens: [Token], at: Size) -> Bool {
-  verb = tokens.get(at) else return false
-  if not verb.is_word or not phrases.could_be_verb(verb.key) { return false }
-  (commands, end) = read_commands(tokens, at)
-  names_part = catalog.name_at(tokens[end..]) is some((:singular(_) | :plural(_), _))
-  verbs.is_applying(verb.key)
-    or phrases.is_determiner(key_at(tokens, end))
-    or commands.any(command => verbs.meaning(command.word, command.particle else "") != :work_on)
-    or (names_part and is_command(catalog, tokens, at) and catalog.name_at(tokens[at..]) is none)
-}
-
-fn has_particle(tokens: [Token], at: Size) -> Bool {
-  verbs.meaning_with_particle(tokens[at].key, key_at(tokens, at + 1)) is not none
-}
-
-// A verb as it's written, with the particle that came before its object, if any.
-type Command { word: Text, particle: Text? }
-
 // Reads verbs and then their objects, as in "remove and discard the seal and the gasket". Returns
 // where that ends.
 fn Reader.read_clause(edit self, catalog: Catalog, tokens: [Token], start: Size) -> Size {
-  (commands, verbs_end) = read_commands(tokens, start)
+  (commands, verbs_end) = clauses.read_commands(tokens, start)
   var (objects, end) = phrases.read_objects(catalog, tokens, verbs_end, @recent)
 
   // "Remove the seal and discard" leaves out the "it".
   if objects.is_empty() and @has_object { objects = @recent }
 
-  meanings = meanings_of(commands, particle_after(tokens, end))
+  meanings = clauses.meanings_of(commands, clauses.particle_after(tokens, end))
 
   // In "remove the cover, wipe off the oil and refit it", "it" is still the cover.
   is_aside = not phrases.has_part(objects)
@@ -180,10 +122,10 @@ fn Reader.read_clause(edit self, catalog: Catalog, tokens: [Token], start: Size)
 fn Reader.read_other_verb(edit self, catalog: Catalog, tokens: [Token], at: Size) -> Size {
   word = tokens[at].key
   is_verb = tokens[at].is_word and phrases.could_be_verb(word) and verbs.plain_meaning(word) is none
-  if not is_verb or is_listed_noun(tokens, at) { return at + 1 }
+  if not is_verb or clauses.is_listed_noun(tokens, at) { return at + 1 }
 
   // Only "off" or "out" shows that a word before a list of verbs is one of them.
-  (commands, verbs_end) = read_commands(tokens, at)
+  (commands, verbs_end) = clauses.read_commands(tokens, at)
   is_outward = verbs.is_outward(commands[0].particle else "")
   if commands.size > 1 and (not is_outward or catalog.name_at(tokens[at..]) is not none) {
     return at + 1
@@ -194,8 +136,8 @@ fn Reader.read_other_verb(edit self, catalog: Catalog, tokens: [Token], at: Size
   if not phrases.has_part(objects) { return at + 1 }
 
   // "Use a torch to heat the bearing" is an order, but "remove the cover to reach it" isn't.
-  particle = particle_after(tokens, end)
-  is_order = starts_clause(tokens, at)
+  particle = clauses.particle_after(tokens, end)
+  is_order = clauses.starts_clause(tokens, at)
     or is_outward
     or verbs.is_outward(particle)
     or tokens[..at].any(token => token.key == "use")
@@ -208,7 +150,7 @@ fn Reader.read_other_verb(edit self, catalog: Catalog, tokens: [Token], at: Size
   if verbs.intended_by(word) is some(intended) {
     @instructions.push(:misspelled(intended))
   } else if not may_be_adjective {
-    for (verb, written) in meanings_of(commands, particle) {
+    for (verb, written) in clauses.meanings_of(commands, particle) {
       @add_instructions(verb, written, objects)
     }
   }
@@ -227,8 +169,8 @@ fn read_applied_to(
   if not verbs.is_applying(tokens[verb_at].key) { return none }
   var found = List<Object>(), end = verb_at
   for at in verb_at + 1..tokens.size {
-    is_new_command = is_command(catalog, tokens, at) or starts_clause(tokens, at)
-    if is_new_command and opens_command(catalog, tokens, at) { break }
+    is_new_command = clauses.is_command(catalog, tokens, at) or clauses.starts_clause(tokens, at)
+    if is_new_command and clauses.opens_command(catalog, tokens, at) { break }
     if tokens[at].key is ";" | "then" | "but" | "not" | "never" | "don't" { break }
     if tokens[at].key != "to" { continue }
     (objects, objects_end) = phrases.read_objects(catalog, tokens, at + 1, recent)
@@ -239,81 +181,6 @@ fn read_applied_to(
   }
 
   if found.is_empty() { none } else { (found, end) }
-}
-
-// Returns what each verb means, with the word that it was written as.
-fn meanings_of(commands: [Command], particle_after_objects: Str) -> List<(Verb, Text)> {
-  var meanings = commands.map(command => {
-    (verbs.meaning(command.word, command.particle else particle_after_objects), copy command.word)
-  })
-
-  // "Loosen and pull the plug out" leaves no doubt, and "cut and peel it off" takes it off once.
-  if meanings.any(((verb, _)) => verb is :remove | :discard | :renew) {
-    meanings.retain(((verb, _)) => verb != :unclear)
-  }
-
-  meanings.dedup_by(((verb, _)) => verb)
-  meanings
-}
-
-// Finds the particle that follows an object, as in "lift the cover gently up and off".
-fn particle_after(tokens: [Token], start: Size) -> Str {
-  var at = start
-  loop {
-    word = key_at(tokens, at)
-    if verbs.is_outward(word) or word == "from" { return word }
-    is_skipped = phrases.is_adverb(word)
-      or word is "up" | "down" | "back" | "straight" | "clean" | "well"
-      or (word == "and" and at > start and verbs.is_outward(key_at(tokens, at + 1)))
-    if not is_skipped { return key_at(tokens, start) }
-    at += 1
-  }
-}
-
-fn read_commands(tokens: [Token], start: Size) -> (List<Command>, Size) {
-  var commands = List<Command>(), at = start
-  loop {
-    (command, end) = read_command(tokens, at)
-    commands.push(command)
-    at = end
-    while phrases.is_adverb(key_at(tokens, at)) { at += 1 }
-
-    next = phrases.after_separator(tokens, at) else break
-    if verbs.plain_meaning(key_at(tokens, next)) is none { break }
-
-    // "Switch off and check the plug" and "Guard off, check the plug" say nothing of taking it off.
-    ends_list = tokens[next - 1].key == "," and phrases.after_separator(tokens, next + 1) is none
-    stands_alone = ends_list or command.word is "switch" | "shut" | "power"
-    if stands_alone and verbs.meaning(command.word, command.particle else "") == :unclear { break }
-    at = next
-  }
-
-  (commands, at)
-}
-
-// Reads one verb and the small words between it and its object.
-fn read_command(tokens: [Token], start: Size) -> (Command, Size) {
-  word = tokens[start].key
-  var at = start + 1
-  while key_at(tokens, at) is "up" | "down" { at += 1 }
-
-  // A verb that moves a part may have a place here, as in "remove it and discard in the bin".
-  is_work = not verbs.meaning(word, "").moves_parts()
-  if is_work and not has_particle(tokens, start) {
-    if key_at(tokens, at) is "over" | "back" | "aside" { at += 1 }
-  }
-
-  next = key_at(tokens, at)
-  is_particle = match next {
-    _ if verbs.meaning_with_particle(word, next) is not none => true
-    // "Out of the bearings" names a place too, and so does "check for wear and play in them".
-    "off" | "out" | "away" => is_work and key_at(tokens, at + 1) != "of"
-    "in" | "on" => is_work and key_at(tokens, start - 1) is not "and" | "or"
-    else => false
-  }
-
-  if not is_particle { return (Command { word, particle: none }, at) }
-  (Command { word, particle: next }, at + 1)
 }
 
 // Work on something that isn't a part, as in "check the oil level", is just prose.

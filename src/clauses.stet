@@ -1,0 +1,139 @@
+// Finds where the commands in a sentence start, and reads their verbs and particles.
+import ./parts { Catalog }
+import ./phrases
+import ./verbs { Verb }
+import ./words { Token, key_at }
+
+pub fn starts_clause(tokens: [Token], at: Size) -> Bool {
+  previous = tokens.get(at - 1) else return true
+  not previous.is_word
+    or previous.key is "and" | "or" | "but" | "then" | "now" | "first" | "next" | "always" | "also"
+    or phrases.is_adverb(previous.key)
+}
+
+// Tells a verb that gives an order from the same word in "the fit" or "before you remove it".
+pub fn is_command(catalog: Catalog, tokens: [Token], at: Size) -> Bool {
+  if verbs.plain_meaning(tokens[at].key) is none or is_listed_noun(tokens, at) { return false }
+
+  if starts_clause(tokens, at) { return true }
+  is_taken_out = has_particle(tokens, at) and verbs.is_outward(key_at(tokens, at + 1))
+  after_verb = key_at(tokens, if is_taken_out { at + 2 } else { at + 1 })
+  match tokens[at - 1].key {
+    // "To remove the cover, ..." only says what the sentence is for.
+    "to" => {
+      (_, end) = read_command(tokens, at)
+      at > 1 and (phrases.starts_object(catalog, tokens, end) or has_particle(tokens, at))
+    }
+    "the" | "a" | "an" | "new" | "old" | "you" | "will" | "can" => false
+    else => catalog.name_at(tokens[at..]) is none and after_verb is "the" | "a" | "all"
+  }
+}
+
+const kinds_of_dirt: List<Text> = [
+  "debris", "dirt", "dust", "grease", "grit", "oil", "paint", "residue", "rust", "sealant", "water",
+]
+
+// Whether a word that could be a verb only ends a list, as in "use a hammer and drift" or "wipe the
+// dirt and grease off the cover".
+pub fn is_listed_noun(tokens: [Token], at: Size) -> Bool {
+  if key_at(tokens, at - 1) is not "and" | "or" { return false }
+  (word, next) = (key_at(tokens, at), key_at(tokens, at + 1))
+  if word is "drift" | "lever" { return next is "," | "." | ";" | "" }
+  kinds_of_dirt.has(word)
+    and verbs.is_outward(next)
+    and tokens[..at].any(token => verbs.is_cleaning(token.key) or token.key is "scrape" | "keep")
+}
+
+// Whether a verb that's here, known or not, has something after it to act on.
+pub fn opens_command(catalog: Catalog, tokens: [Token], at: Size) -> Bool {
+  verb = tokens.get(at) else return false
+  if not verb.is_word or not phrases.could_be_verb(verb.key) { return false }
+  (commands, end) = read_commands(tokens, at)
+  names_part = catalog.name_at(tokens[end..]) is some((:singular(_) | :plural(_), _))
+  verbs.is_applying(verb.key)
+    or phrases.is_determiner(key_at(tokens, end))
+    or commands.any(command => verbs.meaning(command.word, command.particle else "") != :work_on)
+    or (names_part and is_command(catalog, tokens, at) and catalog.name_at(tokens[at..]) is none)
+}
+
+fn has_particle(tokens: [Token], at: Size) -> Bool {
+  verbs.meaning_with_particle(tokens[at].key, key_at(tokens, at + 1)) is not none
+}
+
+// A verb as it's written, with the particle that came before its object, if any.
+pub data Command { word: Text, particle: Text? }
+
+// Returns what each verb means, with the word that it was written as.
+pub fn meanings_of(commands: [Command], particle_after_objects: Str) -> List<(Verb, Text)> {
+  var meanings = commands.map(command => {
+    (verbs.meaning(command.word, command.particle else particle_after_objects), copy command.word)
+  })
+
+  // "Loosen and pull the plug out" leaves no doubt, and "cut and peel it off" takes it off once.
+  if meanings.any(((verb, _)) => verb is :remove | :discard | :renew) {
+    meanings.retain(((verb, _)) => verb != :unclear)
+  }
+
+  meanings.dedup_by(((verb, _)) => verb)
+  meanings
+}
+
+// Finds the particle that follows an object, as in "lift the cover gently up and off".
+pub fn particle_after(tokens: [Token], start: Size) -> Str {
+  var at = start
+  loop {
+    word = key_at(tokens, at)
+    if verbs.is_outward(word) or word == "from" { return word }
+    is_skipped = phrases.is_adverb(word)
+      or word is "up" | "down" | "back" | "straight" | "clean" | "well"
+      or (word == "and" and at > start and verbs.is_outward(key_at(tokens, at + 1)))
+    if not is_skipped { return key_at(tokens, start) }
+    at += 1
+  }
+}
+
+pub fn read_commands(tokens: [Token], start: Size) -> (List<Command>, Size) {
+  var commands = List<Command>(), at = start
+  loop {
+    (command, end) = read_command(tokens, at)
+    commands.push(command)
+    at = end
+    while phrases.is_adverb(key_at(tokens, at)) { at += 1 }
+
+    next = phrases.after_separator(tokens, at) else break
+    if verbs.plain_meaning(key_at(tokens, next)) is none { break }
+
+    // "Switch off and check the plug" and "Guard off, check the plug" say nothing of taking it off.
+    ends_list = tokens[next - 1].key == "," and phrases.after_separator(tokens, next + 1) is none
+    stands_alone = ends_list or command.word is "switch" | "shut" | "power"
+    if stands_alone and verbs.meaning(command.word, command.particle else "") == :unclear { break }
+    at = next
+  }
+
+  (commands, at)
+}
+
+// Reads one verb and the small words between it and its object.
+fn read_command(tokens: [Token], start: Size) -> (Command, Size) {
+  word = tokens[start].key
+  var at = start + 1
+  while key_at(tokens, at) is "up" | "down" { at += 1 }
+
+  // A verb that moves a part may have a place here, as in "remove it and discard in the bin".
+  is_work = not verbs.meaning(word, "").moves_parts()
+  if is_work and not has_particle(tokens, start) {
+    if key_at(tokens, at) is "over" | "back" | "aside" { at += 1 }
+  }
+
+  next = key_at(tokens, at)
+  is_particle = match next {
+    _ if verbs.meaning_with_particle(word, next) is not none => true
+    // "Out of the bearings" names a place too, and so does "check for wear and play in them".
+    "off" | "out" | "away" => is_work and key_at(tokens, at + 1) != "of"
+    "in" | "on" => is_work and key_at(tokens, start - 1) is not "and" | "or"
+    else => false
+  }
+
+  if not is_particle { return (Command { word, particle: none }, at) }
+  (Command { word, particle: next }, at + 1)
+}
