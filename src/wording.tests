@@ -182,3 +182,33 @@ test "dirt and tools don't stand in for the part" {
   expect outcome("Discard the seal using a hammer and drift.", opened)
     == "remove 1 seal, discard 1 seal"
 }
+
+test "a part that comes off with another is counted, and its new one is ordered" {
+  procedure = """
+    Remove the drain plug with its sealing washer. Discard the sealing washer.
+    Refit the drain plug with a new sealing washer.
+    """
+
+  expect outcome(procedure)
+    == "remove 1 drain plug, remove 1 sealing washer, "
+      + "discard 1 sealing washer, fit_new 1 sealing washer, refit 1 drain plug"
+  expect instructions.write(gearbox(), procedure)
+    .contains("order\n\n- 1 sealing washer, part number GX-1003\n\n")
+}
+
+test "joined parts come off outermost first, but not through another part" {
+  step = "Remove the gasket together with the cover."
+  expect outcome("Remove the cover screws. {step}")
+    == "remove 4 cover screw, remove 1 cover, remove 1 gasket"
+  expect flags(step) == ["Can't reach the cover: the cover screws are still fitted."]
+}
+
+test "a tool, or the state of the machine, moves nothing" {
+  step = each("Remove the seal with a hook.", "Remove the seal with the cover off.")
+  expect outcome(step, opened) == "remove 1 seal"
+}
+
+test "replacing a seal with a new seal replaces it once" {
+  expect outcome("Replace the seal with a new seal.", opened)
+    == "remove 1 seal, discard 1 seal, fit_new 1 seal"
+}
