@@ -179,3 +179,69 @@ test "flags, counts and drafts agree with the model" (
 
   expect listing.all(part => workshop.is_whole(part) and workshop.count(part, :bench) == 0)
 }
+
+type Share { part: Slot, count: Few, is_new: Bool }
+type Group = List<Share> where 2 <= it.size <= 4
+type Joiner = Int where 0 <= it < 4
+
+// Returns the workshop afterward, if a mechanic could do all of these in some order.
+fn Workshop.after_any_order(self, jobs: List<(Deed, Share)>) -> Workshop? {
+  if jobs.is_empty() { return copy self }
+  for at, (deed, share) in jobs {
+    var tried = copy self, rest = copy jobs, is_sound = true
+    _ = rest.remove(at)
+    for _ in 0..share.count { is_sound = is_sound and tried.perform(deed, share.part) }
+    if is_sound and tried.after_any_order(rest) is some(done) { return done }
+  }
+
+  none
+}
+
+fn joined_sentence(jobs: List<(Deed, Share)>, joiner: Joiner) -> Text {
+  listed = jobs.map(((deed, share)) => "{share.count} {wording(deed).1}{names[share.part]}s")
+  joining: List<Str> = ["with", "together with", "along with", "complete with"]
+  "{wording(jobs[0].0).0} {listed[0]} {joining[joiner]} {listed[1..].join(" and ")}.\n"
+}
+
+test "joined parts all move, with no flag if any order would work" (
+  designs: [Design; 5],
+  shuffle: [u8; 5],
+  is_new: [Bool; 5],
+  groups: List<(Bool, Group)>,
+  joiner: Joiner,
+) {
+  var workshop = Workshop.new(designs), procedure = ""
+  catalog = parts.parse(workshop.parts_file())
+
+  // Random groups are seldom sound, so the whole machine first comes apart, and goes back together.
+  whole = listing.sorted_by(part => shuffle[part]).map(part => Share {
+    part: Slot(part),
+    count: designs[part].quantity,
+    is_new: is_new[part] or designs[part].is_single_use,
+  })
+
+  var steps: List<(Bool, List<Share>)> = [(false, whole), (true, whole)]
+  for (is_fitting, shares) in groups { steps.push((is_fitting, shares)) }
+  for (is_fitting, shares) in steps {
+    jobs = shares.map(share => {
+      deed: Deed = if not is_fitting {
+        :take_off
+      } else if share.is_new {
+        :put_new
+      } else {
+        :put_back
+      }
+
+      (deed, share)
+    })
+
+    longer = procedure + joined_sentence(jobs, joiner)
+    done = workshop.after_any_order(jobs)
+    expect Review.new(catalog, longer).flagged_count() == if done is none { 1 } else { 0 }
+    if done is some(next) { (workshop, procedure) = (next, longer) }
+    for id, tally in Review.new(catalog, procedure).end.tallies {
+      expect tally.fitted == workshop.count(listing[id], :fitted)
+      expect tally.on_bench == workshop.count(listing[id], :bench)
+    }
+  }
+}

@@ -212,3 +212,105 @@ test "replacing a seal with a new seal replaces it once" {
   expect outcome("Replace the seal with a new seal.", opened)
     == "remove 1 seal, discard 1 seal, fit_new 1 seal"
 }
+
+const joiners: List<Text> = ["with", "together with", "along with", "complete with"]
+const plug_and_washer_off = "remove 1 drain plug, remove 1 sealing washer"
+
+test "a joined part comes off wherever it's named" {
+  joiner = each(joiners)
+  for phrasing in [
+    "Remove the drain plug WITH the sealing washer.",
+    "Remove the sealing washer, WITH the drain plug.",
+    "Remove the drain plug WITH sealing washer.",
+    "Take out the drain plug WITH its sealing washer.",
+    "Take the drain plug out WITH its sealing washer.",
+    "Take the drain plug WITH its sealing washer out.",
+    "Pull the drain plug WITH the sealing washer off the housing.",
+    "Pull the drain plug WITH the sealing washer from the housing.",
+    "Remove the drain plug from the housing WITH its sealing washer.",
+    "Remove the drain plug with a spanner, WITH its sealing washer.",
+    "Remove the drain plug, using a spanner, WITH its sealing washer.",
+    "Remove the drain plug WITH the sealing washer in one piece.",
+    "Remove the drain plug WITH the sealing washer still attached.",
+    "Remove the drain plug WITH the sealing washer on it.",
+    "Remove the drain plug WITH its sealing washer, with the cover in place.",
+    "Loosen the drain plug and remove it WITH its sealing washer.",
+    "WITH its sealing washer, remove the drain plug.",
+  ] {
+    step = phrasing.replace("WITH", joiner)
+    expect (step, outcome(step)) == (step, plug_and_washer_off)
+  }
+}
+
+test "a part comes off even if it shares an earlier part's verb" {
+  step = each(
+    "Remove the drain plug with a spanner and the sealing washer with a hook.",
+    "Remove the drain plug from the housing and the sealing washer from the plug.",
+    "Take the drain plug out and the sealing washer off.",
+    "Remove the drain plug, then the sealing washer.",
+    "Remove the drain plug and then the sealing washer.",
+    "Remove the drain plug, followed by the sealing washer.",
+    "Remove the drain plug as well as the sealing washer.",
+  )
+
+  expect outcome(step) == plug_and_washer_off
+}
+
+test "joined parts are discarded and replaced together" {
+  joiner = each(joiners)
+  both_in_bin =
+    "remove 1 drain plug, discard 1 drain plug, remove 1 sealing washer, discard 1 sealing washer"
+  expect outcome("Discard the sealing washer {joiner} the drain plug.") == both_in_bin
+  expect outcome("Replace the drain plug {joiner} its sealing washer.")
+    == "{both_in_bin}, fit_new 1 sealing washer, fit_new 1 drain plug"
+}
+
+test "a part that only describes the machine or the work stays where it is" {
+  aside = each(
+    "with the cover off",
+    "with the cover completely off the gearbox",
+    "with the cover and the gasket removed",
+    "with the cover out of the way",
+    "with the cover on the bench",
+    "with the gasket in place",
+    "with the gasket and the circlip still in position",
+    "with the cover off and the gasket out",
+    "with a bearing puller",
+  )
+
+  expect outcome("Remove the seal {aside}.", opened) == "remove 1 seal"
+  expect outcome("Lever the seal out, {aside}.", opened) == "remove 1 seal"
+  expect outcome("{aside}, remove the seal.", opened) == "remove 1 seal"
+  expect outcome("Pull the seal {aside}.", opened) == ""
+}
+
+test "a part that another is lined up with stays where it is" {
+  step = each(
+    "Refit the circlip in line with the key.",
+    "Press the circlip in flush with the output gear.",
+    "Refit the circlip, aligning its gap with the key.",
+    "Refit the circlip so that it engages with the key.",
+    "Refit the circlip and compare it with the gasket.",
+  )
+
+  expect outcome(step.replace("the circlip", "a new circlip"), "{opened}Discard the circlip.")
+    == "fit_new 1 circlip"
+}
+
+test "a part is replaced once, however its new one is named" {
+  step = each(
+    "Replace the seal with a new one.",
+    "Replace the old seal with the seal from the kit.",
+    "Remove and replace the seal with a new seal.",
+    "Remove the seal and replace it with a new seal.",
+  )
+
+  expect outcome(step, opened) == "remove 1 seal, discard 1 seal, fit_new 1 seal"
+}
+
+test "after joined parts, “it” is the first and “them” is all" {
+  before = "Remove the drain plug with its sealing washer."
+  expect outcome("Discard them.", before) == "discard 1 drain plug, discard 1 sealing washer"
+  expect outcome("Refit {each("it", "them")} with a new sealing washer.", before)
+    == "fit_new 1 sealing washer, refit 1 drain plug"
+}
