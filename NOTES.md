@@ -4,6 +4,8 @@
 - Is "Ease the gasket away" as doubtful as "Ease the gasket off"? The ticket only names "off" and
   "out". Here it's flagged too, so that the gasket can't come off uncounted. "From" isn't, since
   "Heat the bearing from below" is plain work, and so "Ease the seal from its bore" moves nothing.
+- Should a misspelled part after "together with" be flagged? The ticket makes whatever isn't listed
+  a tool, so "Remove the cover together with the gaskit" takes off only the cover, with no flag.
 
 ## Rules that must always hold
 1. No piece appears or vanishes. For each part, the numbers fitted, on the bench and discarded add
@@ -23,6 +25,11 @@
 - "Discard" takes a fitted part off first if none is on the bench, and is flagged if something is in
   the way.
 - A conditional step ("If it is worn, discard the bearing") counts as done.
+- "Replace the plug with its washer" renews both. After joined parts, "it" is the part before
+  "with", and "them" is all of them.
+- Parts that share a verb ("Remove the cover screws, then the cover") move in the order written.
+- A part isn't joined by "flush with" or "in line with". Work that moves nothing only has to reach a
+  part after "together with", "along with" or "complete with".
 - Verbs in a row that mean the same ("Cut and peel the gasket off") move the part once.
 - A new piece is within reach until its part has been renewed and is all fitted.
 - A plural with no number means all the pieces that the step could apply to. A singular means one.

@@ -45,6 +45,7 @@ go back, `number` is for the order list, and `note` is added to the drafted step
 | Refit two of the cover screws. | fit, install, put back, press in | bench to machine |
 | Fit a new seal. | | a new piece, which goes on the order list |
 | Replace the seal. | renew | the old one out and a new one in |
+| Remove the plug with its washer. | together with, along with, complete with | both move: off outermost first, on innermost first |
 | Inspect the seal. | any other verb, even with up, down or over; apply … to | nothing moves, but it has to be within reach |
 | Wipe off the seal. | clean, wash, blow, dry; with off or out | the same |
 | Ease out the seal. | any other verb with off, out or away, except leave and keep | nothing moves, and it's flagged if one is fitted: write "remove" |
@@ -57,6 +58,8 @@ parentheses, and lines that start with `Note:`, `Caution:` or `Warning:` are for
 The reading has limits:
 - A part that's only mentioned in passing ("Measure the play in the bearings") isn't checked.
 - "Pull the bearings" alone moves nothing. Say "off", "out", "away" or "from".
+- A listed part after "with" is never taken for a tool, and anything else always is. "With the cover
+  off" and "with the cover in place" only describe the machine.
 - A verb that the editor doesn't know needs "the" or a number. "Heat bearing" reads like "Spare
   bearing", and isn't checked.
 

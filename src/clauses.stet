@@ -78,6 +78,14 @@ pub fn meanings_of(commands: [Command], particle_after_objects: Str) -> List<(Ve
   meanings
 }
 
+pub fn moves_parts(commands: [Command], particle: Str) -> Bool {
+  meanings_of(commands, particle).any(((verb, _)) => verb.moves_parts())
+}
+
+pub fn is_plain_work(commands: [Command], particle: Str) -> Bool {
+  meanings_of(commands, particle).all(((verb, _)) => verb == :work_on)
+}
+
 // Finds the particle that follows an object, as in "lift the cover gently up and off".
 pub fn particle_after(tokens: [Token], start: Size) -> Str {
   var at = start

@@ -15,6 +15,8 @@ pub data Part {
   is_single_use: Bool = false,
   // The parts that can't be reached while any piece of this one is fitted.
   beneath: List<Size> = [],
+  // How many layers of parts lie over this one.
+  depth: Int = 0,
   // Added to the drafted sentence that fits this part, such as a torque.
   fitting_note: Text = "",
 }
@@ -78,7 +80,8 @@ pub fn parse(text: Str) -> Catalog {
     }
   }
 
-  if find_cycle(catalog.parts) is some(id) {
+  blocker_counts = measure_depths(edit catalog.parts)
+  if find_cycle(catalog.parts, blocker_counts) is some(id) {
     fail groups[id + 1][0].mistake("the {catalog.parts[id].name} ends up blocking itself")
   }
 
@@ -190,8 +193,9 @@ fn Catalog.add_blocks(edit self, id: Size, field: Field) {
   }
 }
 
-// Returns a part that lies beneath itself, and so could never be taken off.
-fn find_cycle(parts: [Part]) -> Size? {
+// Peels off the parts from the outside in, and sets their depths. Returns how many blockers each
+// has left, which is none unless some parts block each other in a circle.
+fn measure_depths(edit parts: [Part]) -> List<Int> {
   var blocker_counts = List.filled(parts.size, 0)
   for part in parts {
     for id in part.beneath { blocker_counts[id] += 1 }
@@ -203,12 +207,18 @@ fn find_cycle(parts: [Part]) -> Size? {
   }
 
   while exposed.pop() is some(top) {
-    for id in parts[top].beneath {
+    for id in copy parts[top].beneath {
+      parts[id].depth = max(parts[id].depth, parts[top].depth + 1)
       blocker_counts[id] -= 1
       if blocker_counts[id] == 0 { exposed.push(id) }
     }
   }
 
+  blocker_counts
+}
+
+// Returns a part that lies beneath itself, and so could never be taken off.
+fn find_cycle(parts: [Part], blocker_counts: [Int]) -> Size? {
   // Each part that's left is under another that's left, so going outward has to enter a cycle.
   var stuck = try blocker_counts.find_where(count => count > 0), seen = Set<Size>()
   while not seen.has(stuck) {

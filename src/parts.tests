@@ -28,8 +28,8 @@ test "every field is read, and a part can block one that comes later" {
       beneath: [1, 2],
       fitting_note: "25 Nm",
     },
-    Part { name: "cover", plural: "covers" },
-    Part { name: "seal", plural: "seals", is_single_use: true },
+    Part { name: "cover", plural: "covers", depth: 1 },
+    Part { name: "seal", plural: "seals", is_single_use: true, depth: 1 },
   ]
 }
 

@@ -4,8 +4,15 @@ import ./verbs
 import ./words { Token }
 
 // Some pieces of one part. With no count, it's all those that the verb could apply to. The range
-// is that of the words that name it.
-pub data Target { part: Size, count: Count?, age: Age, start: Size, end: Size }
+// is that of the words that name it. A joined part was named after "with".
+pub data Target {
+  part: Size,
+  count: Count?,
+  age: Age,
+  start: Size,
+  end: Size,
+  is_joined: Bool = false,
+}
 
 pub type Age = unstated | new | used
 
@@ -58,15 +65,16 @@ pub fn is_adverb(word: Str) -> Bool {
 fn is_pronoun(word: Str) -> Bool { word is "it" | "them" | "one" | "ones" }
 
 const linking_words: Set<Text> = Set.of([
-  "after", "again", "against", "all", "and", "as", "aside", "at", "away", "back", "before", "but",
-  "by", "first", "for", "from", "if", "in", "into", "now", "off", "on", "onto", "or", "out", "over",
-  "so", "that", "then", "through", "to", "together", "under", "until", "using", "when", "which",
-  "while", "with", "without",
+  "after", "again", "against", "all", "along", "and", "as", "aside", "at", "away", "back", "before",
+  "but", "by", "first", "followed", "for", "from", "if", "in", "into", "now", "off", "on", "onto",
+  "or", "out", "over", "so", "that", "then", "through", "to", "together", "under", "until", "using",
+  "when", "which", "while", "with", "without",
 ])
 
 // These may trail a name, as in "wipe the seal clean", or be part of one, as in "cover down pipe".
 fn is_trailing(word: Str) -> Bool {
   word is "up" | "down" | "straight" | "well" | "clean" | "dry"
+    or word is "complete" | "still" | "attached" | "fitted" | "removed"
 }
 
 // A name only counts if the phrase ends there. So "the cover plate" is never taken for the cover.
@@ -101,6 +109,10 @@ pub fn starts_object(catalog: Catalog, tokens: [Token], at: Size) -> Bool {
 pub fn is_determiner(word: Str) -> Bool { modifier_of(word) is not none or is_pronoun(word) }
 
 pub fn has_part(objects: [Object]) -> Bool { objects.any(object => object is :part(_)) }
+
+pub fn targets_of(objects: [Object]) -> List<Target> {
+  objects.filter_map(object => if object is :part(target) { target } else { none })
+}
 
 // Reads a list of objects from `start`, and returns where it ends. "It" and "them" stand for
 // `recent`. The list is empty if nothing is named there.
@@ -155,7 +167,13 @@ fn read_object(
     word = tokens[at].key
     if is_pronoun(word) and is_phrase_end(tokens, at + 1) {
       if word == "one" { said.count = 1 }
-      return (recent.map(object => said.refer_to(object, tokens[at])), at + 1)
+
+      // After "the plug with its washer", "it" is just the plug.
+      meant = recent.filter(object => {
+        word is "them" | "ones" or object is not :part(Target { is_joined: true, .. })
+      })
+
+      return (meant.map(object => said.refer_to(object, tokens[at])), at + 1)
     }
 
     match modifier_of(word) {
@@ -190,7 +208,7 @@ fn Modifiers.object(self, meaning: parts.Meaning, name: [Token]) -> Object {
 fn Modifiers.refer_to(self, object: Object, pronoun: Token) -> Object {
   :part(target) = object else return object
   :part(Target {
-    part: target.part,
+    ..target,
     count: @count else target.count,
     age: if @age == :unstated { target.age } else { @age },
     start: pronoun.start,

@@ -67,6 +67,7 @@ const help = """
   Inspect the bearing.             or clean, measure, oil, tighten
 
   Steps can be joined: “Remove and discard the seal, then fit a new one.”
+  So can parts: “Remove the drain plug with its sealing washer.”
   A part turns cyan when the editor has understood a step that names it.
   It skips (asides), # headings, and lines with Note:, Caution: or Warning:.
   """

@@ -54,22 +54,40 @@ fn Step.follow(edit self, instruction: Instruction, edit current: Machine) {
     :no_object(verb) => @flags.push("Say which part to {verb}.")
     :misspelled(intended) => @flags.push("Did you mean “{intended}”?")
     :act(verb, target) => {
-      @make(moves_for(verb, target, current), edit current)
+      _ = @make(moves_for(verb, target, current), edit current)
       if verb == :unclear and current.tallies[target.part].fitted > 0 {
         @flags.push_unique("If the {current.parts[target.part].name} comes off, write “remove”.")
       }
     }
+    :act_together(verb, targets) => @move_together(verb, targets, edit current)
   }
 }
 
-// Stops at a move that's impossible.
-fn Step.make(edit self, moves: [Move], edit current: Machine) {
+// Parts come off outermost first, and go on innermost first.
+fn Step.move_together(edit self, verb: Verb, targets: [Target], edit current: Machine) {
+  direction = if verb == :fit { -1 } else { 1 }
+  var new_pieces = List<Move>()
+  for target in targets.sorted_by(target => direction * current.parts[target.part].depth) {
+    var moves = moves_for(verb, target, current)
+
+    // A renewal ends by fitting the new pieces, which has to wait until all the old ones are off.
+    fitting = if verb == :renew { moves.pop() } else { none }
+    if @make(moves, edit current) and fitting is some(move) { new_pieces.push(move) }
+  }
+
+  _ = @make(new_pieces.reversed(), edit current)
+}
+
+// Stops at a move that's impossible, and then returns false.
+fn Step.make(edit self, moves: [Move], edit current: Machine) -> Bool {
   for move in moves {
     fault = current.apply(move)
     if fault is some(found) { @flags.push_unique(explain(found, move, current)) }
-    if fault is some(:impossible(_)) { return }
+    if fault is some(:impossible(_)) { return false }
     @moves.push(move)
   }
+
+  true
 }
 
 // Works out what the words mean for the machine as it is now.

@@ -3,14 +3,25 @@ import ./parts { Catalog }
 import ./phrases { Object, Target }
 import ./verbs { Verb }
 import ./words { Token, key_at }
-import ./clauses
+import ./clauses { Command }
+import ./joining { Group }
 
-// All but `act` are steps that would move something, but can't be followed as they're written.
+// All but the first two are steps that would move something, but can't be followed as they're
+// written.
 pub type Instruction =
   | act(Verb, Target)
+  | act_together(Verb, List<Target>)  // The order in which they're written doesn't matter.
   | unknown_part(Text)
   | no_object(verb: Text)
   | misspelled(intended: Text)
+
+pub fn Instruction.targets(self) -> List<Target> {
+  match self {
+    :act(_, target) => [target]
+    :act_together(_, targets) => targets
+    :unknown_part(_) | :no_object(_) | :misspelled(_) => []
+  }
+}
 
 // The range is in bytes from the start of the procedure, and a Target's is from the start of the
 // sentence's line.
@@ -106,15 +117,41 @@ fn Reader.read_clause(edit self, catalog: Catalog, tokens: [Token], start: Size)
   // "Remove the seal and discard" leaves out the "it".
   if objects.is_empty() and @has_object { objects = @recent }
 
-  meanings = clauses.meanings_of(commands, clauses.particle_after(tokens, end))
-
   // In "remove the cover, wipe off the oil and refit it", "it" is still the cover.
   is_aside = not phrases.has_part(objects)
-    and meanings.all(((verb, _)) => not verb.moves_parts())
+    and not clauses.moves_parts(commands, clauses.particle_after(tokens, end))
     and key_at(tokens, start + 1) is "off" | "out" | "away" | "up" | "down" | "over" | "in" | "on"
-  for (verb, word) in meanings { @add_instructions(verb, word, objects) }
-  if not objects.is_empty() and not is_aside { (@recent, @has_object) = (objects, true) }
-  end
+  if is_aside { end } else { @act_on(catalog, tokens, commands, objects, end) }
+}
+
+// Adds the instructions for objects that end at `end`, and for any others that the verbs go on to.
+// Returns where the last of those ends.
+fn Reader.act_on(
+  edit self,
+  catalog: Catalog,
+  tokens: [Token],
+  commands: [Command],
+  objects: [Object],
+  end: Size,
+) -> Size {
+  var group = Group { objects, particle: clauses.particle_after(tokens, end), end }
+  if not objects.is_empty() and not @has_object { group.read_opening(catalog, tokens, commands) }
+  loop {
+    if not group.objects.is_empty() {
+      group.read_on(catalog, tokens, commands)
+      (@recent, @has_object) = (group.objects, true)
+    }
+
+    for (verb, word) in clauses.meanings_of(commands, group.particle) {
+      @add_instructions(verb, word, group.objects)
+    }
+
+    start = group.next else return group.end
+    (more, more_end) = phrases.read_objects(catalog, tokens, start, [])
+    own = clauses.particle_after(tokens, more_end)
+    particle = if clauses.is_plain_work(commands, own) { group.particle[..] } else { own }
+    group = Group { objects: more, particle, end: more_end }
+  }
 }
 
 // Reads a word that isn't a known verb as a verb, if a listed part comes after it. Returns where to
@@ -150,9 +187,7 @@ fn Reader.read_other_verb(edit self, catalog: Catalog, tokens: [Token], at: Size
   if verbs.intended_by(word) is some(intended) {
     @instructions.push(:misspelled(intended))
   } else if not may_be_adjective {
-    for (verb, written) in clauses.meanings_of(commands, particle) {
-      @add_instructions(verb, written, objects)
-    }
+    return @act_on(catalog, tokens, commands, objects, end)
   }
 
   (@recent, @has_object) = (objects, true)
@@ -186,9 +221,12 @@ fn read_applied_to(
 // Work on something that isn't a part, as in "check the oil level", is just prose.
 fn Reader.add_instructions(edit self, verb: Verb, word: Str, objects: [Object]) {
   if objects.is_empty() and verb.moves_parts() { @instructions.push(:no_object(word)) }
+  targets = phrases.targets_of(objects)
+  is_together = verb.moves_parts() and targets.any(target => target.is_joined)
+  if is_together { @instructions.push(:act_together(verb, targets)) }
   for object in objects {
     match object {
-      :part(target) => @instructions.push(:act(verb, target))
+      :part(target) => if not is_together { @instructions.push(:act(verb, target)) }
       :unknown(name) => if verb.moves_parts() { @instructions.push(:unknown_part(name)) }
       :untracked => {}
     }

@@ -10,6 +10,8 @@ fn reading(procedure: Str) -> Text {
   described = read(catalog, procedure).map(sentence => {
     steps = sentence.instructions.map(instruction => match instruction {
       :act(verb, target) => "{verb} {catalog.parts[target.part].name}"
+      :act_together(verb, targets) =>
+        "{verb} {targets.map(target => catalog.parts[target.part].name[..]).join(" + ")}"
       :unknown_part(name) => "{name}?"
       :no_object(verb) => "{verb} what?"
       :misspelled(intended) => "did you mean {intended}?"

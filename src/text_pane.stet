@@ -62,8 +62,7 @@ fn step_styles(step: Step) -> List<StyledRange> {
     return [StyledRange { start: sentence.start, end: sentence.end, style }]
   }
 
-  sentence.instructions.filter_map(instruction => {
-    :act(_, target) = instruction else return none
+  sentence.instructions.flat_map(instruction => instruction.targets()).map(target => {
     start = sentence.line_start + target.start
     StyledRange { start, end: sentence.line_start + target.end, style: Style { color: :cyan } }
   })

@@ -1,0 +1,147 @@
+// Reads what follows a command's objects, for more parts that the command is about: those joined by
+// "with", and those that share its verb, as in "remove the cover, then the gasket".
+import ./clauses { Command }
+import ./parts { Catalog }
+import ./phrases { Object, Target }
+import ./verbs
+import ./words { Token, key_at }
+
+// `is_firm` is for "together with" and the like, which can't name a tool or describe the machine.
+type Joiner { end: Size, is_firm: Bool }
+
+fn joiner_at(tokens: [Token], at: Size) -> Joiner? {
+  match key_at(tokens, at) {
+    "with" => Joiner { end: at + 1, is_firm: false }
+    "together" | "along" | "complete" if key_at(tokens, at + 1) == "with" => Joiner {
+      end: at + 2,
+      is_firm: true,
+    }
+    else => none
+  }
+}
+
+// All that a command is about, and the particle that goes with its verbs. `next` is where more
+// objects for the same verbs start, if any do.
+pub data Group { objects: List<Object>, particle: Text, end: Size, next: Size? = none }
+
+// Adds the parts that are joined to these objects, up to the end of the clause.
+pub fn Group.read_on(edit self, catalog: Catalog, tokens: [Token], commands: [Command]) {
+  var at = @end, has_description = false
+  while at < tokens.size and not ends_clause(catalog, tokens, at) {
+    joiner = joiner_at(tokens, at) else {
+      at += 1
+      continue
+    }
+
+    (listed, end) = phrases.read_objects(catalog, tokens, joiner.end, [])
+    at = end
+    if not phrases.has_part(listed) { continue }
+
+    is_own = joiner.is_firm
+      or key_at(tokens, joiner.end) is "its" | "their"
+      or listed.any(object => object is :part(Target { age: :new, .. }))
+    is_description = not joiner.is_firm and describes(tokens, end, is_own)
+
+    // The verb's particle may come last, as in "take the plug with its washer out".
+    particle = clauses.particle_after(tokens, end)
+    can_be_the_verbs = not is_description
+      or (is_own and verbs.is_outward(particle))
+      or (leads_to_place(tokens, end) and clauses.moves_parts(commands, particle))
+    gives_particle = can_be_the_verbs
+      and clauses.is_plain_work(commands, @particle)
+      and not clauses.is_plain_work(commands, particle)
+    if gives_particle { @particle = particle }
+
+    if is_description and not gives_particle {
+      has_description = true
+    } else {
+      @join(listed, joiner, commands)
+    }
+
+    @end = end
+  }
+
+  @next = if has_description { none } else { next_objects(catalog, tokens, at) }
+}
+
+// Adds the parts of a sentence that starts as "Together with its washer, remove the plug" does.
+pub fn Group.read_opening(edit self, catalog: Catalog, tokens: [Token], commands: [Command]) {
+  joiner = joiner_at(tokens, 0) else return
+  (listed, end) = phrases.read_objects(catalog, tokens, joiner.end, [])
+  if key_at(tokens, end) == "," { @join(listed, joiner, commands) }
+}
+
+// Whatever isn't a listed part is a tool.
+fn Group.join(edit self, listed: [Object], joiner: Joiner, commands: [Command]) {
+  // "Align the gear with the key" isn't work on the key.
+  if not joiner.is_firm and not clauses.moves_parts(commands, @particle) { return }
+
+  is_renewal = commands.any(command => verbs.plain_meaning(command.word) == :renew)
+  earlier = phrases.targets_of(@objects)
+  for target in phrases.targets_of(listed) {
+    match earlier.first_where(other => other.part == target.part) {
+      // "Replace the seal with a new seal" only says what takes its place.
+      some(_) if is_renewal and (not joiner.is_firm or target.age == :new) => continue
+      // In "refit them with new washers", the old washers are no longer among "them".
+      some(other) if other.is_joined and other.start == earlier[0].start =>
+        @objects.retain(object => object != :part(other))
+      else => {}
+    }
+
+    @objects.push(:part(Target { ..target, is_joined: true }))
+  }
+}
+
+// Whether the words after a list say how its parts stand, as in "with the cover off".
+fn describes(tokens: [Token], list_end: Size, is_own: Bool) -> Bool {
+  var at = list_end
+  while phrases.is_adverb(key_at(tokens, at)) or key_at(tokens, at) is "still" | "now" { at += 1 }
+  next = key_at(tokens, at + 1)
+  match key_at(tokens, at) {
+    "removed" | "fitted" | "aside" | "up" | "down" => true
+    "in" => next is "place" | "position" | "situ" | "," | "." | ";" | ""
+    "on" | "off" | "out" | "away" =>
+      next is not "it" | "them" and not (is_own and leads_to_place(tokens, at))
+    else => false
+  }
+}
+
+// Whether a place follows this particle, as in "off the shaft" and "out of the housing".
+fn leads_to_place(tokens: [Token], at: Size) -> Bool {
+  phrases.is_determiner(key_at(tokens, at + 1)) and key_at(tokens, at + 3) != "way"
+}
+
+// After this, a "with" is about something else, as in "so that it lines up with the key".
+fn ends_clause(catalog: Catalog, tokens: [Token], at: Size) -> Bool {
+  (word, next) = (key_at(tokens, at), key_at(tokens, at + 1))
+  match word {
+    "," => next != "using" and joiner_at(tokens, at + 1) is none
+    "and" | "or" | "but" | "then" | "followed" | "so" | "that" | "which" | "until" | "while" => true
+    "if" | "when" | "before" | "after" | "without" | "not" | "never" | "don't" => true
+    "as" => next == "well"
+    "to" => not phrases.starts_object(catalog, tokens, at + 1)
+    "flush" | "level" | "line" | "aligned" | "contact" | "mesh" | "square" => next == "with"
+    "using" => false
+    else => not tokens[at].is_word
+      or (word.ends_with("ing") and phrases.is_determiner(next))
+      or clauses.is_command(catalog, tokens, at)
+  }
+}
+
+// Finds the second objects in "remove the cover, then the seal" and "take the cover off and the
+// seal out".
+fn next_objects(catalog: Catalog, tokens: [Token], clause_end: Size) -> Size? {
+  var start = phrases.after_separator(tokens, clause_end) else clause_end
+  link = ["then", "followed by", "as well as"].first_where(phrase => {
+    words.phrase_key(tokens[start..].first_items(phrase.count(" ") + 1)) == phrase
+  })
+
+  if link is some(phrase) { start += phrase.count(" ") + 1 }
+  (objects, end) = phrases.read_objects(catalog, tokens, start, [])
+  if start == clause_end or not phrases.has_part(objects) { return none }
+
+  after = key_at(tokens, end)
+  is_moved = verbs.is_outward(after)
+    or (after is "from" | "to" | "into" | "onto" and leads_to_place(tokens, end))
+  if link is not none or is_moved { start } else { none }
+}
