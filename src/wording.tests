@@ -314,3 +314,17 @@ test "after joined parts, “it” is the first and “them” is all" {
   expect outcome("Refit {each("it", "them")} with a new sealing washer.", before)
     == "fit_new 1 sealing washer, refit 1 drain plug"
 }
+
+test "a warning covers all its verbs and all its parts" {
+  step = each(
+    "Do not loosen, remove or discard the cover screws.",
+    "Do not remove the drain plug, the cover or the seal.",
+  )
+
+  expect outcome(step) == ""
+}
+
+test "a command after a warning is still read" {
+  expect outcome("Do not remove the cover, the seal or the gasket, but remove the drain plug.")
+    == "remove 1 drain plug"
+}
