@@ -328,3 +328,109 @@ test "a command after a warning is still read" {
   expect outcome("Do not remove the cover, the seal or the gasket, but remove the drain plug.")
     == "remove 1 drain plug"
 }
+
+const prohibitions: List<Text> = [
+  "Do not",
+  "Don’t",
+  "Never",
+  "You must not",
+  "Do not attempt to",
+  "Do not use a hammer, drift or lever to",
+  "Do not, under any circumstances,",
+  "Take care not to",
+  "There is no need to",
+  "On no account",
+]
+
+const forbidden_verbs: List<Text> = [
+  "remove", "discard", "loosen", "lever out", "ease out", "refit", "apply heat to", "frob",
+]
+
+const forbidden_objects: List<Text> = [
+  "the cover screws",
+  "the seal",
+  "gasket",
+  "a new bearing",
+  "the oil",
+  "the widget",
+  "the drain plug with its sealing washer",
+]
+
+type Picks = List<u8> where 1 <= it.size <= 3
+type Lists = List<(Picks, Picks)> where 1 <= it.size <= 3
+
+// Returns "a, b or c", with a comma before the "or" too if it's serial.
+fn listed(items: [Text], is_serial: Bool) -> Text {
+  [.., last] = items else panic("the list is empty")
+  if items.size == 1 { return last }
+  "{items[..items.size - 1].join(", ")}{if is_serial { "," } else { "" }} or {last}"
+}
+
+fn picked(choices: [Text], picks: Picks, is_serial: Bool) -> Text {
+  listed(picks.map(pick => copy choices[pick % choices.size]), is_serial)
+}
+
+test "what the mechanic is told not to do moves nothing, and hides no command" (
+  prohibition: u8,
+  lists: Lists,
+  is_serial: Bool,
+  is_opened: Bool,
+) {
+  deeds = lists.map(((verbs, objects)) => {
+    "{picked(forbidden_verbs, verbs, is_serial)} {picked(forbidden_objects, objects, is_serial)}"
+  })
+
+  forbidden = listed(deeds, is_serial)
+  warning = "{prohibitions[prohibition % prohibitions.size]} {forbidden}"
+  before = if is_opened { opened } else { "" }
+  expect (warning, outcome("{warning}.", before)) == (warning, "")
+  for step in [
+    "{warning}, but remove the drain plug.",
+    "{warning} but remove the drain plug.",
+    "{warning}, then remove the drain plug.",
+    "{warning}; remove the drain plug.",
+    "{warning}. Remove the drain plug.",
+    "Remove the drain plug, but {warning}.",
+    "Remove the drain plug and {warning}.",
+    "Remove the drain plug, taking care not to {forbidden}.",
+    "Taking care not to {forbidden}, remove the drain plug.",
+  ] {
+    expect (step, outcome(step, before)) == (step, "remove 1 drain plug")
+  }
+}
+
+test "other warnings move nothing too" {
+  step = each(
+    "Do not remove, clean and refit the cover screws.",
+    "Do not remove the cover screws, the cover and the seal.",
+    "Do not remove the cover, nor discard the seal.",
+    "Never, ever remove the cover screws.",
+    "Neither loosen nor remove the cover screws.",
+    "It is not necessary to remove the cover screws.",
+    "Avoid scratching the drain plug, the cover or the seal.",
+    "Do not apply sealant, grease or oil to the seal.",
+    "When draining the oil do not loosen, remove or discard the cover screws.",
+  )
+
+  expect outcome(step) == ""
+}
+
+test "a “not” doesn't hide the command that it leads up to" {
+  step = each(
+    "Do not forget to remove the drain plug.",
+    "Do not remove the cover, remove the drain plug.",
+    "Do not remove the cover: instead remove the drain plug.",
+    "Do not hurry, and use a spanner to remove the drain plug.",
+    "Do not reuse the drain plug; remove it.",
+    "If the output gear does not turn, loosen and remove the drain plug.",
+    "If the bearings do not turn, loosen or remove the drain plug.",
+    "If you do not want to remove the cover, loosen and remove the drain plug.",
+    "If not, remove the drain plug.",
+    "Check that the bearings do not rumble and remove the drain plug.",
+    "Taking care not to slip, loosen and remove the drain plug.",
+    "Taking care not to damage the cover, loosen or remove the drain plug.",
+    "Loosen the drain plug, taking care not to damage the cover, and remove it.",
+  )
+
+  expect outcome(step) == "remove 1 drain plug"
+}
