@@ -17,6 +17,7 @@
 6. Finished instructions have no flagged step, and order exactly the new pieces that they fit.
 7. What I wrote is never lost, and the editor never silently overwrites someone else's changes.
 8. A part that I say comes off is either counted as off, or the step is flagged.
+9. What I tell the mechanic not to do moves nothing and flags nothing.
 
 ## Other rules
 - A step that reaches through something, or is out of order, is flagged and still takes place, so
@@ -34,7 +35,10 @@
 - A new piece is within reach until its part has been renewed and is all fitted.
 - A plural with no number means all the pieces that the step could apply to. A singular means one.
 - A sentence ends at the end of its line. "It" and "them" look back one sentence at most.
-- "Do not remove …", "To remove …," and "before you remove …" move nothing.
+- "To remove …," and "before you remove …" move nothing.
+- A command after a comma ends a prohibition ("Do not reuse the seal, fit a new one"), unless the
+  list goes on to "or" and another verb. "Do not forget to …" is a command, and the "not" in a
+  condition ("If it does not turn, …") only reaches to the comma.
 - A step that moves something that isn't in the parts file is flagged. So is a name with extra words
   after it ("the cover plate"), and a near miss of a common verb ("Discrad").
 - The bench is shown as it is after the sentence that the caret is in.

@@ -55,6 +55,10 @@ read, so "The seal must be discarded" moves nothing. A part's name turns cyan wh
 has been understood, and the panel below the text says what that step moved. Headings (`#`), text in
 parentheses, and lines that start with `Note:`, `Caution:` or `Warning:` are for the reader alone.
 
+A prohibition ("Do not loosen, remove or discard the cover, the seal or the gasket") moves nothing
+and is never flagged. A command after "then", "but" or a semicolon is still read, and so is the one
+in "Taking care not to pull out the seal, remove the cover."
+
 The reading has limits:
 - A part that's only mentioned in passing ("Measure the play in the bearings") isn't checked.
 - "Pull the bearings" alone moves nothing. Say "off", "out", "away" or "from".

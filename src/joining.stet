@@ -117,12 +117,13 @@ fn ends_clause(catalog: Catalog, tokens: [Token], at: Size) -> Bool {
   match word {
     "," => next != "using" and joiner_at(tokens, at + 1) is none
     "and" | "or" | "but" | "then" | "followed" | "so" | "that" | "which" | "until" | "while" => true
-    "if" | "when" | "before" | "after" | "without" | "not" | "never" | "don't" => true
+    "if" | "when" | "before" | "after" | "without" => true
     "as" => next == "well"
     "to" => not phrases.starts_object(catalog, tokens, at + 1)
     "flush" | "level" | "line" | "aligned" | "contact" | "mesh" | "square" => next == "with"
     "using" => false
     else => not tokens[at].is_word
+      or phrases.is_negation(word)
       or (word.ends_with("ing") and phrases.is_determiner(next))
       or clauses.is_command(catalog, tokens, at)
   }

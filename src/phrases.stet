@@ -62,6 +62,8 @@ pub fn is_adverb(word: Str) -> Bool {
   word.ends_with("ly") and not word.ends_with("assembly") and not verbs.is_applying(word)
 }
 
+pub fn is_negation(word: Str) -> Bool { word is "not" | "never" | "don't" }
+
 fn is_pronoun(word: Str) -> Bool { word is "it" | "them" | "one" | "ones" }
 
 const linking_words: Set<Text> = Set.of([
@@ -85,6 +87,7 @@ fn is_phrase_end(tokens: [Token], at: Size) -> Bool {
   not token.is_word
     or linking_words.has(token.key)
     or is_adverb(token.key)
+    or is_negation(token.key)
     or (next > at and token.key is "the" | "its")
 }
 
@@ -93,11 +96,13 @@ pub fn could_be_verb(word: Str) -> Bool {
   not linking_words.has(word)
     and not hands_off_words.has(word)
     and not is_adverb(word)
+    and not is_negation(word)
     and modifier_of(word) is none
 }
 
 const hands_off_words: Set<Text> = Set.of([
-  "above", "behind", "below", "beneath", "inside", "keep", "leave", "note", "once", "order", "see",
+  "above", "avoid", "because", "behind", "below", "beneath", "inside", "keep", "leave", "nor",
+  "note", "once", "order", "otherwise", "see", "since", "unless", "where",
 ])
 
 pub fn starts_object(catalog: Catalog, tokens: [Token], at: Size) -> Bool {

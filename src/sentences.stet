@@ -1,6 +1,7 @@
 // Splits a procedure into sentences, and finds what each one tells the mechanic to do.
 import ./parts { Catalog }
 import ./phrases { Object, Target }
+import ./prohibitions
 import ./verbs { Verb }
 import ./words { Token, key_at }
 import ./clauses { Command }
@@ -86,10 +87,9 @@ type Reader {
 fn Reader.read_sentence(edit self, catalog: Catalog, tokens: [Token]) {
   var at: Size = 0
   while at < tokens.size {
-    if is_prohibition(tokens, at) {
-      while at < tokens.size and tokens[at].is_word and tokens[at].key is not "then" | "but" {
-        at += 1
-      }
+    if prohibitions.end_of(catalog, tokens, at) is some(end) {
+      @notice_parts(catalog, tokens[at..end])
+      at = end
     } else if clauses.is_command(catalog, tokens, at) {
       at = @read_clause(catalog, tokens, at)
     } else if clauses.starts_clause(tokens, at) or (at > 1 and tokens[at - 1].key == "to") {
@@ -100,12 +100,13 @@ fn Reader.read_sentence(edit self, catalog: Catalog, tokens: [Token]) {
   }
 }
 
-// As in "do not remove" or "never fully remove".
-fn is_prohibition(tokens: [Token], at: Size) -> Bool {
-  if key_at(tokens, at) is not "not" | "never" | "don't" | "cannot" { return false }
-  next = key_at(tokens, at + 1)
-  verb = if next == "to" or phrases.is_adverb(next) { key_at(tokens, at + 2) } else { next }
-  verbs.plain_meaning(verb) is not none
+// In "do not reuse the seal; discard it", "it" is the seal. A part that's named after "taking care
+// not to" is only a bystander.
+fn Reader.notice_parts(edit self, catalog: Catalog, prohibition: [Token]) {
+  if @has_object or key_at(prohibition, 1) == "to" { return }
+  at = prohibition.find_where(token => phrases.is_determiner(token.key)) else return
+  (objects, _) = phrases.read_objects(catalog, prohibition, at, @recent)
+  if phrases.has_part(objects) { @recent = objects }
 }
 
 // Reads verbs and then their objects, as in "remove and discard the seal and the gasket". Returns
@@ -161,6 +162,11 @@ fn Reader.read_other_verb(edit self, catalog: Catalog, tokens: [Token], at: Size
   is_verb = tokens[at].is_word and phrases.could_be_verb(word) and verbs.plain_meaning(word) is none
   if not is_verb or clauses.is_listed_noun(tokens, at) { return at + 1 }
 
+  // "Without bending or scratching the seal" is a warning.
+  if word.ends_with("ing") and tokens[..at].any(token => token.key is "without" | "avoid") {
+    return at + 1
+  }
+
   // Only "off" or "out" shows that a word before a list of verbs is one of them.
   (commands, verbs_end) = clauses.read_commands(tokens, at)
   is_outward = verbs.is_outward(commands[0].particle else "")
@@ -206,7 +212,7 @@ fn read_applied_to(
   for at in verb_at + 1..tokens.size {
     is_new_command = clauses.is_command(catalog, tokens, at) or clauses.starts_clause(tokens, at)
     if is_new_command and clauses.opens_command(catalog, tokens, at) { break }
-    if tokens[at].key is ";" | "then" | "but" | "not" | "never" | "don't" { break }
+    if tokens[at].key is ";" | "then" | "but" or phrases.is_negation(tokens[at].key) { break }
     if tokens[at].key != "to" { continue }
     (objects, objects_end) = phrases.read_objects(catalog, tokens, at + 1, recent)
     if phrases.has_part(objects) {

@@ -104,6 +104,13 @@ test "sentences are in order, and within the text" (picks: List<u8>, extra: Text
     "and ",
     "not ",
     "to ",
+    "do ",
+    "no need ",
+    "or ",
+    "with ",
+    "then ",
+    "apply ",
+    "taking ",
     ", ",
     ". ",
     "\n",

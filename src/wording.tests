@@ -403,6 +403,10 @@ test "other warnings move nothing too" {
   step = each(
     "Do not remove, clean and refit the cover screws.",
     "Do not remove the cover screws, the cover and the seal.",
+    "Do not loosen, remove, discard the cover screws.",
+    "Take care not to loosen, remove and discard the cover screws.",
+    "Do not remove the cover, or otherwise the seal, the gasket and the key will fall out.",
+    "Drain the oil without loosening, removing or discarding the cover.",
     "Do not remove the cover, nor discard the seal.",
     "Never, ever remove the cover screws.",
     "Neither loosen nor remove the cover screws.",
