@@ -99,6 +99,7 @@ fn describes(tokens: [Token], list_end: Size, is_own: Bool) -> Bool {
   next = key_at(tokens, at + 1)
   match key_at(tokens, at) {
     "removed" | "fitted" | "aside" | "up" | "down" => true
+    "to" => next == "one"
     "in" => next is "place" | "position" | "situ" | "," | "." | ";" | ""
     "on" | "off" | "out" | "away" =>
       next is not "it" | "them" and not (is_own and leads_to_place(tokens, at))

@@ -91,9 +91,10 @@ fn is_phrase_end(tokens: [Token], at: Size) -> Bool {
     or (next > at and token.key is "the" | "its")
 }
 
-// Rules out the small words, and those such as "leave" that don't touch the part.
+// Rules out the small words, and those such as "leave" that don't touch the part. "Back" is a
+// verb too, as in "back out the plug".
 pub fn could_be_verb(word: Str) -> Bool {
-  not linking_words.has(word)
+  (word == "back" or not linking_words.has(word))
     and not hands_off_words.has(word)
     and not is_adverb(word)
     and not is_negation(word)

@@ -76,7 +76,7 @@ test "some steps with off and out are only work, or none" {
 
 const prying: List<Text> = ["pry", "lever", "drift", "draw", "scrape", "peel", "cut", "pull"]
 const cleaning: List<Text> = ["wipe", "clean", "wash", "blow", "dry"]
-const other_work: List<Text> = ["ease", "work", "turn", "loosen", "grease", "put", "frob"]
+const other_work: List<Text> = ["ease", "work", "turn", "loosen", "grease", "put", "back", "frob"]
 
 // VERB and WAY are filled in.
 const phrasings: List<Text> = [
@@ -272,6 +272,7 @@ test "a part that only describes the machine or the work stays where it is" {
     "with the cover and the gasket removed",
     "with the cover out of the way",
     "with the cover on the bench",
+    "with the cover to one side",
     "with the gasket in place",
     "with the gasket and the circlip still in position",
     "with the cover off and the gasket out",
