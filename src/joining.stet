@@ -134,6 +134,8 @@ fn ends_clause(catalog: Catalog, tokens: [Token], at: Size) -> Bool {
 // seal out".
 fn next_objects(catalog: Catalog, tokens: [Token], clause_end: Size) -> Size? {
   var start = phrases.after_separator(tokens, clause_end) else clause_end
+  if tokens.size - start < 2 { return none }
+
   link = ["then", "followed by", "as well as"].first_where(phrase => {
     words.phrase_key(tokens[start..].first_items(phrase.count(" ") + 1)) == phrase
   })

@@ -19,6 +19,8 @@ pub type Age = unstated | new | used
 // `unknown` holds words that stand where a part's name should.
 pub type Object = part(Target) | untracked | unknown(Text)
 
+pub fn Object.is_joined(self) -> Bool { self is :part(target) and target.is_joined }
+
 const small_numbers: List<Text> = [
   "one", "two", "three", "four", "five", "six", "seven", "eight", "nine", "ten", "eleven", "twelve",
   "thirteen", "fourteen", "fifteen", "sixteen", "seventeen", "eighteen", "nineteen",
@@ -175,10 +177,7 @@ fn read_object(
       if word == "one" { said.count = 1 }
 
       // After "the plug with its washer", "it" is just the plug.
-      meant = recent.filter(object => {
-        word is "them" | "ones" or object is not :part(Target { is_joined: true, .. })
-      })
-
+      meant = recent.filter(object => word is "them" | "ones" or not object.is_joined())
       return (meant.map(object => said.refer_to(object, tokens[at])), at + 1)
     }
 

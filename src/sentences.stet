@@ -227,9 +227,11 @@ fn read_applied_to(
 // Work on something that isn't a part, as in "check the oil level", is just prose.
 fn Reader.add_instructions(edit self, verb: Verb, word: Str, objects: [Object]) {
   if objects.is_empty() and verb.moves_parts() { @instructions.push(:no_object(word)) }
-  targets = phrases.targets_of(objects)
-  is_together = verb.moves_parts() and targets.any(target => target.is_joined)
-  if is_together { @instructions.push(:act_together(verb, targets)) }
+  is_together = verb.moves_parts() and objects.any(object => object.is_joined())
+  if is_together {
+    @instructions.push(:act_together(verb, phrases.targets_of(objects)))
+  }
+
   for object in objects {
     match object {
       :part(target) => if not is_together { @instructions.push(:act(verb, target)) }
