@@ -32,7 +32,8 @@
 - A part isn't joined by "flush with" or "in line with". Work that moves nothing only has to reach a
   part after "together with", "along with" or "complete with".
 - Verbs in a row that mean the same ("Cut and peel the gasket off") move the part once.
-- A new piece is within reach until its part has been renewed and is all fitted.
+- Work on a part means the piece on the bench if there's one, unless it says "new". A new piece is
+  within reach until its part has been renewed and is all fitted.
 - A plural with no number means all the pieces that the step could apply to. A singular means one.
 - A sentence ends at the end of its line. "It" and "them" look back one sentence at most.
 - "To remove …," and "before you remove …" move nothing.

@@ -61,7 +61,8 @@ in "Taking care not to pull out the seal, remove the cover."
 
 The reading has limits:
 - A part that's only mentioned in passing ("Measure the play in the bearings") isn't checked.
-- "Pull the bearings" alone moves nothing. Say "off", "out", "away" or "from".
+- "Pull the bearings" alone moves nothing. Say "off", "out", "away" or "from". With "take" or an
+  unknown verb, "from" isn't enough.
 - A listed part after "with" is never taken for a tool, and anything else always is. "With the cover
   off" and "with the cover in place" only describe the machine.
 - A verb that the editor doesn't know needs "the" or a number. "Heat bearing" reads like "Spare
@@ -83,5 +84,6 @@ Checked on every draft: its sentences read back as exactly the planned moves, wi
 
 Only tested: reading the parts file, turning sentences into moves, turning the plan into moves, the
 order list and the finished text, the screen, and saving. Flags, counts and drafts are compared with
-a separate piece-by-piece model on generated machines. Saving is tried with signals, a full or
-failing disk and two editors at once.
+a separate piece-by-piece model on generated machines, and so is the order of joined parts. Verbs
+with their particles, and prohibitions with their lists, are tried in many phrasings on the sample
+gearbox. Saving is tried with signals, a full or failing disk and two editors at once.
