@@ -24,3 +24,7 @@ pub const opening = "Remove the four cover screws. Remove the cover.\n"
 const gearbox_file: [u8] = embed "../examples/gearbox.parts"
 
 pub fn gearbox() -> Catalog { parts.parse(gearbox_file.utf8_lossy()) }
+
+pub fn gearbox_with_untracked(name: Str) -> Catalog {
+  parts.parse("untracked: {name}\n{gearbox_file.utf8_lossy()}")
+}

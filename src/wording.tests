@@ -439,3 +439,37 @@ test "a “not” doesn't hide the command that it leads up to" {
 
   expect outcome(step) == "remove 1 drain plug"
 }
+
+test "a word after a part's name doesn't hide the step" {
+  step = each(
+    "Turn the output gear clockwise.",
+    "Rotate the output gear several times.",
+    "Tap the seal home.",
+    "Inspect the output gear teeth.",
+    "Grease the seal lip.",
+  )
+
+  expect flags(step) is [flag] and flag.starts_with("Can't reach the ")
+  expect instructions.write(gearbox(), step) fails :flagged(0)
+}
+
+test "with more words, work that's within reach has no flag" {
+  step = each(
+    "Tighten the cover screws a quarter turn.",
+    "Check the drain plug threads.",
+    "Check the oil level.",
+    "Do not turn the output gear clockwise.",
+  )
+
+  expect outcome(step) == ""
+  expect outcome("Grease the seal lip.", opened) == ""
+  expect outcome("Discard the gasket. Clean the gasket face.", opened)
+    == "remove 1 gasket, discard 1 gasket"
+}
+
+test "a longer name that's untracked is kept apart from the part" {
+  procedure = "{opened}Clean the bearing housing{each("", " bore")}."
+  expect flags(procedure) == ["Can't reach the bearings: the output gear is still fitted."]
+  expect Review.new(samples.gearbox_with_untracked("bearing housing"), procedure).flagged_count()
+    == 0
+}
