@@ -473,3 +473,96 @@ test "a longer name that's untracked is kept apart from the part" {
   expect Review.new(samples.gearbox_with_untracked("bearing housing"), procedure).flagged_count()
     == 0
 }
+
+// TAIL is filled in with more words.
+const work_on_the_seal: List<Text> = [
+  "Turn the seal TAIL.",
+  "Frob the old seal TAIL.",
+  "Inspect seal TAIL.",
+  "Inspect the seal's TAIL.",
+  "Check the two seal TAIL.",
+  "Clean and grease the seal TAIL with a brush.",
+  "Wipe off the seal TAIL.",
+  "Hammer in the seal TAIL.",
+  "Apply grease to the seal TAIL.",
+  "Use a torch to heat the seal TAIL.",
+  "Inspect the drain plug TAIL and the seal TAIL.",
+  "Inspect the drain plug, then the seal TAIL.",
+  "Inspect the drain plug and seal lip TAIL.",
+  "Inspect the drain plug together with the seal TAIL.",
+  "Check the drain plug, turning the seal TAIL.",
+  "Holding the seal TAIL, check the drain plug.",
+  "Do not remove the seal; turn it TAIL.",
+]
+
+// Two of them name other parts, and two could be verbs.
+const tail_words: List<Text> = [
+  "clockwise", "home", "lip", "several times", "a quarter turn", "turn", "fit", "90", "degrees",
+  "is", "very", "seating", "frob", "gasket", "cover",
+]
+
+test "work has to reach its part, whatever words follow the name" (picks: Picks) {
+  tail = picks.map(pick => tail_words[pick % tail_words.size][..]).join(" ")
+  for phrasing in work_on_the_seal {
+    step = phrasing.replace("TAIL", tail)
+    expect (step, outcome(step)) == (step, seal_is_covered)
+    for before in [opened, "{opened}Remove the seal.", "{opened}Discard the seal."] {
+      expect (step, outcome(step, before)) == (step, "")
+    }
+
+    expect (step, outcome("Do not {step.cut(',').0.cut(';').0}")) == (step, "")
+  }
+}
+
+test "the longest name is the one that has to be reached" {
+  tail = each(" twice", " a quarter turn", "'s head")
+  expect flags("Turn the cover screw{tail}.") == []
+  expect flags("Turn the cover{tail}.")
+    == ["Can't reach the cover: the cover screws are still fitted."]
+}
+
+test "a part with more words after its name never moves" {
+  step = each(
+    "Remove the cover plate.",
+    "Lift the cover plate off.",
+    "Inspect the cover plate and discard it.",
+    "Remove the oil and cover plate.",
+    "Remove the oil, then the cover plate.",
+  )
+
+  expect outcome(step, "Remove the cover screws.")
+    == "The parts file has nothing called “cover plate”."
+}
+
+test "a name with more words isn't worked on if it's a tool, a verb or in a statement" {
+  step = each(
+    "Use a bearing puller.",
+    "Apply bearing grease to the drain plug.",
+    "Check the drain plug with a seal pick.",
+    "Check the drain plug and seal the hole.",
+    "Remove the oil, then cover the hole.",
+    "Turn the drain plug and the output gear will rotate.",
+    "Wedge the shaft to prevent the bearings dropping out.",
+    "The seal must be discarded.",
+    "Removing the cover exposes the seal.",
+    "Failure of the seal causes leaks.",
+    "Loose bearings wear out.",
+    "Sometimes the seal leaks.",
+    "Is the seal worn?",
+    "Although the seal looks sound, it may leak.",
+    "A lip faces inward and protects the bearing races.",
+    "Do not overfill it, lest the seal leak.",
+  )
+
+  expect outcome(step) == ""
+}
+
+test "more words after a name hide no other command, and don't change what “it” is" {
+  step = each(
+    "Holding the cover screws steady remove the drain plug, then refit it.",
+    "Remove the drain plug, wipe off the cover screw heads and refit it.",
+    "Remove the drain plug, degrease the drain plug threads and refit it.",
+  )
+
+  expect outcome(step) == "remove 1 drain plug, refit 1 drain plug"
+}
