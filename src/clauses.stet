@@ -1,6 +1,6 @@
 // Finds where the commands in a sentence start, and reads their verbs and particles.
 import ./parts { Catalog }
-import ./phrases
+import ./phrases { Object }
 import ./verbs { Verb }
 import ./words { Token, key_at }
 
@@ -27,6 +27,63 @@ pub fn is_command(catalog: Catalog, tokens: [Token], at: Size) -> Bool {
     "the" | "a" | "an" | "new" | "old" | "you" | "will" | "can" => false
     else => catalog.name_at(tokens[at..]) is none and after_verb is "the" | "a" | "all"
   }
+}
+
+// Whether a command starts here with no comma before it, as in "holding it steady remove the key".
+// The "fit" in "check the bearing fit all round" isn't one.
+pub fn runs_on(catalog: Catalog, tokens: [Token], at: Size) -> Bool {
+  is_command(catalog, tokens, at)
+    and (key_at(tokens, at + 1) == "the" or phrases.starts_object(catalog, tokens, at + 2))
+}
+
+fn is_modal(word: Str) -> Bool {
+  word is "will" | "would" | "can" | "could" | "may" | "might" | "must" | "should"
+}
+
+// Whether a name of `size` words is the subject or the verb of a new clause, as in "and the gear
+// will turn" or "and seal the hole".
+pub fn opens_with_name(catalog: Catalog, tokens: [Token], at: Size, size: Size) -> Bool {
+  next = key_at(tokens, at + size)
+  if is_modal(next) {
+    return starts_clause(tokens, if key_at(tokens, at - 1) == "the" { at - 1 } else { at })
+  }
+
+  if size > 1 or not starts_clause(tokens, at) { return false }
+  is_verb = verbs.plain_meaning(tokens[at].key) is not none
+  next is "the" | "it" | "them" | "its" | "any" | "both"
+    or (is_verb and phrases.starts_object(catalog, tokens, at + 1))
+}
+
+const statement_openers: Set<Text> = Set.of([
+  "across", "afterward", "although", "are", "around", "assuming", "beside", "between", "beyond",
+  "despite", "during", "except", "given", "hence", "here", "however", "later", "lest", "like",
+  "maybe", "meanwhile", "near", "next", "often", "opposite", "outside", "past", "provided",
+  "therefore", "though", "toward", "underneath", "unlike", "via", "were", "whenever", "whether",
+  "whilst", "within",
+])
+
+// Whether an unknown word opens a statement and not a command, as in "sometimes the seal leaks",
+// "wear on the key is normal" and "removing the cover exposes the seal".
+pub fn opens_statement(catalog: Catalog, tokens: [Token], at: Size) -> Bool {
+  (word, next) = (tokens[at].key, key_at(tokens, at + 1))
+  if statement_openers.has(word) or is_modal(word) or next == "of" { return true }
+  if word.ends_with("s") and not word.ends_with("ss") { return true }
+  if next is "in" | "on" {
+    return kinds_of_dirt.has(word) or word is "wear" | "play" | "damage" | "corrosion" | "pitting"
+  }
+
+  word.ends_with("ing")
+    and word is not "bring" | "spring" | "swing" | "sling" | "wring"
+    and key_at(tokens, at - 1) is "" | ";" | ":"
+    and not has_command_after(catalog, tokens, at)
+}
+
+fn has_command_after(catalog: Catalog, tokens: [Token], start: Size) -> Bool {
+  for at in start + 1..tokens.size {
+    if is_command(catalog, tokens, at) { return true }
+  }
+
+  false
 }
 
 const kinds_of_dirt: List<Text> = [
@@ -84,6 +141,14 @@ pub fn moves_parts(commands: [Command], particle: Str) -> Bool {
 
 pub fn is_plain_work(commands: [Command], particle: Str) -> Bool {
   meanings_of(commands, particle).all(((verb, _)) => verb == :work_on)
+}
+
+// The particle in "check the seal is out" goes with the extra words, and not with the verb.
+pub fn particle_for(tokens: [Token], commands: [Command], objects: [Object], end: Size) -> Str {
+  has_extra_words =
+    objects.last() is some(:longer_name(target, _)) and tokens[end - 1].end > target.end
+  if has_extra_words and commands.any(command => verbs.is_observing(command.word)) { return "" }
+  particle_after(tokens, end)
 }
 
 // Finds the particle that follows an object, as in "lift the cover gently up and off".

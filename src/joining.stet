@@ -35,7 +35,13 @@ pub fn Group.read_on(edit self, catalog: Catalog, tokens: [Token], commands: [Co
 
     (listed, end) = phrases.read_objects(catalog, tokens, joiner.end, [])
     at = end
-    if not phrases.has_part(listed) { continue }
+    is_joined = if joiner.is_firm {
+      phrases.is_about_part(listed)
+    } else {
+      phrases.has_part(listed)
+    }
+
+    if not is_joined { continue }
 
     is_own = joiner.is_firm
       or key_at(tokens, joiner.end) is "its" | "their"
@@ -90,6 +96,12 @@ fn Group.join(edit self, listed: [Object], joiner: Joiner, commands: [Command]) 
 
     @objects.push(:part(Target { ..target, is_joined: true }))
   }
+
+  for object in listed {
+    if joiner.is_firm and object is :longer_name(target, name) {
+      @objects.push(:longer_name(Target { ..target, is_joined: true }, name))
+    }
+  }
 }
 
 // Whether the words after a list say how its parts stand, as in "with the cover off".
@@ -142,7 +154,7 @@ fn next_objects(catalog: Catalog, tokens: [Token], clause_end: Size) -> Size? {
 
   if link is some(phrase) { start += phrase.count(" ") + 1 }
   (objects, end) = phrases.read_objects(catalog, tokens, start, [])
-  if start == clause_end or not phrases.has_part(objects) { return none }
+  if start == clause_end or not phrases.is_about_part(objects) { return none }
 
   after = key_at(tokens, end)
   is_moved = verbs.is_outward(after)

@@ -46,6 +46,16 @@ pub fn Catalog.name_at(self, phrase: [Token]) -> (Meaning, Size)? {
   none
 }
 
+// Like `name_at`, but also finds the name in "cover screw's head".
+pub fn Catalog.name_or_possessive_at(self, phrase: [Token]) -> (Meaning, Size)? {
+  plain = @name_at(phrase)
+  last = phrase.first_items(@most_words).find_last_where(token => token.key.ends_with("'s"))
+    else return plain
+  if plain is some((_, size)) and size > last { return plain }
+  meaning = @names.get(words.phrase_key(phrase[..last + 1]).trim_suffix("'s")) else return plain
+  (meaning, last + 1)
+}
+
 pub data Mistake { line_number: Int, message: Text }
 
 // A line of the file, such as "quantity: 4".

@@ -1,4 +1,5 @@
 // Reads a phrase that names parts, such as "the four cover screws and the old seal".
+import ./clauses
 import ./parts { Catalog, Count }
 import ./verbs
 import ./words { Token }
@@ -16,10 +17,18 @@ pub data Target {
 
 pub type Age = unstated | new | used
 
-// `unknown` holds words that stand where a part's name should.
-pub type Object = part(Target) | untracked | unknown(Text)
+pub type Object =
+  | part(Target)
+  | longer_name(Target, Text)  // It only begins with the part's name, as "seal lip" does.
+  | untracked
+  | unknown(Text)  // Words that stand where a part's name should.
 
-pub fn Object.is_joined(self) -> Bool { self is :part(target) and target.is_joined }
+pub fn Object.target(self) -> Target? {
+  (:part(target) | :longer_name(target, _)) = self else return none
+  target
+}
+
+pub fn Object.is_joined(self) -> Bool { @target()?.is_joined else false }
 
 const small_numbers: List<Text> = [
   "one", "two", "three", "four", "five", "six", "seven", "eight", "nine", "ten", "eleven", "twelve",
@@ -81,7 +90,7 @@ fn is_trailing(word: Str) -> Bool {
     or word is "complete" | "still" | "attached" | "fitted" | "removed"
 }
 
-// A name only counts if the phrase ends there. So "the cover plate" is never taken for the cover.
+// A part only moves if the phrase ends with its name. So "the cover plate" never moves the cover.
 fn is_phrase_end(tokens: [Token], at: Size) -> Bool {
   var next = at
   while is_trailing(words.key_at(tokens, next)) { next += 1 }
@@ -91,6 +100,12 @@ fn is_phrase_end(tokens: [Token], at: Size) -> Bool {
     or is_adverb(token.key)
     or is_negation(token.key)
     or (next > at and token.key is "the" | "its")
+}
+
+fn phrase_end(tokens: [Token], start: Size) -> Size {
+  var end = start
+  while not is_phrase_end(tokens, end) { end += 1 }
+  end
 }
 
 // Rules out the small words, and those such as "leave" that don't touch the part. "Back" is a
@@ -117,6 +132,11 @@ pub fn starts_object(catalog: Catalog, tokens: [Token], at: Size) -> Bool {
 pub fn is_determiner(word: Str) -> Bool { modifier_of(word) is not none or is_pronoun(word) }
 
 pub fn has_part(objects: [Object]) -> Bool { objects.any(object => object is :part(_)) }
+
+// Unlike `has_part`, this counts longer names.
+pub fn is_about_part(objects: [Object]) -> Bool {
+  objects.any(object => object is :part(_) | :longer_name(_, _))
+}
 
 pub fn targets_of(objects: [Object]) -> List<Target> {
   objects.filter_map(object => if object is :part(target) { target } else { none })
@@ -175,10 +195,7 @@ fn read_object(
     word = tokens[at].key
     if is_pronoun(word) and is_phrase_end(tokens, at + 1) {
       if word == "one" { said.count = 1 }
-
-      // After "the plug with its washer", "it" is just the plug.
-      meant = recent.filter(object => word is "them" | "ones" or not object.is_joined())
-      return (meant.map(object => said.refer_to(object, tokens[at])), at + 1)
+      return (said.stand_for(recent, tokens[at]), at + 1)
     }
 
     match modifier_of(word) {
@@ -194,9 +211,44 @@ fn read_object(
     at += 1
   }
 
-  var end = at
-  while not is_phrase_end(tokens, end) { end += 1 }
+  for name_start in start..min(at + 1, tokens.size) {
+    if read_longer_name(catalog, tokens, name_start, said, recent) is some(found) { return found }
+  }
+
+  end = phrase_end(tokens, at)
   if end == at { ([], start) } else { ([:unknown(words.phrase_key(tokens[at..end]))], end) }
+}
+
+// Reads a part's name or a pronoun with more words after it, as in "seal lip" and "it clockwise".
+fn read_longer_name(
+  catalog: Catalog,
+  tokens: [Token],
+  start: Size,
+  said: Modifiers,
+  recent: [Object],
+) -> (List<Object>, Size)? {
+  (named, size) = if catalog.name_or_possessive_at(tokens[start..]) is some((meaning, size)) {
+    (List.filled(1, said.object(meaning, tokens[start..start + size])), size)
+  } else if tokens[start].key is "it" | "them" {
+    (said.stand_for(recent, tokens[start]), 1)
+  } else {
+    return none
+  }
+
+  if not is_about_part(named) or clauses.opens_with_name(catalog, tokens, start, size) {
+    return none
+  }
+
+  var end = start + size
+  while not is_phrase_end(tokens, end) and not clauses.runs_on(catalog, tokens, end) { end += 1 }
+  name = words.phrase_key(tokens[start..phrase_end(tokens, end)])
+
+  // A number may count something else, as in "the 24 output gear teeth".
+  objects = named.filter_map(object => {
+    Object.longer_name(Target { ..try object.target(), count: none }, name)
+  })
+
+  (objects, end)
 }
 
 fn Modifiers.object(self, meaning: parts.Meaning, name: [Token]) -> Object {
@@ -210,13 +262,22 @@ fn Modifiers.object(self, meaning: parts.Meaning, name: [Token]) -> Object {
   :part(Target { part, count, age: @age, start: name[0].start, end: name[name.size - 1].end })
 }
 
-fn Modifiers.refer_to(self, object: Object, pronoun: Token) -> Object {
-  :part(target) = object else return object
-  :part(Target {
+// After "the plug with its washer", "it" is just the plug.
+fn Modifiers.stand_for(self, recent: [Object], pronoun: Token) -> List<Object> {
+  meant = recent.filter(object => pronoun.key is "them" | "ones" or not object.is_joined())
+  meant.map(object => match object {
+    :part(target) => Object.part(@refer_to(target, pronoun))
+    :longer_name(target, name) => Object.longer_name(@refer_to(target, pronoun), name)
+    :untracked | :unknown(_) => object
+  })
+}
+
+fn Modifiers.refer_to(self, target: Target, pronoun: Token) -> Target {
+  Target {
     ..target,
     count: @count else target.count,
     age: if @age == :unstated { target.age } else { @age },
     start: pronoun.start,
     end: pronoun.end,
-  })
+  }
 }

@@ -15,7 +15,7 @@ fn reading(phrase: Str, earlier: Str = "") -> Text {
       "{count} {age}{catalog.parts[target.part].name}"
     }
     :untracked => "untracked"
-    :unknown(name) => "{name}?"
+    :longer_name(_, name) | :unknown(name) => "{name}?"
   })
 
   "{described.join(", ")} | {words.phrase_key(tokens[end..])}".trim_end()

@@ -59,6 +59,9 @@ fn Step.follow(edit self, instruction: Instruction, edit current: Machine) {
         @flags.push_unique("If the {current.parts[target.part].name} comes off, write “remove”.")
       }
     }
+    :act_if_fitted(verb, target) => if current.tallies[target.part].fitted > 0 {
+      @follow(:act(verb, target), edit current)
+    }
     :act_together(verb, targets) => @move_together(verb, targets, edit current)
   }
 }

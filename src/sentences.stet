@@ -7,10 +7,11 @@ import ./words { Token, key_at }
 import ./clauses { Command }
 import ./joining { Group }
 
-// All but the first two are steps that would move something, but can't be followed as they're
+// All but the first three are steps that would move something, but can't be followed as they're
 // written.
 pub type Instruction =
   | act(Verb, Target)
+  | act_if_fitted(Verb, Target)       // Work on a longer name, such as "the gasket face".
   | act_together(Verb, List<Target>)  // The order in which they're written doesn't matter.
   | unknown_part(Text)
   | no_object(verb: Text)
@@ -18,7 +19,7 @@ pub type Instruction =
 
 pub fn Instruction.targets(self) -> List<Target> {
   match self {
-    :act(_, target) => [target]
+    :act(_, target) | :act_if_fitted(_, target) => [target]
     :act_together(_, targets) => targets
     :unknown_part(_) | :no_object(_) | :misspelled(_) => []
   }
@@ -106,7 +107,7 @@ fn Reader.notice_parts(edit self, catalog: Catalog, prohibition: [Token]) {
   if @has_object or key_at(prohibition, 1) == "to" { return }
   at = prohibition.find_where(token => phrases.is_determiner(token.key)) else return
   (objects, _) = phrases.read_objects(catalog, prohibition, at, @recent)
-  if phrases.has_part(objects) { @recent = objects }
+  if phrases.is_about_part(objects) { @recent = objects }
 }
 
 // Reads verbs and then their objects, as in "remove and discard the seal and the gasket". Returns
@@ -122,7 +123,24 @@ fn Reader.read_clause(edit self, catalog: Catalog, tokens: [Token], start: Size)
   is_aside = not phrases.has_part(objects)
     and not clauses.moves_parts(commands, clauses.particle_after(tokens, end))
     and key_at(tokens, start + 1) is "off" | "out" | "away" | "up" | "down" | "over" | "in" | "on"
-  if is_aside { end } else { @act_on(catalog, tokens, commands, objects, end) }
+  if not is_aside { return @act_on(catalog, tokens, commands, objects, end) }
+  if not phrases.is_about_part(objects) { return end }
+  @act_in_passing(catalog, tokens, commands, objects, end)
+}
+
+// Like `act_on`, but doesn't change what "it" stands for.
+fn Reader.act_in_passing(
+  edit self,
+  catalog: Catalog,
+  tokens: [Token],
+  commands: [Command],
+  objects: [Object],
+  end: Size,
+) -> Size {
+  var aside = Reader { recent: [], has_object: @has_object }
+  aside_end = aside.act_on(catalog, tokens, commands, objects, end)
+  @instructions.append(aside.instructions)
+  aside_end
 }
 
 // Adds the instructions for objects that end at `end`, and for any others that the verbs go on to.
@@ -135,7 +153,7 @@ fn Reader.act_on(
   objects: [Object],
   end: Size,
 ) -> Size {
-  var group = Group { objects, particle: clauses.particle_after(tokens, end), end }
+  var group = Group { objects, particle: clauses.particle_for(tokens, commands, objects, end), end }
   if not objects.is_empty() and not @has_object { group.read_opening(catalog, tokens, commands) }
   loop {
     if not group.objects.is_empty() {
@@ -149,7 +167,7 @@ fn Reader.act_on(
 
     start = group.next else return group.end
     (more, more_end) = phrases.read_objects(catalog, tokens, start, [])
-    own = clauses.particle_after(tokens, more_end)
+    own = clauses.particle_for(tokens, commands, more, more_end)
     particle = if clauses.is_plain_work(commands, own) { group.particle[..] } else { own }
     group = Group { objects: more, particle, end: more_end }
   }
@@ -176,13 +194,14 @@ fn Reader.read_other_verb(edit self, catalog: Catalog, tokens: [Token], at: Size
 
   (objects, end) = read_applied_to(catalog, tokens, at, @recent)
     else phrases.read_objects(catalog, tokens, verbs_end, @recent)
-  if not phrases.has_part(objects) { return at + 1 }
+  is_exact = phrases.has_part(objects)
+  if not is_exact and not works_on_longer_name(catalog, tokens, at, objects, end) { return at + 1 }
 
   // "Use a torch to heat the bearing" is an order, but "remove the cover to reach it" isn't.
   particle = clauses.particle_after(tokens, end)
   is_order = clauses.starts_clause(tokens, at)
     or is_outward
-    or verbs.is_outward(particle)
+    or (verbs.is_outward(particle) and word is not "prevent" | "stop")
     or tokens[..at].any(token => token.key == "use")
   if not is_order { return at + 1 }
 
@@ -192,12 +211,35 @@ fn Reader.read_other_verb(edit self, catalog: Catalog, tokens: [Token], at: Size
     and particle is not "off" | "out" | "away" | "up" | "down" | "over"
   if verbs.intended_by(word) is some(intended) {
     @instructions.push(:misspelled(intended))
+  } else if not is_exact and @has_object {
+    return @act_in_passing(catalog, tokens, commands, objects, end)
   } else if not may_be_adjective {
     return @act_on(catalog, tokens, commands, objects, end)
   }
 
   (@recent, @has_object) = (objects, true)
   end
+}
+
+// With more words after a name, there's less to show that an unknown word before it is a verb, or
+// that it's about the part. "Loose bearings wear out", "use a bearing puller" and "apply bearing
+// grease to the shaft" aren't work on the bearings.
+fn works_on_longer_name(
+  catalog: Catalog,
+  tokens: [Token],
+  at: Size,
+  objects: [Object],
+  end: Size,
+) -> Bool {
+  word = tokens[at].key
+  if not phrases.is_about_part(objects) or word == "use" { return false }
+  if verbs.is_applying(word) {
+    return tokens[at..end].any(token => token.key == "to") or key_at(tokens, end) != "to"
+  }
+
+  (_, verbs_end) = clauses.read_commands(tokens, at)
+  (verbs_end > at + 1 or phrases.is_determiner(key_at(tokens, at + 1)))
+    and not clauses.opens_statement(catalog, tokens, at)
 }
 
 // Finds the parts in "apply oil to the seal and grease to the bearings", and where they end.
@@ -215,7 +257,7 @@ fn read_applied_to(
     if tokens[at].key is ";" | "then" | "but" or phrases.is_negation(tokens[at].key) { break }
     if tokens[at].key != "to" { continue }
     (objects, objects_end) = phrases.read_objects(catalog, tokens, at + 1, recent)
-    if phrases.has_part(objects) {
+    if phrases.is_about_part(objects) {
       found.append(objects)
       end = objects_end
     }
@@ -235,6 +277,9 @@ fn Reader.add_instructions(edit self, verb: Verb, word: Str, objects: [Object]) 
   for object in objects {
     match object {
       :part(target) => if not is_together { @instructions.push(:act(verb, target)) }
+      :longer_name(target, name) => @instructions.push(
+        if verb.moves_parts() { :unknown_part(name) } else { :act_if_fitted(verb, target) }
+      )
       :unknown(name) => if verb.moves_parts() { @instructions.push(:unknown_part(name)) }
       :untracked => {}
     }

@@ -9,7 +9,8 @@ fn reading(procedure: Str) -> Text {
   catalog = shop()
   described = read(catalog, procedure).map(sentence => {
     steps = sentence.instructions.map(instruction => match instruction {
-      :act(verb, target) => "{verb} {catalog.parts[target.part].name}"
+      :act(verb, target) | :act_if_fitted(verb, target) =>
+        "{verb} {catalog.parts[target.part].name}"
       :act_together(verb, targets) =>
         "{verb} {targets.map(target => catalog.parts[target.part].name[..]).join(" + ")}"
       :unknown_part(name) => "{name}?"

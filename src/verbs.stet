@@ -16,6 +16,10 @@ pub fn meaning(word: Str, particle: Str) -> Verb {
 
 pub fn is_cleaning(word: Str) -> Bool { word is "wipe" | "clean" | "wash" | "blow" | "dry" }
 
+pub fn is_observing(word: Str) -> Bool {
+  word is "check" | "inspect" | "examine" | "measure" | "test" | "ensure" | "verify" | "confirm"
+}
+
 pub fn is_outward(particle: Str) -> Bool { particle is "off" | "out" | "away" }
 
 // What a verb means by itself. Many mean something else with a particle, as in "lift off".

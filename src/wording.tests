@@ -484,6 +484,8 @@ const work_on_the_seal: List<Text> = [
   "Clean and grease the seal TAIL with a brush.",
   "Wipe off the seal TAIL.",
   "Hammer in the seal TAIL.",
+  "Press down on the seal TAIL.",
+  "Bend back the seal TAIL.",
   "Apply grease to the seal TAIL.",
   "Use a torch to heat the seal TAIL.",
   "Inspect the drain plug TAIL and the seal TAIL.",
@@ -547,6 +549,9 @@ test "a name with more words isn't worked on if it's a tool, a verb or in a stat
     "Removing the cover exposes the seal.",
     "Failure of the seal causes leaks.",
     "Loose bearings wear out.",
+    "Wear on the output gear teeth is normal.",
+    "Tools needed: seal pick, bearing puller, torque wrench.",
+    "Check the cover screws are out.",
     "Sometimes the seal leaks.",
     "Is the seal worn?",
     "Although the seal looks sound, it may leak.",
