@@ -571,3 +571,17 @@ test "more words after a name hide no other command, and don't change what “it
 
   expect outcome(step) == "remove 1 drain plug, refit 1 drain plug"
 }
+
+test "free and clear aren't guessed at" {
+  expect outcome("Lever the seal free.", opened) == seal_is_unclear
+  expect outcome("Pull the gasket clear of the housing.", opened)
+    == "If the gasket comes off, write “remove”."
+  expect draft.write(
+    gearbox(),
+    "{opened}Lever the seal free. Pull the gasket clear.",
+  ) fails :flagged(_)
+}
+
+test "a part that's wiped or kept free of something stays where it is" {
+  expect outcome(each("Wipe the seal free of oil.", "Keep the seal free of dirt."), opened) == ""
+}
