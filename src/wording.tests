@@ -585,3 +585,75 @@ test "free and clear aren't guessed at" {
 test "a part that's wiped or kept free of something stays where it is" {
   expect outcome(each("Wipe the seal free of oil.", "Keep the seal free of dirt."), opened) == ""
 }
+
+// VERB and WAY are filled in.
+const freeings: List<Text> = [
+  "VERB the seal WAY.",
+  "VERB seal WAY.",
+  "VERB WAY the seal.",
+  "VERB the seal WAY of the housing.",
+  "VERB the seal WAY from its bore.",
+  "Carefully VERB the old seal well WAY with a hook.",
+  "VERB the seal up and WAY.",
+  "VERB the seal gently and evenly WAY.",
+  "VERB the seal all the way WAY.",
+  "Use a hook to VERB the seal WAY.",
+  "Do not bend the seal; VERB it WAY.",
+]
+
+test "a part that's worked free or clear is treated like one that's eased out" {
+  (verbs, like) = each((prying + other_work, "Ease the seal out."), (cleaning, "Wipe the seal."))
+  (verb, way) = (each(verbs), each("free", "clear"))
+  for phrasing in freeings {
+    step = phrased(phrasing, verb, way)
+    for before in ["", opened, "{opened}Remove the seal."] {
+      expect (step, outcome(step, before)) == (step, outcome(like, before))
+    }
+  }
+}
+
+test "a part that's said to come off is counted or flagged, whatever words are near" (
+  picks: Picks,
+) {
+  tail = picks.map(pick => tail_words[pick % tail_words.size][..]).join(" ")
+  for verb in ["pull", "ease", "remove"] {
+    for way in ["off", "out", "away", "free", "clear"] {
+      for words in [
+        "{way} {tail}",
+        "{tail} {way}",
+        "gently and evenly {way}",
+        "all the way {way}",
+      ] {
+        step = "{verb} the seal {words}."
+        is_counted = outcome(step, opened) == "remove 1 seal"
+        expect (step, is_counted or flags(opened + step).size > 0) == (step, true)
+      }
+    }
+  }
+}
+
+test "free and clear cover a whole list, and leave no doubt after “remove”" {
+  way = each("free", "clear")
+  expect outcome("Lever the seal{each("", " free")} and the gasket {way}.", opened)
+    == "{seal_is_unclear}, If the gasket comes off, write “remove”."
+  expect outcome("{each("Remove", "Withdraw")} the seal {way} of the housing.", opened)
+    == "remove 1 seal"
+}
+
+test "free and clear that aren't about taking a part off give no flag" {
+  step = each(
+    "Leave the seal free.",
+    "Keep the cover and seal clear of dirt.",
+    "Keep the cover clean and clear of the bearing races.",
+    "Check the seal is free of nicks.",
+    "Check the seal and the gasket are clean and free of nicks.",
+    "Inspect the seal carefully and clear debris from the bore.",
+    "Turn the seal with the gasket clear.",
+    "Apply clear grease to the seal.",
+    "Stand clear of the output gear.",
+    "Do not lever the seal free or pull the gasket clear.",
+  )
+
+  expect outcome(step, opened) == ""
+  expect outcome("Remove the seal with the gasket clear of it.", opened) == "remove 1 seal"
+}
