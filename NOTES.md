@@ -32,6 +32,9 @@
 - Parts that share a verb ("Remove the cover screws, then the cover") move in the order written.
 - A part isn't joined by "flush with" or "in line with". Work that moves nothing only has to reach a
   part after "together with", "along with" or "complete with".
+- "Free" and "clear" only leave doubt after a verb that doesn't move the part by itself. "Withdraw
+  the gear clear of the shaft" takes it off. "Lever free the seal" is flagged like "Lever the seal
+  free", and so is "Check the bearing free play", unless "bearing free play" is untracked.
 - Verbs in a row that mean the same ("Cut and peel the gasket off") move the part once.
 - Work on a part means the piece on the bench if there's one, unless it says "new". A new piece is
   within reach until its part has been renewed and is all fitted.

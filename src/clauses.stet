@@ -153,15 +153,40 @@ pub fn particle_for(tokens: [Token], commands: [Command], objects: [Object], end
 
 // Finds the particle that follows an object, as in "lift the cover gently up and off".
 pub fn particle_after(tokens: [Token], start: Size) -> Str {
-  var at = start
+  var at = after_manner(tokens, start)
   loop {
     word = key_at(tokens, at)
     if verbs.is_outward(word) or word == "from" { return word }
-    is_skipped = phrases.is_adverb(word)
-      or word is "up" | "down" | "back" | "straight" | "clean" | "well"
-      or (word == "and" and at > start and verbs.is_outward(key_at(tokens, at + 1)))
+    is_skipped = word is "up" | "down" | "back" | "clean"
+      or (word == "and" and at > start and is_second_particle(tokens, at + 1))
     if not is_skipped { return key_at(tokens, start) }
-    at += 1
+    at = after_manner(tokens, at + 1)
+  }
+}
+
+// The "clear" in "lift it up and clear" is one, but not that in "and clear the bench".
+fn is_second_particle(tokens: [Token], at: Size) -> Bool {
+  word = key_at(tokens, at)
+  if not verbs.is_freeing(word) { return verbs.is_outward(word) }
+  next = tokens.get(at + 1) else return true
+  not next.is_word or next.key is "of" | "from" | "with"
+}
+
+// Skips the words that say how something is done, such as "gently and evenly" or "all the way".
+pub fn after_manner(tokens: [Token], start: Size) -> Size {
+  var at = start
+  loop {
+    (word, next) = (key_at(tokens, at), key_at(tokens, at + 1))
+    if phrases.is_adverb(word) or word is "straight" | "well" {
+      at += 1
+    } else if word is "and" | "but" and at > start and phrases.is_adverb(next) {
+      if verbs.plain_meaning(key_at(tokens, at + 2)) is not none { return at }
+      at += 2
+    } else if word == "all" and next == "the" and key_at(tokens, at + 2) == "way" {
+      at += 3
+    } else {
+      return at
+    }
   }
 }
 
@@ -203,6 +228,9 @@ fn read_command(tokens: [Token], start: Size) -> (Command, Size) {
     _ if verbs.meaning_with_particle(word, next) is not none => true
     // "Out of the bearings" names a place too, and so does "check for wear and play in them".
     "off" | "out" | "away" => is_work and key_at(tokens, at + 1) != "of"
+    // Neither "stand clear of it" nor "apply clear grease" has a particle.
+    "free" | "clear" =>
+      is_work and key_at(tokens, at + 1) != "of" and phrases.is_determiner(key_at(tokens, at + 1))
     "in" | "on" => is_work and key_at(tokens, start - 1) is not "and" | "or"
     else => false
   }

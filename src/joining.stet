@@ -49,7 +49,7 @@ pub fn Group.read_on(edit self, catalog: Catalog, tokens: [Token], commands: [Co
     is_description = not joiner.is_firm and describes(tokens, end, is_own)
 
     // The verb's particle may come last, as in "take the plug with its washer out".
-    particle = clauses.particle_after(tokens, end)
+    particle = clauses.particle_for(tokens, commands, listed, end)
     can_be_the_verbs = not is_description
       or (is_own and verbs.is_outward(particle))
       or (leads_to_place(tokens, end) and clauses.moves_parts(commands, particle))
@@ -113,7 +113,7 @@ fn describes(tokens: [Token], list_end: Size, is_own: Bool) -> Bool {
     "removed" | "fitted" | "aside" | "up" | "down" => true
     "to" => next == "one"
     "in" => next is "place" | "position" | "situ" | "," | "." | ";" | ""
-    "on" | "off" | "out" | "away" =>
+    "on" | "off" | "out" | "away" | "free" | "clear" =>
       next is not "it" | "them" and not (is_own and leads_to_place(tokens, at))
     else => false
   }

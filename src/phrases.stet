@@ -88,6 +88,7 @@ const linking_words: Set<Text> = Set.of([
 fn is_trailing(word: Str) -> Bool {
   word is "up" | "down" | "straight" | "well" | "clean" | "dry"
     or word is "complete" | "still" | "attached" | "fitted" | "removed"
+    or verbs.is_freeing(word)
 }
 
 // A part only moves if the phrase ends with its name. So "the cover plate" never moves the cover.
@@ -100,6 +101,7 @@ fn is_phrase_end(tokens: [Token], at: Size) -> Bool {
     or is_adverb(token.key)
     or is_negation(token.key)
     or (next > at and token.key is "the" | "its")
+    or (next > at and token.key == "of" and verbs.is_freeing(tokens[next - 1].key))
 }
 
 fn phrase_end(tokens: [Token], start: Size) -> Size {
@@ -240,7 +242,11 @@ fn read_longer_name(
   }
 
   var end = start + size
-  while not is_phrase_end(tokens, end) and not clauses.runs_on(catalog, tokens, end) { end += 1 }
+  while not is_phrase_end(tokens, end) {
+    if verbs.is_freeing(tokens[end].key) or clauses.runs_on(catalog, tokens, end) { break }
+    end += 1
+  }
+
   name = words.phrase_key(tokens[start..phrase_end(tokens, end)])
 
   // A number may count something else, as in "the 24 output gear teeth".

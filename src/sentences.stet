@@ -208,7 +208,8 @@ fn Reader.read_other_verb(edit self, catalog: Catalog, tokens: [Token], at: Size
   // With nothing but a name after it, the word may be an adjective, as in "spare bearing".
   may_be_adjective = catalog.name_at(tokens[at + 1..]) is not none
     and not verbs.is_applying(word)
-    and particle is not "off" | "out" | "away" | "up" | "down" | "over"
+    and not verbs.is_outward(particle)
+    and particle is not "up" | "down" | "over"
   if verbs.intended_by(word) is some(intended) {
     @instructions.push(:misspelled(intended))
   } else if not is_exact and @has_object {

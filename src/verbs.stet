@@ -20,7 +20,12 @@ pub fn is_observing(word: Str) -> Bool {
   word is "check" | "inspect" | "examine" | "measure" | "test" | "ensure" | "verify" | "confirm"
 }
 
-pub fn is_outward(particle: Str) -> Bool { particle is "off" | "out" | "away" }
+pub fn is_outward(particle: Str) -> Bool {
+  particle is "off" | "out" | "away" or is_freeing(particle)
+}
+
+// These leave it unclear whether a part comes off, even after a verb such as "pull".
+pub fn is_freeing(particle: Str) -> Bool { particle is "free" | "clear" }
 
 // What a verb means by itself. Many mean something else with a particle, as in "lift off".
 pub fn plain_meaning(word: Str) -> Verb? {

@@ -648,6 +648,7 @@ test "free and clear that aren't about taking a part off give no flag" {
     "Check the seal is free of nicks.",
     "Check the seal and the gasket are clean and free of nicks.",
     "Inspect the seal carefully and clear debris from the bore.",
+    "Inspect the seal closely and thoroughly clean off the dirt.",
     "Turn the seal with the gasket clear.",
     "Apply clear grease to the seal.",
     "Stand clear of the output gear.",
