@@ -658,3 +658,12 @@ test "free and clear that aren't about taking a part off give no flag" {
   expect outcome(step, opened) == ""
   expect outcome("Remove the seal with the gasket clear of it.", opened) == "remove 1 seal"
 }
+
+test "the part after “&” is counted, and its new one is ordered" {
+  procedure = "Remove the drain plug & sealing washer.\n"
+  expect outcome(procedure) == plug_and_washer_off
+  expect instructions.write(gearbox(), procedure + draft.write(gearbox(), procedure).text)
+    .contains("order\n\n- 1 sealing washer, part number GX-1003\n\n")
+  expect outcome("Remove & discard the seal + the gasket.", opened)
+    == "remove 1 seal, remove 1 gasket, discard 1 seal, discard 1 gasket"
+}
