@@ -667,3 +667,32 @@ test "the part after “&” is counted, and its new one is ordered" {
   expect outcome("Remove & discard the seal + the gasket.", opened)
     == "remove 1 seal, remove 1 gasket, discard 1 seal, discard 1 gasket"
 }
+
+const pieces_of_sentences: List<Text> = [
+  "remove", "discard", "refit", "lever", "ease", "wipe", "frob", "do not", "the seal", "gasket",
+  "the cover screws", "the bearing races", "the gaskit", "the oil", "it", "out", "free", "gently",
+  "together with", "then", "or", ",", "and", "and", "and", "and",
+]
+
+test "“&” and “+” mean “and” anywhere in a sentence" (picks: List<u8>, is_opened: Bool) {
+  pieces = picks.map(pick => pieces_of_sentences[pick % pieces_of_sentences.size][..])
+  before = if is_opened { opened } else { "" }
+  for opening in ["Remove", "Remove the seal and", "Do not loosen and", "Inspect the drain plug"] {
+    spelled = "{opening} {pieces.join(" ")} ."
+    for sign in ["&", "+"] {
+      step = spelled.replace(" and", " {sign}")
+      expect (step, outcome(step, before)) == (step, outcome(spelled, before))
+    }
+  }
+}
+
+test "a sign between two parts joins them, however it's spaced" {
+  (sign, space, article) = (each("&", "+"), each(("", ""), (" ", ""), ("", " ")), each("", "the "))
+  expect outcome("Remove the drain plug{space.0}{sign}{space.1}{article}sealing washer.")
+    == plug_and_washer_off
+}
+
+test "a bullet, or the sign of a number, isn't “and”" {
+  expect outcome("+ Hammer in the seal.") == seal_is_covered
+  expect outcome("Remove the drain plug +20 minutes after stopping.") == "remove 1 drain plug"
+}
