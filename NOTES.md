@@ -38,6 +38,8 @@
 - Verbs in a row that mean the same ("Cut and peel the gasket off") move the part once.
 - Work on a part means the piece on the bench if there's one, unless it says "new". A new piece is
   within reach until its part has been renewed and is all fitted.
+- "&" or "+" before a part means "and" even with no spaces. At the start of a line it's a bullet. A
+  name in the parts file can't have either.
 - A plural with no number means all the pieces that the step could apply to. A singular means one.
 - A sentence ends at the end of its line. "It" and "them" look back one sentence at most.
 - "To remove …," and "before you remove …" move nothing.

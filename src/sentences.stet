@@ -47,7 +47,7 @@ pub fn read(catalog: Catalog, procedure: Str) -> List<Sentence> {
   var found = List<Sentence>(), recent = List<Object>(), line_start: Size = 0
   for line in procedure.split('\n') {
     if line_kind(line) == :step {
-      for tokens in split_sentences(words.tokens(line)) {
+      for tokens in split_sentences(spell_out_signs(catalog, words.tokens(line))) {
         var reader = Reader { recent }
         reader.read_sentence(catalog, tokens)
         recent = if reader.has_object { reader.recent } else { [] }
@@ -64,6 +64,21 @@ pub fn read(catalog: Catalog, procedure: Str) -> List<Sentence> {
   }
 
   found
+}
+
+// Turns "&" and "+" into "and" where they stand alone, or come before a part. One that starts a
+// line is a bullet.
+fn spell_out_signs(catalog: Catalog, take line: List<Token>) -> List<Token> {
+  for at in 1..line.size {
+    if line[at].key is not "&" | "+" { continue }
+    next = line.get(at + 1) else break
+    is_alone = line[at - 1].end < line[at].start and line[at].end < next.start
+    if is_alone or next.key is "the" | "its" or catalog.name_at(line[at + 1..]) is not none {
+      line[at] = Token { ..line[at], key: "and", is_word: true }
+    }
+  }
+
+  line
 }
 
 fn split_sentences(line: [Token]) -> List<[Token]> {
