@@ -696,3 +696,14 @@ test "a bullet, or the sign of a number, isn't “and”" {
   expect outcome("+ Hammer in the seal.") == seal_is_covered
   expect outcome("Remove the drain plug +20 minutes after stopping.") == "remove 1 drain plug"
 }
+
+test "a seal that's tapped gently in is fitted, and ordered once" {
+  procedure = "{opened}Discard the seal. Tap a new seal gently into the cover.\n"
+  expect outcome(procedure.trim_prefix(opened), opened)
+    == "remove 1 seal, discard 1 seal, fit_new 1 seal"
+
+  drafted = draft.write(gearbox(), procedure).text
+  expect outcome(drafted, procedure) == "refit 1 cover, refit 4 cover screw"
+  expect instructions.write(gearbox(), procedure + drafted)
+    .contains("order\n\n- 1 seal, part number GX-1120\n\n")
+}
