@@ -707,3 +707,63 @@ test "a seal that's tapped gently in is fitted, and ordered once" {
   expect instructions.write(gearbox(), procedure + drafted)
     .contains("order\n\n- 1 seal, part number GX-1120\n\n")
 }
+
+// HOW is filled in. Each is a fitting, once the seal is in the bin and the key is on the bench.
+const fittings: List<Text> = [
+  "Tap a new seal HOW in.",
+  "Drive a new seal HOW into the cover.",
+  "Press the key HOW onto the shaft.",
+  "Slide the key HOW on.",
+  "Put the key HOW back.",
+  "Put the key HOW back in the output gear, then remove it.",
+  "Put the key back HOW on the shaft.",
+  "Press the key HOW back into its slot.",
+  "Tap a new seal HOW down into its bore.",
+  "Tap HOW in a new seal.",
+  "Oil a new seal and press it HOW in.",
+  "Use a mallet to tap a new seal HOW in.",
+  "Slide a new seal HOW onto the shaft with the key.",
+  "Slide a new seal with the key HOW on the shaft.",
+  "Press the key into its slot and a new seal HOW into the cover.",
+]
+
+const manners: List<Text> = ["gently", "squarely", "frobly", "straight", "slowly and evenly"]
+
+test "a part goes on, however it's said to be done" {
+  before = "{opened}Discard the seal. Remove the circlip, the output gear and the key."
+  how = each(manners)
+  for phrasing in fittings {
+    (plain, step) = (phrasing.replace(" HOW", ""), phrasing.replace("HOW", how))
+    moved = outcome(plain, before)
+    expect (plain, moved.contains("refit 1 key") or moved.contains("fit_new 1 seal"))
+      == (plain, true)
+    expect (step, outcome(step, before)) == (step, moved)
+  }
+}
+
+test "how a thing is done changes nothing, whatever the verb and the particle" {
+  (verb, how) = (each("tap", "slide", "put", "pull", "fit", "wipe", "frob"), each(manners))
+  for way in ["in", "into", "onto", "on", "back", "off", "out", "from"] {
+    for phrasing in [
+      "VERB the seal WAY the housing.",
+      "VERB the seal with the gasket WAY the housing.",
+      "Pull the gasket off and the seal WAY the housing.",
+    ] {
+      (plain, step) = (phrased(phrasing, verb, way), phrased(phrasing, verb, "{how} {way}"))
+      for before in ["", opened, "{opened}Remove the seal."] {
+        expect (step, outcome(step, before)) == (step, outcome(plain, before))
+      }
+    }
+  }
+}
+
+test "a part that's only put down, or tapped home, isn't fitted" {
+  step = each(
+    "Put the cover gently on the bench.",
+    "Put the cover gently down in a tray.",
+    "Tap a new seal home.",
+    "Do not tap a new seal gently into the cover.",
+  )
+
+  expect outcome(step, "{opened}Discard the seal.") == ""
+}
