@@ -35,6 +35,9 @@
 - "Free" and "clear" only leave doubt after a verb that doesn't move the part by itself. "Withdraw
   the gear clear of the shaft" takes it off. "Lever free the seal" is flagged like "Lever the seal
   free", and so is "Check the bearing free play", unless "bearing free play" is untracked.
+- Adverbs, "straight" and "all the way" between a part and its particle change nothing. "Press the
+  seal back in", "… down into its bore" and "Tap the cover back on" are fittings, but "Screw them
+  down in a cross pattern" isn't.
 - Verbs in a row that mean the same ("Cut and peel the gasket off") move the part once.
 - Work on a part means the piece on the bench if there's one, unless it says "new". A new piece is
   within reach until its part has been renewed and is all fitted.

@@ -151,15 +151,21 @@ pub fn particle_for(tokens: [Token], commands: [Command], objects: [Object], end
   particle_after(tokens, end)
 }
 
-// Finds the particle that follows an object, as in "lift the cover gently up and off".
+// Finds the particle that follows an object, as in "lift the cover gently up and off". "Back"
+// with an inward particle is returned as "back in", since "put it back on" isn't "put it on".
 pub fn particle_after(tokens: [Token], start: Size) -> Str {
-  var at = after_manner(tokens, start)
+  first = after_manner(tokens, start)
+  var at = first, is_back = false
   loop {
     word = key_at(tokens, at)
-    if verbs.is_outward(word) or word == "from" { return word }
+    if is_back and verbs.is_inward(word) { return "back in" }
+
+    // "In" and "on" only count if they're first, since "screw them down in turn" fits nothing.
+    if verbs.is_outward(word) or word is "from" | "into" | "onto" { return word }
+    is_back = is_back or word == "back"
     is_skipped = word is "up" | "down" | "back" | "clean"
       or (word == "and" and at > start and is_second_particle(tokens, at + 1))
-    if not is_skipped { return key_at(tokens, start) }
+    if not is_skipped { return key_at(tokens, first) }
     at = after_manner(tokens, at + 1)
   }
 }
@@ -217,9 +223,15 @@ fn read_command(tokens: [Token], start: Size) -> (Command, Size) {
   var at = start + 1
   while key_at(tokens, at) is "up" | "down" { at += 1 }
 
+  // "Tap gently in a new seal" names its part next, but "… and tap gently in the bore" doesn't.
+  manner_end = after_manner(tokens, at)
+  if key_at(tokens, manner_end) is "in" | "on" | "back" {
+    if key_at(tokens, start - 1) is not "and" | "then" | "," { at = manner_end }
+  }
+
   // A verb that moves a part may have a place here, as in "remove it and discard in the bin".
   is_work = not verbs.meaning(word, "").moves_parts()
-  if is_work and not has_particle(tokens, start) {
+  if is_work and verbs.meaning_with_particle(word, key_at(tokens, at)) is none {
     if key_at(tokens, at) is "over" | "back" | "aside" { at += 1 }
   }
 

@@ -29,7 +29,7 @@ pub fn Group.read_on(edit self, catalog: Catalog, tokens: [Token], commands: [Co
   var at = @end, has_description = false
   while at < tokens.size and not ends_clause(catalog, tokens, at) {
     joiner = joiner_at(tokens, at) else {
-      at += 1
+      at = max(at + 1, clauses.after_manner(tokens, at))
       continue
     }
 
@@ -106,8 +106,8 @@ fn Group.join(edit self, listed: [Object], joiner: Joiner, commands: [Command]) 
 
 // Whether the words after a list say how its parts stand, as in "with the cover off".
 fn describes(tokens: [Token], list_end: Size, is_own: Bool) -> Bool {
-  var at = list_end
-  while phrases.is_adverb(key_at(tokens, at)) or key_at(tokens, at) is "still" | "now" { at += 1 }
+  var at = clauses.after_manner(tokens, list_end)
+  while key_at(tokens, at) is "still" | "now" { at = clauses.after_manner(tokens, at + 1) }
   next = key_at(tokens, at + 1)
   match key_at(tokens, at) {
     "removed" | "fitted" | "aside" | "up" | "down" => true
@@ -119,8 +119,12 @@ fn describes(tokens: [Token], list_end: Size, is_own: Bool) -> Bool {
   }
 }
 
-// Whether a place follows this particle, as in "off the shaft" and "out of the housing".
-fn leads_to_place(tokens: [Token], at: Size) -> Bool {
+// Whether a part is moved to or from a place, as in "off the shaft" and "gently out of the
+// housing". "Completely off the gearbox" only says where it is.
+fn leads_to_place(tokens: [Token], start: Size) -> Bool {
+  at = clauses.after_manner(tokens, start)
+  is_degree = key_at(tokens, start) is "completely" | "entirely" | "fully" | "partly"
+  if is_degree and verbs.is_outward(key_at(tokens, at)) { return false }
   phrases.is_determiner(key_at(tokens, at + 1)) and key_at(tokens, at + 3) != "way"
 }
 
@@ -156,7 +160,7 @@ fn next_objects(catalog: Catalog, tokens: [Token], clause_end: Size) -> Size? {
   (objects, end) = phrases.read_objects(catalog, tokens, start, [])
   if start == clause_end or not phrases.is_about_part(objects) { return none }
 
-  after = key_at(tokens, end)
+  after = key_at(tokens, clauses.after_manner(tokens, end))
   is_moved = verbs.is_outward(after)
     or (after is "from" | "to" | "into" | "onto" and leads_to_place(tokens, end))
   if link is not none or is_moved { start } else { none }

@@ -195,6 +195,9 @@ fn Reader.read_other_verb(edit self, catalog: Catalog, tokens: [Token], at: Size
   is_verb = tokens[at].is_word and phrases.could_be_verb(word) and verbs.plain_meaning(word) is none
   if not is_verb or clauses.is_listed_noun(tokens, at) { return at + 1 }
 
+  // In "put it gently back in the cover", this is a particle.
+  if word == "back" and verbs.is_inward(key_at(tokens, at + 1)) { return at + 1 }
+
   // "Without bending or scratching the seal" is a warning.
   if word.ends_with("ing") and tokens[..at].any(token => token.key is "without" | "avoid") {
     return at + 1

@@ -24,6 +24,8 @@ pub fn is_outward(particle: Str) -> Bool {
   particle is "off" | "out" | "away" or is_freeing(particle)
 }
 
+pub fn is_inward(particle: Str) -> Bool { particle is "in" | "into" | "on" | "onto" }
+
 // These leave it unclear whether a part comes off, even after a verb such as "pull".
 pub fn is_freeing(particle: Str) -> Bool { particle is "free" | "clear" }
 
@@ -65,6 +67,7 @@ pub fn meaning_with_particle(word: Str, particle: Str) -> Verb? {
     "in" | "into" | "onto" if is_push(word) => :fit
     "on" if word is "slide" | "screw" => :fit
     "back" if word == "put" => :fit
+    "back in" if is_push(word) or word == "put" => :fit
     else => none
   }
 }

@@ -720,6 +720,7 @@ const fittings: List<Text> = [
   "Press the key HOW back into its slot.",
   "Tap a new seal HOW down into its bore.",
   "Tap HOW in a new seal.",
+  "Put HOW back the key.",
   "Oil a new seal and press it HOW in.",
   "Use a mallet to tap a new seal HOW in.",
   "Slide a new seal HOW onto the shaft with the key.",
@@ -761,6 +762,7 @@ test "a part that's only put down, or tapped home, isn't fitted" {
   step = each(
     "Put the cover gently on the bench.",
     "Put the cover gently down in a tray.",
+    "Screw the drain plug down in two stages.",
     "Tap a new seal home.",
     "Do not tap a new seal gently into the cover.",
   )
