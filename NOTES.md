@@ -1,11 +1,7 @@
 # Notes
 
 ## Open questions
-- Is "Ease the gasket away" as doubtful as "Ease the gasket off"? The ticket only names "off" and
-  "out". Here it's flagged too, so that the gasket can't come off uncounted. "From" isn't, since
-  "Heat the bearing from below" is plain work, and so "Ease the seal from its bore" moves nothing.
-- Should a misspelled part after "together with" be flagged? The ticket makes whatever isn't listed
-  a tool, so "Remove the cover together with the gaskit" takes off only the cover, with no flag.
+None.
 
 ## Rules that must always hold
 1. No piece appears or vanishes. For each part, the numbers fitted, on the bench and discarded add
@@ -32,12 +28,16 @@
 - Parts that share a verb ("Remove the cover screws, then the cover") move in the order written.
 - A part isn't joined by "flush with" or "in line with". Work that moves nothing only has to reach a
   part after "together with", "along with" or "complete with".
+- In a step that moves parts, a name after one of those three that's neither listed nor untracked is
+  flagged, and the listed parts still move. After plain "with" it's a tool.
 - "Free" and "clear" only leave doubt after a verb that doesn't move the part by itself. "Withdraw
   the gear clear of the shaft" takes it off. "Lever free the seal" is flagged like "Lever the seal
   free", and so is "Check the bearing free play", unless "bearing free play" is untracked.
 - Adverbs, "straight" and "all the way" between a part and its particle change nothing. "Press the
   seal back in", "… down into its bore" and "Tap the cover back on" are fittings, but "Screw them
   down in a cross pattern" isn't.
+- After a verb that the editor doesn't know, "away" is as doubtful as "off". "From" isn't, since
+  "Heat the bearing from below" is plain work.
 - Verbs in a row that mean the same ("Cut and peel the gasket off") move the part once.
 - Work on a part means the piece on the bench if there's one, unless it says "new". A new piece is
   within reach until its part has been renewed and is all fitted.
