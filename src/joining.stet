@@ -22,7 +22,14 @@ fn joiner_at(tokens: [Token], at: Size) -> Joiner? {
 
 // All that a command is about, and the particle that goes with its verbs. `next` is where more
 // objects for the same verbs start, if any do.
-pub data Group { objects: List<Object>, particle: Text, end: Size, next: Size? = none }
+pub data Group {
+  objects: List<Object>,
+  // Joined names that aren't in the parts file.
+  unlisted: List<Text> = [],
+  particle: Text,
+  end: Size,
+  next: Size? = none,
+}
 
 // Adds the parts that are joined to these objects, up to the end of the clause.
 pub fn Group.read_on(edit self, catalog: Catalog, tokens: [Token], commands: [Command]) {
@@ -35,13 +42,7 @@ pub fn Group.read_on(edit self, catalog: Catalog, tokens: [Token], commands: [Co
 
     (listed, end) = phrases.read_objects(catalog, tokens, joiner.end, [])
     at = end
-    is_joined = if joiner.is_firm {
-      phrases.is_about_part(listed)
-    } else {
-      phrases.has_part(listed)
-    }
-
-    if not is_joined { continue }
+    if not joiner.is_firm and not phrases.has_part(listed) { continue }
 
     is_own = joiner.is_firm
       or key_at(tokens, joiner.end) is "its" | "their"
@@ -77,7 +78,7 @@ pub fn Group.read_opening(edit self, catalog: Catalog, tokens: [Token], commands
   if key_at(tokens, end) == "," { @join(listed, joiner, commands) }
 }
 
-// Whatever isn't a listed part is a tool.
+// After plain "with", whatever isn't a listed part is a tool.
 fn Group.join(edit self, listed: [Object], joiner: Joiner, commands: [Command]) {
   // "Align the gear with the key" isn't work on the key.
   if not joiner.is_firm and not clauses.moves_parts(commands, @particle) { return }
@@ -97,9 +98,13 @@ fn Group.join(edit self, listed: [Object], joiner: Joiner, commands: [Command]) 
     @objects.push(:part(Target { ..target, is_joined: true }))
   }
 
+  if not joiner.is_firm { return }
   for object in listed {
-    if joiner.is_firm and object is :longer_name(target, name) {
-      @objects.push(:longer_name(Target { ..target, is_joined: true }, name))
+    match object {
+      :longer_name(target, name) =>
+        @objects.push(:longer_name(Target { ..target, is_joined: true }, name))
+      :unknown(name) => @unlisted.push(name)
+      :part(_) | :untracked => {}
     }
   }
 }

@@ -180,6 +180,10 @@ fn Reader.act_on(
       @add_instructions(verb, word, group.objects)
     }
 
+    for name in group.unlisted {
+      if clauses.moves_parts(commands, group.particle) { @instructions.push(:unknown_part(name)) }
+    }
+
     start = group.next else return group.end
     (more, more_end) = phrases.read_objects(catalog, tokens, start, [])
     own = clauses.particle_for(tokens, commands, more, more_end)

@@ -769,3 +769,38 @@ test "a part that's only put down, or tapped home, isn't fitted" {
 
   expect outcome(step, "{opened}Discard the seal.") == ""
 }
+
+const gaskit_is_unknown = "The parts file has nothing called “gaskit”."
+
+test "a misspelled part after “together with” is flagged, wherever it's named" {
+  joiner = each("together with", "along with", "complete with")
+  for phrasing in [
+    "Remove the seal WITH the gaskit.",
+    "Remove the seal, WITH gaskit.",
+    "Remove the seal WITH the sealant and the gaskit.",
+    "Remove the seal with a hook, WITH the gaskit.",
+    "Take the seal WITH the gaskit out.",
+    "WITH the gaskit, remove the seal.",
+  ] {
+    step = phrasing.replace("WITH", joiner)
+    expect (step, outcome(step, opened)) == (step, "remove 1 seal, {gaskit_is_unknown}")
+  }
+
+  expect outcome("Remove the seal {joiner} the gaskit. Discard it.", opened)
+    == "remove 1 seal, discard 1 seal, {gaskit_is_unknown}"
+  expect outcome("Remove the seal {joiner} the gasket face.", opened)
+    == "remove 1 seal, The parts file has nothing called “gasket face”."
+}
+
+test "what's untracked, a tool, or joined to mere work has no flag" {
+  step = each(
+    "Remove the seal together with the sealant.",
+    "Take the seal together with the sealant out.",
+    "Remove the seal with a hook.",
+    "Remove the seal with the gaskit.",
+    "Inspect the seal together with the gaskit. Remove it.",
+    "Do not remove the gasket together with the gaskit, but remove the seal.",
+  )
+
+  expect outcome(step, opened) == "remove 1 seal"
+}
