@@ -804,3 +804,14 @@ test "what's untracked, a tool, or joined to mere work has no flag" {
 
   expect outcome(step, opened) == "remove 1 seal"
 }
+
+test "a part comes off after “and with it” too" {
+  step = each(
+    "Remove the drain plug and with it the sealing washer.",
+    "Remove the sealing washer, and with it the drain plug.",
+    "Pull the drain plug out of the housing and with it its sealing washer.",
+  )
+
+  expect outcome(step) == plug_and_washer_off
+  expect outcome("Remove the drain plug and with it out check the oil.") == "remove 1 drain plug"
+}
