@@ -182,7 +182,7 @@ test "flags, counts and drafts agree with the model" (
 
 type Share { part: Slot, count: Few, is_new: Bool }
 type Group = List<Share> where 2 <= it.size <= 4
-type Joiner = Int where 0 <= it < 4
+type Joiner = Int where 0 <= it < 5
 
 // Returns the workshop afterward, if a mechanic could do all of these in some order.
 fn Workshop.after_any_order(self, jobs: List<(Deed, Share)>) -> Workshop? {
@@ -199,7 +199,7 @@ fn Workshop.after_any_order(self, jobs: List<(Deed, Share)>) -> Workshop? {
 
 fn joined_sentence(jobs: List<(Deed, Share)>, joiner: Joiner) -> Text {
   listed = jobs.map(((deed, share)) => "{share.count} {wording(deed).1}{names[share.part]}s")
-  joining: List<Str> = ["with", "together with", "along with", "complete with"]
+  joining: List<Str> = ["with", "together with", "along with", "complete with", "and with them"]
   "{wording(jobs[0].0).0} {listed[0]} {joining[joiner]} {listed[1..].join(" and ")}.\n"
 }
 
