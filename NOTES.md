@@ -30,6 +30,7 @@ None.
   part after "together with", "along with" or "complete with".
 - In a step that moves parts, a name after one of those three that's neither listed nor untracked is
   flagged, and the listed parts still move. After plain "with" it's a tool.
+- "And with it the washer" means "together with the washer".
 - "Free" and "clear" only leave doubt after a verb that doesn't move the part by itself. "Withdraw
   the gear clear of the shaft" takes it off. "Lever free the seal" is flagged like "Lever the seal
   free", and so is "Check the bearing free play", unless "bearing free play" is untracked.

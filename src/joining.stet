@@ -16,6 +16,10 @@ fn joiner_at(tokens: [Token], at: Size) -> Joiner? {
       end: at + 2,
       is_firm: true,
     }
+    "and" if key_at(tokens, at + 1) == "with" and key_at(tokens, at + 2) is "it" | "them" => {
+      if not phrases.is_determiner(key_at(tokens, at + 3)) { return none }
+      Joiner { end: at + 3, is_firm: true }
+    }
     else => none
   }
 }
@@ -138,7 +142,8 @@ fn ends_clause(catalog: Catalog, tokens: [Token], at: Size) -> Bool {
   (word, next) = (key_at(tokens, at), key_at(tokens, at + 1))
   match word {
     "," => next != "using" and joiner_at(tokens, at + 1) is none
-    "and" | "or" | "but" | "then" | "followed" | "so" | "that" | "which" | "until" | "while" => true
+    "and" => joiner_at(tokens, at) is none
+    "or" | "but" | "then" | "followed" | "so" | "that" | "which" | "until" | "while" => true
     "if" | "when" | "before" | "after" | "without" => true
     "as" => next == "well"
     "to" => not phrases.starts_object(catalog, tokens, at + 1)
