@@ -45,6 +45,8 @@ fn is_modal(word: Str) -> Bool {
 pub fn opens_with_name(catalog: Catalog, tokens: [Token], at: Size, size: Size) -> Bool {
   next = key_at(tokens, at + size)
   if is_modal(next) {
+    // "Check the key and the gear can turn" is about both.
+    if tokens[..at].any(token => verbs.is_observing(token.key)) { return false }
     return starts_clause(tokens, if key_at(tokens, at - 1) == "the" { at - 1 } else { at })
   }
 

@@ -490,6 +490,7 @@ const work_on_the_seal: List<Text> = [
   "Use a torch to heat the seal TAIL.",
   "Inspect the drain plug TAIL and the seal TAIL.",
   "Inspect the drain plug, then the seal TAIL.",
+  "Check the drain plug and the seal can move TAIL.",
   "Inspect the drain plug and seal lip TAIL.",
   "Inspect the drain plug together with the seal TAIL.",
   "Check the drain plug, turning the seal TAIL.",
