@@ -1,7 +1,10 @@
 # Notes
 
 ## Open questions
-None.
+- Is "loose" as doubtful as "free"? The ticket only names "free" and "clear", so "Lever the seal
+  loose" has to reach the seal, but moves nothing and has no flag once the cover is off.
+- Should "Remove the plug with its washer intact" be flagged? After plain "with" a name with extra
+  words is a tool, as in "with a bearing puller", so only the plug comes off, with no flag.
 
 ## Rules that must always hold
 1. No piece appears or vanishes. For each part, the numbers fitted, on the bench and discarded add

@@ -33,7 +33,7 @@ and F2 counts every part at the caret.
 Only `part` is required, and names it in the singular. Give `plural` if that's irregular. `blocks`
 lists what can't be reached while the part is fitted, `replace: yes` means that a used piece can't
 go back, `number` is for the order list, and `note` is added to the drafted step that fits the part.
-`untracked` lists things that a step may remove without their being counted.
+`untracked` lists things that a step may remove or work on without their being counted.
 
 ## The sentences
 
@@ -47,13 +47,16 @@ go back, `number` is for the order list, and `note` is added to the drafted step
 | Replace the seal. | renew | the old one out and a new one in |
 | Remove the plug with its washer. | together with, along with, complete with | both move: off outermost first, on innermost first |
 | Inspect the seal. | any other verb, even with up, down or over; apply … to | nothing moves, but it has to be within reach |
-| Wipe off the seal. | clean, wash, blow, dry; with off or out | the same |
+| Grease the seal lip. | any words after the name | the same, but there's no flag if no piece is fitted |
+| Wipe off the seal. | clean, wash, blow, dry; with off, out, free or clear | nothing moves, but it has to be within reach |
 | Ease out the seal. | any other verb with off, out or away, except leave and keep | nothing moves, and it's flagged if one is fitted: write "remove" |
+| Lever the seal free. | pull it clear | the same |
 
-Steps can be joined, as in "Remove and discard the seal, then fit a new one." Only commands are
-read, so "The seal must be discarded" moves nothing. A part's name turns cyan when a step about it
-has been understood, and the panel below the text says what that step moved. Headings (`#`), text in
-parentheses, and lines that start with `Note:`, `Caution:` or `Warning:` are for the reader alone.
+Steps can be joined, as in "Remove and discard the seal, then fit a new one." "&" and "+" mean
+"and", and a word such as "gently" changes nothing. Only commands are read, so "The seal must be
+discarded" moves nothing. A part's name turns cyan when a step about it has been understood, and the
+panel below the text says what that step moved. Headings (`#`), text in parentheses, and lines that
+start with `Note:`, `Caution:` or `Warning:` are for the reader alone.
 
 A prohibition ("Do not loosen, remove or discard the cover, the seal or the gasket") moves nothing
 and is never flagged. A command after "then", "but" or a semicolon is still read, and so is the one
@@ -61,10 +64,18 @@ in "Taking care not to pull out the seal, remove the cover."
 
 The reading has limits:
 - A part that's only mentioned in passing ("Measure the play in the bearings") isn't checked.
+- Extra words after a name are taken to be about that part, unless the longer name is listed. "Clean
+  the bearing housing" has to reach the bearings until "bearing housing" is under `untracked`. A step
+  that moves such a name ("Remove the cover plate") is flagged, and moves nothing.
+- "Tap the seal home" needs reach, but fits nothing. Say "in", "into" or "onto".
+- A statement that starts as a command could ("Oil on the seal lip means a leak") is taken for one.
+  Put it in a `Note:`. A name that reads as a verb ("… and seal the same way") isn't checked.
 - "Pull the bearings" alone moves nothing. Say "off", "out", "away" or "from". With "take" or an
   unknown verb, "from" isn't enough.
-- A listed part after "with" is never taken for a tool, and anything else always is. "With the cover
-  off" and "with the cover in place" only describe the machine.
+- A listed part after plain "with" is never taken for a tool, and anything else always is, even a
+  name with extra words. After "together with", "along with" or "complete with", a step that moves
+  parts is flagged for a name that isn't listed. "With the cover off" and "with the cover in place"
+  only describe the machine.
 - A verb that the editor doesn't know needs "the" or a number. "Heat bearing" reads like "Spare
   bearing", and isn't checked.
 
@@ -85,5 +96,6 @@ Checked on every draft: its sentences read back as exactly the planned moves, wi
 Only tested: reading the parts file, turning sentences into moves, turning the plan into moves, the
 order list and the finished text, the screen, and saving. Flags, counts and drafts are compared with
 a separate piece-by-piece model on generated machines, and so is the order of joined parts. Verbs
-with their particles, and prohibitions with their lists, are tried in many phrasings on the sample
-gearbox. Saving is tried with signals, a full or failing disk and two editors at once.
+with their particles and adverbs, words after a name, "&" and "+", and prohibitions with their lists
+are tried in many phrasings on the sample gearbox. Saving is tried with signals, a full or failing
+disk and two editors at once.
