@@ -79,6 +79,19 @@ spec fn Machine.has_gap_beneath(self, id: Size) -> Bool {
   }
 }
 
+// Whether the pieces that a move takes are there, and there's room for those that it fits.
+spec fn Machine.is_possible(self, move: Move) -> Bool {
+  part = @parts[move.part]
+  tally = @tallies[move.part]
+  has_room = tally.fitted + move.count <= part.quantity
+  match move.action {
+    :remove | :reach => move.count <= tally.fitted
+    :discard => move.count <= tally.on_bench
+    :refit => has_room and move.count <= tally.on_bench
+    :fit_new => has_room and part.quantity + tally.replacements + move.count <= Int.max_value()
+  }
+}
+
 spec fn Machine.is_sound(self, move: Move) -> Bool {
   part = @parts[move.part]
   tally = @tallies[move.part]
@@ -115,8 +128,27 @@ pub fn Machine.apply(edit self, move: Move) -> Fault? {
     @parts[move.part].beneath.has(inner) and (old @tallies)[inner].fitted < @parts[inner].quantity
   }
 
-  // A sound step isn't flagged.
-  claim if (old self).is_sound(move) { result is none }
+  // A sound step isn't flagged, and every other is.
+  claim (result is none) == (old self).is_sound(move)
+
+  // A step about pieces that aren't there is flagged as impossible, and changes no count.
+  claim (result is some(:impossible(_))) == not (old self).is_possible(move)
+  claim if not (old self).is_possible(move) { @tallies == old @tallies }
+
+  // Any other shifts just as many pieces as it says, between these places, even if it's flagged.
+  claim if (old self).is_possible(move) {
+    (before, after) = ((old @tallies)[move.part], @tallies[move.part])
+    to_machine = after.fitted - before.fitted
+    to_bench = after.on_bench - before.on_bench
+    to_bin = after.discarded - before.discarded
+    match move.action {
+      :remove => to_machine == -move.count and to_bench == move.count and to_bin == 0
+      :discard => to_machine == 0 and to_bench == -move.count and to_bin == move.count
+      :refit => to_machine == move.count and to_bench == -move.count and to_bin == 0
+      :fit_new => to_machine == move.count and to_bench == 0 and to_bin == 0
+      :reach => after == before
+    }
+  }
 
   // Nothing comes back out of the bin, and no other part is touched.
   claim @tallies[move.part].discarded >= (old @tallies)[move.part].discarded
