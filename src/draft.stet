@@ -1,8 +1,8 @@
 // Writes the planned reassembly as sentences, and finds where they go in the procedure.
-import ./machine { Action, Move }
-import ./parts { Catalog, Count, Part }
+import ./machine { Move }
+import ./parts { Catalog, Part }
 import ./phrases
-import ./reassembly { Refit }
+import ./reassembly
 import ./review { Review }
 import ./sentences
 
@@ -23,7 +23,7 @@ pub fn write(catalog: Catalog, procedure: Str) -> Draft {
   removal = Review.new(catalog, procedure[..start])
   if removal.first_flagged() is some(offset) { fail Refusal.flagged(offset) }
 
-  moves = reassembly.plan(removal.end).flat_map(refit => moves_of(refit))
+  moves = reassembly.moves(removal.end)
   if moves.is_empty() { fail Refusal.nothing_off }
 
   var text = if procedure[..start].ends_with("\n") { "" } else { "\n" }
@@ -35,7 +35,7 @@ pub fn write(catalog: Catalog, procedure: Str) -> Draft {
   for move in moves { text.add("{sentence_for(move, catalog.parts[move.part])}\n") }
   if end < procedure.size { text.add("\n") }
 
-  // What's proved of the plan only holds for the text if that reads back as the same moves.
+  // What's proved of the moves only holds for the text if that reads back as the same ones.
   drafted = Review.new(catalog, procedure[..start] + text)
   read_back = drafted.steps[removal.steps.size..].flat_map(step => step.moves)
   if drafted.flagged_count() > 0 or read_back != moves { fail Refusal.ambiguous_names }
@@ -59,19 +59,6 @@ fn find_section(procedure: Str) -> (Size, Size)? {
   }
 
   section
-}
-
-fn moves_of(refit: Refit) -> List<Move> {
-  amounts = [
-    (Action.discard, refit.scrapped),
-    (Action.refit, refit.reused),
-    (Action.fit_new, refit.new),
-  ]
-  amounts.filter_map(((action, count)) => Move {
-    action,
-    part: refit.part,
-    count: try Count.of(count),
-  })
 }
 
 fn sentence_for(move: Move, part: Part) -> Text {

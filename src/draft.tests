@@ -50,6 +50,11 @@ test "a draft that would be misread is refused" {
   expect write(catalog, "Remove both way valves.") fails :ambiguous_names
 }
 
+test "a draft that needs more new pieces than can be counted is refused" {
+  catalog = parts.parse("part: pin\nquantity: {Int.max_value()}\nreplace: yes")
+  expect write(catalog, "Remove a pin.") fails _
+}
+
 // A slow model, from the words of the spec. It follows each piece by itself, and shares no code
 // with the program.
 

@@ -17,6 +17,11 @@ pub type Action = remove | discard | refit | fit_new | reach
 
 pub data Move { action: Action, part: Size, count: Count }
 
+// How many pieces of a part these moves shift by this action.
+pub spec fn pieces_moved(moves: [Move], id: Int, action: Action) -> Int {
+  moves.sum(move => if move.part == id and move.action == action { move.count } else { 0 })
+}
+
 // Why a move can't happen at all. Such a move changes nothing.
 pub type Shortage = too_few_fitted | too_few_on_bench | no_room | too_many_to_count
 
@@ -68,6 +73,11 @@ pub fn Machine.new(take parts: List<Part>) -> Machine {
 
 // How many pieces of a part have yet to be fitted.
 pub fn Machine.missing(self, id: Size) -> Int { @parts[id].quantity - @tallies[id].fitted }
+
+// Every piece is fitted, and the bench is clear.
+pub spec fn Machine.is_whole(self) -> Bool {
+  every id, tally in @tallies { tally.fitted == @parts[id].quantity and tally.on_bench == 0 }
+}
 
 spec fn Machine.is_buried(self, id: Size) -> Bool {
   any cover in 0..@parts.size { @parts[cover].beneath.has(id) and @tallies[cover].fitted > 0 }

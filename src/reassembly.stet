@@ -1,5 +1,5 @@
 // Plans how to put a machine back together.
-import ./machine { Machine }
+import ./machine { Machine, Move, pieces_moved }
 
 // What's to be done about one part: so many pieces go from the bench to the bin, so many go from
 // the bench back on the machine, and so many new ones are fitted.
@@ -71,4 +71,148 @@ pub fn plan(current: Machine) -> List<Refit> {
   }
 
   refits.sorted_by(refit => -current.tallies[refit.part].removed_at)
+}
+
+// Returns the plan as the moves that the drafted sentences have to make.
+pub fn moves(current: Machine) -> List<Move> {
+  require current.is_in_order
+
+  claim every move in result {
+    move.part < current.parts.size and move.action is :discard | :refit | :fit_new
+  }
+
+  // A cover never goes on before what lies beneath it, and nothing is fitted through one.
+  claim every later in 0..result.size {
+    every earlier in 0..later {
+      result[later].action == :discard
+        or not current.parts[result[earlier].part].beneath.has(result[later].part)
+    }
+  }
+
+  claim every move in result {
+    every cover, part in current.parts.value {
+      if move.action != :discard and part.beneath.has(move.part) {
+        current.tallies[cover].fitted == 0
+      }
+    }
+  }
+
+  // A piece that has to be replaced is never refitted.
+  claim every move in result {
+    not (move.action == :refit and current.parts[move.part].is_single_use)
+  }
+
+  // The moves fill just the empty places, and take just what's on the bench.
+  claim every id, tally in current.tallies {
+    reused = pieces_moved(result, id, :refit)
+    tally.fitted + reused + pieces_moved(result, id, :fit_new) == current.parts[id].quantity
+      and reused + pieces_moved(result, id, :discard) == tally.on_bench
+  }
+
+  // No good piece is thrown away to make room for a new one.
+  claim every id, part in current.parts.value {
+    part.is_single_use
+      or pieces_moved(result, id, :discard) == 0
+      or pieces_moved(result, id, :fit_new) == 0
+  }
+
+  refits = plan(current)
+  var found = List<Move>()
+  for at, refit in refits {
+    invariant every move in found {
+      any done in 0..at { refits[done].has_move(move) }
+    }
+
+    invariant every later in 0..found.size {
+      every earlier in 0..later {
+        found[later].action == :discard
+          or not current.parts[found[earlier].part].beneath.has(found[later].part)
+      }
+    }
+
+    invariant every id, tally in current.tallies {
+      reused = pieces_moved(found, id, :refit)
+      new = pieces_moved(found, id, :fit_new)
+      scrapped = pieces_moved(found, id, :discard)
+      if refits[..at].count(each => each.part == id) == 0 {
+        reused == 0 and new == 0 and scrapped == 0
+      } else {
+        tally.fitted + reused + new == current.parts[id].quantity
+          and reused + scrapped == tally.on_bench
+          and (current.parts[id].is_single_use or scrapped == 0 or new == 0)
+      }
+    }
+
+    found.append(refit.moves())
+  }
+
+  found
+}
+
+spec fn Refit.has_move(self, move: Move) -> Bool {
+  move.part == @part and match move.action {
+    :discard => move.count == @scrapped
+    :refit => move.count == @reused
+    :fit_new => move.count == @new
+    :remove | :reach => false
+  }
+}
+
+fn Refit.moves(self) -> List<Move> {
+  claim every move in result { @has_move(move) }
+  claim every id: Int {
+    pieces_moved(result, id, :discard) == (if id == @part { max(@scrapped, 0) } else { 0 })
+      and pieces_moved(result, id, :refit) == (if id == @part { max(@reused, 0) } else { 0 })
+      and pieces_moved(result, id, :fit_new) == (if id == @part { max(@new, 0) } else { 0 })
+  }
+
+  var found = List<Move>()
+  if @scrapped > 0 {
+    found.push(Move { action: :discard, part: @part, count: @scrapped })
+  }
+
+  if @reused > 0 {
+    found.push(Move { action: :refit, part: @part, count: @reused })
+  }
+
+  if @new > 0 {
+    found.push(Move { action: :fit_new, part: @part, count: @new })
+  }
+
+  found
+}
+
+// The new pieces that a reassembly needs keep every count within an Int.
+spec fn can_count_new_pieces(current: Machine) -> Bool {
+  every id, tally in current.tallies {
+    2 * current.parts[id].quantity - tally.fitted + tally.replacements <= Int.max_value()
+  }
+}
+
+// Carries out the reassembly on a copy of the machine. The program never calls this, but its claim
+// is what shows that `moves` and `Machine.apply` agree.
+pub fn rehearse(current: Machine) -> Machine {
+  require current.is_in_order
+  proved require can_count_new_pieces(current)
+
+  // No move has a fault, every part ends up fitted, and the bench ends up clear.
+  claim result.parts == current.parts and result.is_in_order and result.is_whole()
+
+  planned = moves(current)
+  var rehearsal = copy current
+  for at, move in planned {
+    invariant rehearsal.is_in_order and rehearsal.parts == current.parts
+    invariant every id, tally in rehearsal.tallies {
+      start = current.tallies[id]
+      reused = pieces_moved(planned[..at], id, :refit)
+      new = pieces_moved(planned[..at], id, :fit_new)
+      tally.fitted == start.fitted + reused + new
+        and tally.on_bench == start.on_bench - reused - pieces_moved(planned[..at], id, :discard)
+        and tally.replacements == start.replacements + new
+    }
+
+    _ = rehearsal.apply(move)
+  }
+
+  rehearsal
 }
