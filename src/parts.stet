@@ -25,6 +25,16 @@ pub fn Part.noun(self, count: Int) -> Str {
   if count == 1 { @name } else { @plural }
 }
 
+// A cover's depth is less than that of each part that it blocks. So none block each other in a
+// circle, and sorting by depth puts a cover before all that lies beneath it.
+pub spec fn is_layered(parts: [Part]) -> Bool {
+  every cover in parts { is_over_its_parts(cover, parts) }
+}
+
+spec fn is_over_its_parts(cover: Part, parts: [Part]) -> Bool {
+  every inner in cover.beneath { inner < parts.size and cover.depth < parts[inner].depth }
+}
+
 // What a name stands for. `untracked` is for things such as oil, which aren't counted.
 pub type Meaning = singular(Size) | plural(Size) | untracked
 
@@ -34,6 +44,7 @@ pub type Catalog {
   names: Map<Text, Meaning> = Map(),
   most_words: Size = 0,
 }
+  claim is_layered(@parts)
 
 // Finds the longest name that `phrase` starts with, and returns how many tokens it has.
 pub fn Catalog.name_at(self, phrase: [Token]) -> (Meaning, Size)? {
@@ -84,18 +95,19 @@ pub fn parse(text: Str) -> Catalog {
   for group in groups[1..] { catalog.add_part(group) }
 
   // A part may block one that's listed after it, so these are read once every name is known.
+  var linked = copy catalog.parts
   for id, group in groups[1..] {
     for field in group {
-      if field.key == "blocks" { catalog.add_blocks(id, field) }
+      if field.key == "blocks" { linked[id].add_blocks(field, catalog) }
     }
   }
 
-  blocker_counts = measure_depths(edit catalog.parts)
-  if find_cycle(catalog.parts, blocker_counts) is some(id) {
-    fail groups[id + 1][0].mistake("the {catalog.parts[id].name} ends up blocking itself")
+  blocker_counts = measure_depths(edit linked)
+  if find_cycle(linked, blocker_counts) is some(id) {
+    fail groups[id + 1][0].mistake("the {linked[id].name} ends up blocking itself")
   }
 
-  catalog
+  Catalog { ..catalog, parts: linked }
 }
 
 fn read_fields(text: Str) -> List<Field> {
@@ -194,10 +206,10 @@ fn Catalog.add_name(edit self, name: Str, meaning: Meaning, field: Field) {
   @most_words = max(@most_words, phrase.size)
 }
 
-fn Catalog.add_blocks(edit self, id: Size, field: Field) {
+fn Part.add_blocks(edit self, field: Field, catalog: Catalog) {
   for name in field.items() {
-    match @names.get(name_key(name)) {
-      some(:singular(other)) | some(:plural(other)) => @parts[id].beneath.push_unique(other)
+    match catalog.names.get(name_key(name)) {
+      some(:singular(other)) | some(:plural(other)) => @beneath.push_unique(other)
       else => fail field.mistake("no part is called `{name}`")
     }
   }
@@ -206,29 +218,100 @@ fn Catalog.add_blocks(edit self, id: Size, field: Field) {
 // Peels off the parts from the outside in, and sets their depths. Returns how many blockers each
 // has left, which is none unless some parts block each other in a circle.
 fn measure_depths(edit parts: [Part]) -> List<Int> {
+  claim result.size == parts.size
+  claim every id, part in parts { part == Part { ..(old parts)[id], depth: part.depth } }
+  claim if every count in result { count <= 0 } { is_layered(parts) }
+
+  // What each part blocks, until it has been peeled off.
+  spec var pending = parts.map(part => part.beneath)
+  spec var is_peeled = parts.map(_ => false)
   var blocker_counts = List.filled(parts.size, 0)
-  for part in parts {
-    for id in part.beneath { blocker_counts[id] += 1 }
+  for at, part in parts {
+    invariant blocker_counts.size == parts.size
+    invariant every id, count in blocker_counts { count == blockers_of(id, pending[..at]) }
+
+    for done, id in part.beneath {
+      invariant blocker_counts.size == parts.size
+      invariant every other, count in blocker_counts {
+        count == blockers_of(other, pending[..at]) + part.beneath[..done].count_of(other)
+      }
+
+      blocker_counts[id] += 1
+    }
   }
 
   var exposed = List<Size>()
   for id, count in blocker_counts {
+    invariant every other in exposed { other < id }
+    invariant every other, left in blocker_counts {
+      exposed.count_of(other) == if other < id and left == 0 { 1 } else { 0 }
+    }
+
     if count == 0 { exposed.push(id) }
   }
 
   while exposed.pop() is some(top) {
-    for id in copy parts[top].beneath {
+    invariant blocker_counts.size == parts.size
+      and pending.size == parts.size
+      and is_peeled.size == parts.size
+    invariant every id, part in parts { part == Part { ..(old parts)[id], depth: part.depth } }
+    invariant every id, count in blocker_counts { count == blockers_of(id, pending) }
+    invariant every id in exposed { id < parts.size }
+    invariant every id, count in blocker_counts {
+      exposed.count_of(id) + Int(is_peeled[id]) == Int(count == 0)
+    }
+
+    invariant every id, part in parts { is_peeled[id] or pending[id] == part.beneath }
+    invariant every cover in 0..parts.size {
+      not is_peeled[cover] or is_over_its_parts(parts[cover], parts)
+    }
+
+    spec pending = pending.with_item_at(top, [])
+    beneath = copy parts[top].beneath
+    for done, id in beneath {
+      invariant blocker_counts.size == parts.size
+      invariant every other, part in parts {
+        part == Part { ..(old parts)[other], depth: part.depth }
+      }
+
+      invariant every other, count in blocker_counts {
+        count == blockers_of(other, pending) + beneath[done..].count_of(other)
+      }
+
+      invariant every other in exposed { other < parts.size }
+      invariant every other, count in blocker_counts {
+        exposed.count_of(other) + Int(is_peeled[other]) + Int(other == top) == Int(count == 0)
+      }
+
+      invariant every cover in 0..parts.size {
+        not is_peeled[cover] or is_over_its_parts(parts[cover], parts)
+      }
+
+      invariant every inner in beneath[..done] {
+        inner < parts.size and parts[top].depth < parts[inner].depth
+      }
+
       parts[id].depth = max(parts[id].depth, parts[top].depth + 1)
       blocker_counts[id] -= 1
       if blocker_counts[id] == 0 { exposed.push(id) }
     }
+
+    spec is_peeled = is_peeled.with_item_at(top, true)
   }
 
   blocker_counts
 }
 
+spec fn blockers_of(id: Size, blocked: [List<Size>]) -> Int {
+  claim result >= 0
+
+  blocked.sum(ids => ids.count_of(id))
+}
+
 // Returns a part that lies beneath itself, and so could never be taken off.
 fn find_cycle(parts: [Part], blocker_counts: [Int]) -> Size? {
+  claim (result is none) == every count in blocker_counts { count <= 0 }
+
   // Each part that's left is under another that's left, so going outward has to enter a cycle.
   var stuck = try blocker_counts.find_where(count => count > 0), seen = Set<Size>()
   while not seen.has(stuck) {

@@ -14,6 +14,7 @@ test "every field is read, and a part can block one that comes later" {
       number: S-8
       note: 25 Nm
     part: cover
+      replace: no
     part: seal
       replace: yes
     """)
@@ -72,4 +73,48 @@ test "parts can't block each other in a circle" {
 
 test "no text makes the reader panic" (name: Text, key: Text, value: Text) {
   _ = mistake_in("part: {name}\n{key}: {value}\nblocks: {value}")
+}
+
+const names: List<Text> = ["bolt", "lid", "ring", "gear", "pin"]
+
+type Slot = Int where 0 <= it < 5
+type Links = List<(Slot, Slot)> where it.size <= 12
+
+// Whether `outer` blocks `inner`, directly or through others, by at most `steps` links.
+fn is_over(links: [(Slot, Slot)], outer: Int, inner: Int, steps: Int = 5) -> Bool {
+  steps > 0 and links.any(((from, to)) => {
+    from == outer and (to == inner or is_over(links, to, inner, steps - 1))
+  })
+}
+
+// The claim on Catalog would hold if every file were refused, or if `blocks` were dropped.
+test "what blocks what is read as it's written, and only a circle is refused" (
+  drawn: Links,
+  is_one_way: Bool,
+) {
+  // Many random links nearly always make a circle, unless they all point the same way.
+  links = drawn.filter(((outer, inner)) => outer > inner or not is_one_way)
+  var text = "", heading_lines = List<Int>()
+  for id, name in names {
+    heading_lines.push(text.count("\n") + 1)
+    text.add("part: {name}\n")
+    for (outer, inner) in links {
+      if outer == id { text.add("blocks: {names[inner]}\n") }
+    }
+  }
+
+  in_circle = List.filled_by(5, id => id).filter(id => is_over(links, id, id))
+  if not in_circle.is_empty() {
+    expect in_circle.any(id => {
+      mistake_in(text) == "{heading_lines[id]}: the {names[id]} ends up blocking itself"
+    })
+
+    return
+  }
+
+  for outer, part in parse(text).parts {
+    for inner in 0..5 {
+      expect part.beneath.has(inner) == links.has((Slot(outer), Slot(inner)))
+    }
+  }
 }
