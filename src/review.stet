@@ -1,6 +1,6 @@
 // Plays a procedure on the machine, sentence by sentence, and flags the steps that are wrong.
 import ./machine { Action, Fault, Machine, Move }
-import ./parts { Catalog, Count }
+import ./parts { Catalog, Count, Part, is_layered }
 import ./phrases { Target }
 import ./sentences { Instruction, Sentence }
 import ./verbs { Verb }
@@ -49,6 +49,9 @@ pub fn Review.first_flagged(self) -> Size? {
 }
 
 fn Step.follow(edit self, instruction: Instruction, edit current: Machine) {
+  proved require is_layered(current.parts.value)
+  claim current.parts == old current.parts
+
   match instruction {
     :unknown_part(name) => @flags.push("The parts file has nothing called “{name}”.")
     :no_object(verb) => @flags.push("Say which part to {verb}.")
@@ -66,11 +69,11 @@ fn Step.follow(edit self, instruction: Instruction, edit current: Machine) {
   }
 }
 
-// Parts come off outermost first, and go on innermost first.
 fn Step.move_together(edit self, verb: Verb, targets: [Target], edit current: Machine) {
-  direction = if verb == :fit { -1 } else { 1 }
+  proved require is_layered(current.parts.value)
+
   var new_pieces = List<Move>()
-  for target in targets.sorted_by(target => direction * current.parts[target.part].depth) {
+  for target in in_working_order(verb, targets, current.parts.value) {
     var moves = moves_for(verb, target, current)
 
     // A renewal ends by fitting the new pieces, which has to wait until all the old ones are off.
@@ -79,6 +82,28 @@ fn Step.move_together(edit self, verb: Verb, targets: [Target], edit current: Ma
   }
 
   _ = @make(new_pieces.reversed(), edit current)
+}
+
+// Parts come off outermost first, and go on innermost first.
+fn in_working_order(verb: Verb, targets: [Target], listed: [Part]) -> List<Target> {
+  proved require is_layered(listed)
+
+  claim is_permutation(result, targets)
+
+  // No part comes off before one that blocks it, or goes on after one.
+  claim every later in 0..result.size {
+    every earlier in 0..later {
+      (first, second) = (result[earlier].part, result[later].part)
+      if verb == :fit {
+        not listed[first].beneath.has(second)
+      } else {
+        not listed[second].beneath.has(first)
+      }
+    }
+  }
+
+  direction = if verb == :fit { -1 } else { 1 }
+  targets.sorted_by(target => direction * listed[target.part].depth)
 }
 
 // Stops at a move that's impossible, and then returns false.
@@ -169,7 +194,7 @@ fn explain(fault: Fault, move: Move, current: Machine) -> Text {
   }
 }
 
-fn only(count: Int, part: parts.Part, place: Str) -> Text {
+fn only(count: Int, part: Part, place: Str) -> Text {
   match count {
     0 => "No {part.name} is {place}."
     1 => "Only one {part.name} is {place}."
