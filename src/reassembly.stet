@@ -75,7 +75,7 @@ pub fn plan(current: Machine) -> List<Refit> {
 
 // Returns the plan as the moves that the drafted sentences have to make.
 pub fn moves(current: Machine) -> List<Move> {
-  require current.is_in_order
+  proved require current.is_in_order
 
   claim every move in result {
     move.part < current.parts.size and move.action is :discard | :refit | :fit_new

@@ -1,5 +1,5 @@
 // Plays a procedure on the machine, sentence by sentence, and flags the steps that are wrong.
-import ./machine { Action, Fault, Machine, Move }
+import ./machine { Action, Fault, Machine, Move, pieces_moved }
 import ./parts { Catalog, Count, Part, is_layered }
 import ./phrases { Target }
 import ./sentences { Instruction, Sentence }
@@ -14,13 +14,44 @@ pub type Review {
   // The machine after the last sentence.
   pub readonly end: Machine,
 }
+  // No fault goes unflagged.
+  claim if every step in @steps { step.flags.is_empty() } { @end.is_in_order }
+  // The replacements are just the new pieces that the steps fit.
+  claim every id, tally in @end.tallies { tally.replacements == new_pieces_in(@steps, id) }
+
+pub spec fn new_pieces_in(steps: [Step], id: Int) -> Int {
+  steps.sum(step => pieces_moved(step.moves, id, :fit_new))
+}
+
+// Whether a step has gained a flag for any fault since `earlier`, and a move for each new piece.
+spec fn Step.accounts_for(self, current: Machine, earlier: Step, before: Machine) -> Bool {
+  current.parts == before.parts
+    and @flags.size >= earlier.flags.size
+    and (current.is_in_order == before.is_in_order or not @flags.is_empty())
+    and every id, tally in current.tallies {
+      tally.replacements - before.tallies[id].replacements
+        == pieces_moved(@moves, id, :fit_new) - pieces_moved(earlier.moves, id, :fit_new)
+    }
+}
 
 pub fn Review.new(catalog: Catalog, procedure: Str) -> Review {
+  claim result.end.parts.value == catalog.parts
+
   start = Machine.new(catalog.parts)
   var end = copy start, steps = List<Step>()
   for sentence in sentences.read(catalog, procedure) {
+    invariant end.parts == start.parts
+    invariant if every step in steps { step.flags.is_empty() } { end.is_in_order }
+    invariant every id, tally in end.tallies { tally.replacements == new_pieces_in(steps, id) }
+
     var step = Step { sentence }
-    for instruction in sentence.instructions { step.follow(instruction, edit end) }
+    spec before = end
+    for instruction in sentence.instructions {
+      invariant step.accounts_for(end, Step { sentence }, before)
+
+      step.follow(instruction, edit end)
+    }
+
     steps.push(step)
   }
 
@@ -50,7 +81,7 @@ pub fn Review.first_flagged(self) -> Size? {
 
 fn Step.follow(edit self, instruction: Instruction, edit current: Machine) {
   proved require is_layered(current.parts.value)
-  claim current.parts == old current.parts
+  claim @accounts_for(current, old self, old current)
 
   match instruction {
     :unknown_part(name) => @flags.push("The parts file has nothing called “{name}”.")
@@ -71,9 +102,12 @@ fn Step.follow(edit self, instruction: Instruction, edit current: Machine) {
 
 fn Step.move_together(edit self, verb: Verb, targets: [Target], edit current: Machine) {
   proved require is_layered(current.parts.value)
+  claim @accounts_for(current, old self, old current)
 
   var new_pieces = List<Move>()
   for target in in_working_order(verb, targets, current.parts.value) {
+    invariant @accounts_for(current, old self, old current)
+
     var moves = moves_for(verb, target, current)
 
     // A renewal ends by fitting the new pieces, which has to wait until all the old ones are off.
@@ -108,7 +142,11 @@ fn in_working_order(verb: Verb, targets: [Target], listed: [Part]) -> List<Targe
 
 // Stops at a move that's impossible, and then returns false.
 fn Step.make(edit self, moves: [Move], edit current: Machine) -> Bool {
+  claim @accounts_for(current, old self, old current)
+
   for move in moves {
+    invariant @accounts_for(current, old self, old current)
+
     fault = current.apply(move)
     if fault is some(found) { @flags.push_unique(explain(found, move, current)) }
     if fault is some(:impossible(_)) { return false }
