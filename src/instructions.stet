@@ -1,19 +1,24 @@
 // The finished instructions, in Markdown: the new parts to order, and then the numbered steps.
 import ./machine { Machine }
 import ./parts { Catalog }
-import ./review { Review }
+import ./review { Review, new_pieces_in }
 import ./sentences
 
 // Why the procedure isn't finished.
 pub type Unfinished = flagged(offset: Size) | loose_end(Text)
 
 pub fn write(catalog: Catalog, procedure: Str) -> Text {
+  // Instructions are written just when no step is flagged, and the machine ends up whole.
+  claim if Review.new(catalog, procedure) returns checked {
+    succeeds == (checked.end.is_whole() and every step in checked.steps { step.flags.is_empty() })
+  }
+
   checked = Review.new(catalog, procedure)
   if checked.first_flagged() is some(offset) { fail Unfinished.flagged(offset) }
   if loose_end(checked.end) is some(problem) { fail Unfinished.loose_end(problem) }
 
   title = if catalog.title.is_empty() { "Repair instructions" } else { catalog.title[..] }
-  "# {title}\n\n## New parts to order\n\n{order_list(checked.end)}{numbered_steps(procedure)}"
+  "# {title}\n\n## New parts to order\n\n{order_list(checked)}{numbered_steps(procedure)}"
 }
 
 // Describes something that's still off the machine or on the bench.
@@ -36,13 +41,38 @@ pub fn loose_end(current: Machine) -> Text? {
   none
 }
 
-fn order_list(end: Machine) -> Text {
+data Order { part: Size, count: Int }
+
+fn orders(checked: Review) -> List<Order> {
+  // Each part that gets new pieces is ordered once, and no other is.
+  claim every id in 0..checked.end.parts.size {
+    result.count(order => order.part == id)
+      == if new_pieces_in(checked.steps, id) > 0 { 1 } else { 0 }
+  }
+
+  claim every order in result {
+    order.part < checked.end.parts.size and order.count == new_pieces_in(checked.steps, order.part)
+  }
+
+  var found = List<Order>()
+  for id, tally in checked.end.tallies {
+    invariant every other, each_tally in checked.end.tallies {
+      found.count(order => order.part == other)
+        == if other < id and each_tally.replacements > 0 { 1 } else { 0 }
+    }
+
+    if tally.replacements > 0 { found.push(Order { part: id, count: tally.replacements }) }
+  }
+
+  found
+}
+
+fn order_list(checked: Review) -> Text {
   var list = ""
-  for id, tally in end.tallies {
-    if tally.replacements == 0 { continue }
-    part = end.parts[id]
+  for order in orders(checked) {
+    part = checked.end.parts[order.part]
     number = if part.order_number.is_empty() { "" } else { ", part number {part.order_number}" }
-    list.add("- {tally.replacements} {part.noun(tally.replacements)}{number}\n")
+    list.add("- {order.count} {part.noun(order.count)}{number}\n")
   }
 
   if list.is_empty() { "None.\n" } else { list }
