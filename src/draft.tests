@@ -1,4 +1,5 @@
 import ./samples { housing, opening }
+import ./workshop { Deed, Design, Few, Slot, Workshop, listing, names }
 
 fn redrafted(catalog: Catalog, procedure: Str) -> Text {
   draft = write(catalog, procedure)
@@ -53,95 +54,6 @@ test "a draft that would be misread is refused" {
 test "a draft that needs more new pieces than can be counted is refused" {
   catalog = parts.parse("part: pin\nquantity: {Int.max_value()}\nreplace: yes")
   expect write(catalog, "Remove a pin.") fails _
-}
-
-// A slow model, from the words of the spec. It follows each piece by itself, and shares no code
-// with the program.
-
-type Slot = Int where 0 <= it < 5
-type Few = Int where 1 <= it <= 3
-type Place = fitted | bench | bin
-type Deed = take_off | throw_away | put_back | put_new
-type Design { quantity: Few, is_single_use: Bool, blocks: [Bool; 5] }
-type Piece { part: Int, place: Place }
-type Workshop { designs: [Design; 5], pieces: List<Piece> }
-
-// The parts file lists them in this order, which isn't the order in which they cover each other.
-const listing = [2, 0, 4, 1, 3]
-const names: List<Text> = ["bolt", "lid", "ring", "gear", "pin"]
-
-fn Workshop.new(designs: [Design; 5]) -> Workshop {
-  var pieces = List<Piece>()
-  for part, design in designs {
-    pieces.grow_by(design.quantity, Piece { part, place: :fitted })
-  }
-
-  Workshop { designs, pieces }
-}
-
-fn Workshop.blocks(self, outer: Int, inner: Int) -> Bool {
-  outer < inner and @designs[outer].blocks[inner]
-}
-
-fn Workshop.is_over(self, outer: Int, inner: Int) -> Bool {
-  @blocks(outer, inner) or listing.any(middle => @blocks(outer, middle) and @is_over(middle, inner))
-}
-
-fn Workshop.parts_file(self) -> Text {
-  var text = ""
-  for part in listing {
-    text.add("part: {names[part]}\nquantity: {@designs[part].quantity}\n")
-    if @designs[part].is_single_use { text.add("replace: yes\n") }
-    for inner in listing {
-      if @blocks(part, inner) { text.add("blocks: {names[inner]}\n") }
-    }
-  }
-
-  text
-}
-
-fn Workshop.count(self, part: Int, place: Place) -> Int {
-  @pieces.count(piece => piece == Piece { part, place })
-}
-
-fn Workshop.is_whole(self, part: Int) -> Bool { @count(part, :fitted) == @designs[part].quantity }
-
-fn Workshop.shift(edit self, part: Int, from: Place, to: Place) -> Bool {
-  at = @pieces.find(Piece { part, place: from }) else return false
-  @pieces[at].place = to
-  true
-}
-
-// Returns false if a mechanic couldn't do this to one piece, or shouldn't.
-fn Workshop.perform(edit self, deed: Deed, part: Int) -> Bool {
-  is_open = listing.all(outer => not @is_over(outer, part) or @count(outer, :fitted) == 0)
-  is_ready = listing.all(inner => not @is_over(part, inner) or @is_whole(inner))
-  can_fit = is_open and is_ready and not @is_whole(part)
-  match deed {
-    :take_off => is_open and @shift(part, :fitted, :bench)
-    :throw_away => @shift(part, :bench, :bin)
-    :put_back => can_fit and not @designs[part].is_single_use and @shift(part, :bench, :fitted)
-    :put_new => {
-      @pieces.push(Piece { part, place: :fitted })
-      can_fit
-    }
-  }
-}
-
-fn Workshop.follow_drafted(edit self, line: Str) {
-  deed: Deed = if line.starts_with("Refit") {
-    :put_back
-  } else if line.starts_with("Fit") {
-    :put_new
-  } else {
-    :throw_away
-  }
-
-  part = names.find_where(name => line.contains(name)) else panic("no part in {line}")
-  numbers = "two three four five six seven eight nine ten eleven twelve".words().list()
-  counts = line.words().filter_map(word => word.to_int() else (try numbers.find(word)) + 2)
-  count = counts.first() else 1
-  for _ in 0..count { expect @perform(deed, part) }
 }
 
 table wording(deed: Deed) -> (Str, Str) {
