@@ -1,4 +1,6 @@
+import ./drawn { Drawn, Manual }
 import ./samples { housing, opening }
+import ./workshop { Design, Slot, Workshop, listing }
 
 fn flags(procedure: Str) -> List<Text> {
   Review.new(housing(), procedure).steps.flat_map(step => step.flags)
@@ -72,4 +74,35 @@ test "the machine is known at each sentence" {
   expect review.machine_after(0).tallies.map(tally => tally.on_bench) == [0, 0, 0, 0]
   expect review.machine_after(1).tallies.map(tally => tally.on_bench) == [4, 0, 0, 0]
   expect review.machine_after(2).tallies == review.end.tallies
+}
+
+fn expect_same_counts(current: Machine, shop: Workshop) {
+  for id, tally in current.tallies {
+    part = listing[id]
+    expect tally.fitted == shop.count(part, :fitted)
+    expect tally.on_bench == shop.count(part, :bench)
+    expect tally.discarded == shop.count(part, :bin)
+    expect tally.replacements == shop.new_pieces(part)
+  }
+}
+
+test "flags and counts agree with the model at every sentence, even after a flag" (
+  designs: [Design; 5],
+  layers: Slot,
+  steps: List<Drawn>,
+) {
+  var manual = Manual { workshop: Workshop.new(designs) }, expected = List<(Bool, Workshop)>()
+  for step in drawn.opening(layers) + steps {
+    is_sound = manual.add(step)
+    expected.push((is_sound, manual.workshop))
+  }
+
+  review = Review.new(parts.parse(manual.workshop.parts_file()), manual.text())
+  expect review.steps.size == expected.size
+  for at, (is_sound, shop) in expected {
+    expect review.steps[at].flags.is_empty() == is_sound
+    expect_same_counts(review.machine_after(at + 1), shop)
+  }
+
+  expect_same_counts(review.end, manual.workshop)
 }

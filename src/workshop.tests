@@ -22,7 +22,7 @@ pub fn Workshop.new(designs: [Design; 5]) -> Workshop {
   Workshop { designs, pieces }
 }
 
-fn Workshop.blocks(self, outer: Int, inner: Int) -> Bool {
+pub fn Workshop.blocks(self, outer: Int, inner: Int) -> Bool {
   outer < inner and @designs[outer].blocks[inner]
 }
 
@@ -51,6 +51,11 @@ pub fn Workshop.is_whole(self, part: Int) -> Bool {
   @count(part, :fitted) == @designs[part].quantity
 }
 
+// How many pieces have been brought in since the start.
+pub fn Workshop.new_pieces(self, part: Int) -> Int {
+  @pieces.count(piece => piece.part == part) - @designs[part].quantity
+}
+
 fn Workshop.shift(edit self, part: Int, from: Place, to: Place) -> Bool {
   at = @pieces.find(Piece { part, place: from }) else return false
   @pieces[at].place = to
@@ -69,6 +74,21 @@ pub fn Workshop.perform(edit self, deed: Deed, part: Int) -> Bool {
     :put_new => {
       @pieces.push(Piece { part, place: :fitted })
       can_fit
+    }
+  }
+}
+
+// Does this to one piece even if a mechanic shouldn't. Returns false if there's no piece to do it
+// to, or no room.
+pub fn Workshop.force(edit self, deed: Deed, part: Int) -> Bool {
+  if deed is :put_back | :put_new and @is_whole(part) { return false }
+  match deed {
+    :take_off => @shift(part, :fitted, :bench)
+    :throw_away => @shift(part, :bench, :bin)
+    :put_back => @shift(part, :bench, :fitted)
+    :put_new => {
+      @pieces.push(Piece { part, place: :fitted })
+      true
     }
   }
 }

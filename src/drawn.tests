@@ -1,0 +1,114 @@
+// Sentences for a test to draw, and what README.md and NOTES.md say that each does to the model.
+import ./workshop { Deed, Few, Place, Slot, Workshop, listing, names }
+
+// "*" stands for the words that name the pieces.
+pub table Job | age: Str | usual: Str  | other: Str {
+  remove      | ""       | "Remove *"  | "Take * off"
+  discard     | ""       | "Discard *" | "Throw * away"
+  discard_old | "old "   | "Discard *" | "Scrap *"
+  refit       | ""       | "Refit *"   | "Put * back"
+  fit_new     | "new "   | "Fit *"     | "Press * in"
+  replace     | ""       | "Replace *" | "Renew *"
+  work        | ""       | "Inspect *" | "Heat *"
+  work_on_new | "new "   | "Oil *"     | "Wipe off *"
+}
+
+pub type Amount = number(Few) | singular | plural
+
+pub data Drawn { job: Job, part: Slot, amount: Amount, is_usual: Bool = true }
+
+// Random steps seldom get far inside, so a procedure starts by taking off some outer parts.
+pub fn opening(layers: Slot) -> List<Drawn> {
+  List.filled_by(layers, part => Drawn { job: :remove, part: Slot(part), amount: :plural })
+}
+
+fn Drawn.text(self) -> Text {
+  name = "{@job.age}{names[@part]}"
+  object = match @amount {
+    :number(count) => "{count} {name}s"
+    :singular => "the {name}"
+    :plural => "the {name}s"
+  }
+
+  "{(if @is_usual { @job.usual } else { @job.other }).replace("*", object)}."
+}
+
+// A procedure, one sentence to a line, and the workshop once it has been carried out.
+pub data Manual { workshop: Workshop, lines: List<Text> = [] }
+
+pub fn Manual.text(self) -> Text { @lines.join("\n") }
+
+// Returns false if the step should be flagged.
+pub fn Manual.add(edit self, step: Drawn) -> Bool {
+  @lines.push(step.text())
+  deeds = deeds_for(@workshop, step) else return false
+  var tried = copy @workshop, is_sound = true
+  for deed in deeds {
+    is_sound = is_sound and is_allowed(tried, deed, step.part)
+    if not tried.force(deed, step.part) { return false }
+  }
+
+  @workshop = tried
+  is_sound
+}
+
+// Returns what's done to each piece in turn, or none if the step can't be about any piece, or is
+// work on one that's out of reach.
+fn deeds_for(shop: Workshop, step: Drawn) -> List<Deed>? {
+  (fitted, loose) = (shop.count(step.part, :fitted), shop.count(step.part, :bench))
+  gaps = shop.designs[step.part].quantity - fitted
+  is_discarding_fitted = step.job == :discard and loose == 0
+  count = match step.amount {
+    :number(number) => number
+    :singular => 1
+    :plural => match step.job {
+      :remove | :work | :work_on_new => fitted
+      :discard | :discard_old => if is_discarding_fitted { fitted } else { loose }
+      :refit => min(loose, gaps)
+      :fit_new => gaps
+      :replace => if gaps > 0 { gaps } else { fitted }
+    }
+  }
+
+  if step.job is :work | :work_on_new {
+    is_in_box = gaps > 0 or shop.new_pieces(step.part) == 0
+    is_at_hand = if step.job == :work { loose > 0 } else { is_in_box }
+    can_reach = 0 < count <= fitted and is_uncovered(shop, step.part)
+    return if is_at_hand or can_reach { [] } else { none }
+  }
+
+  if count == 0 { return none }
+  var deeds = List<Deed>()
+  for piece in 0..count {
+    deeds += match step.job {
+      :remove => [:take_off]
+      :discard if is_discarding_fitted => [:take_off, :throw_away]
+      :discard | :discard_old => [:throw_away]
+      :refit => [:put_back]
+      // The empty places are filled first, and each takes an old piece from the bench if it can.
+      :replace if piece >= gaps => [:take_off, :throw_away]
+      :replace if piece < loose => [:throw_away]
+      else => []
+    }
+  }
+
+  if step.job is :fit_new | :replace { deeds.grow_by(count, :put_new) }
+  deeds
+}
+
+// Only the parts that are listed as blocking this one count, so that one missing sentence gives one
+// flag. Until a step has been flagged, that's the same as counting all those that are over it.
+fn is_uncovered(shop: Workshop, part: Int) -> Bool {
+  listing.all(outer => not shop.blocks(outer, part) or shop.count(outer, :fitted) == 0)
+}
+
+fn is_allowed(shop: Workshop, deed: Deed, part: Int) -> Bool {
+  can_fit = is_uncovered(shop, part)
+    and listing.all(inner => not shop.blocks(part, inner) or shop.is_whole(inner))
+  match deed {
+    :take_off => is_uncovered(shop, part)
+    :throw_away => true
+    :put_back => can_fit and not shop.designs[part].is_single_use
+    :put_new => can_fit
+  }
+}
