@@ -49,6 +49,8 @@
   name in the parts file can't have either.
 - A plural with no number means all the pieces that the step could apply to. A singular means one.
 - A sentence ends at the end of its line. "It" and "them" look back one sentence at most.
+- After a new piece is removed or discarded, "it" is that piece. So "Remove the new shim. Refit it."
+  orders no second shim, and is flagged if a used shim can't go back.
 - "To remove …," and "before you remove …" move nothing.
 - A command after a comma ends a prohibition ("Do not reuse the seal, fit a new one"), unless the
   list goes on to "or" and another verb. "Do not forget to …" is a command, and the "not" in a

@@ -15,7 +15,14 @@ pub table Job | age: Str | usual: Str  | other: Str {
 
 pub type Amount = number(Few) | singular | plural
 
-pub data Drawn { job: Job, part: Slot, amount: Amount, is_usual: Bool = true }
+// A step that looks back says "it" or "them" in place of its own part and amount.
+pub data Drawn {
+  job: Job,
+  part: Slot,
+  amount: Amount,
+  is_usual: Bool = true,
+  looks_back: Bool = false,
+}
 
 // Random steps seldom get far inside, so a procedure starts by taking off some outer parts.
 pub fn opening(layers: Slot) -> List<Drawn> {
@@ -23,8 +30,11 @@ pub fn opening(layers: Slot) -> List<Drawn> {
 }
 
 fn Drawn.text(self) -> Text {
+  is_one = @amount is :singular | :number(1)
   name = "{@job.age}{names[@part]}"
   object = match @amount {
+    _ if @looks_back and @job.age.is_empty() => if is_one { "it" } else { "them" }
+    _ if @looks_back => "the {@job.age}{if is_one { "one" } else { "ones" }}"
     :number(count) => "{count} {name}s"
     :singular => "the {name}"
     :plural => "the {name}s"
@@ -34,13 +44,39 @@ fn Drawn.text(self) -> Text {
 }
 
 // A procedure, one sentence to a line, and the workshop once it has been carried out.
-pub data Manual { workshop: Workshop, lines: List<Text> = [] }
+pub data Manual {
+  workshop: Workshop,
+  lines: List<Text> = [],
+  previous: Drawn? = none,
+  // Whether "it" would be a new piece or an old one, if that has been said.
+  age: Text = "",
+}
 
 pub fn Manual.text(self) -> Text { @lines.join("\n") }
 
 // Returns false if the step should be flagged.
-pub fn Manual.add(edit self, step: Drawn) -> Bool {
+pub fn Manual.add(edit self, drawn: Drawn) -> Bool {
+  var step = Drawn { ..drawn, looks_back: false }
+  if drawn.looks_back and @previous is some(previous) {
+    step = Drawn { ..drawn, part: previous.part, amount: previous.amount }
+  }
+
   @lines.push(step.text())
+  @previous = step
+  if not step.looks_back or not step.job.age.is_empty() { @age = step.job.age }
+  step.job = match (step.job, @age[..]) {
+    (:refit, "new ") => :fit_new
+    (:work, "new ") => :work_on_new
+    (:discard, "old ") => :discard_old
+    else => step.job
+  }
+
+  // A piece that has come off isn't new any more.
+  if step.job is :remove | :discard and @age == "new " { @age = "" }
+  @carry_out(step)
+}
+
+fn Manual.carry_out(edit self, step: Drawn) -> Bool {
   deeds = deeds_for(@workshop, step) else return false
   var tried = copy @workshop, is_sound = true
   for deed in deeds {

@@ -30,6 +30,10 @@ pub fn Object.target(self) -> Target? {
 
 pub fn Object.is_joined(self) -> Bool { @target()?.is_joined else false }
 
+pub fn Object.forget_new(edit self) {
+  if edit self is :part(target) and target.age == :new { target.age = :unstated }
+}
+
 const small_numbers: List<Text> = [
   "one", "two", "three", "four", "five", "six", "seven", "eight", "nine", "ten", "eleven", "twelve",
   "thirteen", "fourteen", "fifteen", "sixteen", "seventeen", "eighteen", "nineteen",

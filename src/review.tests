@@ -68,6 +68,30 @@ test "a loose or new piece can be worked on" {
     == (0, 1, 0, 0)
 }
 
+test "once a new piece has come off again, “it” is that piece and not another new one" {
+  trial = "Discard a bearing. Fit a new bearing."
+  back = each(
+    "Remove the new bearing. Refit it.",
+    "Remove it, then put it back.",
+    "Remove and inspect it. Oil it. Refit it.",
+  )
+
+  expect counts_after("{trial} {back}", "bearing") == (2, 0, 1, 1)
+}
+
+test "a new piece that has come off again can't go back if it's used up or discarded" {
+  trial = "{opening}Discard the seal. Fit a new seal."
+  expect flags("{trial} Remove it. Refit it.") == ["A used seal can't go back. Fit a new one."]
+  expect flags("{trial} Discard it. Refit it.")
+    == ["No seal is on the bench. What was discarded needs a new one."]
+  expect flags("{trial} Discard it. Fit a new one.") == []
+}
+
+test "a new piece stays new until it comes off" {
+  expect counts_after("Discard the seal. Oil a new seal. Fit it.", "seal") == (1, 0, 1, 1)
+  expect counts_after("Remove and install a new seal.", "seal") == (1, 1, 0, 1)
+}
+
 test "the machine is known at each sentence" {
   review = Review.new(housing(), "\nRemove the cover screws. Remove the cover.")
   expect [0, 1, 25, 26, 43].map(offset => review.steps_up_to(offset)) == [0, 1, 1, 2, 2]

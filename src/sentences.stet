@@ -171,13 +171,17 @@ fn Reader.act_on(
   var group = Group { objects, particle: clauses.particle_for(tokens, commands, objects, end), end }
   if not objects.is_empty() and not @has_object { group.read_opening(catalog, tokens, commands) }
   loop {
-    if not group.objects.is_empty() {
-      group.read_on(catalog, tokens, commands)
-      (@recent, @has_object) = (group.objects, true)
-    }
+    if not group.objects.is_empty() { group.read_on(catalog, tokens, commands) }
+    meanings = clauses.meanings_of(commands, group.particle)
+    for (verb, word) in meanings { @add_instructions(verb, word, group.objects) }
 
-    for (verb, word) in clauses.meanings_of(commands, group.particle) {
-      @add_instructions(verb, word, group.objects)
+    if not group.objects.is_empty() {
+      (@recent, @has_object) = (group.objects, true)
+
+      // In "remove the new shim and refit it", "it" is on the bench, and isn't another new one.
+      if meanings.last_where(((verb, _)) => verb.moves_parts()) is some((:remove | :discard, _)) {
+        for edit object in @recent { object.forget_new() }
+      }
     }
 
     for name in group.unlisted {
