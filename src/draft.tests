@@ -94,7 +94,7 @@ test "flags, counts and drafts agree with the model" (
     if line.ends_with(".") { workshop.follow_drafted(line) }
   }
 
-  expect listing.all(part => workshop.is_whole(part) and workshop.count(part, :bench) == 0)
+  expect workshop.is_finished()
 }
 
 type Share { part: Slot, count: Few, is_new: Bool }

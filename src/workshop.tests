@@ -35,6 +35,7 @@ pub fn Workshop.parts_file(self) -> Text {
   for part in listing {
     text.add("part: {names[part]}\nquantity: {@designs[part].quantity}\n")
     if @designs[part].is_single_use { text.add("replace: yes\n") }
+    if part % 2 == 0 { text.add("number: N-{part}\n") }
     for inner in listing {
       if @blocks(part, inner) { text.add("blocks: {names[inner]}\n") }
     }
@@ -60,6 +61,10 @@ fn Workshop.shift(edit self, part: Int, from: Place, to: Place) -> Bool {
   at = @pieces.find(Piece { part, place: from }) else return false
   @pieces[at].place = to
   true
+}
+
+pub fn Workshop.is_finished(self) -> Bool {
+  listing.all(part => @is_whole(part) and @count(part, :bench) == 0)
 }
 
 // Returns false if a mechanic couldn't do this to one piece, or shouldn't.
