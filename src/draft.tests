@@ -162,3 +162,30 @@ test "joined parts all move, with no flag if any order would work" (
     }
   }
 }
+
+test "joined parts are all replaced or discarded, with no flag if any order would work" (
+  designs: [Design; 5],
+  shuffle: [u8; 5],
+  is_left_out: [Bool; 5],
+  is_renewal: Bool,
+  joiner: Joiner,
+) {
+  start = Workshop.new(designs)
+  named = listing.filter(part => not is_left_out[part]).sorted_by(part => shuffle[part])
+  if named.size < 2 { return }
+  shares =
+    named.map(part => Share { part: Slot(part), count: designs[part].quantity, is_new: false })
+  removals = shares.map(share => (Deed.take_off, share))
+  sentence = joined_sentence(removals, joiner)
+    .replace("Remove", if is_renewal { "Replace" } else { "Discard" })
+  review = Review.new(parts.parse(start.parts_file()), sentence)
+
+  expect review.flagged_count() == if start.after_any_order(removals) is none { 1 } else { 0 }
+  for id, tally in review.end.tallies {
+    quantity = designs[listing[id]].quantity
+    gone = if is_left_out[listing[id]] { 0 } else { quantity }
+    new = if is_renewal { gone } else { 0 }
+    expect (tally.fitted, tally.on_bench, tally.discarded, tally.replacements)
+      == (quantity - gone + new, 0, gone, new)
+  }
+}
