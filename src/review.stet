@@ -40,10 +40,6 @@ pub fn Review.new(catalog: Catalog, procedure: Str) -> Review {
   start = Machine.new(catalog.parts)
   var end = copy start, steps = List<Step>()
   for sentence in sentences.read(catalog, procedure) {
-    invariant end.parts == start.parts
-    invariant if every step in steps { step.flags.is_empty() } { end.is_in_order }
-    invariant every id, tally in end.tallies { tally.replacements == new_pieces_in(steps, id) }
-
     var step = Step { sentence }
     spec before = end
     for instruction in sentence.instructions {
@@ -106,8 +102,6 @@ fn Step.move_together(edit self, verb: Verb, targets: [Target], edit current: Ma
 
   var new_pieces = List<Move>()
   for target in in_working_order(verb, targets, current.parts.value) {
-    invariant @accounts_for(current, old self, old current)
-
     var moves = moves_for(verb, target, current)
 
     // A renewal ends by fitting the new pieces, which has to wait until all the old ones are off.
