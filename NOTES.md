@@ -5,6 +5,12 @@
   loose" has to reach the seal, but moves nothing and has no flag once the cover is off.
 - Should "Remove the plug with its washer intact" be flagged? After plain "with" a name with extra
   words is a tool, as in "with a bearing puller", so only the plug comes off, with no flag.
+- After a trial fit, is "Refit the new shim" the piece that's on the bench? "New" with a name always
+  brings in another piece, so a second shim is ordered. "Refit it" and "Refit the shim" don't.
+- Should "Inspect both bearings" be flagged if one is on the bench and the other is behind the
+  cover? Work means the piece on the bench, whatever the number, so there's no flag (rule 2).
+- Should Ctrl-S or quitting notice that another program has changed or deleted the procedure, if
+  nothing has been typed since the last save? It says "saved", and leaves the file alone (rule 7).
 
 ## Rules that must always hold
 1. No piece appears or vanishes. For each part, the numbers fitted, on the bench and discarded add
@@ -48,6 +54,9 @@
 - "&" or "+" before a part means "and" even with no spaces. At the start of a line it's a bullet. A
   name in the parts file can't have either.
 - A plural with no number means all the pieces that the step could apply to. A singular means one.
+  If some pieces are already off, "Replace the bearings" renews just those.
+- "Them" repeats the earlier number, or its lack of one. After "Remove the remaining screws",
+  "Discard them" takes every screw on the bench.
 - A sentence ends at the end of its line. "It" and "them" look back one sentence at most.
 - After a new piece is removed or discarded, "it" is that piece. So "Remove the new shim. Refit it."
   orders no second shim, and is flagged if a used shim can't go back.

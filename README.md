@@ -81,21 +81,45 @@ The reading has limits:
 
 ## What's proved and what's tested
 
+Each sentence is turned into moves, such as "two screws from the machine to the bench". The proofs
+start from those moves, so none of them says that a sentence was understood.
+
 Proved, for any parts and any moves:
 - For each part, the numbers fitted, on the bench and discarded add up to the stock plus the
   replacements. None is negative, and nothing comes back out of the bin.
+- A move shifts just the number of pieces that it names, between the places that its action names,
+  and touches no other part. If the pieces aren't there, or there's no room for them, it's flagged
+  and changes no count.
 - A move on the machine is flagged if a part that's listed as blocking it is still fitted, if it
   fits a cover over a missing piece, or if it refits a piece that has to be replaced. A sound move
-  isn't flagged.
-- After moves with no flag, the plan for the reassembly never fits a cover before what lies beneath
-  it. It reuses only pieces from the bench, and none that has to be replaced. It fills every place
-  and clears the bench.
+  isn't flagged. A procedure with no flagged step has made no such move.
+- A draft only starts from a machine with no flagged move. Its moves never fit a cover before what
+  lies beneath it. They reuse only pieces from the bench, and none that has to be replaced, and
+  never throw a good piece away to fit a new one.
+- Carrying out those moves gives no flag, fills every place and clears the bench. That leaves out a
+  part whose stock and new pieces would add up to 2^63 or more, for which the draft is refused.
+- In a parts file that's accepted, each part is at a lesser depth than those that it blocks, so none
+  block each other in a circle. Joined parts are sorted so that none comes off before one that
+  blocks it, or goes on after one. Following that order, and fitting the new pieces of a joined
+  "Replace" in reverse, are only tested.
+- Instructions are produced just when no step is flagged, every part is fitted and the bench is
+  clear. The parts to order are those that the steps' moves fit new, each once and in that number.
+  Writing out that list and the steps is only tested.
+- The instructions are only saved after a check that their file isn't the parts file or the
+  procedure. The check itself is only tested.
 
 Checked on every draft: its sentences read back as exactly the planned moves, with no flag.
 
-Only tested: reading the parts file, turning sentences into moves, turning the plan into moves, the
-order list and the finished text, the screen, and saving. Flags, counts and drafts are compared with
-a separate piece-by-piece model on generated machines, and so is the order of joined parts. Verbs
-with their particles and adverbs, words after a name, "&" and "+", and prohibitions with their lists
-are tried in many phrasings on the sample gearbox. Saving is tried with signals, a full or failing
-disk and two editors at once.
+Only tested: reading the parts file, turning sentences into moves, the counts at the caret, the
+wording of flags and of the finished text, the screen, and saving.
+- Generated procedures on generated machines are compared with a separate piece-by-piece model. They
+  remove, discard, refit, replace and work on parts, with a number, without one, or as "it" and
+  "them". Whether each sentence is flagged, and every count after it, has to match, even after a
+  flagged step. Drafts and joined parts are compared too.
+- The model also follows the finished instructions, and has to end with a whole machine, having used
+  just the parts on the order list. Its machines have five parts, of up to three pieces each.
+- Generated parts files are only refused if their parts block each other in a circle.
+- Verbs with their particles and adverbs, words after a name, "&" and "+", and prohibitions with
+  their lists are tried in many phrasings on the sample gearbox.
+- Saving is tried with signals, a full or failing disk, two editors at once, and another program
+  that writes or deletes the file between saves.
