@@ -816,3 +816,8 @@ test "a part comes off after “and with it” too" {
   expect outcome(step) == plug_and_washer_off
   expect outcome("Remove the drain plug and with it out check the oil.") == "remove 1 drain plug"
 }
+
+test "an aside with parentheses of its own hides no part, and moves none" {
+  expect outcome("Remove the drain plug (item 3(a)) and the sealing washer.") == plug_and_washer_off
+  expect outcome("Wait (see fig. 3(a), and remove the drain plug only if told to).") == ""
+}
