@@ -11,12 +11,13 @@ const abbreviations: List<Text> = ["no", "fig", "approx", "e.g", "i.e"]
 // Text in parentheses is an aside for the reader, and is left out.
 pub fn tokens(line: Str) -> List<Token> {
   var found = List<Token>(), at: Size = 0
-  last_close = line.find_last(')') else 0
+  var open_asides = List<Size>()  // Where each starts in `found`.
   while line.decode_char(at) is some((char, size)) {
     start = at
     at += size
-    if char == '(' and start < last_close {
-      at += line[at..].find_or_end(')') + 1
+    if char == '(' { open_asides.push(found.size) }
+    if char == ')' and open_asides.pop() is some(aside_start) {
+      found.truncate(aside_start)
     } else if is_word_char(char) {
       at = word_end(line, start)
       found.push(Token { key: key_of(line[start..at]), is_word: true, start, end: at })
