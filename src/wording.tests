@@ -840,3 +840,11 @@ test "an aside changes nothing, whatever is in it" (picks: List<u8>) {
     expect (step, outcome(step)) == (step, plug_and_washer_off)
   }
 }
+
+test "a numbered or bulleted step is read like any other" {
+  expect outcome("1. Remove the seal.\n2. Discard it.", opened) == "remove 1 seal, discard 1 seal"
+  expect outcome("- Together with its sealing washer, remove the drain plug.")
+    == plug_and_washer_off
+  expect outcome("1) To remove the drain plug, use a spanner.") == ""
+  expect outcome("* Note: remove the drain plug when it's cold.") == ""
+}
