@@ -848,3 +848,37 @@ test "a numbered or bulleted step is read like any other" {
   expect outcome("1) To remove the drain plug, use a spanner.") == ""
   expect outcome("* Note: remove the drain plug when it's cold.") == ""
 }
+
+const lines_of_manuals: List<Text> = [
+  "Remove the drain plug.",
+  "Discard it.",
+  "Turn it.",
+  "Replace the sealing washer.",
+  "Do not remove the seal.",
+  "To remove the cover, wait.",
+  "Together with its sealing washer, remove the drain plug.",
+  "Taking care not to slip, loosen or remove the cover screws.",
+  "Caution: remove the drain plug slowly.",
+]
+
+const markers: List<Text> = ["", "1. ", "12) ", "3.\t", "- ", "  * ", "+ ", "• "]
+
+test "the writer's numbers and bullets change no move, flag or finished step" (
+  picks: List<(u8, u8)>,
+) {
+  var plain = "", marked = ""
+  for (pick, marker) in picks {
+    line = lines_of_manuals[pick % lines_of_manuals.size]
+    plain.add("{line}\n")
+    marked.add("{markers[marker % markers.size]}{line}\n")
+  }
+
+  expect outcome(marked) == outcome(plain)
+  expect finished(marked) == finished(plain)
+}
+
+// Returns the instructions for a removal and its drafted reassembly, unless a step is flagged.
+fn finished(removal: Str) -> Text? {
+  reassembly = draft.write(gearbox(), removal).text catch _ { "" }
+  instructions.write(gearbox(), removal + reassembly) catch :flagged(_) { return none }
+}
