@@ -51,8 +51,10 @@
 - Verbs in a row that mean the same ("Cut and peel the gasket off") move the part once.
 - Work on a part means the piece on the bench if there's one, unless it says "new". A new piece is
   within reach until its part has been renewed and is all fitted.
-- "&" or "+" before a part means "and" even with no spaces. At the start of a line it's a bullet. A
-  name in the parts file can't have either.
+- "&" or "+" before a part means "and" even with no spaces. A name in the parts file can't have
+  either.
+- A line may start with a number ("1." or "1)") or a bullet ("-", "*", "+" or "•"), even before
+  "Note:". That changes nothing, and the finished instructions drop it.
 - A plural with no number means all the pieces that the step could apply to. A singular means one.
   If some pieces are already off, "Replace the bearings" renews just those.
 - "Them" repeats the earlier number, or its lack of one. After "Remove the remaining screws",

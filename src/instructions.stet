@@ -90,22 +90,14 @@ fn numbered_steps(procedure: Str) -> Text {
       level = line.trim().skip(0, "#") + 1
       text.add("{"#".repeat(level)} {sentences.heading_title(line)}\n")
     } else if kind == :remark {
-      text.add("> {line.trim()}\n")
+      text.add("> {sentences.without_marker(line).trim()}\n")
     } else {
       step_count += 1
-      text.add("{step_count}. {without_marker(line.trim())}\n")
+      text.add("{step_count}. {sentences.without_marker(line).trim()}\n")
     }
 
     previous = kind
   }
 
   text
-}
-
-// Drops the writer's own bullet or step number.
-fn without_marker(line: Str) -> Str {
-  (marker, some(rest)) = line.cut(' ') else return line
-  number = marker.strip_suffix(".") else marker.strip_suffix(")")
-  is_number = number is some(digits) and digits.parse_digits(10) is not none
-  if is_number or marker is "-" | "*" { rest.trim_start() } else { line }
 }

@@ -100,6 +100,11 @@ test "the machine is known at each sentence" {
   expect review.machine_after(2).tallies == review.end.tallies
 }
 
+test "a step's number is part of its sentence, so the bench shows the step from there on" {
+  review = Review.new(housing(), "1. Wait.\n2. Remove the cover screws.")
+  expect [0, 8, 9].map(offset => review.steps_up_to(offset)) == [1, 1, 2]
+}
+
 fn expect_same_counts(current: Machine, shop: Workshop) {
   for id, tally in current.tallies {
     part = listing[id]

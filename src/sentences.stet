@@ -26,7 +26,7 @@ pub fn Instruction.targets(self) -> List<Target> {
 }
 
 // The range is in bytes from the start of the procedure, and a Target's is from the start of the
-// sentence's line.
+// sentence's line. A bullet or a step number belongs to the sentence after it.
 pub data Sentence { start: Size, end: Size, line_start: Size, instructions: List<Instruction> }
 
 // Only steps are read. A remark is a line that starts with "Note:", "Caution:" or "Warning:".
@@ -36,9 +36,19 @@ pub fn line_kind(line: Str) -> LineKind {
   content = line.trim()
   if content.is_empty() { return :blank }
   if content.starts_with("#") { return :heading }
-  (label, rest) = content.cut(':')
+  (label, rest) = without_marker(content).cut(':')
   is_remark = ["note", "caution", "warning"].any(name => label.equals_no_case_ascii(name))
   if is_remark and rest is not none { :remark } else { :step }
+}
+
+// Drops the writer's own bullet or step number, and the spaces before the text.
+pub fn without_marker(line: Str) -> Str {
+  content = line.trim_start()
+  marker = content.words().first() else return content
+  number = marker.strip_suffix(".") else marker.strip_suffix(")")
+  is_number = number is some(digits) and digits.parse_digits(10) is not none
+  is_bullet = marker is "-" | "*" | "+" | "•"
+  if is_number or is_bullet { content[marker.size..].trim_start() } else { content }
 }
 
 pub fn heading_title(line: Str) -> Str { line.trim().trim_chars("#").trim() }
@@ -47,12 +57,15 @@ pub fn read(catalog: Catalog, procedure: Str) -> List<Sentence> {
   var found = List<Sentence>(), recent = List<Object>(), line_start: Size = 0
   for line in procedure.split('\n') {
     if line_kind(line) == :step {
-      for tokens in split_sentences(spell_out_signs(catalog, words.tokens(line))) {
+      text_start = line.size - without_marker(line).size
+      text = words.tokens(line).filter(token => token.start >= text_start)
+      indent = line.size - line.trim_start().size
+      for index, tokens in split_sentences(spell_out_signs(catalog, text)) {
         var reader = Reader { recent }
         reader.read_sentence(catalog, tokens)
         recent = if reader.has_object { reader.recent } else { [] }
         found.push(Sentence {
-          start: line_start + tokens[0].start,
+          start: line_start + if index == 0 { indent } else { tokens[0].start },
           end: line_start + tokens[tokens.size - 1].end,
           line_start,
           instructions: reader.instructions,
