@@ -882,3 +882,13 @@ fn finished(removal: Str) -> Text? {
   reassembly = draft.write(gearbox(), removal).text catch _ { "" }
   instructions.write(gearbox(), removal + reassembly) catch :flagged(_) { return none }
 }
+
+test "“mustn't” and “won't need to” forbid a step" {
+  step = each(
+    "You mustn't remove the drain plug.",
+    "You needn't loosen, remove or discard the drain plug.",
+    "You won't need to remove the drain plug.",
+  )
+
+  expect outcome(step) == ""
+}
