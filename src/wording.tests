@@ -892,3 +892,31 @@ test "“mustn't” and “won't need to” forbid a step" {
 
   expect outcome(step) == ""
 }
+
+const denials: List<(Text, Text)> = [
+  ("do not", "don't"),
+  ("does not", "doesn't"),
+  ("must not", "mustn't"),
+  ("should not", "shouldn’t"),
+  ("need not", "needn't"),
+  ("can not", "can't"),
+  ("can not", "cannot"),
+  ("will not", "won't"),
+  ("will not need to", "won't need to"),
+  ("would not have to", "wouldn't have to"),
+]
+
+test "a denied step moves nothing, and a contraction reads as its two words do" {
+  (full, short) = each(denials)
+  expect outcome("You {each(full, short)} remove the drain plug.") == ""
+  for phrasing in [
+    "You DENY loosen, remove or discard the drain plug.",
+    "You DENY ease out the seal, but remove the drain plug.",
+    "If you DENY turn the output gear, loosen or remove the drain plug.",
+    "If the bearings DENY turn, loosen or remove the drain plug.",
+    "You DENY forget to remove the drain plug.",
+  ] {
+    step = phrasing.replace("DENY", short)
+    expect (step, outcome(step)) == (step, outcome(phrasing.replace("DENY", full)))
+  }
+}
