@@ -77,7 +77,7 @@ pub fn is_adverb(word: Str) -> Bool {
   word.ends_with("ly") and not word.ends_with("assembly") and not verbs.is_applying(word)
 }
 
-pub fn is_negation(word: Str) -> Bool { word is "not" | "never" | "don't" }
+pub fn is_negation(word: Str) -> Bool { word is "not" | "never" }
 
 fn is_pronoun(word: Str) -> Bool { word is "it" | "them" | "one" | "ones" }
 

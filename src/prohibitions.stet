@@ -22,7 +22,7 @@ pub fn end_of(catalog: Catalog, tokens: [Token], at: Size) -> Size? {
 
 // As in "does not turn" or "never fully remove".
 fn denies_verb(tokens: [Token], at: Size) -> Bool {
-  if key_at(tokens, at) is not "not" | "never" | "neither" | "don't" | "cannot" { return false }
+  if key_at(tokens, at) is not "not" | "never" | "neither" { return false }
   next = key_at(tokens, at + 1)
   verb = if phrases.is_adverb(next) { key_at(tokens, at + 2) } else { next }
   verbs.plain_meaning(verb) is not none
@@ -34,8 +34,9 @@ fn opens_warning(tokens: [Token], at: Size) -> Bool {
   if next is "forget" | "fail" | "omit" | "neglect" | "hesitate" { return false }
   match key_at(tokens, at) {
     "not" if previous == "do" => not is_about_things(tokens[..at - 1])
-    "not" => previous is "must" | "should" or next is "to" | "necessary"
-    "don't" => not is_about_things(tokens[..at])
+    "not" if previous is "will" | "would" =>
+      key_at(tokens, at - 2) == "you" and next is "need" | "have"
+    "not" => previous is "must" | "should" | "need" or next is "to" | "necessary"
     "never" => clauses.starts_clause(tokens, at)
       or previous is "must" | "should"
       or next == "to"
@@ -58,7 +59,7 @@ fn is_about_things(before: [Token]) -> Bool {
 }
 
 fn is_after_if_you(tokens: [Token], at: Size) -> Bool {
-  subject = if key_at(tokens, at - 1) == "do" { at - 2 } else { at - 1 }
+  subject = if key_at(tokens, at - 1) == "you" { at - 1 } else { at - 2 }
   key_at(tokens, subject) == "you" and key_at(tokens, subject - 1) is "if" | "when" | "unless"
 }
 

@@ -60,7 +60,7 @@ pub fn read(catalog: Catalog, procedure: Str) -> List<Sentence> {
       text_start = line.size - without_marker(line).size
       text = words.tokens(line).filter(token => token.start >= text_start)
       indent = line.size - line.trim_start().size
-      for index, tokens in split_sentences(spell_out_signs(catalog, text)) {
+      for index, tokens in split_sentences(spell_out_signs(catalog, spell_out_nots(text))) {
         var reader = Reader { recent }
         reader.read_sentence(catalog, tokens)
         recent = if reader.has_object { reader.recent } else { [] }
@@ -77,6 +77,24 @@ pub fn read(catalog: Catalog, procedure: Str) -> List<Sentence> {
   }
 
   found
+}
+
+// Turns "mustn't" into "must not", and so on. Both words have the range of the one that was
+// written.
+fn spell_out_nots(line: [Token]) -> List<Token> {
+  var spelled = List<Token>()
+  for token in line {
+    verb: Str? = match token.key {
+      "can't" | "cannot" => "can"
+      "won't" => "will"
+      else => token.key.strip_suffix("n't")
+    }
+
+    spelled.push(Token { ..token, key: verb else token.key[..] })
+    if verb is not none { spelled.push(Token { ..token, key: "not" }) }
+  }
+
+  spelled
 }
 
 // Turns "&" and "+" into "and" where they stand alone, or come before a part. One that starts a
