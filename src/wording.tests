@@ -920,3 +920,11 @@ test "a denied step moves nothing, and a contraction reads as its two words do" 
     expect (step, outcome(step)) == (step, outcome(phrasing.replace("DENY", full)))
   }
 }
+
+const gear_off = "{opened}Remove the circlip and the output gear.\n"
+
+test "a command needs no comma before it" {
+  expect outcome("Using a puller remove both bearings.", gear_off) == "remove 2 bearing"
+  expect outcome("Step 1 Remove cover screws.") == "remove 4 cover screw"
+  expect outcome("Remove the key. If worn discard it.", gear_off) == "remove 1 key, discard 1 key"
+}
