@@ -928,3 +928,44 @@ test "a command needs no comma before it" {
   expect outcome("Step 1 Remove cover screws.") == "remove 4 cover screw"
   expect outcome("Remove the key. If worn discard it.", gear_off) == "remove 1 key, discard 1 key"
 }
+
+test "a comma before a command changes nothing, however its parts are named" {
+  opening = each("Using a puller", "If worn", "After draining the oil", "Step 12")
+  before = each("Do not bend the bearings.", gear_off + "Remove a bearing.")
+  for command in [
+    "remove *",
+    "discard *",
+    "refit *",
+    "replace *",
+    "inspect *",
+    "pull off *",
+    "pull * off",
+    "press * in",
+  ] {
+    for object in [
+      "the bearings",
+      "both bearings",
+      "2 bearings",
+      "one of the bearings",
+      "each bearing",
+      "new bearings",
+      "bearings",
+      "it",
+    ] {
+      step = command.replace("*", object)
+      expect (step, outcome("{opening} {step}.", before))
+        == (step, outcome("{opening}, {step}.", before))
+    }
+  }
+}
+
+test "a noun that could be a verb isn't a command" {
+  step = each(
+    "Check that the bearings fit their bores.",
+    "Never mind the tight fit of the bearings.",
+    "These are press fit bearings.",
+    "Give the cover screws a quarter turn each.",
+  )
+
+  expect outcome(step, gear_off + "Remove the bearings.") == ""
+}
