@@ -77,7 +77,8 @@ The reading has limits:
   parts is flagged for a name that isn't listed. "With the cover off" and "with the cover in place"
   only describe the machine.
 - A verb that the editor doesn't know needs "the" or a number. "Heat bearing" reads like "Spare
-  bearing", and isn't checked.
+  bearing", and isn't checked. After an opening phrase it needs a comma too ("Using a torch, heat the
+  bearing"). There a verb that's also a noun needs one or the other ("Using a drift, fit bearings").
 
 ## What's proved and what's tested
 

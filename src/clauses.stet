@@ -16,8 +16,6 @@ pub fn is_command(catalog: Catalog, tokens: [Token], at: Size) -> Bool {
   if verbs.plain_meaning(tokens[at].key) is none or is_listed_noun(tokens, at) { return false }
 
   if starts_clause(tokens, at) { return true }
-  is_taken_out = has_particle(tokens, at) and verbs.is_outward(key_at(tokens, at + 1))
-  after_verb = key_at(tokens, if is_taken_out { at + 2 } else { at + 1 })
   match tokens[at - 1].key {
     // "To remove the cover, ..." only says what the sentence is for.
     "to" => {
@@ -25,8 +23,26 @@ pub fn is_command(catalog: Catalog, tokens: [Token], at: Size) -> Bool {
       at > 1 and (phrases.starts_object(catalog, tokens, end) or has_particle(tokens, at))
     }
     "the" | "a" | "an" | "new" | "old" | "you" | "will" | "can" => false
-    else => catalog.name_at(tokens[at..]) is none and after_verb is "the" | "a" | "all"
+    else => catalog.name_at(tokens[at..]) is none and has_own_object(catalog, tokens, at)
   }
+}
+
+// Whether an object follows this verb, as in "using a puller remove both bearings". It takes more
+// to show that of a word that's a noun too, since "press fit bearings" isn't a command.
+fn has_own_object(catalog: Catalog, tokens: [Token], at: Size) -> Bool {
+  word = tokens[at].key
+  is_taken_out = has_particle(tokens, at) and verbs.is_outward(key_at(tokens, at + 1))
+  start = if is_taken_out { at + 2 } else { at + 1 }
+  if key_at(tokens, start) is "the" | "a" | "all" | "it" | "them" { return true }
+  if is_taken_out or not verbs.is_also_noun(word) {
+    return phrases.starts_object(catalog, tokens, start)
+  }
+
+  if key_at(tokens, start) == "of" { return false }
+  name_start = phrases.after_modifiers(catalog, tokens, start)
+  some((:singular(_) | :plural(_), size)) = catalog.name_at(tokens[name_start..]) else return false
+  name_start > start
+    or verbs.meaning_with_particle(word, key_at(tokens, name_start + size)) is not none
 }
 
 // Whether a command starts here with no comma before it, as in "holding it steady remove the key".

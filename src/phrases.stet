@@ -73,6 +73,17 @@ fn modifier_of(word: Str) -> Modifier? {
   }
 }
 
+// Skips words such as "two of the old", up to a name.
+pub fn after_modifiers(catalog: Catalog, tokens: [Token], start: Size) -> Size {
+  var at = start
+  while modifier_of(words.key_at(tokens, at)) is not none {
+    if catalog.name_at(tokens[at..]) is not none { break }
+    at += 1
+  }
+
+  at
+}
+
 pub fn is_adverb(word: Str) -> Bool {
   word.ends_with("ly") and not word.ends_with("assembly") and not verbs.is_applying(word)
 }

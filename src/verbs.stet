@@ -47,6 +47,14 @@ pub fn plain_meaning(word: Str) -> Verb? {
   }
 }
 
+// As in "a tight fit" and "a quarter turn".
+pub fn is_also_noun(word: Str) -> Bool {
+  is_pull(word)
+    or is_push(word)
+    or word is "fit" | "mount" | "insert" | "scrap" | "check" | "measure" | "mark" | "clean"
+    or word is "wipe" | "oil" | "grease" | "turn" | "torque"
+}
+
 fn is_pull(word: Str) -> Bool {
   word is "lift" | "pull" | "pry" | "prise" | "lever" | "drift" | "draw" | "scrape" | "peel" | "cut"
 }
