@@ -969,3 +969,12 @@ test "a noun that could be a verb isn't a command" {
 
   expect outcome(step, gear_off + "Remove the bearings.") == ""
 }
+
+test "a verb that says more than “it” doesn't take the earlier parts" {
+  expect outcome("Remove the four cover screws and discard two.")
+    == "remove 4 cover screw, Say which part to discard."
+  expect outcome("Remove the drain plug and fit new.")
+    == "remove 1 drain plug, Say which part to fit."
+  expect outcome("Remove two cover screws, then remove and bag the drain plug.")
+    == "remove 2 cover screw, Say which part to remove."
+}
