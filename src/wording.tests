@@ -978,3 +978,27 @@ test "a verb that says more than “it” doesn't take the earlier parts" {
   expect outcome("Remove two cover screws, then remove and bag the drain plug.")
     == "remove 2 cover screw, Say which part to remove."
 }
+
+test "a second verb does just what's said of its parts, or else is flagged" {
+  verb = each("discard *", "refit *", "renew *", "put * back", "throw * away")
+  for (short, full) in [
+    ("two", "two of them"),
+    ("2", "two of them"),
+    ("the last three", "three of them"),
+    ("all but one", "three of them"),
+    ("new", "new ones"),
+    ("two new", "two new ones"),
+    ("and bag the drain plug", "the drain plug"),
+  ] {
+    if short.starts_with("and") and not verb.ends_with("*") { continue }
+    step = "Remove the cover screws, then {verb.replace("*", short)}."
+    meant = outcome("Remove the cover screws, then {verb.replace("*", full)}.")
+    expect (step, outcome(step) == meant or flags(step).size > 0) == (step, true)
+  }
+}
+
+test "a second verb with no object still means the same parts" {
+  verb = each("discard", "discard both", "discard all", "dispose of safely", "discard in the bin")
+  expect outcome("Remove the seal and the gasket and {verb}.", opened)
+    == "remove 1 seal, remove 1 gasket, discard 1 seal, discard 1 gasket"
+}
