@@ -59,6 +59,8 @@
   If some pieces are already off, "Replace the bearings" renews just those.
 - "Them" repeats the earlier number, or its lack of one. After "Remove the remaining screws",
   "Discard them" takes every screw on the bench.
+- A verb with no object means the parts before it ("Remove the seal and discard"). One that moves
+  parts is flagged if it says more, as in "discard two", "fit new" and "remove and bag the key".
 - A sentence ends at the end of its line. "It" and "them" look back one sentence at most.
 - After a new piece is removed or discarded, "it" is that piece. So "Remove the new shim. Refit it."
   orders no second shim, and is flagged if a used shim can't go back.

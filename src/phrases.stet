@@ -228,6 +228,11 @@ fn read_object(
     at += 1
   }
 
+  if at > start and words.phrase_key(tokens[at - 1..].first_items(2)) == "all but" {
+    end = phrase_end(tokens, at + 1)
+    return ([:unknown(words.phrase_key(tokens[at - 1..end]))], end)
+  }
+
   for name_start in start..min(at + 1, tokens.size) {
     if read_longer_name(catalog, tokens, name_start, said, recent) is some(found) { return found }
   }

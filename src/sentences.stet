@@ -163,7 +163,11 @@ fn Reader.read_clause(edit self, catalog: Catalog, tokens: [Token], start: Size)
   var (objects, end) = phrases.read_objects(catalog, tokens, verbs_end, @recent)
 
   // "Remove the seal and discard" leaves out the "it".
-  if objects.is_empty() and @has_object { objects = @recent }
+  if objects.is_empty() {
+    end = phrases.after_modifiers(catalog, tokens, verbs_end)
+    is_work = not clauses.moves_parts(commands, clauses.particle_after(tokens, end))
+    if @has_object and (is_work or leaves_out_object(tokens, verbs_end, end)) { objects = @recent }
+  }
 
   // In "remove the cover, wipe off the oil and refit it", "it" is still the cover.
   is_aside = not phrases.has_part(objects)
@@ -172,6 +176,20 @@ fn Reader.read_clause(edit self, catalog: Catalog, tokens: [Token], start: Size)
   if not is_aside { return @act_on(catalog, tokens, commands, objects, end) }
   if not phrases.is_about_part(objects) { return end }
   @act_in_passing(catalog, tokens, commands, objects, end)
+}
+
+// Whether a verb is about just the earlier parts, given the range of the words such as "the" and
+// "two" that follow it. Those in "discard two" and "remove and bag the key" aren't.
+fn leaves_out_object(tokens: [Token], start: Size, end: Size) -> Bool {
+  if end > start {
+    return tokens[start..end].all(token => token.key is "both" | "all" | "each" | "of")
+  }
+
+  shares_object = key_at(tokens, end) == "and"
+    and phrases.could_be_verb(key_at(tokens, end + 1))
+    and key_at(tokens, end + 2) is not "it" | "them"
+    and phrases.is_determiner(key_at(tokens, end + 2))
+  not shares_object
 }
 
 // Like `act_on`, but doesn't change what "it" stands for.
