@@ -1002,3 +1002,10 @@ test "a second verb with no object still means the same parts" {
   expect outcome("Remove the seal and the gasket and {verb}.", opened)
     == "remove 1 seal, remove 1 gasket, discard 1 seal, discard 1 gasket"
 }
+
+test "pieces aren't moved again by a second verb that means the same" {
+  expect outcome("Unscrew two cover screws and lift them out.") == "remove 2 cover screw"
+  expect outcome("Undo the four cover screws and remove them.") == "remove 4 cover screw"
+  expect outcome("Fit a new bearing and press it in.", gear_off + "Discard the bearings.")
+    == "fit_new 1 bearing"
+}
