@@ -50,6 +50,8 @@ pub data Manual {
   previous: Drawn? = none,
   // Whether "it" would be a new piece or an old one, if that has been said.
   age: Text = "",
+  // Where a step has put the pieces that "it" would be, if one has.
+  place: Place? = none,
 }
 
 pub fn Manual.text(self) -> Text { @lines.join("\n") }
@@ -73,6 +75,25 @@ pub fn Manual.add(edit self, drawn: Drawn) -> Bool {
 
   // A piece that has come off isn't new any more.
   if step.job is :remove | :discard and @age == "new " { @age = "" }
+
+  // "It" is the same piece, which can't be sent to where it already is. "The new one" may be
+  // another.
+  if not step.looks_back or not drawn.job.age.is_empty() { @place = none }
+  is_there = match step.job {
+    :remove => @place is some(:bench | :bin)
+    :discard | :discard_old => @place == :bin
+    :refit | :fit_new => @place == :fitted
+    :replace | :work | :work_on_new => false
+  }
+
+  if is_there { return true }
+  @place = match step.job {
+    :remove => :bench
+    :discard | :discard_old => :bin
+    :refit | :fit_new | :replace => :fitted
+    :work | :work_on_new => @place
+  }
+
   @carry_out(step)
 }
 

@@ -1009,3 +1009,23 @@ test "pieces aren't moved again by a second verb that means the same" {
   expect outcome("Fit a new bearing and press it in.", gear_off + "Discard the bearings.")
     == "fit_new 1 bearing"
 }
+
+test "a step that's put in other words moves its pieces once" {
+  (before, step, again) = each(
+    ("", "Unscrew two cover screws", "lift * out"),
+    ("", "Remove two cover screws", "remove *"),
+    ("", "Discard two cover screws", "throw * away"),
+    ("Remove the cover screws.", "Insert two cover screws", "screw * in"),
+    ("Discard the cover screws.", "Fit two new cover screws", "screw * in"),
+    ("", "Replace two cover screws", "fit *"),
+  )
+
+  link = each(" and", ", then", ".", ", count them and", ". Inspect them.")
+  expect outcome("{step}{link} {again.replace("*", "them")}.", before) == outcome(step, before)
+}
+
+test "another piece of the same part does move" {
+  again = each("the other one", "a bearing", "one of them")
+  expect outcome("Remove a bearing, then remove {again}.", gear_off)
+    == "remove 1 bearing, remove 1 bearing"
+}
