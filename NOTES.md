@@ -48,7 +48,8 @@
   down in a cross pattern" isn't.
 - After a verb that the editor doesn't know, "away" is as doubtful as "off". "From" isn't, since
   "Heat the bearing from below" is plain work.
-- Verbs in a row that mean the same ("Cut and peel the gasket off") move the part once.
+- Verbs in a row that mean the same ("Cut and peel the gasket off") move the part once. So do
+  "Unscrew two screws and lift them out" and "Fit a new bearing. Press it in."
 - Work on a part means the piece on the bench if there's one, unless it says "new". A new piece is
   within reach until its part has been renewed and is all fitted.
 - "&" or "+" before a part means "and" even with no spaces. A name in the parts file can't have

@@ -1,7 +1,7 @@
 // Reads a phrase that names parts, such as "the four cover screws and the old seal".
 import ./clauses
 import ./parts { Catalog, Count }
-import ./verbs
+import ./verbs { Verb }
 import ./words { Token }
 
 // Some pieces of one part. With no count, it's all those that the verb could apply to. The range
@@ -13,6 +13,8 @@ pub data Target {
   start: Size,
   end: Size,
   is_joined: Bool = false,
+  // What last moved these very pieces, for a later "it" or "them".
+  moved_by: Verb? = none,
 }
 
 pub type Age = unstated | new | used
@@ -32,6 +34,16 @@ pub fn Object.is_joined(self) -> Bool { @target()?.is_joined else false }
 
 pub fn Object.forget_new(edit self) {
   if edit self is :part(target) and target.age == :new { target.age = :unstated }
+}
+
+// Whether the pieces are already where this verb would put them.
+pub fn Object.is_done_by(self, verb: Verb) -> Bool {
+  self is :part(target) and target.moved_by is some(earlier) and verbs.repeats(verb, earlier)
+}
+
+pub fn Object.note_move(edit self, verb: Verb) {
+  if @is_done_by(verb) or not verb.moves_parts() { return }
+  if edit self is :part(target) { target.moved_by = verb }
 }
 
 const small_numbers: List<Text> = [
@@ -299,11 +311,14 @@ fn Modifiers.stand_for(self, recent: [Object], pronoun: Token) -> List<Object> {
 }
 
 fn Modifiers.refer_to(self, target: Target, pronoun: Token) -> Target {
+  // "The other one" and "two of them" may be pieces that haven't moved yet.
+  is_same = pronoun.key is "it" | "them" and self == Modifiers {}
   Target {
     ..target,
     count: @count else target.count,
     age: if @age == :unstated { target.age } else { @age },
     start: pronoun.start,
     end: pronoun.end,
+    moved_by: if is_same { target.moved_by } else { none },
   }
 }

@@ -222,7 +222,10 @@ fn Reader.act_on(
   loop {
     if not group.objects.is_empty() { group.read_on(catalog, tokens, commands) }
     meanings = clauses.meanings_of(commands, group.particle)
-    for (verb, word) in meanings { @add_instructions(verb, word, group.objects) }
+    for (verb, word) in meanings {
+      @add_instructions(verb, word, group.objects)
+      for edit object in group.objects { object.note_move(verb) }
+    }
 
     if not group.objects.is_empty() {
       (@recent, @has_object) = (group.objects, true)
@@ -343,8 +346,9 @@ fn read_applied_to(
 }
 
 // Work on something that isn't a part, as in "check the oil level", is just prose.
-fn Reader.add_instructions(edit self, verb: Verb, word: Str, objects: [Object]) {
-  if objects.is_empty() and verb.moves_parts() { @instructions.push(:no_object(word)) }
+fn Reader.add_instructions(edit self, verb: Verb, word: Str, named: [Object]) {
+  if named.is_empty() and verb.moves_parts() { @instructions.push(:no_object(word)) }
+  objects = named.filter(object => not object.is_done_by(verb))
   is_together = verb.moves_parts() and objects.any(object => object.is_joined())
   if is_together {
     @instructions.push(:act_together(verb, phrases.targets_of(objects)))

@@ -6,6 +6,14 @@ pub type Verb = remove | discard | fit | renew | work_on | unclear
 
 pub fn Verb.moves_parts(self) -> Bool { self is not :work_on | :unclear }
 
+// Whether a verb only says again what an earlier one did, as in "unscrew it and lift it out".
+pub table repeats(verb: Verb, earlier: Verb) -> Bool {
+  :remove  | :remove or :discard => true
+  :discard | :discard            => true
+  :fit     | :fit or :renew      => true
+  _        | _                   => false
+}
+
 // No list has every verb. Whatever "Heat the bearing" means, the bearing has to be within reach.
 pub fn meaning(word: Str, particle: Str) -> Verb {
   if meaning_with_particle(word, particle) is some(verb) { return verb }
