@@ -1029,3 +1029,10 @@ test "another piece of the same part does move" {
   expect outcome("Remove a bearing, then remove {again}.", gear_off)
     == "remove 1 bearing, remove 1 bearing"
 }
+
+test "“them” isn't just the last of two parts that came off" {
+  procedure = "{opened}Remove the circlip, then the output gear, and discard them.\n"
+  expect not draft.write(gearbox(), procedure).text.contains("Discard the old circlip")
+  expect outcome("Remove the key, then a bearing, and discard them.", gear_off)
+    == "remove 1 key, remove 1 bearing, discard 1 key, discard 1 bearing"
+}
