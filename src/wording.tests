@@ -1036,3 +1036,25 @@ test "“them” isn't just the last of two parts that came off" {
   expect outcome("Remove the key, then a bearing, and discard them.", gear_off)
     == "remove 1 key, remove 1 bearing, discard 1 key, discard 1 bearing"
 }
+
+test "“them” is every part of a list, however they're linked, and “it” is the last" {
+  removal = each(
+    "Remove the key, then a bearing",
+    "Remove the key, followed by a bearing",
+    "Remove the key as well as a bearing",
+    "Pull the key out and a bearing off",
+  )
+
+  verb = each("discard", "refit", "replace")
+  for (pronoun, named) in [("them", "the key and a bearing"), ("it", "a bearing")] {
+    step = "{removal}, and {verb} {pronoun}."
+    moved = outcome(step, gear_off).split_text(", ").list().sorted().join(", ")
+    meant = outcome("{removal}. {verb} {named}.", gear_off)
+    expect (step, moved) == (step, meant.split_text(", ").list().sorted().join(", "))
+  }
+}
+
+test "“them” is just the last part of such a list, if that has several pieces" {
+  expect outcome("Remove the key, then the bearings, and discard them.", gear_off)
+    == "remove 1 key, remove 2 bearing, discard 2 bearing"
+}
