@@ -35,6 +35,7 @@
 - "Replace the plug with its washer" renews both. After joined parts, "it" is the part before
   "with", and "them" is all of them.
 - Parts that share a verb ("Remove the cover screws, then the cover") move in the order written.
+  "It" is then the last one. So is "them" if that has several pieces, and otherwise it's all of them.
 - A part isn't joined by "flush with" or "in line with". Work that moves nothing only has to reach a
   part after "together with", "along with" or "complete with".
 - In a step that moves parts, a name after one of those three that's neither listed nor untracked is

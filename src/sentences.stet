@@ -219,6 +219,7 @@ fn Reader.act_on(
 ) -> Size {
   var group = Group { objects, particle: clauses.particle_for(tokens, commands, objects, end), end }
   if not objects.is_empty() and not @has_object { group.read_opening(catalog, tokens, commands) }
+  var earlier = List<Object>()
   loop {
     if not group.objects.is_empty() { group.read_on(catalog, tokens, commands) }
     meanings = clauses.meanings_of(commands, group.particle)
@@ -228,7 +229,10 @@ fn Reader.act_on(
     }
 
     if not group.objects.is_empty() {
-      (@recent, @has_object) = (group.objects, true)
+      // After "the key, then the gear", "it" is the gear, and "them" can only be both.
+      is_one_piece = group.objects is [:part(Target { count: some(1), .. })]
+      (@recent, @has_object) =
+        (if is_one_piece { earlier + group.objects } else { group.objects }, true)
 
       // In "remove the new shim and refit it", "it" is on the bench, and isn't another new one.
       if meanings.last_where(((verb, _)) => verb.moves_parts()) is some((:remove | :discard, _)) {
@@ -241,6 +245,8 @@ fn Reader.act_on(
     }
 
     start = group.next else return group.end
+    earlier =
+      phrases.targets_of(@recent).map(target => Object.part(Target { ..target, is_joined: true }))
     (more, more_end) = phrases.read_objects(catalog, tokens, start, [])
     own = clauses.particle_for(tokens, commands, more, more_end)
     particle = if clauses.is_plain_work(commands, own) { group.particle[..] } else { own }
