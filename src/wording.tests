@@ -1058,3 +1058,19 @@ test "“them” is just the last part of such a list, if that has several piece
   expect outcome("Remove the key, then the bearings, and discard them.", gear_off)
     == "remove 1 key, remove 2 bearing, discard 2 bearing"
 }
+
+test "a step that leaves some pieces out doesn't move them all" {
+  step = each(
+    "Remove all the cover screws but one.",
+    "Remove the cover screws, leaving one in place.",
+    "Remove every other cover screw.",
+  )
+
+  expect flags("{step} Remove the cover.")
+    .has("Can't reach the cover: the cover screws are still fitted.")
+}
+
+test "“both” before a list doesn't count its first part" {
+  expect outcome("Remove both the cover screws and the drain plug.")
+    == "remove 4 cover screw, remove 1 drain plug"
+}
