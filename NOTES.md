@@ -59,6 +59,8 @@
   "Note:". That changes nothing, and the finished instructions drop it.
 - A plural with no number means all the pieces that the step could apply to. A singular means one.
   If some pieces are already off, "Replace the bearings" renews just those.
+- A step that would move "the screws but one", "… except the top one", "…, leaving two" or "every
+  other screw" is flagged, and moves nothing. "Both the screws and the plug" is all the screws.
 - "Them" repeats the earlier number, or its lack of one. After "Remove the remaining screws",
   "Discard them" takes every screw on the bench.
 - A verb with no object means the parts before it ("Remove the seal and discard"). One that moves

@@ -75,6 +75,32 @@ pub fn Group.read_on(edit self, catalog: Catalog, tokens: [Token], commands: [Co
   @next = if has_description { none } else { next_objects(catalog, tokens, at) }
 }
 
+// Whether some of the pieces are then taken back, as in "the screws but one". Only after a stated
+// number can "leaving one in place" be about the others.
+pub fn Group.has_exception(self, catalog: Catalog, tokens: [Token]) -> Bool {
+  targets = phrases.targets_of(@objects).filter(target => target.count != 1)
+  if targets.is_empty() { return false }
+  for at in @end..tokens.size {
+    if tokens[at].key == ";" or clauses.is_command(catalog, tokens, at) { break }
+    is_exception = match (tokens[at].key[..], key_at(tokens, at + 1)) {
+      ("except", "for") | ("apart", "from") | ("other", "than") => names_pieces(tokens, at + 2)
+      ("except", _) => names_pieces(tokens, at + 1)
+      ("but", _) => phrases.is_bare_count(tokens, at + 1)
+      ("leave" | "leaving", _) =>
+        phrases.is_bare_count(tokens, at + 1) and targets.any(target => target.count is none)
+      else => false
+    }
+
+    if is_exception { return true }
+  }
+
+  false
+}
+
+fn names_pieces(tokens: [Token], at: Size) -> Bool {
+  phrases.is_determiner(key_at(tokens, at)) or phrases.is_bare_count(tokens, at)
+}
+
 // Adds the parts of a sentence that starts as "Together with its washer, remove the plug" does.
 pub fn Group.read_opening(edit self, catalog: Catalog, tokens: [Token], commands: [Command]) {
   joiner = joiner_at(tokens, 0) else return

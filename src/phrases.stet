@@ -96,6 +96,13 @@ pub fn after_modifiers(catalog: Catalog, tokens: [Token], start: Size) -> Size {
   at
 }
 
+// Whether the words here count pieces without naming them, as "two" and "the top one" do.
+pub fn is_bare_count(tokens: [Token], at: Size) -> Bool {
+  first = words.key_at(tokens, at)
+  (first is not "a" | "an" and count_of(first) is not none)
+    or tokens[at..phrase_end(tokens, at)].any(token => token.key is "one" | "ones" | "those")
+}
+
 pub fn is_adverb(word: Str) -> Bool {
   word.ends_with("ly") and not word.ends_with("assembly") and not verbs.is_applying(word)
 }
@@ -180,6 +187,7 @@ pub fn read_objects(
   recent: [Object],
 ) -> (List<Object>, Size) {
   var (objects, end) = read_object(catalog, tokens, start, recent)
+  first_size = objects.size
   while not objects.is_empty() and after_separator(tokens, end) is some(next) {
     (more, more_end) = read_object(catalog, tokens, next, [])
     if more.is_empty() { break }
@@ -194,7 +202,10 @@ pub fn read_objects(
     end = more_end
   }
 
-  (objects, end)
+  // The "both" in "both the screws and the plug" isn't a count.
+  is_pair =
+    objects.size > first_size and words.phrase_key(tokens[start..].first_items(2)) == "both the"
+  if is_pair { read_objects(catalog, tokens, start + 1, recent) } else { (objects, end) }
 }
 
 // Returns the position after a comma, an "and" or both.
@@ -232,6 +243,7 @@ fn read_object(
       // In "two of the four screws", the first number is the one that counts.
       some(:number(_)) if tokens[start..at].any(token => token.key == "of") => {}
       some(:age(age)) => said.age = age
+      some(:every_piece) if words.key_at(tokens, at + 1) == "other" => break
       some(:every_piece) => said.is_every_piece = true
       some(:filler) => {}
       some(:number(_)) | none => break

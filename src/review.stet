@@ -82,6 +82,7 @@ fn Step.follow(edit self, instruction: Instruction, edit current: Machine) {
   match instruction {
     :unknown_part(name) => @flags.push("The parts file has nothing called “{name}”.")
     :no_object(verb) => @flags.push("Say which part to {verb}.")
+    :no_count(verb) => @flags.push("Say how many to {verb}.")
     :misspelled(intended) => @flags.push("Did you mean “{intended}”?")
     :act(verb, target) => {
       _ = @make(moves_for(verb, target, current), edit current)

@@ -15,13 +15,14 @@ pub type Instruction =
   | act_together(Verb, List<Target>)  // The order in which they're written doesn't matter.
   | unknown_part(Text)
   | no_object(verb: Text)
+  | no_count(verb: Text)
   | misspelled(intended: Text)
 
 pub fn Instruction.targets(self) -> List<Target> {
   match self {
     :act(_, target) | :act_if_fitted(_, target) => [target]
     :act_together(_, targets) => targets
-    :unknown_part(_) | :no_object(_) | :misspelled(_) => []
+    :unknown_part(_) | :no_object(_) | :no_count(_) | :misspelled(_) => []
   }
 }
 
@@ -224,6 +225,11 @@ fn Reader.act_on(
     if not group.objects.is_empty() { group.read_on(catalog, tokens, commands) }
     meanings = clauses.meanings_of(commands, group.particle)
     for (verb, word) in meanings {
+      if verb.moves_parts() and group.has_exception(catalog, tokens) {
+        @instructions.push(:no_count(word))
+        continue
+      }
+
       @add_instructions(verb, word, group.objects)
       for edit object in group.objects { object.note_move(verb) }
     }

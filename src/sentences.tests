@@ -15,6 +15,7 @@ fn reading(procedure: Str) -> Text {
         "{verb} {targets.map(target => catalog.parts[target.part].name[..]).join(" + ")}"
       :unknown_part(name) => "{name}?"
       :no_object(verb) => "{verb} what?"
+      :no_count(verb) => "{verb} how many?"
       :misspelled(intended) => "did you mean {intended}?"
     })
 
