@@ -1118,3 +1118,11 @@ test "an exception that isn't about the count changes nothing" {
 
   expect outcome(step) == "remove {count} cover screw"
 }
+
+test "a word before a part's name doesn't hide the step" {
+  expect flags("Inspect the oil seal.") == [seal_is_covered]
+  expect flags("Heat the inner bearing.")
+    == ["Can't reach the bearings: the output gear is still fitted."]
+  expect outcome("Ease out the inner bearing.", gear_off)
+    == "If the bearing comes off, write “remove”."
+}
