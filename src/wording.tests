@@ -1126,3 +1126,42 @@ test "a word before a part's name doesn't hide the step" {
   expect outcome("Ease out the inner bearing.", gear_off)
     == "If the bearing comes off, write “remove”."
 }
+
+const describing_words: List<Text> = ["inner", "left-hand", "oil", "damaged", "rubber", "frob"]
+
+test "work has to reach its part, whatever words describe it" (picks: Picks) {
+  described = picks.map(pick => describing_words[pick % describing_words.size][..]).join(" ")
+  for phrasing in [
+    "Inspect the SEAL.",
+    "Frob the old SEAL.",
+    "Grease the SEAL lip.",
+    "Wipe off the SEAL.",
+    "Ease the SEAL out.",
+    "Lever the SEAL free.",
+    "Apply grease to the SEAL.",
+    "Inspect the drain plug and the SEAL.",
+    "Do not remove the SEAL; turn it.",
+  ] {
+    (plain, step) = (phrasing.replace("SEAL", "seal"), phrasing.replace("SEAL", "{described} seal"))
+    for before in ["", opened] {
+      expect (step, outcome(step, before)) == (step, outcome(plain, before))
+    }
+  }
+
+  expect outcome("Remove the {described} seal.", opened)
+    == "The parts file has nothing called “{described} seal”."
+}
+
+test "a name after other words isn't worked on if it's a tool, untracked or in passing" {
+  step = each(
+    "Take an Allen key.",
+    "Use the Allen key.",
+    "Clean the pump seal.",
+    "Clean the main pump seal lip.",
+    "Measure the gap between bearings.",
+    "Check the condition of the seal.",
+    "Check the drain plug and heat bearing.",
+  )
+
+  expect Review.new(samples.gearbox_with_untracked("pump seal"), step).flagged_count() == 0
+}
