@@ -16,7 +16,7 @@
 1. No piece appears or vanishes. For each part, the numbers fitted, on the bench and discarded add
    up to the original stock plus the replacements.
 2. A command to work on a part that's behind something still fitted is flagged, whatever its verb,
-   and whatever words follow the part's name.
+   and whatever words go with the part's name.
 3. A drafted reassembly never fits a cover before what lies beneath it.
 4. A drafted reassembly never reuses a discarded piece, or a used one that has to be replaced.
 5. A drafted reassembly leaves nothing off the machine, and nothing on the bench.
@@ -76,6 +76,8 @@
 - Work on a name with extra words ("the gasket face", "the gear's teeth", "turn it clockwise") has
   to reach the part with the longest name that it begins with, unless no piece of that is fitted.
   Any number before it is ignored, since "the 24 output gear teeth" doesn't count gears.
+- Words before a name ("the inner bearing") count in the same way, but not after "a" or "an", since
+  "an Allen key" is a tool.
 - Such a name isn't worked on if it's a tool or a material ("Use a bearing puller", "Apply bearing
   grease to the shaft"), a verb ("and seal the hole") or in a statement ("Removing the cover exposes
   the seal"). "Check the seal is out" only has to reach the seal.

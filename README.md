@@ -47,7 +47,7 @@ go back, `number` is for the order list, and `note` is added to the drafted step
 | Replace the seal. | renew | the old one out and a new one in |
 | Remove the plug with its washer. | together with, along with, complete with | both move: off outermost first, on innermost first |
 | Inspect the seal. | any other verb, even with up, down or over; apply … to | nothing moves, but it has to be within reach |
-| Grease the seal lip. | any words after the name | the same, but there's no flag if no piece is fitted |
+| Grease the seal lip. | the inner seal, or any words after the name | the same, but there's no flag if no piece is fitted |
 | Wipe off the seal. | clean, wash, blow, dry; with off, out, free or clear | nothing moves, but it has to be within reach |
 | Ease out the seal. | any other verb with off, out or away, except leave and keep | nothing moves, and it's flagged if one is fitted: write "remove" |
 | Lever the seal free. | pull it clear | the same |
@@ -64,9 +64,10 @@ in "Taking care not to pull out the seal, remove the cover."
 
 The reading has limits:
 - A part that's only mentioned in passing ("Measure the play in the bearings") isn't checked.
-- Extra words after a name are taken to be about that part, unless the longer name is listed. "Clean
-  the bearing housing" has to reach the bearings until "bearing housing" is under `untracked`. A step
-  that moves such a name ("Remove the cover plate") is flagged, and moves nothing.
+- Extra words around a name are taken to be about that part, unless the longer name is listed. "Clean
+  the bearing housing" has to reach the bearings until "bearing housing" is under `untracked`, and
+  so does "Clean the pump bearing". A step that moves such a name ("Remove the cover plate") is
+  flagged, and moves nothing.
 - "Tap the seal home" needs reach, but fits nothing. Say "in", "into" or "onto".
 - A statement that starts as a command could ("Oil on the seal lip means a leak") is taken for one.
   Put it in a `Note:`. A name that reads as a verb ("… and seal the same way") isn't checked.

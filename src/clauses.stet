@@ -80,11 +80,13 @@ const statement_openers: Set<Text> = Set.of([
   "whilst", "within",
 ])
 
+pub fn is_statement_opener(word: Str) -> Bool { statement_openers.has(word) or is_modal(word) }
+
 // Whether an unknown word opens a statement and not a command, as in "sometimes the seal leaks",
 // "wear on the key is normal" and "removing the cover exposes the seal".
 pub fn opens_statement(catalog: Catalog, tokens: [Token], at: Size) -> Bool {
   (word, next) = (tokens[at].key, key_at(tokens, at + 1))
-  if statement_openers.has(word) or is_modal(word) or next == "of" { return true }
+  if is_statement_opener(word) or next == "of" { return true }
   if word.ends_with("s") and not word.ends_with("ss") { return true }
   if next is "in" | "on" {
     return kinds_of_dirt.has(word) or word is "wear" | "play" | "damage" | "corrosion" | "pitting"

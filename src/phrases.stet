@@ -21,7 +21,7 @@ pub type Age = unstated | new | used
 
 pub type Object =
   | part(Target)
-  | longer_name(Target, Text)  // It only begins with the part's name, as "seal lip" does.
+  | longer_name(Target, Text)  // It has other words too, as "seal lip" and "oil seal" do.
   | untracked
   | unknown(Text)  // Words that stand where a part's name should.
 
@@ -261,8 +261,34 @@ fn read_object(
     if read_longer_name(catalog, tokens, name_start, said, recent) is some(found) { return found }
   }
 
+  if described_name(catalog, tokens, at) is some(name_start)
+      and read_longer_name(catalog, tokens, name_start, said, recent) is some((objects, end)) {
+    name = words.phrase_key(tokens[at..phrase_end(tokens, end)])
+    return (objects.filter_map(object => Object.longer_name(try object.target(), name)), end)
+  }
+
   end = phrase_end(tokens, at)
   if end == at { ([], start) } else { ([:unknown(words.phrase_key(tokens[at..end]))], end) }
+}
+
+// Finds the part's name in "the inner bearing", given where "inner" is.
+// "An Allen key" is a tool, and the first word in "and heat bearing" may be a verb.
+fn described_name(catalog: Catalog, tokens: [Token], first: Size) -> Size? {
+  if words.key_at(tokens, first - 1) is "a" | "an" | "and" | "then" | "," { return none }
+  var at = first
+  while not is_phrase_end(tokens, at) and not clauses.is_command(catalog, tokens, at) {
+    word = tokens[at].key
+    match catalog.name_or_possessive_at(tokens[at..]) {
+      some((:untracked, size)) => at += size
+      some(_) => return at
+      none
+        if could_be_verb(word) and not is_pronoun(word) and not clauses.is_statement_opener(word) =>
+          at += 1
+      none => break
+    }
+  }
+
+  none
 }
 
 // Reads a part's name or a pronoun with more words after it, as in "seal lip" and "it clockwise".
