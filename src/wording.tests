@@ -1165,3 +1165,11 @@ test "a name after other words isn't worked on if it's a tool, untracked or in p
 
   expect Review.new(samples.gearbox_with_untracked("pump seal"), step).flagged_count() == 0
 }
+
+test "a list doesn't lose its parts at a word that the editor doesn't know" {
+  expect outcome("Remove the seal, gaskit and circlip.", opened)
+    == "remove 1 seal, remove 1 circlip, {gaskit_is_unknown}"
+  expect outcome("Remove the seal and also the gasket.", opened) == "remove 1 seal, remove 1 gasket"
+  expect outcome("Remove the drain plug and washer and let the oil drain.")
+    == "remove 1 drain plug, The parts file has nothing called “washer”."
+}
