@@ -1173,3 +1173,62 @@ test "a list doesn't lose its parts at a word that the editor doesn't know" {
   expect outcome("Remove the drain plug and washer and let the oil drain.")
     == "remove 1 drain plug, The parts file has nothing called “washer”."
 }
+
+const links: List<Text> = [
+  " and",
+  ", and",
+  ", then",
+  " and also",
+  ", and next",
+  " and finally",
+  ", then finally",
+  " and, if worn,",
+  ", if fitted, and",
+  " carefully and",
+  " from its bore, and",
+  " with a hook, and",
+]
+
+test "each part of a list comes off, or else the step is flagged" {
+  (link, article) = (each(links), each("the ", ""))
+  for ending in [".", ", then wait."] {
+    step = "Remove the seal{link} {article}gasket{ending}"
+    expect (step, outcome(step, opened)) == (step, "remove 1 seal, remove 1 gasket")
+  }
+
+  // After plain "with", a name that isn't listed is a tool.
+  if link.contains("with") { return }
+  for name in ["gaskit", "spacer ring", "inner bearing", "washer"] {
+    step = "Remove the seal{link} {article}{name}."
+    if article.is_empty() and link is not " and" | ", and" { continue }
+    expect (step, outcome(step, opened))
+      == (step, "remove 1 seal, The parts file has nothing called “{name}”.")
+  }
+}
+
+test "a name that isn't listed hides none of those after it" {
+  name = each("gaskit", "spacer ring", "inner bearing", "shim, spacer ring")
+  list = each("the drain plug, {name} and seal", "the drain plug, {name}, and the seal")
+  expect flags("Inspect {list}.").has(seal_is_covered)
+  moved = outcome("Remove {list}.", opened)
+  expect moved.starts_with("remove 1 drain plug, remove 1 seal, The parts file has nothing called")
+}
+
+test "what follows a list isn't always more of it" {
+  rest = each(
+    " and let the oil drain",
+    " and drain oil",
+    " and set aside",
+    " and keep safe",
+    " and store in a bag",
+    " and wait, then check the oil",
+    " and degrease and inspect it",
+    ", lip facing inward",
+    ", then the oil will drain",
+    ", then wait",
+    " from the housing and the gasket",
+    " with a hook, and the gasket will drop",
+  )
+
+  expect outcome("Remove the seal{rest}.", opened) == "remove 1 seal"
+}
