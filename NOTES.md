@@ -36,6 +36,9 @@
   "with", and "them" is all of them.
 - Parts that share a verb ("Remove the cover screws, then the cover") move in the order written.
   "It" is then the last one. So is "them" if that has several pieces, and otherwise it's all of them.
+- A list goes on past "also", "next", "finally", a condition of one word ("if worn") and names that
+  aren't listed. If the step moves parts, such a name is flagged. With no "the", that's only if a
+  part comes after it, or it follows "and" and either ends the sentence or is like a part's name.
 - A part isn't joined by "flush with" or "in line with". Work that moves nothing only has to reach a
   part after "together with", "along with" or "complete with".
 - In a step that moves parts, a name after one of those three that's neither listed nor untracked is

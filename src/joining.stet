@@ -28,7 +28,7 @@ fn joiner_at(tokens: [Token], at: Size) -> Joiner? {
 // objects for the same verbs start, if any do.
 pub data Group {
   objects: List<Object>,
-  // Joined names that aren't in the parts file.
+  // Names in the list, or joined to it, that aren't in the parts file.
   unlisted: List<Text> = [],
   particle: Text,
   end: Size,
@@ -72,7 +72,7 @@ pub fn Group.read_on(edit self, catalog: Catalog, tokens: [Token], commands: [Co
     @end = end
   }
 
-  @next = if has_description { none } else { next_objects(catalog, tokens, at) }
+  if not has_description { @read_rest_of_list(catalog, tokens, at) }
 }
 
 // Whether some of the pieces are then taken back, as in "the screws but one". Only after a stated
@@ -183,21 +183,61 @@ fn ends_clause(catalog: Catalog, tokens: [Token], at: Size) -> Bool {
 }
 
 // Finds the second objects in "remove the cover, then the seal" and "take the cover off and the
-// seal out".
-fn next_objects(catalog: Catalog, tokens: [Token], clause_end: Size) -> Size? {
-  var start = phrases.after_separator(tokens, clause_end) else clause_end
-  if tokens.size - start < 2 { return none }
+// seal out", or else an unlisted name that stands in their place.
+fn Group.read_rest_of_list(edit self, catalog: Catalog, tokens: [Token], clause_end: Size) {
+  start = after_links(tokens, clause_end)
+  if start == clause_end { return }
+  link = tokens[clause_end..start].map(token => token.key[..])
+  is_sequence =
+    link.any(word => is_sequence_word(word) or word is "followed" | "well") and not link.has("if")
 
-  link = ["then", "followed by", "as well as"].first_where(phrase => {
-    words.phrase_key(tokens[start..].first_items(phrase.count(" ") + 1)) == phrase
-  })
+  // After "from the housing", a plain "and" may add another place.
+  is_listing =
+    link.has("and") and (link.has(",") or clauses.after_manner(tokens, @end) == clause_end)
 
-  if link is some(phrase) { start += phrase.count(" ") + 1 }
   (objects, end) = phrases.read_objects(catalog, tokens, start, [])
-  if start == clause_end or not phrases.is_about_part(objects) { return none }
+  if phrases.is_about_part(objects) {
+    after = key_at(tokens, clauses.after_manner(tokens, end))
+    is_moved = verbs.is_outward(after)
+      or (after is "from" | "to" | "into" | "onto" and leads_to_place(tokens, end))
+    is_item = is_listing and (phrases.has_part(objects) or after is "." | "")
+    if is_sequence or is_moved or is_item { @next = start }
+    return
+  }
 
-  after = key_at(tokens, clauses.after_manner(tokens, end))
-  is_moved = verbs.is_outward(after)
-    or (after is "from" | "to" | "into" | "onto" and leads_to_place(tokens, end))
-  if link is not none or is_moved { start } else { none }
+  // With no "the", a word after "then" is more likely a verb, as in "then wait".
+  name_start = phrases.after_modifiers(catalog, tokens, start)
+  is_named = if name_start > start {
+    is_sequence or is_listing
+  } else {
+    is_listing and not is_sequence
+  }
+
+  name_end = phrases.unlisted_name_end(catalog, tokens, name_start) else return
+  name = tokens[name_start..name_end]
+  is_like_part = name.any(token => catalog.has_name_ending(token.key))
+  if is_named and (is_like_part or key_at(tokens, name_end) is "." | "") {
+    @unlisted.push(words.phrase_key(name))
+  }
+}
+
+fn is_sequence_word(word: Str) -> Bool { word is "then" | "also" | "next" | "finally" | "lastly" }
+
+// Skips the words between two parts of a list, such as ", and then" or "and, if worn,".
+fn after_links(tokens: [Token], start: Size) -> Size {
+  var at = start
+  loop {
+    word = key_at(tokens, at)
+    if word is "," | "and" or is_sequence_word(word) {
+      at += 1
+    } else if word == "followed" and key_at(tokens, at + 1) == "by" {
+      at += 2
+    } else if words.phrase_key(tokens[at..].first_items(3)) == "as well as" {
+      at += 3
+    } else if word == "if" and key_at(tokens, at + 2) == "," {
+      at += 3
+    } else {
+      return at
+    }
+  }
 }

@@ -43,6 +43,7 @@ pub type Catalog {
   pub readonly parts: List<Part> = [],
   names: Map<Text, Meaning> = Map(),
   most_words: Size = 0,
+  last_words: Set<Text> = Set(),
 }
   claim is_layered(@parts)
 
@@ -66,6 +67,9 @@ pub fn Catalog.name_or_possessive_at(self, phrase: [Token]) -> (Meaning, Size)? 
   meaning = @names.get(words.phrase_key(phrase[..last + 1]).trim_suffix("'s")) else return plain
   (meaning, last + 1)
 }
+
+// Whether a part's name ends with this word, as "sealing washer" does with "washer".
+pub fn Catalog.has_name_ending(self, word: Str) -> Bool { @last_words.has(word) }
 
 pub data Mistake { line_number: Int, message: Text }
 
@@ -204,6 +208,7 @@ fn Catalog.add_name(edit self, name: Str, meaning: Meaning, field: Field) {
   if @names.has(key) { fail field.mistake("the name `{name}` is used twice") }
   @names[key] = meaning
   @most_words = max(@most_words, phrase.size)
+  if meaning is not :untracked { @last_words.add(phrase[phrase.size - 1].key) }
 }
 
 fn Part.add_blocks(edit self, field: Field, catalog: Catalog) {

@@ -195,8 +195,9 @@ pub fn read_objects(
     // After "and" may come a misspelled part, or a new clause such as "drain the oil".
     word = tokens[next].key
     is_last_word = more_end == next + 1 and more_end + 1 >= tokens.size
-    is_listed =
-      modifier_of(word) is not none or (is_last_word and verbs.plain_meaning(word) is none)
+    is_listed = modifier_of(word) is not none
+      or (is_last_word and verbs.plain_meaning(word) is none)
+      or leads_to_part(catalog, tokens, next)
     if more is [:unknown(_)] and not is_listed { break }
     objects.append(more)
     end = more_end
@@ -206,6 +207,38 @@ pub fn read_objects(
   is_pair =
     objects.size > first_size and words.phrase_key(tokens[start..].first_items(2)) == "both the"
   if is_pair { read_objects(catalog, tokens, start + 1, recent) } else { (objects, end) }
+}
+
+// Whether a list goes on to a part after names that aren't known, as in "gaskit, shim and seal".
+fn leads_to_part(catalog: Catalog, tokens: [Token], start: Size) -> Bool {
+  var at = start
+  while unlisted_name_end(catalog, tokens, at) is some(end) {
+    at = after_separator(tokens, end) else break
+    if read_object(catalog, tokens, at, []).0 is [:part(_)] { return true }
+  }
+
+  false
+}
+
+// Returns where these words end, if they could be a name. Those in "drain the oil", "drain oil" and
+// "shaft will turn" couldn't.
+pub fn unlisted_name_end(catalog: Catalog, tokens: [Token], start: Size) -> Size? {
+  end = phrase_end(tokens, start)
+  if end == start or verbs.plain_meaning(tokens[start].key) is not none { return none }
+  for at in start..end {
+    is_untracked = catalog.name_at(tokens[at..end]) is some((:untracked, _))
+    if is_untracked or clauses.is_command(catalog, tokens, at) { return none }
+    if not could_be_in_name(tokens[at].key) { return none }
+  }
+
+  end
+}
+
+fn could_be_in_name(word: Str) -> Bool {
+  could_be_verb(word)
+    and not is_pronoun(word)
+    and not clauses.is_statement_opener(word)
+    and word != "is"
 }
 
 // Returns the position after a comma, an "and" or both.
@@ -277,13 +310,10 @@ fn described_name(catalog: Catalog, tokens: [Token], first: Size) -> Size? {
   if words.key_at(tokens, first - 1) is "a" | "an" | "and" | "then" | "," { return none }
   var at = first
   while not is_phrase_end(tokens, at) and not clauses.is_command(catalog, tokens, at) {
-    word = tokens[at].key
     match catalog.name_or_possessive_at(tokens[at..]) {
       some((:untracked, size)) => at += size
       some(_) => return at
-      none
-        if could_be_verb(word) and not is_pronoun(word) and not clauses.is_statement_opener(word) =>
-          at += 1
+      none if could_be_in_name(tokens[at].key) => at += 1
       none => break
     }
   }
