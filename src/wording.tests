@@ -1232,3 +1232,8 @@ test "what follows a list isn't always more of it" {
 
   expect outcome("Remove the seal{rest}.", opened) == "remove 1 seal"
 }
+
+test "a part that's put back on the bench isn't fitted" {
+  expect outcome("Remove the key, clean it and put it back on the bench.", gear_off)
+    == "remove 1 key"
+}
