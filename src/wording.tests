@@ -1237,3 +1237,13 @@ test "a part that's put back on the bench isn't fitted" {
   expect outcome("Remove the key, clean it and put it back on the bench.", gear_off)
     == "remove 1 key"
 }
+
+test "no verb fits a part to the bench or the bin" {
+  (verb, place) = (each("Put", "Slide", "Push"), each("the bench", "a clean workbench", "the bin"))
+  for way in ["on", "onto", "into", "back on", "back in", "gently back onto", "down onto"] {
+    for object in ["the key", "a new seal", "the key with a new seal"] {
+      step = "{verb} {object} {way} {place}."
+      expect (step, outcome(step, "{gear_off}Discard the seal. Remove the key.")) == (step, "")
+    }
+  }
+}
