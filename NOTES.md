@@ -49,7 +49,7 @@
   free", and so is "Check the bearing free play", unless "bearing free play" is untracked.
 - Adverbs, "straight" and "all the way" between a part and its particle change nothing. "Press the
   seal back in", "… down into its bore" and "Tap the cover back on" are fittings, but "Screw them
-  down in a cross pattern" isn't.
+  down in a cross pattern" isn't. Nor is "Put it back on the bench", or "… in the bin".
 - After a verb that the editor doesn't know, "away" is as doubtful as "off". "From" isn't, since
   "Heat the bearing from below" is plain work.
 - Verbs in a row that mean the same ("Cut and peel the gasket off") move the part once. So do

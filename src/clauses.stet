@@ -178,6 +178,7 @@ pub fn particle_after(tokens: [Token], start: Size) -> Str {
   var at = first, is_back = false
   loop {
     word = key_at(tokens, at)
+    if verbs.is_inward(word) and is_off_machine(tokens, at + 1) { return "" }
     if is_back and verbs.is_inward(word) { return "back in" }
 
     // "In" and "on" only count if they're first, since "screw them down in turn" fits nothing.
@@ -188,6 +189,13 @@ pub fn particle_after(tokens: [Token], start: Size) -> Str {
     if not is_skipped { return key_at(tokens, first) }
     at = after_manner(tokens, at + 1)
   }
+}
+
+// Whether this place is the bench or the bin, where nothing is fitted.
+fn is_off_machine(tokens: [Token], start: Size) -> Bool {
+  if not phrases.is_determiner(key_at(tokens, start)) { return false }
+  end = phrases.phrase_end(tokens, start + 1)
+  tokens[end - 1].key is "bench" | "workbench" | "bin"
 }
 
 // The "clear" in "lift it up and clear" is one, but not that in "and clear the bench".

@@ -138,7 +138,7 @@ fn is_phrase_end(tokens: [Token], at: Size) -> Bool {
     or (next > at and token.key == "of" and verbs.is_freeing(tokens[next - 1].key))
 }
 
-fn phrase_end(tokens: [Token], start: Size) -> Size {
+pub fn phrase_end(tokens: [Token], start: Size) -> Size {
   var end = start
   while not is_phrase_end(tokens, end) { end += 1 }
   end
