@@ -135,3 +135,10 @@ test "flags and counts agree with the model at every sentence, even after a flag
 
   expect_same_counts(review.end, manual.workshop)
 }
+
+test "one piece on the bench doesn't bring a covered one within reach" {
+  closed = "{opening}Remove a bearing. Fit a new bearing. Refit the cover."
+  expect flags("{closed} Inspect the bearing.") == []
+  expect flags("{closed} Inspect both bearings.")
+    == ["Can't reach the bearings: the cover is still fitted."]
+}
