@@ -129,7 +129,13 @@ fn deeds_for(shop: Workshop, step: Drawn) -> List<Deed>? {
 
   if step.job is :work | :work_on_new {
     is_in_box = gaps > 0 or shop.new_pieces(step.part) == 0
-    is_at_hand = if step.job == :work { loose > 0 } else { is_in_box }
+    needs_fitted = step.amount is :number(_) and count > loose and fitted > 0
+    is_at_hand = if step.job == :work {
+      loose > 0 and (not needs_fitted or is_uncovered(shop, step.part))
+    } else {
+      is_in_box
+    }
+
     can_reach = 0 < count <= fitted and is_uncovered(shop, step.part)
     return if is_at_hand or can_reach { [] } else { none }
   }

@@ -1,6 +1,6 @@
 import ./drawn { Drawn, Manual }
 import ./samples { housing, opening }
-import ./workshop { Design, Slot, Workshop, listing }
+import ./workshop { Design, Few, Slot, Workshop, listing }
 
 fn flags(procedure: Str) -> List<Text> {
   Review.new(housing(), procedure).steps.flat_map(step => step.flags)
@@ -141,4 +141,17 @@ test "one piece on the bench doesn't bring a covered one within reach" {
   expect flags("{closed} Inspect the bearing.") == []
   expect flags("{closed} Inspect both bearings.")
     == ["Can't reach the bearings: the cover is still fitted."]
+}
+
+test "work on more pieces than are loose has to reach the others" (
+  quantity: Few,
+  swapped: Few,
+  inspected: Few,
+  is_closed: Bool,
+) {
+  catalog = parts.parse("part: lid\nblocks: pin\npart: pin\nquantity: {quantity}")
+  loose = min(swapped, quantity)
+  closing = if is_closed { "Refit the lid." } else { "" }
+  procedure = "Remove the lid and {loose} pins. Fit new pins. {closing} Inspect {inspected} pins."
+  expect Review.new(catalog, procedure).flagged_count() == Int(is_closed and inspected > loose)
 }
