@@ -7,8 +7,6 @@
   words is a tool, as in "with a bearing puller", so only the plug comes off, with no flag.
 - After a trial fit, is "Refit the new shim" the piece that's on the bench? "New" with a name always
   brings in another piece, so a second shim is ordered. "Refit it" and "Refit the shim" don't.
-- Should "Inspect both bearings" be flagged if one is on the bench and the other is behind the
-  cover? Work means the piece on the bench, whatever the number, so there's no flag (rule 2).
 - Should Ctrl-S or quitting notice that another program has changed or deleted the procedure, if
   nothing has been typed since the last save? It says "saved", and leaves the file alone (rule 7).
 
@@ -54,8 +52,8 @@
   "Heat the bearing from below" is plain work.
 - Verbs in a row that mean the same ("Cut and peel the gasket off") move the part once. So do
   "Unscrew two screws and lift them out" and "Fit a new bearing. Press it in."
-- Work on a part means the piece on the bench if there's one, unless it says "new". A new piece is
-  within reach until its part has been renewed and is all fitted.
+- Work on a part means the piece on the bench if there's one, unless it says "new" or a greater
+  number. A new piece is within reach until its part has been renewed and is all fitted.
 - "&" or "+" before a part means "and" even with no spaces. A name in the parts file can't have
   either.
 - A line may start with a number ("1." or "1)") or a bullet ("-", "*", "+" or "•"), even before

@@ -182,8 +182,11 @@ fn moves_for(verb: Verb, target: Target, current: Machine) -> List<Move> {
         (:fit_new, count),
       ]
     }
-    // Loose pieces, and new ones that are still in their box, are within reach.
-    :work_on | :unclear if tally.on_bench > 0 and target.age != :new => []
+    // Loose pieces, and new ones that are still in their box, are within reach. A number beyond
+    // those on the bench has to be made up from the machine.
+    :work_on | :unclear if tally.on_bench > 0 and target.age != :new => [
+      (:reach, min((target.count else 0) - tally.on_bench, tally.fitted)),
+    ]
     :work_on | :unclear if target.age == :new and (missing > 0 or tally.replacements == 0) => []
     :work_on | :unclear => [(:reach, count)]
   }
