@@ -76,6 +76,17 @@ test "someone else's changes are only overwritten on request" with scenarios {
   })
 }
 
+test "Ctrl-S notices that the file has changed, even with nothing typed since" with scenarios {
+  with_gearbox(() => {
+    app = start_editor()
+    app.type_text("Mine.")
+    expect becomes_true(5s, () => read_file("repair.txt") == "Mine.")
+    write_file("repair.txt", "Theirs.")
+    press(app, save, "Overwrite it")
+    expect read_file("repair.txt") == "Theirs."
+  })
+}
+
 test "of two editors that save at once, one wins and the other prints its text" with scenarios {
   with_gearbox(() => {
     (first, second) = (start_editor(), start_editor())
