@@ -1,4 +1,5 @@
 // A Session runs the view with no terminal.
+import io
 import system { FakeDisk }
 import ./document { Document }
 import ./review
@@ -176,5 +177,28 @@ test "the review always matches the text" (
     key = keys[pick % keys.size]
     _ = desk.press(if key == opening { "\x1b[200~{key}\x1b[201~" } else { copy key })
     expect desk.app.review.steps == review.Review.new(housing(), desk.app.text).steps
+  }
+}
+
+type Meddling = types | saves | another_writes | another_deletes
+
+test "after Ctrl-S, the file has my text unless the screen says that it isn't saved" (
+  events: [Meddling; 8],
+) {
+  var desk = Desk.new("")
+  _ = desk.press("Mine.\x13")
+  for event in events {
+    match event {
+      :types => _ = desk.press(".")
+      :another_writes => io.save("repair.txt", "Theirs.")
+      :another_deletes => io.remove("repair.txt")
+      :saves => {
+        is_theirs = io.exists("repair.txt") and io.read_text("repair.txt") == "Theirs."
+        expect desk.press("\x13").contains("Overwrite it") == is_theirs
+        expect io.exists("repair.txt")
+        expect io.read_text("repair.txt") == if is_theirs { "Theirs." } else { desk.app.text[..] }
+        if is_theirs { _ = desk.press("\x1b") }
+      }
+    }
   }
 }
