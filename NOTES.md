@@ -7,8 +7,9 @@
   words is a tool, as in "with a bearing puller", so only the plug comes off, with no flag.
 - After a trial fit, is "Refit the new shim" the piece that's on the bench? "New" with a name always
   brings in another piece, so a second shim is ordered. "Refit it" and "Refit the shim" don't.
-- Should Ctrl-S or quitting notice that another program has changed or deleted the procedure, if
-  nothing has been typed since the last save? It says "saved", and leaves the file alone (rule 7).
+- Should quitting notice that another program has changed or deleted the procedure, if nothing has
+  been typed since the last save? It leaves the file alone, so that text is gone (rule 7). Checking
+  would bring back a file that was renamed on purpose, and put a question to someone who only read.
 
 ## Rules that must always hold
 1. No piece appears or vanishes. For each part, the numbers fitted, on the bench and discarded add
@@ -93,6 +94,7 @@
   numbered step. They replace their file, unless that's the parts file or the procedure.
 - The procedure is saved every second and at exit. If another program has changed it, it's only
   overwritten on request. If it can't be saved at exit, it's printed and the exit code is 1.
+- Ctrl-S looks at the file even if nothing has been typed, and creates it again if it's gone.
 - A procedure with CR LF line endings keeps them. A byte order mark is dropped.
 - The parts file is read once, at the start. A mistake in it, such as parts that block each other in
   a circle, stops the program with the line's number.

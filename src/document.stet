@@ -38,7 +38,11 @@ pub fn Document.open(take path: Path) -> Document {
 
 // Returns whether the text is now saved. If it isn't, `problem` says why.
 pub fn Document.save(edit self, text: Str, overwrites_others: Bool = false) -> Bool {
-  if text == @text and @problem is none { return true }
+  (text == @text and @problem is none) or @save_now(text, overwrites_others)
+}
+
+// Like `save`, but looks at the file even if the text is as it was last saved.
+pub fn Document.save_now(edit self, text: Str, overwrites_others: Bool = false) -> Bool {
   @problem = @try_save(text, overwrites_others) catch e {
     if e.reason is :changed { :changed_by_another } else { :failed("{e}") }
   }
@@ -51,6 +55,9 @@ fn Document.try_save(edit self, text: Str, overwrites_others: Bool) -> Problem? 
   if found.bytes is some(bytes) and not @own_contents.has(bytes) and not overwrites_others {
     return :changed_by_another
   }
+
+  is_there = text == @text and @problem is none and found.bytes == @own_contents[0]
+  if is_there { return none }
 
   contents = (if @uses_crlf { text.replace("\n", "\r\n") } else { copy text }).into_bytes()
   @own_contents = [found.bytes else [], contents]

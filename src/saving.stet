@@ -14,7 +14,7 @@ pub fn Saving.status(self, text: Str) -> Str {
 
 pub fn Saving.handle_events(edit self, text: Str) {
   if ui.every("save", interval) { _ = @document.save(text) }
-  if ui.is_pressed(:char('s'), mods: :ctrl) { @is_asking = not @document.save(text) }
+  if ui.is_pressed(:char('s'), mods: :ctrl) { @is_asking = not @document.save_now(text) }
   if ui.is_pressed(:char('q'), mods: :ctrl) {
     if @document.save(text) { ui.quit() } else { @is_asking = true }
   }
