@@ -1247,3 +1247,13 @@ test "no verb fits a part to the bench or the bin" {
     }
   }
 }
+
+test "a condition with no comma doesn't hide its command" {
+  step = each(
+    "If the output gear does not turn remove the drain plug.",
+    "If it won't turn remove the drain plug.",
+    "The oil must not be hot so remove the drain plug.",
+  )
+
+  expect outcome(step) == "remove 1 drain plug"
+}
