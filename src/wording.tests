@@ -1257,3 +1257,21 @@ test "a condition with no comma doesn't hide its command" {
 
   expect outcome(step) == "remove 1 drain plug"
 }
+
+test "a command after a denial is read with a comma or without" {
+  opening = each(
+    "If the shaft doesn't turn",
+    "If the bearings do not rotate",
+    "If you cannot remove the cover",
+    "If you do not want to remove the cover",
+    "When it will not pull out",
+    "The oil needn't be hot so",
+    "You must not remove the cover so",
+  )
+
+  for command in ["remove the drain plug", "take out two cover screws", "inspect the seal"] {
+    expect (command, outcome("{opening} {command}.")) == (command, outcome("{command}."))
+    expect (command, outcome("{opening.trim_suffix(" so")}, {command}."))
+      == (command, outcome("{command}."))
+  }
+}
