@@ -73,7 +73,7 @@
 - "To remove …," and "before you remove …" move nothing.
 - A command after a comma ends a prohibition ("Do not reuse the seal, fit a new one"), unless the
   list goes on to "or" and another verb. "Do not forget to …" is a command, and the "not" in a
-  condition ("If it does not turn, …") only reaches to the comma.
+  condition ("If it does not turn, …") only reaches to the comma or the next command.
 - A contraction reads as its two words do. "You need not …" and "You will not need to …" move nothing.
 - Work on a name with extra words ("the gasket face", "the gear's teeth", "turn it clockwise") has
   to reach the part with the longest name that it begins with, unless no piece of that is fitted.

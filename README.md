@@ -59,7 +59,7 @@ panel below the text says what that step moved. Headings (`#`), text in parenthe
 start with `Note:`, `Caution:` or `Warning:` are for the reader alone.
 
 A prohibition ("Do not loosen, remove or discard the cover, the seal or the gasket") moves nothing
-and is never flagged. A command after "then", "but" or a semicolon is still read, and so is the one
+and is never flagged. A command after "then", "but", "so" or a semicolon is still read, as is the one
 in "Taking care not to pull out the seal, remove the cover."
 
 The reading has limits:

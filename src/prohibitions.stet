@@ -16,8 +16,15 @@ pub fn end_of(catalog: Catalog, tokens: [Token], at: Size) -> Size? {
     return end_of_warning(catalog, tokens[..limit], at)
   }
 
-  // A condition, such as "if it does not turn,", has no lists.
-  at + (tokens[at..limit].find_where(token => not token.is_word) else limit - at)
+  // A condition, such as "if it does not turn,", has no lists, and its comma may be left out.
+  for end in at + 2..limit {
+    is_run_on = tokens[end - 1].key != "to"
+      and not clauses.starts_clause(tokens, end)
+      and clauses.is_command(catalog, tokens, end)
+    if is_run_on or not tokens[end].is_word { return end }
+  }
+
+  limit
 }
 
 // As in "does not turn" or "never fully remove".
@@ -64,7 +71,9 @@ fn is_after_if_you(tokens: [Token], at: Size) -> Bool {
 }
 
 fn ends_warning(tokens: [Token], at: Size) -> Bool {
-  tokens[at].key is ";" | "then" | "but" or opens_warning(tokens, at)
+  tokens[at].key is ";" | "then" | "but"
+    or (tokens[at].key == "so" and verbs.plain_meaning(key_at(tokens, at + 1)) is not none)
+    or opens_warning(tokens, at)
 }
 
 fn is_pause(word: Str) -> Bool { word is "," | ":" | "-" | "–" | "—" }
