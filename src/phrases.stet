@@ -13,6 +13,8 @@ pub data Target {
   start: Size,
   end: Size,
   is_joined: Bool = false,
+  // It came before "then" in a list, so only "them" brings it back.
+  is_earlier: Bool = false,
   // What last moved these very pieces, for a later "it" or "them".
   moved_by: Verb? = none,
 }
@@ -31,6 +33,8 @@ pub fn Object.target(self) -> Target? {
 }
 
 pub fn Object.is_joined(self) -> Bool { @target()?.is_joined else false }
+
+pub fn Object.is_earlier(self) -> Bool { @target()?.is_earlier else false }
 
 pub fn Object.forget_new(edit self) {
   if edit self is :part(target) and target.age == :new { target.age = :unstated }
@@ -387,6 +391,7 @@ fn Modifiers.refer_to(self, target: Target, pronoun: Token) -> Target {
     age: if @age == :unstated { target.age } else { @age },
     start: pronoun.start,
     end: pronoun.end,
+    is_earlier: false,
     moved_by: if is_same { target.moved_by } else { none },
   }
 }

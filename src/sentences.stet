@@ -167,7 +167,9 @@ fn Reader.read_clause(edit self, catalog: Catalog, tokens: [Token], start: Size)
   if objects.is_empty() {
     end = phrases.after_modifiers(catalog, tokens, verbs_end)
     is_work = not clauses.moves_parts(commands, clauses.particle_after(tokens, end))
-    if @has_object and (is_work or leaves_out_object(tokens, verbs_end, end)) { objects = @recent }
+    if @has_object and (is_work or leaves_out_object(tokens, verbs_end, end)) {
+      objects = @recent.filter(object => not object.is_earlier())
+    }
   }
 
   // In "remove the cover, wipe off the oil and refit it", "it" is still the cover.
@@ -251,8 +253,8 @@ fn Reader.act_on(
     }
 
     start = group.next else return group.end
-    earlier =
-      phrases.targets_of(@recent).map(target => Object.part(Target { ..target, is_joined: true }))
+    earlier = phrases.targets_of(@recent)
+      .map(target => Object.part(Target { ..target, is_joined: true, is_earlier: true }))
     (more, more_end) = phrases.read_objects(catalog, tokens, start, [])
     own = clauses.particle_for(tokens, commands, more, more_end)
     particle = if clauses.is_plain_work(commands, own) { group.particle[..] } else { own }

@@ -1054,6 +1054,13 @@ test "“them” is every part of a list, however they're linked, and “it” i
   }
 }
 
+test "a verb with no object means just the last part of such a list" {
+  removal = "Remove the cover screws, then the cover"
+  step = each("discard", "replace with a new cover")
+  expect not outcome("{removal}, and {step}.").contains("discard 4 cover screw")
+  expect outcome("{removal}, clean them and refit.").ends_with("refit 1 cover, refit 4 cover screw")
+}
+
 test "“them” is just the last part of such a list, if that has several pieces" {
   expect outcome("Remove the key, then the bearings, and discard them.", gear_off)
     == "remove 1 key, remove 2 bearing, discard 2 bearing"
