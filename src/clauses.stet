@@ -23,6 +23,7 @@ pub fn is_command(catalog: Catalog, tokens: [Token], at: Size) -> Bool {
       at > 1 and (phrases.starts_object(catalog, tokens, end) or has_particle(tokens, at))
     }
     "the" | "a" | "an" | "new" | "old" | "you" | "will" | "can" => false
+    "they" | "we" | "you'll" | "we'll" => false
     else => catalog.name_at(tokens[at..]) is none and has_own_object(catalog, tokens, at)
   }
 }
@@ -33,7 +34,9 @@ fn has_own_object(catalog: Catalog, tokens: [Token], at: Size) -> Bool {
   word = tokens[at].key
   is_taken_out = has_particle(tokens, at) and verbs.is_outward(key_at(tokens, at + 1))
   start = if is_taken_out { at + 2 } else { at + 1 }
-  if key_at(tokens, start) is "the" | "a" | "all" | "it" | "them" { return true }
+  if key_at(tokens, start) is "the" | "a" | "all" { return true }
+  if may_have_subject(tokens, at) { return false }
+  if key_at(tokens, start) is "it" | "them" { return true }
   if is_taken_out or not verbs.is_also_noun(word) {
     return phrases.starts_object(catalog, tokens, start)
   }
@@ -43,6 +46,14 @@ fn has_own_object(catalog: Catalog, tokens: [Token], at: Size) -> Bool {
   some((:singular(_) | :plural(_), size)) = catalog.name_at(tokens[name_start..]) else return false
   name_start > start
     or verbs.meaning_with_particle(word, key_at(tokens, name_start + size)) is not none
+}
+
+// As in "most mechanics replace it", but not "using pliers remove it".
+fn may_have_subject(tokens: [Token], verb_at: Size) -> Bool {
+  (first, previous) = (tokens[0].key, tokens[verb_at - 1].key)
+  has_opening_phrase =
+    first.ends_with("ing") or first is "with" | "if" | "when" | "after" | "before" | "once"
+  previous is "may" | "might" or (previous.ends_with("s") and not has_opening_phrase)
 }
 
 // Whether a command starts here with no comma before it, as in "holding it steady remove the key".

@@ -959,6 +959,19 @@ test "a comma before a command changes nothing, however its parts are named" {
   }
 }
 
+test "a verb with a subject of its own isn't a command" {
+  step = each(
+    "Most mechanics replace it.",
+    "Some kits replace bearings in pairs.",
+    "Wait until they refit it.",
+    "You'll refit the key in step 9.",
+    "You may refit it in step 9.",
+  )
+
+  expect outcome(step, gear_off + "Remove the key.") == ""
+  expect outcome("With pliers remove both bearings.", gear_off) == "remove 2 bearing"
+}
+
 test "a noun that could be a verb isn't a command" {
   step = each(
     "Check that the bearings fit their bores.",
