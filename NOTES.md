@@ -79,7 +79,7 @@
   to reach the part with the longest name that it begins with, unless no piece of that is fitted.
   Any number before it is ignored, since "the 24 output gear teeth" doesn't count gears.
 - Words before a name ("the inner bearing") count in the same way, but not after "a" or "an", since
-  "an Allen key" is a tool.
+  "an Allen key" is a tool. "The spare bearing" needs no reach.
 - Such a name isn't worked on if it's a tool or a material ("Use a bearing puller", "Apply bearing
   grease to the shaft"), a verb ("and seal the hole") or in a statement ("Removing the cover exposes
   the seal"). "Check the seal is out" only has to reach the seal.

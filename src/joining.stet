@@ -216,9 +216,13 @@ fn Group.read_rest_of_list(edit self, catalog: Catalog, tokens: [Token], clause_
   name_end = phrases.unlisted_name_end(catalog, tokens, name_start) else return
   name = tokens[name_start..name_end]
   is_like_part = name.any(token => catalog.has_name_ending(token.key))
-  if is_named and (is_like_part or key_at(tokens, name_end) is "." | "") {
-    @unlisted.push(words.phrase_key(name))
-  }
+  is_last_item = key_at(tokens, name_end) is "." | "" and not is_everyday_verb(name[0].key)
+  if is_named and (is_like_part or is_last_item) { @unlisted.push(words.phrase_key(name)) }
+}
+
+// These often have no "the", as in "and use gloves".
+fn is_everyday_verb(word: Str) -> Bool {
+  word is "allow" | "drain" | "let" | "repeat" | "use" | "wait" | "wear"
 }
 
 fn is_sequence_word(word: Str) -> Bool { word is "then" | "also" | "next" | "finally" | "lastly" }

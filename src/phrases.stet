@@ -308,8 +308,8 @@ fn read_object(
   if end == at { ([], start) } else { ([:unknown(words.phrase_key(tokens[at..end]))], end) }
 }
 
-// Finds the part's name in "the inner bearing", given where "inner" is.
-// "An Allen key" is a tool, and the first word in "and heat bearing" may be a verb.
+// Finds the part's name in "the inner bearing", given where "inner" is. "An Allen key" is a tool,
+// "the spare bearing" isn't on the machine, and the first word in "and heat bearing" may be a verb.
 fn described_name(catalog: Catalog, tokens: [Token], first: Size) -> Size? {
   if words.key_at(tokens, first - 1) is "a" | "an" | "and" | "then" | "," { return none }
   var at = first
@@ -317,6 +317,7 @@ fn described_name(catalog: Catalog, tokens: [Token], first: Size) -> Size? {
     match catalog.name_or_possessive_at(tokens[at..]) {
       some((:untracked, size)) => at += size
       some(_) => return at
+      none if tokens[at].key == "spare" => break
       none if could_be_in_name(tokens[at].key) => at += 1
       none => break
     }

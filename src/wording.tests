@@ -1176,6 +1176,7 @@ test "a name after other words isn't worked on if it's a tool, untracked or in p
   step = each(
     "Take an Allen key.",
     "Use the Allen key.",
+    "Lay out the spare bearings.",
     "Clean the pump seal.",
     "Clean the main pump seal lip.",
     "Measure the gap between bearings.",
@@ -1240,6 +1241,9 @@ test "what follows a list isn't always more of it" {
     " and drain oil",
     " and set aside",
     " and keep safe",
+    " and use gloves",
+    " and repeat steps 2-4",
+    ", and wait overnight",
     " and store in a bag",
     " and wait, then check the oil",
     " and degrease and inspect it",
