@@ -959,6 +959,11 @@ test "a comma before a command changes nothing, however its parts are named" {
   }
 }
 
+test "a number that isn't a count doesn't make a noun a command" {
+  expect outcome("Turn the seal a quarter turn 90 gasket.") == seal_is_covered
+  expect outcome("This is a tight fit 6205 bearing.", gear_off + "Remove the bearings.") == ""
+}
+
 test "a verb with a subject of its own isn't a command" {
   step = each(
     "Most mechanics replace it.",
