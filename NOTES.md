@@ -1,12 +1,25 @@
 # Notes
 
 ## Open questions
+- Is "Throw the bearings in the bin", or "Bin them", a discard? Neither moves anything or has a flag,
+  so the draft refits those bearings. They could be discards, or be flagged.
+- Does "new" cover a whole list? "Fit new bearings and key" refits the old key and orders none.
+- Should a sentence go on over a line break? In text that was wrapped by hand, "Remove the seal and"
+  with "the gasket" on the next line leaves the gasket fitted, with no flag (rule 8).
+- Should a doubtful second part be flagged? The gasket stays fitted, with no flag, in "Remove the
+  seal from its bore and the gasket", "… or the gasket", "…, including the gasket" and "…,
+  discarding the gasket". A flag would also hit "Remove the circlip from the shaft and the gear".
+- Do subheadings belong to the Reassembly section? It ends at any heading, so a draft goes in above
+  them with no question, and their steps are then flagged. Otherwise a draft would replace them.
+- Should the writer's own step numbers be kept? Steps are numbered afresh, so "Repeat step 3" may
+  point at another step in the finished instructions.
 - Is "loose" as doubtful as "free"? The ticket only names "free" and "clear", so "Lever the seal
   loose" has to reach the seal, but moves nothing and has no flag once the cover is off.
 - Should "Remove the plug with its washer intact" be flagged? After plain "with" a name with extra
   words is a tool, as in "with a bearing puller", so only the plug comes off, with no flag.
 - After a trial fit, is "Refit the new shim" the piece that's on the bench? "New" with a name always
   brings in another piece, so a second shim is ordered. "Refit it" and "Refit the shim" don't.
+  The editor could remember which loose pieces are new, and take "the new" to mean one of those.
 - Should quitting notice that another program has changed or deleted the procedure, if nothing has
   been typed since the last save? It leaves the file alone, so that text is gone (rule 7). Checking
   would bring back a file that was renamed on purpose, and put a question to someone who only read.
@@ -70,11 +83,12 @@
 - A sentence ends at the end of its line. "It" and "them" look back one sentence at most.
 - After a new piece is removed or discarded, "it" is that piece. So "Remove the new shim. Refit it."
   orders no second shim, and is flagged if a used shim can't go back.
-- "To remove …," and "before you remove …" move nothing.
+- "To remove …," and "before you remove …" move nothing. "In order to remove …," moves it.
 - A command after a comma ends a prohibition ("Do not reuse the seal, fit a new one"), unless the
   list goes on to "or" and another verb. "Do not forget to …" is a command, and the "not" in a
   condition ("If it does not turn, …") only reaches to the comma or the next command.
-- A contraction reads as its two words do. "You need not …" and "You will not need to …" move nothing.
+- A contraction reads as its two words do. "You need not …" and "You will not need to …" are
+  prohibitions.
 - Work on a name with extra words ("the gasket face", "the gear's teeth", "turn it clockwise") has
   to reach the part with the longest name that it begins with, unless no piece of that is fitted.
   Any number before it is ignored, since "the 24 output gear teeth" doesn't count gears.

@@ -68,6 +68,8 @@ The reading has limits:
   the bearing housing" has to reach the bearings until "bearing housing" is under `untracked`, and
   so does "Clean the pump bearing". A step that moves such a name ("Remove the cover plate") is
   flagged, and moves nothing.
+- A name ends at a small word such as "back", or at one that ends in "ly". So "Remove the cover back
+  plate" and "Remove the cover supply pipe" take the cover off, until those names are listed.
 - "Tap the seal home" needs reach, but fits nothing. Say "in", "into" or "onto".
 - A statement that starts as a command could ("Oil on the seal lip means a leak") is taken for one.
   Put it in a `Note:`. A name that reads as a verb ("… and seal the same way") isn't checked.
@@ -79,7 +81,7 @@ The reading has limits:
   only describe the machine.
 - A verb that the editor doesn't know needs "the" or a number. "Heat bearing" reads like "Spare
   bearing", and isn't checked. After an opening phrase it needs a comma too ("Using a torch, heat the
-  bearing"). There a verb that's also a noun needs one or the other ("Using a drift, fit bearings").
+  bearing"). So does a verb that's also a noun, before a bare name ("Using a drift, fit bearings").
 
 ## What's proved and what's tested
 
@@ -122,6 +124,7 @@ wording of flags and of the finished text, the screen, and saving.
   just the parts on the order list. Its machines have five parts, of up to three pieces each.
 - Generated parts files are only refused if their parts block each other in a circle.
 - Verbs with their particles and adverbs, words after a name, "&" and "+", and prohibitions with
-  their lists are tried in many phrasings on the sample gearbox.
+  their lists are tried in many phrasings on the sample gearbox. So are asides, step numbers,
+  contractions, commas that are left out, words before a name, lists, counts and repeated verbs.
 - Saving is tried with signals, a full or failing disk, two editors at once, and another program
-  that writes or deletes the file between saves.
+  that writes or deletes the file between saves or before Ctrl-S.
