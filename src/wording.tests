@@ -1304,3 +1304,11 @@ test "a command after a denial is read with a comma or without" {
       == (command, outcome("{command}."))
   }
 }
+
+test "a key that's checked for wear and fit is still to be refitted" {
+  before = "{gear_off}Remove the key.\n"
+  check = each("Check the key for wear and fit.", "Check the key for wear, damage and fit.")
+  expect outcome(check, before) == ""
+  expect draft.write(gearbox(), before + check).text
+    .contains("Refit the key.\nRefit the output gear.")
+}
