@@ -1312,3 +1312,48 @@ test "a key that's checked for wear and fit is still to be refitted" {
   expect draft.write(gearbox(), before + check).text
     .contains("Refit the key.\nRefit the output gear.")
 }
+
+const qualities: List<Text> = [
+  "wear", "damage", "oil", "grease", "torque", "signs of scoring", "play in the bore",
+]
+
+test "checking a part never fits it, whatever it's checked for" (picks: Picks, place: u8) {
+  before = "{gear_off}Remove the key and the bearings."
+  var items = picks.map(pick => copy qualities[pick % qualities.size])
+  items.insert(place % (items.size + 1), "fit")
+  for last_link in [" and ", ", and ", " or ", " & "] {
+    list = items[..items.size - 1].join(", ") + last_link + items[items.size - 1]
+    for phrasing in [
+      "Check the key for LIST.",
+      "Gauge the bearings for LIST",
+      "Inspect the key and the bearings for LIST on the shaft.",
+      "Clean the key and check for LIST, then wait.",
+      "Examine the key for: LIST before going on.",
+      "Check the key for LIST and clean it.",
+      "Check the LIST of the key.",
+    ] {
+      step = phrasing.replace("LIST", list)
+      expect (step, outcome(step, before)) == (step, "")
+    }
+  }
+}
+
+test "“fit” is still a command with an object, or outside such a list" {
+  step = each(
+    "Check the key for wear and fit it.",
+    "Check the key for wear and fit the key.",
+    "Check the key for wear and fit key.",
+    "Check the key for wear and refit.",
+    "Check the key for wear and fit, and refit it.",
+    "Check the key for wear, then fit.",
+    "Check the key for wear and, if sound, fit.",
+    "Check the key for wear, clean and fit.",
+    "Check the key for wear, degrease it and fit.",
+    "Check the key for wear, fit and tighten it.",
+    "Clean the key and fit.",
+    "Heat the key for ten minutes and fit.",
+    "For reassembly, oil the key and fit.",
+  )
+
+  expect outcome(step, "{gear_off}Remove the key.") == "refit 1 key"
+}
