@@ -36,6 +36,7 @@
 7. What I wrote is never lost, and the editor never silently overwrites someone else's changes.
 8. A part that I say comes off is either counted as off, or the step is flagged.
 9. What I tell the mechanic not to do moves nothing and flags nothing.
+10. Checking a part never fits it.
 
 ## Other rules
 - A step that reaches through something, or is out of order, is flagged and still takes place, so
@@ -80,6 +81,8 @@
   "Discard them" takes every screw on the bench.
 - A verb with no object means the parts before it ("Remove the seal and discard"). One that moves
   parts is flagged if it says more, as in "discard two", "fit new" and "remove and bag the key".
+- A bare "fit" in a list after "for" ("for wear and fit") is no command, and nor is "fit of". It's
+  one after "then", after another command, or after a time ("Heat it for ten minutes and fit").
 - A sentence ends at the end of its line. "It" and "them" look back one sentence at most.
 - After a new piece is removed or discarded, "it" is that piece. So "Remove the new shim. Refit it."
   orders no second shim, and is flagged if a used shim can't go back.

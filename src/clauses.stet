@@ -14,6 +14,7 @@ pub fn starts_clause(tokens: [Token], at: Size) -> Bool {
 // Tells a verb that gives an order from the same word in "the fit" or "before you remove it".
 pub fn is_command(catalog: Catalog, tokens: [Token], at: Size) -> Bool {
   if verbs.plain_meaning(tokens[at].key) is none or is_listed_noun(tokens, at) { return false }
+  if is_quality(catalog, tokens, at) { return false }
 
   if starts_clause(tokens, at) { return true }
   match tokens[at - 1].key {
@@ -136,11 +137,51 @@ pub fn is_listed_noun(tokens: [Token], at: Size) -> Bool {
     and tokens[..at].any(token => verbs.is_cleaning(token.key) or token.key is "scrape" | "keep")
 }
 
+// Whether this is the noun in "check it for wear and fit", or "check the size and fit of the key".
+fn is_quality(catalog: Catalog, tokens: [Token], at: Size) -> Bool {
+  if tokens[at].key != "fit" { return false }
+  if is_in_list_before_of(tokens, at) { return true }
+
+  // In "for wear, fit and tighten it", two verbs share an object.
+  is_shared = key_at(tokens, at + 1) == "and"
+    and (key_at(tokens, at - 1) == "," or key_at(tokens, at + 2) == "tighten")
+    and key_at(tokens, at + 3) is "it" | "them" | "the"
+  is_bare = phrases.phrase_end(tokens, at + 1) == at + 1
+    and not phrases.starts_object(catalog, tokens, at + 1)
+  is_bare and not is_shared and is_in_list_after_for(tokens, at)
+}
+
+fn is_in_list_before_of(tokens: [Token], word_at: Size) -> Bool {
+  var at = word_at
+  while key_at(tokens, at + 1) is "," | "and" | "or" {
+    at += if key_at(tokens, at + 2) is "and" | "or" { 3 } else { 2 }
+  }
+
+  key_at(tokens, at + 1) == "of" and tokens[at].key is not "dispose" | "one" | "both" | "all"
+}
+
+// Whether only nouns come between a "for" and this word. "For ten minutes" starts no list.
+fn is_in_list_after_for(tokens: [Token], word_at: Size) -> Bool {
+  for at in reverse 0..word_at {
+    (word, next) = (tokens[at].key, key_at(tokens, at + 1))
+    if word == "for" { return true }
+    if word is ";" | "then" | "but" | "if" { return false }
+    if word.trim_suffix("s") is "second" | "minute" | "min" | "hour" { return false }
+    is_verb = (phrases.could_be_verb(word) and next is "it" | "them" | "the")
+      or (verbs.plain_meaning(word) is not none
+        and not kinds_of_dirt.has(word)
+        and word != "torque")
+    if is_verb and tokens[at].is_word and starts_clause(tokens, at) { return false }
+  }
+
+  false
+}
+
 // Whether a verb that's here, known or not, has something after it to act on.
 pub fn opens_command(catalog: Catalog, tokens: [Token], at: Size) -> Bool {
   verb = tokens.get(at) else return false
   if not verb.is_word or not phrases.could_be_verb(verb.key) { return false }
-  (commands, end) = read_commands(tokens, at)
+  (commands, end) = read_commands(catalog, tokens, at)
   names_part = catalog.name_at(tokens[end..]) is some((:singular(_) | :plural(_), _))
   verbs.is_applying(verb.key)
     or phrases.is_determiner(key_at(tokens, end))
@@ -239,7 +280,7 @@ pub fn after_manner(tokens: [Token], start: Size) -> Size {
   }
 }
 
-pub fn read_commands(tokens: [Token], start: Size) -> (List<Command>, Size) {
+pub fn read_commands(catalog: Catalog, tokens: [Token], start: Size) -> (List<Command>, Size) {
   var commands = List<Command>(), at = start
   loop {
     (command, end) = read_command(tokens, at)
@@ -249,6 +290,7 @@ pub fn read_commands(tokens: [Token], start: Size) -> (List<Command>, Size) {
 
     next = phrases.after_separator(tokens, at) else break
     if verbs.plain_meaning(key_at(tokens, next)) is none { break }
+    if is_quality(catalog, tokens, next) { break }
 
     // "Switch off and check the plug" and "Guard off, check the plug" say nothing of taking it off.
     ends_list = tokens[next - 1].key == "," and phrases.after_separator(tokens, next + 1) is none

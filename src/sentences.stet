@@ -160,7 +160,7 @@ fn Reader.notice_parts(edit self, catalog: Catalog, prohibition: [Token]) {
 // Reads verbs and then their objects, as in "remove and discard the seal and the gasket". Returns
 // where that ends.
 fn Reader.read_clause(edit self, catalog: Catalog, tokens: [Token], start: Size) -> Size {
-  (commands, verbs_end) = clauses.read_commands(tokens, start)
+  (commands, verbs_end) = clauses.read_commands(catalog, tokens, start)
   var (objects, end) = phrases.read_objects(catalog, tokens, verbs_end, @recent)
 
   // "Remove the seal and discard" leaves out the "it".
@@ -278,7 +278,7 @@ fn Reader.read_other_verb(edit self, catalog: Catalog, tokens: [Token], at: Size
   }
 
   // Only "off" or "out" shows that a word before a list of verbs is one of them.
-  (commands, verbs_end) = clauses.read_commands(tokens, at)
+  (commands, verbs_end) = clauses.read_commands(catalog, tokens, at)
   is_outward = verbs.is_outward(commands[0].particle else "")
   if commands.size > 1 and (not is_outward or catalog.name_at(tokens[at..]) is not none) {
     return at + 1
@@ -330,7 +330,7 @@ fn works_on_longer_name(
     return tokens[at..end].any(token => token.key == "to") or key_at(tokens, end) != "to"
   }
 
-  (_, verbs_end) = clauses.read_commands(tokens, at)
+  (_, verbs_end) = clauses.read_commands(catalog, tokens, at)
   (verbs_end > at + 1 or phrases.is_determiner(key_at(tokens, at + 1)))
     and not clauses.opens_statement(catalog, tokens, at)
 }
