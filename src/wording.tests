@@ -1357,3 +1357,17 @@ test "“fit” is still a command with an object, or outside such a list" {
 
   expect outcome(step, "{gear_off}Remove the key.") == "refit 1 key"
 }
+
+const bearings_off = "{gear_off}Remove the bearings.\n"
+
+const bearings_and_circlip =
+  "order\n\n- 1 circlip, part number GX-1210\n- 2 bearings, part number 6205-C3\n\n"
+
+test "bearings that go in the bin are discarded, and new ones are ordered" {
+  step = each("Throw the bearings in the bin.\n", "Bin them.\n")
+  expect outcome(step, bearings_off) == "discard 2 bearing"
+  expect finished(bearings_off + step) is some(text)
+    and text.contains("Fit two new bearings.")
+    and text.contains(bearings_and_circlip)
+  expect outcome("Put the bearings in the parts bin.", bearings_off) == ""
+}
