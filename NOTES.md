@@ -1,8 +1,6 @@
 # Notes
 
 ## Open questions
-- Is "Throw the bearings in the bin", or "Bin them", a discard? Neither moves anything or has a flag,
-  so the draft refits those bearings. They could be discards, or be flagged.
 - Does "new" cover a whole list? "Fit new bearings and key" refits the old key and orders none.
 - Should a sentence go on over a line break? In text that was wrapped by hand, "Remove the seal and"
   with "the gasket" on the next line leaves the gasket fitted, with no flag (rule 8).
@@ -34,7 +32,7 @@
 5. A drafted reassembly leaves nothing off the machine, and nothing on the bench.
 6. Finished instructions have no flagged step, and order exactly the new pieces that they fit.
 7. What I wrote is never lost, and the editor never silently overwrites someone else's changes.
-8. A part that I say comes off is either counted as off, or the step is flagged.
+8. A part that I say comes off, or goes in the bin, is counted so, or the step is flagged.
 9. What I tell the mechanic not to do moves nothing and flags nothing.
 10. Checking a part never fits it.
 
@@ -62,7 +60,10 @@
   free", and so is "Check the bearing free play", unless "bearing free play" is untracked.
 - Adverbs, "straight" and "all the way" between a part and its particle change nothing. "Press the
   seal back in", "… down into its bore" and "Tap the cover back on" are fittings, but "Screw them
-  down in a cross pattern" isn't. Nor is "Put it back on the bench", or "… in the bin".
+  down in a cross pattern" isn't. Nor is "Put it back on the bench", or "… in the parts bin".
+- A part that goes in "the bin" by another verb ("toss", "push"), or with more words before that
+  ("from the bench into the bin"), is flagged, unless it's only cleaned or checked there. "The parts
+  bin", "a bin", "bin 4" and "the bin marked B" are just places.
 - After a verb that the editor doesn't know, "away" is as doubtful as "off". "From" isn't, since
   "Heat the bearing from below" is plain work.
 - Verbs in a row that mean the same ("Cut and peel the gasket off") move the part once. So do

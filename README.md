@@ -41,7 +41,7 @@ go back, `number` is for the order list, and `note` is added to the drafted step
 |-|-|-|
 | Remove the four cover screws. | unscrew, withdraw, take off, lift out | machine to bench |
 | Pry the seal out. | lever, drift, draw, scrape, peel, cut; with off, out, away or from | machine to bench |
-| Discard the seal. | scrap, throw away | bench to bin |
+| Discard the seal. | scrap, bin, throw away; throw, put or drop in "the bin" or "the scrap bin" | bench to bin |
 | Refit two of the cover screws. | fit, install, put back, press in | bench to machine |
 | Fit a new seal. | | a new piece, which goes on the order list |
 | Replace the seal. | renew | the old one out and a new one in |

@@ -13,8 +13,9 @@ pub fn starts_clause(tokens: [Token], at: Size) -> Bool {
 
 // Tells a verb that gives an order from the same word in "the fit" or "before you remove it".
 pub fn is_command(catalog: Catalog, tokens: [Token], at: Size) -> Bool {
-  if verbs.plain_meaning(tokens[at].key) is none or is_listed_noun(tokens, at) { return false }
-  if is_quality(catalog, tokens, at) { return false }
+  if verbs.plain_meaning(tokens[at].key) is none and not is_binning(tokens, at) { return false }
+  if is_listed_noun(tokens, at) or is_quality(catalog, tokens, at) { return false }
+  if is_container(catalog, tokens, at) { return false }
 
   if starts_clause(tokens, at) { return true }
   match tokens[at - 1].key {
@@ -27,6 +28,26 @@ pub fn is_command(catalog: Catalog, tokens: [Token], at: Size) -> Bool {
     "they" | "we" | "you'll" | "we'll" => false
     else => catalog.name_at(tokens[at..]) is none and has_own_object(catalog, tokens, at)
   }
+}
+
+// Whether the bin shows that an unknown word is a verb, as in "if worn drop it in the bin" and
+// "remove it and toss in the bin".
+fn is_binning(tokens: [Token], at: Size) -> Bool {
+  if tokens[at].key == "drop" { return tokens[at..].any(token => token.key == "bin") }
+  particle_after(tokens, at + 1) == "in the bin"
+    and tokens[at].is_word
+    and key_at(tokens, at - 1) is "and" | "then"
+    and phrases.could_be_verb(tokens[at].key)
+}
+
+// Whether this "bin" is a noun, as in "a tray or bin" and "rack A, bin 4".
+fn is_container(catalog: Catalog, tokens: [Token], at: Size) -> Bool {
+  if tokens[at].key != "bin" { return false }
+  name_start = phrases.after_modifiers(catalog, tokens, at + 1)
+  if phrases.starts_object(catalog, tokens, name_start) { return false }
+  not starts_clause(tokens, at)
+    or key_at(tokens, at - 1) == "or"
+    or key_at(tokens, at + 1).to_int() is not none
 }
 
 // Whether an object follows this verb, as in "using a puller remove both bearings". It takes more
@@ -229,11 +250,13 @@ pub fn particle_for(tokens: [Token], commands: [Command], objects: [Object], end
 
 // Finds the particle that follows an object, as in "lift the cover gently up and off". "Back"
 // with an inward particle is returned as "back in", since "put it back on" isn't "put it on".
+// "In the bin" counts as a particle too, however it's worded.
 pub fn particle_after(tokens: [Token], start: Size) -> Str {
   first = after_manner(tokens, start)
   var at = first, is_back = false
   loop {
     word = key_at(tokens, at)
+    if word is "in" | "into" and is_scrap_bin(tokens, at + 1) { return "in the bin" }
     if verbs.is_inward(word) and is_off_machine(tokens, at + 1) { return "" }
     if is_back and verbs.is_inward(word) { return "back in" }
 
@@ -247,7 +270,17 @@ pub fn particle_after(tokens: [Token], start: Size) -> Str {
   }
 }
 
-// Whether this place is the bench or the bin, where nothing is fitted.
+// Whether this place is "the bin" or "the scrap bin", and not "the parts bin" or "bin 4".
+pub fn is_scrap_bin(tokens: [Token], start: Size) -> Bool {
+  var at = start
+  if key_at(tokens, at) == "the" { at += 1 }
+  if key_at(tokens, at) == "scrap" { at += 1 }
+  if key_at(tokens, at) != "bin" { return false }
+  if tokens[start].key != "the" { return phrases.phrase_end(tokens, at) == at + 1 }
+  key_at(tokens, at + 1) is not "marked" | "labeled" | "labelled" | "of"
+}
+
+// Whether this place is the bench or a bin, where nothing is fitted.
 fn is_off_machine(tokens: [Token], start: Size) -> Bool {
   if not phrases.is_determiner(key_at(tokens, start)) { return false }
   end = phrases.phrase_end(tokens, start + 1)
@@ -322,6 +355,7 @@ fn read_command(tokens: [Token], start: Size) -> (Command, Size) {
 
   next = key_at(tokens, at)
   is_particle = match next {
+    "in" | "into" if is_scrap_bin(tokens, at + 1) => false
     _ if verbs.meaning_with_particle(word, next) is not none => true
     // "Out of the bearings" names a place too, and so does "check for wear and play in them".
     "off" | "out" | "away" => is_work and key_at(tokens, at + 1) != "of"

@@ -97,6 +97,24 @@ pub fn Group.has_exception(self, catalog: Catalog, tokens: [Token]) -> Bool {
   false
 }
 
+// Whether the rest of the clause puts these objects in the bin, whatever its verb.
+pub fn Group.leads_to_bin(self, catalog: Catalog, tokens: [Token]) -> Bool {
+  for at in @end..tokens.size {
+    word = tokens[at].key
+    is_way = word is "in" | "into" or (word == "to" and tokens[at - 1].key is not "next" | "close")
+    if is_way and clauses.is_scrap_bin(tokens, at + 1) { return true }
+    is_aside = key_at(tokens, at + 1) is "if" | "in" | "into"
+    if word == "," and not is_aside { break }
+    if word is ";" | "and" | "or" | "then" | "but" | "without" or phrases.is_negation(word) {
+      break
+    }
+
+    if clauses.is_command(catalog, tokens, at) { break }
+  }
+
+  false
+}
+
 fn names_pieces(tokens: [Token], at: Size) -> Bool {
   phrases.is_determiner(key_at(tokens, at)) or phrases.is_bare_count(tokens, at)
 }
@@ -200,6 +218,7 @@ fn Group.read_rest_of_list(edit self, catalog: Catalog, tokens: [Token], clause_
     after = key_at(tokens, clauses.after_manner(tokens, end))
     is_moved = verbs.is_outward(after)
       or (after is "from" | "to" | "into" | "onto" and leads_to_place(tokens, end))
+      or Group { objects, particle: "", end }.leads_to_bin(catalog, tokens)
     is_item = is_listing and (phrases.has_part(objects) or after is "." | "")
     if is_sequence or is_moved or is_item { @next = start }
     return

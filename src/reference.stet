@@ -60,7 +60,7 @@ const help = """
   # Sentences
   Remove the four cover screws.    or unscrew, withdraw, take off, lift out
   Lever out the seal.              or pry, drift, draw, scrape, peel, cut
-  Discard the seal.                or scrap, throw away
+  Discard the seal.                or scrap, bin, throw away
   Refit two of the screws.         or fit, install, put back, press in
   Fit a new seal.                  adds it to the parts to order
   Replace the seal.                or renew: the old one out, a new one in

@@ -84,6 +84,8 @@ fn Step.follow(edit self, instruction: Instruction, edit current: Machine) {
     :no_object(verb) => @flags.push("Say which part to {verb}.")
     :no_count(verb) => @flags.push("Say how many to {verb}.")
     :misspelled(intended) => @flags.push("Did you mean “{intended}”?")
+    :unclear_binning(target) =>
+      @flags.push("If the {current.parts[target.part].name} goes in the bin, write “discard”.")
     :act(verb, target) => {
       _ = @make(moves_for(verb, target, current), edit current)
       if verb == :unclear and current.tallies[target.part].fitted > 0 {

@@ -17,12 +17,13 @@ pub type Instruction =
   | no_object(verb: Text)
   | no_count(verb: Text)
   | misspelled(intended: Text)
+  | unclear_binning(Target)  // As in "toss it in the bin".
 
 pub fn Instruction.targets(self) -> List<Target> {
   match self {
     :act(_, target) | :act_if_fitted(_, target) => [target]
     :act_together(_, targets) => targets
-    :unknown_part(_) | :no_object(_) | :no_count(_) | :misspelled(_) => []
+    :unknown_part(_) | :no_object(_) | :no_count(_) | :misspelled(_) | :unclear_binning(_) => []
   }
 }
 
@@ -236,6 +237,16 @@ fn Reader.act_on(
       for edit object in group.objects { object.note_move(verb) }
     }
 
+    is_settled = meanings.any(((verb, word)) => {
+      verb is :discard | :renew or verbs.is_cleaning(word) or verbs.is_observing(word)
+    })
+
+    if not is_settled and group.leads_to_bin(catalog, tokens) {
+      for object in group.objects {
+        if object.target() is some(target) { @instructions.push(:unclear_binning(target)) }
+      }
+    }
+
     if not group.objects.is_empty() {
       // After "the key, then the gear", "it" is the gear, and "them" can only be both.
       is_one_piece = group.objects is [:part(Target { count: some(1), .. })]
@@ -257,7 +268,12 @@ fn Reader.act_on(
       .map(target => Object.part(Target { ..target, is_joined: true, is_earlier: true }))
     (more, more_end) = phrases.read_objects(catalog, tokens, start, [])
     own = clauses.particle_for(tokens, commands, more, more_end)
-    particle = if clauses.is_plain_work(commands, own) { group.particle[..] } else { own }
+
+    // The key in "put the seal in the bin, and the key in a tray" has a place of its own.
+    has_own_place = group.particle == "in the bin"
+      and phrases.is_determiner(key_at(tokens, clauses.after_manner(tokens, more_end) + 1))
+    is_shared = clauses.is_plain_work(commands, own) and not has_own_place
+    particle = if is_shared { group.particle[..] } else { own }
     group = Group { objects: more, particle, end: more_end }
   }
 }

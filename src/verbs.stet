@@ -42,7 +42,7 @@ pub fn plain_meaning(word: Str) -> Verb? {
   match word {
     "remove" | "unscrew" | "unbolt" | "undo" | "withdraw" | "extract" | "detach" => :remove
     "unclip" | "unplug" | "unfasten" | "disconnect" => :remove
-    "discard" | "scrap" | "dispose" => :discard
+    "discard" | "scrap" | "dispose" | "bin" => :discard
     "fit" | "refit" | "install" | "reinstall" | "insert" | "attach" | "reattach" => :fit
     "mount" | "reconnect" => :fit
     "renew" | "replace" => :renew
@@ -60,7 +60,7 @@ pub fn is_also_noun(word: Str) -> Bool {
   is_pull(word)
     or is_push(word)
     or word is "fit" | "mount" | "insert" | "scrap" | "check" | "measure" | "mark" | "clean"
-    or word is "wipe" | "oil" | "grease" | "turn" | "torque"
+    or word is "wipe" | "oil" | "grease" | "turn" | "torque" | "bin"
 }
 
 fn is_pull(word: Str) -> Bool {
@@ -79,6 +79,7 @@ pub fn meaning_with_particle(word: Str, particle: Str) -> Verb? {
   match particle {
     "off" | "out" | "away" if word == "throw" => :discard
     "off" | "out" | "away" if is_pull(word) or is_push(word) or word == "take" => :remove
+    "in the bin" if word is "throw" | "put" | "drop" => :discard
     "from" if is_pull(word) or is_push(word) => :remove
     "in" | "into" | "onto" if is_push(word) => :fit
     "on" if word is "slide" | "screw" => :fit
