@@ -1454,3 +1454,12 @@ test "any other bin, and any other part, stays as it is" {
   expect outcome("Put the bearings in the bin, and the cover {place}.", bearings_off)
     == "discard 2 bearing"
 }
+
+const line_is_broken = "This seems to go on from the line above. Join the two lines."
+
+test "a sentence that was wrapped by hand is flagged" {
+  expect outcome("Remove the seal and\nthe gasket.", opened) == "remove 1 seal, {line_is_broken}"
+  expect outcome("{each("", "Caution: ")}Do not\nremove the seal.", opened) == line_is_broken
+  expect outcome("remove the cover screws\nremove the cover")
+    == "remove 4 cover screw, remove 1 cover"
+}
