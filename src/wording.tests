@@ -1463,3 +1463,42 @@ test "a sentence that was wrapped by hand is flagged" {
   expect outcome("remove the cover screws\nremove the cover")
     == "remove 4 cover screw, remove 1 cover"
 }
+
+test "a sentence can't be finished with a break in it, and its second line moves nothing" {
+  sentence = each(
+    "Remove the seal and the gasket, then discard them.",
+    "Do not loosen or remove the seal.",
+    "Caution: never remove the seal.",
+    "Ölig? Étirez, étirez and remove the seal. Then wait",
+  )
+
+  (marker, indent, ending) = (each(markers), each("", "   "), each("", " ", "\r"))
+  words = sentence.words().list()
+  for at in 1..words.size {
+    (upper, lower) = (marker + words[..at].join(" ") + ending, indent + words[at..].join(" "))
+    if words[at] is "Étirez," | "Then" | "never" { continue }
+    procedure = "{opened}{upper}\n{lower}"
+    step = Review.new(gearbox(), procedure).steps.last() else panic("there's no step")
+    expect (lower, step.moves, step.flags) == (lower, [], [line_is_broken])
+    expect procedure[step.sentence.start..step.sentence.end] == lower.trim()
+    expect instructions.write(gearbox(), procedure) fails :flagged(_)
+  }
+}
+
+test "a line that doesn't go on from the one above is a step of its own" {
+  (upper, lower) = each(
+    ("Wait.", "remove"),
+    ("Wait! ", "remove"),
+    ("Is it cold?", "remove"),
+    ("Do this:", "remove"),
+    ("# Removal", "remove"),
+    ("wait", "remove"),
+    ("1. wait", "remove"),
+    ("Wait\n", "remove"),
+    ("Wait", "Remove"),
+    ("Wait", "2. remove"),
+    ("Wait", "  - remove"),
+  )
+
+  expect outcome("{upper}\n{lower} the seal.", opened) == "remove 1 seal"
+}
