@@ -2,8 +2,6 @@
 
 ## Open questions
 - Does "new" cover a whole list? "Fit new bearings and key" refits the old key and orders none.
-- Should a sentence go on over a line break? In text that was wrapped by hand, "Remove the seal and"
-  with "the gasket" on the next line leaves the gasket fitted, with no flag (rule 8).
 - Should a doubtful second part be flagged? The gasket stays fitted, with no flag, in "Remove the
   seal from its bore and the gasket", "… or the gasket", "…, including the gasket" and "…,
   discarding the gasket". A flag would also hit "Remove the circlip from the shaft and the gear".
@@ -33,7 +31,8 @@
 6. Finished instructions have no flagged step, and order exactly the new pieces that they fit.
 7. What I wrote is never lost, and the editor never silently overwrites someone else's changes.
 8. A part that I say comes off, or goes in the bin, is counted so, or the step is flagged.
-9. What I tell the mechanic not to do moves nothing and flags nothing.
+9. What I tell the mechanic not to do moves nothing and flags nothing, unless it's broken over two
+   lines.
 10. Checking a part never fits it.
 
 ## Other rules

@@ -63,6 +63,11 @@ and is never flagged. A command after "then", "but", "so" or a semicolon is stil
 in "Taking care not to pull out the seal, remove the cover."
 
 The reading has limits:
+- A sentence has to be on one line. A line that starts with a small letter is flagged, and moves
+  nothing, if the one just above starts with a capital (after any number or bullet), isn't a heading,
+  and doesn't end in ".", "!", "?" or ":". That holds in a prohibition or a remark too. Any other
+  break is missed, such as one before a capital, a digit or a bullet, or below a line that starts
+  with a small letter, and each line is then read by itself.
 - A part that's only mentioned in passing ("Measure the play in the bearings") isn't checked.
 - Extra words around a name are taken to be about that part, unless the longer name is listed. "Clean
   the bearing housing" has to reach the bearings until "bearing housing" is under `untracked`, and

@@ -84,6 +84,7 @@ fn Step.follow(edit self, instruction: Instruction, edit current: Machine) {
     :no_object(verb) => @flags.push("Say which part to {verb}.")
     :no_count(verb) => @flags.push("Say how many to {verb}.")
     :misspelled(intended) => @flags.push("Did you mean “{intended}”?")
+    :broken_line => @flags.push("This seems to go on from the line above. Join the two lines.")
     :unclear_binning(target) =>
       @flags.push("If the {current.parts[target.part].name} goes in the bin, write “discard”.")
     :act(verb, target) => {

@@ -1,4 +1,5 @@
 // Splits a procedure into sentences, and finds what each one tells the mechanic to do.
+import unicode
 import ./parts { Catalog }
 import ./phrases { Object, Target }
 import ./prohibitions
@@ -17,13 +18,14 @@ pub type Instruction =
   | no_object(verb: Text)
   | no_count(verb: Text)
   | misspelled(intended: Text)
+  | broken_line
   | unclear_binning(Target)  // As in "toss it in the bin".
 
 pub fn Instruction.targets(self) -> List<Target> {
   match self {
     :act(_, target) | :act_if_fitted(_, target) => [target]
     :act_together(_, targets) => targets
-    :unknown_part(_) | :no_object(_) | :no_count(_) | :misspelled(_) | :unclear_binning(_) => []
+    else => []
   }
 }
 
@@ -57,11 +59,20 @@ pub fn heading_title(line: Str) -> Str { line.trim().trim_chars("#").trim() }
 
 pub fn read(catalog: Catalog, procedure: Str) -> List<Sentence> {
   var found = List<Sentence>(), recent = List<Object>(), line_start: Size = 0
+  var above: Str = ""
   for line in procedure.split('\n') {
-    if line_kind(line) == :step {
+    indent = line.size - line.trim_start().size
+    if goes_on_from(above, line) {
+      recent.clear()
+      found.push(Sentence {
+        start: line_start + indent,
+        end: line_start + line.trim_end().size,
+        line_start,
+        instructions: [:broken_line],
+      })
+    } else if line_kind(line) == :step {
       text_start = line.size - without_marker(line).size
       text = words.tokens(line).filter(token => token.start >= text_start)
-      indent = line.size - line.trim_start().size
       for index, tokens in split_sentences(spell_out_signs(catalog, spell_out_nots(text))) {
         var reader = Reader { recent }
         reader.read_sentence(catalog, tokens)
@@ -76,9 +87,21 @@ pub fn read(catalog: Catalog, procedure: Str) -> List<Sentence> {
     }
 
     line_start += line.size + 1
+    above = line
   }
 
   found
+}
+
+// Whether a line looks like the rest of a sentence that was wrapped by hand. A heading starts with
+// "#" and a step of its own with its marker, so neither starts with a letter.
+fn goes_on_from(above: Str, line: Str) -> Bool {
+  upper = without_marker(above).trim_end()
+  line.trim_start().decode_char(0) is some((first, _))
+    and unicode.is_lower(first)
+    and upper.decode_char(0) is some((first_above, _))
+    and unicode.is_upper(first_above)
+    and upper[upper.size - 1] is not '.' | '!' | '?' | ':'
 }
 
 // Turns "mustn't" into "must not", and so on. Both words have the range of the one that was

@@ -17,6 +17,7 @@ fn reading(procedure: Str) -> Text {
       :no_object(verb) => "{verb} what?"
       :no_count(verb) => "{verb} how many?"
       :misspelled(intended) => "did you mean {intended}?"
+      :broken_line => "join?"
       :unclear_binning(target) => "discard {catalog.parts[target.part].name}?"
     })
 
