@@ -1502,3 +1502,14 @@ test "a line that doesn't go on from the one above is a step of its own" {
 
   expect outcome("{upper}\n{lower} the seal.", opened) == "remove 1 seal"
 }
+
+const bearings_gone = "{gear_off}Remove the key and the bearings.\nDiscard the bearings.\n"
+const key_is_unclear = "Say which key to fit: write “the” or “new” before it."
+
+test "“new bearings and key” isn't guessed at" {
+  expect outcome("Fit new bearings and key.", bearings_gone)
+    == "fit_new 2 bearing, {key_is_unclear}"
+  expect outcome("Fit new bearings and the key.", bearings_gone) == "fit_new 2 bearing, refit 1 key"
+  expect outcome("Fit new bearings and a new key.", bearings_gone)
+    == "fit_new 2 bearing, fit_new 1 key"
+}
