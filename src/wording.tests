@@ -1513,3 +1513,48 @@ test "“new bearings and key” isn't guessed at" {
   expect outcome("Fit new bearings and a new key.", bearings_gone)
     == "fit_new 2 bearing, fit_new 1 key"
 }
+
+test "a bare name after a new one is flagged and stays put, however they're listed" {
+  first = each("new bearings", "a new bearing", "the replacement bearings", "fresh oil")
+  phrasing = each(
+    "Fit FIRST and NAME.",
+    "Press FIRST & NAME in.",
+    "Fit FIRST, the oil and NAME.",
+    "Fit FIRST, then NAME.",
+    "Fit FIRST as well as NAME.",
+    "Fit FIRST with NAME.",
+    "Fit FIRST together with NAME.",
+    "Oil FIRST and NAME. Fit them.",
+    "Oil and install FIRST and NAME, and tap them in.",
+  )
+
+  step = phrasing.replace("FIRST", first)
+  alone = outcome("Fit {first}.", bearings_gone)
+  expect outcome(step.replace("NAME", "key"), bearings_gone)
+    == "{alone}, {key_is_unclear}".trim_prefix(", ")
+
+  for (name, move) in [
+    ("the key", "refit 1 key"),
+    ("a key", "refit 1 key"),
+    ("1 key", "refit 1 key"),
+    ("new key", "fit_new 1 key"),
+    ("a fresh key", "fit_new 1 key"),
+  ] {
+    named = step.replace("NAME", name)
+    expect (named, outcome(named, bearings_gone).contains(move), flags(bearings_gone + named))
+      == (named, true, [])
+  }
+}
+
+test "a bare name needs nothing if no new one comes before it in a list to fit" {
+  step = each(
+    "Fit key and new bearings.",
+    "Fit new bearings and refit key.",
+    "Fit new bearings. Fit key.",
+    "Oil new bearings and key. Fit key and new bearings.",
+    "Fit new bearings and the key. Remove new bearings and key. Refit them.",
+  )
+
+  expect flags(bearings_gone + step) == []
+  expect outcome(step, bearings_gone).contains("refit 1 key")
+}
