@@ -1,7 +1,6 @@
 # Notes
 
 ## Open questions
-- Does "new" cover a whole list? "Fit new bearings and key" refits the old key and orders none.
 - Should a doubtful second part be flagged? The gasket stays fitted, with no flag, in "Remove the
   seal from its bore and the gasket", "… or the gasket", "…, including the gasket" and "…,
   discarding the gasket". A flag would also hit "Remove the circlip from the shaft and the gear".
@@ -49,6 +48,9 @@
 - A list goes on past "also", "next", "finally", a condition of one word ("if worn") and names that
   aren't listed. If the step moves parts, such a name is flagged. With no "the", that's only if a
   part comes after it, or it follows "and" and either ends the sentence or is like a part's name.
+- In a list to fit, a name that comes anywhere after a new one needs its own "the", "a", number or
+  "new". Otherwise it's flagged and doesn't move, even with "old" or "its". That covers lists with
+  "then" or "with", and "Oil new bearings and key. Fit them."
 - A part isn't joined by "flush with" or "in line with". Work that moves nothing only has to reach a
   part after "together with", "along with" or "complete with".
 - In a step that moves parts, a name after one of those three that's neither listed nor untracked is

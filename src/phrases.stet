@@ -13,18 +13,21 @@ pub data Target {
   start: Size,
   end: Size,
   is_joined: Bool = false,
+  // It has no "the", number or "new" of its own.
+  is_bare: Bool = false,
   // It came before "then" in a list, so only "them" brings it back.
   is_earlier: Bool = false,
   // What last moved these very pieces, for a later "it" or "them".
   moved_by: Verb? = none,
 }
 
-pub type Age = unstated | new | used
+// The key in "new bearings and key" is `maybe_new`.
+pub type Age = unstated | new | maybe_new | used
 
 pub type Object =
   | part(Target)
   | longer_name(Target, Text)  // It has other words too, as "seal lip" and "oil seal" do.
-  | untracked
+  | untracked(Age)
   | unknown(Text)  // Words that stand where a part's name should.
 
 pub fn Object.target(self) -> Target? {
@@ -37,7 +40,13 @@ pub fn Object.is_joined(self) -> Bool { @target()?.is_joined else false }
 pub fn Object.is_earlier(self) -> Bool { @target()?.is_earlier else false }
 
 pub fn Object.forget_new(edit self) {
-  if edit self is :part(target) and target.age == :new { target.age = :unstated }
+  if edit self is :part(target) and target.age != :used { target.age = :unstated }
+}
+
+pub fn Object.is_new(self) -> Bool { self is :untracked(:new) or @target()?.age == :new }
+
+pub fn Object.note_after_new(edit self) {
+  if edit self is :part(target) and target.is_bare { target.age = :maybe_new }
 }
 
 // Whether the pieces are already where this verb would put them.
@@ -254,7 +263,12 @@ pub fn after_separator(tokens: [Token], start: Size) -> Size? {
 }
 
 // What the words before a name have said so far.
-type Modifiers { count: Count? = none, age: Age = :unstated, is_every_piece: Bool = false }
+type Modifiers {
+  count: Count? = none,
+  age: Age = :unstated,
+  is_every_piece: Bool = false,
+  has_the: Bool = false,
+}
 
 fn read_object(
   catalog: Catalog,
@@ -282,7 +296,7 @@ fn read_object(
       some(:age(age)) => said.age = age
       some(:every_piece) if words.key_at(tokens, at + 1) == "other" => break
       some(:every_piece) => said.is_every_piece = true
-      some(:filler) => {}
+      some(:filler) => said.has_the = said.has_the or word == "the"
       some(:number(_)) | none => break
     }
 
@@ -363,14 +377,21 @@ fn read_longer_name(
 }
 
 fn Modifiers.object(self, meaning: parts.Meaning, name: [Token]) -> Object {
-  (:singular(part) | :plural(part)) = meaning else return :untracked
+  (:singular(part) | :plural(part)) = meaning else return :untracked(@age)
   count: Count? = if meaning is :singular(_) and not @is_every_piece {
     @count else 1
   } else {
     @count
   }
 
-  :part(Target { part, count, age: @age, start: name[0].start, end: name[name.size - 1].end })
+  :part(Target {
+    part,
+    count,
+    age: @age,
+    start: name[0].start,
+    end: name[name.size - 1].end,
+    is_bare: not @has_the and @count is none and @age != :new,
+  })
 }
 
 // After "the plug with its washer", "it" is just the plug.
@@ -379,7 +400,7 @@ fn Modifiers.stand_for(self, recent: [Object], pronoun: Token) -> List<Object> {
   meant.map(object => match object {
     :part(target) => Object.part(@refer_to(target, pronoun))
     :longer_name(target, name) => Object.longer_name(@refer_to(target, pronoun), name)
-    :untracked | :unknown(_) => object
+    :untracked(_) | :unknown(_) => object
   })
 }
 
@@ -392,6 +413,7 @@ fn Modifiers.refer_to(self, target: Target, pronoun: Token) -> Target {
     age: if @age == :unstated { target.age } else { @age },
     start: pronoun.start,
     end: pronoun.end,
+    is_bare: false,
     is_earlier: false,
     moved_by: if is_same { target.moved_by } else { none },
   }

@@ -85,6 +85,10 @@ fn Step.follow(edit self, instruction: Instruction, edit current: Machine) {
     :no_count(verb) => @flags.push("Say how many to {verb}.")
     :misspelled(intended) => @flags.push("Did you mean “{intended}”?")
     :broken_line => @flags.push("This seems to go on from the line above. Join the two lines.")
+    :unclear_age(target) => {
+      name = current.parts[target.part].noun(target.count else 2)
+      @flags.push("Say which {name} to fit: write “the” or “new” before it.")
+    }
     :unclear_binning(target) =>
       @flags.push("If the {current.parts[target.part].name} goes in the bin, write “discard”.")
     :act(verb, target) => {

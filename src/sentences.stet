@@ -19,6 +19,7 @@ pub type Instruction =
   | no_count(verb: Text)
   | misspelled(intended: Text)
   | broken_line
+  | unclear_age(Target)
   | unclear_binning(Target)  // As in "toss it in the bin".
 
 pub fn Instruction.targets(self) -> List<Target> {
@@ -246,9 +247,14 @@ fn Reader.act_on(
 ) -> Size {
   var group = Group { objects, particle: clauses.particle_for(tokens, commands, objects, end), end }
   if not objects.is_empty() and not @has_object { group.read_opening(catalog, tokens, commands) }
-  var earlier = List<Object>()
+  var earlier = List<Object>(), is_after_new = false
   loop {
     if not group.objects.is_empty() { group.read_on(catalog, tokens, commands) }
+    for edit object in group.objects {
+      if is_after_new { object.note_after_new() }
+      is_after_new = is_after_new or object.is_new()
+    }
+
     meanings = clauses.meanings_of(commands, group.particle)
     for (verb, word) in meanings {
       if verb.moves_parts() and group.has_exception(catalog, tokens) {
@@ -401,7 +407,16 @@ fn read_applied_to(
 // Work on something that isn't a part, as in "check the oil level", is just prose.
 fn Reader.add_instructions(edit self, verb: Verb, word: Str, named: [Object]) {
   if named.is_empty() and verb.moves_parts() { @instructions.push(:no_object(word)) }
-  objects = named.filter(object => not object.is_done_by(verb))
+  var objects = List<Object>()
+  for object in named {
+    if object.is_done_by(verb) { continue }
+    if verb == :fit and object is :part(target) and target.age == :maybe_new {
+      @instructions.push(:unclear_age(target))
+    } else {
+      objects.push(object)
+    }
+  }
+
   is_together = verb.moves_parts() and objects.any(object => object.is_joined())
   if is_together {
     @instructions.push(:act_together(verb, phrases.targets_of(objects)))
@@ -414,7 +429,7 @@ fn Reader.add_instructions(edit self, verb: Verb, word: Str, named: [Object]) {
         if verb.moves_parts() { :unknown_part(name) } else { :act_if_fitted(verb, target) }
       )
       :unknown(name) => if verb.moves_parts() { @instructions.push(:unknown_part(name)) }
-      :untracked => {}
+      :untracked(_) => {}
     }
   }
 }

@@ -18,6 +18,7 @@ fn reading(procedure: Str) -> Text {
       :no_count(verb) => "{verb} how many?"
       :misspelled(intended) => "did you mean {intended}?"
       :broken_line => "join?"
+      :unclear_age(target) => "which {catalog.parts[target.part].name}?"
       :unclear_binning(target) => "discard {catalog.parts[target.part].name}?"
     })
 
