@@ -1558,3 +1558,14 @@ test "a bare name needs nothing if no new one comes before it in a list to fit" 
   expect flags(bearings_gone + step) == []
   expect outcome(step, bearings_gone).contains("refit 1 key")
 }
+
+const trial_fit =
+  "{bearings_off}Discard the bearings.\nFit new bearings.\nRemove the new bearings.\n"
+
+test "bearings that are tried in place are ordered once" {
+  expect outcome("Refit the new bearings.", trial_fit) == "refit 2 bearing"
+  expect finished("{trial_fit}Refit the new bearings.\n") is some(once)
+    and once.contains(bearings_and_circlip)
+  expect finished("{trial_fit}Fit new bearings.\n") is some(twice)
+    and twice.contains("- 4 bearings")
+}
