@@ -4,7 +4,9 @@ import ./workshop { Deed, Few, Place, Slot, Workshop, listing, names }
 // "*" stands for the words that name the pieces.
 pub table Job | age: Str | usual: Str  | other: Str {
   remove      | ""       | "Remove *"  | "Take * off"
+  remove_new  | "new "   | "Remove *"  | "Take * off"
   discard     | ""       | "Discard *" | "Throw * away"
+  discard_new | "new "   | "Bin *"     | "Drop * in the bin"
   discard_old | "old "   | "Discard *" | "Scrap *"
   refit       | ""       | "Refit *"   | "Put * back"
   fit_new     | "new "   | "Fit *"     | "Press * in"
@@ -50,6 +52,8 @@ pub data Manual {
   previous: Drawn? = none,
   // Whether "it" would be a new piece or an old one, if that has been said.
   age: Text = "",
+  // Whether that was said with "the".
+  is_definite: Bool = false,
   // Where a step has put the pieces that "it" would be, if one has.
   place: Place? = none,
 }
@@ -65,8 +69,14 @@ pub fn Manual.add(edit self, drawn: Drawn) -> Bool {
 
   @lines.push(step.text())
   @previous = step
-  if not step.looks_back or not step.job.age.is_empty() { @age = step.job.age }
+  if not step.looks_back or not step.job.age.is_empty() {
+    (@age, @is_definite) = (step.job.age, step.looks_back or step.amount is not :number(_))
+  }
+
+  (age, is_the_new) = (copy @age, @age == "new " and @is_definite)
   step.job = match (step.job, @age[..]) {
+    (:remove_new, _) => :remove
+    (:discard_new, _) => :discard
     (:refit, "new ") => :fit_new
     (:work, "new ") => :work_on_new
     (:discard, "old ") => :discard_old
@@ -80,33 +90,62 @@ pub fn Manual.add(edit self, drawn: Drawn) -> Bool {
   // another.
   if not step.looks_back or not drawn.job.age.is_empty() { @place = none }
   is_there = match step.job {
-    :remove => @place is some(:bench | :bin)
-    :discard | :discard_old => @place == :bin
+    :remove | :remove_new => @place is some(:bench | :bin)
+    :discard | :discard_new | :discard_old => @place == :bin
     :refit | :fit_new => @place == :fitted
     :replace | :work | :work_on_new => false
   }
 
   if is_there { return true }
+
+  // Where there are both new pieces and old ones, "it" is the one that has just moved.
+  wants_new: Bool? = if @place is not none {
+    none
+  } else {
+    age == "new " or (age.is_empty() and step.job is :remove | :refit)
+  }
+
   @place = match step.job {
-    :remove => :bench
-    :discard | :discard_old => :bin
+    :remove | :remove_new => :bench
+    :discard | :discard_new | :discard_old => :bin
     :refit | :fit_new | :replace => :fitted
     :work | :work_on_new => @place
   }
 
-  @carry_out(step)
+  is_about_tried =
+    is_the_new and @workshop.tried(step.part) > 0 and step.job is not :remove | :replace
+  deeds = if is_about_tried { deeds_for_tried(@workshop, step) } else { deeds_for(@workshop, step) }
+  @carry_out(deeds else return false, step.part, if is_about_tried { true } else { wants_new })
 }
 
-fn Manual.carry_out(edit self, step: Drawn) -> Bool {
-  deeds = deeds_for(@workshop, step) else return false
+fn Manual.carry_out(edit self, deeds: [Deed], part: Int, wants_new: Bool?) -> Bool {
   var tried = copy @workshop, is_sound = true
-  for deed in deeds {
-    is_sound = is_sound and is_allowed(tried, deed, step.part)
-    if not tried.force(deed, step.part) { return false }
+  for at, deed in deeds {
+    is_sound = is_sound and is_allowed(tried, deed, part)
+    is_in_hand = deed == :throw_away and deeds.get(at - 1) == :take_off
+    if not tried.force(deed, part, if is_in_hand { none } else { wants_new }) { return false }
   }
 
   @workshop = tried
   is_sound
+}
+
+// "The new …" means the pieces on the bench that were fitted new, and can't be more than those.
+fn deeds_for_tried(shop: Workshop, step: Drawn) -> List<Deed>? {
+  tried = shop.tried(step.part)
+  gaps = shop.designs[step.part].quantity - shop.count(step.part, :fitted)
+  count = match step.amount {
+    :number(number) => number
+    :singular => 1
+    :plural => if step.job == :fit_new { min(tried, gaps) } else { tried }
+  }
+
+  if not 0 < count <= tried { return none }
+  match step.job {
+    :fit_new => List.filled(count, Deed.put_back)
+    :discard => List.filled(count, Deed.throw_away)
+    else => []
+  }
 }
 
 // Returns what's done to each piece in turn, or none if the step can't be about any piece, or is
@@ -119,8 +158,9 @@ fn deeds_for(shop: Workshop, step: Drawn) -> List<Deed>? {
     :number(number) => number
     :singular => 1
     :plural => match step.job {
-      :remove | :work | :work_on_new => fitted
-      :discard | :discard_old => if is_discarding_fitted { fitted } else { loose }
+      :remove | :remove_new | :work | :work_on_new => fitted
+      :discard_old if loose > shop.tried(step.part) => loose - shop.tried(step.part)
+      :discard | :discard_new | :discard_old => if is_discarding_fitted { fitted } else { loose }
       :refit => min(loose, gaps)
       :fit_new => gaps
       :replace => if gaps > 0 { gaps } else { fitted }

@@ -1,4 +1,4 @@
-import ./drawn { Drawn, Manual }
+import ./drawn { Drawn, Job, Manual }
 import ./samples { housing, opening }
 import ./workshop { Design, Few, Slot, Workshop, listing }
 
@@ -120,8 +120,22 @@ test "flags and counts agree with the model at every sentence, even after a flag
   layers: Slot,
   steps: List<Drawn>,
 ) {
+  expect_same_as_model(designs, drawn.opening(layers) + steps)
+}
+
+// Steps about five parts seldom come back to one often enough to try a new piece in place.
+test "new pieces and old ones are told apart as the model does" (
+  designs: [Design; 5],
+  steps: List<Drawn>,
+) {
+  trial =
+    [Job.remove, Job.fit_new, Job.remove].map(job => Drawn { job, part: 0, amount: :singular })
+  expect_same_as_model(designs, trial + steps.map(step => Drawn { ..step, part: 0 }))
+}
+
+fn expect_same_as_model(designs: [Design; 5], steps: [Drawn]) {
   var manual = Manual { workshop: Workshop.new(designs) }, expected = List<(Bool, Workshop)>()
-  for step in drawn.opening(layers) + steps {
+  for step in steps {
     is_sound = manual.add(step)
     expected.push((is_sound, manual.workshop))
   }

@@ -1569,3 +1569,53 @@ test "bearings that are tried in place are ordered once" {
   expect finished("{trial_fit}Fit new bearings.\n") is some(twice)
     and twice.contains("- 4 bearings")
 }
+
+// Each takes the two new bearings off, and puts them back.
+const trials: List<Text> = [
+  "Remove the new bearings. Refit the new bearings.",
+  "Remove the bearings. Fit the two new bearings.",
+  "Remove both bearings and press the new ones in.",
+  "Pull off the bearings. Oil the new bearings. Fit them.",
+  "Remove and refit the new bearings.",
+  "Remove the new bearings. Refit them.",
+  "Remove the bearings. Fit both new bearings.",
+  "Remove a bearing. Refit the new bearing.",
+  "Remove the bearings. Fit one of the new bearings, then fit the other one.",
+  "Remove the key and the bearings. Refit the key with the new bearings.",
+  "Remove the bearings. Replace the bearings with the new ones.",
+]
+
+test "a new piece is ordered once, however often it's tried in place" (picks: Picks) {
+  tried = picks.map(pick => trials[pick % trials.size][..]).join("\n")
+  for procedure in [
+    "{bearings_off}Discard the bearings. Fit new bearings.\n{tried}\n",
+    "{bearings_off}Fit new bearings.\n{tried}\n",
+    "{bearings_off}Fit new bearings. Remove them. Discard the old bearings. Fit the new bearings.\n{tried}\n",
+    "{bearings_off}Fit new bearings. Remove them. Refit the old bearings.\nReplace them with the new bearings.\n{tried}\n",
+  ] {
+    expect (procedure, finished(procedure)?.contains(bearings_and_circlip))
+      == (procedure, some(true))
+  }
+}
+
+test "“the new” is flagged if it can't go back, or is more than are there" {
+  expect outcome("Fit the new seal.", "{opened}Replace the seal. Remove the new seal.")
+    == "refit 1 seal, A used seal can't go back. Fit a new one."
+  one_tried = "{bearings_off}Fit a new bearing. Remove it."
+  expect outcome("{each("Refit", "Discard")} the two new bearings.", one_tried)
+    == "Only one new bearing is on the bench."
+}
+
+test "a piece is ordered if “the new” one isn't on the bench, or if “a new” one is fitted" {
+  (before, step) = each(
+    (trial_fit, "Fit a new bearing."),
+    (trial_fit, "Oil the new bearings. Fit a new one."),
+    ("{trial_fit}Discard the new bearings.", "Fit the new bearing."),
+    (bearings_off, "Fit the new bearing."),
+    ("{bearings_off}Fit a new bearing. Remove it. Discard it.", "Fit the new bearing."),
+    ("{gear_off}Replace a bearing. Remove the old bearing.", "Fit the new bearing."),
+    ("{gear_off}Replace a bearing. Remove the other one.", "Fit the new bearing."),
+  )
+
+  expect outcome(step, before) == "fit_new 1 bearing"
+}

@@ -6,7 +6,9 @@ pub type Few = Int where 1 <= it <= 3
 pub type Place = fitted | bench | bin
 pub type Deed = take_off | throw_away | put_back | put_new
 pub data Design { quantity: Few, is_single_use: Bool, blocks: [Bool; 5] }
-pub data Piece { part: Int, place: Place }
+pub data Piece { part: Int, place: Place, is_new: Bool = false }
+
+// The pieces are in the order in which they last moved.
 pub data Workshop { designs: [Design; 5], pieces: List<Piece> }
 
 // The parts file lists them in this order, which isn't the order in which they cover each other.
@@ -45,7 +47,12 @@ pub fn Workshop.parts_file(self) -> Text {
 }
 
 pub fn Workshop.count(self, part: Int, place: Place) -> Int {
-  @pieces.count(piece => piece == Piece { part, place })
+  @pieces.count(piece => piece.part == part and piece.place == place)
+}
+
+// How many pieces on the bench were fitted new.
+pub fn Workshop.tried(self, part: Int) -> Int {
+  @pieces.count(piece => piece == Piece { part, place: :bench, is_new: true })
 }
 
 pub fn Workshop.is_whole(self, part: Int) -> Bool {
@@ -57,9 +64,13 @@ pub fn Workshop.new_pieces(self, part: Int) -> Int {
   @pieces.count(piece => piece.part == part) - @designs[part].quantity
 }
 
-fn Workshop.shift(edit self, part: Int, from: Place, to: Place) -> Bool {
-  at = @pieces.find(Piece { part, place: from }) else return false
-  @pieces[at].place = to
+// Moves a new piece or an old one if that's wanted and there is one, and otherwise the latest.
+fn Workshop.shift(edit self, part: Int, from: Place, to: Place, wants_new: Bool? = none) -> Bool {
+  latest =
+    @pieces.find_last_where(piece => piece.part == part and piece.place == from) else return false
+  wanted = Piece { part, place: from, is_new: wants_new else @pieces[latest].is_new }
+  moved = @pieces.remove(@pieces.find_last_where(piece => piece == wanted) else latest)
+  @pieces.push(Piece { ..moved, place: to })
   true
 }
 
@@ -77,7 +88,7 @@ pub fn Workshop.perform(edit self, deed: Deed, part: Int) -> Bool {
     :throw_away => @shift(part, :bench, :bin)
     :put_back => can_fit and not @designs[part].is_single_use and @shift(part, :bench, :fitted)
     :put_new => {
-      @pieces.push(Piece { part, place: :fitted })
+      @pieces.push(Piece { part, place: :fitted, is_new: true })
       can_fit
     }
   }
@@ -85,14 +96,14 @@ pub fn Workshop.perform(edit self, deed: Deed, part: Int) -> Bool {
 
 // Does this to one piece even if a mechanic shouldn't. Returns false if there's no piece to do it
 // to, or no room.
-pub fn Workshop.force(edit self, deed: Deed, part: Int) -> Bool {
+pub fn Workshop.force(edit self, deed: Deed, part: Int, wants_new: Bool?) -> Bool {
   if deed is :put_back | :put_new and @is_whole(part) { return false }
   match deed {
-    :take_off => @shift(part, :fitted, :bench)
-    :throw_away => @shift(part, :bench, :bin)
-    :put_back => @shift(part, :bench, :fitted)
+    :take_off => @shift(part, :fitted, :bench, wants_new)
+    :throw_away => @shift(part, :bench, :bin, wants_new)
+    :put_back => @shift(part, :bench, :fitted, wants_new)
     :put_new => {
-      @pieces.push(Piece { part, place: :fitted })
+      @pieces.push(Piece { part, place: :fitted, is_new: true })
       true
     }
   }
