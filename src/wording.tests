@@ -1331,11 +1331,15 @@ test "checking a part never fits it, whatever it's checked for" (picks: Picks, p
       "Clean the key and check for LIST, then wait.",
       "Examine the key for: LIST before going on.",
       "Check the key for LIST and clean it.",
-      "Check the LIST of the key.",
     ] {
       step = phrasing.replace("LIST", list)
       expect (step, outcome(step, before)) == (step, "")
     }
+
+    // With no "for", a longer item can hide the "of". The step is then flagged, and fits nothing.
+    step = "Check the {list} of the key."
+    allowed = if list.contains(" in ") { flags("{before} {step}").join(", ") } else { "" }
+    expect (step, outcome(step, before)) == (step, allowed)
   }
 }
 
