@@ -12,9 +12,6 @@
   loose" has to reach the seal, but moves nothing and has no flag once the cover is off.
 - Should "Remove the plug with its washer intact" be flagged? After plain "with" a name with extra
   words is a tool, as in "with a bearing puller", so only the plug comes off, with no flag.
-- After a trial fit, is "Refit the new shim" the piece that's on the bench? "New" with a name always
-  brings in another piece, so a second shim is ordered. "Refit it" and "Refit the shim" don't.
-  The editor could remember which loose pieces are new, and take "the new" to mean one of those.
 - Should quitting notice that another program has changed or deleted the procedure, if nothing has
   been typed since the last save? It leaves the file alone, so that text is gone (rule 7). Checking
   would bring back a file that was renamed on purpose, and put a question to someone who only read.
@@ -33,6 +30,7 @@
 9. What I tell the mechanic not to do moves nothing and flags nothing, unless it's broken over two
    lines.
 10. Checking a part never fits it.
+11. A new piece is ordered once, however often it's tried in place.
 
 ## Other rules
 - A step that reaches through something, or is out of order, is flagged and still takes place, so
@@ -88,6 +86,13 @@
 - A sentence ends at the end of its line. "It" and "them" look back one sentence at most.
 - After a new piece is removed or discarded, "it" is that piece. So "Remove the new shim. Refit it."
   orders no second shim, and is flagged if a used shim can't go back.
+- "The new …" means the pieces on the bench that were fitted new, if there are any, in a step that
+  fits, discards or works on them, and after "Replace … with". So do "both new", "each new" and "its
+  new". A greater number is flagged, and moves nothing. "Discard the old bearings" leaves them out,
+  unless they're all that's there.
+- Where there are both new pieces and old ones, "it" and "them" are those that have just moved, and
+  "the other" is an old one. If nothing says which, a new one is removed or refitted first, and an
+  old one is discarded or replaced first.
 - "To remove …," and "before you remove …" move nothing. "In order to remove …," moves it.
 - A command after a comma ends a prohibition ("Do not reuse the seal, fit a new one"), unless the
   list goes on to "or" and another verb. "Do not forget to …" is a command, and the "not" in a

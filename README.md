@@ -44,6 +44,7 @@ go back, `number` is for the order list, and `note` is added to the drafted step
 | Discard the seal. | scrap, bin, throw away; throw, put or drop in "the bin" or "the scrap bin" | bench to bin |
 | Refit two of the cover screws. | fit, install, put back, press in | bench to machine |
 | Fit a new seal. | | a new piece, which goes on the order list |
+| Refit the new bearings. | | those on the bench that were fitted new, if there are any, so a trial fit orders no more |
 | Fit new bearings and key. | | the key is flagged, and doesn't move: write "the key" or "a new key" |
 | Replace the seal. | renew | the old one out and a new one in |
 | Remove the plug with its washer. | together with, along with, complete with | both move: off outermost first, on innermost first |

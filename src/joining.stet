@@ -44,7 +44,10 @@ pub fn Group.read_on(edit self, catalog: Catalog, tokens: [Token], commands: [Co
       continue
     }
 
-    (listed, end) = phrases.read_objects(catalog, tokens, joiner.end, [])
+    // In "replace them with the new ones", "ones" stands for these same parts.
+    looks_back = is_renewal(commands) and not joiner.is_firm and key_at(tokens, joiner.end) == "the"
+    recent = if looks_back { @objects[..] } else { [] }
+    (listed, end) = phrases.read_objects(catalog, tokens, joiner.end, recent)
     at = end
     if not joiner.is_firm and not phrases.has_part(listed) { continue }
 
@@ -131,12 +134,15 @@ fn Group.join(edit self, listed: [Object], joiner: Joiner, commands: [Command]) 
   // "Align the gear with the key" isn't work on the key.
   if not joiner.is_firm and not clauses.moves_parts(commands, @particle) { return }
 
-  is_renewal = commands.any(command => verbs.plain_meaning(command.word) == :renew)
   earlier = phrases.targets_of(@objects)
   for target in phrases.targets_of(listed) {
     match earlier.first_where(other => other.part == target.part) {
       // "Replace the seal with a new seal" only says what takes its place.
-      some(_) if is_renewal and (not joiner.is_firm or target.age == :new) => continue
+      some(other) if is_renewal(commands) and (not joiner.is_firm or target.age == :new) => {
+        replaced = @objects.find(:part(other)) else continue
+        @objects[replaced] = :part(Target { ..other, has_definite_successor: target.is_the_new() })
+        continue
+      }
       // In "refit them with new washers", the old washers are no longer among "them".
       some(other) if other.is_joined and other.start == earlier[0].start =>
         @objects.retain(object => object != :part(other))
@@ -155,6 +161,10 @@ fn Group.join(edit self, listed: [Object], joiner: Joiner, commands: [Command]) 
       :part(_) | :untracked(_) => {}
     }
   }
+}
+
+fn is_renewal(commands: [Command]) -> Bool {
+  commands.any(command => verbs.plain_meaning(command.word) == :renew)
 }
 
 // Whether the words after a list say how its parts stand, as in "with the cover off".

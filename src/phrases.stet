@@ -1,4 +1,5 @@
 // Reads a phrase that names parts, such as "the four cover screws and the old seal".
+import ./ages { Pick }
 import ./clauses
 import ./parts { Catalog, Count }
 import ./verbs { Verb }
@@ -15,6 +16,12 @@ pub data Target {
   is_joined: Bool = false,
   // It has no "the", number or "new" of its own.
   is_bare: Bool = false,
+  // It's "the new" one, which may have been tried in place, and not just "a new" one.
+  is_definite: Bool = false,
+  // It's replaced "with the new" one.
+  has_definite_successor: Bool = false,
+  // Which pieces are meant, if the words say.
+  pick: Pick? = none,
   // It came before "then" in a list, so only "them" brings it back.
   is_earlier: Bool = false,
   // What last moved these very pieces, for a later "it" or "them".
@@ -23,6 +30,8 @@ pub data Target {
 
 // The key in "new bearings and key" is `maybe_new`.
 pub type Age = unstated | new | maybe_new | used
+
+pub fn Target.is_the_new(self) -> Bool { @age == :new and @is_definite }
 
 pub type Object =
   | part(Target)
@@ -56,7 +65,7 @@ pub fn Object.is_done_by(self, verb: Verb) -> Bool {
 
 pub fn Object.note_move(edit self, verb: Verb) {
   if @is_done_by(verb) or not verb.moves_parts() { return }
-  if edit self is :part(target) { target.moved_by = verb }
+  if edit self is :part(target) { (target.moved_by, target.pick) = (verb, :latest) }
 }
 
 const small_numbers: List<Text> = [
@@ -268,6 +277,13 @@ type Modifiers {
   age: Age = :unstated,
   is_every_piece: Bool = false,
   has_the: Bool = false,
+  is_definite: Bool = false,
+  is_other: Bool = false,
+}
+
+fn Modifiers.pick(self) -> Pick? {
+  if @age == :new { return :new_first }
+  if @age == :used or @is_other { :old_first } else { none }
 }
 
 fn read_object(
@@ -296,10 +312,13 @@ fn read_object(
       some(:age(age)) => said.age = age
       some(:every_piece) if words.key_at(tokens, at + 1) == "other" => break
       some(:every_piece) => said.is_every_piece = true
-      some(:filler) => said.has_the = said.has_the or word == "the"
+      some(:filler) => {}
       some(:number(_)) | none => break
     }
 
+    if word == "the" { said.has_the = true }
+    if word is "the" | "both" | "each" | "its" | "their" { said.is_definite = true }
+    if word is "other" | "remaining" { said.is_other = true }
     at += 1
   }
 
@@ -391,6 +410,8 @@ fn Modifiers.object(self, meaning: parts.Meaning, name: [Token]) -> Object {
     start: name[0].start,
     end: name[name.size - 1].end,
     is_bare: not @has_the and @count is none and @age != :new,
+    is_definite: @is_definite,
+    pick: @pick(),
   })
 }
 
@@ -414,6 +435,9 @@ fn Modifiers.refer_to(self, target: Target, pronoun: Token) -> Target {
     start: pronoun.start,
     end: pronoun.end,
     is_bare: false,
+    is_definite: if @age == :unstated { target.is_definite } else { @is_definite },
+    has_definite_successor: false,
+    pick: @pick() else target.pick,
     is_earlier: false,
     moved_by: if is_same { target.moved_by } else { none },
   }

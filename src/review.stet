@@ -1,4 +1,5 @@
 // Plays a procedure on the machine, sentence by sentence, and flags the steps that are wrong.
+import ./ages { Ages, Pick }
 import ./machine { Action, Fault, Machine, Move, pieces_moved }
 import ./parts { Catalog, Count, Part, is_layered }
 import ./phrases { Target }
@@ -38,14 +39,14 @@ pub fn Review.new(catalog: Catalog, procedure: Str) -> Review {
   claim result.end.parts.value == catalog.parts
 
   start = Machine.new(catalog.parts)
-  var end = copy start, steps = List<Step>()
+  var end = copy start, ages = Ages.new(catalog.parts), steps = List<Step>()
   for sentence in sentences.read(catalog, procedure) {
     var step = Step { sentence }
     spec before = end
     for instruction in sentence.instructions {
       invariant step.accounts_for(end, Step { sentence }, before)
 
-      step.follow(instruction, edit end)
+      step.follow(instruction, edit end, edit ages)
     }
 
     steps.push(step)
@@ -75,7 +76,7 @@ pub fn Review.first_flagged(self) -> Size? {
   @steps.first_where(step => not step.flags.is_empty())?.sentence.start
 }
 
-fn Step.follow(edit self, instruction: Instruction, edit current: Machine) {
+fn Step.follow(edit self, instruction: Instruction, edit current: Machine, edit ages: Ages) {
   proved require is_layered(current.parts.value)
   claim @accounts_for(current, old self, old current)
 
@@ -92,32 +93,68 @@ fn Step.follow(edit self, instruction: Instruction, edit current: Machine) {
     :unclear_binning(target) =>
       @flags.push("If the {current.parts[target.part].name} goes in the bin, write “discard”.")
     :act(verb, target) => {
-      _ = @make(moves_for(verb, target, current), edit current)
+      @move_together(verb, [target], edit current, edit ages)
       if verb == :unclear and current.tallies[target.part].fitted > 0 {
         @flags.push_unique("If the {current.parts[target.part].name} comes off, write “remove”.")
       }
     }
     :act_if_fitted(verb, target) => if current.tallies[target.part].fitted > 0 {
-      @follow(:act(verb, target), edit current)
+      @follow(:act(verb, target), edit current, edit ages)
     }
-    :act_together(verb, targets) => @move_together(verb, targets, edit current)
+    :act_together(verb, targets) => @move_together(verb, targets, edit current, edit ages)
   }
 }
 
-fn Step.move_together(edit self, verb: Verb, targets: [Target], edit current: Machine) {
+fn Step.move_together(
+  edit self,
+  verb: Verb,
+  targets: [Target],
+  edit current: Machine,
+  edit ages: Ages,
+) {
   proved require is_layered(current.parts.value)
   claim @accounts_for(current, old self, old current)
 
   var new_pieces = List<Move>()
   for target in in_working_order(verb, targets, current.parts.value) {
-    var moves = moves_for(verb, target, current)
+    new_on_bench = ages.new_on_bench(target.part)
+    is_tried = new_on_bench > 0 and names_the_new(verb, target)
+    if is_tried and target.count is some(count) and count > new_on_bench {
+      @flags.push(only(new_on_bench, current.parts[target.part], "on the bench", age: "new "))
+      continue
+    }
+
+    var moves = if is_tried {
+      moves_for_tried(verb, target, current, new_on_bench)
+    } else {
+      moves_for(verb, target, current, new_on_bench)
+    }
 
     // A renewal ends by fitting the new pieces, which has to wait until all the old ones are off.
     fitting = if verb == :renew { moves.pop() } else { none }
-    if @make(moves, edit current) and fitting is some(move) { new_pieces.push(move) }
+    is_made = @make(moves, pick_for(verb, target, is_tried), edit current, edit ages)
+    if is_made and fitting is some(move) { new_pieces.push(move) }
   }
 
-  _ = @make(new_pieces.reversed(), edit current)
+  _ = @make(new_pieces.reversed(), :new_first, edit current, edit ages)
+}
+
+// Whether a step is about the new pieces on the bench, if there are any.
+fn names_the_new(verb: Verb, target: Target) -> Bool {
+  match verb {
+    :fit | :discard | :work_on => target.is_the_new()
+    :renew => target.has_definite_successor
+    :remove | :unclear => false
+  }
+}
+
+// Unless the words say otherwise, new pieces are the ones to try in place, and old ones to scrap.
+fn pick_for(verb: Verb, target: Target, is_tried: Bool) -> Pick {
+  if is_tried {
+    return if verb == :renew { :old_first } else { :new_first }
+  }
+
+  target.pick else if verb is :discard | :renew { :old_first } else { :new_first }
 }
 
 // Parts come off outermost first, and go on innermost first.
@@ -143,23 +180,28 @@ fn in_working_order(verb: Verb, targets: [Target], listed: [Part]) -> List<Targe
 }
 
 // Stops at a move that's impossible, and then returns false.
-fn Step.make(edit self, moves: [Move], edit current: Machine) -> Bool {
+fn Step.make(edit self, moves: [Move], pick: Pick, edit current: Machine, edit ages: Ages) -> Bool {
   claim @accounts_for(current, old self, old current)
 
-  for move in moves {
+  for at, move in moves {
     invariant @accounts_for(current, old self, old current)
 
     fault = current.apply(move)
     if fault is some(found) { @flags.push_unique(explain(found, move, current)) }
-    if fault is some(:impossible(_)) { return false }
+    if fault is some(:impossible(_)) {
+      ages.follow(moves[..at], pick)
+      return false
+    }
+
     @moves.push(move)
   }
 
+  ages.follow(moves, pick)
   true
 }
 
 // Works out what the words mean for the machine as it is now.
-fn moves_for(verb: Verb, target: Target, current: Machine) -> List<Move> {
+fn moves_for(verb: Verb, target: Target, current: Machine, new_on_bench: Int) -> List<Move> {
   tally = current.tallies[target.part]
   missing = current.missing(target.part)
 
@@ -167,6 +209,8 @@ fn moves_for(verb: Verb, target: Target, current: Machine) -> List<Move> {
   // about the whole quantity, and so is flagged.
   available = match verb {
     :remove | :work_on | :unclear => tally.fitted
+    :discard if target.age == :used and tally.on_bench > new_on_bench =>
+      tally.on_bench - new_on_bench
     :discard => if tally.on_bench > 0 { tally.on_bench } else { tally.fitted }
     :fit if target.age != :new => min(tally.on_bench, missing)
     :fit | :renew => missing
@@ -198,11 +242,30 @@ fn moves_for(verb: Verb, target: Target, current: Machine) -> List<Move> {
     :work_on | :unclear => [(:reach, count)]
   }
 
-  wanted.filter_map(((action, pieces)) => Move {
-    action,
-    part: target.part,
-    count: try Count.of(pieces),
+  as_moves(target.part, wanted)
+}
+
+// Like `moves_for`, where "the new" pieces are those on the bench, so that no more are ordered.
+fn moves_for_tried(verb: Verb, target: Target, current: Machine, new_on_bench: Int) -> List<Move> {
+  old_on_bench = current.tallies[target.part].on_bench - new_on_bench
+  missing = current.missing(target.part)
+  room = if missing == 0 { current.parts[target.part].quantity } else { missing }
+  count = target.count else min(new_on_bench, room)
+  removed = max(count - missing, 0)
+  as_moves(target.part, match verb {
+    :fit => [(:refit, count)]
+    :discard => [(:discard, target.count else new_on_bench)]
+    :renew => [
+      (:remove, removed),
+      (:discard, removed + min(old_on_bench, count - removed)),
+      (:refit, count),
+    ]
+    :remove | :work_on | :unclear => []
   })
+}
+
+fn as_moves(part: Size, wanted: List<(Action, Int)>) -> List<Move> {
+  wanted.filter_map(((action, pieces)) => Move { action, part, count: try Count.of(pieces) })
 }
 
 // Returns words such as "the cover is" or "three screws are".
@@ -237,10 +300,10 @@ fn explain(fault: Fault, move: Move, current: Machine) -> Text {
   }
 }
 
-fn only(count: Int, part: Part, place: Str) -> Text {
+fn only(count: Int, part: Part, place: Str, age: Str = "") -> Text {
   match count {
-    0 => "No {part.name} is {place}."
-    1 => "Only one {part.name} is {place}."
-    else => "Only {phrases.spell(count)} {part.plural} are {place}."
+    0 => "No {age}{part.name} is {place}."
+    1 => "Only one {age}{part.name} is {place}."
+    else => "Only {phrases.spell(count)} {age}{part.plural} are {place}."
   }
 }
