@@ -1255,7 +1255,6 @@ test "what follows a list isn't always more of it" {
     ", lip facing inward",
     ", then the oil will drain",
     ", then wait",
-    " from the housing and the gasket",
     " with a hook, and the gasket will drop",
   )
 
@@ -1622,4 +1621,20 @@ test "a piece is ordered if “the new” one isn't on the bench, or if “a new
   )
 
   expect outcome(step, before) == "fit_new 1 bearing"
+}
+
+const gasket_may_come_off = "If the gasket comes off, write “remove the gasket”."
+
+test "a second part that may be meant to come off is flagged" {
+  rest = each(" from its bore and the gasket", " or the gasket", " from its bore or the gasket")
+  expect outcome("Remove the seal{rest}.", opened) == "remove 1 seal, {gasket_may_come_off}"
+  expect outcome("Remove the seal, discarding the gasket.", opened)
+    == "remove 1 seal, If the gasket goes in the bin, write “discard the gasket”."
+  expect outcome("Remove the drain plug with its sealing washer intact.")
+    == "remove 1 drain plug, If the sealing washer comes off, write “remove the sealing washer”."
+}
+
+test "a second part comes off after “including”, or from its own place" {
+  rest = each(", including the gasket", " from its bore and the gasket from the housing")
+  expect outcome("Remove the seal{rest}.", opened) == "remove 1 seal, remove 1 gasket"
 }
