@@ -213,7 +213,7 @@ test "replacing a seal with a new seal replaces it once" {
     == "remove 1 seal, discard 1 seal, fit_new 1 seal"
 }
 
-const joiners: List<Text> = ["with", "together with", "along with", "complete with"]
+const joiners: List<Text> = ["with", "together with", "along with", "complete with", "including"]
 const plug_and_washer_off = "remove 1 drain plug, remove 1 sealing washer"
 
 test "a joined part comes off wherever it's named" {
@@ -774,7 +774,7 @@ test "a part that's only put down, or tapped home, isn't fitted" {
 const gaskit_is_unknown = "The parts file has nothing called “gaskit”."
 
 test "a misspelled part after “together with” is flagged, wherever it's named" {
-  joiner = each("together with", "along with", "complete with")
+  joiner = each("together with", "along with", "complete with", "including")
   for phrasing in [
     "Remove the seal WITH the gaskit.",
     "Remove the seal, WITH gaskit.",
@@ -1637,4 +1637,78 @@ test "a second part that may be meant to come off is flagged" {
 test "a second part comes off after “including”, or from its own place" {
   rest = each(", including the gasket", " from its bore and the gasket from the housing")
   expect outcome("Remove the seal{rest}.", opened) == "remove 1 seal, remove 1 gasket"
+}
+
+const second_parts: List<Text> = [
+  " and the gasket",
+  " and gasket",
+  " and the gasket too",
+  " and the gasket on the housing",
+  " and the housing, then the gasket",
+  ", the gasket and the circlip",
+  " or the gasket",
+  ", or else the gasket",
+  " or, if worn, the gasket",
+  " or the gasket from the housing",
+  " plus the gasket",
+  " including the gasket",
+  " with its gasket intact",
+  ", with the gasket still undamaged",
+  " with its paper gasket",
+  ", discarding the gasket",
+  " discarding the gasket",
+  ", removing the gasket too",
+  " while replacing the old gasket",
+  ", throwing the gasket in the bin",
+]
+
+test "a second part leaves the machine or is flagged, whatever comes between them" {
+  first = each("Remove the seal", "Lever the seal out", "Discard the seal", "Replace the seal")
+  between = each("", " from its bore", " using a hook", " with the cover off", " slowly by hand")
+  for second in second_parts {
+    step = "{first}{between}{second}."
+    moved = outcome(step, opened)
+    is_flagged = flags(opened + step).any(flag => flag.contains("gasket"))
+    expect (step, moved.contains("remove 1 gasket") or is_flagged) == (step, true)
+
+    // Words that run on from the name make it another, which is flagged.
+    is_run_on = between.is_empty() and moved.contains("nothing called “seal ")
+    expect (step, moved.contains("remove 1 seal") or is_run_on) == (step, true)
+  }
+}
+
+test "a loose part that may be meant for the bin is flagged too" {
+  step = each(
+    "Discard the key or the bearings.",
+    "Put the key in the bin and the bearings too.",
+    "Clean the key, discarding the bearings.",
+    "Refit the key, throwing away the bearings.",
+    "Inspect the bearings, scrapping them if worn.",
+    "Drain the oil without delay, binning the bearings.",
+  )
+
+  expect flags("{bearings_off}Remove the key. {step}")
+    == ["If the bearing goes in the bin, write “discard the bearing”."]
+}
+
+test "a tool, a place or a part that's off already isn't a second part" {
+  rest = each(
+    " with a hook and a rag",
+    " with a hook or a bearing puller",
+    " using a hook and the gasket scraper",
+    " from the housing and the cover",
+    " from its bore and oil the gasket and the circlip",
+    " from its bore, the gasket still in place",
+    " with its gasket face down",
+    ", withdrawing it squarely",
+    ", holding the gasket",
+    " without bending, removing or discarding the gasket",
+    " before cleaning and removing the gasket",
+  )
+
+  expect outcome("Remove the seal{rest}.", opened) == "remove 1 seal"
+  expect flags("{opened}Replace the seal, discarding the old one.") == []
+  expect flags("{opened}Replacing the seal in good time is best.") == []
+  expect outcome("Put the bearings in the bin and the cover in a tray.", bearings_off)
+    == "discard 2 bearing"
 }
