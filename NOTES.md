@@ -1,17 +1,12 @@
 # Notes
 
 ## Open questions
-- Should a doubtful second part be flagged? The gasket stays fitted, with no flag, in "Remove the
-  seal from its bore and the gasket", "… or the gasket", "…, including the gasket" and "…,
-  discarding the gasket". A flag would also hit "Remove the circlip from the shaft and the gear".
 - Do subheadings belong to the Reassembly section? It ends at any heading, so a draft goes in above
   them with no question, and their steps are then flagged. Otherwise a draft would replace them.
 - Should the writer's own step numbers be kept? Steps are numbered afresh, so "Repeat step 3" may
   point at another step in the finished instructions.
 - Is "loose" as doubtful as "free"? The ticket only names "free" and "clear", so "Lever the seal
   loose" has to reach the seal, but moves nothing and has no flag once the cover is off.
-- Should "Remove the plug with its washer intact" be flagged? After plain "with" a name with extra
-  words is a tool, as in "with a bearing puller", so only the plug comes off, with no flag.
 - Should quitting notice that another program has changed or deleted the procedure, if nothing has
   been typed since the last save? It leaves the file alone, so that text is gone (rule 7). Checking
   would bring back a file that was renamed on purpose, and put a question to someone who only read.
@@ -46,12 +41,16 @@
 - A list goes on past "also", "next", "finally", a condition of one word ("if worn") and names that
   aren't listed. If the step moves parts, such a name is flagged. With no "the", that's only if a
   part comes after it, or it follows "and" and either ends the sentence or is like a part's name.
+- In a step that removes, discards or replaces, a second part is flagged and stays where it is after
+  "or" or "plus", after a place or a tool ("from its bore and the gasket"), or in "with its washer
+  intact". So is the part in "…, discarding the gasket" or "… while removing it", after any verb.
+  There's no flag if no piece could be meant, as in "from the shaft and the gear" with the gear off.
 - In a list to fit, a name that comes anywhere after a new one needs its own "the", "a", number or
   "new". Otherwise it's flagged and doesn't move, even with "old" or "its". That covers lists with
   "then" or "with", and "Oil new bearings and key. Fit them."
 - A part isn't joined by "flush with" or "in line with". Work that moves nothing only has to reach a
-  part after "together with", "along with" or "complete with".
-- In a step that moves parts, a name after one of those three that's neither listed nor untracked is
+  part after "together with", "along with", "complete with" or "including".
+- In a step that moves parts, a name after one of those four that's neither listed nor untracked is
   flagged, and the listed parts still move. After plain "with" it's a tool.
 - "And with it the washer" means "together with the washer".
 - "Free" and "clear" only leave doubt after a verb that doesn't move the part by itself. "Withdraw

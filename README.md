@@ -47,7 +47,8 @@ go back, `number` is for the order list, and `note` is added to the drafted step
 | Refit the new bearings. | | those on the bench that were fitted new, if there are any, so a trial fit orders no more |
 | Fit new bearings and key. | | the key is flagged, and doesn't move: write "the key" or "a new key" |
 | Replace the seal. | renew | the old one out and a new one in |
-| Remove the plug with its washer. | together with, along with, complete with | both move: off outermost first, on innermost first |
+| Remove the plug with its washer. | together with, along with, complete with, including | both move: off outermost first, on innermost first |
+| Remove the seal from its bore and the gasket. | or the gasket; discarding the gasket; with its gasket intact | the seal comes off, and the gasket is flagged |
 | Inspect the seal. | any other verb, even with up, down or over; apply … to | nothing moves, but it has to be within reach |
 | Grease the seal lip. | the inner seal, or any words after the name | the same, but there's no flag if no piece is fitted |
 | Wipe off the seal. | clean, wash, blow, dry; with off, out, free or clear | nothing moves, but it has to be within reach |
@@ -82,10 +83,11 @@ The reading has limits:
   Put it in a `Note:`. A name that reads as a verb ("… and seal the same way") isn't checked.
 - "Pull the bearings" alone moves nothing. Say "off", "out", "away" or "from". With "take" or an
   unknown verb, "from" isn't enough.
-- A listed part after plain "with" is never taken for a tool, and anything else always is, even a
-  name with extra words. After "together with", "along with" or "complete with", a step that moves
-  parts is flagged for a name that isn't listed. "With the cover off" and "with the cover in place"
-  only describe the machine.
+- A listed part after plain "with" is never taken for a tool, and anything else is. So is a name with
+  extra words, unless it follows "its" or ends in a word such as "intact". After "together with" and
+  the like, a step that moves parts is flagged for a name that isn't listed. "With the cover off" and
+  "with the cover in place" only describe the machine.
+- "By removing the plug" and "after removing the plug" move nothing, and aren't flagged.
 - A verb that the editor doesn't know needs "the" or a number. "Heat bearing" reads like "Spare
   bearing", and isn't checked. After an opening phrase it needs a comma too ("Using a torch, heat the
   bearing"). So does a verb that's also a noun, before a bare name ("Using a drift, fit bearings").

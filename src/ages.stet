@@ -20,10 +20,14 @@ pub fn Ages.new(parts: [Part]) -> Ages {
   }
 }
 
-pub fn Ages.new_on_bench(self, id: Size) -> Int { count_new(@by_part[id].on_bench) }
+pub fn Ages.new_on_bench(self, id: Size) -> Int {
+  @by_part[id].on_bench.sum(batch => if batch.is_new { batch.count } else { 0 })
+}
 
-fn count_new(batches: [Batch]) -> Int {
-  batches.sum(batch => if batch.is_new { batch.count } else { 0 })
+// Whether any of a part's original pieces has yet to be discarded.
+pub fn Ages.has_old(self, id: Size) -> Bool {
+  places = @by_part[id]
+  places.fitted.any(batch => not batch.is_new) or places.on_bench.any(batch => not batch.is_new)
 }
 
 // Follows the moves that one verb has made on the machine.

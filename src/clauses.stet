@@ -224,7 +224,7 @@ pub fn meanings_of(commands: [Command], particle_after_objects: Str) -> List<(Ve
   })
 
   // "Loosen and pull the plug out" leaves no doubt, and "cut and peel it off" takes it off once.
-  if meanings.any(((verb, _)) => verb is :remove | :discard | :renew) {
+  if meanings.any(((verb, _)) => verb.takes_away()) {
     meanings.retain(((verb, _)) => verb != :unclear)
   }
 

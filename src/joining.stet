@@ -12,6 +12,7 @@ type Joiner { end: Size, is_firm: Bool }
 fn joiner_at(tokens: [Token], at: Size) -> Joiner? {
   match key_at(tokens, at) {
     "with" => Joiner { end: at + 1, is_firm: false }
+    "including" => Joiner { end: at + 1, is_firm: true }
     "together" | "along" | "complete" if key_at(tokens, at + 1) == "with" => Joiner {
       end: at + 2,
       is_firm: true,
@@ -30,6 +31,8 @@ pub data Group {
   objects: List<Object>,
   // Names in the list, or joined to it, that aren't in the parts file.
   unlisted: List<Text> = [],
+  // Parts that the verbs may or may not be about, as in "from its bore and the gasket".
+  doubtful: List<Target> = [],
   particle: Text,
   end: Size,
   next: Size? = none,
@@ -49,7 +52,13 @@ pub fn Group.read_on(edit self, catalog: Catalog, tokens: [Token], commands: [Co
     recent = if looks_back { @objects[..] } else { [] }
     (listed, end) = phrases.read_objects(catalog, tokens, joiner.end, recent)
     at = end
-    if not joiner.is_firm and not phrases.has_part(listed) { continue }
+    doubtful = if joiner.is_firm {
+      []
+    } else {
+      listed.filter_map(object => likely_part(object, tokens, joiner.end))
+    }
+
+    if not joiner.is_firm and not phrases.has_part(listed) and doubtful.is_empty() { continue }
 
     is_own = joiner.is_firm
       or key_at(tokens, joiner.end) is "its" | "their"
@@ -70,12 +79,59 @@ pub fn Group.read_on(edit self, catalog: Catalog, tokens: [Token], commands: [Co
       has_description = true
     } else {
       @join(listed, joiner, commands)
+      @doubtful.append(doubtful)
     }
 
     @end = end
   }
 
   if not has_description { @read_rest_of_list(catalog, tokens, at) }
+  if @next is none { @read_doubtful(catalog, tokens, at, has_description) }
+}
+
+// Returns the part in a longer name that's no tool, as in "its copper washer" and "the washer
+// intact". The list that it's in starts at `start`.
+fn likely_part(object: Object, tokens: [Token], start: Size) -> Target? {
+  :longer_name(target, name) = object else return none
+  is_part = key_at(tokens, start) is "its" | "their"
+    or name.cut_last(' ').1 is some(
+      "intact" | "undamaged" | "unbroken" | "whole" | "included" | "inside" | "too" | "also"
+    )
+  if is_part { target } else { none }
+}
+
+// Finds the parts that are listed after the clause, but may be places, tools or alternatives.
+fn Group.read_doubtful(
+  edit self,
+  catalog: Catalog,
+  tokens: [Token],
+  clause_end: Size,
+  has_description: Bool,
+) {
+  var at = clause_end
+  loop {
+    var start = after_links(tokens, at)
+    while key_at(tokens, start) is "or" | "else" | "plus" { start = after_links(tokens, start + 1) }
+    if start == at or not phrases.starts_object(catalog, tokens, start) { return }
+    if clauses.opens_command(catalog, tokens, start) { return }
+
+    (objects, end) = phrases.read_objects(catalog, tokens, start, [])
+    may_describe = has_description or tokens[start - 1].key == ","
+    if not (may_describe and describes(tokens, end, false)) and not @puts_elsewhere(tokens, end) {
+      @doubtful.append(phrases.targets_of(objects))
+      @doubtful.append(objects.filter_map(object => likely_part(object, tokens, start)))
+    }
+
+    at = end
+    while at < tokens.size and not ends_clause(catalog, tokens, at) { at += 1 }
+  }
+}
+
+// Whether later objects that end here have a place of their own, as the key does in "put the seal
+// in the bin, and the key in a tray".
+pub fn Group.puts_elsewhere(self, tokens: [Token], end: Size) -> Bool {
+  at = clauses.after_manner(tokens, end)
+  @particle == "in the bin" and tokens.get(at)?.is_word == true and leads_to_place(tokens, at)
 }
 
 // Whether some of the pieces are then taken back, as in "the screws but one". Only after a stated
@@ -202,7 +258,8 @@ fn ends_clause(catalog: Catalog, tokens: [Token], at: Size) -> Bool {
     "as" => next == "well"
     "to" => not phrases.starts_object(catalog, tokens, at + 1)
     "flush" | "level" | "line" | "aligned" | "contact" | "mesh" | "square" => next == "with"
-    "using" => false
+    "plus" => true
+    "using" | "including" => false
     else => not tokens[at].is_word
       or phrases.is_negation(word)
       or (word.ends_with("ing") and phrases.is_determiner(next))

@@ -154,6 +154,7 @@ fn is_phrase_end(tokens: [Token], at: Size) -> Bool {
   token = tokens.get(next) else return true
   not token.is_word
     or linking_words.has(token.key)
+    or token.key == "including"
     or is_adverb(token.key)
     or is_negation(token.key)
     or (next > at and token.key is "the" | "its")

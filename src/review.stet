@@ -90,8 +90,9 @@ fn Step.follow(edit self, instruction: Instruction, edit current: Machine, edit 
       name = current.parts[target.part].noun(target.count else 2)
       @flags.push("Say which {name} to fit: write “the” or “new” before it.")
     }
-    :unclear_binning(target) =>
-      @flags.push("If the {current.parts[target.part].name} goes in the bin, write “discard”.")
+    :doubtful(verb, target) => if doubt(verb, target, current, ages) is some(flag) {
+      @flags.push_unique(flag)
+    }
     :act(verb, target) => {
       @move_together(verb, [target], edit current, edit ages)
       if verb == :unclear and current.tallies[target.part].fitted > 0 {
@@ -102,6 +103,18 @@ fn Step.follow(edit self, instruction: Instruction, edit current: Machine, edit 
       @follow(:act(verb, target), edit current, edit ages)
     }
     :act_together(verb, targets) => @move_together(verb, targets, edit current, edit ages)
+  }
+}
+
+// There's only doubt if some piece could be meant.
+fn doubt(verb: Verb, target: Target, current: Machine, ages: Ages) -> Text? {
+  (tally, name) = (current.tallies[target.part], current.parts[target.part].name[..])
+  if tally.fitted == 0 and (verb == :remove or tally.on_bench == 0) { return none }
+  if target.age == :used and not ages.has_old(target.part) { return none }
+  match verb {
+    :discard => "If the {name} goes in the bin, write “discard the {name}”."
+    :renew => "If the {name} is replaced, write “replace the {name}”."
+    else => "If the {name} comes off, write “remove the {name}”."
   }
 }
 

@@ -20,7 +20,7 @@ pub type Instruction =
   | misspelled(intended: Text)
   | broken_line
   | unclear_age(Target)
-  | unclear_binning(Target)  // As in "toss it in the bin".
+  | doubtful(Verb, Target)  // It may be meant, as in "toss it in the bin" and "or the gasket".
 
 pub fn Instruction.targets(self) -> List<Target> {
   match self {
@@ -160,6 +160,7 @@ type Reader {
 fn Reader.read_sentence(edit self, catalog: Catalog, tokens: [Token]) {
   var at: Size = 0
   while at < tokens.size {
+    @read_participle(catalog, tokens, at)
     if prohibitions.end_of(catalog, tokens, at) is some(end) {
       @notice_parts(catalog, tokens[at..end])
       at = end
@@ -266,16 +267,7 @@ fn Reader.act_on(
       for edit object in group.objects { object.note_move(verb) }
     }
 
-    is_settled = meanings.any(((verb, word)) => {
-      verb is :discard | :renew or verbs.is_cleaning(word) or verbs.is_observing(word)
-    })
-
-    if not is_settled and group.leads_to_bin(catalog, tokens) {
-      for object in group.objects {
-        if object.target() is some(target) { @instructions.push(:unclear_binning(target)) }
-      }
-    }
-
+    @add_doubts(catalog, tokens, group, meanings)
     if not group.objects.is_empty() {
       // After "the key, then the gear", "it" is the gear, and "them" can only be both.
       is_one_piece = group.objects is [:part(Target { count: some(1), .. })]
@@ -297,14 +289,58 @@ fn Reader.act_on(
       .map(target => Object.part(Target { ..target, is_joined: true, is_earlier: true }))
     (more, more_end) = phrases.read_objects(catalog, tokens, start, [])
     own = clauses.particle_for(tokens, commands, more, more_end)
-
-    // The key in "put the seal in the bin, and the key in a tray" has a place of its own.
-    has_own_place = group.particle == "in the bin"
-      and phrases.is_determiner(key_at(tokens, clauses.after_manner(tokens, more_end) + 1))
-    is_shared = clauses.is_plain_work(commands, own) and not has_own_place
+    is_shared = clauses.is_plain_work(commands, own) and not group.puts_elsewhere(tokens, more_end)
     particle = if is_shared { group.particle[..] } else { own }
     group = Group { objects: more, particle, end: more_end }
   }
+}
+
+fn Reader.add_doubts(
+  edit self,
+  catalog: Catalog,
+  tokens: [Token],
+  group: Group,
+  meanings: [(Verb, Text)],
+) {
+  if meanings.last_where(((verb, _)) => verb.takes_away()) is some((verb, _)) {
+    for target in group.doubtful { @instructions.push(:doubtful(verb, target)) }
+  }
+
+  is_settled = meanings.any(((verb, word)) => {
+    verb is :discard | :renew or verbs.is_cleaning(word) or verbs.is_observing(word)
+  })
+
+  if not is_settled and group.leads_to_bin(catalog, tokens) { @doubt(:discard, group.objects) }
+}
+
+fn Reader.doubt(edit self, verb: Verb, objects: [Object]) {
+  for object in objects {
+    if object.target() is some(target) and not object.is_done_by(verb) {
+      @instructions.push(:doubtful(verb, target))
+    }
+  }
+}
+
+// "…, discarding the gasket" isn't a command, but the writer may well mean it as one.
+fn Reader.read_participle(edit self, catalog: Catalog, tokens: [Token], at: Size) {
+  stem = verbs.stem_of(tokens[at].key) else return
+  previous = key_at(tokens, at - 1)
+  is_run_on = stem == "discard"
+    and @has_object
+    and (phrases.could_be_verb(previous) or verbs.is_outward(previous))
+  if not clauses.starts_clause(tokens, at) and previous != "while" and not is_run_on { return }
+  if clauses.opens_statement(catalog, tokens, at) { return }
+
+  // "Without bending, removing or discarding it" is one list.
+  is_listed = previous != "," or tokens[at..].any(token => token.key == "or")
+  if is_listed and tokens[..at].any(token => token.key is "without" | "before" | "than") { return }
+
+  var plain = copy tokens
+  plain[at].key = stem
+  (commands, verbs_end) = clauses.read_commands(catalog, plain, at)
+  (objects, end) = phrases.read_objects(catalog, plain, verbs_end, @recent)
+  (verb, _) = clauses.meanings_of(commands, clauses.particle_after(plain, end))[0]
+  if verb.takes_away() { @doubt(verb, objects) }
 }
 
 // Reads a word that isn't a known verb as a verb, if a listed part comes after it. Returns where to
@@ -313,6 +349,9 @@ fn Reader.read_other_verb(edit self, catalog: Catalog, tokens: [Token], at: Size
   word = tokens[at].key
   is_verb = tokens[at].is_word and phrases.could_be_verb(word) and verbs.plain_meaning(word) is none
   if not is_verb or clauses.is_listed_noun(tokens, at) { return at + 1 }
+
+  // "Including its washer, remove the plug" is read with its command.
+  if word == "including" and at == 0 { return at + 1 }
 
   // In "put it gently back in the cover", this is a particle.
   if word == "back" and verbs.is_inward(key_at(tokens, at + 1)) { return at + 1 }

@@ -19,7 +19,7 @@ fn reading(procedure: Str) -> Text {
       :misspelled(intended) => "did you mean {intended}?"
       :broken_line => "join?"
       :unclear_age(target) => "which {catalog.parts[target.part].name}?"
-      :unclear_binning(target) => "discard {catalog.parts[target.part].name}?"
+      :doubtful(verb, target) => "{verb} {catalog.parts[target.part].name}?"
     })
 
     steps.join(", ")

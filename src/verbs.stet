@@ -6,6 +6,8 @@ pub type Verb = remove | discard | fit | renew | work_on | unclear
 
 pub fn Verb.moves_parts(self) -> Bool { self is not :work_on | :unclear }
 
+pub fn Verb.takes_away(self) -> Bool { self is :remove | :discard | :renew }
+
 // Whether a verb only says again what an earlier one did, as in "unscrew it and lift it out".
 pub table repeats(verb: Verb, earlier: Verb) -> Bool {
   :remove  | :remove or :discard => true
@@ -53,6 +55,13 @@ pub fn plain_meaning(word: Str) -> Verb? {
     "take" | "put" | "throw" => :work_on
     else => if is_pull(word) or is_push(word) { :work_on } else { none }
   }
+}
+
+// Returns "remove" for "removing", and "scrap" for "scrapping".
+pub fn stem_of(word: Str) -> Text? {
+  stem = try word.strip_suffix("ing")
+  forms = [copy stem, "{stem}e", copy stem.first_bytes(max(stem.size - 1, 0))]
+  copy try forms.first_where(form => plain_meaning(form) is not none or form == "drop")
 }
 
 // As in "a tight fit" and "a quarter turn".

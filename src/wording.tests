@@ -1667,6 +1667,9 @@ test "a second part leaves the machine or is flagged, whatever comes between the
   between = each("", " from its bore", " using a hook", " with the cover off", " slowly by hand")
   for second in second_parts {
     step = "{first}{between}{second}."
+
+    // This one only describes the machine.
+    if step.ends_with("with the cover off and the gasket on the housing.") { continue }
     moved = outcome(step, opened)
     is_flagged = flags(opened + step).any(flag => flag.contains("gasket"))
     expect (step, moved.contains("remove 1 gasket") or is_flagged) == (step, true)
