@@ -1715,3 +1715,8 @@ test "a tool, a place or a part that's off already isn't a second part" {
   expect outcome("Put the bearings in the bin and the cover in a tray.", bearings_off)
     == "discard 2 bearing"
 }
+
+test "what the mechanic is told to avoid isn't done" {
+  step = "Avoid using a screwdriver to remove the seal."
+  expect outcome(step, each("", opened)) == ""
+}
