@@ -341,6 +341,11 @@ const prohibitions: List<Text> = [
   "Take care not to",
   "There is no need to",
   "On no account",
+  "Avoid using a screwdriver to",
+  "Always avoid trying to",
+  "You should avoid using a hammer, drift or lever to",
+  "Take care to avoid having to",
+  "When working avoid the use of force to",
 ]
 
 const forbidden_verbs: List<Text> = [
@@ -1719,4 +1724,30 @@ test "a tool, a place or a part that's off already isn't a second part" {
 test "what the mechanic is told to avoid isn't done" {
   step = "Avoid using a screwdriver to remove the seal."
   expect outcome(step, each("", opened)) == ""
+}
+
+test "“avoid” hides no command that follows it" {
+  opening = each(
+    "To avoid damage,",
+    "To avoid damage",
+    "To protect the bore and avoid damage,",
+    "Avoid damaging the bore, and",
+    "Avoid damaging the bore and",
+    "Avoid scratches,",
+    "Avoid damage to paintwork and",
+    "Avoid damage by using a hook to",
+    "Avoid using a screwdriver to remove the gasket, and",
+    "Use a hook to avoid damage and",
+    "If you cannot avoid damage",
+  )
+
+  for command in ["remove the seal", "remove and discard the seal", "ease the seal out"] {
+    if opening is "To avoid damage" | "If you cannot avoid damage"
+        and command != "remove the seal" {
+      continue
+    }
+
+    expect (command, outcome("{opening} {command}.", opened))
+      == (command, outcome("{command}.", opened))
+  }
 }
