@@ -96,6 +96,9 @@
 - A command after a comma ends a prohibition ("Do not reuse the seal, fit a new one"), unless the
   list goes on to "or" and another verb. "Do not forget to …" is a command, and the "not" in a
   condition ("If it does not turn, …") only reaches to the comma or the next command.
+- A command to avoid something ("Avoid …", "Take care to avoid …") is a prohibition. Until it has a
+  "to" and a verb, any command ends it, even with no comma, and so does "by using …". "To avoid …,"
+  isn't one.
 - A contraction reads as its two words do. "You need not …" and "You will not need to …" are
   prohibitions.
 - Work on a name with extra words ("the gasket face", "the gear's teeth", "turn it clockwise") has

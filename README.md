@@ -62,8 +62,9 @@ panel below the text says what that step moved. Headings (`#`), text in parenthe
 start with `Note:`, `Caution:` or `Warning:` are for the reader alone.
 
 A prohibition ("Do not loosen, remove or discard the cover, the seal or the gasket") moves nothing
-and is never flagged. A command after "then", "but", "so" or a semicolon is still read, as is the one
-in "Taking care not to pull out the seal, remove the cover."
+and isn't flagged. "Avoid using a screwdriver to remove the seal" is one too. A command after "then",
+"but", "so" or a semicolon is still read, as are those in "Taking care not to pull out the seal,
+remove the cover" and "To avoid damage, remove the seal."
 
 The reading has limits:
 - A sentence has to be on one line. A line that starts with a small letter is flagged, and moves

@@ -12,6 +12,7 @@ pub fn end_of(catalog: Catalog, tokens: [Token], at: Size) -> Size? {
 
   var limit = at + 1
   while limit < tokens.size and not ends_warning(tokens, limit) { limit += 1 }
+  if tokens[at].key == "avoid" { return end_of_avoiding(catalog, tokens[..limit], at) }
   if is_warning and not is_after_if_you(tokens, at) {
     return end_of_warning(catalog, tokens[..limit], at)
   }
@@ -48,6 +49,10 @@ fn opens_warning(tokens: [Token], at: Size) -> Bool {
       or previous is "must" | "should"
       or next == "to"
       or denies_verb(tokens, at)
+    // "To avoid damage" and "that will avoid damage" aren't commands.
+    "avoid" if previous == "to" => key_at(tokens, at - 2) is "care" | "careful" | "try" | "sure"
+      | "remember" | "best" | "important"
+    "avoid" => previous is not "not" | "you" | "will" | "would" | "can" | "may" | "help" | "helps"
     "neither" => denies_verb(tokens, at)
     "no" => next is "need" | "account" | "circumstances"
     else => false
@@ -87,6 +92,23 @@ fn end_of_warning(catalog: Catalog, tokens: [Token], opening: Size) -> Size {
   for at in lists_end..tokens.size {
     if has_paused and is_new_command(catalog, tokens, at) { return at }
     has_paused = has_paused or is_pause(tokens[at].key)
+  }
+
+  tokens.size
+}
+
+// "Avoid" can only govern a plain verb after "to", and is then like "do not use … to". So until
+// there, any command ends it, as in "avoid damage and remove the seal". So does "by using …".
+fn end_of_avoiding(catalog: Catalog, tokens: [Token], opening: Size) -> Size {
+  for at in opening + 2..tokens.size {
+    (previous, word, next) = (tokens[at - 1].key, tokens[at].key, key_at(tokens, at + 1))
+    if clauses.starts_clause(tokens, at) and is_new_command(catalog, tokens, at) { return at }
+    if word == "by" and next.ends_with("ing") { return at }
+    is_infinitive = word == "to"
+      and previous is not "damage" | "harm" | "injury"
+      and (verbs.plain_meaning(next) is not none
+        or not phrases.starts_object(catalog, tokens, at + 1))
+    if is_infinitive { return end_of_warning(catalog, tokens, at) }
   }
 
   tokens.size

@@ -1735,6 +1735,7 @@ test "“avoid” hides no command that follows it" {
     "Avoid damaging the bore and",
     "Avoid scratches,",
     "Avoid damage to paintwork and",
+    "Avoid applying heat to bearings and",
     "Avoid damage by using a hook to",
     "Avoid using a screwdriver to remove the gasket, and",
     "Use a hook to avoid damage and",
@@ -1742,6 +1743,7 @@ test "“avoid” hides no command that follows it" {
   )
 
   for command in ["remove the seal", "remove and discard the seal", "ease the seal out"] {
+    // With no comma before it, a command has to be a known verb with its object.
     if opening is "To avoid damage" | "If you cannot avoid damage"
         and command != "remove the seal" {
       continue
