@@ -202,3 +202,16 @@ test "after Ctrl-S, the file has my text unless the screen says that it isn't sa
     }
   }
 }
+
+test "a draft replaces the subsections of the reassembly too, after the usual question" {
+  steps = "## Cover\nRefit the cover.\nRefit the cover screws.\n"
+  written = "# Removal\n{opening}# Reassembly\n{steps}# Test\nRun the gearbox."
+  var desk = Desk.new(written)
+  expect desk.press(draft_key).contains("Draft again?") and desk.app.text == written
+  _ = desk.press("\t\r")
+  expect desk.app.text
+    == written.replace(steps, "Refit the cover.\nRefit the four cover screws (25 Nm).\n\n")
+  expect desk.app.review.flagged_count() == 0
+  _ = desk.press("\x1a")
+  expect desk.app.text == written
+}
