@@ -189,3 +189,20 @@ test "joined parts are all replaced or discarded, with no flag if any order woul
       == (quantity - gone + new, 0, gone, new)
   }
 }
+
+type Level = Int where 1 <= it <= 4
+
+test "a draft replaces all up to the next heading of its own level or higher, and no more" (
+  level: Level,
+  later: List<(Level, Bool)>,
+) {
+  above = "{opening}{"#".repeat(level)} Reassembly\n"
+  var inside = "", below = ""
+  for (depth, is_indented) in later {
+    section = "{if is_indented { "  " } else { "" }}{"#".repeat(depth)} More #\nWait.\n"
+    if depth > level and below.is_empty() { inside.add(section) } else { below.add(section) }
+  }
+
+  gap = if below.is_empty() { "" } else { "\n" }
+  expect redrafted(housing(), above + inside + below) == above + closing + gap + below
+}
