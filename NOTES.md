@@ -1,8 +1,6 @@
 # Notes
 
 ## Open questions
-- Do subheadings belong to the Reassembly section? It ends at any heading, so a draft goes in above
-  them with no question, and their steps are then flagged. Otherwise a draft would replace them.
 - Should the writer's own step numbers be kept? Steps are numbered afresh, so "Repeat step 3" may
   point at another step in the finished instructions.
 - Is "loose" as doubtful as "free"? The ticket only names "free" and "clear", so "Lever the seal
@@ -114,7 +112,8 @@
 - The bench is shown as it is after the sentence that the caret is in.
 - A draft goes in the last section that's headed "Reassembly", or in a new one at the end. It starts
   from the machine at that point, and is refused while a step above it is flagged. Text that's
-  already in the section is replaced only after a question, and undo brings it back.
+  already in the section is replaced only after a question, and undo brings it back. Deeper headings
+  belong to the section, which ends at a heading of its own level or higher.
 - A draft refits the last part that came off first, and discards old pieces that it can't use.
 - Instructions can only be finished with every part fitted and the bench clear. Each line becomes one
   numbered step. They replace their file, unless that's the parts file or the procedure.

@@ -43,15 +43,17 @@ pub fn write(catalog: Catalog, procedure: Str) -> Draft {
   Draft { start, end, text }
 }
 
-// Returns the range from below the heading to the next one.
+// Returns the range from below the heading to the next one of its own level or higher.
 fn find_section(procedure: Str) -> (Size, Size)? {
-  var section: (Size, Size)? = none, line_start: Size = 0
+  var section: (Size, Size)? = none, section_level: Size = 0, line_start: Size = 0
   for line in procedure.split('\n') {
     next_start = min(line_start + line.size + 1, procedure.size)
     if sentences.line_kind(line) == :heading {
-      if edit section is some(open) { open.1 = min(open.1, line_start) }
+      level = sentences.heading_level(line)
+      if edit section is some(open) and level <= section_level { open.1 = min(open.1, line_start) }
       if sentences.heading_title(line).equals_no_case_ascii(heading) {
         section = (next_start, procedure.size)
+        section_level = level
       }
     }
 

@@ -87,7 +87,7 @@ fn numbered_steps(procedure: Str) -> Text {
     if previous == :blank and kind != :heading { text.add("\n## Procedure\n") }
     if not (kind == :step and previous == :step) { text.add("\n") }
     if kind == :heading {
-      level = line.trim().skip(0, "#") + 1
+      level = sentences.heading_level(line) + 1
       text.add("{"#".repeat(level)} {sentences.heading_title(line)}\n")
     } else if kind == :remark {
       text.add("> {sentences.without_marker(line).trim()}\n")

@@ -56,6 +56,8 @@ pub fn without_marker(line: Str) -> Str {
   if is_number or is_bullet { content[marker.size..].trim_start() } else { content }
 }
 
+pub fn heading_level(line: Str) -> Size { line.trim().skip(0, "#") }
+
 pub fn heading_title(line: Str) -> Str { line.trim().trim_chars("#").trim() }
 
 pub fn read(catalog: Catalog, procedure: Str) -> List<Sentence> {
