@@ -192,3 +192,13 @@ test "it says so if there's no terminal" with scenarios {
     expect outcome.exit_code == 1 and outcome.stderr.contains("can't use the terminal")
   })
 }
+
+test "the instructions aren't written to a procedure that doesn't exist yet" with scenarios {
+  with_gearbox(() => {
+    output = each("repair.txt", "./repair.txt")
+    app = start_command("gearbox.parts repair.txt {output}", has_terminal: true)
+    press(app, "", "GX-200")
+    press(app, "\x10\r", "Not written: that would replace one of your own files.")
+    expect read_file("repair.txt") is none
+  })
+}
