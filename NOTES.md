@@ -116,7 +116,8 @@
   belong to the section, which ends at a heading of its own level or higher.
 - A draft refits the last part that came off first, and discards old pieces that it can't use.
 - Instructions can only be finished with every part fitted and the bench clear. Each line becomes one
-  numbered step. They replace their file, unless that's the parts file or the procedure.
+  numbered step. They replace their file, unless that's the parts file or the procedure, even one
+  that doesn't exist yet. Only a symbolic link to such a missing file isn't recognized.
 - The procedure is saved every second and at exit. If another program has changed it, it's only
   overwritten on request. If it can't be saved at exit, it's printed and the exit code is 1.
 - Ctrl-S looks at the file even if nothing has been typed, and creates it again if it's gone.

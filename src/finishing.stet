@@ -47,7 +47,8 @@ fn Output.write(self, instructions: Str) -> Text {
 
 fn Output.is_an_input(self) -> Bool {
   for input in @inputs {
-    if io.is_same_file(input, @path) { return true }
+    // Only `is_within` sees that two paths are one before the file exists.
+    if io.is_same_file(input, @path) or io.is_within(@path, input) { return true }
   }
 
   false
