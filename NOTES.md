@@ -80,7 +80,8 @@
   parts is flagged if it says more, as in "discard two", "fit new" and "remove and bag the key".
 - A bare "fit" in a list after "for" ("for wear and fit") is no command, and nor is "fit of". It's
   one after "then", after another command, or after a time ("Heat it for ten minutes and fit").
-- A sentence ends at the end of its line. "It" and "them" look back one sentence at most.
+- A sentence ends at the end of its line. "It" and "them" look back one sentence at most. A step
+  that would move "it" is flagged if that stands for nothing.
 - After a new piece is removed or discarded, "it" is that piece. So "Remove the new shim. Refit it."
   orders no second shim, and is flagged if a used shim can't go back.
 - "The new …" means the pieces on the bench that were fitted new, if there are any, in a step that
@@ -96,7 +97,8 @@
   condition ("If it does not turn, …") only reaches to the comma or the next command.
 - A command to avoid something ("Avoid …", "Take care to avoid …") is a prohibition. Until it has a
   "to" and a verb, any command ends it, even with no comma, and so does "by using …". "To avoid …,"
-  isn't one.
+  isn't one. After "Avoid using a hook to remove the seal", or "Do not use …", "it" is the seal
+  until the sentence ends.
 - A contraction reads as its two words do. "You need not …" and "You will not need to …" are
   prohibitions.
 - Work on a name with extra words ("the gasket face", "the gear's teeth", "turn it clockwise") has

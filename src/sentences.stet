@@ -164,7 +164,10 @@ fn Reader.read_sentence(edit self, catalog: Catalog, tokens: [Token]) {
   while at < tokens.size {
     @read_participle(catalog, tokens, at)
     if prohibitions.end_of(catalog, tokens, at) is some(end) {
-      @notice_parts(catalog, tokens[at..end])
+      // A part that's named after "taking care not to" or "… to avoid" is only a bystander.
+      is_bystander = key_at(tokens, at + 1) == "to"
+        or (tokens[at].key == "avoid" and key_at(tokens, at - 1) == "to")
+      if not is_bystander and not @has_object { @notice_parts(catalog, tokens[at..end]) }
       at = end
     } else if clauses.is_command(catalog, tokens, at) {
       at = @read_clause(catalog, tokens, at)
@@ -176,13 +179,16 @@ fn Reader.read_sentence(edit self, catalog: Catalog, tokens: [Token]) {
   }
 }
 
-// In "do not reuse the seal; discard it", "it" is the seal. A part that's named after "taking care
-// not to" is only a bystander.
+// "It" is the seal after "do not reuse the seal", and after "do not use a hook to remove the seal".
 fn Reader.notice_parts(edit self, catalog: Catalog, prohibition: [Token]) {
-  if @has_object or key_at(prohibition, 1) == "to" { return }
-  at = prohibition.find_where(token => phrases.is_determiner(token.key)) else return
-  (objects, _) = phrases.read_objects(catalog, prohibition, at, @recent)
-  if phrases.is_about_part(objects) { @recent = objects }
+  for start in [0, prohibition.find_where(token => token.key == "to") else 0] {
+    at = prohibition[start..].find_where(token => phrases.is_determiner(token.key)) else return
+    (objects, _) = phrases.read_objects(catalog, prohibition, start + at, @recent)
+    if phrases.is_about_part(objects) {
+      @recent = objects
+      return
+    }
+  }
 }
 
 // Reads verbs and then their objects, as in "remove and discard the seal and the gasket". Returns
@@ -194,6 +200,7 @@ fn Reader.read_clause(edit self, catalog: Catalog, tokens: [Token], start: Size)
   // "Remove the seal and discard" leaves out the "it".
   if objects.is_empty() {
     end = phrases.after_modifiers(catalog, tokens, verbs_end)
+    if key_at(tokens, end) is "it" | "them" { end += 1 }
     is_work = not clauses.moves_parts(commands, clauses.particle_after(tokens, end))
     if @has_object and (is_work or leaves_out_object(tokens, verbs_end, end)) {
       objects = @recent.filter(object => not object.is_earlier())

@@ -1753,3 +1753,15 @@ test "“avoid” hides no command that follows it" {
       == (command, outcome("{command}.", opened))
   }
 }
+
+test "after a warning against a tool, “it” is the part that the tool was for" {
+  warning = "{each("Avoid using", "Do not use")} a screwdriver to remove the seal"
+  command = each("; pull it out with a hook.", ", use a hook to remove it.")
+  expect outcome(warning + command, opened) == "remove 1 seal"
+
+  // A prohibition leaves nothing for the next sentence's "it" to stand for.
+  expect outcome("{warning}. Lever it out.", opened) == "Say which part to lever."
+  expect outcome("{warning}. Throw it in the bin.", opened) == "Say which part to throw."
+  expect outcome("Loosen the drain plug. Taking care to avoid the cover, remove it.")
+    == "remove 1 drain plug"
+}
