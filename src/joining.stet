@@ -118,13 +118,22 @@ fn Group.read_doubtful(
     (objects, end) = phrases.read_objects(catalog, tokens, start, [])
     may_describe = has_description or tokens[start - 1].key == ","
     if not (may_describe and describes(tokens, end, false)) and not @puts_elsewhere(tokens, end) {
-      @doubtful.append(phrases.targets_of(objects))
-      @doubtful.append(objects.filter_map(object => likely_part(object, tokens, start)))
+      for object in objects {
+        target = object.target() else continue
+        is_part = ends_with_name(tokens, target) or likely_part(object, tokens, start) is not none
+        if is_part { @doubtful.push(target) }
+      }
     }
 
     at = end
     while at < tokens.size and not ends_clause(catalog, tokens, at) { at += 1 }
   }
+}
+
+// "The paper gasket" does, and "the gasket scraper" doesn't.
+fn ends_with_name(tokens: [Token], target: Target) -> Bool {
+  after = tokens.partition_point(token => token.end <= target.end)
+  phrases.phrase_end(tokens, after) == after
 }
 
 // Whether later objects that end here have a place of their own, as the key does in "put the seal

@@ -338,7 +338,7 @@ fn Reader.read_participle(edit self, catalog: Catalog, tokens: [Token], at: Size
     and @has_object
     and (phrases.could_be_verb(previous) or verbs.is_outward(previous))
   if not clauses.starts_clause(tokens, at) and previous != "while" and not is_run_on { return }
-  if clauses.opens_statement(catalog, tokens, at) { return }
+  if stem != "dispose" and clauses.opens_statement(catalog, tokens, at) { return }
 
   // "Without bending, removing or discarding it" is one list.
   is_listed = previous != "," or tokens[at..].any(token => token.key == "or")

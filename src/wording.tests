@@ -1655,6 +1655,7 @@ const second_parts: List<Text> = [
   ", or else the gasket",
   " or, if worn, the gasket",
   " or the gasket from the housing",
+  " or the paper gasket",
   " plus the gasket",
   " including the gasket",
   " with its gasket intact",
@@ -1662,6 +1663,7 @@ const second_parts: List<Text> = [
   " with its paper gasket",
   ", discarding the gasket",
   " discarding the gasket",
+  ", disposing of the gasket",
   ", removing the gasket too",
   " while replacing the old gasket",
   ", throwing the gasket in the bin",
