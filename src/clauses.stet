@@ -187,11 +187,13 @@ fn is_in_list_after_for(tokens: [Token], word_at: Size) -> Bool {
     (word, next) = (tokens[at].key, key_at(tokens, at + 1))
     if word == "for" { return true }
     if word is ";" | "then" | "but" | "if" { return false }
-    if word.trim_suffix("s") is "second" | "minute" | "min" | "hour" { return false }
-    is_verb = (phrases.could_be_verb(word) and next is "it" | "them" | "the")
-      or (verbs.plain_meaning(word) is not none
-        and not kinds_of_dirt.has(word)
-        and word != "torque")
+    is_time = word.trim_suffix("s") is "second" | "minute" | "min" | "hour"
+    if is_time and key_at(tokens, at - 2) != "after" { return false }
+    is_verb = word is "clean" | "wipe"
+      or (verbs.plain_meaning(word) is not none and not verbs.is_also_noun(word))
+      or (phrases.could_be_verb(word)
+        and not word.ends_with("ing")
+        and next is "it" | "them" | "the")
     if is_verb and tokens[at].is_word and starts_clause(tokens, at) { return false }
   }
 

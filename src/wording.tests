@@ -1319,7 +1319,7 @@ test "a key that's checked for wear and fit is still to be refitted" {
 }
 
 const qualities: List<Text> = [
-  "wear", "damage", "oil", "grease", "torque", "signs of scoring", "play in the bore",
+  "wear", "damage", "oil", "grease", "torque", "signs of scoring", "play in the bore", "lift",
 ]
 
 test "checking a part never fits it, whatever it's checked for" (picks: Picks, place: u8) {
@@ -1345,6 +1345,11 @@ test "checking a part never fits it, whatever it's checked for" (picks: Picks, p
     allowed = if list.contains(" in ") { flags("{before} {step}").join(", ") } else { "" }
     expect (step, outcome(step, before)) == (step, allowed)
   }
+}
+
+test "an aside or a time in the list doesn't make “fit” a command" {
+  items = each("wear, including the corners,", "wear after ten hours", "wear, cut marks")
+  expect outcome("Check the key for {items} and fit.", "{gear_off}Remove the key.") == ""
 }
 
 test "“fit” is still a command with an object, or outside such a list" {
