@@ -1,13 +1,11 @@
 # Notes
 
 ## Open questions
-- Should the writer's own step numbers be kept? Steps are numbered afresh, so "Repeat step 3" may
-  point at another step in the finished instructions.
-- Is "loose" as doubtful as "free"? The ticket only names "free" and "clear", so "Lever the seal
-  loose" has to reach the seal, but moves nothing and has no flag once the cover is off.
-- Should quitting notice that another program has changed or deleted the procedure, if nothing has
-  been typed since the last save? It leaves the file alone, so that text is gone (rule 7). Checking
-  would bring back a file that was renamed on purpose, and put a question to someone who only read.
+- Should "Drain the oil by removing the drain plug", or "… after removing the drain plug", be flagged
+  while the plug is fitted? It stays fitted with no flag (rule 8). A flag would also hit a statement
+  such as "The seal is reached by removing the cover".
+- Should "To avoid having to remove the seal, …" move nothing? It isn't a command to avoid
+  something, so "to remove the seal" is still carried out.
 
 ## Rules that must always hold
 1. No piece appears or vanishes. For each part, the numbers fitted, on the bench and discarded add
@@ -54,6 +52,7 @@
 - "Free" and "clear" only leave doubt after a verb that doesn't move the part by itself. "Withdraw
   the gear clear of the shaft" takes it off. "Lever free the seal" is flagged like "Lever the seal
   free", and so is "Check the bearing free play", unless "bearing free play" is untracked.
+- "Lever the seal loose" has to reach the seal, and moves nothing.
 - Adverbs, "straight" and "all the way" between a part and its particle change nothing. "Press the
   seal back in", "… down into its bore" and "Tap the cover back on" are fittings, but "Screw them
   down in a cross pattern" isn't. Nor is "Put it back on the bench", or "… in the parts bin".
@@ -123,6 +122,7 @@
 - The procedure is saved every second and at exit. If another program has changed it, it's only
   overwritten on request. If it can't be saved at exit, it's printed and the exit code is 1.
 - Ctrl-S looks at the file even if nothing has been typed, and creates it again if it's gone.
+  Quitting with nothing typed leaves the file alone.
 - A procedure with CR LF line endings keeps them. A byte order mark is dropped.
 - The parts file is read once, at the start. A mistake in it, such as parts that block each other in
   a circle, stops the program with the line's number.

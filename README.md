@@ -13,6 +13,9 @@ the finished instructions. Press Down to watch the bench fill. Then press Ctrl-D
 reassembly, Ctrl-P and Enter to write the instructions, and Ctrl-Q to quit. F1 lists the other keys,
 and F2 counts every part at the caret.
 
+The finished steps are numbered afresh, and your own numbers are dropped. A reference such as
+"Repeat step 3" isn't updated, so check it against the finished instructions.
+
 ## The parts file
 
     machine: GX-200 reduction gearbox
@@ -130,11 +133,15 @@ wording of flags and of the finished text, the screen, and saving.
   remove, discard, refit, replace and work on parts, with a number, without one, or as "it" and
   "them". Whether each sentence is flagged, and every count after it, has to match, even after a
   flagged step. Drafts and joined parts are compared too.
+- The model knows which pieces were fitted new. Which ones "the new" means, and so that a trial fit
+  orders no more, is only tested, against the model and in many phrasings.
 - The model also follows the finished instructions, and has to end with a whole machine, having used
   just the parts on the order list. Its machines have five parts, of up to three pieces each.
 - Generated parts files are only refused if their parts block each other in a circle.
 - Verbs with their particles and adverbs, words after a name, "&" and "+", and prohibitions with
   their lists are tried in many phrasings on the sample gearbox. So are asides, step numbers,
-  contractions, commas that are left out, words before a name, lists, counts and repeated verbs.
+  contractions, commas that are left out, words before a name, lists, counts and repeated verbs,
+  and "fit" as a noun, the bin, broken lines, second parts, names after "new", and "avoid".
+- Generated headings of any level check which text a draft replaces.
 - Saving is tried with signals, a full or failing disk, two editors at once, and another program
   that writes or deletes the file between saves or before Ctrl-S.
