@@ -21,7 +21,7 @@ pub fn is_command(catalog: Catalog, tokens: [Token], at: Size) -> Bool {
   match tokens[at - 1].key {
     // "To remove the cover, ..." only says what the sentence is for.
     "to" => {
-      (_, end) = read_command(tokens, at)
+      (_, end) = read_command(tokens, at, tokens[at].key)
       at > 1 and (phrases.starts_object(catalog, tokens, end) or has_particle(tokens, at))
     }
     "the" | "a" | "an" | "new" | "old" | "you" | "will" | "can" => false
@@ -34,9 +34,9 @@ pub fn is_command(catalog: Catalog, tokens: [Token], at: Size) -> Bool {
 // "remove it and toss in the bin".
 fn is_binning(tokens: [Token], at: Size) -> Bool {
   if tokens[at].key == "drop" { return tokens[at..].any(token => token.key == "bin") }
-  particle_after(tokens, at + 1) == "in the bin"
+  key_at(tokens, at - 1) is "and" | "then"
+    and particle_after(tokens, at + 1) == "in the bin"
     and tokens[at].is_word
-    and key_at(tokens, at - 1) is "and" | "then"
     and phrases.could_be_verb(tokens[at].key)
 }
 
@@ -318,7 +318,7 @@ pub fn after_manner(tokens: [Token], start: Size) -> Size {
 pub fn read_commands(catalog: Catalog, tokens: [Token], start: Size) -> (List<Command>, Size) {
   var commands = List<Command>(), at = start
   loop {
-    (command, end) = read_command(tokens, at)
+    (command, end) = read_command(tokens, at, tokens[at].key)
     commands.push(command)
     at = end
     while phrases.is_adverb(key_at(tokens, at)) { at += 1 }
@@ -337,9 +337,8 @@ pub fn read_commands(catalog: Catalog, tokens: [Token], start: Size) -> (List<Co
   (commands, at)
 }
 
-// Reads one verb and the small words between it and its object.
-fn read_command(tokens: [Token], start: Size) -> (Command, Size) {
-  word = tokens[start].key
+// Reads one verb, whose plain form is `word`, and the small words between it and its object.
+pub fn read_command(tokens: [Token], start: Size, word: Str) -> (Command, Size) {
   var at = start + 1
   while key_at(tokens, at) is "up" | "down" { at += 1 }
 

@@ -341,14 +341,12 @@ fn Reader.read_participle(edit self, catalog: Catalog, tokens: [Token], at: Size
   if stem != "dispose" and clauses.opens_statement(catalog, tokens, at) { return }
 
   // "Without bending, removing or discarding it" is one list.
-  is_listed = previous != "," or tokens[at..].any(token => token.key == "or")
-  if is_listed and tokens[..at].any(token => token.key is "without" | "before" | "than") { return }
+  is_set_aside = tokens[..at].any(token => token.key is "without" | "before" | "than")
+  if is_set_aside and (previous != "," or tokens[at..].any(token => token.key == "or")) { return }
 
-  var plain = copy tokens
-  plain[at].key = stem
-  (commands, verbs_end) = clauses.read_commands(catalog, plain, at)
-  (objects, end) = phrases.read_objects(catalog, plain, verbs_end, @recent)
-  (verb, _) = clauses.meanings_of(commands, clauses.particle_after(plain, end))[0]
+  (command, verb_end) = clauses.read_command(tokens, at, stem)
+  (objects, end) = phrases.read_objects(catalog, tokens, verb_end, @recent)
+  verb = verbs.meaning(stem, command.particle else clauses.particle_after(tokens, end))
   if verb.takes_away() { @doubt(verb, objects) }
 }
 
