@@ -1,9 +1,9 @@
 # Notes
 
 ## Open questions
-- Should "Drain the oil by removing the drain plug", or "… after removing the drain plug", be flagged
-  while the plug is fitted? It stays fitted with no flag (rule 8). A flag would also hit a statement
-  such as "The seal is reached by removing the cover".
+- Should "Drain the oil by removing the drain plug", or "… after removing the drain plug", be
+  flagged while the plug is fitted? It stays fitted with no flag (rule 8). A flag would also hit a
+  statement such as "The seal is reached by removing the cover".
 - Should "To avoid having to remove the seal, …" move nothing? It isn't a command to avoid
   something, so "to remove the seal" is still carried out.
 
