@@ -1,11 +1,10 @@
 # Notes
 
 ## Open questions
-- Should "Drain the oil by removing the drain plug", or "… after removing the drain plug", be
-  flagged while the plug is fitted? It stays fitted with no flag (rule 8). A flag would also hit a
-  statement such as "The seal is reached by removing the cover".
-- Should "To avoid having to remove the seal, …" move nothing? It isn't a command to avoid
-  something, so "to remove the seal" is still carried out.
+- May a fluid's drain be listed under `held by` too? It's accepted, and only counts as the drain,
+  since otherwise the fluid could never be drained without a flag.
+- Is a prohibition "a command" for "after removing"? It's taken not to be, so "After removing the
+  cover, do not touch the seal" has no flag, even with the cover on.
 
 ## Rules that must always hold
 1. No piece appears or vanishes. For each part, the numbers fitted, on the bench and discarded add
@@ -22,6 +21,10 @@
    lines.
 10. Checking a part never fits it.
 11. A new piece is ordered once, however often it's tried in place.
+12. Finished instructions never spill a fluid. Nothing that holds one comes off while it's full, and
+    none is poured into a machine that would leak.
+13. Finished instructions end with every fluid full, and order exactly what they pour in.
+14. A draft has no flag.
 
 ## Other rules
 - A step that reaches through something, or is out of order, is flagged and still takes place, so
@@ -90,7 +93,10 @@
 - Where there are both new pieces and old ones, "it" and "them" are those that have just moved, and
   "the other" is an old one. If nothing says which, a new one is removed or refitted first, and an
   old one is discarded or replaced first.
-- "To remove …," and "before you remove …" move nothing. "In order to remove …," moves it.
+- "To remove …," and "before you remove …" move nothing. "In order to remove …," moves it. "To avoid
+  having to remove …" moves nothing, wherever it is in the sentence.
+- In a sentence with a command, "by removing" or "after removing" a part that's all fitted is
+  flagged, and moves nothing. There's no flag if the sentence itself has just put the part back.
 - A command after a comma ends a prohibition ("Do not reuse the seal, fit a new one"), unless the
   list goes on to "or" and another verb. "Do not forget to …" is a command, and the "not" in a
   condition ("If it does not turn, …") only reaches to the comma or the next command.
@@ -115,10 +121,15 @@
   from the machine at that point, and is refused while a step above it is flagged. Text that's
   already in the section is replaced only after a question, and undo brings it back. Deeper headings
   belong to the section, which ends at a heading of its own level or higher.
-- A draft refits the last part that came off first, and discards old pieces that it can't use.
-- Instructions can only be finished with every part fitted and the bench clear. Each line becomes one
-  numbered step. They replace their file, unless that's the parts file or the procedure, even one
-  that doesn't exist yet. Only a symbolic link to such a missing file isn't recognized.
+- A draft refits the last part that came off first, and discards old pieces that it can't use. The
+  fillers of empty fluids wait. Then, for each empty fluid in the file's order, it removes the filler
+  if that's on, fills, and puts back the filler or a new one. It does so even if no part is off.
+- Instructions can only be finished with every part fitted, the bench clear and every fluid full.
+  Each line becomes one numbered step. They replace their file, unless that's the parts file or the
+  procedure, even one that doesn't exist yet. Only a symbolic link to such a missing file isn't
+  recognized.
+- After the parts, the order list has each fluid that's filled, in the file's order, with its exact
+  total and no trailing zeros.
 - The procedure is saved every second and at exit. If another program has changed it, it's only
   overwritten on request. If it can't be saved at exit, it's printed and the exit code is 1.
 - Ctrl-S looks at the file even if nothing has been typed, and creates it again if it's gone.
@@ -126,3 +137,13 @@
 - A procedure with CR LF line endings keeps them. A byte order mark is dropped.
 - The parts file is read once, at the start. A mistake in it, such as parts that block each other in
   a circle, stops the program with the line's number.
+
+## Fluids
+- A fluid starts full, and empties when any piece of its drain comes off, whatever the verb.
+- While it's full, "Drain the oil" is flagged, and so is taking off a piece that holds it. The flag
+  names the drain, and the fluid is then empty.
+- Filling is flagged, but takes place, if a piece that drains or holds the fluid is off, if its
+  filler is on, or if the step gives another number or unit. Filling a full one is flagged, and does
+  nothing. So is replacing, renewing or changing one. Other talk of it reads as if it were untracked.
+- A filler is a single piece that nothing blocks, with no other role for any fluid. So two fluids
+  can't share one, but they can share a drain.
