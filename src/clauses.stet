@@ -69,7 +69,7 @@ fn has_own_object(catalog: Catalog, tokens: [Token], at: Size) -> Bool {
 
   // The number in "a tight fit 6205 bearing" isn't a count.
   is_label = key_at(tokens, name_start - 1).to_int() is some(number) and number != 1
-  if meaning is :untracked or (meaning is :singular(_) and is_label) { return false }
+  if not meaning.is_part() or (meaning is :singular(_) and is_label) { return false }
   name_start > start
     or verbs.meaning_with_particle(word, key_at(tokens, name_start + size)) is not none
 }

@@ -1,6 +1,7 @@
-// The parts file, which says what a machine is made of, what blocks access to what, and which
-// pieces have to be replaced.
+// The parts file, which says what a machine is made of, what blocks access to what, which pieces
+// have to be replaced, and what fluids it holds.
 import unicode
+import ./amounts { Amount }
 import ./words { Token }
 
 pub type Count = Int where it >= 1
@@ -35,12 +36,31 @@ spec fn is_over_its_parts(cover: Part, parts: [Part]) -> Bool {
   every inner in cover.beneath { inner < parts.size and cover.depth < parts[inner].depth }
 }
 
-// What a name stands for. `untracked` is for things such as oil, which aren't counted.
-pub type Meaning = singular(Size) | plural(Size) | untracked
+// A fluid is known by its position in the catalog too.
+pub data Fluid {
+  name: Text,
+  amount: Amount,
+  // The part that lets it out, and the others that keep it in.
+  drain: Size,
+  holders: List<Size> = [],
+  filler: Size? = none,
+  order_number: Text = "",
+  // Added to the drafted sentence that fills it, such as a grade.
+  filling_note: Text = "",
+}
+
+// Whether the fluid runs out if a piece of this part is off.
+pub fn Fluid.is_kept_in_by(self, part: Size) -> Bool { part == @drain or @holders.has(part) }
+
+// What a name stands for. `untracked` is for things such as sealant, which aren't counted.
+pub type Meaning = singular(Size) | plural(Size) | fluid(Size) | untracked
+
+pub fn Meaning.is_part(self) -> Bool { self is :singular(_) | :plural(_) }
 
 pub type Catalog {
   pub readonly title: Text = "",
   pub readonly parts: List<Part> = [],
+  pub readonly fluids: List<Fluid> = [],
   names: Map<Text, Meaning> = Map(),
   most_words: Size = 0,
   last_words: Set<Text> = Set(),
@@ -87,20 +107,28 @@ pub fn parse(text: Str) -> Catalog {
     fail Mistake { line_number: 1, message: "there's no line such as `part: seal`" }
   }
 
-  // The first group is about the whole machine, and each of the others is about one part.
+  // The first group is about the whole machine, and each of the others is about a part or a fluid.
   var groups: List<List<Field>> = [[]]
   for field in fields {
-    if field.key == "part" { groups.push([]) }
+    if field.key is "part" | "fluid" { groups.push([]) }
     groups[groups.size - 1].push(field)
   }
 
-  var catalog = Catalog {}
+  var catalog = Catalog {}, part_groups = List<[Field]>(), fluid_groups = List<[Field]>()
   for field in groups[0] { catalog.read_header(field) }
-  for group in groups[1..] { catalog.add_part(group) }
+  for group in groups[1..] {
+    if group[0].key == "part" {
+      catalog.add_part(group)
+      part_groups.push(group)
+    } else {
+      catalog.add_name(group[0].value, :fluid(fluid_groups.size), group[0])
+      fluid_groups.push(group)
+    }
+  }
 
-  // A part may block one that's listed after it, so these are read once every name is known.
+  // A line may name a part that's listed after it, so these are read once every name is known.
   var linked = copy catalog.parts
-  for id, group in groups[1..] {
+  for id, group in part_groups {
     for field in group {
       if field.key == "blocks" { linked[id].add_blocks(field, catalog) }
     }
@@ -108,10 +136,17 @@ pub fn parse(text: Str) -> Catalog {
 
   blocker_counts = measure_depths(edit linked)
   if find_cycle(linked, blocker_counts) is some(id) {
-    fail groups[id + 1][0].mistake("the {linked[id].name} ends up blocking itself")
+    fail part_groups[id][0].mistake("the {linked[id].name} ends up blocking itself")
   }
 
-  Catalog { ..catalog, parts: linked }
+  fluids = fluid_groups.map(group => catalog.read_fluid(group))
+  for id, group in fluid_groups {
+    if filler_problem(id, fluids, linked) is some(problem) {
+      fail required(group, "filler").mistake(problem)
+    }
+  }
+
+  Catalog { ..catalog, parts: linked, fluids }
 }
 
 fn read_fields(text: Str) -> List<Field> {
@@ -208,16 +243,81 @@ fn Catalog.add_name(edit self, name: Str, meaning: Meaning, field: Field) {
   if @names.has(key) { fail field.mistake("the name `{name}` is used twice") }
   @names[key] = meaning
   @most_words = max(@most_words, phrase.size)
-  if meaning is not :untracked { @last_words.add(phrase[phrase.size - 1].key) }
+  if meaning.is_part() { @last_words.add(phrase[phrase.size - 1].key) }
 }
 
 fn Part.add_blocks(edit self, field: Field, catalog: Catalog) {
-  for name in field.items() {
-    match catalog.names.get(name_key(name)) {
-      some(:singular(other)) | some(:plural(other)) => @beneath.push_unique(other)
-      else => fail field.mistake("no part is called `{name}`")
+  for name in field.items() { @beneath.push_unique(catalog.part_called(name, field)) }
+}
+
+fn Catalog.part_called(self, name: Str, field: Field) -> Size {
+  match @names.get(name_key(name)) {
+    some(:singular(id)) | some(:plural(id)) => id
+    else => fail field.mistake("no part is called `{name}`")
+  }
+}
+
+fn Catalog.read_fluid(self, group: [Field]) -> Fluid {
+  name = group[0].value
+  var seen = Set<Text>()
+  for field in group[1..] {
+    if field.key is not "amount" | "drain" | "held by" | "filler" | "number" | "note" {
+      fail field.mistake("a fluid has `amount`, `drain`, `held by`, `filler`, `number` and `note`")
+    }
+
+    if seen.has(field.key) and field.key != "held by" {
+      fail field.mistake("`{field.key}` is given twice for the {name}")
+    }
+
+    seen.add(field.key)
+  }
+
+  (amount, drain) = (required(group, "amount"), required(group, "drain"))
+  var fluid = Fluid {
+    name,
+    amount: Amount.read(amount.value) else fail amount.mistake(
+      "an amount is a number above zero, with up to three decimals, and a unit, as in `1.8 L`"
+    ),
+    drain: @part_called(drain.value, drain),
+  }
+
+  for field in group[1..] {
+    match field.key {
+      "held by" => for item in field.items() {
+        holder = @part_called(item, field)
+        if not fluid.is_kept_in_by(holder) { fluid.holders.push(holder) }
+      }
+      "filler" => fluid.filler = @part_called(field.value, field)
+      "number" => fluid.order_number = field.value
+      "note" => fluid.filling_note = field.value
+      else => {}
     }
   }
+
+  fluid
+}
+
+fn required(group: [Field], key: Str) -> read Field {
+  group.first_where(field => field.key == key)
+    else fail group[0].mistake("the {group[0].value} has no `{key}` line")
+}
+
+// A draft has to be able to take a filler off a whole machine, and spill nothing by that.
+fn filler_problem(id: Size, fluids: [Fluid], parts: [Part]) -> Text? {
+  filler = try fluids[id].filler
+  name = parts[filler].name
+  if parts[filler].quantity != 1 { return "a filler has to be a single piece" }
+  if parts.first_where(part => part.beneath.has(filler)) is some(cover) {
+    return "the {name} can't be a filler, since the {cover.name} blocks it"
+  }
+
+  for other, fluid in fluids {
+    if fluid.is_kept_in_by(filler) or (other < id and fluid.filler == filler) {
+      return "the {name} can't be a filler, since it has another role for the {fluid.name}"
+    }
+  }
+
+  none
 }
 
 // Peels off the parts from the outside in, and sets their depths. Returns how many blockers each

@@ -1,3 +1,5 @@
+import ./samples { oiled_file }
+
 fn mistake_in(text: Str) -> Text {
   _ = parse(text) catch e { return "{e.line_number}: {e.message}" }
   "no mistake"
@@ -117,4 +119,117 @@ test "what blocks what is read as it's written, and only a circle is refused" (
       expect part.beneath.has(inner) == links.has((Slot(outer), Slot(inner)))
     }
   }
+}
+
+test "a fluid may be listed anywhere among the parts, and needs only an amount and a drain" {
+  catalog = parse("""
+    fluid: gear oil
+      held by: Lids, tap
+      amount: 1.250 L
+      drain: tap
+      held by: pan, lid
+      filler: cap
+      number: G-1
+      note: SAE 90
+    part: tap
+    part: lid
+    fluid: water
+      drain: tap
+      amount: 300 ml
+    part: cap
+      blocks: pan
+    part: pan
+    """)
+
+  expect catalog.parts.map(part => part.beneath.size) == [0, 0, 1, 0]
+  expect catalog.name_at(words.tokens("water")) == (:fluid(1), 1)
+  expect catalog.fluids == [
+    Fluid {
+      name: "gear oil",
+      amount: Amount { number: 1.25, unit: "L" },
+      drain: 0,
+      holders: [1, 3],
+      filler: 2,
+      order_number: "G-1",
+      filling_note: "SAE 90",
+    },
+    Fluid { name: "water", amount: Amount { number: 300, unit: "ml" }, drain: 0 },
+  ]
+}
+
+// Returns the line that's blamed, and why, once a piece of the gearbox with oil is rewritten.
+fn blamed(written: Str, instead: Str) -> Text {
+  text = oiled_file.replace(written, instead)
+  _ = parse(text) catch e {
+    return "{text.lines()[e.line_number - 1].trim()} | {e.message}"
+  }
+
+  "no mistake"
+}
+
+test "an amount is a number above zero, with up to three decimals, and one word" {
+  wrong = each(
+    "0 L",
+    "1.8",
+    "1.8125 L",
+    "1.8000 L",
+    "0.000 L",
+    "-1 L",
+    "+1 L",
+    "1e3 L",
+    "1,8 L",
+    "1.2.3 L",
+    ". L",
+    "L",
+    "1.8L",
+    "2 fl oz",
+    "2 3",
+    "2 %",
+    "2 L.",
+    "2 (L)",
+    "2 L(x)",
+    "99999999999999999999 L",
+  )
+
+  expect blamed("1.8 L", wrong).starts_with("amount: {wrong} | an amount is a number above zero")
+  expect blamed("1.8 L", each("0.001 L", "12 quarts", "5  cm³", "2\tfl.oz")) == "no mistake"
+}
+
+test "a mistake in a fluid is reported with its line" {
+  expect blamed("drain: drain plug", "") == "fluid: oil | the oil has no `drain` line"
+  expect blamed("amount: 1.8 L", "") == "fluid: oil | the oil has no `amount` line"
+  expect blamed("drain: drain plug", "drain: tap") == "drain: tap | no part is called `tap`"
+  expect blamed("by: cover,", "by: oil,") == "held by: oil, cover screw | no part is called `oil`"
+  expect blamed("filler: filler plug", "filler: cap") == "filler: cap | no part is called `cap`"
+  expect blamed("untracked: ", "untracked: oil, ") == "fluid: oil | the name `oil` is used twice"
+  expect blamed("fluid: oil", "fluid: keys") == "fluid: keys | the name `keys` is used twice"
+  expect blamed("note: ISO VG 220", "amount: 2 L")
+    == "amount: 2 L | `amount` is given twice for the oil"
+  expect blamed("note: ISO VG 220", "blocks: key").starts_with("blocks: key | a fluid has `amount`")
+  expect mistake_in("fluid: oil\namount: 1 L\ndrain: nut\npart: nut\nblocks: nut")
+    == "4: the nut ends up blocking itself"
+}
+
+test "a filler is a single piece that nothing blocks, with no other role for any fluid" {
+  expect blamed("filler: filler plug", "filler: key")
+    == "filler: key | the key can't be a filler, since the output gear blocks it"
+  expect blamed("note: 15 Nm", "quantity: 2")
+    == "filler: filler plug | a filler has to be a single piece"
+  expect blamed("filler: filler plug", "filler: drain plug")
+    == "filler: drain plug | the drain plug can't be a filler, since it has another role for the oil"
+
+  role = each(
+    "drain: filler plug",
+    "drain: key\nheld by: filler plug",
+    "drain: key\nfiller: filler plug",
+  )
+  water = "fluid: water\namount: 1 L\n{role}\n"
+  for (written, instead) in [("fluid: oil", "{water}fluid: oil"), ("VG 220", "VG 220\n{water}")] {
+    expect blamed(written, instead).starts_with("filler: filler plug | the filler plug can't be")
+  }
+}
+
+test "no fluid makes the reader panic" (name: Text, amount: Text, part: Text) {
+  _ = mistake_in("part: tap\nfluid: {name}\namount: {amount}\ndrain: tap\nfiller: {part}")
+  _ = mistake_in("part: tap\nfluid: oil\namount: 1 {amount}\ndrain: {part}")
 }

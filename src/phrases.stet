@@ -249,7 +249,7 @@ pub fn unlisted_name_end(catalog: Catalog, tokens: [Token], start: Size) -> Size
   end = phrase_end(tokens, start)
   if end == start or verbs.plain_meaning(tokens[start].key) is not none { return none }
   for at in start..end {
-    is_untracked = catalog.name_at(tokens[at..end]) is some((:untracked, _))
+    is_untracked = catalog.name_at(tokens[at..end]) is some((:untracked | :fluid(_), _))
     if is_untracked or clauses.is_command(catalog, tokens, at) { return none }
     if not could_be_in_name(tokens[at].key) { return none }
   }
@@ -349,7 +349,7 @@ fn described_name(catalog: Catalog, tokens: [Token], first: Size) -> Size? {
   var at = first
   while not is_phrase_end(tokens, at) and not clauses.is_command(catalog, tokens, at) {
     match catalog.name_or_possessive_at(tokens[at..]) {
-      some((:untracked, size)) => at += size
+      some((:untracked | :fluid(_), size)) => at += size
       some(_) => return at
       none if tokens[at].key == "spare" => break
       none if could_be_in_name(tokens[at].key) => at += 1

@@ -28,3 +28,13 @@ pub fn gearbox() -> Catalog { parts.parse(gearbox_file.utf8_lossy()) }
 pub fn gearbox_with_untracked(name: Str) -> Catalog {
   parts.parse("untracked: {name}\n{gearbox_file.utf8_lossy()}")
 }
+
+pub const oiled_file: Str = embed "../examples/oiled-gearbox.parts"
+
+pub fn oiled() -> Catalog { parts.parse(oiled_file) }
+
+// The gearbox with oil, with one piece of its file rewritten.
+pub fn oiled_with(written: Str, instead: Str) -> Catalog {
+  expect oiled_file.contains(written)
+  parts.parse(oiled_file.replace(written, instead))
+}
