@@ -37,8 +37,10 @@ pub fn write(catalog: Catalog, procedure: Str) -> Draft {
 
   // What's proved of the moves only holds for the text if that reads back as the same ones.
   drafted = Review.new(catalog, procedure[..start] + text)
-  read_back = drafted.steps[removal.steps.size..].flat_map(step => step.moves)
-  if drafted.flagged_count() > 0 or read_back != moves { fail Refusal.ambiguous_names }
+  read_back = drafted.steps[removal.steps.size..].flat_map(step => step.events)
+  if drafted.flagged_count() > 0 or read_back != moves.map(move => machine.Event.move(move)) {
+    fail Refusal.ambiguous_names
+  }
 
   Draft { start, end, text }
 }

@@ -1,6 +1,6 @@
-// Where every piece is, and what each kind of step does to that. This module knows nothing about
-// sentences or the screen.
-import ./parts { Count, Part }
+// Where every piece is, whether each fluid is in, and what each kind of step does to that. This
+// module knows nothing about sentences or the screen.
+import ./parts { Count, Fluid, Part }
 
 // Where the pieces of one part are. `replacements` counts the new ones that have been brought in.
 pub data Tally {
@@ -22,6 +22,11 @@ pub spec fn pieces_moved(moves: [Move], id: Int, action: Action) -> Int {
   moves.sum(move => if move.part == id and move.action == action { move.count } else { 0 })
 }
 
+pub data Level { is_full: Bool = true }
+
+// What takes place in a step: some pieces move, or a fluid runs out.
+pub type Event = move(Move) | drain(Size)
+
 // Why a move can't happen at all. Such a move changes nothing.
 pub type Shortage = too_few_fitted | too_few_on_bench | no_room | too_many_to_count
 
@@ -32,15 +37,18 @@ pub type Fault =
   | blocked_by(Size)  // That part is still fitted, and is in the way.
   | covers(Size)      // That part lies beneath, and isn't all back yet.
   | needs_new
+  | spills(Size)  // The part holds that fluid, which is still in.
 
 pub type Machine {
   pub readonly parts: Frozen<List<Part>>,
   pub readonly tallies: List<Tally>,
-  // True as long as no move has had a fault.
+  pub readonly fluids: Frozen<List<Fluid>>,
+  pub readonly levels: List<Level>,
+  // True as long as nothing has had a fault.
   pub readonly is_in_order: Bool = true,
   removals: Int = 0,
 }
-  claim @tallies.size == @parts.size
+  claim @tallies.size == @parts.size and @levels.size == @fluids.size
   // No piece appears or vanishes.
   claim every id, tally in @tallies {
     tally.fitted + tally.on_bench + tally.discarded == @parts[id].quantity + tally.replacements
@@ -63,12 +71,13 @@ pub type Machine {
     }
   }
 
-pub fn Machine.new(take parts: List<Part>) -> Machine {
+pub fn Machine.new(take parts: List<Part>, take fluids: List<Fluid> = []) -> Machine {
   claim result.is_in_order and result.parts.value == old parts
   claim every id, tally in result.tallies { tally == Tally { fitted: result.parts[id].quantity } }
 
   tallies = parts.map(part => Tally { fitted: part.quantity })
-  Machine { parts: Frozen.of(parts), tallies }
+  levels = List.filled(fluids.size, Level {})
+  Machine { parts: Frozen.of(parts), tallies, fluids: Frozen.of(fluids), levels }
 }
 
 // How many pieces of a part have yet to be fitted.
@@ -102,6 +111,12 @@ spec fn Machine.is_possible(self, move: Move) -> Bool {
   }
 }
 
+// Whether a move takes off a piece that a full fluid is held by.
+spec fn Machine.would_spill(self, move: Move) -> Bool {
+  move.action == :remove
+    and any id in 0..@fluids.size { @levels[id].is_full and @fluids[id].holders.has(move.part) }
+}
+
 spec fn Machine.is_sound(self, move: Move) -> Bool {
   part = @parts[move.part]
   tally = @tallies[move.part]
@@ -109,7 +124,8 @@ spec fn Machine.is_sound(self, move: Move) -> Bool {
     and not @is_buried(move.part)
     and not @has_gap_beneath(move.part)
   match move.action {
-    :remove | :reach => move.count <= tally.fitted and not @is_buried(move.part)
+    :remove | :reach =>
+      move.count <= tally.fitted and not @is_buried(move.part) and not @would_spill(move)
     :discard => move.count <= tally.on_bench
     :refit => can_fit and move.count <= tally.on_bench and not part.is_single_use
     :fit_new => can_fit and part.quantity + tally.replacements + move.count <= Int.max_value()
@@ -176,6 +192,7 @@ pub fn Machine.apply(edit self, move: Move) -> Fault? {
 
   fault = @fault(move)
   if fault is not none { @is_in_order = false }
+  for id in @emptied_by(move) { @levels[id].is_full = false }
 
   edit tally = @tallies[move.part]
   match move.action {
@@ -218,6 +235,7 @@ fn Machine.shortage(self, move: Move) -> Shortage? {
 fn Machine.fault(self, move: Move) -> Fault? {
   if move.action == :discard { return none }
   if @fitted_cover(move.part) is some(cover) { return :blocked_by(cover) }
+  if @spilled_by(move).first() is some(id) { return :spills(id) }
   if move.action is :remove | :reach { return none }
 
   part = @parts[move.part]
@@ -232,4 +250,28 @@ pub fn Machine.fitted_cover(self, id: Size) -> Size? {
   }
 
   none
+}
+
+// Returns the fluids that would run out if this move took place.
+pub fn Machine.emptied_by(self, move: Move) -> List<Size> {
+  var found = List<Size>()
+  if move.action != :remove { return found }
+  for id, fluid in @fluids.value {
+    if @levels[id].is_full and fluid.is_kept_in_by(move.part) { found.push(id) }
+  }
+
+  found
+}
+
+// Returns those that wouldn't run out through their drain.
+pub fn Machine.spilled_by(self, move: Move) -> List<Size> {
+  @emptied_by(move).filter(id => @fluids[id].holders.has(move.part))
+}
+
+// Carries out an event whose faults are of no interest.
+pub fn Machine.replay(edit self, event: Event) {
+  match event {
+    :move(move) => _ = @apply(move)
+    :drain(id) => @levels[id].is_full = false
+  }
 }

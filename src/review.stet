@@ -1,13 +1,13 @@
 // Plays a procedure on the machine, sentence by sentence, and flags the steps that are wrong.
 import ./ages { Ages, Pick }
-import ./machine { Action, Fault, Machine, Move, pieces_moved }
+import ./machine { Action, Event, Fault, Machine, Move }
 import ./parts { Catalog, Count, Part, is_layered }
 import ./phrases { Target }
 import ./sentences { Instruction, Sentence }
 import ./verbs { Verb }
 
-// A sentence, the moves that took place in it, and what's wrong with it.
-pub data Step { sentence: Sentence, moves: List<Move> = [], flags: List<Text> = [] }
+// A sentence, what took place in it, and what's wrong with it.
+pub data Step { sentence: Sentence, events: List<Event> = [], flags: List<Text> = [] }
 
 pub type Review {
   pub readonly steps: List<Step>,
@@ -20,8 +20,13 @@ pub type Review {
   // The replacements are just the new pieces that the steps fit.
   claim every id, tally in @end.tallies { tally.replacements == new_pieces_in(@steps, id) }
 
-pub spec fn new_pieces_in(steps: [Step], id: Int) -> Int {
-  steps.sum(step => pieces_moved(step.moves, id, :fit_new))
+pub spec fn new_pieces_in(steps: [Step], id: Int) -> Int { steps.sum(step => step.new_pieces(id)) }
+
+spec fn Step.new_pieces(self, id: Int) -> Int {
+  @events.sum(event => match event {
+    :move(move) if move.part == id and move.action == :fit_new => move.count
+    else => 0
+  })
 }
 
 // Whether a step has gained a flag for any fault since `earlier`, and a move for each new piece.
@@ -31,14 +36,14 @@ spec fn Step.accounts_for(self, current: Machine, earlier: Step, before: Machine
     and (current.is_in_order == before.is_in_order or not @flags.is_empty())
     and every id, tally in current.tallies {
       tally.replacements - before.tallies[id].replacements
-        == pieces_moved(@moves, id, :fit_new) - pieces_moved(earlier.moves, id, :fit_new)
+        == @new_pieces(id) - earlier.new_pieces(id)
     }
 }
 
 pub fn Review.new(catalog: Catalog, procedure: Str) -> Review {
   claim result.end.parts.value == catalog.parts
 
-  start = Machine.new(catalog.parts)
+  start = Machine.new(catalog.parts, catalog.fluids)
   var end = copy start, ages = Ages.new(catalog.parts), steps = List<Step>()
   for sentence in sentences.read(catalog, procedure) {
     var step = Step { sentence }
@@ -63,7 +68,7 @@ pub fn Review.steps_up_to(self, offset: Size) -> Size {
 pub fn Review.machine_after(self, step_count: Size) -> Machine {
   var replayed = copy @start
   for step in @steps[..step_count] {
-    for move in step.moves { _ = replayed.apply(move) }
+    for event in step.events { replayed.replay(event) }
   }
 
   replayed
@@ -199,6 +204,7 @@ fn Step.make(edit self, moves: [Move], pick: Pick, edit current: Machine, edit a
   for at, move in moves {
     invariant @accounts_for(current, old self, old current)
 
+    (emptied, spilled) = (current.emptied_by(move), current.spilled_by(move))
     fault = current.apply(move)
     if fault is some(found) { @flags.push_unique(explain(found, move, current)) }
     if fault is some(:impossible(_)) {
@@ -206,7 +212,10 @@ fn Step.make(edit self, moves: [Move], pick: Pick, edit current: Machine, edit a
       return false
     }
 
-    @moves.push(move)
+    // A move has one fault at most, but may spill several fluids, and be out of reach as well.
+    for id in spilled { @flags.push_unique(explain(:spills(id), move, current)) }
+    @events.push(:move(move))
+    for id in emptied { @events.push(:drain(id)) }
   }
 
   ages.follow(moves, pick)
@@ -302,6 +311,7 @@ fn explain(fault: Fault, move: Move, current: Machine) -> Text {
       "Too early for the {name}: {missing} still to be fitted beneath."
     }
     :needs_new => "A used {part.name} can't go back. Fit a new one."
+    :spills(id) => "The {current.fluids[id].name} would spill: {how_to_drain(current, id)}."
     :impossible(:too_many_to_count) => "That's more {part.plural} than can be counted."
     :impossible(:too_few_fitted) => only(tally.fitted, part, "fitted")
     :impossible(:no_room) if tally.fitted == part.quantity =>
@@ -311,6 +321,10 @@ fn explain(fault: Fault, move: Move, current: Machine) -> Text {
       "{only(tally.on_bench, part, "on the bench")} What was discarded needs a new one."
     :impossible(:too_few_on_bench) => only(tally.on_bench, part, "on the bench")
   }
+}
+
+fn how_to_drain(current: Machine, id: Size) -> Text {
+  "remove the {current.parts[current.fluids[id].drain].name} first"
 }
 
 fn only(count: Int, part: Part, place: Str, age: Str = "") -> Text {

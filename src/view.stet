@@ -3,7 +3,7 @@ import extra/term_ui as ui
 import extra/tui { Style }
 import ./app { App }
 import ./finishing { Output }
-import ./machine { Machine, Move, Tally }
+import ./machine { Event, Machine, Move, Tally }
 import ./reference
 import ./saving { Saving }
 import ./text_pane { flag_style, muted }
@@ -70,6 +70,10 @@ fn status_line(app: App, saving: Saving) {
 
 fn bench(current: Machine) {
   if current.tallies.all(tally => tally.on_bench == 0) { ui.label("Nothing", style: muted) }
+  for id, level in current.levels {
+    if level.is_full { continue }
+    ui.text("The {current.fluids[id].name} is empty", style: Style { color: :yellow })
+  }
 
   // The latest come first, in case there's no room for them all.
   ids = List
@@ -104,15 +108,24 @@ fn pieces(current: Machine, id: Int, count: Int) -> Text {
 fn current_sentence(app: App) {
   step = app.current_step() else return
   if not step.flags.is_empty() {
-    ui.text(step.flags.join(" "), style: flag_style)
-  } else if step.moves.is_empty() {
+    flows = step.events.filter(event => event is not :move(_))
+    lines = step.flags + flows.map(event => describe(event, app.review.end))
+    ui.text(lines.join(" "), style: flag_style)
+  } else if step.events.is_empty() {
     ui.label("No part moves.", style: muted)
   } else {
-    ui.text(step.moves.map(move => describe(move, app.review.end)).join(" "))
+    ui.text(step.events.map(event => describe(event, app.review.end)).join(" "))
   }
 }
 
-fn describe(move: Move, current: Machine) -> Text {
+fn describe(event: Event, current: Machine) -> Text {
+  match event {
+    :move(move) => describe_move(move, current)
+    :drain(id) => "The {current.fluids[id].name} is drained."
+  }
+}
+
+fn describe_move(move: Move, current: Machine) -> Text {
   journey = match move.action {
     :remove => "machine → bench"
     :discard => "bench → bin"

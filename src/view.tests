@@ -3,7 +3,7 @@ import io
 import system { FakeDisk }
 import ./document { Document }
 import ./review
-import ./samples { housing, opening }
+import ./samples { housing, oiled, opening }
 
 with Fs, Disk, FileInfo, FileControl = FakeDisk.new()
 
@@ -214,4 +214,19 @@ test "a draft replaces the subsections of the reassembly too, after the usual qu
   expect desk.app.review.flagged_count() == 0
   _ = desk.press("\x1a")
   expect desk.app.text == written
+}
+
+fn oiled_desk(procedure: Str) -> Desk {
+  Desk { ..Desk.new("", (80, 24)), app: App.new(oiled(), procedure) }
+}
+
+test "the bench names a fluid that's empty at the caret, and the sentence says what emptied it" {
+  var desk = oiled_desk("Wait.\nRemove the drain plug.\nRefit the drain plug.")
+  expect not desk.press("").contains("oil")
+  drained = desk.press(down)
+  expect drained.contains("1 drain plug: machine → bench. The oil is drained.")
+  expect drained.contains("│ The oil is empty")
+  closed = desk.press(down)
+  expect closed.contains("│ The oil is empty") and not closed.contains("drained")
+  expect oiled_desk("Remove a cover screw.").press("").contains("plug first. The oil is drained.")
 }

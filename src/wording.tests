@@ -15,7 +15,9 @@ fn outcome(steps: Str, before: Str = "") -> Text {
   catalog = gearbox()
   skipped = Review.new(catalog, before).steps.size
   read = Review.new(catalog, "{before}\n{steps}").steps
-  moves = read[skipped..].flat_map(step => step.moves).filter(move => move.action != :reach)
+  moves = read[skipped..]
+    .flat_map(step => step.events)
+    .filter_map(event => if event is :move(move) and move.action != :reach { move } else { none })
   moved = moves.map(move => "{move.action} {move.count} {catalog.parts[move.part].name}")
   (moved + read.flat_map(step => step.flags)).join(", ")
 }
@@ -1492,7 +1494,7 @@ test "a sentence can't be finished with a break in it, and its second line moves
     if words[at] is "Étirez," | "Then" | "never" { continue }
     procedure = "{opened}{upper}\n{lower}"
     step = Review.new(gearbox(), procedure).steps.last() else panic("there's no step")
-    expect (lower, step.moves, step.flags) == (lower, [], [line_is_broken])
+    expect (lower, step.events, step.flags) == (lower, [], [line_is_broken])
     expect procedure[step.sentence.start..step.sentence.end] == lower.trim()
     expect instructions.write(gearbox(), procedure) fails :flagged(_)
   }
