@@ -1,6 +1,7 @@
 // Finds where the commands in a sentence start, and reads their verbs and particles.
 import ./parts { Catalog }
 import ./phrases { Object }
+import ./pouring
 import ./verbs { Verb }
 import ./words { Token, key_at }
 
@@ -11,12 +12,20 @@ pub fn starts_clause(tokens: [Token], at: Size) -> Bool {
     or phrases.is_adverb(previous.key)
 }
 
+// "Drain" and the like are only known where there's a fluid.
+pub fn is_known_verb(catalog: Catalog, word: Str) -> Bool {
+  verbs.plain_meaning(word) is not none
+    or (not catalog.fluids.is_empty() and verbs.fluid_meaning(word) is not none)
+}
+
 // Tells a verb that gives an order from the same word in "the fit" or "before you remove it".
 pub fn is_command(catalog: Catalog, tokens: [Token], at: Size) -> Bool {
   if verbs.plain_meaning(tokens[at].key) is none and not is_binning(tokens, at) { return false }
   if is_listed_noun(tokens, at) or is_quality(catalog, tokens, at) { return false }
-  if is_container(catalog, tokens, at) { return false }
+  not is_container(catalog, tokens, at) and is_placed_as_command(catalog, tokens, at)
+}
 
+pub fn is_placed_as_command(catalog: Catalog, tokens: [Token], at: Size) -> Bool {
   if starts_clause(tokens, at) { return true }
   match tokens[at - 1].key {
     // "To remove the cover, ..." only says what the sentence is for.
@@ -210,6 +219,7 @@ pub fn opens_command(catalog: Catalog, tokens: [Token], at: Size) -> Bool {
     or phrases.is_determiner(key_at(tokens, end))
     or commands.any(command => verbs.meaning(command.word, command.particle else "") != :work_on)
     or (names_part and is_command(catalog, tokens, at) and catalog.name_at(tokens[at..]) is none)
+    or not pouring.read(catalog, tokens, at).is_empty()
 }
 
 fn has_particle(tokens: [Token], at: Size) -> Bool {

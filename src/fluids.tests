@@ -65,3 +65,82 @@ test "a fluid stays in if nothing comes off" {
   expect outcome("Remove five cover screws.") == "Only four cover screws are fitted."
   expect outcome("Remove the filler plug.") == "remove filler plug"
 }
+
+const not_drained = "drain oil, To drain the oil, remove the drain plug first."
+const no_steps = "Write the steps to drain the oil, and then to refill it."
+
+test "draining a full fluid is flagged, and empties it" {
+  step = each(
+    "Drain the oil.",
+    "2. Carefully drain off all the old gear oil into a tray.",
+    "Drain oil.",
+    "Drain and discard the oil.",
+    "If it is hot drain the oil slowly.",
+    "Use a pump to drain the oil.",
+  )
+
+  expect outcome(step) == not_drained
+  expect outcome(step, "Remove the drain plug.") == ""
+}
+
+test "a fluid is drained in its place among a sentence's steps" {
+  expect outcome("Remove the drain plug{each(" and", ", then", " to")} drain the oil.")
+    == "remove drain plug, drain oil"
+  expect outcome("Drain the oil and remove the cover screws.")
+    == "drain oil, remove cover screw, To drain the oil, remove the drain plug first."
+  expect outcome("Drain the water and the oil.", "Remove a tap.", with_water()) == not_drained
+}
+
+test "changing a fluid is flagged, and does nothing" {
+  verb = each("Change", "Replace", "Renew", "Check and replace", "If dirty, change")
+  object = each("the oil", "oil", "the old oil with fresh oil", "the oil and the sealant")
+  expect outcome("{verb} {object}.", each("", "Remove the drain plug.")) == no_steps
+}
+
+test "a fluid is noticed in a list of parts to replace" {
+  link = each(" and", ", then", " together with", " as well as")
+  expect outcome("Replace the filler plug{link} the oil.")
+    == "remove filler plug, discard filler plug, fit_new filler plug, {no_steps}"
+}
+
+test "other talk of a fluid reads as if it were untracked" {
+  step = each(
+    "Check the oil level.",
+    "Top up the oil.",
+    "Discard the old oil.",
+    "Remove the oil.",
+    "Let the oil drain.",
+    "Oil the seal.",
+    "Change the oil filter.",
+    "Replace the oil seal.",
+    "Replace the filler plug and oil the drain plug.",
+    "Replace the filler plug and oil all the cover screws.",
+    "Replace the filler plug and oil lightly.",
+    "Replace the filler plug if it leaks oil.",
+    "Replace the filler plug, and the oil will stay clean.",
+    "Drain the tray and check the oil.",
+    "Drain plug and oil may be hot.",
+    "To drain the oil, remove the filler plug.",
+    "Before you change the oil, warm it.",
+    "An oil change is due, and the drain oil is hot.",
+    "Fit new oil and filler plug.",
+  )
+
+  expect outcome(step) == outcome(step, "", untracked())
+}
+
+fn untracked() -> Catalog {
+  parts.parse("untracked: oil\n{samples.oiled_file.cut_text("fluid:").0}")
+}
+
+test "a prohibition or a remark does nothing to a fluid" {
+  opening = each("Do not", "Never", "Avoid trying to", "Caution:", "#")
+  deed = each("drain the oil", "drain or change the oil", "replace oil, or drain oil")
+  expect outcome("{opening} {deed}.") == ""
+  expect outcome("Neither drain nor change the oil. You can't drain or change the oil.") == ""
+}
+
+test "a prohibition hides no command about a fluid" {
+  link = each(",", ";", ", so", ", but")
+  expect outcome("Do not tilt the gearbox{link} drain oil into a tray.") == not_drained
+}

@@ -323,7 +323,7 @@ fn is_everyday_verb(word: Str) -> Bool {
 fn is_sequence_word(word: Str) -> Bool { word is "then" | "also" | "next" | "finally" | "lastly" }
 
 // Skips the words between two parts of a list, such as ", and then" or "and, if worn,".
-fn after_links(tokens: [Token], start: Size) -> Size {
+pub fn after_links(tokens: [Token], start: Size) -> Size {
   var at = start
   loop {
     word = key_at(tokens, at)

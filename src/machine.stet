@@ -268,10 +268,19 @@ pub fn Machine.spilled_by(self, move: Move) -> List<Size> {
   @emptied_by(move).filter(id => @fluids[id].holders.has(move.part))
 }
 
+// Only taking its drain off should empty a fluid. So this is a fault, and returns false, if the
+// fluid is still in.
+pub fn Machine.drain(edit self, id: Size) -> Bool {
+  if not @levels[id].is_full { return true }
+  @levels[id].is_full = false
+  @is_in_order = false
+  false
+}
+
 // Carries out an event whose faults are of no interest.
 pub fn Machine.replay(edit self, event: Event) {
   match event {
     :move(move) => _ = @apply(move)
-    :drain(id) => @levels[id].is_full = false
+    :drain(id) => _ = @drain(id)
   }
 }

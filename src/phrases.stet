@@ -148,7 +148,7 @@ fn is_trailing(word: Str) -> Bool {
 }
 
 // A part only moves if the phrase ends with its name. So "the cover plate" never moves the cover.
-fn is_phrase_end(tokens: [Token], at: Size) -> Bool {
+pub fn is_phrase_end(tokens: [Token], at: Size) -> Bool {
   var next = at
   while is_trailing(words.key_at(tokens, next)) { next += 1 }
   token = tokens.get(next) else return true

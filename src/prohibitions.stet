@@ -7,11 +7,11 @@ import ./words { Token, key_at }
 
 // Returns where the words that are denied end, if the word at `at` denies any.
 pub fn end_of(catalog: Catalog, tokens: [Token], at: Size) -> Size? {
-  is_warning = opens_warning(tokens, at)
-  if not is_warning and not denies_verb(tokens, at) { return none }
+  is_warning = opens_warning(catalog, tokens, at)
+  if not is_warning and not denies_verb(catalog, tokens, at) { return none }
 
   var limit = at + 1
-  while limit < tokens.size and not ends_warning(tokens, limit) { limit += 1 }
+  while limit < tokens.size and not ends_warning(catalog, tokens, limit) { limit += 1 }
   if tokens[at].key == "avoid" { return end_of_avoiding(catalog, tokens[..limit], at) }
   if is_warning and not is_after_if_you(tokens, at) {
     return end_of_warning(catalog, tokens[..limit], at)
@@ -29,15 +29,15 @@ pub fn end_of(catalog: Catalog, tokens: [Token], at: Size) -> Size? {
 }
 
 // As in "does not turn" or "never fully remove".
-fn denies_verb(tokens: [Token], at: Size) -> Bool {
+fn denies_verb(catalog: Catalog, tokens: [Token], at: Size) -> Bool {
   if key_at(tokens, at) is not "not" | "never" | "neither" { return false }
   next = key_at(tokens, at + 1)
   verb = if phrases.is_adverb(next) { key_at(tokens, at + 2) } else { next }
-  verbs.plain_meaning(verb) is not none
+  clauses.is_known_verb(catalog, verb)
 }
 
 // Whether this word tells the mechanic not to do something, whatever the verb.
-fn opens_warning(tokens: [Token], at: Size) -> Bool {
+fn opens_warning(catalog: Catalog, tokens: [Token], at: Size) -> Bool {
   (previous, next) = (key_at(tokens, at - 1), key_at(tokens, at + 1))
   if next is "forget" | "fail" | "omit" | "neglect" | "hesitate" { return false }
   match key_at(tokens, at) {
@@ -48,12 +48,12 @@ fn opens_warning(tokens: [Token], at: Size) -> Bool {
     "never" => clauses.starts_clause(tokens, at)
       or previous is "must" | "should"
       or next == "to"
-      or denies_verb(tokens, at)
+      or denies_verb(catalog, tokens, at)
     // "To avoid damage" and "that will avoid damage" aren't commands.
     "avoid" if previous == "to" => key_at(tokens, at - 2) is "care" | "careful" | "try" | "sure"
       | "remember" | "best" | "important"
     "avoid" => previous is not "not" | "you" | "will" | "would" | "can" | "may" | "help" | "helps"
-    "neither" => denies_verb(tokens, at)
+    "neither" => denies_verb(catalog, tokens, at)
     "no" => next is "need" | "account" | "circumstances"
     else => false
   }
@@ -75,10 +75,10 @@ fn is_after_if_you(tokens: [Token], at: Size) -> Bool {
   key_at(tokens, subject) == "you" and key_at(tokens, subject - 1) is "if" | "when" | "unless"
 }
 
-fn ends_warning(tokens: [Token], at: Size) -> Bool {
+fn ends_warning(catalog: Catalog, tokens: [Token], at: Size) -> Bool {
   tokens[at].key is ";" | "then" | "but"
-    or (tokens[at].key == "so" and verbs.plain_meaning(key_at(tokens, at + 1)) is not none)
-    or opens_warning(tokens, at)
+    or (tokens[at].key == "so" and clauses.is_known_verb(catalog, key_at(tokens, at + 1)))
+    or opens_warning(catalog, tokens, at)
 }
 
 fn is_pause(word: Str) -> Bool { word is "," | ":" | "-" | "–" | "—" }

@@ -3,6 +3,7 @@ import ./ages { Ages, Pick }
 import ./machine { Action, Event, Fault, Machine, Move }
 import ./parts { Catalog, Count, Part, is_layered }
 import ./phrases { Target }
+import ./pouring { Pouring }
 import ./sentences { Instruction, Sentence }
 import ./verbs { Verb }
 
@@ -108,6 +109,21 @@ fn Step.follow(edit self, instruction: Instruction, edit current: Machine, edit 
       @follow(:act(verb, target), edit current, edit ages)
     }
     :act_together(verb, targets) => @move_together(verb, targets, edit current, edit ages)
+    :pour(pouring) => @pour(pouring, edit current)
+  }
+}
+
+fn Step.pour(edit self, pouring: Pouring, edit current: Machine) {
+  claim @accounts_for(current, old self, old current)
+
+  id = pouring.fluid
+  name = copy current.fluids[id].name
+  match pouring.verb {
+    :drain => if not current.drain(id) {
+      @flags.push_unique("To drain the {name}, {how_to_drain(current, id)}.")
+      @events.push(:drain(id))
+    }
+    :change => @flags.push_unique("Write the steps to drain the {name}, and then to refill it.")
   }
 }
 

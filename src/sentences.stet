@@ -2,18 +2,20 @@
 import unicode
 import ./parts { Catalog }
 import ./phrases { Object, Target }
+import ./pouring { Pouring }
 import ./prohibitions
 import ./verbs { Verb }
 import ./words { Token, key_at }
 import ./clauses { Command }
 import ./joining { Group }
 
-// All but the first three are steps that would move something, but can't be followed as they're
+// All but the first four are steps that would move something, but can't be followed as they're
 // written.
 pub type Instruction =
   | act(Verb, Target)
   | act_if_fitted(Verb, Target)       // Work on a longer name, such as "the gasket face".
   | act_together(Verb, List<Target>)  // The order in which they're written doesn't matter.
+  | pour(Pouring)
   | unknown_part(Text)
   | no_object(verb: Text)
   | no_count(verb: Text)
@@ -169,14 +171,28 @@ fn Reader.read_sentence(edit self, catalog: Catalog, tokens: [Token]) {
         or (tokens[at].key == "avoid" and key_at(tokens, at - 1) == "to")
       if not is_bystander and not @has_object { @notice_parts(catalog, tokens[at..end]) }
       at = end
-    } else if clauses.is_command(catalog, tokens, at) {
-      at = @read_clause(catalog, tokens, at)
-    } else if clauses.starts_clause(tokens, at) or (at > 1 and tokens[at - 1].key == "to") {
-      at = @read_other_verb(catalog, tokens, at)
-    } else {
-      at += 1
+      continue
     }
+
+    end = @read_parts(catalog, tokens, at)
+    for word_at in at..end { @read_fluids(catalog, tokens, word_at) }
+    at = end
   }
+}
+
+// Reads any command about parts that starts here, and returns where to go on from.
+fn Reader.read_parts(edit self, catalog: Catalog, tokens: [Token], at: Size) -> Size {
+  if clauses.is_command(catalog, tokens, at) {
+    @read_clause(catalog, tokens, at)
+  } else if clauses.starts_clause(tokens, at) or (at > 1 and tokens[at - 1].key == "to") {
+    @read_other_verb(catalog, tokens, at)
+  } else {
+    at + 1
+  }
+}
+
+fn Reader.read_fluids(edit self, catalog: Catalog, tokens: [Token], at: Size) {
+  for found in pouring.read(catalog, tokens, at) { @instructions.push(:pour(found)) }
 }
 
 // "It" is the seal after "do not reuse the seal", and after "do not use a hook to remove the seal".

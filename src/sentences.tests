@@ -13,6 +13,7 @@ fn reading(procedure: Str) -> Text {
         "{verb} {catalog.parts[target.part].name}"
       :act_together(verb, targets) =>
         "{verb} {targets.map(target => catalog.parts[target.part].name[..]).join(" + ")}"
+      :pour(found) => "{found.verb} {catalog.fluids[found.fluid].name}"
       :unknown_part(name) => "{name}?"
       :no_object(verb) => "{verb} what?"
       :no_count(verb) => "{verb} how many?"

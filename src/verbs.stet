@@ -57,6 +57,17 @@ pub fn plain_meaning(word: Str) -> Verb? {
   }
 }
 
+// What a verb does to a fluid. To anything else, it means what it does without fluids.
+pub type FluidVerb = drain | change
+
+pub fn fluid_meaning(word: Str) -> FluidVerb? {
+  match word {
+    "drain" => :drain
+    "replace" | "renew" | "change" => :change
+    else => none
+  }
+}
+
 // Returns "remove" for "removing", and "scrap" for "scrapping".
 pub fn stem_of(word: Str) -> Text? {
   stem = try word.strip_suffix("ing")

@@ -1,0 +1,120 @@
+// Reads the commands about fluids, such as "drain the oil". The words are also read for parts, as
+// they would be if every fluid were untracked.
+import ./clauses
+import ./joining
+import ./parts { Catalog, Meaning }
+import ./phrases
+import ./verbs { FluidVerb }
+import ./words { Token, key_at }
+
+pub data Pouring { verb: FluidVerb, fluid: Size }
+
+// Returns what the word at `at` says to do to fluids, if it's a command about any.
+pub fn read(catalog: Catalog, tokens: [Token], at: Size) -> List<Pouring> {
+  verb = verb_at(catalog, tokens, at) else return []
+  var found = List<Pouring>(), start = objects_start(tokens, at)
+  loop {
+    named = name_in(catalog, tokens, start)
+    end = item_end(tokens, named?.end else start)
+    if named?.meaning is some(:fluid(fluid)) { found.push(Pouring { verb, fluid }) }
+    start = next_item(catalog, tokens, end, verb) else return found
+  }
+}
+
+fn verb_at(catalog: Catalog, tokens: [Token], at: Size) -> FluidVerb? {
+  if catalog.fluids.is_empty() { return none }
+  verb = try verbs.fluid_meaning(tokens[at].key)
+
+  // "Drain plug" is a name, and so is "change of oil".
+  if catalog.name_at(tokens[at..]) is some((_, size)) and size > 1 { return none }
+  if key_at(tokens, at + 1) == "of" { return none }
+  if clauses.is_placed_as_command(catalog, tokens, at) { verb } else { none }
+}
+
+// Skips a verb's particles, and the verbs that share its objects, as in "drain off and discard".
+fn objects_start(tokens: [Token], verb: Size) -> Size {
+  var at = verb + 1
+  loop {
+    at = clauses.after_manner(tokens, at)
+    while key_at(tokens, at) is "up" | "down" | "off" | "out" | "away" | "in" | "back" { at += 1 }
+    next = phrases.after_separator(tokens, at) else return at
+    word = tokens.get(next) else return at
+    if not word.is_word or not phrases.could_be_verb(word.key) or word.key.ends_with("ing") {
+      return at
+    }
+
+    at = next + 1
+  }
+}
+
+type Name { meaning: Meaning, end: Size }
+
+// Finds the part that the phrase at `start` is about, or the fluid whose name it ends with. So "the
+// old gear oil" is the oil, but "the oil filter" isn't.
+fn name_in(catalog: Catalog, tokens: [Token], start: Size) -> Name? {
+  var at = start
+  while at < tokens.size {
+    word = tokens[at].key
+    if catalog.name_or_possessive_at(tokens[at..]) is some((meaning, size)) {
+      is_found = match meaning {
+        :fluid(_) => ends_name(catalog, tokens, at + size) or key_at(tokens, at + size) == "of"
+        :singular(_) | :plural(_) =>
+          catalog.name_at(tokens[at + size..]) is not some((:fluid(_), _))
+        :untracked => false
+      }
+
+      if is_found { return Name { meaning, end: at + size } }
+      at += size
+    } else if phrases.is_determiner(word) or phrases.is_adverb(word) {
+      at += 1
+    } else if word is "is" | "are" or ends_name(catalog, tokens, at) {
+      break
+    } else {
+      at += 1
+    }
+  }
+
+  none
+}
+
+fn ends_name(catalog: Catalog, tokens: [Token], at: Size) -> Bool {
+  phrases.is_phrase_end(tokens, at)
+    or tokens[at].key is "via" | "till" | "once" | "unless" | "afterward" | "afterwards"
+    or clauses.runs_on(catalog, tokens, at)
+}
+
+// Returns where all that's said of one object ends, as after "the oil into a clean tray".
+fn item_end(tokens: [Token], start: Size) -> Size {
+  for at in start..tokens.size {
+    next = key_at(tokens, at + 1)
+    is_end = match tokens[at].key {
+      "," => next is not "using" | "with"
+      ";" | "." | "and" | "or" | "but" | "then" | "so" | "not" | "never" | "without" => true
+      "if" | "when" | "before" | "after" | "while" | "followed" => true
+      "as" => next == "well"
+      "together" | "along" => next == "with"
+      else => false
+    }
+
+    if is_end { return at }
+  }
+
+  tokens.size
+}
+
+// Returns where the verb's next object starts, if its list goes on.
+fn next_item(catalog: Catalog, tokens: [Token], end: Size, verb: FluidVerb) -> Size? {
+  var start = joining.after_links(tokens, end)
+  if key_at(tokens, start) is "together" | "along" and key_at(tokens, start + 1) == "with" {
+    start += 2
+  }
+
+  if start == end or not phrases.starts_object(catalog, tokens, start) { return none }
+
+  // "Oil" is a verb in "replace the seal and oil lightly", and in "… and oil all the bearings".
+  is_verb = verbs.plain_meaning(tokens[start].key) is not none
+    and catalog.name_at(tokens[start..]) is some((_, 1))
+    and (phrases.starts_object(catalog, tokens, start + 1)
+      or (verb == :change and clauses.after_manner(tokens, start + 1) > start + 1))
+  if is_verb { none } else { start }
+}
