@@ -12,6 +12,7 @@ fn outcome(steps: Str, before: Str = "", catalog: Catalog = oiled()) -> Text {
   events = read.flat_map(step => step.events).map(event => match event {
     :move(move) => "{move.action} {catalog.parts[move.part].name}"
     :drain(id) => "drain {catalog.fluids[id].name}"
+    :fill(id) => "fill {catalog.fluids[id].name}"
   })
 
   expect review.machine_after(review.steps.size).levels == review.end.levels
@@ -124,6 +125,16 @@ test "other talk of a fluid reads as if it were untracked" {
     "Before you change the oil, warm it.",
     "An oil change is due, and the drain oil is hot.",
     "Fit new oil and filler plug.",
+    "Fill the seal with oil.",
+    "Fill the oil seal with oil.",
+    "Fill the space behind the seal with oil.",
+    "Fill the key and the groove with oil.",
+    "Fill the groove with sealant and oil the drain plug.",
+    "Fill the groove, coating it with oil.",
+    "Fill the oil can.",
+    "Allow the filter to fill with oil.",
+    "The sump will fill with oil.",
+    "To refill the oil, remove the filler plug.",
   )
 
   expect outcome(step) == outcome(step, "", untracked())
@@ -135,7 +146,12 @@ fn untracked() -> Catalog {
 
 test "a prohibition or a remark does nothing to a fluid" {
   opening = each("Do not", "Never", "Avoid trying to", "Caution:", "#")
-  deed = each("drain the oil", "drain or change the oil", "replace oil, or drain oil")
+  deed = each(
+    "drain the oil",
+    "drain or change the oil",
+    "replace oil, or drain oil",
+    "drain, flush or fill with oil",
+  )
   expect outcome("{opening} {deed}.") == ""
   expect outcome("Neither drain nor change the oil. You can't drain or change the oil.") == ""
 }
@@ -143,4 +159,60 @@ test "a prohibition or a remark does nothing to a fluid" {
 test "a prohibition hides no command about a fluid" {
   link = each(",", ";", ", so", ", but")
   expect outcome("Do not tilt the gearbox{link} drain oil into a tray.") == not_drained
+  expect outcome("Do not reuse the oil{link} fill with fresh oil.", ready) == "fill oil"
+}
+
+const emptied = "Remove the drain plug. Refit the drain plug."
+const ready = "Remove the filler plug. {emptied}"
+
+test "a fluid is filled with its name as the object, or after “with”" {
+  step = each(
+    "Refill the oil.",
+    "Fill the gearbox with fresh oil.",
+    "Fill with oil (ISO VG 220).",
+    "Fill up the oil tank slowly with clean gear oil of the right grade.",
+    "Flush and refill the gearbox to the correct level with oil.",
+    "Fill the gearbox, using a funnel, with oil via the hole.",
+    "Fill through the filler plug hole with oil.",
+    "Fill the gearbox and the sump with oil.",
+    "Using a funnel fill the gearbox with oil.",
+    "Do not forget to refill with oil.",
+    "Taking care not to spill, fill with oil.",
+    "Clean the gearbox and fill it with oil.",
+  )
+
+  expect outcome(step, ready) == "fill oil"
+  expect outcome(step) == "The oil is already full."
+  expect outcome("Top up the oil.", ready) == ""
+}
+
+test "filling is flagged if the machine would leak or the filler is on, and still takes place" {
+  closed = "The filler plug is on: remove it to fill the oil."
+  leak = "The oil would leak: the drain plug is off."
+  expect outcome("Fill the gearbox with oil.", emptied) == "fill oil, {closed}"
+  expect outcome("Refill the oil.", "Remove the filler plug. Remove the drain plug.")
+    == "fill oil, {leak}"
+  expect outcome("Refill the oil.", "Remove the drain plug.") == "fill oil, {leak}, {closed}"
+  expect outcome("Refill the oil.", "{ready} Discard a cover screw.")
+    == "fill oil, The oil would leak: one cover screw is off."
+  expect outcome("Refill the oil. Refill the oil.", ready) == "fill oil, The oil is already full."
+}
+
+test "a fluid is filled in its place among a sentence's steps" {
+  expect outcome(
+    "Refit the drain plug, remove the filler plug, fill with oil and refit the filler plug.",
+    "Remove the drain plug.",
+  ) == "refit drain plug, remove filler plug, fill oil, refit filler plug"
+  expect outcome("Refill the oil, then remove the drain plug.", ready)
+    == "fill oil, remove drain plug, drain oil"
+
+  both = each("Refill the oil and the water.", "Fill the case with oil and the jacket with water.")
+  expect outcome(both, "{ready} Replace a tap.", with_water()) == "fill oil, fill water"
+}
+
+test "filling a listed part is work on that part" {
+  opened = "{ready} Remove the cover screws and the cover."
+  expect outcome("Fill the seal with oil.", opened) == "reach seal"
+  expect outcome("Fill the seal with oil.", ready)
+    == "reach seal, Can't reach the seal: the cover is still fitted."
 }

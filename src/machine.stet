@@ -22,10 +22,11 @@ pub spec fn pieces_moved(moves: [Move], id: Int, action: Action) -> Int {
   moves.sum(move => if move.part == id and move.action == action { move.count } else { 0 })
 }
 
-pub data Level { is_full: Bool = true }
+// `fills` counts the times that a fluid has been poured in.
+pub data Level { is_full: Bool = true, fills: Int = 0 }
 
-// What takes place in a step: some pieces move, or a fluid runs out.
-pub type Event = move(Move) | drain(Size)
+// What takes place in a step: some pieces move, or a fluid runs out or is poured in.
+pub type Event = move(Move) | drain(Size) | fill(Size)
 
 // Why a move can't happen at all. Such a move changes nothing.
 pub type Shortage = too_few_fitted | too_few_on_bench | no_room | too_many_to_count
@@ -38,6 +39,12 @@ pub type Fault =
   | covers(Size)      // That part lies beneath, and isn't all back yet.
   | needs_new
   | spills(Size)  // The part holds that fluid, which is still in.
+
+// Unless the fluid is full already, a filling with a fault still takes place.
+pub type FillingFault =
+  | already_full
+  | leaks_at(Size)   // That part keeps the fluid in, and isn't all back yet.
+  | closed_by(Size)  // That's its filler, which is on.
 
 pub type Machine {
   pub readonly parts: Frozen<List<Part>>,
@@ -277,10 +284,38 @@ pub fn Machine.drain(edit self, id: Size) -> Bool {
   false
 }
 
+pub fn Machine.fill(edit self, id: Size) -> List<FillingFault> {
+  faults = @filling_faults(id)
+  if not faults.is_empty() { @is_in_order = false }
+  if not @levels[id].is_full {
+    @levels[id] = Level { is_full: true, fills: @levels[id].fills + 1 }
+  }
+
+  faults
+}
+
+fn Machine.filling_faults(self, id: Size) -> List<FillingFault> {
+  if @levels[id].is_full { return [:already_full] }
+  fluid = @fluids[id]
+  var faults = List<FillingFault>()
+  if @missing(fluid.drain) > 0 {
+    faults.push(:leaks_at(fluid.drain))
+  } else if fluid.holders.first_where(holder => @missing(holder) > 0) is some(holder) {
+    faults.push(:leaks_at(holder))
+  }
+
+  if fluid.filler is some(filler) and @tallies[filler].fitted > 0 {
+    faults.push(:closed_by(filler))
+  }
+
+  faults
+}
+
 // Carries out an event whose faults are of no interest.
 pub fn Machine.replay(edit self, event: Event) {
   match event {
     :move(move) => _ = @apply(move)
     :drain(id) => _ = @drain(id)
+    :fill(id) => _ = @fill(id)
   }
 }

@@ -14,7 +14,13 @@ pub fn read(catalog: Catalog, tokens: [Token], at: Size) -> List<Pouring> {
   verb = verb_at(catalog, tokens, at) else return []
   var found = List<Pouring>(), start = objects_start(tokens, at)
   loop {
-    named = name_in(catalog, tokens, start)
+    var named = name_in(catalog, tokens, start)
+    if verb == :fill {
+      // "Fill the seal with oil" is just work on the seal.
+      if named?.meaning.is_part() == true { return found }
+      if named is none { named = name_after_with(catalog, tokens, start) }
+    }
+
     end = item_end(tokens, named?.end else start)
     if named?.meaning is some(:fluid(fluid)) { found.push(Pouring { verb, fluid }) }
     start = next_item(catalog, tokens, end, verb) else return found
@@ -28,7 +34,18 @@ fn verb_at(catalog: Catalog, tokens: [Token], at: Size) -> FluidVerb? {
   // "Drain plug" is a name, and so is "change of oil".
   if catalog.name_at(tokens[at..]) is some((_, size)) and size > 1 { return none }
   if key_at(tokens, at + 1) == "of" { return none }
-  if clauses.is_placed_as_command(catalog, tokens, at) { verb } else { none }
+  is_command = clauses.is_placed_as_command(catalog, tokens, at) or is_order_to_fill(tokens, at)
+  if is_command { verb } else { none }
+}
+
+// "Remember to fill with oil" needs no object to be one, but "allow it to fill with oil" isn't.
+fn is_order_to_fill(tokens: [Token], at: Size) -> Bool {
+  at > 1
+    and tokens[at - 1].key is "to" | "so"
+    and key_at(tokens, objects_start(tokens, at)) == "with"
+    and not tokens[..at].any(
+      token => token.key is "allow" | "allowing" | "wait" | "cause" | "causes"
+    )
 }
 
 // Skips a verb's particles, and the verbs that share its objects, as in "drain off and discard".
@@ -72,6 +89,16 @@ fn name_in(catalog: Catalog, tokens: [Token], start: Size) -> Name? {
     } else {
       at += 1
     }
+  }
+
+  none
+}
+
+// Finds the fluid in "the gearbox to the mark with fresh oil".
+fn name_after_with(catalog: Catalog, tokens: [Token], start: Size) -> Name? {
+  for at in start..item_end(tokens, start) {
+    if tokens[at].key != "with" { continue }
+    if name_in(catalog, tokens, at + 1) is some(name) and name.meaning is :fluid(_) { return name }
   }
 
   none

@@ -1,6 +1,6 @@
 // Plays a procedure on the machine, sentence by sentence, and flags the steps that are wrong.
 import ./ages { Ages, Pick }
-import ./machine { Action, Event, Fault, Machine, Move }
+import ./machine { Action, Event, Fault, FillingFault, Machine, Move }
 import ./parts { Catalog, Count, Part, is_layered }
 import ./phrases { Target }
 import ./pouring { Pouring }
@@ -122,6 +122,11 @@ fn Step.pour(edit self, pouring: Pouring, edit current: Machine) {
     :drain => if not current.drain(id) {
       @flags.push_unique("To drain the {name}, {how_to_drain(current, id)}.")
       @events.push(:drain(id))
+    }
+    :fill => {
+      if not current.levels[id].is_full { @events.push(:fill(id)) }
+      faults = current.fill(id)
+      for fault in faults { @flags.push_unique(explain_filling(fault, name, current)) }
     }
     :change => @flags.push_unique("Write the steps to drain the {name}, and then to refill it.")
   }
@@ -336,6 +341,15 @@ fn explain(fault: Fault, move: Move, current: Machine) -> Text {
     :impossible(:too_few_on_bench) if move.action == :refit =>
       "{only(tally.on_bench, part, "on the bench")} What was discarded needs a new one."
     :impossible(:too_few_on_bench) => only(tally.on_bench, part, "on the bench")
+  }
+}
+
+fn explain_filling(fault: FillingFault, fluid: Str, current: Machine) -> Text {
+  match fault {
+    :already_full => "The {fluid} is already full."
+    :leaks_at(part) =>
+      "The {fluid} would leak: {pieces_are(current, part, current.missing(part))} off."
+    :closed_by(filler) => "The {current.parts[filler].name} is on: remove it to fill the {fluid}."
   }
 }
 

@@ -58,11 +58,12 @@ pub fn plain_meaning(word: Str) -> Verb? {
 }
 
 // What a verb does to a fluid. To anything else, it means what it does without fluids.
-pub type FluidVerb = drain | change
+pub type FluidVerb = drain | fill | change
 
 pub fn fluid_meaning(word: Str) -> FluidVerb? {
   match word {
     "drain" => :drain
+    "fill" | "refill" => :fill
     "replace" | "renew" | "change" => :change
     else => none
   }

@@ -122,6 +122,7 @@ fn describe(event: Event, current: Machine) -> Text {
   match event {
     :move(move) => describe_move(move, current)
     :drain(id) => "The {current.fluids[id].name} is drained."
+    :fill(id) => "The {current.fluids[id].name} is filled."
   }
 }
 

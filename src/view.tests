@@ -230,3 +230,9 @@ test "the bench names a fluid that's empty at the caret, and the sentence says w
   expect closed.contains("│ The oil is empty") and not closed.contains("drained")
   expect oiled_desk("Remove a cover screw.").press("").contains("plug first. The oil is drained.")
 }
+
+test "the sentence panel says when a fluid is filled" {
+  var desk = oiled_desk("Remove the filler plug. Replace the drain plug.\nRefill the oil.")
+  filled = desk.press(to_end)
+  expect filled.contains("│ The oil is filled.") and not filled.contains("empty")
+}
