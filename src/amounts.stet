@@ -23,3 +23,15 @@ fn read_number(digits: Str) -> Thousandths? {
     none
   }
 }
+
+// Whether a step means this number. It may write "1.80" for 1.8.
+pub fn Amount.has_number(self, digits: Str) -> Bool { read_number(digits) == @number }
+
+pub fn Amount.has_unit(self, key: Str) -> Bool { words.phrase_key(words.tokens(@unit)) == key }
+
+// Writes the exact total of so many of these, with no trailing zeros.
+pub fn Amount.spell(self, times: Int = 1) -> Text {
+  total = i128(@number.units) * times
+  number = "{total / 1000}.{Int(total % 1000).zero_pad(3)}".without_trailing_zeros()
+  "{number} {@unit}"
+}

@@ -131,6 +131,7 @@ test "other talk of a fluid reads as if it were untracked" {
     "Fill the key and the groove with oil.",
     "Fill the groove with sealant and oil the drain plug.",
     "Fill the groove, coating it with oil.",
+    "Fill one bearing of the pair with oil.",
     "Fill the oil can.",
     "Allow the filter to fill with oil.",
     "The sump will fill with oil.",
@@ -215,4 +216,58 @@ test "filling a listed part is work on that part" {
   expect outcome("Fill the seal with oil.", opened) == "reach seal"
   expect outcome("Fill the seal with oil.", ready)
     == "reach seal, Can't reach the seal: the cover is still fitted."
+}
+
+// "*" stands for an amount.
+const fillings: List<Text> = [
+  "Fill with * of oil.",
+  "Fill the gearbox with * of fresh oil.",
+  "Fill with about * of clean, fresh oil.",
+  "Fill with up to * of SAE 90 oil.",
+  "Fill with exactly * oil.",
+  "Fill * of oil into the gearbox.",
+  "Refill the oil with *.",
+  "Refill the oil to *.",
+  "Fill the gearbox with oil, approx. *.",
+  "Fill the gearbox with oil: *.",
+  "Fill the gearbox with oil, using *, and wait.",
+]
+
+test "filling with another number or unit is flagged, and still takes place" {
+  for filling in fillings {
+    for amount in ["1.8 L", "1.80 l", "1.8L"] {
+      expect (filling, outcome(filling.replace("*", amount), ready)) == (filling, "fill oil")
+    }
+
+    for amount in [
+      "2 L", "2L", "18 L", "1.8 qt", "1.8 litres", "1800 ml", "1,8 L", "1 1/2 L", "two L",
+    ] {
+      step = filling.replace("*", amount)
+      expect (step, outcome(step, ready)) == (step, "fill oil, The parts file gives 1.8 L of oil.")
+    }
+  }
+
+  vague = each("2", "1.8 flagons", "3flagons", "a litre", "half", "several cans", "½ L", "1½ L")
+  expect outcome("Fill with {vague} of oil.", ready).ends_with("gives 1.8 L of oil.")
+}
+
+test "not every number is an amount" {
+  step = each(
+    "Fill with ISO VG 220 oil.",
+    "Fill with 80W-90 oil, using a jug.",
+    "Fill with 1.8 L of 80W-90 oil at 20 °C to 10 mm below the hole.",
+    "Fill with a fresh charge of oil and wait 5 minutes.",
+    "Fill with oil and add 5 ml of dye.",
+  )
+
+  expect outcome(step, ready) == "fill oil"
+  expect outcome("Fill with two L of oil.", ready, oiled_with("1.8 L", "2 L")) == "fill oil"
+}
+
+test "each fluid in a list has its own amount" {
+  (before, link) = ("{ready} Replace a tap.", each(" and", ",", ", then"))
+  expect outcome("Fill with 300 ml of water{link} 1.8 L of oil.", before, with_water())
+    == "fill water, fill oil"
+  expect outcome("Fill with 1.8 L of water{link} 1.8 L of oil.", before, with_water())
+    == "fill water, fill oil, The parts file gives 300 ml of water."
 }

@@ -82,7 +82,7 @@ pub fn spell(count: Int) -> Text {
   if 1 <= count <= 12 { small_numbers[count - 1] } else { "{count}" }
 }
 
-fn count_of(word: Str) -> Count? {
+pub fn count_of(word: Str) -> Count? {
   if word is "a" | "an" { return 1 }
   if word == "both" { return 2 }
   if word.parse_digits(10) is some(number) { return Count.of(number) }

@@ -2,17 +2,19 @@
 // they would be if every fluid were untracked.
 import ./clauses
 import ./joining
+import ./measures
 import ./parts { Catalog, Meaning }
 import ./phrases
 import ./verbs { FluidVerb }
 import ./words { Token, key_at }
 
-pub data Pouring { verb: FluidVerb, fluid: Size }
+pub data Pouring { verb: FluidVerb, fluid: Size, has_other_amount: Bool = false }
 
 // Returns what the word at `at` says to do to fluids, if it's a command about any.
 pub fn read(catalog: Catalog, tokens: [Token], at: Size) -> List<Pouring> {
   verb = verb_at(catalog, tokens, at) else return []
   var found = List<Pouring>(), start = objects_start(tokens, at)
+  var words_start = start  // Where the words about the next fluid start.
   loop {
     var named = name_in(catalog, tokens, start)
     if verb == :fill {
@@ -22,7 +24,13 @@ pub fn read(catalog: Catalog, tokens: [Token], at: Size) -> List<Pouring> {
     }
 
     end = item_end(tokens, named?.end else start)
-    if named?.meaning is some(:fluid(fluid)) { found.push(Pouring { verb, fluid }) }
+    if named?.meaning is some(:fluid(fluid)) {
+      amount = catalog.fluids[fluid].amount
+      has_other_amount = measures.contradict(catalog, tokens[words_start..end], amount)
+      found.push(Pouring { verb, fluid, has_other_amount })
+      words_start = end
+    }
+
     start = next_item(catalog, tokens, end, verb) else return found
   }
 }
@@ -75,14 +83,20 @@ fn name_in(catalog: Catalog, tokens: [Token], start: Size) -> Name? {
     if catalog.name_or_possessive_at(tokens[at..]) is some((meaning, size)) {
       is_found = match meaning {
         :fluid(_) => ends_name(catalog, tokens, at + size) or key_at(tokens, at + size) == "of"
-        :singular(_) | :plural(_) =>
-          catalog.name_at(tokens[at + size..]) is not some((:fluid(_), _))
+        :singular(_) | :plural(_) => not starts_fluid(catalog, tokens, at + size)
         :untracked => false
       }
 
       if is_found { return Name { meaning, end: at + size } }
       at += size
-    } else if phrases.is_determiner(word) or phrases.is_adverb(word) {
+    } else if measures.number_after_hedges(tokens, at) is some(number_at) {
+      // A unit may be a part's name too, as in "1 cartridge of grease".
+      has_unit =
+        key_at(tokens, number_at + 2) == "of" and starts_fluid(catalog, tokens, number_at + 3)
+      at = number_at + if has_unit { 3 } else { 1 }
+    } else if phrases.is_determiner(word)
+        or phrases.is_adverb(word)
+        or measures.is_in_number(tokens, at) {
       at += 1
     } else if word is "is" | "are" or ends_name(catalog, tokens, at) {
       break
@@ -104,6 +118,10 @@ fn name_after_with(catalog: Catalog, tokens: [Token], start: Size) -> Name? {
   none
 }
 
+fn starts_fluid(catalog: Catalog, tokens: [Token], at: Size) -> Bool {
+  catalog.name_at(tokens[at..]) is some((:fluid(_), _))
+}
+
 fn ends_name(catalog: Catalog, tokens: [Token], at: Size) -> Bool {
   phrases.is_phrase_end(tokens, at)
     or tokens[at].key is "via" | "till" | "once" | "unless" | "afterward" | "afterwards"
@@ -115,7 +133,7 @@ fn item_end(tokens: [Token], start: Size) -> Size {
   for at in start..tokens.size {
     next = key_at(tokens, at + 1)
     is_end = match tokens[at].key {
-      "," => next is not "using" | "with"
+      "," => next is not "using" | "with" and not adds_amount(tokens, at)
       ";" | "." | "and" | "or" | "but" | "then" | "so" | "not" | "never" | "without" => true
       "if" | "when" | "before" | "after" | "while" | "followed" => true
       "as" => next == "well"
@@ -129,6 +147,12 @@ fn item_end(tokens: [Token], start: Size) -> Size {
   tokens.size
 }
 
+// The comma in "oil, about 2 L" does, but the one in "oil, 2 L of water" starts another object.
+fn adds_amount(tokens: [Token], comma: Size) -> Bool {
+  number_at = measures.number_after_hedges(tokens, comma + 1) else return false
+  measures.is_in_number(tokens, comma) or key_at(tokens, number_at + 2) != "of"
+}
+
 // Returns where the verb's next object starts, if its list goes on.
 fn next_item(catalog: Catalog, tokens: [Token], end: Size, verb: FluidVerb) -> Size? {
   var start = joining.after_links(tokens, end)
@@ -136,7 +160,9 @@ fn next_item(catalog: Catalog, tokens: [Token], end: Size, verb: FluidVerb) -> S
     start += 2
   }
 
-  if start == end or not phrases.starts_object(catalog, tokens, start) { return none }
+  is_object = phrases.starts_object(catalog, tokens, start)
+    or measures.number_after_hedges(tokens, start) is not none
+  if start == end or not is_object { return none }
 
   // "Oil" is a verb in "replace the seal and oil lightly", and in "… and oil all the bearings".
   is_verb = verbs.plain_meaning(tokens[start].key) is not none

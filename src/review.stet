@@ -127,6 +127,9 @@ fn Step.pour(edit self, pouring: Pouring, edit current: Machine) {
       if not current.levels[id].is_full { @events.push(:fill(id)) }
       faults = current.fill(id)
       for fault in faults { @flags.push_unique(explain_filling(fault, name, current)) }
+      if pouring.has_other_amount {
+        @flags.push_unique("The parts file gives {current.fluids[id].amount.spell()} of {name}.")
+      }
     }
     :change => @flags.push_unique("Write the steps to drain the {name}, and then to refill it.")
   }
