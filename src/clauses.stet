@@ -219,7 +219,7 @@ pub fn opens_command(catalog: Catalog, tokens: [Token], at: Size) -> Bool {
     or phrases.is_determiner(key_at(tokens, end))
     or commands.any(command => verbs.meaning(command.word, command.particle else "") != :work_on)
     or (names_part and is_command(catalog, tokens, at) and catalog.name_at(tokens[at..]) is none)
-    or not pouring.read(catalog, tokens, at).is_empty()
+    or not pouring.read(catalog, tokens, at, []).is_empty()
 }
 
 fn has_particle(tokens: [Token], at: Size) -> Bool {

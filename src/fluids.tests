@@ -271,3 +271,27 @@ test "each fluid in a list has its own amount" {
   expect outcome("Fill with 1.8 L of water{link} 1.8 L of oil.", before, with_water())
     == "fill water, fill oil, The parts file gives 300 ml of water."
 }
+
+test "“it” may be a fluid" {
+  first = each("Drain the oil and", "Drain the oil.", "Check the oil, then")
+  expect outcome("{first} {each("refill it", "refill", "refill it with 1.8 L")}.", ready)
+    == "fill oil"
+  expect outcome("{first} refill with 2 L.", ready).ends_with("gives 1.8 L of oil.")
+  expect outcome("{first} replace it.", ready) == no_steps
+  expect outcome("{first} fill it with 2 L of solvent. Wait. Refill it.", ready) == ""
+  expect outcome("{first} change into clean gloves.", ready) == ""
+}
+
+test "after a fluid is drained, “it” is still the last part if it has to be" {
+  (first, drained) = ("Remove the drain plug, drain the oil", "remove drain plug, drain oil")
+  expect outcome("{first} and refit it.") == "{drained}, refit drain plug"
+  expect outcome("{first} and {each("discard", "dispose of")} it.") == drained
+  expect outcome("{first} and discard it and the sealing washer.")
+    == "{drained}, remove sealing washer, discard sealing washer"
+  expect outcome("{first}. Remove the sealing washer and discard it.")
+    == "{drained}, remove sealing washer, discard sealing washer"
+  expect outcome("Remove the cover screws, drain the oil and discard them.", ready)
+    == "remove cover screw, discard cover screw"
+  expect outcome("Drain the oil, check the drain plug and fill it with oil.", ready)
+    == "reach drain plug, reach drain plug"
+}

@@ -223,7 +223,7 @@ fn Group.join(edit self, listed: [Object], joiner: Joiner, commands: [Command]) 
       :longer_name(target, name) =>
         @objects.push(:longer_name(Target { ..target, is_joined: true }, name))
       :unknown(name) => @unlisted.push(name)
-      :part(_) | :untracked(_) => {}
+      :part(_) | :fluid(_, _) | :untracked(_) => {}
     }
   }
 }

@@ -36,6 +36,7 @@ pub fn Target.is_the_new(self) -> Bool { @age == :new and @is_definite }
 pub type Object =
   | part(Target)
   | longer_name(Target, Text)  // It has other words too, as "seal lip" and "oil seal" do.
+  | fluid(Size, Age)
   | untracked(Age)
   | unknown(Text)  // Words that stand where a part's name should.
 
@@ -52,7 +53,9 @@ pub fn Object.forget_new(edit self) {
   if edit self is :part(target) and target.age != :used { target.age = :unstated }
 }
 
-pub fn Object.is_new(self) -> Bool { self is :untracked(:new) or @target()?.age == :new }
+pub fn Object.is_new(self) -> Bool {
+  self is :fluid(_, :new) | :untracked(:new) or @target()?.age == :new
+}
 
 pub fn Object.note_after_new(edit self) {
   if edit self is :part(target) and target.is_bare { target.age = :maybe_new }
@@ -199,6 +202,10 @@ pub fn is_about_part(objects: [Object]) -> Bool {
 
 pub fn targets_of(objects: [Object]) -> List<Target> {
   objects.filter_map(object => if object is :part(target) { target } else { none })
+}
+
+pub fn fluids_of(objects: [Object]) -> List<Size> {
+  objects.filter_map(object => if object is :fluid(fluid, _) { fluid } else { none })
 }
 
 // Reads a list of objects from `start`, and returns where it ends. "It" and "them" stand for
@@ -397,6 +404,7 @@ fn read_longer_name(
 }
 
 fn Modifiers.object(self, meaning: parts.Meaning, name: [Token]) -> Object {
+  if meaning is :fluid(fluid) { return :fluid(fluid, @age) }
   (:singular(part) | :plural(part)) = meaning else return :untracked(@age)
   count: Count? = if meaning is :singular(_) and not @is_every_piece {
     @count else 1
@@ -422,7 +430,7 @@ fn Modifiers.stand_for(self, recent: [Object], pronoun: Token) -> List<Object> {
   meant.map(object => match object {
     :part(target) => Object.part(@refer_to(target, pronoun))
     :longer_name(target, name) => Object.longer_name(@refer_to(target, pronoun), name)
-    :untracked(_) | :unknown(_) => object
+    :fluid(_, _) | :untracked(_) | :unknown(_) => object
   })
 }
 

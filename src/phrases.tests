@@ -14,7 +14,7 @@ fn reading(phrase: Str, earlier: Str = "") -> Text {
       age = if target.age == :unstated { "" } else { "{target.age} " }
       "{count} {age}{catalog.parts[target.part].name}"
     }
-    :untracked(_) => "untracked"
+    :fluid(_, _) | :untracked(_) => "untracked"
     :longer_name(_, name) | :unknown(name) => "{name}?"
   })
 

@@ -4,35 +4,71 @@ import ./clauses
 import ./joining
 import ./measures
 import ./parts { Catalog, Meaning }
-import ./phrases
+import ./phrases { Object }
 import ./verbs { FluidVerb }
 import ./words { Token, key_at }
 
 pub data Pouring { verb: FluidVerb, fluid: Size, has_other_amount: Bool = false }
 
-// Returns what the word at `at` says to do to fluids, if it's a command about any.
-pub fn read(catalog: Catalog, tokens: [Token], at: Size) -> List<Pouring> {
+// Returns what the word at `at` says to do to fluids, if it's a command about any. "It" and
+// "them" stand for `recent`.
+pub fn read(catalog: Catalog, tokens: [Token], at: Size, recent: [Object]) -> List<Pouring> {
   verb = verb_at(catalog, tokens, at) else return []
-  var found = List<Pouring>(), start = objects_start(tokens, at)
+  first = objects_start(tokens, at)
+  var found = List<Pouring>(), start = first
   var words_start = start  // Where the words about the next fluid start.
   loop {
     var named = name_in(catalog, tokens, start)
     if verb == :fill {
       // "Fill the seal with oil" is just work on the seal.
       if named?.meaning.is_part() == true { return found }
+      if phrases.is_about_part(recent) and key_at(tokens, start) is "it" | "them" { return found }
       if named is none { named = name_after_with(catalog, tokens, start) }
     }
 
     end = item_end(tokens, named?.end else start)
-    if named?.meaning is some(:fluid(fluid)) {
+    fluids: List<Size> = match named?.meaning {
+      some(:fluid(fluid)) => [fluid]
+      _ if start == first and looks_back(tokens, start, verb == :fill) => phrases.fluids_of(recent)
+      else => []
+    }
+
+    for fluid in fluids {
       amount = catalog.fluids[fluid].amount
       has_other_amount = measures.contradict(catalog, tokens[words_start..end], amount)
       found.push(Pouring { verb, fluid, has_other_amount })
-      words_start = end
     }
 
+    if not fluids.is_empty() { words_start = end }
     start = next_item(catalog, tokens, end, verb) else return found
   }
+}
+
+// Whether a command starts here that suits this many earlier fluids, as "discard it" does.
+pub fn could_refer_to(catalog: Catalog, tokens: [Token], at: Size, fluid_count: Size) -> Bool {
+  verb = verb_at(catalog, tokens, at)
+  is_discarding =
+    tokens[at].key is "discard" | "dispose" and clauses.is_command(catalog, tokens, at)
+  if verb is none and not is_discarding { return false }
+  start = objects_start(tokens, if key_at(tokens, at + 1) == "of" { at + 1 } else { at })
+  match key_at(tokens, start) {
+    "it" => fluid_count == 1
+    "them" => fluid_count > 1
+    else => looks_back(tokens, start, verb == :fill)
+  }
+}
+
+// "Fill it with solvent" isn't about an earlier fluid, but "refill it with 2 L" is.
+fn looks_back(tokens: [Token], start: Size, is_filling: Bool) -> Bool {
+  rest = tokens[start..item_end(tokens, start)]
+  if is_filling and rest.find_where(token => token.key == "with") is some(with_at) {
+    return key_at(rest, 0) is "it" | "them" | "with"
+      and measures.number_after_hedges(rest, with_at + 1) is not none
+      and not rest.any(token => token.key == "of")
+  }
+
+  // The object is left out in "check the oil and refill if need be".
+  key_at(tokens, start) is "it" | "them" | "" | "." | "!" | "," | ";" | "if" | "as" | "when"
 }
 
 fn verb_at(catalog: Catalog, tokens: [Token], at: Size) -> FluidVerb? {

@@ -64,11 +64,12 @@ pub fn heading_title(line: Str) -> Str { line.trim().trim_chars("#").trim() }
 
 pub fn read(catalog: Catalog, procedure: Str) -> List<Sentence> {
   var found = List<Sentence>(), recent = List<Object>(), line_start: Size = 0
-  var above: Str = ""
+  var above: Str = "", poured = List<Size>()
   for line in procedure.split('\n') {
     indent = line.size - line.trim_start().size
     if goes_on_from(above, line) {
       recent.clear()
+      poured.clear()
       found.push(Sentence {
         start: line_start + indent,
         end: line_start + line.trim_end().size,
@@ -79,9 +80,10 @@ pub fn read(catalog: Catalog, procedure: Str) -> List<Sentence> {
       text_start = line.size - without_marker(line).size
       text = words.tokens(line).filter(token => token.start >= text_start)
       for index, tokens in split_sentences(spell_out_signs(catalog, spell_out_nots(text))) {
-        var reader = Reader { recent }
+        var reader = Reader { recent, poured }
         reader.read_sentence(catalog, tokens)
         recent = if reader.has_object { reader.recent } else { [] }
+        poured = if reader.instructions.any(each => each is :pour(_)) { reader.poured } else { [] }
         found.push(Sentence {
           start: line_start + if index == 0 { indent } else { tokens[0].start },
           end: line_start + tokens[tokens.size - 1].end,
@@ -157,6 +159,8 @@ fn split_sentences(line: [Token]) -> List<[Token]> {
 type Reader {
   // What "it" or "them" would stand for. That's never from before the previous sentence.
   recent: List<Object>,
+  // The fluids that have been drained or filled since then.
+  poured: List<Size> = [],
   has_object: Bool = false,
   instructions: List<Instruction> = [],
 }
@@ -174,8 +178,15 @@ fn Reader.read_sentence(edit self, catalog: Catalog, tokens: [Token]) {
       continue
     }
 
+    // After "remove the plug, drain the oil", "refit it" means the plug, and "refill it" the oil.
+    if not @poured.is_empty() and pouring.could_refer_to(catalog, tokens, at, @poured.size) {
+      (@recent, @has_object) = (@poured.map(fluid => Object.fluid(fluid, :unstated)), true)
+    }
+
+    @read_fluids(catalog, tokens, at)
     end = @read_parts(catalog, tokens, at)
-    for word_at in at..end { @read_fluids(catalog, tokens, word_at) }
+    if end > at + 1 { @poured.clear() }
+    for inner in at + 1..end { @read_fluids(catalog, tokens, inner) }
     at = end
   }
 }
@@ -192,7 +203,9 @@ fn Reader.read_parts(edit self, catalog: Catalog, tokens: [Token], at: Size) -> 
 }
 
 fn Reader.read_fluids(edit self, catalog: Catalog, tokens: [Token], at: Size) {
-  for found in pouring.read(catalog, tokens, at) { @instructions.push(:pour(found)) }
+  found = pouring.read(catalog, tokens, at, @recent)
+  for each in found { @instructions.push(:pour(each)) }
+  if not found.is_empty() { @poured = found.map(each => each.fluid) }
 }
 
 // "It" is the seal after "do not reuse the seal", and after "do not use a hook to remove the seal".
@@ -491,7 +504,7 @@ fn Reader.add_instructions(edit self, verb: Verb, word: Str, named: [Object]) {
         if verb.moves_parts() { :unknown_part(name) } else { :act_if_fitted(verb, target) }
       )
       :unknown(name) => if verb.moves_parts() { @instructions.push(:unknown_part(name)) }
-      :untracked(_) => {}
+      :fluid(_, _) | :untracked(_) => {}
     }
   }
 }
