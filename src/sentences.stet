@@ -174,20 +174,26 @@ fn Reader.read_sentence(edit self, catalog: Catalog, tokens: [Token]) {
       is_bystander = key_at(tokens, at + 1) == "to"
         or (tokens[at].key == "avoid" and key_at(tokens, at - 1) == "to")
       if not is_bystander and not @has_object { @notice_parts(catalog, tokens[at..end]) }
+      @poured.clear()
       at = end
       continue
     }
 
-    // After "remove the plug, drain the oil", "refit it" means the plug, and "refill it" the oil.
-    if not @poured.is_empty() and pouring.could_refer_to(catalog, tokens, at, @poured.size) {
-      (@recent, @has_object) = (@poured.map(fluid => Object.fluid(fluid, :unstated)), true)
-    }
-
+    if not @poured.is_empty() { @recall_poured(catalog, tokens, at) }
     @read_fluids(catalog, tokens, at)
     end = @read_parts(catalog, tokens, at)
     if end > at + 1 { @poured.clear() }
     for inner in at + 1..end { @read_fluids(catalog, tokens, inner) }
     at = end
+  }
+}
+
+// After "remove the plug, drain the oil", "refit it" means the plug, and "refill it" the oil.
+fn Reader.recall_poured(edit self, catalog: Catalog, tokens: [Token], at: Size) {
+  if catalog.name_at(tokens[at..]) is some((meaning, _)) and meaning.is_part() {
+    @poured.clear()
+  } else if pouring.could_refer_to(catalog, tokens, at, @poured.size) {
+    (@recent, @has_object) = (@poured.map(fluid => Object.fluid(fluid, :unstated)), true)
   }
 }
 
