@@ -1,5 +1,5 @@
 // Writes the planned reassembly as sentences, and finds where they go in the procedure.
-import ./machine { Move }
+import ./machine { Event, Move }
 import ./parts { Catalog, Part }
 import ./phrases
 import ./reassembly
@@ -23,8 +23,8 @@ pub fn write(catalog: Catalog, procedure: Str) -> Draft {
   removal = Review.new(catalog, procedure[..start])
   if removal.first_flagged() is some(offset) { fail Refusal.flagged(offset) }
 
-  moves = reassembly.moves(removal.end)
-  if moves.is_empty() { fail Refusal.nothing_off }
+  events = reassembly.events(removal.end)
+  if events.is_empty() { fail Refusal.nothing_off }
 
   var text = if procedure[..start].ends_with("\n") { "" } else { "\n" }
   if section is none {
@@ -32,15 +32,13 @@ pub fn write(catalog: Catalog, procedure: Str) -> Draft {
     text.add("# {heading}\n")
   }
 
-  for move in moves { text.add("{sentence_for(move, catalog.parts[move.part])}\n") }
+  for event in events { text.add("{sentence_for(event, catalog)}\n") }
   if end < procedure.size { text.add("\n") }
 
-  // What's proved of the moves only holds for the text if that reads back as the same ones.
+  // What's proved of the events only holds for the text if that reads back as the same ones.
   drafted = Review.new(catalog, procedure[..start] + text)
   read_back = drafted.steps[removal.steps.size..].flat_map(step => step.events)
-  if drafted.flagged_count() > 0 or read_back != moves.map(move => machine.Event.move(move)) {
-    fail Refusal.ambiguous_names
-  }
+  if drafted.flagged_count() > 0 or read_back != events { fail Refusal.ambiguous_names }
 
   Draft { start, end, text }
 }
@@ -65,7 +63,23 @@ fn find_section(procedure: Str) -> (Size, Size)? {
   section
 }
 
-fn sentence_for(move: Move, part: Part) -> Text {
+fn sentence_for(event: Event, catalog: Catalog) -> Text {
+  match event {
+    :move(move) => sentence_for_move(move, catalog.parts[move.part])
+    :fill(id) => {
+      fluid = catalog.fluids[id]
+      "Fill with {fluid.amount.spell()} of {fluid.name}{as_aside(fluid.filling_note)}."
+    }
+    :drain(_) => panic("a reassembly drains nothing")
+  }
+}
+
+// In parentheses, a note can't be mistaken for a step.
+fn as_aside(note: Str) -> Text {
+  if note.is_empty() { "" } else { " ({note.replace("(", "[").replace(")", "]")})" }
+}
+
+fn sentence_for_move(move: Move, part: Part) -> Text {
   number = phrases.spell(move.count)
   noun = part.noun(move.count)
   amount = if move.count != part.quantity {
@@ -76,13 +90,12 @@ fn sentence_for(move: Move, part: Part) -> Text {
     "the {number}"
   }
 
-  // In parentheses, the note can't be mistaken for a step.
-  note = part.fitting_note.replace("(", "[").replace(")", "]")
-  aside = if note.is_empty() { "" } else { " ({note})" }
+  aside = as_aside(part.fitting_note)
   match move.action {
     :discard => "Discard {amount} old {noun}."
     :refit => "Refit {amount} {noun}{aside}."
     :fit_new => "Fit {if move.count == 1 { "a" } else { number }} new {noun}{aside}."
-    :remove | :reach => panic("a reassembly only fits and discards")
+    :remove => "Remove {amount} {noun}."
+    :reach => panic("a reassembly only moves parts")
   }
 }

@@ -1,4 +1,5 @@
 // What sentences do to the sample gearbox with oil, from the text to the order list.
+import ./draft
 import ./parts { Catalog }
 import ./review { Review }
 import ./samples { oiled, oiled_with }
@@ -298,4 +299,78 @@ test "after a fluid is drained, “it” is still the last part if it has to be"
     == "remove cover screw, discard cover screw"
   expect outcome("Drain the oil, check the drain plug and fill it with oil.", ready)
     == "reach drain plug, reach drain plug"
+}
+
+fn drafted(procedure: Str, catalog: Catalog = oiled()) -> Text {
+  draft.write(catalog, procedure).text.trim().trim_prefix("# Reassembly\n")
+}
+
+const stripped =
+  "Remove the drain plug.\nDiscard the sealing washer.\nRemove the cover screws and the cover."
+
+const pouring_in = "Fill with 1.8 L of oil (ISO VG 220)."
+const refilling = "Remove the filler plug.\n{pouring_in}\nRefit the filler plug (15 Nm)."
+
+test "a draft closes the machine, and then fills it" {
+  expect drafted(stripped) == """
+    Refit the cover.
+    Refit the four cover screws (25 Nm, in a cross pattern).
+    Fit a new sealing washer.
+    Refit the drain plug (30 Nm).
+    Remove the filler plug.
+    Fill with 1.8 L of oil (ISO VG 220).
+    Refit the filler plug (15 Nm).
+    """
+}
+
+test "a draft fills even if no part is off, and only what's empty" {
+  expect drafted(emptied) == refilling
+  expect drafted("Remove the filler plug.") == "Refit the filler plug (15 Nm)."
+  expect draft.write(oiled(), "{emptied}\n{refilling}") fails :nothing_off
+}
+
+test "a filler goes back after the filling, or a new one does" {
+  (plugs_off, closed) =
+    ("Remove the drain plug.\nRemove the filler plug.", "Refit the drain plug (30 Nm).")
+  single_use = oiled_with("note: 15 Nm", "replace: yes")
+  renewal = "Discard the old filler plug.\nFit a new filler plug."
+  expect drafted(plugs_off) == "{closed}\n{pouring_in}\nRefit the filler plug (15 Nm)."
+  expect drafted(plugs_off, single_use) == "{closed}\n{pouring_in}\n{renewal}"
+  expect drafted(emptied, single_use) == "Remove the filler plug.\n{pouring_in}\n{renewal}"
+  expect drafted("{emptied} Discard the filler plug.")
+    == "{pouring_in}\nFit a new filler plug (15 Nm)."
+  expect drafted("{ready} Fit a new filler plug.")
+    == refilling.replace("Refit", "Discard the old filler plug.\nRefit")
+  expect drafted(plugs_off, oiled_with("filler: filler plug", ""))
+    == "Refit the filler plug (15 Nm).\n{closed}\n{pouring_in}"
+}
+
+test "fluids are filled in the file's order" {
+  expect drafted("{emptied} Remove a tap.", with_water())
+    == "Refit one tap.\nFill with 300 ml of water.\n{refilling}"
+}
+
+test "a drafted filling reads back, whatever the fluid is called" {
+  name = each(
+    "grease",
+    "10W-40",
+    "2 stroke oil",
+    "Öl",
+    "oil and water",
+    "drain oil",
+    "key oil",
+    "new oil",
+  )
+  amount = each("1 cartridge", "0.005 fl.oz", "1000 G", "2.50 cm³", "3 drops", "1 in")
+  catalog = parts.parse("""
+    part: key
+    part: cartridge
+    fluid: {name}
+      amount: {amount}
+      drain: key
+      note: Or 2 L (see 3). Remove the key
+    """)
+
+  expect drafted("Remove the key.", catalog)
+    .ends_with(" of {name} (Or 2 L [see 3]. Remove the key).")
 }

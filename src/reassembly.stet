@@ -1,11 +1,52 @@
-// Plans how to put a machine back together.
-import ./machine { Machine, Move, pieces_moved }
+// Plans how to put a machine back together, and refill it.
+import ./parts { Part }
+import ./machine { Event, Machine, Move, pieces_moved }
 
 // What's to be done about one part: so many pieces go from the bench to the bin, so many go from
 // the bench back on the machine, and so many new ones are fitted.
 pub data Refit { part: Size, scrapped: Int, reused: Int, new: Int }
 
 spec fn Refit.fits_any(self) -> Bool { @reused + @new > 0 }
+
+fn refit_of(id: Size, part: Part, on_bench: Int, missing: Int) -> Refit {
+  reused = if part.is_single_use { 0 } else { min(on_bench, missing) }
+  Refit { part: id, scrapped: on_bench - reused, reused, new: missing - reused }
+}
+
+// Returns all that the drafted sentences have to do: first to the parts, and then to each fluid.
+pub fn events(current: Machine) -> List<Event> {
+  proved require current.is_in_order
+
+  var found = moves(current).map(move => Event.move(move))
+  for id, level in current.levels {
+    if not level.is_full { found.append(refill(current, id)) }
+  }
+
+  found
+}
+
+// The filler of an empty fluid is left until that's filled.
+fn is_put_off(current: Machine, part: Size) -> Bool {
+  for id, fluid in current.fluids.value {
+    if fluid.filler == part and not current.levels[id].is_full { return true }
+  }
+
+  false
+}
+
+// Fills an empty fluid, once every part but the fillers is back.
+fn refill(current: Machine, id: Size) -> List<Event> {
+  filler = current.fluids[id].filler else return [:fill(id)]
+  tally = current.tallies[filler]
+  var found = List<Event>()
+  if tally.fitted > 0 {
+    found.push(:move(Move { action: :remove, part: filler, count: 1 }))
+  }
+
+  found.push(:fill(id))
+  closing = refit_of(filler, current.parts[filler], tally.on_bench + tally.fitted, 1)
+  found + closing.moves().map(move => Event.move(move))
+}
 
 // The last part to come off goes back first. That's only a safe order if no step was flagged.
 pub fn plan(current: Machine) -> List<Refit> {
@@ -60,21 +101,15 @@ pub fn plan(current: Machine) -> List<Refit> {
     }
 
     missing = current.missing(id)
-    if missing == 0 and tally.on_bench == 0 { continue }
-    reused = if current.parts[id].is_single_use { 0 } else { min(tally.on_bench, missing) }
-    refits.push(Refit {
-      part: id,
-      scrapped: tally.on_bench - reused,
-      reused,
-      new: missing - reused,
-    })
+    if (missing == 0 and tally.on_bench == 0) or is_put_off(current, id) { continue }
+    refits.push(refit_of(id, current.parts[id], tally.on_bench, missing))
   }
 
   refits.sorted_by(refit => -current.tallies[refit.part].removed_at)
 }
 
-// Returns the plan as the moves that the drafted sentences have to make.
-pub fn moves(current: Machine) -> List<Move> {
+// Returns the plan as moves.
+fn moves(current: Machine) -> List<Move> {
   proved require current.is_in_order
 
   claim every move in result {
