@@ -1,5 +1,6 @@
 // What sentences do to the sample gearbox with oil, from the text to the order list.
 import ./draft
+import ./instructions
 import ./parts { Catalog }
 import ./review { Review }
 import ./samples { oiled, oiled_with }
@@ -373,4 +374,32 @@ test "a drafted filling reads back, whatever the fluid is called" {
 
   expect drafted("Remove the key.", catalog)
     .ends_with(" of {name} (Or 2 L [see 3]. Remove the key).")
+}
+
+// Finishes a procedure, after a draft if it needs one, and returns its order list.
+fn ordered(procedure: Str, catalog: Catalog = oiled()) -> Text {
+  reassembly = draft.write(catalog, procedure).text catch :nothing_off { "" }
+  lines = instructions.write(catalog, procedure + reassembly).lines().map(line => copy line)
+  lines[4..].split_where(line => line.is_empty())[0].join("\n")
+}
+
+test "instructions can't be finished with a fluid empty" {
+  expect instructions.write(oiled(), emptied) fails :loose_end("the oil is empty")
+}
+
+test "each fluid that's filled is ordered, after the parts and in the file's order" {
+  oil = "- 1.8 L of oil, part number GX-9000"
+  expect ordered(stripped) == "- 1 sealing washer, part number GX-1003\n{oil}"
+  expect ordered(ready, oiled_with("note: 15 Nm", "replace: yes")) == "- 1 filler plug\n{oil}"
+  expect ordered("{ready} Refill the oil. Remove a tap.", with_water())
+    == "- 300 ml of water\n{oil}"
+  expect ordered(emptied, with_water()) == oil
+  expect ordered("Check the oil level.") == "None."
+}
+
+test "the order is the exact total of the fillings" {
+  (amount, rounds, total) = each(("0.1 L", 3, "0.3 L"), ("2.5 L", 2, "5 L"))
+  round = "Remove the drain plug.\nRefit the drain plug.\nRefill the oil.\n"
+  procedure = "Remove the filler plug.\n{round.repeat(rounds)}Refit the filler plug."
+  expect ordered(procedure, oiled_with("1.8 L", amount)) == "- {total} of oil, part number GX-9000"
 }

@@ -1,4 +1,4 @@
-// The finished instructions, in Markdown: the new parts to order, and then the numbered steps.
+// The finished instructions, in Markdown: what to order, and then the numbered steps.
 import ./machine { Machine }
 import ./parts { Catalog }
 import ./review { Review, new_pieces_in }
@@ -21,11 +21,9 @@ pub fn write(catalog: Catalog, procedure: Str) -> Text {
   "# {title}\n\n## New parts to order\n\n{order_list(checked)}{numbered_steps(procedure)}"
 }
 
-// Describes something that's still off the machine or on the bench.
+// Describes something that's still off the machine, on the bench or empty.
 pub fn loose_end(current: Machine) -> Text? {
-  claim (result is none) == every id, tally in current.tallies {
-    tally.fitted == current.parts[id].quantity and tally.on_bench == 0
-  }
+  claim (result is none) == current.is_whole()
 
   for id, tally in current.tallies {
     missing = current.missing(id)
@@ -38,7 +36,8 @@ pub fn loose_end(current: Machine) -> Text? {
     }
   }
 
-  none
+  empty = try current.levels.find_where(level => not level.is_full)
+  "the {current.fluids[empty].name} is empty"
 }
 
 data Order { part: Size, count: Int }
@@ -67,15 +66,34 @@ fn orders(checked: Review) -> List<Order> {
   found
 }
 
+data FluidOrder { fluid: Size, fills: Int }
+
+fn fluid_orders(checked: Review) -> List<FluidOrder> {
+  var found = List<FluidOrder>()
+  for id, level in checked.end.levels {
+    if level.fills > 0 { found.push(FluidOrder { fluid: id, fills: level.fills }) }
+  }
+
+  found
+}
+
 fn order_list(checked: Review) -> Text {
   var list = ""
   for order in orders(checked) {
     part = checked.end.parts[order.part]
-    number = if part.order_number.is_empty() { "" } else { ", part number {part.order_number}" }
-    list.add("- {order.count} {part.noun(order.count)}{number}\n")
+    list.add(order_line("{order.count} {part.noun(order.count)}", part.order_number))
+  }
+
+  for order in fluid_orders(checked) {
+    fluid = checked.end.fluids[order.fluid]
+    list.add(order_line("{fluid.amount.spell(order.fills)} of {fluid.name}", fluid.order_number))
   }
 
   if list.is_empty() { "None.\n" } else { list }
+}
+
+fn order_line(item: Str, number: Str) -> Text {
+  if number.is_empty() { "- {item}\n" } else { "- {item}, part number {number}\n" }
 }
 
 // Each line is one step, and the numbers run on from one section to the next.

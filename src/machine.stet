@@ -90,9 +90,10 @@ pub fn Machine.new(take parts: List<Part>, take fluids: List<Fluid> = []) -> Mac
 // How many pieces of a part have yet to be fitted.
 pub fn Machine.missing(self, id: Size) -> Int { @parts[id].quantity - @tallies[id].fitted }
 
-// Every piece is fitted, and the bench is clear.
+// Every piece is fitted, the bench is clear, and every fluid is full.
 pub spec fn Machine.is_whole(self) -> Bool {
-  every id, tally in @tallies { tally.fitted == @parts[id].quantity and tally.on_bench == 0 }
+  (every id, tally in @tallies { tally.fitted == @parts[id].quantity and tally.on_bench == 0 })
+    and every level in @levels { level.is_full }
 }
 
 spec fn Machine.is_buried(self, id: Size) -> Bool {

@@ -236,3 +236,9 @@ test "the sentence panel says when a fluid is filled" {
   filled = desk.press(to_end)
   expect filled.contains("│ The oil is filled.") and not filled.contains("empty")
 }
+
+test "Ctrl-P is refused while a fluid is empty, until Ctrl-D has drafted its filling" {
+  var desk = oiled_desk("Remove the drain plug.\nRefit the drain plug.")
+  expect desk.press(finish_key).contains("Not finished: the oil is empty.")
+  expect desk.press("{draft_key}{finish_key}").contains("- 1.8 L of oil, part number GX-9000")
+}
