@@ -23,10 +23,24 @@ pub fn show_parts(edit app: App, selected: Size) {
       align: column.align,
     })
 
-    row = ui.table_list("parts", columns, current.parts.size, selected, (id, index) => {
-      column = Column.all[index]
-      ui.label(cell(current, id, column), align: column.align)
-    })
+    // The fluids come after the parts.
+    part_count = current.parts.size
+    row = ui.table_list(
+      "parts",
+      columns,
+      part_count + current.fluids.size,
+      selected,
+      (at, index) => {
+        column = Column.all[index]
+        text = if at < part_count {
+          cell(current, at, column)
+        } else {
+          fluid_cell(current, at - part_count, column)
+        }
+
+        ui.label(text, align: column.align)
+      },
+    )
 
     shown.show_parts(row)
   })
@@ -49,6 +63,15 @@ fn cell(current: Machine, id: Size, column: Column) -> Text {
   }
 }
 
+fn fluid_cell(current: Machine, id: Size, column: Column) -> Text {
+  match column {
+    :part => copy current.fluids[id].name
+    :stock => current.fluids[id].amount.spell()
+    :fitted => if current.levels[id].is_full { "full" } else { "empty" }
+    :new | :on_bench | :discarded | :blocked_by => ""
+  }
+}
+
 const help = """
   # Keys
   ^D  draft the reassembly         ^P  preview and write the instructions
@@ -65,11 +88,20 @@ const help = """
   Fit a new seal.                  adds it to the parts to order
   Replace the seal.                or renew: the old one out, a new one in
   Inspect the bearing.             or clean, measure, oil, tighten
+  Fill with 1.8 L of oil.          or refill: scroll down for fluids
 
   Steps can be joined: “Remove and discard the seal, then fit a new one.”
   So can parts: “Remove the drain plug with its sealing washer.”
   A part turns cyan when the editor has understood a step that names it.
   It skips (asides), # headings, and lines with Note:, Caution: or Warning:.
+
+  # Fluids
+  A listed fluid starts full, and is empty once its drain has come off.
+  Until then, “Drain the oil” is flagged, as is removing what holds it.
+  To fill it, refit all that keeps it in, and remove its filler. Then write
+  “Refill the oil” or “Fill the gearbox with oil”, and it's ordered too.
+  “Change the oil” is flagged: write the steps. “Top up” changes nothing.
+  The bench names each empty fluid, and a draft fills them last.
   """
 
 pub fn show_help(edit app: App) {

@@ -242,3 +242,16 @@ test "Ctrl-P is refused while a fluid is empty, until Ctrl-D has drafted its fil
   expect desk.press(finish_key).contains("Not finished: the oil is empty.")
   expect desk.press("{draft_key}{finish_key}").contains("- 1.8 L of oil, part number GX-9000")
 }
+
+test "F2 shows whether each fluid is full at the caret" {
+  (keys, level) = each(("", "full"), (to_end, "empty"))
+  screen = oiled_desk("Wait.\nRemove the drain plug.").press("{keys}\x1bOQ")
+  expect screen.lines().any(line => line.words().list().join(" ").contains("oil 1.8 L {level}"))
+}
+
+test "the help explains fluids, in lines that fit the screen" {
+  var desk = oiled_desk("")
+  expect desk.press("\x1bOP").contains("scroll down for fluids")
+  bottom = desk.press(down.repeat(30))
+  expect bottom.contains("a draft fills them last") and not bottom.contains("…")
+}
