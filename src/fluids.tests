@@ -148,7 +148,8 @@ fn untracked() -> Catalog {
 }
 
 test "a prohibition or a remark does nothing to a fluid" {
-  opening = each("Do not", "Never", "Avoid trying to", "Caution:", "#")
+  opening =
+    each("Do not", "Never", "Avoid trying to", "Tilt it to avoid having to", "Caution:", "#")
   deed = each(
     "drain the oil",
     "drain or change the oil",

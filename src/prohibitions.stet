@@ -12,20 +12,41 @@ pub fn end_of(catalog: Catalog, tokens: [Token], at: Size) -> Size? {
 
   var limit = at + 1
   while limit < tokens.size and not ends_warning(catalog, tokens, limit) { limit += 1 }
+  if spares_work(tokens, at) and tokens[at..limit].all(token => not is_pause(token.key)) {
+    return end_of_condition(catalog, tokens[..limit], at)
+  }
+
   if tokens[at].key == "avoid" { return end_of_avoiding(catalog, tokens[..limit], at) }
   if is_warning and not is_after_if_you(tokens, at) {
     return end_of_warning(catalog, tokens[..limit], at)
   }
 
-  // A condition, such as "if it does not turn,", has no lists, and its comma may be left out.
-  for end in at + 2..limit {
+  end_of_condition(catalog, tokens[..limit], at)
+}
+
+// A condition, such as "if it does not turn,", has no lists, and its comma may be left out.
+fn end_of_condition(catalog: Catalog, tokens: [Token], opening: Size) -> Size {
+  for end in opening + 2..tokens.size {
     is_run_on = tokens[end - 1].key != "to"
       and not clauses.starts_clause(tokens, end)
       and clauses.is_command(catalog, tokens, end)
     if is_run_on or not tokens[end].is_word { return end }
   }
 
-  limit
+  tokens.size
+}
+
+// Whether this "avoid" is in "to avoid having to", and only says what another command is for.
+pub fn spares_work(tokens: [Token], at: Size) -> Bool {
+  at > 0
+    and tokens[at].key == "avoid"
+    and words.phrase_key(tokens[at - 1..].first_items(4)) == "to avoid having to"
+    and not is_urging(key_at(tokens, at - 2))
+}
+
+// As in "take care to avoid".
+fn is_urging(word: Str) -> Bool {
+  word is "care" | "careful" | "try" | "sure" | "remember" | "best" | "important"
 }
 
 // As in "does not turn" or "never fully remove".
@@ -50,8 +71,7 @@ fn opens_warning(catalog: Catalog, tokens: [Token], at: Size) -> Bool {
       or next == "to"
       or denies_verb(catalog, tokens, at)
     // "To avoid damage" and "that will avoid damage" aren't commands.
-    "avoid" if previous == "to" => key_at(tokens, at - 2) is "care" | "careful" | "try" | "sure"
-      | "remember" | "best" | "important"
+    "avoid" if previous == "to" => is_urging(key_at(tokens, at - 2)) or spares_work(tokens, at)
     "avoid" => previous is not "not" | "you" | "will" | "would" | "can" | "may" | "help" | "helps"
     "neither" => denies_verb(catalog, tokens, at)
     "no" => next is "need" | "account" | "circumstances"
@@ -151,12 +171,15 @@ fn end_of_verbs(catalog: Catalog, tokens: [Token], start: Size) -> Size {
 
 // Finds the last "or" that has a verb after it, as in "do not bend the seal, heat it or remove it".
 fn last_alternative(catalog: Catalog, tokens: [Token], start: Size) -> Size {
-  // In "taking care not to …, loosen or remove it", what follows the last comma is the command.
+  // In "taking care not to …, loosen or remove it", what follows the last comma is the command. So
+  // it is after "to avoid having to …".
   var end = tokens.size
   is_opening_phrase = tokens[..start].all(token => token.is_word)
     and tokens.first_items(2).any(token => token.key.ends_with("ing"))
     and key_at(tokens, start) == "to"
-  if is_opening_phrase {
+  is_opening_purpose =
+    words.phrase_key(tokens[..start]).trim_prefix("in order ") == "to avoid having to"
+  if is_opening_phrase or is_opening_purpose {
     end = tokens[..end - 1].find_last_where(token => token.key == ",") else end
   }
 

@@ -172,7 +172,9 @@ fn Reader.read_sentence(edit self, catalog: Catalog, tokens: [Token]) {
     if prohibitions.end_of(catalog, tokens, at) is some(end) {
       // A part that's named after "taking care not to" or "… to avoid" is only a bystander.
       is_bystander = key_at(tokens, at + 1) == "to"
-        or (tokens[at].key == "avoid" and key_at(tokens, at - 1) == "to")
+        or (tokens[at].key == "avoid"
+          and key_at(tokens, at - 1) == "to"
+          and not prohibitions.spares_work(tokens, at))
       if not is_bystander and not @has_object { @notice_parts(catalog, tokens[at..end]) }
       @poured.clear()
       at = end

@@ -1774,3 +1774,35 @@ test "after a warning against a tool, “it” is the part that the tool was for
   expect outcome("Loosen the drain plug. Taking care to avoid the cover, remove it.")
     == "remove 1 drain plug"
 }
+
+const spared_work: List<Text> = [
+  "remove the seal",
+  "lever the seal out",
+  "remove or replace the seal",
+  "remove, clean and refit the seal",
+  "loosen, remove or discard the seal",
+  "discard the gasket, the seal and the circlip",
+  "use a hook to remove the seal",
+  "heat the bearings",
+]
+
+test "the work that a step is meant to spare isn't done, and hides no command" {
+  purpose = "{each("To", "In order to")} avoid having to"
+  for work in spared_work {
+    for step in ["{purpose} {work}, tape the shaft.", "Tape the shaft {purpose} {work}."] {
+      expect (step, outcome(step, opened), outcome(step)) == (step, "", "")
+    }
+
+    for step in [
+      "{purpose} {work}, remove the drain plug.",
+      "{purpose} {work}, loosen or remove the drain plug.",
+      "Remove the drain plug {purpose} {work}.",
+      "Tape the shaft {purpose} {work}, and remove the drain plug.",
+    ] {
+      expect (step, outcome(step, opened)) == (step, "remove 1 drain plug")
+    }
+  }
+
+  expect outcome("{purpose} remove the seal remove the drain plug.") == "remove 1 drain plug"
+  expect outcome("{purpose} replace the seal, remove it gently.", opened) == "remove 1 seal"
+}
