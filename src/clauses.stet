@@ -152,6 +152,55 @@ fn has_command_after(catalog: Catalog, tokens: [Token], start: Size) -> Bool {
   false
 }
 
+// Whether a command of any kind starts here, even one that names no part, as in "start by …" and
+// "let the oil run out".
+pub fn gives_order(catalog: Catalog, tokens: [Token], at: Size) -> Bool {
+  (word, next) = (tokens[at].key, key_at(tokens, at + 1))
+  opens_prohibition =
+    next == "not" or (next is "care" | "careful" and key_at(tokens, at + 2) == "not")
+  if opens_prohibition { return false }
+  is_known = is_command(catalog, tokens, at) or not pouring.read(catalog, tokens, at, []).is_empty()
+  if not is_known and not (starts_clause(tokens, at) and could_be_imperative(catalog, tokens, at)) {
+    return false
+  }
+
+  if phrases.is_determiner(next) or verbs.is_observing(word) or next == "sure" { return true }
+  if is_subject(tokens, at) { return false }
+
+  // Otherwise it may be a name in a statement's list, as in "the screws, lid and cover".
+  is_known
+    or (catalog.name_at(tokens[at..]) is none
+      and next is not "," | ":"
+      and key_at(tokens, at - 1) is not "and" | "or"
+      and not phrases.is_determiner(tokens[0].key))
+}
+
+fn could_be_imperative(catalog: Catalog, tokens: [Token], at: Size) -> Bool {
+  word = tokens[at].key
+  is_participle = (word.ends_with("ed") and not word.ends_with("eed"))
+    or (word.ends_with("ing") and word is not "bring" | "spring" | "swing" | "sling" | "wring")
+  tokens[at].is_word
+    and (phrases.could_be_verb(word) or word is "keep" | "leave" | "note")
+    and word is not "it" | "they" | "you" | "we" | "i" | "these" | "those" | "there" | "is"
+    and not word.has('\'')
+    and not is_participle
+    and not opens_statement(catalog, tokens, at)
+}
+
+// Whether a verb such as "is" follows in the same clause, as in "easy access is gained".
+fn is_subject(tokens: [Token], start: Size) -> Bool {
+  for token in tokens[start + 1..] {
+    word = token.key
+    if is_modal(word) or word is "is" | "are" | "was" | "were" | "has" | "have" { return true }
+    if word is "starts" | "begins" | "comes" | "gets" | "becomes" { return true }
+    is_new_clause =
+      word is "by" | "after" | "if" | "when" | "until" | "that" | "which" | "so" | "while"
+    if is_new_clause or not token.is_word { break }
+  }
+
+  false
+}
+
 const kinds_of_dirt: List<Text> = [
   "debris", "dirt", "dust", "grease", "grit", "oil", "paint", "residue", "rust", "sealant", "water",
 ]

@@ -99,6 +99,12 @@ fn Step.follow(edit self, instruction: Instruction, edit current: Machine, edit 
     :doubtful(verb, target) => if doubt(verb, target, current, ages) is some(flag) {
       @flags.push_unique(flag)
     }
+    :taken_as_off(target) => {
+      is_on = current.missing(target.part) == 0 and @net_fitted(target.part) == 0
+      if is_on {
+        @flags.push_unique(ask_to_remove(current.parts[target.part].name))
+      }
+    }
     :act(verb, target) => {
       @move_together(verb, [target], edit current, edit ages)
       if verb == :unclear and current.tallies[target.part].fitted > 0 {
@@ -143,8 +149,20 @@ fn doubt(verb: Verb, target: Target, current: Machine, ages: Ages) -> Text? {
   match verb {
     :discard => "If the {name} goes in the bin, write “discard the {name}”."
     :renew => "If the {name} is replaced, write “replace the {name}”."
-    else => "If the {name} comes off, write “remove the {name}”."
+    else => ask_to_remove(name)
   }
+}
+
+fn ask_to_remove(name: Str) -> Text { "If the {name} comes off, write “remove the {name}”." }
+
+// How many more pieces of a part are fitted than when this step began. "Fit a new seal after
+// removing the old one" is sound if that's off already.
+fn Step.net_fitted(self, part: Size) -> Int {
+  @events.sum(event => match event {
+    :move(move) if move.part == part and move.action == :remove => -move.count
+    :move(move) if move.part == part and move.action is :refit | :fit_new => move.count
+    else => 0
+  })
 }
 
 fn Step.move_together(

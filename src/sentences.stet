@@ -23,6 +23,7 @@ pub type Instruction =
   | broken_line
   | unclear_age(Target)
   | doubtful(Verb, Target)  // It may be meant, as in "toss it in the bin" and "or the gasket".
+  | taken_as_off(Target)    // It follows "by removing" or "after removing".
 
 pub fn Instruction.targets(self) -> List<Target> {
   match self {
@@ -166,7 +167,8 @@ type Reader {
 }
 
 fn Reader.read_sentence(edit self, catalog: Catalog, tokens: [Token]) {
-  var at: Size = 0
+  may_need_command = tokens.any(token => token.key == "removing")
+  var at: Size = 0, has_command = false
   while at < tokens.size {
     @read_participle(catalog, tokens, at)
     if prohibitions.end_of(catalog, tokens, at) is some(end) {
@@ -177,16 +179,30 @@ fn Reader.read_sentence(edit self, catalog: Catalog, tokens: [Token]) {
           and not prohibitions.spares_work(tokens, at))
       if not is_bystander and not @has_object { @notice_parts(catalog, tokens[at..end]) }
       @poured.clear()
+
+      // What follows "avoid damage by" is to be done.
+      has_command = has_command or (tokens[at].key == "avoid" and key_at(tokens, end) == "by")
       at = end
       continue
     }
 
     if not @poured.is_empty() { @recall_poured(catalog, tokens, at) }
+    has_command = has_command or (may_need_command and clauses.gives_order(catalog, tokens, at))
     @read_fluids(catalog, tokens, at)
+    @read_removing(catalog, tokens, at)
     end = @read_parts(catalog, tokens, at)
     if end > at + 1 { @poured.clear() }
-    for inner in at + 1..end { @read_fluids(catalog, tokens, inner) }
+    for inner in at + 1..end {
+      @read_fluids(catalog, tokens, inner)
+      @read_removing(catalog, tokens, inner)
+    }
+
     at = end
+  }
+
+  // "The seal is reached by removing the cover" only describes the machine.
+  if not has_command {
+    @instructions.retain(instruction => instruction is not :taken_as_off(_))
   }
 }
 
@@ -385,6 +401,26 @@ fn Reader.read_participle(edit self, catalog: Catalog, tokens: [Token], at: Size
   (objects, end) = phrases.read_objects(catalog, tokens, verb_end, @recent)
   verb = verbs.meaning(stem, command.particle else clauses.particle_after(tokens, end))
   if verb.takes_away() { @doubt(verb, objects) }
+}
+
+// Finds the parts in "by removing the plug" and "after carefully removing the cover".
+fn Reader.read_removing(edit self, catalog: Catalog, tokens: [Token], at: Size) {
+  if tokens[at].key is not "by" | "after" or key_at(tokens, at - 1) is "not" | "never" | "than" {
+    return
+  }
+
+  verb_at =
+    clauses.after_manner(tokens, if key_at(tokens, at + 1) == "first" { at + 2 } else { at + 1 })
+  if key_at(tokens, verb_at) != "removing" { return }
+  (objects, end) = phrases.read_objects(catalog, tokens, verb_at + 1, @recent)
+  for object in objects {
+    target = object.target() else continue
+
+    // A command may run on from the name, but "the cover plate" isn't the cover.
+    if object is :part(_) or tokens[end - 1].end == target.end {
+      @instructions.push(:taken_as_off(target))
+    }
+  }
 }
 
 // Reads a word that isn't a known verb as a verb, if a listed part comes after it. Returns where to

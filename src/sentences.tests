@@ -18,6 +18,7 @@ fn reading(procedure: Str) -> Text {
       :no_object(verb) => "{verb} what?"
       :no_count(verb) => "{verb} how many?"
       :misspelled(intended) => "did you mean {intended}?"
+      :taken_as_off(target) => "{catalog.parts[target.part].name} off?"
       :broken_line => "join?"
       :unclear_age(target) => "which {catalog.parts[target.part].name}?"
       :doubtful(verb, target) => "{verb} {catalog.parts[target.part].name}?"
