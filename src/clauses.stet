@@ -167,12 +167,15 @@ pub fn gives_order(catalog: Catalog, tokens: [Token], at: Size) -> Bool {
   if phrases.is_determiner(next) or verbs.is_observing(word) or next == "sure" { return true }
   if is_subject(tokens, at) { return false }
 
-  // Otherwise it may be a name in a statement's list, as in "the screws, lid and cover".
-  is_known
-    or (catalog.name_at(tokens[at..]) is none
-      and next is not "," | ":"
-      and key_at(tokens, at - 1) is not "and" | "or"
-      and not phrases.is_determiner(tokens[0].key))
+  // Otherwise it may be a name, as in "oil runs out" and "… the screws, lid and cover".
+  if catalog.name_at(tokens[at..]) is not none {
+    return is_known and phrases.starts_object(catalog, tokens, at + 1)
+  }
+
+  may_be_listed = next is "," | ":"
+    or key_at(tokens, at - 1) is "and" | "or"
+    or phrases.is_determiner(tokens[0].key)
+  is_known or not may_be_listed
 }
 
 fn could_be_imperative(catalog: Catalog, tokens: [Token], at: Size) -> Bool {

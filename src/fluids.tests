@@ -4,6 +4,7 @@ import ./instructions
 import ./parts { Catalog }
 import ./review { Review }
 import ./samples { oiled, oiled_with }
+import ./sentences
 
 // Says what `steps` do once `before` has been carried out with no flag, and then gives their flags.
 fn outcome(steps: Str, before: Str = "", catalog: Catalog = oiled()) -> Text {
@@ -135,6 +136,7 @@ test "other talk of a fluid reads as if it were untracked" {
     "Fill the groove, coating it with oil.",
     "Fill one bearing of the pair with oil.",
     "Fill the oil can.",
+    "Fill with sealant instead of oil.",
     "Allow the filter to fill with oil.",
     "The sump will fill with oil.",
     "To refill the oil, remove the filler plug.",
@@ -183,6 +185,10 @@ test "a fluid is filled with its name as the object, or after “with”" {
     "Do not forget to refill with oil.",
     "Taking care not to spill, fill with oil.",
     "Clean the gearbox and fill it with oil.",
+    "Fill the gearbox with oil right up to the mark.",
+    "Fill with oil ISO VG 220.",
+    "If necessary refill with oil.",
+    "You must fill with oil.",
   )
 
   expect outcome(step, ready) == "fill oil"
@@ -252,6 +258,7 @@ test "filling with another number or unit is flagged, and still takes place" {
 
   vague = each("2", "1.8 flagons", "3flagons", "a litre", "half", "several cans", "½ L", "1½ L")
   expect outcome("Fill with {vague} of oil.", ready).ends_with("gives 1.8 L of oil.")
+  expect outcome("Fill the gearbox half full with oil.", ready).ends_with("gives 1.8 L of oil.")
 }
 
 test "not every number is an amount" {
@@ -403,4 +410,30 @@ test "the order is the exact total of the fillings" {
   round = "Remove the drain plug.\nRefit the drain plug.\nRefill the oil.\n"
   procedure = "Remove the filler plug.\n{round.repeat(rounds)}Refit the filler plug."
   expect ordered(procedure, oiled_with("1.8 L", amount)) == "- {total} of oil, part number GX-9000"
+}
+
+test "a filling is a command, for “after removing”" {
+  expect outcome("After removing the drain plug{each(",", "")} refill the oil.", ready)
+    == "fill oil, If the drain plug comes off, write “remove the drain plug”."
+}
+
+// No sentence of these words is a command to drain, fill or change the oil.
+test "a fluid changes nothing about how parts are read" (picks: List<u8>) {
+  vocabulary = """
+    remove discard refit fit check apply take top up off the new old two of seal cover oil oil it
+    them and then with together not do to by removing level gearbox , .
+    """.words()
+    .list()
+  text = picks.map(pick => vocabulary[pick % vocabulary.size]).join(" ")
+  expect sentences.read(oiled(), text) == sentences.read(untracked(), text)
+}
+
+test "no text makes the reading of fluids panic" (picks: List<u8>, extra: Text) {
+  vocabulary = """
+    drain fill refill change discard dispose remove the oil water seal it them and with of to so not
+    do avoid having by after first removing up about 1.8 2L half L ~ , . {extra}
+    """.words()
+    .list()
+  text = picks.map(pick => vocabulary[pick % vocabulary.size]).join(" ")
+  expect Review.new(with_water(), text) succeeds
 }

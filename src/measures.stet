@@ -38,7 +38,7 @@ fn measure_at(catalog: Catalog, tokens: [Token], at: Size, amount: Amount) -> Me
     return if is_unit(unit, amount) or next == "of" { Measure { digits, unit } } else { none }
   }
 
-  if not leads_phrase(tokens, at) { return none }
+  if not leads_phrase(tokens, at) and next != "full" { return none }
   is_bare = next == "of"
     or phrases.is_phrase_end(tokens, at + 1)
     or catalog.name_at(tokens[at + 1..]) is not none

@@ -85,7 +85,8 @@ fn verb_at(catalog: Catalog, tokens: [Token], at: Size) -> FluidVerb? {
 // "Remember to fill with oil" needs no object to be one, but "allow it to fill with oil" isn't.
 fn is_order_to_fill(tokens: [Token], at: Size) -> Bool {
   at > 1
-    and tokens[at - 1].key is "to" | "so"
+    and (tokens[at - 1].key is "to" | "so" | "necessary"
+      or words.phrase_key(tokens[at - 2..at]) is "you must" | "you should")
     and key_at(tokens, objects_start(tokens, at)) == "with"
     and not tokens[..at].any(
       token => token.key is "allow" | "allowing" | "wait" | "cause" | "causes"
@@ -118,7 +119,8 @@ fn name_in(catalog: Catalog, tokens: [Token], start: Size) -> Name? {
     word = tokens[at].key
     if catalog.name_or_possessive_at(tokens[at..]) is some((meaning, size)) {
       is_found = match meaning {
-        :fluid(_) => ends_name(catalog, tokens, at + size) or key_at(tokens, at + size) == "of"
+        :fluid(_) =>
+          ends_name(catalog, tokens, at + size) or key_at(tokens, at + size) is "of" | "iso" | "sae"
         :singular(_) | :plural(_) => not starts_fluid(catalog, tokens, at + size)
         :untracked => false
       }
@@ -161,6 +163,7 @@ fn starts_fluid(catalog: Catalog, tokens: [Token], at: Size) -> Bool {
 fn ends_name(catalog: Catalog, tokens: [Token], at: Size) -> Bool {
   phrases.is_phrase_end(tokens, at)
     or tokens[at].key is "via" | "till" | "once" | "unless" | "afterward" | "afterwards"
+    or tokens[at].key is "right" | "twice" | "every" | "rather" | "instead"
     or clauses.runs_on(catalog, tokens, at)
 }
 

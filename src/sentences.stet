@@ -412,12 +412,13 @@ fn Reader.read_removing(edit self, catalog: Catalog, tokens: [Token], at: Size) 
   verb_at =
     clauses.after_manner(tokens, if key_at(tokens, at + 1) == "first" { at + 2 } else { at + 1 })
   if key_at(tokens, verb_at) != "removing" { return }
-  (objects, end) = phrases.read_objects(catalog, tokens, verb_at + 1, @recent)
+  (objects, _) = phrases.read_objects(catalog, tokens, verb_at + 1, @recent)
   for object in objects {
     target = object.target() else continue
 
     // A command may run on from the name, but "the cover plate" isn't the cover.
-    if object is :part(_) or tokens[end - 1].end == target.end {
+    after = tokens.partition_point(token => token.end <= target.end)
+    if phrases.is_phrase_end(tokens, after) or clauses.gives_order(catalog, tokens, after) {
       @instructions.push(:taken_as_off(target))
     }
   }

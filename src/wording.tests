@@ -1858,6 +1858,7 @@ test "a statement, a prohibition or another name isn't flagged for removing" {
     "Mechanics get in by removing the cover.",
     "After removing the cover, the seal is visible.",
     "After removing the cover, you will see the seal.",
+    "After removing the cover, oil runs out.",
     "Do not drain the oil by removing the drain plug.",
     "Never touch the seal after removing the cover.",
     "After removing the cover, do not touch the seal.",
