@@ -1,7 +1,7 @@
 // The finished instructions, in Markdown: what to order, and then the numbered steps.
 import ./machine { Machine }
 import ./parts { Catalog }
-import ./review { Review, new_pieces_in }
+import ./review { Review, fills_in, new_pieces_in }
 import ./sentences
 
 // Why the procedure isn't finished.
@@ -69,8 +69,22 @@ fn orders(checked: Review) -> List<Order> {
 data FluidOrder { fluid: Size, fills: Int }
 
 fn fluid_orders(checked: Review) -> List<FluidOrder> {
+  // Each fluid that's filled is ordered once, for just the fillings in the steps, and no other is.
+  claim every id in 0..checked.end.fluids.size {
+    result.count(order => order.fluid == id) == if fills_in(checked.steps, id) > 0 { 1 } else { 0 }
+  }
+
+  claim every order in result {
+    order.fluid < checked.end.fluids.size and order.fills == fills_in(checked.steps, order.fluid)
+  }
+
   var found = List<FluidOrder>()
   for id, level in checked.end.levels {
+    invariant every other, each_level in checked.end.levels {
+      found.count(order => order.fluid == other)
+        == if other < id and each_level.fills > 0 { 1 } else { 0 }
+    }
+
     if level.fills > 0 { found.push(FluidOrder { fluid: id, fills: level.fills }) }
   }
 

@@ -1,6 +1,6 @@
 // Where every piece is, whether each fluid is in, and what each kind of step does to that. This
 // module knows nothing about sentences or the screen.
-import ./parts { Count, Fluid, Part }
+import ./parts { Count, Fluid, Part, has_sound_fillers }
 
 // Where the pieces of one part are. `replacements` counts the new ones that have been brought in.
 pub data Tally {
@@ -77,8 +77,23 @@ pub type Machine {
       }
     }
   }
+  claim has_sound_fillers(@fluids.value, @parts.value)
+  // A fluid is never in a machine that it could run out of.
+  claim if @is_in_order {
+    every id, level in @levels {
+      every part, tally in @tallies {
+        if level.is_full and (@fluids[id].drain == part or @fluids[id].holders.has(part)) {
+          tally.fitted == @parts[part].quantity
+        }
+      }
+    }
+  }
 
 pub fn Machine.new(take parts: List<Part>, take fluids: List<Fluid> = []) -> Machine {
+  proved require has_sound_fillers(fluids, parts)
+
+  claim result.fluids.value == old fluids
+  claim every level in result.levels { level.is_full and level.fills == 0 }
   claim result.is_in_order and result.parts.value == old parts
   claim every id, tally in result.tallies { tally == Tally { fitted: result.parts[id].quantity } }
 
@@ -193,6 +208,19 @@ pub fn Machine.apply(edit self, move: Move) -> Fault? {
   claim @tallies[move.part].replacements - (old @tallies)[move.part].replacements
     == if move.action == :fit_new and result is not some(:impossible(_)) { move.count } else { 0 }
 
+  // Taking off what holds a full fluid is always flagged.
+  claim if (old self).would_spill(move) { result is not none }
+
+  // A fluid empties just when a piece that drains or holds it comes off. No move fills one.
+  claim @fluids == old @fluids
+  claim every id, level in @levels {
+    is_opened = move.action == :remove
+      and (old self).is_possible(move)
+      and (@fluids[id].drain == move.part or @fluids[id].holders.has(move.part))
+    level.is_full == ((old @levels)[id].is_full and not is_opened)
+      and level.fills == (old @levels)[id].fills
+  }
+
   if @shortage(move) is some(shortage) {
     @is_in_order = false
     return :impossible(shortage)
@@ -200,7 +228,16 @@ pub fn Machine.apply(edit self, move: Move) -> Fault? {
 
   fault = @fault(move)
   if fault is not none { @is_in_order = false }
-  for id in @emptied_by(move) { @levels[id].is_full = false }
+  emptied = @emptied_by(move)
+  for at, id in emptied {
+    invariant @levels.size == @fluids.size
+    invariant every other, level in @levels {
+      level.is_full == ((old @levels)[other].is_full and not emptied[..at].has(other))
+        and level.fills == (old @levels)[other].fills
+    }
+
+    @levels[id].is_full = false
+  }
 
   edit tally = @tallies[move.part]
   match move.action {
@@ -262,9 +299,20 @@ pub fn Machine.fitted_cover(self, id: Size) -> Size? {
 
 // Returns the fluids that would run out if this move took place.
 pub fn Machine.emptied_by(self, move: Move) -> List<Size> {
+  claim every id in result { id < @fluids.size }
+  claim every id in 0..@fluids.size {
+    result.has(id)
+      == (move.action == :remove and @levels[id].is_full and @fluids[id].is_kept_in_by(move.part))
+  }
+
   var found = List<Size>()
   if move.action != :remove { return found }
   for id, fluid in @fluids.value {
+    invariant every other in found { other < id }
+    invariant every other in 0..id {
+      found.has(other) == (@levels[other].is_full and @fluids[other].is_kept_in_by(move.part))
+    }
+
     if @levels[id].is_full and fluid.is_kept_in_by(move.part) { found.push(id) }
   }
 
@@ -273,19 +321,50 @@ pub fn Machine.emptied_by(self, move: Move) -> List<Size> {
 
 // Returns those that wouldn't run out through their drain.
 pub fn Machine.spilled_by(self, move: Move) -> List<Size> {
+  claim result.is_empty() == not @would_spill(move)
+
   @emptied_by(move).filter(id => @fluids[id].holders.has(move.part))
 }
 
 // Only taking its drain off should empty a fluid. So this is a fault, and returns false, if the
 // fluid is still in.
 pub fn Machine.drain(edit self, id: Size) -> Bool {
+  claim result == not (old @levels)[id].is_full
+  claim @levels == (old @levels).with_item_at(id, Level { ..(old @levels)[id], is_full: false })
+  claim @parts == old @parts and @fluids == old @fluids and @tallies == old @tallies
+  claim @is_in_order == (old @is_in_order and result)
+
   if not @levels[id].is_full { return true }
   @levels[id].is_full = false
   @is_in_order = false
   false
 }
 
+// Whether a fluid is empty, every piece that drains or holds it is on, and its filler is off.
+pub spec fn Machine.is_ready_for(self, id: Size) -> Bool {
+  fluid = @fluids[id]
+  not @levels[id].is_full and every part, tally in @tallies {
+    (if fluid.drain == part or fluid.holders.has(part) {
+      tally.fitted == @parts[part].quantity
+    } else {
+      true
+    }) and (fluid.filler != part or tally.fitted == 0)
+  }
+}
+
 pub fn Machine.fill(edit self, id: Size) -> List<FillingFault> {
+  require id < @fluids.size
+
+  // A sound filling isn't flagged, and every other is.
+  claim result.is_empty() == (old self).is_ready_for(id)
+  claim @is_in_order == (old @is_in_order and result.is_empty())
+
+  // The fluid ends up full, and is counted as poured in unless it was full already.
+  claim @levels[id].is_full
+  claim @levels[id].fills == (old @levels)[id].fills + Int(not (old @levels)[id].is_full)
+  claim every other, level in @levels { other == id or level == (old @levels)[other] }
+  claim @parts == old @parts and @fluids == old @fluids and @tallies == old @tallies
+
   faults = @filling_faults(id)
   if not faults.is_empty() { @is_in_order = false }
   if not @levels[id].is_full {

@@ -52,6 +52,23 @@ pub data Fluid {
 // Whether the fluid runs out if a piece of this part is off.
 pub fn Fluid.is_kept_in_by(self, part: Size) -> Bool { part == @drain or @holders.has(part) }
 
+// Each filler is a single piece that nothing blocks, with no other role for any fluid.
+pub spec fn has_sound_fillers(fluids: [Fluid], parts: [Part]) -> Bool {
+  every id in 0..fluids.size { has_sound_filler(id, fluids, parts) }
+}
+
+spec fn has_sound_filler(id: Int, fluids: [Fluid], parts: [Part]) -> Bool {
+  filler = fluids[id].filler else return true
+  filler < parts.size
+    and parts[filler].quantity == 1
+    and (every part in parts { not part.beneath.has(filler) })
+    and every other, fluid in fluids {
+      fluid.drain != filler
+        and not fluid.holders.has(filler)
+        and (other >= id or fluid.filler != filler)
+    }
+}
+
 // What a name stands for. `untracked` is for things such as sealant, which aren't counted.
 pub type Meaning = singular(Size) | plural(Size) | fluid(Size) | untracked
 
@@ -66,6 +83,7 @@ pub type Catalog {
   last_words: Set<Text> = Set(),
 }
   claim is_layered(@parts)
+  claim has_sound_fillers(@fluids, @parts)
 
 // Finds the longest name that `phrase` starts with, and returns how many tokens it has.
 pub fn Catalog.name_at(self, phrase: [Token]) -> (Meaning, Size)? {
@@ -141,6 +159,8 @@ pub fn parse(text: Str) -> Catalog {
 
   fluids = fluid_groups.map(group => catalog.read_fluid(group))
   for id, group in fluid_groups {
+    invariant every done in 0..id { has_sound_filler(done, fluids, linked) }
+
     if filler_problem(id, fluids, linked) is some(problem) {
       fail required(group, "filler").mistake(problem)
     }
@@ -304,6 +324,8 @@ fn required(group: [Field], key: Str) -> read Field {
 
 // A draft has to be able to take a filler off a whole machine, and spill nothing by that.
 fn filler_problem(id: Size, fluids: [Fluid], parts: [Part]) -> Text? {
+  claim (result is none) == has_sound_filler(id, fluids, parts)
+
   filler = try fluids[id].filler
   name = parts[filler].name
   if parts[filler].quantity != 1 { return "a filler has to be a single piece" }

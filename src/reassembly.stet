@@ -19,14 +19,26 @@ pub fn events(current: Machine) -> List<Event> {
 
   var found = moves(current).map(move => Event.move(move))
   for id, level in current.levels {
-    if not level.is_full { found.append(refill(current, id)) }
+    if level.is_full { continue }
+    filler = refill(current, id)
+    if filler.opening is some(move) { found.push(:move(move)) }
+    found.push(:fill(id))
+    for move in filler.closing { found.push(:move(move)) }
   }
 
   found
 }
 
 // The filler of an empty fluid is left until that's filled.
+spec fn waits_for_filling(current: Machine, part: Int) -> Bool {
+  any id in 0..current.fluids.size {
+    current.fluids[id].filler == part and not current.levels[id].is_full
+  }
+}
+
 fn is_put_off(current: Machine, part: Size) -> Bool {
+  claim result == waits_for_filling(current, part)
+
   for id, fluid in current.fluids.value {
     if fluid.filler == part and not current.levels[id].is_full { return true }
   }
@@ -34,18 +46,23 @@ fn is_put_off(current: Machine, part: Size) -> Bool {
   false
 }
 
-// Fills an empty fluid, once every part but the fillers is back.
-fn refill(current: Machine, id: Size) -> List<Event> {
-  filler = current.fluids[id].filler else return [:fill(id)]
-  tally = current.tallies[filler]
-  var found = List<Event>()
-  if tally.fitted > 0 {
-    found.push(:move(Move { action: :remove, part: filler, count: 1 }))
+// What's done with a fluid's filler before it's filled, and after.
+data Refill { opening: Move? = none, closing: List<Move> = [] }
+
+fn refill(current: Machine, id: Size) -> Refill {
+  // No good filler is thrown away to make room for a new one.
+  claim every part in 0..current.parts.size {
+    current.parts[part].is_single_use
+      or pieces_moved(result.closing, part, :discard) == 0
+      or pieces_moved(result.closing, part, :fit_new) == 0
   }
 
-  found.push(:fill(id))
-  closing = refit_of(filler, current.parts[filler], tally.on_bench + tally.fitted, 1)
-  found + closing.moves().map(move => Event.move(move))
+  filler = current.fluids[id].filler else return Refill {}
+  tally = current.tallies[filler]
+  Refill {
+    opening: if tally.fitted > 0 { Move { action: :remove, part: filler, count: 1 } } else { none },
+    closing: refit_of(filler, current.parts[filler], tally.on_bench + tally.fitted, 1).moves(),
+  }
 }
 
 // The last part to come off goes back first. That's only a safe order if no step was flagged.
@@ -75,10 +92,12 @@ pub fn plan(current: Machine) -> List<Refit> {
       and not (refit.reused > 0 and current.parts[refit.part].is_single_use)
   }
 
-  // Each part that's off is dealt with once. That fills its places and clears it from the bench.
+  // Each part that's off is dealt with once, unless `refill` does that. That fills its places and
+  // clears it from the bench.
   claim every id, tally in current.tallies {
     is_off = tally.fitted < current.parts[id].quantity or tally.on_bench > 0
-    result.count(refit => refit.part == id) == if is_off { 1 } else { 0 }
+    result.count(refit => refit.part == id)
+      == if is_off and not waits_for_filling(current, id) { 1 } else { 0 }
   }
 
   claim every refit in result {
@@ -97,7 +116,8 @@ pub fn plan(current: Machine) -> List<Refit> {
   for id, tally in current.tallies {
     invariant every other, each_tally in current.tallies {
       is_off = each_tally.fitted < current.parts[other].quantity or each_tally.on_bench > 0
-      refits.count(refit => refit.part == other) == if other < id and is_off { 1 } else { 0 }
+      refits.count(refit => refit.part == other)
+        == if other < id and is_off and not waits_for_filling(current, other) { 1 } else { 0 }
     }
 
     missing = current.missing(id)
@@ -140,8 +160,13 @@ fn moves(current: Machine) -> List<Move> {
   // The moves fill just the empty places, and take just what's on the bench.
   claim every id, tally in current.tallies {
     reused = pieces_moved(result, id, :refit)
-    tally.fitted + reused + pieces_moved(result, id, :fit_new) == current.parts[id].quantity
-      and reused + pieces_moved(result, id, :discard) == tally.on_bench
+    (new, scrapped) = (pieces_moved(result, id, :fit_new), pieces_moved(result, id, :discard))
+    if waits_for_filling(current, id) {
+      reused == 0 and new == 0 and scrapped == 0
+    } else {
+      tally.fitted + reused + new == current.parts[id].quantity
+        and reused + scrapped == tally.on_bench
+    }
   }
 
   // No good piece is thrown away to make room for a new one.
@@ -220,34 +245,101 @@ fn Refit.moves(self) -> List<Move> {
 // The new pieces that a reassembly needs keep every count within an Int.
 spec fn can_count_new_pieces(current: Machine) -> Bool {
   every id, tally in current.tallies {
-    2 * current.parts[id].quantity - tally.fitted + tally.replacements <= Int.max_value()
+    staying = if waits_for_filling(current, id) { 0 } else { tally.fitted }
+    2 * current.parts[id].quantity - staying + tally.replacements <= Int.max_value()
   }
 }
 
 // Carries out the reassembly on a copy of the machine. The program never calls this, but its claim
-// is what shows that `moves` and `Machine.apply` agree.
+// is what shows that `moves` and `refill` agree with the Machine's own rules.
 pub fn rehearse(current: Machine) -> Machine {
   require current.is_in_order
   proved require can_count_new_pieces(current)
 
-  // No move has a fault, every part ends up fitted, and the bench ends up clear.
+  // Nothing has a fault, every part ends up fitted, the bench clear and every fluid full.
   claim result.parts == current.parts and result.is_in_order and result.is_whole()
 
   planned = moves(current)
   var rehearsal = copy current
   for at, move in planned {
     invariant rehearsal.is_in_order and rehearsal.parts == current.parts
-    invariant every id, tally in rehearsal.tallies {
-      start = current.tallies[id]
-      reused = pieces_moved(planned[..at], id, :refit)
-      new = pieces_moved(planned[..at], id, :fit_new)
-      tally.fitted == start.fitted + reused + new
-        and tally.on_bench == start.on_bench - reused - pieces_moved(planned[..at], id, :discard)
-        and tally.replacements == start.replacements + new
-    }
+    invariant rehearsal.fluids == current.fluids
+    invariant every id, level in rehearsal.levels { level.is_full == current.levels[id].is_full }
+    invariant has_followed(rehearsal, planned[..at], current)
 
     _ = rehearsal.apply(move)
   }
 
+  for id, level in current.levels {
+    invariant rehearsal.is_in_order and rehearsal.parts == current.parts
+    invariant rehearsal.fluids == current.fluids
+    invariant every other, each_level in rehearsal.levels {
+      each_level.is_full == (other < id or current.levels[other].is_full)
+    }
+
+    invariant has_only_fillers_left(rehearsal, current)
+
+    if not level.is_full { rehearse_refill(edit rehearsal, current, id) }
+  }
+
   rehearsal
+}
+
+// The fillers of empty fluids are as they were at the start, and every other part is done.
+spec fn has_only_fillers_left(rehearsal: Machine, start: Machine) -> Bool {
+  every id, tally in rehearsal.tallies {
+    before = start.tallies[id]
+    if waits_for_filling(rehearsal, id) {
+      tally.fitted == before.fitted
+        and tally.on_bench == before.on_bench
+        and tally.replacements == before.replacements
+        and tally.replacements + 2 <= Int.max_value()
+    } else {
+      tally.fitted == rehearsal.parts[id].quantity and tally.on_bench == 0
+    }
+  }
+}
+
+fn rehearse_refill(edit rehearsal: Machine, start: Machine, id: Size) {
+  proved require rehearsal.is_in_order
+    and rehearsal.parts == start.parts
+    and rehearsal.fluids == start.fluids
+  proved require id < rehearsal.fluids.size and not rehearsal.levels[id].is_full
+  proved require has_only_fillers_left(rehearsal, start)
+
+  claim rehearsal.is_in_order
+    and rehearsal.parts == start.parts
+    and rehearsal.fluids == start.fluids
+  claim every other, level in rehearsal.levels {
+    level.is_full == (other == id or (old rehearsal).levels[other].is_full)
+  }
+
+  claim has_only_fillers_left(rehearsal, start)
+
+  filler = refill(start, id)
+  if filler.opening is some(move) { _ = rehearsal.apply(move) }
+  _ = rehearsal.fill(id)
+  spec filled = rehearsal
+  for at, move in filler.closing {
+    invariant rehearsal.is_in_order
+      and rehearsal.parts == start.parts
+      and rehearsal.fluids == start.fluids
+    invariant every other, level in rehearsal.levels {
+      level.is_full == filled.levels[other].is_full
+    }
+
+    invariant has_followed(rehearsal, filler.closing[..at], filled)
+
+    _ = rehearsal.apply(move)
+  }
+}
+
+spec fn has_followed(rehearsal: Machine, made: [Move], start: Machine) -> Bool {
+  every id, tally in rehearsal.tallies {
+    before = start.tallies[id]
+    (reused, new) = (pieces_moved(made, id, :refit), pieces_moved(made, id, :fit_new))
+    tally.fitted == before.fitted + reused + new
+      and tally.on_bench == before.on_bench - reused - pieces_moved(made, id, :discard)
+      and tally.replacements == before.replacements + new
+  }
 }

@@ -20,6 +20,14 @@ pub type Review {
   claim if every step in @steps { step.flags.is_empty() } { @end.is_in_order }
   // The replacements are just the new pieces that the steps fit.
   claim every id, tally in @end.tallies { tally.replacements == new_pieces_in(@steps, id) }
+  // Each fluid has been poured in just as often as the steps fill it.
+  claim every id, level in @end.levels { level.fills == fills_in(@steps, id) }
+
+pub spec fn fills_in(steps: [Step], id: Int) -> Int { steps.sum(step => step.fills(id)) }
+
+spec fn Step.fills(self, id: Int) -> Int {
+  @events.sum(event => if event is :fill(fluid) and fluid == id { 1 } else { 0 })
+}
 
 pub spec fn new_pieces_in(steps: [Step], id: Int) -> Int { steps.sum(step => step.new_pieces(id)) }
 
@@ -30,9 +38,14 @@ spec fn Step.new_pieces(self, id: Int) -> Int {
   })
 }
 
-// Whether a step has gained a flag for any fault since `earlier`, and a move for each new piece.
+// Whether a step has gained a flag for any fault since `earlier`, and an event for each new piece
+// and each filling.
 spec fn Step.accounts_for(self, current: Machine, earlier: Step, before: Machine) -> Bool {
   current.parts == before.parts
+    and current.fluids == before.fluids
+    and (every id, level in current.levels {
+      level.fills - before.levels[id].fills == @fills(id) - earlier.fills(id)
+    })
     and @flags.size >= earlier.flags.size
     and (current.is_in_order == before.is_in_order or not @flags.is_empty())
     and every id, tally in current.tallies {
@@ -42,7 +55,7 @@ spec fn Step.accounts_for(self, current: Machine, earlier: Step, before: Machine
 }
 
 pub fn Review.new(catalog: Catalog, procedure: Str) -> Review {
-  claim result.end.parts.value == catalog.parts
+  claim result.end.parts.value == catalog.parts and result.end.fluids.value == catalog.fluids
 
   start = Machine.new(catalog.parts, catalog.fluids)
   var end = copy start, ages = Ages.new(catalog.parts), steps = List<Step>()
