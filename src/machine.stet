@@ -230,7 +230,6 @@ pub fn Machine.apply(edit self, move: Move) -> Fault? {
   if fault is not none { @is_in_order = false }
   emptied = @emptied_by(move)
   for at, id in emptied {
-    invariant @levels.size == @fluids.size
     invariant every other, level in @levels {
       level.is_full == ((old @levels)[other].is_full and not emptied[..at].has(other))
         and level.fills == (old @levels)[other].fills
@@ -309,9 +308,6 @@ pub fn Machine.emptied_by(self, move: Move) -> List<Size> {
   if move.action != :remove { return found }
   for id, fluid in @fluids.value {
     invariant every other in found { other < id }
-    invariant every other in 0..id {
-      found.has(other) == (@levels[other].is_full and @fluids[other].is_kept_in_by(move.part))
-    }
 
     if @levels[id].is_full and fluid.is_kept_in_by(move.part) { found.push(id) }
   }

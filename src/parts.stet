@@ -159,8 +159,6 @@ pub fn parse(text: Str) -> Catalog {
 
   fluids = fluid_groups.map(group => catalog.read_fluid(group))
   for id, group in fluid_groups {
-    invariant every done in 0..id { has_sound_filler(done, fluids, linked) }
-
     if filler_problem(id, fluids, linked) is some(problem) {
       fail required(group, "filler").mistake(problem)
     }

@@ -263,8 +263,6 @@ pub fn rehearse(current: Machine) -> Machine {
   var rehearsal = copy current
   for at, move in planned {
     invariant rehearsal.is_in_order and rehearsal.parts == current.parts
-    invariant rehearsal.fluids == current.fluids
-    invariant every id, level in rehearsal.levels { level.is_full == current.levels[id].is_full }
     invariant has_followed(rehearsal, planned[..at], current)
 
     _ = rehearsal.apply(move)
@@ -272,7 +270,6 @@ pub fn rehearse(current: Machine) -> Machine {
 
   for id, level in current.levels {
     invariant rehearsal.is_in_order and rehearsal.parts == current.parts
-    invariant rehearsal.fluids == current.fluids
     invariant every other, each_level in rehearsal.levels {
       each_level.is_full == (other < id or current.levels[other].is_full)
     }

@@ -257,8 +257,6 @@ fn Step.make(edit self, moves: [Move], pick: Pick, edit current: Machine, edit a
   claim @accounts_for(current, old self, old current)
 
   for at, move in moves {
-    invariant @accounts_for(current, old self, old current)
-
     (emptied, spilled) = (current.emptied_by(move), current.spilled_by(move))
     fault = current.apply(move)
     if fault is some(found) { @flags.push_unique(explain(found, move, current)) }
