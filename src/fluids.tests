@@ -437,3 +437,8 @@ test "no text makes the reading of fluids panic" (picks: List<u8>, extra: Text) 
   text = picks.map(pick => vocabulary[pick % vocabulary.size]).join(" ")
   expect Review.new(with_water(), text) succeeds
 }
+
+test "a word that can't be seen doesn't stop a filling from being read" {
+  unseen = each("\u{ad}", "\u{200b}", "\u{feff}", "\u{301}")
+  expect outcome("Fill with {unseen} oil ,{unseen}.", ready) == "fill oil"
+}

@@ -13,7 +13,7 @@ pub fn end_of(catalog: Catalog, tokens: [Token], at: Size) -> Size? {
   var limit = at + 1
   while limit < tokens.size and not ends_warning(catalog, tokens, limit) { limit += 1 }
   if spares_work(tokens, at) and tokens[at..limit].all(token => not is_pause(token.key)) {
-    return end_of_condition(catalog, tokens[..limit], at)
+    return end_of_condition(catalog, tokens, at, limit)
   }
 
   if tokens[at].key == "avoid" { return end_of_avoiding(catalog, tokens[..limit], at) }
@@ -21,19 +21,19 @@ pub fn end_of(catalog: Catalog, tokens: [Token], at: Size) -> Size? {
     return end_of_warning(catalog, tokens[..limit], at)
   }
 
-  end_of_condition(catalog, tokens[..limit], at)
+  end_of_condition(catalog, tokens, at, limit)
 }
 
 // A condition, such as "if it does not turn,", has no lists, and its comma may be left out.
-fn end_of_condition(catalog: Catalog, tokens: [Token], opening: Size) -> Size {
-  for end in opening + 2..tokens.size {
+fn end_of_condition(catalog: Catalog, tokens: [Token], opening: Size, limit: Size) -> Size {
+  for end in opening + 2..limit {
     is_run_on = tokens[end - 1].key != "to"
       and not clauses.starts_clause(tokens, end)
       and clauses.is_command(catalog, tokens, end)
     if is_run_on or not tokens[end].is_word { return end }
   }
 
-  tokens.size
+  limit
 }
 
 // Whether this "avoid" is in "to avoid having to", and only says what another command is for.
