@@ -90,6 +90,10 @@ test "draining a full fluid is flagged, and empties it" {
 test "a fluid is drained in its place among a sentence's steps" {
   expect outcome("Remove the drain plug{each(" and", ", then", " to")} drain the oil.")
     == "remove drain plug, drain oil"
+  expect outcome(
+    "Drain the oil. Remove the cover screws. Remove the cover.",
+    "Remove the drain plug.",
+  ) == "remove cover screw, remove cover"
   expect outcome("Drain the oil and remove the cover screws.")
     == "drain oil, remove cover screw, To drain the oil, remove the drain plug first."
   expect outcome("Drain the water and the oil.", "Remove a tap.", with_water()) == not_drained

@@ -3,8 +3,10 @@ import extra/tui
 import server/scenarios {
   HostProcess, becomes_true, main_host, read_file, run_command, start_command, wait, write_file,
 }
+import ./samples
 
 const gearbox: Str = embed "../examples/gearbox.parts"
+const seal_change: Str = embed "../examples/seal-change.txt"
 const arguments = "gearbox.parts repair.txt repair.md"
 
 const quit = "\x11"
@@ -200,5 +202,26 @@ test "the instructions aren't written to a procedure that doesn't exist yet" wit
     press(app, "", "GX-200")
     press(app, "\x10\r", "Not written: that would replace one of your own files.")
     expect read_file("repair.txt") is none
+  })
+}
+
+test "the example in README.md is drafted, refilled and finished" with scenarios {
+  with_gearbox(() => {
+    write_file("gearbox.parts", samples.oiled_file)
+    write_file("repair.txt", seal_change)
+    app = start_editor()
+    press(app, "\x04\x10", "- 1.8 L of oil, part number GX-9000")
+    press(app, "\r", "Wrote")
+    expect read_file("repair.md")?.ends_with("(ISO VG 220).\n19. Refit the filler plug (15 Nm).\n")
+      == true
+  })
+}
+
+test "a mistake in a fluid stops the program with its line" with scenarios {
+  with_gearbox(() => {
+    write_file("gearbox.parts", "part: plug\nfluid: oil\namount: 1 L\ndrain: tap")
+    outcome = run_command(arguments)
+    expect outcome.exit_code == 1
+    expect outcome.stderr == "takeapart: gearbox.parts, line 4: no part is called `tap`\n"
   })
 }

@@ -17,10 +17,20 @@ fn wait_for(terminal: net.Conn, edit screen: tui.Pane, text: Str) {
 
 const part_count = 1000
 
-// Every tenth part has to be replaced. The procedure takes off all but the innermost.
-fn write_inputs() {
+// Every tenth part has to be replaced. The procedure takes off all but the innermost. Each part
+// holds a fluid of its own, if there are any, and those all have one drain.
+fn write_inputs(has_fluids: Bool) {
   var parts = "machine: Onion\n", procedure = ""
+  if has_fluids {
+    parts.add("part: tap\n")
+    procedure.add("Remove the tap.\n")
+  }
+
   for n in 1..=part_count {
+    if has_fluids {
+      parts.add("fluid: grade {n} oil\namount: 0.25 L\ndrain: tap\nheld by: layer {n} ring\n")
+    }
+
     parts.add("part: layer {n} ring\nquantity: 2\nnumber: R{n}\n")
     if n % 10 == 0 { parts.add("replace: yes\n") }
     if n < part_count {
@@ -34,6 +44,11 @@ fn write_inputs() {
 }
 
 fn main() {
+  repair(has_fluids: false)
+  repair(has_fluids: true)
+}
+
+fn repair(has_fluids: Bool) {
   program = settings.program("PROGRAM") else panic("PROGRAM isn't set")
   options = exec.Start {
     input: :terminal,
@@ -43,7 +58,7 @@ fn main() {
     input_permit: exec.any_input(),
   }
 
-  write_inputs()
+  write_inputs(has_fluids)
   :started(child) =
     exec.start("{program} parts repair.txt repair.md", options) else panic("it didn't start")
   terminal = Exec.stream(child, :input) else panic("it has no terminal")
@@ -65,9 +80,17 @@ fn main() {
 
   instructions = io.read_text("repair.md")
   if instructions.count("part number") != 100 { panic("the order list is wrong") }
-  if not instructions.ends_with("Refit the two layer 1 rings.\n") {
-    panic("the last step is wrong")
+  if instructions.count("- 0.25 L of") != Int(has_fluids) * part_count {
+    panic("the fluids are wrong")
   }
+
+  last_step = if has_fluids {
+    "Fill with 0.25 L of grade 1000 oil."
+  } else {
+    "Refit the two layer 1 rings."
+  }
+
+  if not instructions.ends_with("{last_step}\n") { panic("the last step is wrong") }
 
   if not io.read_text("repair.txt").contains("# Reassembly") { panic("the draft wasn't saved") }
 }
