@@ -5,6 +5,8 @@
   since otherwise the fluid could never be drained without a flag.
 - Is a prohibition "a command" for "after removing"? It's taken not to be, so "After removing the
   cover, do not touch the seal" has no flag, even with the cover on.
+- Should "by unscrewing the plug" and "To avoid the need to remove the seal, …" be read like "by
+  removing" and "having to"? They aren't: the first has no flag, and the second removes the seal.
 
 ## Rules that must always hold
 1. No piece appears or vanishes. For each part, the numbers fitted, on the bench and discarded add
@@ -147,3 +149,13 @@
   nothing. So is replacing, renewing or changing one. Other talk of it reads as if it were untracked.
 - A filler is a single piece that nothing blocks, with no other role for any fluid. So two fluids
   can't share one, but they can share a drain.
+- Joined parts that don't block each other come off outermost first, and then as written. So "Remove
+  the cover screws with the drain plug" spills the oil, and the other order doesn't.
+- A step has a flag for each fluid that it spills, even if it's out of reach too. The sentence panel
+  says what a flagged step drains or fills, after its flags.
+- Draining an empty fluid has no flag. "To drain the oil, …" does nothing, but a later "to" starts a
+  command, as in "Remove the filler plug to refill the oil".
+- After a fluid is drained or filled, and until a part is named, "it" is the fluid for "drain",
+  "fill", "change", "replace" and "discard". For other verbs it's still the part before that, as in
+  "Remove the plug, drain the oil and refit it".
+- A step's number is compared by its value, and its unit in any case. "1.80 l" and "1.8L" are 1.8 L.

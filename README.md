@@ -1,17 +1,18 @@
 # Take Apart, Put Back
 
 A terminal editor for repair manuals. You write the removal in plain sentences. It shows which parts
-are on the bench at the caret, flags steps that reach through something still fitted, drafts the
-reassembly, and writes the finished instructions with a list of new parts to order.
+are on the bench at the caret, flags steps that reach through something still fitted or spill the
+oil, drafts the reassembly, and writes the finished instructions with a list of what to order.
 
     stet build
     cp examples/seal-change.txt tmp/repair.txt
-    tmp/main examples/gearbox.parts tmp/repair.txt tmp/repair.md
+    tmp/main examples/oiled-gearbox.parts tmp/repair.txt tmp/repair.md
 
 The three files are the parts, the procedure (created if it's missing, and saved as you type) and
 the finished instructions. Press Down to watch the bench fill. Then press Ctrl-D to draft the
 reassembly, Ctrl-P and Enter to write the instructions, and Ctrl-Q to quit. F1 lists the other keys,
-and F2 counts every part at the caret.
+and F2 counts every part at the caret and says whether each fluid is full. examples/gearbox.parts is
+the same gearbox with its oil untracked.
 
 The finished steps are numbered afresh, and your own numbers are dropped. A reference such as
 "Repeat step 3" isn't updated, so check it against the finished instructions.
@@ -19,7 +20,7 @@ The finished steps are numbered afresh, and your own numbers are dropped. A refe
 ## The parts file
 
     machine: GX-200 reduction gearbox
-    untracked: oil, burrs
+    untracked: sealant, burrs
 
     part: cover screw
       quantity: 4
@@ -69,6 +70,10 @@ and isn't flagged. "Avoid using a screwdriver to remove the seal" is one too. A 
 "but", "so" or a semicolon is still read, as are those in "Taking care not to pull out the seal,
 remove the cover" and "To avoid damage, remove the seal."
 
+"To avoid having to remove the seal, …" leaves the seal alone. "Drain the oil by removing the plug"
+and "After removing the plug, …" move nothing, and are flagged if the part is all fitted: write
+"remove". A statement such as "The seal is reached by removing the cover" isn't flagged.
+
 The reading has limits:
 - A sentence has to be on one line. A line that starts with a small letter is flagged, and moves
   nothing, if the one just above starts with a capital (after any number or bullet), isn't a heading,
@@ -91,15 +96,62 @@ The reading has limits:
   extra words, unless it follows "its" or ends in a word such as "intact". After "together with" and
   the like, a step that moves parts is flagged for a name that isn't listed. "With the cover off" and
   "with the cover in place" only describe the machine.
-- "By removing the plug" and "after removing the plug" move nothing, and aren't flagged.
+- Only "removing" is checked after "by" or "after", so "by unscrewing the plug" moves nothing and
+  isn't flagged. Word lists tell a command from a statement there, and may get it wrong.
 - A verb that the editor doesn't know needs "the" or a number. "Heat bearing" reads like "Spare
   bearing", and isn't checked. After an opening phrase it needs a comma too ("Using a torch, heat the
   bearing"). So does a verb that's also a noun, before a bare name ("Using a drift, fit bearings").
 
+## Fluids
+
+The parts file may list any number of fluids, among the parts:
+
+    fluid: oil
+      amount: 1.8 L
+      drain: drain plug
+      held by: cover, cover screw
+      filler: filler plug
+      number: GX-9000
+      note: ISO VG 220
+
+Only `amount` and `drain` are required. An amount is a number above zero, with up to three decimals,
+and one word for its unit. `held by` lists the parts that can't come off while the fluid is in. A
+filler is a single piece that nothing blocks, with no other role for any fluid. `number` is for the
+order list, and `note` is added to the drafted step that fills it.
+
+A fluid is either full or empty, and starts full. The bench panel names each one that's empty.
+
+| Write | Or | It means |
+|-|-|-|
+| Remove the drain plug. | any verb that takes a piece of it off | the oil is empty |
+| Remove the cover screws. | any piece that it's held by | flagged while the oil is full, and it's then empty |
+| Drain the oil. | | the same |
+| Refill the oil. | Fill the gearbox with 1.8 L of fresh oil. | the oil is full, and goes on the order list |
+| Change the oil. | replace, renew | flagged, and does nothing: write the steps |
+| Fill the seal with oil. | any listed part | just work on the seal |
+| Top up the oil. | check, discard, or any other talk of it | nothing, as if it were untracked |
+
+A filling is flagged if a piece that drains or holds the fluid is off, if its filler is on, if it
+gives another number or unit, or if the fluid is full already. A draft puts the parts back, and then
+fills each empty fluid through its filler. Instructions can't be finished with a fluid empty.
+
+This reading has limits too. The panel below the text says when a fluid is drained or filled.
+- Only "fill" and "refill" fill, and the fluid has to be named, or be "it" just after it was. "Pour
+  in the oil", "Add 1 L of oil" and "Fill the gearbox" do nothing, aren't flagged and order nothing.
+- Whatever isn't a listed part is taken for the machine, so "Fill a jug with oil" fills the oil. And
+  "Fill the housing with oil" doesn't if the housing is a listed part. Write "Fill with oil".
+- Words before the name are ignored, so "penetrating oil" is the oil until it's under `untracked`.
+  Words after it mostly make it something else, as in "the oil filter".
+- Units aren't converted, so "1800 ml" and "1.8 litres" are flagged where the file says "1.8 L".
+- An amount is a number with a common unit or the fluid's own, or any number straight after the verb
+  or "with". So write "SAE 90 oil", and not "with 90 oil". One in parentheses, or in a later clause
+  ("… and add 1 L more"), isn't checked. Write "0.5 L", since the period in ".5 L" ends the sentence.
+- "Fill with oil" may need a comma after an opening phrase ("Using a funnel, fill with oil").
+
 ## What's proved and what's tested
 
-Each sentence is turned into moves, such as "two screws from the machine to the bench". The proofs
-start from those moves, so none of them says that a sentence was understood.
+Each sentence is turned into moves, such as "two screws from the machine to the bench", drainings and
+fillings. The proofs start from those, so none of them says that a sentence was understood.
 
 Proved, for any parts and any moves:
 - For each part, the numbers fitted, on the bench and discarded add up to the stock plus the
@@ -108,24 +160,35 @@ Proved, for any parts and any moves:
   and touches no other part. If the pieces aren't there, or there's no room for them, it's flagged
   and changes no count.
 - A move on the machine is flagged if a part that's listed as blocking it is still fitted, if it
-  fits a cover over a missing piece, or if it refits a piece that has to be replaced. A sound move
-  isn't flagged. A procedure with no flagged step has made no such move.
+  fits a cover over a missing piece, if it refits a piece that has to be replaced, or if it takes off
+  a piece that a full fluid is held by. A sound move isn't flagged. A procedure with no flagged step
+  has made no such move.
+- A move empties a fluid just when it takes off a piece that drains or holds it. The machine finds
+  fault with a filling just when the fluid is full, such a piece is off or the filler is on, and a
+  procedure with no flagged step has no such filling. Until there's a fault, every piece that drains
+  or holds a full fluid is fitted. Checking the amount that a step gives is only tested.
 - A draft only starts from a machine with no flagged move. Its moves never fit a cover before what
   lies beneath it. They reuse only pieces from the bench, and none that has to be replaced, and
   never throw a good piece away to fit a new one.
-- Carrying out those moves gives no flag, fills every place and clears the bench. That leaves out a
-  part whose stock and new pieces would add up to 2^63 or more, for which the draft is refused.
+- Carrying out those moves gives no flag, fills every place and clears the bench, and with the
+  draft's fillings leaves every fluid full. That leaves out a part whose stock and new pieces would
+  add up to 2^63 or more, for which the draft is refused. Listing the moves and fillings in the
+  order that's proved is only tested.
 - In a parts file that's accepted, each part is at a lesser depth than those that it blocks, so none
   block each other in a circle. Joined parts are sorted so that none comes off before one that
   blocks it, or goes on after one. Following that order, and fitting the new pieces of a joined
   "Replace" in reverse, are only tested.
-- Instructions are produced just when no step is flagged, every part is fitted and the bench is
-  clear. The parts to order are those that the steps' moves fit new, each once and in that number.
-  Writing out that list and the steps is only tested.
+- In a parts file that's accepted, each filler is a single piece that nothing blocks, with no other
+  role for any fluid.
+- Instructions are produced just when no step is flagged, every part is fitted, the bench is clear
+  and every fluid is full. The parts to order are those that the steps' moves fit new, each once and
+  in that number. Each fluid that's filled is ordered once, for just that many fillings. Working out
+  its total, and writing out the list and the steps, are only tested.
 - The instructions are only saved after a check that their file isn't the parts file or the
   procedure. The check itself is only tested.
 
-Checked on every draft: its sentences read back as exactly the planned moves, with no flag.
+Checked on every draft: its sentences read back as exactly the planned moves and fillings, with no
+flag.
 
 Only tested: reading the parts file, turning sentences into moves, the counts at the caret, the
 wording of flags and of the finished text, the screen, and saving.
@@ -137,11 +200,15 @@ wording of flags and of the finished text, the screen, and saving.
   orders no more, is only tested, against the model and in many phrasings.
 - The model also follows the finished instructions, and has to end with a whole machine, having used
   just the parts on the order list. Its machines have five parts, of up to three pieces each.
-- Generated parts files are only refused if their parts block each other in a circle.
+- A second model adds two fluids to those machines. Flags and levels have to match at every sentence.
+  It follows the finished instructions too, and has to spill nothing, end full, and pour in just what
+  was ordered. Fillings and their amounts are tried in many phrasings on the gearbox with oil.
+- Generated parts files with no fluid are only refused if their parts block each other in a circle.
 - Verbs with their particles and adverbs, words after a name, "&" and "+", and prohibitions with
   their lists are tried in many phrasings on the sample gearbox. So are asides, step numbers,
   contractions, commas that are left out, words before a name, lists, counts and repeated verbs,
-  and "fit" as a noun, the bin, broken lines, second parts, names after "new", and "avoid".
+  and "fit" as a noun, the bin, broken lines, second parts, names after "new", "avoid", and "by
+  removing".
 - Generated headings of any level check which text a draft replaces.
 - Saving is tried with signals, a full or failing disk, two editors at once, and another program
   that writes or deletes the file between saves or before Ctrl-S.
