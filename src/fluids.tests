@@ -435,7 +435,7 @@ test "a fluid changes nothing about how parts are read" (picks: List<u8>) {
 test "no text makes the reading of fluids panic" (picks: List<u8>, extra: Text) {
   vocabulary = """
     drain fill refill change discard dispose remove the oil water seal it them and with of to so not
-    do avoid having by after first removing up about 1.8 2L half L ~ , . {extra}
+    do avoid having by after first removing up about 1.8 2L half L ~ n't , . {extra}
     """.words()
     .list()
   text = picks.map(pick => vocabulary[pick % vocabulary.size]).join(" ")
@@ -445,4 +445,10 @@ test "no text makes the reading of fluids panic" (picks: List<u8>, extra: Text) 
 test "a word that can't be seen doesn't stop a filling from being read" {
   unseen = each("\u{ad}", "\u{200b}", "\u{feff}", "\u{301}")
   expect outcome("Fill with {unseen} oil ,{unseen}.", ready) == "fill oil"
+}
+
+test "a stray “n't” is no number" {
+  expect outcome("Drain n't") == ""
+  expect outcome("Fill with ;n't oil.", ready) == ""
+  expect outcome("Fill with n't oil.", ready) == ""
 }

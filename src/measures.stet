@@ -47,8 +47,11 @@ fn measure_at(catalog: Catalog, tokens: [Token], at: Size, amount: Amount) -> Me
 
 const number_marks = ascii_set("0123456789./-")
 
+// A stray "n't" leaves an empty word.
+fn starts_with_digit(word: Str) -> Bool { word.get(0) is some('0'..='9') }
+
 fn starts_number(word: Str) -> Bool {
-  word[0].is_digit()
+  starts_with_digit(word)
     or word == "half"
     or (word is not "a" | "an" | "both" and phrases.count_of(word) is not none)
 }
@@ -71,7 +74,7 @@ pub fn number_after_hedges(tokens: [Token], start: Size) -> Size? {
 
 // As the comma in "1,8" is.
 pub fn is_in_number(tokens: [Token], at: Size) -> Bool {
-  tokens.get(at + 1) is some(next) and next.key[0].is_digit() and tokens[at].end == next.start
+  tokens.get(at + 1) is some(next) and starts_with_digit(next.key) and tokens[at].end == next.start
 }
 
 // Whether a number comes first after the verb or a "with", where it can only be an amount.
