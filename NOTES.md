@@ -1,12 +1,13 @@
 # Notes
 
 ## Open questions
-- May a fluid's drain be listed under `held by` too? It's accepted, and only counts as the drain,
-  since otherwise the fluid could never be drained without a flag.
-- Is a prohibition "a command" for "after removing"? It's taken not to be, so "After removing the
-  cover, do not touch the seal" has no flag, even with the cover on.
-- Should "by unscrewing the plug" and "To avoid the need to remove the seal, …" be read like "by
-  removing" and "having to"? They aren't: the first has no flag, and the second removes the seal.
+- Should a draft reopen what I've closed over a spoiled piece? It does, since none may be left on. So
+  after "Remove the drain plug. Refit the drain plug." it takes the plug off again, and to reach a
+  gasket it drains oil that I've already refilled, which is then ordered twice.
+- What if a spoiled piece can't come off without a spill, as when the drain is under a cover that
+  holds the fluid? The parts file is accepted, and the draft is refused with that part's name.
+- Does "Remove the new bearing" take off a spoiled one, if the other is spoiled and the new one
+  isn't? It's counted so, since spoiled pieces come off first, and the draft then leaves the other on.
 
 ## Rules that must always hold
 1. No piece appears or vanishes. For each part, the numbers fitted, on the bench and discarded add
@@ -27,6 +28,8 @@
     none is poured into a machine that would leak.
 13. Finished instructions end with every fluid full, and order exactly what they pour in.
 14. A draft has no flag.
+15. No spoiled piece is on the machine at the end of a draft.
+16. A parts file without `spoiled by` behaves as it did before there was such a line.
 
 ## Other rules
 - A step that reaches through something, or is out of order, is flagged and still takes place, so
@@ -96,9 +99,11 @@
   "the other" is an old one. If nothing says which, a new one is removed or refitted first, and an
   old one is discarded or replaced first.
 - "To remove …," and "before you remove …" move nothing. "In order to remove …," moves it. "To avoid
-  having to remove …" moves nothing, wherever it is in the sentence.
+  having to remove …" moves nothing, wherever it is in the sentence. "To avoid the need to remove …"
+  moves it.
 - In a sentence with a command, "by removing" or "after removing" a part that's all fitted is
-  flagged, and moves nothing. There's no flag if the sentence itself has just put the part back.
+  flagged, and moves nothing. There's no flag if the sentence itself has just put the part back. A
+  prohibition isn't a command there, and other verbs ("by unscrewing") aren't checked.
 - A command after a comma ends a prohibition ("Do not reuse the seal, fit a new one"), unless the
   list goes on to "or" and another verb. "Do not forget to …" is a command, and the "not" in a
   condition ("If it does not turn, …") only reaches to the comma or the next command.
@@ -123,9 +128,10 @@
   from the machine at that point, and is refused while a step above it is flagged. Text that's
   already in the section is replaced only after a question, and undo brings it back. Deeper headings
   belong to the section, which ends at a heading of its own level or higher.
-- A draft refits the last part that came off first, and discards old pieces that it can't use. The
-  fillers of empty fluids wait. Then, for each empty fluid in the file's order, it removes the filler
-  if that's on, fills, and puts back the filler or a new one. It does so even if no part is off.
+- A draft starts by taking off what's spoiled. It refits the last part that came off first, and
+  discards old pieces that it can't use. The fillers of empty fluids wait. Then, for each empty fluid
+  in the file's order, it removes the filler if that's on, fills, and puts back the filler or a new
+  one. It does so even if no part is off.
 - Instructions can only be finished with every part fitted, the bench clear and every fluid full.
   Each line becomes one numbered step. They replace their file, unless that's the parts file or the
   procedure, even one that doesn't exist yet. Only a symbolic link to such a missing file isn't
@@ -149,6 +155,7 @@
   nothing. So is replacing, renewing or changing one. Other talk of it reads as if it were untracked.
 - A filler is a single piece that nothing blocks, with no other role for any fluid. So two fluids
   can't share one, but they can share a drain.
+- A drain that's also under `held by` only counts as the drain.
 - Joined parts that don't block each other come off outermost first, and then as written. So "Remove
   the cover screws with the drain plug" spills the oil, and the other order doesn't.
 - A step has a flag for each fluid that it spills, even if it's out of reach too. The sentence panel
@@ -159,3 +166,17 @@
   "fill", "change", "replace" and "discard". For other verbs it's still the part before that, as in
   "Remove the plug, drain the oil and refit it".
 - A step's number is compared by its value, and its unit in any case. "1.80 l" and "1.8L" are 1.8 L.
+
+## Spoiled pieces
+- `spoiled by` lists parts, and may be given more than once. An unknown name, the part's own name, or
+  the line on a part without `replace: yes` is a mistake. Two parts may spoil each other.
+- When any piece of a listed part comes off, by whatever verb, the pieces that are fitted at that
+  moment are spoiled, even new ones. A piece that's fitted afterwards is good until that happens again.
+- Where only some of a part's fitted pieces are spoiled, those count as coming off first. That doesn't
+  change which pieces "the new" and "the old" mean.
+- Only the draft changes. Leaving a spoiled piece on isn't flagged, and doesn't stop me finishing.
+- A draft takes off the spoiled pieces in the file's order, and then goes on as if I'd written those
+  steps. Before each, it takes off whatever is in the way, and one piece of the drain of any full fluid
+  that would spill. What those steps spoil comes off too.
+- If an empty fluid's filler spoils anything, the draft takes it off before any part goes back, and
+  not just before the filling.
