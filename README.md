@@ -98,6 +98,8 @@ The reading has limits:
   "with the cover in place" only describe the machine.
 - Only "removing" is checked after "by" or "after", so "by unscrewing the plug" moves nothing and
   isn't flagged. Word lists tell a command from a statement there, and may get it wrong.
+- "To avoid the need to remove the seal, …" is read as a step that removes the seal. Write "To avoid
+  having to remove …".
 - A verb that the editor doesn't know needs "the" or a number. "Heat bearing" reads like "Spare
   bearing", and isn't checked. After an opening phrase it needs a comma too ("Using a torch, heat the
   bearing"). So does a verb that's also a noun, before a bare name ("Using a drift, fit bearings").

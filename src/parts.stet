@@ -16,6 +16,8 @@ pub data Part {
   is_single_use: Bool = false,
   // The parts that can't be reached while any piece of this one is fitted.
   beneath: List<Size> = [],
+  // The parts whose fitted pieces are spoiled when any piece of this one comes off.
+  spoils: List<Size> = [],
   // How many layers of parts lie over this one.
   depth: Int = 0,
   // Added to the drafted sentence that fits this part, such as a torque.
@@ -149,6 +151,9 @@ pub fn parse(text: Str) -> Catalog {
   for id, group in part_groups {
     for field in group {
       if field.key == "blocks" { linked[id].add_blocks(field, catalog) }
+      if field.key == "spoiled by" {
+        for other in catalog.spoilers_of(id, field) { linked[other].spoils.push_unique(id) }
+      }
     }
   }
 
@@ -198,7 +203,7 @@ fn Catalog.add_part(edit self, group: [Field]) {
   heading = group[0]
   var part = Part { name: heading.value, plural: "" }, seen = Set<Text>()
   for field in group[1..] {
-    if seen.has(field.key) and field.key != "blocks" {
+    if seen.has(field.key) and field.key is not "blocks" | "spoiled by" {
       fail field.mistake("`{field.key}` is given twice for the {part.name}")
     }
 
@@ -233,9 +238,9 @@ fn Part.read_field(edit self, field: Field) {
     "number" => @order_number = field.value
     "plural" => @plural = field.value
     "note" => @fitting_note = field.value
-    "blocks" => {}
+    "blocks" | "spoiled by" => {}
     else => fail field.mistake(
-      "a part has `quantity`, `blocks`, `replace`, `number`, `note` and `plural`"
+      "a part has `quantity`, `blocks`, `replace`, `spoiled by`, `number`, `note` and `plural`"
     )
   }
 }
@@ -266,6 +271,20 @@ fn Catalog.add_name(edit self, name: Str, meaning: Meaning, field: Field) {
 
 fn Part.add_blocks(edit self, field: Field, catalog: Catalog) {
   for name in field.items() { @beneath.push_unique(catalog.part_called(name, field)) }
+}
+
+fn Catalog.spoilers_of(self, id: Size, field: Field) -> List<Size> {
+  part = @parts[id]
+  if not part.is_single_use {
+    fail field.mistake("the {part.name} needs `replace: yes` to have `spoiled by`")
+  }
+
+  spoilers = field.items().map(name => @part_called(name, field))
+  if spoilers.has(id) {
+    fail field.mistake("the {part.name} can't be spoiled by itself")
+  }
+
+  spoilers
 }
 
 fn Catalog.part_called(self, name: Str, field: Field) -> Size {

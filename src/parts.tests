@@ -233,3 +233,33 @@ test "no fluid makes the reader panic" (name: Text, amount: Text, part: Text) {
   _ = mistake_in("part: tap\nfluid: {name}\namount: {amount}\ndrain: tap\nfiller: {part}")
   _ = mistake_in("part: tap\nfluid: oil\namount: 1 {amount}\ndrain: {part}")
 }
+
+test "`spoiled by` lists parts as `blocks` does, before or after `replace: yes`" {
+  catalog = parse("""
+    part: lid
+    part: ring
+      spoiled by: Lid, pins
+      spoiled by: lid
+      replace: yes
+    part: pin
+      replace: yes
+      spoiled by: ring, lid
+    """)
+
+  expect catalog.parts.map(part => part.spoils) == [[1, 2], [2], [1]]
+}
+
+test "a mistake in `spoiled by` is reported with its line" {
+  for (name, line, message) in [
+    ("gasket", "spoiled by: lid", "no part is called `lid`"),
+    ("gasket", "spoiled by: oil", "no part is called `oil`"),
+    ("gasket", "spoiled by: sealant", "no part is called `sealant`"),
+    ("gasket", "spoiled by: gasket", "the gasket can't be spoiled by itself"),
+    ("gasket", "spoiled by: cover, Gaskets", "the gasket can't be spoiled by itself"),
+    ("key", "spoiled by: cover", "the key needs `replace: yes` to have `spoiled by`"),
+  ] {
+    expect blamed("part: {name}\n", "part: {name}\n{line}\n") == "{line} | {message}"
+  }
+
+  expect mistake_in("part: a\npart: b\nspoiled by: a\nreplace: no").starts_with("3: the b needs")
+}

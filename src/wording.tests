@@ -1807,6 +1807,10 @@ test "the work that a step is meant to spare isn't done, and hides no command" {
   expect outcome("{purpose} replace the seal, remove it gently.", opened) == "remove 1 seal"
 }
 
+test "avoiding the need to remove a part still removes it, which is a known limit" {
+  expect outcome("To avoid the need to remove the seal, tape the shaft.", opened) == "remove 1 seal"
+}
+
 const plug_is_on = "If the drain plug comes off, write “remove the drain plug”."
 
 // "*" stands for "by removing the drain plug" and the like.
