@@ -8,6 +8,8 @@ pub data Tally {
   on_bench: Int = 0,
   discarded: Int = 0,
   replacements: Int = 0,
+  // How many of the fitted pieces are spoiled.
+  spoiled: Int = 0,
   // Which removal last took a piece off, counting from 1.
   removed_at: Int = 0,
 }
@@ -199,9 +201,12 @@ pub fn Machine.apply(edit self, move: Move) -> Fault? {
     }
   }
 
-  // Nothing comes back out of the bin, and no other part is touched.
+  // Nothing comes back out of the bin, and no piece of another part moves.
   claim @tallies[move.part].discarded >= (old @tallies)[move.part].discarded
-  claim every id, tally in @tallies { id == move.part or tally == (old @tallies)[id] }
+  claim every id, tally in @tallies {
+    id == move.part or tally == Tally { ..(old @tallies)[id], spoiled: tally.spoiled }
+  }
+
   claim @parts == old @parts and @is_in_order == (old @is_in_order and result is none)
 
   // Replacements are counted exactly when new pieces are fitted.
@@ -245,6 +250,9 @@ pub fn Machine.apply(edit self, move: Move) -> Fault? {
       tally.on_bench += move.count
       @removals += 1
       tally.removed_at = @removals
+
+      // The spoiled pieces come off first.
+      tally.spoiled = max(tally.spoiled - move.count, 0)
     }
     :discard => {
       tally.on_bench -= move.count
@@ -259,6 +267,10 @@ pub fn Machine.apply(edit self, move: Move) -> Fault? {
       tally.fitted += move.count
     }
     :reach => {}
+  }
+
+  if move.action == :remove {
+    for id in @parts[move.part].spoils { @tallies[id].spoiled = @tallies[id].fitted }
   }
 
   fault

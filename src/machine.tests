@@ -70,3 +70,25 @@ test "a count never overflows" {
   expect machine.step(:remove, 0, Int.max_value()) is none
   expect machine.step(:fit_new, 0) == :impossible(:too_many_to_count)
 }
+
+test "what's fitted is spoiled, even if it's new, and spoiled pieces come off first" {
+  (nut, pin) = (0, 1)
+  var machine = Machine.new([
+    Part { name: "nut", plural: "nuts", quantity: 2, spoils: [pin] },
+    Part { name: "pin", plural: "pins", quantity: 3, is_single_use: true },
+  ])
+
+  for (action, part, spoiled) in [
+    (Action.reach, nut, 0),
+    (Action.remove, pin, 0),
+    (Action.remove, nut, 2),
+    (Action.fit_new, pin, 2),
+    (Action.refit, nut, 2),
+    (Action.remove, pin, 1),
+    (Action.fit_new, pin, 1),
+    (Action.remove, nut, 3),
+  ] {
+    expect machine.step(action, Size(part)) is none
+    expect machine.tallies[pin].spoiled == spoiled
+  }
+}

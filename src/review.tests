@@ -1,6 +1,6 @@
 import ./drawn { Drawn, Job, Manual }
 import ./samples { housing, opening }
-import ./workshop { Design, Few, Slot, Workshop, listing }
+import ./workshop { Design, Few, Slot, Spoilings, Workshop, listing }
 
 fn flags(procedure: Str) -> List<Text> {
   Review.new(housing(), procedure).steps.flat_map(step => step.flags)
@@ -112,6 +112,7 @@ fn expect_same_counts(current: Machine, shop: Workshop) {
     expect tally.on_bench == shop.count(part, :bench)
     expect tally.discarded == shop.count(part, :bin)
     expect tally.replacements == shop.new_pieces(part)
+    expect tally.spoiled == shop.spoiled(part)
   }
 }
 
@@ -133,8 +134,17 @@ test "new pieces and old ones are told apart as the model does" (
   expect_same_as_model(designs, trial + steps.map(step => Drawn { ..step, part: 0 }))
 }
 
-fn expect_same_as_model(designs: [Design; 5], steps: [Drawn]) {
+test "pieces are spoiled as the model says, and that changes no flag or count" (
+  designs: [Design; 5],
+  spoilings: Spoilings,
+  steps: List<Drawn>,
+) {
+  expect_same_as_model(designs, steps, spoilings)
+}
+
+fn expect_same_as_model(designs: [Design; 5], steps: [Drawn], spoilings: Spoilings = []) {
   var manual = Manual { workshop: Workshop.new(designs) }, expected = List<(Bool, Workshop)>()
+  manual.workshop.spoil(spoilings)
   for step in steps {
     is_sound = manual.add(step)
     expected.push((is_sound, manual.workshop))

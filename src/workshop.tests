@@ -8,8 +8,17 @@ pub type Deed = take_off | throw_away | put_back | put_new
 pub data Design { quantity: Few, is_single_use: Bool, blocks: [Bool; 5] }
 pub data Piece { part: Int, place: Place, is_new: Bool = false }
 
-// The pieces are in the order in which they last moved.
-pub data Workshop { designs: [Design; 5], pieces: List<Piece> }
+pub data Workshop {
+  designs: [Design; 5],
+  // These are in the order in which they last moved.
+  pieces: List<Piece>,
+  // Each is a part, and one that it's spoiled by.
+  spoilings: List<(Slot, Slot)> = [],
+  // What has been done to a piece of which part, from the start.
+  history: List<(Deed, Int)> = [],
+}
+
+pub type Spoilings = List<(Slot, Slot)> where it.size <= 6
 
 // The parts file lists them in this order, which isn't the order in which they cover each other.
 pub const listing = [2, 0, 4, 1, 3]
@@ -22,6 +31,12 @@ pub fn Workshop.new(designs: [Design; 5]) -> Workshop {
   }
 
   Workshop { designs, pieces }
+}
+
+// Gives the parts their `spoiled by` lines, with the `replace: yes` that those need.
+pub fn Workshop.spoil(edit self, drawn: Spoilings) {
+  @spoilings = drawn.filter(((part, other)) => part != other)
+  for (part, _) in @spoilings { @designs[part].is_single_use = true }
 }
 
 pub fn Workshop.blocks(self, outer: Int, inner: Int) -> Bool {
@@ -41,6 +56,10 @@ pub fn Workshop.parts_file(self) -> Text {
     for inner in listing {
       if @blocks(part, inner) { text.add("blocks: {names[inner]}\n") }
     }
+
+    for (spoiled, other) in @spoilings {
+      if spoiled == part { text.add("spoiled by: {names[other]}\n") }
+    }
   }
 
   text
@@ -53,6 +72,22 @@ pub fn Workshop.count(self, part: Int, place: Place) -> Int {
 // How many pieces on the bench were fitted new.
 pub fn Workshop.tried(self, part: Int) -> Int {
   @pieces.count(piece => piece == Piece { part, place: :bench, is_new: true })
+}
+
+// Goes through the history with a mark for each fitted piece, and counts those that end up spoiled.
+pub fn Workshop.spoiled(self, part: Int) -> Int {
+  var marks = List.filled(@designs[part].quantity, false)
+  for (deed, moved) in @history {
+    if deed == :take_off and @spoilings.any(link => link.0 == part and link.1 == moved) {
+      for edit mark in marks { mark = true }
+    }
+
+    if moved != part { continue }
+    if deed == :take_off { _ = marks.remove(marks.find(true) else 0) }
+    if deed is :put_back | :put_new { marks.push(false) }
+  }
+
+  marks.count(mark => mark)
 }
 
 pub fn Workshop.is_whole(self, part: Int) -> Bool {
@@ -83,6 +118,7 @@ pub fn Workshop.perform(edit self, deed: Deed, part: Int) -> Bool {
   is_open = listing.all(outer => not @is_over(outer, part) or @count(outer, :fitted) == 0)
   is_ready = listing.all(inner => not @is_over(part, inner) or @is_whole(inner))
   can_fit = is_open and is_ready and not @is_whole(part)
+  @history.push((deed, part))
   match deed {
     :take_off => is_open and @shift(part, :fitted, :bench)
     :throw_away => @shift(part, :bench, :bin)
@@ -98,6 +134,7 @@ pub fn Workshop.perform(edit self, deed: Deed, part: Int) -> Bool {
 // to, or no room.
 pub fn Workshop.force(edit self, deed: Deed, part: Int, wants_new: Bool?) -> Bool {
   if deed is :put_back | :put_new and @is_whole(part) { return false }
+  @history.push((deed, part))
   match deed {
     :take_off => @shift(part, :fitted, :bench, wants_new)
     :throw_away => @shift(part, :bench, :bin, wants_new)
