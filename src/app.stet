@@ -129,6 +129,8 @@ pub fn App.draft_reassembly(edit self) {
     match refusal {
       :flagged(offset) => @go_to(offset, "Mend this step before drafting.")
       :nothing_off => @notice = "Nothing is off the machine."
+      :trapped(part) => @notice =
+        "Can't draft: removing the spoiled {@catalog.parts[part].name} would spill a fluid."
       :ambiguous_names => @notice = "Can't draft: a count would read as a part's name."
     }
 

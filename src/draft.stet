@@ -14,7 +14,8 @@ pub data Draft { start: Size, end: Size, text: Text }
 pub type Refusal =
   | flagged(offset: Size)  // The sentence that starts there has to be mended first.
   | nothing_off
-  | ambiguous_names  // The drafted sentences wouldn't be read as they were meant.
+  | trapped(part: Size)  // A spoiled piece of it can't come off without a spill.
+  | ambiguous_names      // The drafted sentences wouldn't be read as they were meant.
 
 // Drafts the last section that's headed "Reassembly", or a new one at the end.
 pub fn write(catalog: Catalog, procedure: Str) -> Draft {
@@ -23,7 +24,7 @@ pub fn write(catalog: Catalog, procedure: Str) -> Draft {
   removal = Review.new(catalog, procedure[..start])
   if removal.first_flagged() is some(offset) { fail Refusal.flagged(offset) }
 
-  events = reassembly.events(removal.end)
+  events = reassembly.events(removal.end) catch trapped { fail Refusal.trapped(trapped.part) }
   if events.is_empty() { fail Refusal.nothing_off }
 
   var text = if procedure[..start].ends_with("\n") { "" } else { "\n" }
@@ -35,9 +36,12 @@ pub fn write(catalog: Catalog, procedure: Str) -> Draft {
   for event in events { text.add("{sentence_for(event, catalog)}\n") }
   if end < procedure.size { text.add("\n") }
 
-  // What's proved of the events only holds for the text if that reads back as the same ones.
+  // What's proved of the events only holds for the text if that reads back as the same ones. A
+  // fluid drains by itself when its drain comes off, and has no sentence for that.
   drafted = Review.new(catalog, procedure[..start] + text)
-  read_back = drafted.steps[removal.steps.size..].flat_map(step => step.events)
+  read_back = drafted.steps[removal.steps.size..]
+    .flat_map(step => step.events)
+    .filter(event => event is not :drain(_))
   if drafted.flagged_count() > 0 or read_back != events { fail Refusal.ambiguous_names }
 
   Draft { start, end, text }
@@ -70,7 +74,7 @@ fn sentence_for(event: Event, catalog: Catalog) -> Text {
       fluid = catalog.fluids[id]
       "Fill with {fluid.amount.spell()} of {fluid.name}{as_aside(fluid.filling_note)}."
     }
-    :drain(_) => panic("a reassembly drains nothing")
+    :drain(_) => panic("a reassembly only drains by a move")
   }
 }
 

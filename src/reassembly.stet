@@ -1,6 +1,7 @@
 // Plans how to put a machine back together, and refill it.
 import ./parts { Part }
 import ./machine { Event, Machine, Move, pieces_moved }
+import ./stripping
 
 // What's to be done about one part: so many pieces go from the bench to the bin, so many go from
 // the bench back on the machine, and so many new ones are fitted.
@@ -13,11 +14,14 @@ fn refit_of(id: Size, part: Part, on_bench: Int, missing: Int) -> Refit {
   Refit { part: id, scrapped: on_bench - reused, reused, new: missing - reused }
 }
 
-// Returns all that the drafted sentences have to do: first to the parts, and then to each fluid.
-pub fn events(current: Machine) -> List<Event> {
-  proved require current.is_in_order
+// Returns all that the drafted sentences have to do: take off what's spoiled, put the parts back,
+// and then fill each fluid.
+pub fn events(take start: Machine) -> List<Event> {
+  proved require start.is_in_order
 
-  var found = moves(current).map(move => Event.move(move))
+  var current = start
+  removals = stripping.strip(edit current)
+  var found = (removals + moves(current)).map(move => Event.move(move))
   for id, level in current.levels {
     if level.is_full { continue }
     filler = refill(current, id)

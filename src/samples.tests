@@ -38,3 +38,20 @@ pub fn oiled_with(written: Str, instead: Str) -> Catalog {
   expect oiled_file.contains(written)
   parts.parse(oiled_file.replace(written, instead))
 }
+
+// The knob spoils the ring. That and the tap are under a lid, which holds the oil.
+pub fn trap() -> Catalog {
+  parts.parse("""
+    part: knob
+    part: lid
+      blocks: tap, ring
+    part: tap
+    part: ring
+      replace: yes
+      spoiled by: knob
+    fluid: oil
+      amount: 1 L
+      drain: tap
+      held by: lid
+    """)
+}

@@ -3,7 +3,7 @@ import io
 import system { FakeDisk }
 import ./document { Document }
 import ./review
-import ./samples { housing, oiled, opening }
+import ./samples { housing, oiled, opening, trap }
 
 with Fs, Disk, FileInfo, FileControl = FakeDisk.new()
 
@@ -254,4 +254,11 @@ test "the help explains fluids, in lines that fit the screen" {
   expect desk.press("\x1bOP").contains("scroll down for fluids")
   bottom = desk.press(down.repeat(30))
   expect bottom.contains("a draft fills them last") and not bottom.contains("…")
+}
+
+test "a draft that's refused names the spoiled part that can't be reached" {
+  var desk = Desk.new("")
+  desk.app = App.new(trap(), "Remove the knob.")
+  expect desk.press("\x04").contains("Can't draft: removing the spoiled ring would spill a fluid.")
+  expect desk.app.text == "Remove the knob."
 }

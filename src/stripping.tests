@@ -1,0 +1,147 @@
+// What a draft does about spoiled pieces, from the text to the order list.
+import ./draft
+import ./instructions
+import ./parts { Catalog }
+import ./samples { oiled_file, trap }
+
+// The gearbox with oil, whose washer and gasket are spoiled, with more lines for some parts.
+fn gearbox(more: List<(Text, Text)> = []) -> Catalog {
+  var file = copy oiled_file
+  usual: List<(Text, Text)> = [
+    ("sealing washer", "spoiled by: drain plug"),
+    ("gasket", "spoiled by: cover"),
+  ]
+  for (name, lines) in usual + more {
+    if not file.contains("part: {name}\n") { panic("there's no {name}") }
+    file = file.replace("part: {name}\n", "part: {name}\n{lines}\n")
+  }
+
+  parts.parse(file)
+}
+
+fn drafted(procedure: Str, catalog: Catalog = gearbox()) -> Text {
+  draft.write(catalog, procedure).text.trim().trim_prefix("# Reassembly\n")
+}
+
+// Drafts and finishes a procedure, and returns its order list.
+fn ordered(procedure: Str, catalog: Catalog = gearbox()) -> Text {
+  finished = instructions.write(catalog, procedure + draft.write(catalog, procedure).text)
+  finished.lines().filter(line => line.starts_with("- ")).join("\n")
+}
+
+const plug_off = "Remove the drain plug.\n"
+const cover_off = "{plug_off}Remove the cover screws and the cover.\n"
+
+const washer_renewal = """
+  Remove the sealing washer.
+  Discard the old sealing washer.
+  Fit a new sealing washer.
+  """
+
+const refilling = """
+  Refit the drain plug (30 Nm).
+  Remove the filler plug.
+  Fill with 1.8 L of oil (ISO VG 220).
+  Refit the filler plug (15 Nm).
+  """
+
+const washer = "- 1 sealing washer, part number GX-1003"
+const gasket = "- 1 gasket, part number GX-1110"
+const oil = "- 1.8 L of oil, part number GX-9000"
+
+test "the washer is renewed and ordered once the plug has come off, by whatever verb" {
+  step = each(plug_off, "Unscrew the drain plug.", "Take the drain plug out.")
+  expect drafted(step) == "{washer_renewal}\n{refilling}"
+  expect ordered(step) == "{washer}\n{oil}"
+}
+
+test "the gasket is renewed once the cover has come off, and what isn't spoiled is left alone" {
+  expect drafted(cover_off) == """
+    Remove the sealing washer.
+    Remove the gasket.
+    Discard the old gasket.
+    Fit a new gasket.
+    Discard the old sealing washer.
+    Fit a new sealing washer.
+    Refit the cover.
+    Refit the four cover screws (25 Nm, in a cross pattern).
+    {refilling}
+    """
+  expect ordered(cover_off) == "{washer}\n{gasket}\n{oil}"
+
+  screws_off = "{plug_off}Remove the cover screws."
+  expect not drafted(screws_off).contains("gasket")
+  expect ordered(screws_off) == "{washer}\n{oil}"
+}
+
+test "what I've renewed or discarded myself isn't renewed twice" {
+  (replaced, discarded) =
+    ("{plug_off}Replace the sealing washer.", "{plug_off}Discard the sealing washer.")
+  expect drafted(replaced) == refilling
+  expect drafted(discarded) == "Fit a new sealing washer.\n{refilling}"
+  expect ordered(each(replaced, discarded)) == "{washer}\n{oil}"
+}
+
+test "a new washer is spoiled when the plug comes off again" {
+  procedure = "{plug_off}Replace the sealing washer.\nRefit the drain plug.\n{plug_off}"
+  expect drafted(procedure) == "{washer_renewal}\n{refilling}"
+  expect ordered(procedure) == "- 2 sealing washers, part number GX-1003\n{oil}"
+}
+
+test "only the pieces that are still spoiled come off" {
+  catalog = gearbox([("bearing", "replace: yes\nspoiled by: output gear, key")])
+  gear_off = "{cover_off}Remove the circlip and the output gear.\n"
+  (procedure, steps) = each(
+    (copy gear_off, "Remove the two bearings. Discard the two old bearings. Fit two new bearings."),
+    (
+      "{gear_off}Replace one bearing.",
+      "Remove one bearing. Discard one old bearing. Fit a new bearing.",
+    ),
+  )
+
+  expect drafted(procedure, catalog).lines().filter(line => line.contains("bearing")).join(" ")
+    == steps
+  expect ordered(procedure, catalog).contains("- 2 bearings, part number 6205-C3\n")
+}
+
+test "work on the plug spoils nothing" {
+  expect draft.write(gearbox(), "Inspect the drain plug.") fails :nothing_off
+  expect instructions.write(gearbox(), "Inspect the drain plug.").contains("order\n\nNone.\n")
+}
+
+const closed_again = "{cover_off}Refit the cover and the cover screws.\n{refilling}\n"
+
+test "I can finish with spoiled pieces on" {
+  expect instructions.write(gearbox(), closed_again).contains("order\n\n{oil}\n\n")
+}
+
+test "what I've closed over a spoiled piece is opened again" {
+  procedure = each("{plug_off}Refit the drain plug.", "Replace the drain plug.")
+  expect drafted(procedure) == "{plug_off}{washer_renewal}\n{refilling}"
+}
+
+test "the oil is drained to reach the gasket, which spoils the washer that I'd renewed" {
+  procedure = closed_again.replace(plug_off, "{plug_off}Replace the sealing washer.\n")
+  expect drafted(procedure).starts_with("""
+    Remove the drain plug.
+    Remove the four cover screws.
+    Remove the cover.
+    Remove the gasket.
+    Remove the sealing washer.
+    Discard
+    """)
+  expect ordered(procedure)
+    == "- 2 sealing washers, part number GX-1003\n{gasket}\n- 3.6 L of oil, part number GX-9000"
+}
+
+test "two parts that spoil each other both come off before either goes on" {
+  catalog = gearbox([("seal", "spoiled by: gasket"), ("gasket", "spoiled by: seal")])
+  procedure = "{cover_off}Replace the gasket."
+  expect drafted(procedure, catalog)
+    .starts_with("Remove the sealing washer.\nRemove the seal.\nRemove the gasket.\nDiscard")
+  expect ordered(procedure, catalog).contains("- 2 gaskets, part number GX-1110\n- 1 seal,")
+}
+
+test "there's no draft if a spoiled piece can't come off without a spill" {
+  expect draft.write(trap(), "Remove the knob.") fails :trapped(3)
+}
