@@ -27,8 +27,19 @@ pub fn strip(edit current: Machine) -> List<Move> {
 }
 
 fn next_removal(current: Machine) -> Move? {
-  id = try current.tallies.find_where(tally => tally.spoiled > 0)
-  removal(id, current.tallies[id].spoiled)
+  if current.tallies.find_where(tally => tally.spoiled > 0) is some(id) {
+    return removal(id, current.tallies[id].spoiled)
+  }
+
+  // A filler that came off just for the filling would spoil pieces once it's too late to renew
+  // them.
+  for id, fluid in current.fluids.value {
+    filler = fluid.filler else continue
+    is_in_the_way = not current.levels[id].is_full and current.tallies[filler].fitted > 0
+    if is_in_the_way and not current.parts[filler].spoils.is_empty() { return removal(filler, 1) }
+  }
+
+  none
 }
 
 // Returns a removal that has to come before this one.

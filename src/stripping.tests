@@ -2,7 +2,7 @@
 import ./draft
 import ./instructions
 import ./parts { Catalog }
-import ./samples { oiled_file, trap }
+import ./samples { oiled_file, oiled_with, trap }
 
 // The gearbox with oil, whose washer and gasket are spoiled, with more lines for some parts.
 fn gearbox(more: List<(Text, Text)> = []) -> Catalog {
@@ -144,4 +144,44 @@ test "two parts that spoil each other both come off before either goes on" {
 
 test "there's no draft if a spoiled piece can't come off without a spill" {
   expect draft.write(trap(), "Remove the knob.") fails :trapped(3)
+}
+
+test "what the draft spoils by taking off the filler is renewed too" {
+  catalog = oiled_with(
+    "note: 15 Nm",
+    """
+      note: 15 Nm
+        blocks: o-ring
+      part: o-ring
+        replace: yes
+        spoiled by: filler plug
+      """,
+  )
+
+  procedure = "{plug_off}Replace the sealing washer."
+  expect drafted(procedure, catalog) == """
+    Remove the filler plug.
+    Remove the o-ring.
+    Discard the old o-ring.
+    Fit a new o-ring.
+    Refit the drain plug (30 Nm).
+    Fill with 1.8 L of oil (ISO VG 220).
+    Refit the filler plug (15 Nm).
+    """
+  expect ordered(procedure, catalog) == "{washer}\n- 1 o-ring\n{oil}"
+  expect draft.write(catalog, "Inspect the filler plug.") fails :nothing_off
+}
+
+test "a piece that's off isn't fitted before the filler has had its chance to spoil it" {
+  catalog = gearbox([("sealing washer", "spoiled by: filler plug")])
+  procedure = "{plug_off}Discard the sealing washer."
+  expect drafted(procedure, catalog).starts_with("Remove the filler plug.\nFit a new sealing")
+  expect ordered(procedure, catalog) == "{washer}\n{oil}"
+}
+
+test "a spoiled filler is renewed once, after the filling" {
+  catalog = gearbox([("filler plug", "replace: yes\nspoiled by: drain plug")])
+  expect drafted(plug_off, catalog)
+    .ends_with("220).\nDiscard the old filler plug.\nFit a new filler plug (15 Nm).")
+  expect ordered(plug_off, catalog) == "{washer}\n- 1 filler plug\n{oil}"
 }
