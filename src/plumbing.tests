@@ -4,7 +4,7 @@ import ./drawn { Drawn, Manual }
 import ./instructions
 import ./parts
 import ./review { Review }
-import ./workshop { Design, Slot, Workshop, listing, names }
+import ./workshop { Deed, Design, Slot, Spoilings, Workshop, listing, names }
 
 type Thousandths = Int where 1 <= it <= 5000
 type Which = Int where 0 <= it < 2
@@ -202,11 +202,9 @@ fn Plant.follow_drafted(edit self, line: Str) {
     amount = Int(@circuits[fluid].amount)
     expect rest.starts_with("{written(amount, fluid)} of ")
     expect @pour(fluid, amount)
-  } else if line.strip_prefix("Remove the ") is some(rest) {
-    part = names.find(rest.trim_suffix(".")) else panic("{line}")
-    expect @manual.workshop.perform(:take_off, part) and @open(part)
   } else {
     @manual.workshop.follow_drafted(line)
+    if line.starts_with("Remove") { expect @open(workshop.part_in(line)) }
   }
 }
 
@@ -242,4 +240,95 @@ test "a mechanic who follows the finished steps spills nothing, and pours in jus
     == [0, 1]
       .filter(fluid => plant.poured[fluid] > 0)
       .map(fluid => "- {written(plant.poured[fluid], fluid)} of {fluid_names[fluid]}")
+}
+
+// How many pieces of each part a draft has to take off. Each round adds what the last calls for.
+fn Plant.due_off(self) -> [Int; 5] {
+  shop = @shop()
+  var due = [0; 5]
+  for _ in 0..10 {
+    for part in listing {
+      is_in_the_way = listing.any(inner => due[inner] > 0 and shop.blocks(part, inner))
+      gets_spoiled = shop.spoilings.any(link => link.0 == part and due[link.1] > 0)
+      is_opened = [0, 1].any(fluid => {
+        circuit = @circuits[fluid]
+        runs_out = listing.any(other => due[other] > 0 and circuit.is_closed_by(other))
+        (circuit.drain == part and @is_full[fluid] and runs_out)
+          or (circuit.filler == Slot(part) and (runs_out or not @is_full[fluid]))
+      })
+
+      fitted = shop.count(part, :fitted)
+      due[part] = if is_in_the_way or gets_spoiled {
+        fitted
+      } else {
+        min(fitted, max(shop.spoiled(part), Int(is_opened)))
+      }
+    }
+  }
+
+  due
+}
+
+// Takes off every piece that can come off with no spill, and says whether that's enough.
+fn Plant.can_take_off(self, due: [Int; 5]) -> Bool {
+  var bare = copy self
+  for _ in 0..@shop().pieces.size {
+    for part in listing {
+      var tried = copy bare
+      if tried.manual.workshop.perform(:take_off, part) and tried.open(part) { bare = tried }
+    }
+  }
+
+  listing.all(part => pieces_off(bare.shop(), part) - pieces_off(@shop(), part) >= due[part])
+}
+
+test "a draft leaves nothing spoiled, takes off no more than it must, and is refused only if stuck" (
+  designs: [Design; 5],
+  circuits: [Circuit; 2],
+  spoilings: Spoilings,
+  layers: Slot,
+  jobs: List<Job>,
+  is_closed_again: Bool,
+) {
+  var plant = Plant.with_fillers(designs, circuits)
+  plant.manual.workshop.spoil(spoilings)
+  catalog = parts.parse(plant.parts_file())
+
+  // Random steps seldom close the machine over a spoiled piece, or refill it.
+  opening = drawn.opening(layers)
+  var all_jobs = jobs + opening.map(step => Job.work(step))
+  if is_closed_again {
+    for step in opening.reversed() {
+      all_jobs += [:work(Drawn { ..step, job: :refit }), :work(Drawn { ..step, job: :fit_new })]
+    }
+
+    all_jobs += [:fill(0), :fill(1)]
+  }
+
+  for job in plant.expand(all_jobs) {
+    var longer = copy plant
+    if longer.add(job) { plant = longer }
+  }
+
+  (procedure, before, due) = (plant.manual.text(), copy plant.shop(), plant.due_off())
+  if not plant.can_take_off(due) {
+    expect draft.write(catalog, procedure) fails :trapped(_)
+    return
+  }
+
+  drafted = draft.write(catalog, procedure).text catch :nothing_off { "" }
+  for line in drafted.lines() {
+    if line.ends_with(".") { plant.follow_drafted(line) }
+  }
+
+  shop = plant.shop()
+  expect shop.is_finished() and plant.is_full == [true, true]
+  finished = instructions.write(catalog, procedure + drafted)
+  for part in listing {
+    expect shop.spoiled(part) == 0
+    expect shop.history[before.history.size..].count(done => done == (Deed.take_off, part))
+      == due[part]
+    new = shop.new_pieces(part)
+    expect finished.contains("- {new} {names[part]}") == (new > 0)
+  }
 }

@@ -151,13 +151,19 @@ pub fn Workshop.follow_drafted(edit self, line: Str) {
     :put_back
   } else if line.starts_with("Fit") {
     :put_new
+  } else if line.starts_with("Remove") {
+    :take_off
   } else {
     :throw_away
   }
 
-  part = names.find_where(name => line.contains(name)) else panic("no part in {line}")
+  part = part_in(line)
   numbers = "two three four five six seven eight nine ten eleven twelve".words().list()
   counts = line.words().filter_map(word => word.to_int() else (try numbers.find(word)) + 2)
   count = counts.first() else 1
   for _ in 0..count { expect @perform(deed, part) }
+}
+
+pub fn part_in(line: Str) -> Int {
+  names.find_where(name => line.contains(name)) else panic("no part in {line}")
 }
