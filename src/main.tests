@@ -225,3 +225,31 @@ test "a mistake in a fluid stops the program with its line" with scenarios {
     expect outcome.stderr == "takeapart: gearbox.parts, line 4: no part is called `tap`\n"
   })
 }
+
+test "a spoiled washer is drafted and ordered" with scenarios {
+  with_gearbox(() => {
+    write_file(
+      "gearbox.parts",
+      samples.oiled_file.replace("GX-1003", "GX-1003\n  spoiled by: drain plug"),
+    )
+
+    app = start_editor()
+    press(app, "Remove the drain plug.\x04", "Remove the sealing washer.")
+    press(app, "\x10", "- 1 sealing washer, part number GX-1003")
+  })
+}
+
+test "a mistake in what spoils a part stops the program with its line" with scenarios {
+  with_gearbox(() => {
+    (name, other, number) =
+      each(("gasket", "lid", 25), ("gasket", "gasket", 25), ("key", "cover", 43))
+    write_file(
+      "gearbox.parts",
+      samples.oiled_file.replace("part: {name}\n", "part: {name}\n  spoiled by: {other}\n"),
+    )
+
+    outcome = run_command(arguments)
+    expect outcome.exit_code == 1
+    expect outcome.stderr.starts_with("takeapart: gearbox.parts, line {number}: ")
+  })
+}

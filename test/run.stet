@@ -18,8 +18,9 @@ fn wait_for(terminal: net.Conn, edit screen: tui.Pane, text: Str) {
 const part_count = 1000
 
 // Every tenth part has to be replaced. The procedure takes off all but the innermost. Each part
-// holds a fluid of its own, if there are any, and those all have one drain.
-fn write_inputs(has_fluids: Bool) {
+// holds a fluid of its own, if there are any, and those all have one drain. If that spoils every
+// tenth part, the procedure leaves them all on, for the draft to take off.
+fn write_inputs(has_fluids: Bool, is_spoiled: Bool) {
   var parts = "machine: Onion\n", procedure = ""
   if has_fluids {
     parts.add("part: tap\n")
@@ -33,8 +34,9 @@ fn write_inputs(has_fluids: Bool) {
 
     parts.add("part: layer {n} ring\nquantity: 2\nnumber: R{n}\n")
     if n % 10 == 0 { parts.add("replace: yes\n") }
-    if n < part_count {
-      parts.add("blocks: layer {n + 1} ring\n")
+    if n % 10 == 0 and is_spoiled { parts.add("spoiled by: tap\n") }
+    if n < part_count { parts.add("blocks: layer {n + 1} ring\n") }
+    if n < part_count and not is_spoiled {
       procedure.add("Inspect the layer {n} rings. Remove both layer {n} rings, and clean them.\n")
     }
   }
@@ -46,9 +48,10 @@ fn write_inputs(has_fluids: Bool) {
 fn main() {
   repair(has_fluids: false)
   repair(has_fluids: true)
+  repair(has_fluids: true, is_spoiled: true)
 }
 
-fn repair(has_fluids: Bool) {
+fn repair(has_fluids: Bool, is_spoiled: Bool = false) {
   program = settings.program("PROGRAM") else panic("PROGRAM isn't set")
   options = exec.Start {
     input: :terminal,
@@ -58,7 +61,7 @@ fn repair(has_fluids: Bool) {
     input_permit: exec.any_input(),
   }
 
-  write_inputs(has_fluids)
+  write_inputs(has_fluids, is_spoiled)
   :started(child) =
     exec.start("{program} parts repair.txt repair.md", options) else panic("it didn't start")
   terminal = Exec.stream(child, :input) else panic("it has no terminal")
@@ -66,7 +69,7 @@ fn repair(has_fluids: Bool) {
   wait_for(terminal, edit screen, "Onion")
 
   // Ctrl-End and a sentence, then Ctrl-D, Ctrl-P, Enter and Ctrl-Q.
-  terminal.add("\x1b[1;5FDiscard a layer 1000 ring.".bytes)
+  terminal.add("\x1b[1;5FDiscard {if is_spoiled { "the tap" } else { "a layer 1000 ring" }}.".bytes)
   wait_for(terminal, edit screen, "bench → bin")
   terminal.add("\x04\x10".bytes)
   wait_for(terminal, edit screen, "New parts to order")
