@@ -69,6 +69,11 @@ pub type Machine {
       and tally.replacements >= 0
       and tally.removed_at <= @removals
   }
+  // Only fitted pieces are spoiled, and only those of a part that something spoils.
+  claim every id, tally in @tallies {
+    0 <= tally.spoiled <= tally.fitted
+      and (tally.spoiled == 0 or any part in @parts.value { part.spoils.has(id) })
+  }
   // While a piece is off, whatever covers it is off too, and came off earlier.
   claim if @is_in_order {
     every cover in 0..@parts.size {
@@ -209,6 +214,21 @@ pub fn Machine.apply(edit self, move: Move) -> Fault? {
 
   claim @parts == old @parts and @is_in_order == (old @is_in_order and result is none)
 
+  // A removal spoils all that's fitted of the parts that it's listed for, and takes its own spoiled
+  // pieces first. Nothing else spoils a piece, or makes one good.
+  claim every id, tally in @tallies {
+    is_removal = move.action == :remove and (old self).is_possible(move)
+    before = (old @tallies)[id].spoiled
+    tally.spoiled
+      == if is_removal and @parts[move.part].spoils.has(id) {
+        tally.fitted
+      } else if is_removal and id == move.part {
+        max(before - move.count, 0)
+      } else {
+        before
+      }
+  }
+
   // Replacements are counted exactly when new pieces are fitted.
   claim @tallies[move.part].replacements - (old @tallies)[move.part].replacements
     == if move.action == :fit_new and result is not some(:impossible(_)) { move.count } else { 0 }
@@ -270,7 +290,17 @@ pub fn Machine.apply(edit self, move: Move) -> Fault? {
   }
 
   if move.action == :remove {
-    for id in @parts[move.part].spoils { @tallies[id].spoiled = @tallies[id].fitted }
+    spec moved = @tallies
+    for at, id in @parts[move.part].spoils {
+      invariant @tallies.size == moved.size
+      invariant every other, each_tally in @tallies {
+        was = moved[other]
+        is_done = @parts[move.part].spoils[..at].has(other)
+        each_tally == Tally { ..was, spoiled: if is_done { was.fitted } else { was.spoiled } }
+      }
+
+      @tallies[id].spoiled = @tallies[id].fitted
+    }
   }
 
   fault

@@ -1,7 +1,7 @@
 // Plans how to put a machine back together, and refill it.
 import ./parts { Part }
 import ./machine { Event, Machine, Move, pieces_moved }
-import ./stripping
+import ./stripping { is_stripped }
 
 // What's to be done about one part: so many pieces go from the bench to the bin, so many go from
 // the bench back on the machine, and so many new ones are fitted.
@@ -263,11 +263,15 @@ pub fn rehearse(current: Machine) -> Machine {
   // Nothing has a fault, every part ends up fitted, the bench clear and every fluid full.
   claim result.parts == current.parts and result.is_in_order and result.is_whole()
 
+  // After `stripping.strip`, no spoiled piece is on the machine at the end.
+  claim if is_stripped(current) { is_unspoiled(result) }
+
   planned = moves(current)
   var rehearsal = copy current
   for at, move in planned {
     invariant rehearsal.is_in_order and rehearsal.parts == current.parts
     invariant has_followed(rehearsal, planned[..at], current)
+    invariant if is_stripped(current) { is_unspoiled(rehearsal) }
 
     _ = rehearsal.apply(move)
   }
@@ -279,11 +283,16 @@ pub fn rehearse(current: Machine) -> Machine {
     }
 
     invariant has_only_fillers_left(rehearsal, current)
+    invariant if is_stripped(current) { is_unspoiled(rehearsal) }
 
     if not level.is_full { rehearse_refill(edit rehearsal, current, id) }
   }
 
   rehearsal
+}
+
+spec fn is_unspoiled(current: Machine) -> Bool {
+  every tally in current.tallies { tally.spoiled == 0 }
 }
 
 // The fillers of empty fluids are as they were at the start, and every other part is done.
@@ -306,7 +315,7 @@ fn rehearse_refill(edit rehearsal: Machine, start: Machine, id: Size) {
     and rehearsal.parts == start.parts
     and rehearsal.fluids == start.fluids
   proved require id < rehearsal.fluids.size and not rehearsal.levels[id].is_full
-  proved require has_only_fillers_left(rehearsal, start)
+  proved require not start.levels[id].is_full and has_only_fillers_left(rehearsal, start)
 
   claim rehearsal.is_in_order
     and rehearsal.parts == start.parts
@@ -316,6 +325,7 @@ fn rehearse_refill(edit rehearsal: Machine, start: Machine, id: Size) {
   }
 
   claim has_only_fillers_left(rehearsal, start)
+  claim if is_stripped(start) and is_unspoiled(old rehearsal) { is_unspoiled(rehearsal) }
 
   filler = refill(start, id)
   if filler.opening is some(move) { _ = rehearsal.apply(move) }
@@ -330,6 +340,7 @@ fn rehearse_refill(edit rehearsal: Machine, start: Machine, id: Size) {
     }
 
     invariant has_followed(rehearsal, filler.closing[..at], filled)
+    invariant if is_unspoiled(filled) { is_unspoiled(rehearsal) }
 
     _ = rehearsal.apply(move)
   }
