@@ -292,7 +292,6 @@ pub fn Machine.apply(edit self, move: Move) -> Fault? {
   if move.action == :remove {
     spec moved = @tallies
     for at, id in @parts[move.part].spoils {
-      invariant @tallies.size == moved.size
       invariant every other, each_tally in @tallies {
         was = moved[other]
         is_done = @parts[move.part].spoils[..at].has(other)

@@ -36,7 +36,6 @@ pub fn strip(edit current: Machine) -> List<Move> {
   var made = List<Move>(), waiting = List<Move>()
   while (waiting.pop() else next_removal(current)) is some(wanted) {
     invariant current.is_in_order and current.parts == old current.parts
-    invariant has_removed(current, made, old current)
     invariant every move in waiting { is_fitted(current, move) }
     invariant every later in 0..waiting.size {
       every earlier in 0..later { waiting[earlier].part != waiting[later].part }
