@@ -39,6 +39,27 @@ lists what can't be reached while the part is fitted, `replace: yes` means that 
 go back, `number` is for the order list, and `note` is added to the drafted step that fits the part.
 `untracked` lists things that a step may remove or work on without their being counted.
 
+### Parts that are spoiled by opening a joint
+
+    part: gasket
+      replace: yes
+      spoiled by: cover
+
+`spoiled by` lists other parts, as `blocks` does, and needs `replace: yes`. When any piece of one of
+those comes off, the pieces of this part that are fitted at that moment are spoiled, even new ones. A
+piece that's fitted afterwards is good until that happens again.
+
+A draft starts by taking off the spoiled pieces that are still on ("Remove the gasket."). It then
+renews them as if you'd written that step, so they're ordered too. If you've closed the machine over
+one, the draft opens it again, and drains any fluid that would spill. It also renews what its own
+steps spoil, such as the washer under a filler plug. If a spoiled piece can't come off without a spill,
+there's no draft, and the status line names the part.
+
+- Only the draft changes. No step is flagged for leaving a spoiled piece on, and you can finish with
+  one on. So if you write the reassembly yourself, renewing it is up to you.
+- Where only some of a part's fitted pieces are spoiled, those count as coming off first, even if the
+  step says "the new bearing". A drafted "Remove one bearing" doesn't say which is the spoiled one.
+
 ## The sentences
 
 | Write | Or | It means |
@@ -159,7 +180,7 @@ Proved, for any parts and any moves:
 - For each part, the numbers fitted, on the bench and discarded add up to the stock plus the
   replacements. None is negative, and nothing comes back out of the bin.
 - A move shifts just the number of pieces that it names, between the places that its action names,
-  and touches no other part. If the pieces aren't there, or there's no room for them, it's flagged
+  and moves no other part. If the pieces aren't there, or there's no room for them, it's flagged
   and changes no count.
 - A move on the machine is flagged if a part that's listed as blocking it is still fitted, if it
   fits a cover over a missing piece, if it refits a piece that has to be replaced, or if it takes off
@@ -169,13 +190,18 @@ Proved, for any parts and any moves:
   fault with a filling just when the fluid is full, such a piece is off or the filler is on, and a
   procedure with no flagged step has no such filling. Until there's a fault, every piece that drains
   or holds a full fluid is fitted. Checking the amount that a step gives is only tested.
+- A removal spoils all the fitted pieces of each part that's spoiled by it, and takes its own spoiled
+  pieces first. No other move changes how many are spoiled.
 - A draft only starts from a machine with no flagged move. Its moves never fit a cover before what
   lies beneath it. They reuse only pieces from the bench, and none that has to be replaced, and
   never throw a good piece away to fit a new one.
 - Carrying out those moves gives no flag, fills every place and clears the bench, and with the
-  draft's fillings leaves every fluid full. That leaves out a part whose stock and new pieces would
-  add up to 2^63 or more, for which the draft is refused. Listing the moves and fillings in the
-  order that's proved is only tested.
+  draft's fillings leaves every fluid full and no spoiled piece on. That leaves out a part whose stock
+  and new pieces would add up to 2^63 or more, for which the draft is refused. Listing the moves and
+  fillings in the order that's proved is only tested.
+- If no part is spoiled by another, a draft takes nothing off before it puts the parts back, and isn't
+  refused for a spoiled piece. Otherwise, it's only tested that it takes off no more than it must, and
+  is only refused if there's no way to do that without a spill.
 - In a parts file that's accepted, each part is at a lesser depth than those that it blocks, so none
   block each other in a circle. Joined parts are sorted so that none comes off before one that
   blocks it, or goes on after one. Following that order, and fitting the new pieces of a joined
@@ -205,7 +231,11 @@ wording of flags and of the finished text, the screen, and saving.
 - A second model adds two fluids to those machines. Flags and levels have to match at every sentence.
   It follows the finished instructions too, and has to spill nothing, end full, and pour in just what
   was ordered. Fillings and their amounts are tried in many phrasings on the gearbox with oil.
-- Generated parts files with no fluid are only refused if their parts block each other in a circle.
+- The models also get `spoiled by` lines. The number of spoiled pieces has to match at every sentence,
+  with the same flags and counts. A draft has to take off just the pieces that the model says it must,
+  and end with none spoiled.
+- Generated parts files with no fluid or `spoiled by` are only refused if their parts block each other
+  in a circle.
 - Verbs with their particles and adverbs, words after a name, "&" and "+", and prohibitions with
   their lists are tried in many phrasings on the sample gearbox. So are asides, step numbers,
   contractions, commas that are left out, words before a name, lists, counts and repeated verbs,
