@@ -174,49 +174,63 @@ This reading has limits too. The panel below the text says when a fluid is drain
 ## What's proved and what's tested
 
 Each sentence is turned into moves, such as "two screws from the machine to the bench", drainings and
-fillings. The proofs start from those, so none of them says that a sentence was understood.
+fillings. The proofs start from those, so none of them says that a sentence was understood. A misread
+sentence can give a wrong draft or order list with no flag, and REVIEWS.md has examples.
 
-Proved, for any parts and any moves:
+Proved about the counts, for any parts and any moves:
 - For each part, the numbers fitted, on the bench and discarded add up to the stock plus the
   replacements. None is negative, and nothing comes back out of the bin.
-- A move shifts just the number of pieces that it names, between the places that its action names,
-  and moves no other part. If the pieces aren't there, or there's no room for them, it's flagged
-  and changes no count.
-- A move on the machine is flagged if a part that's listed as blocking it is still fitted, if it
-  fits a cover over a missing piece, if it refits a piece that has to be replaced, or if it takes off
-  a piece that a full fluid is held by. A sound move isn't flagged. A procedure with no flagged step
-  has made no such move.
-- A move empties a fluid just when it takes off a piece that drains or holds it. The machine finds
-  fault with a filling just when the fluid is full, such a piece is off or the filler is on, and a
-  procedure with no flagged step has no such filling. Until there's a fault, every piece that drains
-  or holds a full fluid is fitted. Checking the amount that a step gives is only tested.
-- A removal spoils all the fitted pieces of each part that's spoiled by it, and takes its own spoiled
-  pieces first. No other move changes how many are spoiled.
-- A draft only starts from a machine with no flagged move. Its moves never fit a cover before what
-  lies beneath it. They reuse only pieces from the bench, and none that has to be replaced, and
-  never throw a good piece away to fit a new one.
-- Carrying out those moves gives no flag, fills every place and clears the bench, and with the
-  draft's fillings leaves every fluid full and no spoiled piece on. That leaves out a part whose stock
-  and new pieces would add up to 2^63 or more, for which the draft is refused. Listing the moves and
-  fillings in the order that's proved is only tested.
-- If no part is spoiled by another, a draft takes nothing off before it puts the parts back, and isn't
-  refused for a spoiled piece. Otherwise, it's only tested that it takes off no more than it must, and
-  is only refused if there's no way to do that without a spill.
-- In a parts file that's accepted, each part is at a lesser depth than those that it blocks, so none
-  block each other in a circle. Joined parts are sorted so that none comes off before one that
-  blocks it, or goes on after one. Following that order, and fitting the new pieces of a joined
-  "Replace" in reverse, are only tested.
-- In a parts file that's accepted, each filler is a single piece that nothing blocks, with no other
-  role for any fluid.
-- Instructions are produced just when no step is flagged, every part is fitted, the bench is clear
-  and every fluid is full. The parts to order are those that the steps' moves fit new, each once and
-  in that number. Each fluid that's filled is ordered once, for just that many fillings. Working out
-  its total, and writing out the list and the steps, are only tested.
-- The instructions are only saved after a check that their file isn't the parts file or the
-  procedure. The check itself is only tested.
+- A move shifts just the number of pieces that it names, between the places that it names, and moves
+  no other part. If the pieces aren't there, or there's no room for them, no count changes.
+- A move empties a fluid just when it takes off a piece that drains or holds it.
+- A removal spoils all the fitted pieces of each part that's `spoiled by` it. Spoiled pieces count as
+  coming off first, and no other move changes how many there are.
+
+Proved about faults:
+- A move is at fault just when:
+  - its pieces aren't there, or there's no room for them
+  - it has to reach past a fitted part that's listed as blocking it
+  - it fits a cover over a missing piece
+  - it refits a piece that has to be replaced, or
+  - it takes off a piece that holds a full fluid.
+- A filling is at fault just when the fluid is full, a piece that drains or holds it is off, or its
+  filler is on. Checking the amount that a step gives is only tested.
+- Until there's a fault, every piece that drains or holds a full fluid is fitted.
+- A procedure with any fault has at least one flagged step. It's only tested that every faulty step
+  gets a flag of its own, and that a sound step gets none.
+
+Proved about the plan for a draft. Its removals, refitting and fillings are planned separately, and
+joining them into one list, in full and in order, is only tested.
+- A draft only starts from steps that have no fault.
+- It never fits a cover before what lies beneath it.
+- It reuses only pieces from the bench, and none with `replace: yes`. For any other part, it never
+  throws a piece away to fit a new one.
+- It has no fault, and ends with every part fitted, the bench clear and every fluid full, as long as
+  each part's stock and new pieces add up to less than 2^63.
+- It leaves no spoiled piece on, going by their number. Which pieces are spoiled isn't tracked, so if
+  one of your steps takes off a good piece and leaves a spoiled one, the draft can leave that on too.
+- With no `spoiled by` line, it takes nothing off before it puts the parts back, and isn't refused for
+  a spoiled piece. With one, it's only tested that it takes off no more than it must, and that it
+  gives up on a spoiled piece only if that can't come off without a spill.
+
+Proved about a parts file that's accepted:
+- No parts block each other in a circle.
+- Parts that a step joins, as in "the plug with its washer", are sorted so that none comes off before
+  one that blocks it, or goes on after one. Following that order, and fitting the new pieces of a
+  joined "Replace" in reverse, are only tested.
+- Each filler is a single piece that nothing blocks, with no other role for any fluid.
+
+Proved about the finished instructions:
+- They're produced just when no step is flagged, every part is fitted, the bench is clear and every
+  fluid is full. A spoiled piece may still be on.
+- The parts to order are those that the moves fit new, each once and in that number. Each fluid that's
+  filled is listed once, for as many fillings as it has. Working out its total, and writing out the
+  list and the steps, are only tested.
+- They're only saved after a check that their file isn't the parts file or the procedure. The check
+  itself is only tested, and misses a symbolic link to a file that doesn't exist yet.
 
 Checked on every draft: its sentences read back as exactly the planned moves and fillings, with no
-flag.
+flag. If they don't, there's no draft.
 
 Only tested: reading the parts file, turning sentences into moves, the counts at the caret, the
 wording of flags and of the finished text, the screen, and saving.
