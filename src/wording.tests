@@ -4,14 +4,14 @@ import ./instructions
 import ./review { Review }
 import ./samples { gearbox }
 
-const opened = "Remove the cover screws and the cover.\n"
+pub const opened = "Remove the cover screws and the cover.\n"
 
-fn flags(procedure: Str) -> List<Text> {
+pub fn flags(procedure: Str) -> List<Text> {
   Review.new(gearbox(), procedure).steps.flat_map(step => step.flags)
 }
 
 // Says what `steps` move once `before` has been carried out, and then gives their flags.
-fn outcome(steps: Str, before: Str = "") -> Text {
+pub fn outcome(steps: Str, before: Str = "") -> Text {
   catalog = gearbox()
   skipped = Review.new(catalog, before).steps.size
   read = Review.new(catalog, "{before}\n{steps}").steps
@@ -22,7 +22,18 @@ fn outcome(steps: Str, before: Str = "") -> Text {
   (moved + read.flat_map(step => step.flags)).join(", ")
 }
 
-const seal_is_covered = "Can't reach the seal: the cover is still fitted."
+// The steps that a draft adds, on one line.
+pub fn drafted(procedure: Str) -> Text {
+  draft.write(gearbox(), procedure).text.lines().filter(line => line.ends_with(".")).join(" ")
+}
+
+// What's on the order list after a draft, without the part numbers.
+pub fn ordered(procedure: Str) -> Text {
+  text = finished(procedure) else panic("a step is flagged")
+  text.lines().filter_map(line => line.cut(',').0.strip_prefix("- ")).join(", ")
+}
+
+pub const seal_is_covered = "Can't reach the seal: the cover is still fitted."
 const seal_is_unclear = "If the seal comes off, write “remove”."
 
 test "a step that reaches through the cover is flagged, and can't be finished" {
@@ -42,8 +53,8 @@ test "what's levered or scraped off is drafted and ordered" {
   steps = "Lever out the seal. Scrape the gasket off.\n"
   expect outcome(steps, opened) == "remove 1 seal, remove 1 gasket"
 
-  drafted = draft.write(gearbox(), opened + steps).text
-  expect drafted == """
+  reassembly = draft.write(gearbox(), opened + steps).text
+  expect reassembly == """
 
     # Reassembly
     Discard the old gasket.
@@ -54,7 +65,7 @@ test "what's levered or scraped off is drafted and ordered" {
     Refit the four cover screws (25 Nm, in a cross pattern).
 
     """
-  expect instructions.write(gearbox(), opened + steps + drafted)
+  expect instructions.write(gearbox(), opened + steps + reassembly)
     .contains("order\n\n- 1 gasket, part number GX-1110\n- 1 seal, part number GX-1120\n\n")
 }
 
@@ -710,9 +721,9 @@ test "a seal that's tapped gently in is fitted, and ordered once" {
   expect outcome(procedure.trim_prefix(opened), opened)
     == "remove 1 seal, discard 1 seal, fit_new 1 seal"
 
-  drafted = draft.write(gearbox(), procedure).text
-  expect outcome(drafted, procedure) == "refit 1 cover, refit 4 cover screw"
-  expect instructions.write(gearbox(), procedure + drafted)
+  reassembly = draft.write(gearbox(), procedure).text
+  expect outcome(reassembly, procedure) == "refit 1 cover, refit 4 cover screw"
+  expect instructions.write(gearbox(), procedure + reassembly)
     .contains("order\n\n- 1 seal, part number GX-1120\n\n")
 }
 
@@ -928,7 +939,7 @@ test "a denied step moves nothing, and a contraction reads as its two words do" 
   }
 }
 
-const gear_off = "{opened}Remove the circlip and the output gear.\n"
+pub const gear_off = "{opened}Remove the circlip and the output gear.\n"
 
 test "a command needs no comma before it" {
   expect outcome("Using a puller remove both bearings.", gear_off) == "remove 2 bearing"
