@@ -30,6 +30,7 @@
 14. A draft has no flag.
 15. No spoiled piece is on the machine at the end of a draft.
 16. A parts file without `spoiled by` behaves as it did before there was such a line.
+17. "It" and "them" never skip a part in their own sentence to move one from an earlier sentence.
 
 ## Other rules
 - A step that reaches through something, or is out of order, is flagged and still takes place, so
@@ -89,6 +90,11 @@
   one after "then", after another command, or after a time ("Heat it for ten minutes and fit").
 - A sentence ends at the end of its line. "It" and "them" look back one sentence at most. A step
   that would move "it" is flagged if that stands for nothing.
+- "One" and "ones" follow the same rules as "it". A name that only repeats the earlier part ("Oil a
+  new seal. If the seal is clean, fit it") means the same pieces.
+- A part isn't skipped if the step moves it too ("With a new washer, refit it"), and a tool such as
+  "a bearing puller" isn't a part. Work on a doubtful "it" has no flag, but a step that then moves it
+  does, even in the next sentence.
 - After a new piece is removed or discarded, "it" is that piece. So "Remove the new shim. Refit it."
   orders no second shim, and is flagged if a used shim can't go back.
 - "The new …" means the pieces on the bench that were fitted new, if there are any, in a step that

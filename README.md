@@ -95,7 +95,21 @@ remove the cover" and "To avoid damage, remove the seal."
 and "After removing the plug, …" move nothing, and are flagged if the part is all fitted: write
 "remove". A statement such as "The seal is reached by removing the cover" isn't flagged.
 
+"It" and "them" mean the last parts that a command was about, in this sentence or the one before.
+But where a sentence has named just one part, as in "If the seal is worn, replace it", "Check that the
+seal …" or "Look at the seal …", they mean that part. Any other step that would skip a part in its own
+sentence, to move one from an earlier sentence, is flagged and moves nothing. So is the second half of
+"Remove the key and, if the seal is worn, replace it". A place, a tool or a bystander doesn't get in
+the way there, so "Remove the key, taking care not to damage the seal, and discard it" discards the key.
+
 The reading has limits:
+- Even with one part named, a step that moves "it" is flagged if that part is a tool or a bystander
+  ("With the cover off, …", "Taking care not to damage the seal, …"), only places something else ("the
+  hose behind the cover"), comes after another "it", has the wrong number ("the bearings … it"), or has
+  a longer or shorter name ("the seal lip", "the washer"). Otherwise it's taken to be meant, even in
+  "Before you refit the cover, discard it".
+- Only listed parts that come before "it" in its own sentence count. After "Remove the key.", both "If
+  the hose is worn, replace it" and "Replace it if the seal is worn" renew the key.
 - A sentence has to be on one line. A line that starts with a small letter is flagged, and moves
   nothing, if the one just above starts with a capital (after any number or bullet), isn't a heading,
   and doesn't end in ".", "!", "?" or ":". That holds in a prohibition or a remark too. Any other

@@ -305,7 +305,7 @@ test "after a fluid is drained, “it” is still the last part if it has to be"
   expect outcome("{first}. Remove the sealing washer and discard it.")
     == "{drained}, remove sealing washer, discard sealing washer"
   expect outcome("Drain the oil. If the key is worn, discard it.", ready)
-    == "Say which part to discard."
+    == "remove key, discard key, Can't reach the key: the output gear is still fitted."
   expect outcome("Drain the oil. Do not reuse the filler plug; replace it.", ready)
     == "discard filler plug, fit_new filler plug"
   expect outcome("Remove the cover screws, drain the oil and discard them.", ready)

@@ -3,7 +3,7 @@
 import ./clauses { Command }
 import ./parts { Catalog }
 import ./phrases { Object, Target }
-import ./verbs
+import ./verbs { Verb }
 import ./words { Token, key_at }
 
 // `is_firm` is for "together with" and the like, which can't name a tool or describe the machine.
@@ -165,6 +165,18 @@ pub fn Group.has_exception(self, catalog: Catalog, tokens: [Token]) -> Bool {
   false
 }
 
+// Whether this verb would move what a pronoun stands for, past another part that it might mean.
+pub fn Group.skips_part(self, verb: Verb) -> Bool {
+  @objects.any(object => object is :skipped(_))
+    and not @objects.all(object => object is :skipped(_) or object.is_done_by(verb))
+}
+
+// A part isn't skipped if the command is about it too, as in "with a new washer, refit it".
+pub fn Group.settle_skipped(edit self) {
+  named = @objects.filter_map(object => object.target()?.part)
+  @objects.retain(object => not (object is :skipped(part) and named.has(part)))
+}
+
 // Whether the rest of the clause puts these objects in the bin, whatever its verb.
 pub fn Group.leads_to_bin(self, catalog: Catalog, tokens: [Token]) -> Bool {
   for at in @end..tokens.size {
@@ -223,7 +235,7 @@ fn Group.join(edit self, listed: [Object], joiner: Joiner, commands: [Command]) 
       :longer_name(target, name) =>
         @objects.push(:longer_name(Target { ..target, is_joined: true }, name))
       :unknown(name) => @unlisted.push(name)
-      :part(_) | :fluid(_, _) | :untracked(_) => {}
+      :part(_) | :fluid(_, _) | :untracked(_) | :skipped(_) => {}
     }
   }
 }

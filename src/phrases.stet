@@ -39,6 +39,7 @@ pub type Object =
   | fluid(Size, Age)
   | untracked(Age)
   | unknown(Text)  // Words that stand where a part's name should.
+  | skipped(Size)  // A pronoun has passed over this part, which it might have meant.
 
 pub fn Object.target(self) -> Target? {
   (:part(target) | :longer_name(target, _)) = self else return none
@@ -110,6 +111,8 @@ fn modifier_of(word: Str) -> Modifier? {
   }
 }
 
+pub fn is_modifier(word: Str) -> Bool { modifier_of(word) is not none }
+
 // Skips words such as "two of the old", up to a name.
 pub fn after_modifiers(catalog: Catalog, tokens: [Token], start: Size) -> Size {
   var at = start
@@ -134,7 +137,7 @@ pub fn is_adverb(word: Str) -> Bool {
 
 pub fn is_negation(word: Str) -> Bool { word is "not" | "never" }
 
-fn is_pronoun(word: Str) -> Bool { word is "it" | "them" | "one" | "ones" }
+pub fn is_pronoun(word: Str) -> Bool { word is "it" | "them" | "one" | "ones" }
 
 const linking_words: Set<Text> = Set.of([
   "after", "again", "against", "all", "along", "and", "as", "aside", "at", "away", "back", "before",
@@ -264,7 +267,7 @@ pub fn unlisted_name_end(catalog: Catalog, tokens: [Token], start: Size) -> Size
   end
 }
 
-fn could_be_in_name(word: Str) -> Bool {
+pub fn could_be_in_name(word: Str) -> Bool {
   could_be_verb(word)
     and not is_pronoun(word)
     and not clauses.is_statement_opener(word)
@@ -430,7 +433,7 @@ fn Modifiers.stand_for(self, recent: [Object], pronoun: Token) -> List<Object> {
   meant.map(object => match object {
     :part(target) => Object.part(@refer_to(target, pronoun))
     :longer_name(target, name) => Object.longer_name(@refer_to(target, pronoun), name)
-    :fluid(_, _) | :untracked(_) | :unknown(_) => object
+    :fluid(_, _) | :untracked(_) | :unknown(_) | :skipped(_) => object
   })
 }
 

@@ -16,6 +16,7 @@ fn reading(phrase: Str, earlier: Str = "") -> Text {
     }
     :fluid(_, _) | :untracked(_) => "untracked"
     :longer_name(_, name) | :unknown(name) => "{name}?"
+    :skipped(_) => panic("no pronoun has skipped a part")
   })
 
   "{described.join(", ")} | {words.phrase_key(tokens[end..])}".trim_end()

@@ -46,6 +46,8 @@ const about_one_part: List<Text> = [
   "Should # be worn, *.",
   "When there is any play in #, *.",
   "If oil leaks past #, *.",
+  "If there is a problem with #, *.",
+  "If the gearbox leaks and # may be worn, *.",
   "If the edge of # is worn, *.",
   "Look at # and * if worn.",
   "Look closely at #; then *.",
@@ -144,6 +146,7 @@ test "a second part in a condition or a check leaves it unclear which is meant" 
     ", make sure the seal is sound, and",
     ", ensure the seal is sound, and",
     ", but do not reuse the seal,",
+    " and, as the seal is worn,",
     " and, if the seal is worn, clean it and",
   )
 
@@ -172,8 +175,10 @@ test "a place, a tool or a bystander doesn't take over from the part that's bein
 test "a tool or a verb isn't a part that's skipped" {
   step = each(
     "Using a bearing puller, discard it.",
+    "With the bearing puller, discard it.",
     "Use a hammer, a drift or an Allen key to discard it.",
     "Use tape to seal the hole, and discard it.",
+    "Seal and discard it.",
     "If the key is worn, discard it.",
     "Discard it if the seal is worn.",
   )
@@ -191,6 +196,8 @@ test "“it” is flagged where the one part may not be what's meant" {
     "If the bearings are pitted, replace it.",
     "If it has marked the seal, replace it.",
     "With the cover off, replace it.",
+    "Compare it with the seal lip, and replace it.",
+    "With the seal's lip off, replace it.",
     "Taking care not to damage the seal, replace it.",
     "Wipe the oil from the seal and replace it.",
   )

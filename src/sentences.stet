@@ -4,6 +4,7 @@ import ./parts { Catalog }
 import ./phrases { Object, Target }
 import ./pouring { Pouring }
 import ./prohibitions
+import ./pronouns { Mention }
 import ./verbs { Verb }
 import ./words { Token, key_at }
 import ./clauses { Command }
@@ -158,16 +159,30 @@ fn split_sentences(line: [Token]) -> List<[Token]> {
 }
 
 type Reader {
-  // What "it" or "them" would stand for. That's never from before the previous sentence.
+  // The last objects that were read. They're never from before the previous sentence.
   recent: List<Object>,
+  // Where those start, if they're in this sentence.
+  recent_at: Size? = none,
   // The fluids that have been drained or filled since then.
   poured: List<Size> = [],
+  // The names in this sentence. They're only looked for if it has a pronoun, or leaves one out.
+  mentions: List<Mention> = [],
   has_object: Bool = false,
   instructions: List<Instruction> = [],
 }
 
+fn Reader.find_mentions(edit self, catalog: Catalog, tokens: [Token]) {
+  if @mentions.is_empty() { @mentions = pronouns.mentions_in(catalog, tokens, @recent) }
+}
+
+// What "it" or "them" would stand for in a command that starts here.
+fn Reader.referents(self, tokens: [Token], at: Size) -> List<Object> {
+  pronouns.referents(tokens, at, @mentions, @recent, @recent_at)
+}
+
 fn Reader.read_sentence(edit self, catalog: Catalog, tokens: [Token]) {
   may_need_command = tokens.any(token => token.key == "removing")
+  if tokens.any(token => phrases.is_pronoun(token.key)) { @find_mentions(catalog, tokens) }
   var at: Size = 0, has_command = false
   while at < tokens.size {
     @read_participle(catalog, tokens, at)
@@ -177,7 +192,7 @@ fn Reader.read_sentence(edit self, catalog: Catalog, tokens: [Token]) {
         or (tokens[at].key == "avoid"
           and key_at(tokens, at - 1) == "to"
           and not prohibitions.spares_work(tokens, at))
-      if not is_bystander and not @has_object { @notice_parts(catalog, tokens[at..end]) }
+      if not is_bystander and not @has_object { @notice_parts(catalog, tokens[..end], at) }
       @poured.clear()
 
       // What follows "avoid damage by" is to be done.
@@ -212,6 +227,7 @@ fn Reader.recall_poured(edit self, catalog: Catalog, tokens: [Token], at: Size) 
     @poured.clear()
   } else if pouring.could_refer_to(catalog, tokens, at, @poured.size) {
     (@recent, @has_object) = (@poured.map(fluid => Object.fluid(fluid, :unstated)), true)
+    @recent_at = at
   }
 }
 
@@ -227,18 +243,20 @@ fn Reader.read_parts(edit self, catalog: Catalog, tokens: [Token], at: Size) -> 
 }
 
 fn Reader.read_fluids(edit self, catalog: Catalog, tokens: [Token], at: Size) {
-  found = pouring.read(catalog, tokens, at, @recent)
+  if verbs.fluid_meaning(tokens[at].key) is none { return }
+  found = pouring.read(catalog, tokens, at, @referents(tokens, at))
   for each in found { @instructions.push(:pour(each)) }
   if not found.is_empty() { @poured = found.map(each => each.fluid) }
 }
 
 // "It" is the seal after "do not reuse the seal", and after "do not use a hook to remove the seal".
-fn Reader.notice_parts(edit self, catalog: Catalog, prohibition: [Token]) {
+fn Reader.notice_parts(edit self, catalog: Catalog, tokens: [Token], opening: Size) {
+  prohibition = tokens[opening..]
   for start in [0, prohibition.find_where(token => token.key == "to") else 0] {
     at = prohibition[start..].find_where(token => phrases.is_determiner(token.key)) else return
     (objects, _) = phrases.read_objects(catalog, prohibition, start + at, @recent)
     if phrases.is_about_part(objects) {
-      @recent = objects
+      (@recent, @recent_at) = (objects, opening + start + at)
       return
     }
   }
@@ -248,7 +266,8 @@ fn Reader.notice_parts(edit self, catalog: Catalog, prohibition: [Token]) {
 // where that ends.
 fn Reader.read_clause(edit self, catalog: Catalog, tokens: [Token], start: Size) -> Size {
   (commands, verbs_end) = clauses.read_commands(catalog, tokens, start)
-  var (objects, end) = phrases.read_objects(catalog, tokens, verbs_end, @recent)
+  var (objects, end) = phrases.read_objects(catalog, tokens, verbs_end, @referents(tokens, start))
+  has_own_objects = not objects.is_empty()
 
   // "Remove the seal and discard" leaves out the "it".
   if objects.is_empty() {
@@ -256,7 +275,8 @@ fn Reader.read_clause(edit self, catalog: Catalog, tokens: [Token], start: Size)
     if key_at(tokens, end) is "it" | "them" { end += 1 }
     is_work = not clauses.moves_parts(commands, clauses.particle_after(tokens, end))
     if @has_object and (is_work or leaves_out_object(tokens, verbs_end, end)) {
-      objects = @recent.filter(object => not object.is_earlier())
+      @find_mentions(catalog, tokens)
+      objects = @referents(tokens, start).filter(object => not object.is_earlier())
     }
   }
 
@@ -264,7 +284,11 @@ fn Reader.read_clause(edit self, catalog: Catalog, tokens: [Token], start: Size)
   is_aside = not phrases.has_part(objects)
     and not clauses.moves_parts(commands, clauses.particle_after(tokens, end))
     and key_at(tokens, start + 1) is "off" | "out" | "away" | "up" | "down" | "over" | "in" | "on"
-  if not is_aside { return @act_on(catalog, tokens, commands, objects, end) }
+  if not is_aside {
+    if has_own_objects { @recent_at = verbs_end }
+    return @act_on(catalog, tokens, commands, objects, end)
+  }
+
   if not phrases.is_about_part(objects) { return end }
   @act_in_passing(catalog, tokens, commands, objects, end)
 }
@@ -313,6 +337,7 @@ fn Reader.act_on(
   var earlier = List<Object>(), is_after_new = false
   loop {
     if not group.objects.is_empty() { group.read_on(catalog, tokens, commands) }
+    group.settle_skipped()
     for edit object in group.objects {
       if is_after_new { object.note_after_new() }
       is_after_new = is_after_new or object.is_new()
@@ -322,6 +347,11 @@ fn Reader.act_on(
     for (verb, word) in meanings {
       if verb.moves_parts() and group.has_exception(catalog, tokens) {
         @instructions.push(:no_count(word))
+        continue
+      }
+
+      if verb.moves_parts() and group.skips_part(verb) {
+        @instructions.push(:no_object(word))
         continue
       }
 
@@ -398,7 +428,7 @@ fn Reader.read_participle(edit self, catalog: Catalog, tokens: [Token], at: Size
   if is_set_aside and (previous != "," or tokens[at..].any(token => token.key == "or")) { return }
 
   (command, verb_end) = clauses.read_command(tokens, at, stem)
-  (objects, end) = phrases.read_objects(catalog, tokens, verb_end, @recent)
+  (objects, end) = phrases.read_objects(catalog, tokens, verb_end, @referents(tokens, at))
   verb = verbs.meaning(stem, command.particle else clauses.particle_after(tokens, end))
   if verb.takes_away() { @doubt(verb, objects) }
 }
@@ -412,7 +442,7 @@ fn Reader.read_removing(edit self, catalog: Catalog, tokens: [Token], at: Size) 
   verb_at =
     clauses.after_manner(tokens, if key_at(tokens, at + 1) == "first" { at + 2 } else { at + 1 })
   if key_at(tokens, verb_at) != "removing" { return }
-  (objects, _) = phrases.read_objects(catalog, tokens, verb_at + 1, @recent)
+  (objects, _) = phrases.read_objects(catalog, tokens, verb_at + 1, @referents(tokens, at))
   for object in objects {
     target = object.target() else continue
 
@@ -449,8 +479,9 @@ fn Reader.read_other_verb(edit self, catalog: Catalog, tokens: [Token], at: Size
     return at + 1
   }
 
-  (objects, end) = read_applied_to(catalog, tokens, at, @recent)
-    else phrases.read_objects(catalog, tokens, verbs_end, @recent)
+  referents = @referents(tokens, at)
+  (objects, end) = read_applied_to(catalog, tokens, at, referents)
+    else phrases.read_objects(catalog, tokens, verbs_end, referents)
   is_exact = phrases.has_part(objects)
   if not is_exact and not works_on_longer_name(catalog, tokens, at, objects, end) { return at + 1 }
 
@@ -472,10 +503,11 @@ fn Reader.read_other_verb(edit self, catalog: Catalog, tokens: [Token], at: Size
   } else if not is_exact and @has_object {
     return @act_in_passing(catalog, tokens, commands, objects, end)
   } else if not may_be_adjective {
+    @recent_at = verbs_end
     return @act_on(catalog, tokens, commands, objects, end)
   }
 
-  (@recent, @has_object) = (objects, true)
+  (@recent, @recent_at, @has_object) = (objects, verbs_end, true)
   end
 }
 
@@ -549,7 +581,7 @@ fn Reader.add_instructions(edit self, verb: Verb, word: Str, named: [Object]) {
         if verb.moves_parts() { :unknown_part(name) } else { :act_if_fitted(verb, target) }
       )
       :unknown(name) => if verb.moves_parts() { @instructions.push(:unknown_part(name)) }
-      :fluid(_, _) | :untracked(_) => {}
+      :fluid(_, _) | :untracked(_) | :skipped(_) => {}
     }
   }
 }

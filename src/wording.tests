@@ -1782,8 +1782,10 @@ test "after a warning against a tool, “it” is the part that the tool was for
   // A prohibition leaves nothing for the next sentence's "it" to stand for.
   expect outcome("{warning}. Lever it out.", opened) == "Say which part to lever."
   expect outcome("{warning}. Throw it in the bin.", opened) == "Say which part to throw."
-  expect outcome("Loosen the drain plug. Taking care to avoid the cover, remove it.")
+  expect outcome("Loosen the drain plug and, taking care to avoid the cover, remove it.")
     == "remove 1 drain plug"
+  expect outcome("Loosen the drain plug. Taking care to avoid the cover, remove it.")
+    == "Say which part to remove."
 }
 
 const spared_work: List<Text> = [
