@@ -1,6 +1,8 @@
 # Notes
 
 ## Open questions
+- Is "Replace the seal on reassembly", or "… in order to replace the seal", a fitting for later? It's
+  taken for one of a new piece, so it's flagged and moves nothing. Otherwise no step would fit the seal.
 - Should a draft reopen what I've closed over a spoiled piece? It does, since none may be left on. So
   after "Remove the drain plug. Refit the drain plug." it takes the plug off again, and to reach a
   gasket it drains oil that I've already refilled, which is then ordered twice.
@@ -31,6 +33,7 @@
 15. No spoiled piece is on the machine at the end of a draft.
 16. A parts file without `spoiled by` behaves as it did before there was such a line.
 17. "It" and "them" never skip a part in their own sentence to move one from an earlier sentence.
+18. A part that I only say to refit later stays off the machine.
 
 ## Other rules
 - A step that reaches through something, or is out of order, is flagged and still takes place, so
@@ -107,6 +110,9 @@
 - "To remove …," and "before you remove …" move nothing. "In order to remove …," moves it. "To avoid
   having to remove …" moves nothing, wherever it is in the sentence. "To avoid the need to remove …"
   moves it.
+- "In order to" and "how to" reach over "and", as far as a comma, "then" or "but". An opening "On
+  reassembly," reaches to ";", "but" or "now". After a command, it covers that command, and only goes
+  past a comma or "then" for what else is done to "it". A removal with any of these words still takes place.
 - In a sentence with a command, "by removing" or "after removing" a part that's all fitted is
   flagged, and moves nothing. There's no flag if the sentence itself has just put the part back. A
   prohibition isn't a command there, and other verbs ("by unscrewing") aren't checked.

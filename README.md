@@ -71,6 +71,8 @@ there's no draft, and the status line names the part.
 | Fit a new seal. | | a new piece, which goes on the order list |
 | Refit the new bearings. | | those on the bench that were fitted new, if there are any, so a trial fit orders no more |
 | Fit new bearings and key. | | the key is flagged, and doesn't move: write "the key" or "a new key" |
+| Note how to refit the key. | in order to refit; on reassembly, during reassembly | only speaks of later: nothing moves |
+| Fit a new key on reassembly. | replace | the same, and it's flagged, since the key would go unordered: write a step or a note |
 | Replace the seal. | renew | the old one out and a new one in |
 | Remove the plug with its washer. | together with, along with, complete with, including | both move: off outermost first, on innermost first |
 | Remove the seal from its bore and the gasket. | or the gasket; discarding the gasket; with its gasket intact | the seal comes off, and the gasket is flagged |
@@ -122,6 +124,9 @@ The reading has limits:
   flagged, and moves nothing.
 - A name ends at a small word such as "back", or at one that ends in "ly". So "Remove the cover back
   plate" and "Remove the cover supply pipe" take the cover off, until those names are listed.
+- Only "in order to", "how to", "on reassembly" and "during reassembly" put a fitting off. "Mark them
+  to refit them in the same places" and "Refit it at reassembly" count as refitting now, as "Use a
+  drift to refit the key" does. "Heat the key in order to refit it" doesn't, so give that its own step.
 - "Tap the seal home" needs reach, but fits nothing. Say "in", "into" or "onto".
 - A statement that starts as a command could ("Oil on the seal lip means a leak") is taken for one.
   Put it in a `Note:`. A name that reads as a verb ("… and seal the same way") isn't checked.

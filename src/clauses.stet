@@ -279,7 +279,7 @@ fn has_particle(tokens: [Token], at: Size) -> Bool {
 }
 
 // A verb as it's written, with the particle that came before its object, if any.
-pub data Command { word: Text, particle: Text? }
+pub data Command { word: Text, particle: Text?, start: Size }
 
 // Returns what each verb means, with the word that it was written as.
 pub fn meanings_of(commands: [Command], particle_after_objects: Str) -> List<(Verb, Text)> {
@@ -322,6 +322,10 @@ pub fn particle_after(tokens: [Token], start: Size) -> Str {
     word = key_at(tokens, at)
     if word is "in" | "into" and is_scrap_bin(tokens, at + 1) { return "in the bin" }
     if verbs.is_inward(word) and is_off_machine(tokens, at + 1) { return "" }
+    if phrases.is_in_order_to(tokens, at) {
+      return if is_back { "back" } else { "" }
+    }
+
     if is_back and verbs.is_inward(word) { return "back in" }
 
     // "In" and "on" only count if they're first, since "screw them down in turn" fits nothing.
@@ -429,6 +433,6 @@ pub fn read_command(tokens: [Token], start: Size, word: Str) -> (Command, Size) 
     else => false
   }
 
-  if not is_particle { return (Command { word, particle: none }, at) }
-  (Command { word, particle: next }, at + 1)
+  if not is_particle { return (Command { word, particle: none, start }, at) }
+  (Command { word, particle: next, start }, at + 1)
 }

@@ -25,7 +25,7 @@ const fittings: List<Text> = [
   "install #",
   "put # back",
   "press # into the housing",
-  "carefully slide # on",
+  "carefully slide # onto the shaft",
   "clean and refit #",
   "refit #, using a drift,",
   "refit # in the same place",
@@ -42,9 +42,9 @@ const new_pieces: List<Text> = [
 
 // "*" stands for a fitting.
 const talk_of_later: List<Text> = [
-  "Take a photo in order to *.",
-  "Take a photo in order to be able to *.",
-  "Take a photo in order to check the gap and *.",
+  "Go slowly in order to *.",
+  "Go slowly in order to be able to *.",
+  "Go slowly in order to save time and *.",
   "In order to *, heat the shaft.",
   "Tap the key in order to *.",
   "Note how to *.",
@@ -83,6 +83,14 @@ test "a renewal that's only spoken of is flagged too, since it fits a new piece"
   expect outcome(step, parts_off) == key_is_later
 }
 
+test "a new piece for later is flagged even if it isn't named, or isn't listed" {
+  expect outcome("Remove the key, and fit new on reassembly.", gear_off)
+    == "remove 1 key, Say which part to fit."
+  expect outcome("Fit a new gaskit on reassembly.") == "The parts file has nothing called “gaskit”."
+  expect outcome("Remove the key, and replace it on reassembly.", gear_off)
+    == "remove 1 key, {key_is_later}"
+}
+
 test "talk of later hides no step that's for now" {
   step = each(
     "Heat the shaft in order to expand it, and refit the key.",
@@ -109,5 +117,8 @@ test "only a fitting is put off" {
     "Use a drift in order to remove the key and refit it.",
   )
   expect outcome(step, gear_off) == "remove 1 key"
+  expect outcome("Remove the key, and take a photo in order to refit it.", gear_off)
+    == "remove 1 key"
+  expect outcome("Tap the key in order to loosen it.", key_off) == ""
   expect outcome("Do not fit a new key on reassembly.", key_off) == ""
 }

@@ -250,6 +250,7 @@ fn describes(tokens: [Token], list_end: Size, is_own: Bool) -> Bool {
   while key_at(tokens, at) is "still" | "now" { at = clauses.after_manner(tokens, at + 1) }
   next = key_at(tokens, at + 1)
   match key_at(tokens, at) {
+    _ if phrases.is_at_reassembly(tokens, at) => false
     "removed" | "fitted" | "aside" | "up" | "down" => true
     "to" => next == "one"
     "in" => next is "place" | "position" | "situ" | "," | "." | ";" | ""

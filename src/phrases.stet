@@ -113,6 +113,8 @@ fn modifier_of(word: Str) -> Modifier? {
 
 pub fn is_modifier(word: Str) -> Bool { modifier_of(word) is not none }
 
+pub fn means_new(word: Str) -> Bool { modifier_of(word) is some(:age(:new)) }
+
 // Skips words such as "two of the old", up to a name.
 pub fn after_modifiers(catalog: Catalog, tokens: [Token], start: Size) -> Size {
   var at = start
@@ -161,10 +163,22 @@ pub fn is_phrase_end(tokens: [Token], at: Size) -> Bool {
   not token.is_word
     or linking_words.has(token.key)
     or token.key == "including"
+    or is_at_reassembly(tokens, next)
     or is_adverb(token.key)
     or is_negation(token.key)
     or (next > at and token.key is "the" | "its")
     or (next > at and token.key == "of" and verbs.is_freeing(tokens[next - 1].key))
+}
+
+pub fn is_at_reassembly(tokens: [Token], at: Size) -> Bool {
+  if words.key_at(tokens, at) is not "on" | "during" { return false }
+  noun_at = if words.key_at(tokens, at + 1) == "the" { at + 2 } else { at + 1 }
+  words.key_at(tokens, noun_at) is "reassembly" | "re-assembly"
+}
+
+pub fn is_in_order_to(tokens: [Token], at: Size) -> Bool {
+  words.key_at(tokens, at) == "in"
+    and words.phrase_key(tokens[at..].first_items(3)) == "in order to"
 }
 
 pub fn phrase_end(tokens: [Token], start: Size) -> Size {

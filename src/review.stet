@@ -118,6 +118,12 @@ fn Step.follow(edit self, instruction: Instruction, edit current: Machine, edit 
         @flags.push_unique(ask_to_remove(current.parts[target.part].name))
       }
     }
+    :new_for_later(target) => {
+      name = current.parts[target.part].name
+      @flags.push_unique(
+        "This only speaks of fitting a new {name} later. Write a step for it, or a note."
+      )
+    }
     :act(verb, target) => {
       @move_together(verb, [target], edit current, edit ages)
       if verb == :unclear and current.tallies[target.part].fitted > 0 {

@@ -1,5 +1,6 @@
 // Splits a procedure into sentences, and finds what each one tells the mechanic to do.
 import unicode
+import ./fittings
 import ./parts { Catalog }
 import ./phrases { Object, Target }
 import ./pouring { Pouring }
@@ -25,6 +26,7 @@ pub type Instruction =
   | unclear_age(Target)
   | doubtful(Verb, Target)  // It may be meant, as in "toss it in the bin" and "or the gasket".
   | taken_as_off(Target)    // It follows "by removing" or "after removing".
+  | new_for_later(Target)   // As in "fit a new one on reassembly".
 
 pub fn Instruction.targets(self) -> List<Target> {
   match self {
@@ -345,6 +347,13 @@ fn Reader.act_on(
 
     meanings = clauses.meanings_of(commands, group.particle)
     for (verb, word) in meanings {
+      if verb is :fit | :renew
+          and fittings.is_for_later(catalog, tokens, commands[0].start, group.end) {
+        says_new = tokens[commands[0].start..group.end].any(token => phrases.means_new(token.key))
+        @put_off(verb, word, group.objects, may_be_new: says_new or verb == :renew)
+        continue
+      }
+
       if verb.moves_parts() and group.has_exception(catalog, tokens) {
         @instructions.push(:no_count(word))
         continue
@@ -384,6 +393,18 @@ fn Reader.act_on(
     is_shared = clauses.is_plain_work(commands, own) and not group.puts_elsewhere(tokens, more_end)
     particle = if is_shared { group.particle[..] } else { own }
     group = Group { objects: more, particle, end: more_end }
+  }
+}
+
+// Nothing moves, so a piece that is or may be new would go unordered.
+fn Reader.put_off(edit self, verb: Verb, word: Str, objects: [Object], may_be_new: Bool) {
+  if may_be_new and objects.is_empty() { @instructions.push(:no_object(word)) }
+  for object in objects {
+    if may_be_new and object is :unknown(name) { @instructions.push(:unknown_part(name)) }
+    target = object.target() else continue
+    if (verb == :renew or target.age is :new | :maybe_new) and not object.is_done_by(verb) {
+      @instructions.push(:new_for_later(target))
+    }
   }
 }
 
@@ -460,6 +481,7 @@ fn Reader.read_other_verb(edit self, catalog: Catalog, tokens: [Token], at: Size
   word = tokens[at].key
   is_verb = tokens[at].is_word and phrases.could_be_verb(word) and verbs.plain_meaning(word) is none
   if not is_verb or clauses.is_listed_noun(tokens, at) { return at + 1 }
+  if phrases.is_at_reassembly(tokens, at) { return at + 1 }
 
   // "Including its washer, remove the plug" is read with its command.
   if word == "including" and at == 0 { return at + 1 }

@@ -19,6 +19,7 @@ fn reading(procedure: Str) -> Text {
       :no_count(verb) => "{verb} how many?"
       :misspelled(intended) => "did you mean {intended}?"
       :taken_as_off(target) => "{catalog.parts[target.part].name} off?"
+      :new_for_later(target) => "{catalog.parts[target.part].name} later?"
       :broken_line => "join?"
       :unclear_age(target) => "which {catalog.parts[target.part].name}?"
       :doubtful(verb, target) => "{verb} {catalog.parts[target.part].name}?"
