@@ -1,5 +1,5 @@
 // Steps that use a verb for fitting, and what they do and don't put on the machine.
-import ./wording { drafted, flags, gear_off, outcome }
+import ./wording { drafted, flags, gear_off, opened, outcome }
 
 const key_off = "{gear_off}Remove the key.\n"
 const key_is_later = "This only speaks of fitting a new key later. Write a step for it, or a note."
@@ -121,4 +121,24 @@ test "only a fitting is put off" {
     == "remove 1 key"
   expect outcome("Tap the key in order to loosen it.", key_off) == ""
   expect outcome("Do not fit a new key on reassembly.", key_off) == ""
+}
+
+const closing = "Refit the cover. Refit the four cover screws (25 Nm, in a cross pattern)."
+
+test "a cover that's mounted in a vice is still to be refitted" {
+  step = each("Mount the cover in a soft-jawed vice.", "Slide the cover onto a pallet.")
+  expect drafted(opened + step) == closing
+  expect outcome("Mount the cover on the housing.", opened) == "refit 1 cover"
+}
+
+test "screws that are put back in the tray stay on the bench" {
+  expect outcome("Remove the cover screws and put them back in the tray.") == "remove 4 cover screw"
+  expect outcome("Remove the cover screws and put them back in their holes.")
+    == "remove 4 cover screw, refit 4 cover screw"
+}
+
+test "only the first place counts" {
+  bearings_gone = "{gear_off}Discard the bearings."
+  expect outcome("Press new bearings into the housing in a vice.", bearings_gone)
+    == "fit_new 2 bearing"
 }
