@@ -1,4 +1,5 @@
 // Steps that use a verb for fitting, and what they do and don't put on the machine.
+import ./review { Review }
 import ./wording { drafted, flags, gear_off, opened, outcome }
 
 const key_off = "{gear_off}Remove the key.\n"
@@ -141,4 +142,101 @@ test "only the first place counts" {
   bearings_gone = "{gear_off}Discard the bearings."
   expect outcome("Press new bearings into the housing in a vice.", bearings_gone)
     == "fit_new 2 bearing"
+}
+
+const holders: List<Text> = ["vice", "vise", "tray", "pallet", "jig", "stand", "bag"]
+
+// "#" stands for the pieces, and "*" for the place.
+const placings: List<Text> = [
+  "Mount # in *.",
+  "Install # securely on *.",
+  "Attach # to *.",
+  "Insert # into *, and wait.",
+  "Slide # onto *.",
+  "Put # back in *.",
+  "Put back # in *.",
+  "Press # gently down into *.",
+  "Clean and mount # in *.",
+  "Mount #, if need be, in *.",
+  "Mount # in position on *.",
+  "Mount # with clamps in *.",
+  "Mount # on the bench in *.",
+  "Mount # in * on the housing.",
+  "Use a hoist to mount # on *.",
+]
+
+const holder_phrases: List<Text> = [
+  "a #",
+  "the #",
+  "#s",
+  "their #",
+  "a clean, dry #",
+  "the soft-jawed bench #",
+  "the bearing #",
+  "the jaws of a #",
+  "the # marked B",
+  "the # provided",
+  "# 4",
+  "a # overnight",
+  "the # beside you",
+]
+
+test "a part that's put in a holder is just worked on, whatever the verb and the holder" {
+  (holder, object) = (each(holders), each("the key", "it", "a new seal", "the key and a bearing"))
+  for before in [parts_off, "Inspect the key."] {
+    like = outcome("Inspect {object}.", before)
+    for placing in placings {
+      for phrase in holder_phrases {
+        step = placing.replace("#", object).replace("*", phrase.replace("#", holder))
+        expect (step, outcome(step, before)) == (step, like)
+      }
+    }
+  }
+}
+
+test "a holder covers each part that goes in it, and no other" {
+  (step, moved) = each(
+    ("Mount the key with a new seal in a jig.", ""),
+    ("Mount the key in a jig, then the bearings.", ""),
+    ("Mount the key, then the bearings, in a jig.", ""),
+    ("Oil the key and mount in a vice.", ""),
+    ("Slide the bearings onto a pallet and the key onto the shaft.", "refit 1 key"),
+    ("Slide the key onto the shaft and the bearings onto a pallet.", "refit 1 key"),
+    ("Mount the key in a vice, file it and refit it.", "refit 1 key"),
+  )
+
+  expect outcome(step, parts_off) == moved
+}
+
+test "a holder that isn't where the part goes changes nothing" {
+  step = each(
+    "Refit the key from the tray.",
+    "Refit the key in its slot on the stand.",
+    "Fit the key to the shaft in a vice.",
+    "Fit the key in the stand pipe.",
+    "Press the key in with a vice.",
+    "Press the key in using a jig.",
+    "Refit the key with the gearbox on a stand.",
+    "Refit the key, holding the shaft in a vice.",
+    "Refit the key while the shaft is in a vice.",
+    "Refit the key and place the bearings in a tray.",
+    "With the gearbox on a stand, refit the key.",
+  )
+
+  expect outcome(step, parts_off) == "refit 1 key"
+}
+
+test "a holder that's a listed part is a place on the machine" {
+  catalog = parts.parse("untracked: parts tray\npart: oil tray\npart: stand\npart: pin")
+  (place, fitted) = each(
+    ("the oil tray", 1),
+    ("the stand", 1),
+    ("the rear stand", 1),
+    ("the tray", 0),
+    ("the parts tray", 0),
+    ("the stand jig", 0),
+  )
+
+  checked = Review.new(catalog, "Remove the pin. Mount it on {place}.")
+  expect (checked.flagged_count(), checked.end.tallies[2].fitted) == (0, fitted)
 }
