@@ -33,7 +33,7 @@
 15. No spoiled piece is on the machine at the end of a draft.
 16. A parts file without `spoiled by` behaves as it did before there was such a line.
 17. "It" and "them" never skip a part in their own sentence to move one from an earlier sentence.
-18. A part that I only say to refit later stays off the machine.
+18. A part that I put in a vice or a tray, or only say to refit later, stays off the machine.
 
 ## Other rules
 - A step that reaches through something, or is out of order, is flagged and still takes place, so
@@ -68,6 +68,9 @@
 - Adverbs, "straight" and "all the way" between a part and its particle change nothing. "Press the
   seal back in", "… down into its bore" and "Tap the cover back on" are fittings, but "Screw them
   down in a cross pattern" isn't. Nor is "Put it back on the bench", or "… in the parts bin".
+- In looking for a fitting's first place, "in position" and "on the bench" are passed over, and "from
+  the tray" and "with the gearbox on a stand" don't count. "The tray marked B" and "the vice jaws" are
+  holders, but "the stand pipe" isn't. Parts in a list with no place of their own share their neighbor's.
 - A part that goes in "the bin" by another verb ("toss", "push"), or with more words before that
   ("from the bench into the bin"), is flagged, unless it's only cleaned or checked there. "The parts
   bin", "a bin", "bin 4" and "the bin marked B" are just places.

@@ -71,6 +71,7 @@ there's no draft, and the status line names the part.
 | Fit a new seal. | | a new piece, which goes on the order list |
 | Refit the new bearings. | | those on the bench that were fitted new, if there are any, so a trial fit orders no more |
 | Fit new bearings and key. | | the key is flagged, and doesn't move: write "the key" or "a new key" |
+| Mount the cover in a soft-jawed vice. | any fitting whose first place is a vice, vise, tray, pallet, jig, stand or bag | just work on the cover, unless that place is a listed part |
 | Note how to refit the key. | in order to refit; on reassembly, during reassembly | only speaks of later: nothing moves |
 | Fit a new key on reassembly. | replace | the same, and it's flagged, since the key would go unordered: write a step or a note |
 | Replace the seal. | renew | the old one out and a new one in |
@@ -127,6 +128,9 @@ The reading has limits:
 - Only "in order to", "how to", "on reassembly" and "during reassembly" put a fitting off. "Mark them
   to refit them in the same places" and "Refit it at reassembly" count as refitting now, as "Use a
   drift to refit the key" does. "Heat the key in order to refit it" doesn't, so give that its own step.
+- Only those seven words name a holder, and only after the verb. "Mount the cover in a fixture" and
+  "In a vice, mount the cover" fit it. So does "Press the bearings into the housing in a vice", whose
+  first place is the housing, while "Press the bearings in on a jig" doesn't.
 - "Tap the seal home" needs reach, but fits nothing. Say "in", "into" or "onto".
 - A statement that starts as a command could ("Oil on the seal lip means a leak") is taken for one.
   Put it in a `Note:`. A name that reads as a verb ("… and seal the same way") isn't checked.

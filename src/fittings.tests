@@ -144,7 +144,7 @@ test "only the first place counts" {
     == "fit_new 2 bearing"
 }
 
-const holders: List<Text> = ["vice", "vise", "tray", "pallet", "jig", "stand", "bag"]
+const holder_names: List<Text> = ["vice", "vise", "tray", "pallet", "jig", "stand", "bag"]
 
 // "#" stands for the pieces, and "*" for the place.
 const placings: List<Text> = [
@@ -179,10 +179,15 @@ const holder_phrases: List<Text> = [
   "# 4",
   "a # overnight",
   "the # beside you",
+  "the first #",
+  "the large, padded #",
+  "a drip-#",
+  "the # holding the others",
 ]
 
 test "a part that's put in a holder is just worked on, whatever the verb and the holder" {
-  (holder, object) = (each(holders), each("the key", "it", "a new seal", "the key and a bearing"))
+  (holder, object) =
+    (each(holder_names), each("the key", "it", "a new seal", "the key and a bearing"))
   for before in [parts_off, "Inspect the key."] {
     like = outcome("Inspect {object}.", before)
     for placing in placings {
@@ -214,6 +219,7 @@ test "a holder that isn't where the part goes changes nothing" {
     "Refit the key in its slot on the stand.",
     "Fit the key to the shaft in a vice.",
     "Fit the key in the stand pipe.",
+    "Fit the key on a dowel, bag the rest.",
     "Press the key in with a vice.",
     "Press the key in using a jig.",
     "Refit the key with the gearbox on a stand.",

@@ -270,7 +270,7 @@ fn leads_to_place(tokens: [Token], start: Size) -> Bool {
 }
 
 // After this, a "with" is about something else, as in "so that it lines up with the key".
-fn ends_clause(catalog: Catalog, tokens: [Token], at: Size) -> Bool {
+pub fn ends_clause(catalog: Catalog, tokens: [Token], at: Size) -> Bool {
   (word, next) = (key_at(tokens, at), key_at(tokens, at + 1))
   match word {
     "," => next != "using" and joiner_at(tokens, at + 1) is none

@@ -336,8 +336,9 @@ fn Reader.act_on(
 ) -> Size {
   var group = Group { objects, particle: clauses.particle_for(tokens, commands, objects, end), end }
   if not objects.is_empty() and not @has_object { group.read_opening(catalog, tokens, commands) }
-  var earlier = List<Object>(), is_after_new = false
+  var earlier = List<Object>(), is_after_new = false, is_held = false
   loop {
+    objects_end = group.end
     if not group.objects.is_empty() { group.read_on(catalog, tokens, commands) }
     group.settle_skipped()
     for edit object in group.objects {
@@ -345,7 +346,15 @@ fn Reader.act_on(
       is_after_new = is_after_new or object.is_new()
     }
 
-    meanings = clauses.meanings_of(commands, group.particle)
+    var meanings = clauses.meanings_of(commands, group.particle)
+    for edit meaning in meanings {
+      if meaning.0 != :fit { continue }
+
+      // Parts with no place of their own go where those before them did.
+      is_held = fittings.is_in_holder(catalog, tokens, objects_end) else is_held
+      if is_held { meaning.0 = :work_on }
+    }
+
     for (verb, word) in meanings {
       if verb is :fit | :renew
           and fittings.is_for_later(catalog, tokens, commands[0].start, group.end) {
