@@ -1,6 +1,6 @@
 // Steps that use a verb for fitting, and what they do and don't put on the machine.
 import ./review { Review }
-import ./wording { drafted, flags, gear_off, opened, outcome }
+import ./wording { drafted, flags, gear_off, opened, ordered, outcome }
 
 const key_off = "{gear_off}Remove the key.\n"
 const key_is_later = "This only speaks of fitting a new key later. Write a step for it, or a note."
@@ -245,4 +245,23 @@ test "a holder that's a listed part is a place on the machine" {
 
   checked = Review.new(catalog, "Remove the pin. Mount it on {place}.")
   expect (checked.flagged_count(), checked.end.tallies[2].fitted) == (0, fitted)
+}
+
+test "new screws after “using” are fitted and ordered" {
+  procedure = "{opened}Refit the cover using new cover screws."
+  expect drafted(procedure) == "Discard the four old cover screws."
+  expect ordered(procedure) == "4 cover screws"
+}
+
+test "a new gasket after “using” goes on before the cover, if there's room" {
+  step = each("Refit the cover using a new gasket.", "Using a new gasket, refit the cover.")
+  before = "{opened}Discard the gasket.\n"
+  expect outcome(step, before) == "fit_new 1 gasket, refit 1 cover"
+  expect ordered(before + step) == "1 gasket"
+  expect flags(opened + step) == ["No room: the gasket is already fitted."]
+}
+
+test "an old bearing after “using” is a tool" {
+  step = "Fit a new bearing using the old bearing as a drift."
+  expect outcome(step, "{gear_off}Remove one bearing.") == "fit_new 1 bearing"
 }
