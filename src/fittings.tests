@@ -265,3 +265,69 @@ test "an old bearing after “using” is a tool" {
   step = "Fit a new bearing using the old bearing as a drift."
   expect outcome(step, "{gear_off}Remove one bearing.") == "fit_new 1 bearing"
 }
+
+// "#" stands for "with" or "using", and the new parts after it.
+const joined_fittings: List<Text> = [
+  "Refit the cover #.",
+  "Refit the cover, #.",
+  "#, refit the cover.",
+  "#, put it back.",
+  "Clean and refit it #.",
+  "Refit the cover on the housing #, and wait.",
+  "Refit the cover with a mallet, #.",
+  "Press the cover # onto the housing.",
+  "Put the cover back # in a cross pattern.",
+  "Refit the cover #, then the cover screws.",
+  "Refit the cover #. Remove them.",
+  "Fit a new cover #.",
+  "Replace the cover #.",
+  "Refit the cover # on reassembly.",
+  "Mount the cover in a vice #.",
+  "Do not refit the cover #.",
+]
+
+const new_parts: List<Text> = [
+  "a new gasket",
+  "the new gasket",
+  "fresh cover screws",
+  "two replacement cover screws",
+  "a new gasket and new cover screws",
+  "a new gasket and cover screws",
+  "sealant and a new gasket",
+  "a new gasket and a torque wrench",
+]
+
+test "in a step that fits, a new part after “using” reads as it does after “with”" {
+  before = opened + each("", "Discard the gasket.", "Discard the cover screws.") + " Oil the cover."
+  for phrasing in joined_fittings {
+    for listed in new_parts {
+      step = phrasing.replace("#", "using {listed}")
+      expect (step, outcome(step, before))
+        == (step, outcome(phrasing.replace("#", "with {listed}"), before))
+    }
+  }
+}
+
+test "anything else after “using” is a tool" {
+  tool = each(
+    "the key",
+    "an old bearing",
+    "cover screws",
+    "the gasket as a guide",
+    "a new mallet",
+    "a new seal driver",
+    "fresh sealant",
+  )
+
+  before = "{opened}Discard the gasket. Fit a new gasket."
+  expect outcome("Refit the cover using {tool}.", before) == "refit 1 cover"
+  expect outcome("Using {tool}, refit the cover.", before) == "refit 1 cover"
+  expect outcome("Refit the cover using new cover screws and the key.", before)
+    == "refit 1 cover, fit_new 4 cover screw"
+}
+
+test "a new part after “using” is a tool in a step that fits nothing" {
+  (verb, moved) = each(("remove", "remove 1 seal"), ("check", ""))
+  expect outcome("{verb} the seal using a new key.", opened) == moved
+  expect outcome("Using a new key, {verb} the seal.", opened) == moved
+}
