@@ -60,6 +60,8 @@
   part after "together with", "along with", "complete with" or "including".
 - In a step that moves parts, a name after one of those four that's neither listed nor untracked is
   flagged, and the listed parts still move. After plain "with" it's a tool.
+- A new part after "using" joins "Replace" too. The seal in "using a new gasket and seal" is flagged,
+  as it is after "with", and the one in "using a new gasket and the seal" is a tool.
 - "And with it the washer" means "together with the washer".
 - "Free" and "clear" only leave doubt after a verb that doesn't move the part by itself. "Withdraw
   the gear clear of the shaft" takes it off. "Lever free the seal" is flagged like "Lever the seal

@@ -76,6 +76,7 @@ there's no draft, and the status line names the part.
 | Fit a new key on reassembly. | replace | the same, and it's flagged, since the key would go unordered: write a step or a note |
 | Replace the seal. | renew | the old one out and a new one in |
 | Remove the plug with its washer. | together with, along with, complete with, including | both move: off outermost first, on innermost first |
+| Refit the cover using a new gasket. | Using a new gasket, refit the cover. | as after "with", in a step that fits; a part that isn't called new is a tool |
 | Remove the seal from its bore and the gasket. | or the gasket; discarding the gasket; with its gasket intact | the seal comes off, and the gasket is flagged |
 | Inspect the seal. | any other verb, even with up, down or over; apply … to | nothing moves, but it has to be within reach |
 | Grease the seal lip. | the inner seal, or any words after the name | the same, but there's no flag if no piece is fitted |
@@ -140,6 +141,9 @@ The reading has limits:
   extra words, unless it follows "its" or ends in a word such as "intact". After "together with" and
   the like, a step that moves parts is flagged for a name that isn't listed. "With the cover off" and
   "with the cover in place" only describe the machine.
+- "Using a new gasket," and "With a new gasket," only join from before the verb if they open the
+  sentence, with their comma, and the fitting is its first command. "Using a new paper gasket" is a
+  tool, like any name with extra words.
 - Only "removing" is checked after "by" or "after", so "by unscrewing the plug" moves nothing and
   isn't flagged. Word lists tell a command from a statement there, and may get it wrong.
 - "To avoid the need to remove the seal, …" is read as a step that removes the seal. Write "To avoid

@@ -1,5 +1,5 @@
 // Reads what follows a command's objects, for more parts that the command is about: those joined by
-// "with", and those that share its verb, as in "remove the cover, then the gasket".
+// "with" or "using", and those that share its verb, as in "remove the cover, then the gasket".
 import ./clauses { Command }
 import ./parts { Catalog }
 import ./phrases { Object, Target }
@@ -7,11 +7,13 @@ import ./verbs { Verb }
 import ./words { Token, key_at }
 
 // `is_firm` is for "together with" and the like, which can't name a tool or describe the machine.
-type Joiner { end: Size, is_firm: Bool }
+// `is_using` is for "using", which only joins new parts, and only to a fitting.
+type Joiner { end: Size, is_firm: Bool, is_using: Bool = false }
 
 fn joiner_at(tokens: [Token], at: Size) -> Joiner? {
   match key_at(tokens, at) {
     "with" => Joiner { end: at + 1, is_firm: false }
+    "using" => Joiner { end: at + 1, is_firm: false, is_using: true }
     "including" => Joiner { end: at + 1, is_firm: true }
     "together" | "along" | "complete" if key_at(tokens, at + 1) == "with" => Joiner {
       end: at + 2,
@@ -50,7 +52,16 @@ pub fn Group.read_on(edit self, catalog: Catalog, tokens: [Token], commands: [Co
     // In "replace them with the new ones", "ones" stands for these same parts.
     looks_back = is_renewal(commands) and not joiner.is_firm and key_at(tokens, joiner.end) == "the"
     recent = if looks_back { @objects[..] } else { [] }
-    (listed, end) = phrases.read_objects(catalog, tokens, joiner.end, recent)
+    var (listed, end) = phrases.read_objects(catalog, tokens, joiner.end, recent)
+    if joiner.is_using {
+      listed = new_parts(listed)
+      is_fitting = fits(commands, @particle) or fits(commands, clauses.particle_after(tokens, end))
+      if listed.is_empty() or not is_fitting {
+        at += 1
+        continue
+      }
+    }
+
     at = end
     doubtful = if joiner.is_firm {
       []
@@ -87,6 +98,21 @@ pub fn Group.read_on(edit self, catalog: Catalog, tokens: [Token], commands: [Co
 
   if not has_description { @read_rest_of_list(catalog, tokens, at) }
   if @next is none { @read_doubtful(catalog, tokens, at, has_description) }
+}
+
+// The seal in "a new gasket and seal" may be new too, so it's kept, to be flagged.
+fn new_parts(listed: [Object]) -> List<Object> {
+  var found = List<Object>()
+  for target in phrases.targets_of(listed) {
+    may_be_new = target.is_bare and target.age == :unstated and not found.is_empty()
+    if target.age == :new or may_be_new { found.push(:part(target)) }
+  }
+
+  found
+}
+
+fn fits(commands: [Command], particle: Str) -> Bool {
+  clauses.meanings_of(commands, particle).any(((verb, _)) => verb is :fit | :renew)
 }
 
 // Returns the part in a longer name that's no tool, as in "its copper washer" and "the washer
@@ -203,7 +229,12 @@ fn names_pieces(tokens: [Token], at: Size) -> Bool {
 pub fn Group.read_opening(edit self, catalog: Catalog, tokens: [Token], commands: [Command]) {
   joiner = joiner_at(tokens, 0) else return
   (listed, end) = phrases.read_objects(catalog, tokens, joiner.end, [])
-  if key_at(tokens, end) == "," { @join(listed, joiner, commands) }
+  if key_at(tokens, end) != "," { return }
+  if not joiner.is_using {
+    @join(listed, joiner, commands)
+  } else if fits(commands, @particle) {
+    @join(new_parts(listed), joiner, commands)
+  }
 }
 
 // After plain "with", whatever isn't a listed part is a tool.
@@ -273,7 +304,7 @@ fn leads_to_place(tokens: [Token], start: Size) -> Bool {
 pub fn ends_clause(catalog: Catalog, tokens: [Token], at: Size) -> Bool {
   (word, next) = (key_at(tokens, at), key_at(tokens, at + 1))
   match word {
-    "," => next != "using" and joiner_at(tokens, at + 1) is none
+    "," => joiner_at(tokens, at + 1) is none
     "and" => joiner_at(tokens, at) is none
     "or" | "but" | "then" | "followed" | "so" | "that" | "which" | "until" | "while" => true
     "if" | "when" | "before" | "after" | "without" => true
