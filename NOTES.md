@@ -128,6 +128,8 @@
   "to" and a verb, any command ends it, even with no comma, and so does "by using …". "To avoid …,"
   isn't one. After "Avoid using a hook to remove the seal", or "Do not use …", "it" is the seal
   until the sentence ends.
+- "Make sure you …" leads up to any verb that a bare command could have, even "avoid". "To ensure you
+  refit it" and "The marks ensure you refit it" aren't commands.
 - A contraction reads as its two words do. "You need not …" and "You will not need to …" are
   prohibitions.
 - Work on a name with extra words ("the gasket face", "the gear's teeth", "turn it clockwise") has

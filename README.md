@@ -90,6 +90,9 @@ discarded" moves nothing. A part's name turns cyan when a step about it has been
 panel below the text says what that step moved. Headings (`#`), text in parentheses, and lines that
 start with `Note:`, `Caution:` or `Warning:` are for the reader alone.
 
+A command after "make sure you", "be sure you" or "ensure you", with or without "that", reads as the
+bare command. A check such as "Make sure you have removed the seal" moves nothing.
+
 A prohibition ("Do not loosen, remove or discard the cover, the seal or the gasket") moves nothing
 and isn't flagged. "Avoid using a screwdriver to remove the seal" is one too. A command after "then",
 "but", "so" or a semicolon is still read, as are those in "Taking care not to pull out the seal,
@@ -144,6 +147,8 @@ The reading has limits:
 - "Using a new gasket," and "With a new gasket," only join from before the verb if they open the
   sentence, with their comma, and the fitting is its first command. "Using a new paper gasket" is a
   tool, like any name with extra words.
+- Only those three reminders lead up to a command. "See that you replace the seal", "…, making sure
+  you replace the seal" and "Make sure the seal is replaced" move nothing, and order nothing.
 - Only "removing" is checked after "by" or "after", so "by unscrewing the plug" moves nothing and
   isn't flagged. Word lists tell a command from a statement there, and may get it wrong.
 - "To avoid the need to remove the seal, …" is read as a step that removes the seal. Write "To avoid

@@ -84,7 +84,7 @@ fn has_own_object(catalog: Catalog, tokens: [Token], at: Size) -> Bool {
 }
 
 // As in "most mechanics replace it", but not "using pliers remove it".
-fn may_have_subject(tokens: [Token], verb_at: Size) -> Bool {
+pub fn may_have_subject(tokens: [Token], verb_at: Size) -> Bool {
   (first, previous) = (tokens[0].key, tokens[verb_at - 1].key)
   has_opening_phrase =
     first.ends_with("ing") or first is "with" | "if" | "when" | "after" | "before" | "once"
@@ -178,7 +178,7 @@ pub fn gives_order(catalog: Catalog, tokens: [Token], at: Size) -> Bool {
   is_known or not may_be_listed
 }
 
-fn could_be_imperative(catalog: Catalog, tokens: [Token], at: Size) -> Bool {
+pub fn could_be_imperative(catalog: Catalog, tokens: [Token], at: Size) -> Bool {
   word = tokens[at].key
   is_participle = (word.ends_with("ed") and not word.ends_with("eed"))
     or (word.ends_with("ing") and word is not "bring" | "spring" | "swing" | "sling" | "wring")

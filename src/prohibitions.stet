@@ -45,7 +45,7 @@ pub fn spares_work(tokens: [Token], at: Size) -> Bool {
 }
 
 // As in "take care to avoid".
-fn is_urging(word: Str) -> Bool {
+pub fn is_urging(word: Str) -> Bool {
   word is "care" | "careful" | "try" | "sure" | "remember" | "best" | "important"
 }
 

@@ -6,6 +6,7 @@ import ./phrases { Object, Target }
 import ./pouring { Pouring }
 import ./prohibitions
 import ./pronouns { Mention }
+import ./reminders
 import ./verbs { Verb }
 import ./words { Token, key_at }
 import ./clauses { Command }
@@ -85,7 +86,8 @@ pub fn read(catalog: Catalog, procedure: Str) -> List<Sentence> {
       text = words.tokens(line).filter(token => token.start >= text_start)
       for index, tokens in split_sentences(spell_out_signs(catalog, spell_out_nots(text))) {
         var reader = Reader { recent, poured }
-        reader.read_sentence(catalog, tokens)
+        bare = reminders.strip(catalog, tokens)
+        reader.read_sentence(catalog, if bare is some(rest) { rest[..] } else { tokens })
         recent = if reader.has_object { reader.recent } else { [] }
         poured = if reader.instructions.any(each => each is :pour(_)) { reader.poured } else { [] }
         found.push(Sentence {
