@@ -168,16 +168,17 @@ fn has_ending(part: parts.Part, word: Str) -> Bool {
   [part.name[..], part.plural[..]].any(name => words.tokens(name).last()?.key == word)
 }
 
-// Returns what a pronoun stands for in the command at token `at`. `recent` are the last objects
-// that were read, which start at token `recent_at` if they're in this sentence.
+// Returns what a pronoun stands for in the command at token `at`, or none if that's just `recent`.
+// Those are the last objects that were read, and start at `recent_at` if they're in this sentence.
 pub fn referents(
   tokens: [Token],
   at: Size,
   mentions: [Mention],
   recent: [Object],
   recent_at: Size?,
-) -> List<Object> {
+) -> List<Object>? {
   named = mentions[..mentions.partition_point(mention => mention.at < at)]
+  if named.is_empty() { return none }
   targets = phrases.targets_of(recent)
 
   // In "check it against the gear and discard it", the part is still an earlier sentence's.
@@ -191,7 +192,7 @@ pub fn referents(
     else => false
   })
 
-  first = rivals.first() else return recent
+  first = try rivals.first()
   same = targets.filter(target => target.part == first.part)
   is_one_part = rivals.all(mention => mention.part == first.part)
     and (not is_own or targets.is_empty() or not same.is_empty())
@@ -205,7 +206,7 @@ pub fn referents(
     }
   }
 
-  if not is_own and not phrases.is_about_part(recent) { return recent }
+  if not is_own and not phrases.is_about_part(recent) { return none }
 
   // A step that only repeats the last one would have no flag, but it may be about a rival.
   var unsure: List<Object> = recent

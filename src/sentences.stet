@@ -179,9 +179,21 @@ fn Reader.find_mentions(edit self, catalog: Catalog, tokens: [Token]) {
   if @mentions.is_empty() { @mentions = pronouns.mentions_in(catalog, tokens, @recent) }
 }
 
-// What "it" or "them" would stand for in a command that starts here.
-fn Reader.referents(self, tokens: [Token], at: Size) -> List<Object> {
-  pronouns.referents(tokens, at, @mentions, @recent, @recent_at)
+// Passes on what "it" or "them" would stand for in a command that starts here.
+fn Reader.with_referents<T: Owned>(self, tokens: [Token], at: Size, use: fn([Object]) -> T) -> T {
+  found = pronouns.referents(tokens, at, @mentions, @recent, @recent_at) else return use(@recent)
+  use(found)
+}
+
+// Reads the objects that start at `start`, for the command at `at`.
+fn Reader.read_objects(
+  self,
+  catalog: Catalog,
+  tokens: [Token],
+  at: Size,
+  start: Size,
+) -> (List<Object>, Size) {
+  @with_referents(tokens, at, meant => phrases.read_objects(catalog, tokens, start, meant))
 }
 
 fn Reader.read_sentence(edit self, catalog: Catalog, tokens: [Token]) {
@@ -248,7 +260,7 @@ fn Reader.read_parts(edit self, catalog: Catalog, tokens: [Token], at: Size) -> 
 
 fn Reader.read_fluids(edit self, catalog: Catalog, tokens: [Token], at: Size) {
   if verbs.fluid_meaning(tokens[at].key) is none { return }
-  found = pouring.read(catalog, tokens, at, @referents(tokens, at))
+  found = @with_referents(tokens, at, meant => pouring.read(catalog, tokens, at, meant))
   for each in found { @instructions.push(:pour(each)) }
   if not found.is_empty() { @poured = found.map(each => each.fluid) }
 }
@@ -270,7 +282,7 @@ fn Reader.notice_parts(edit self, catalog: Catalog, tokens: [Token], opening: Si
 // where that ends.
 fn Reader.read_clause(edit self, catalog: Catalog, tokens: [Token], start: Size) -> Size {
   (commands, verbs_end) = clauses.read_commands(catalog, tokens, start)
-  var (objects, end) = phrases.read_objects(catalog, tokens, verbs_end, @referents(tokens, start))
+  var (objects, end) = @read_objects(catalog, tokens, start, verbs_end)
   has_own_objects = not objects.is_empty()
 
   // "Remove the seal and discard" leaves out the "it".
@@ -280,7 +292,7 @@ fn Reader.read_clause(edit self, catalog: Catalog, tokens: [Token], start: Size)
     is_work = not clauses.moves_parts(commands, clauses.particle_after(tokens, end))
     if @has_object and (is_work or leaves_out_object(tokens, verbs_end, end)) {
       @find_mentions(catalog, tokens)
-      objects = @referents(tokens, start).filter(object => not object.is_earlier())
+      objects = @with_referents(tokens, start, meant => meant.filter(each => not each.is_earlier()))
     }
   }
 
@@ -460,7 +472,7 @@ fn Reader.read_participle(edit self, catalog: Catalog, tokens: [Token], at: Size
   if is_set_aside and (previous != "," or tokens[at..].any(token => token.key == "or")) { return }
 
   (command, verb_end) = clauses.read_command(tokens, at, stem)
-  (objects, end) = phrases.read_objects(catalog, tokens, verb_end, @referents(tokens, at))
+  (objects, end) = @read_objects(catalog, tokens, at, verb_end)
   verb = verbs.meaning(stem, command.particle else clauses.particle_after(tokens, end))
   if verb.takes_away() { @doubt(verb, objects) }
 }
@@ -474,7 +486,7 @@ fn Reader.read_removing(edit self, catalog: Catalog, tokens: [Token], at: Size) 
   verb_at =
     clauses.after_manner(tokens, if key_at(tokens, at + 1) == "first" { at + 2 } else { at + 1 })
   if key_at(tokens, verb_at) != "removing" { return }
-  (objects, _) = phrases.read_objects(catalog, tokens, verb_at + 1, @referents(tokens, at))
+  (objects, _) = @read_objects(catalog, tokens, at, verb_at + 1)
   for object in objects {
     target = object.target() else continue
 
@@ -512,9 +524,11 @@ fn Reader.read_other_verb(edit self, catalog: Catalog, tokens: [Token], at: Size
     return at + 1
   }
 
-  referents = @referents(tokens, at)
-  (objects, end) = read_applied_to(catalog, tokens, at, referents)
-    else phrases.read_objects(catalog, tokens, verbs_end, referents)
+  (objects, end) = @with_referents(tokens, at, meant => {
+    read_applied_to(catalog, tokens, at, meant)
+      else phrases.read_objects(catalog, tokens, verbs_end, meant)
+  })
+
   is_exact = phrases.has_part(objects)
   if not is_exact and not works_on_longer_name(catalog, tokens, at, objects, end) { return at + 1 }
 
