@@ -29,6 +29,11 @@ pub fn gearbox_with_untracked(name: Str) -> Catalog {
   parts.parse("untracked: {name}\n{gearbox_file.utf8_lossy()}")
 }
 
+pub fn gearbox_with_spoiled_bearings() -> Catalog {
+  lines = "part: bearing\nreplace: yes\nspoiled by: output gear\n"
+  parts.parse(gearbox_file.utf8_lossy().replace("part: bearing\n", lines))
+}
+
 pub const oiled_file: Str = embed "../examples/oiled-gearbox.parts"
 
 pub fn oiled() -> Catalog { parts.parse(oiled_file) }

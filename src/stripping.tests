@@ -104,6 +104,27 @@ test "only the pieces that are still spoiled come off" {
   expect ordered(procedure, catalog).contains("- 2 bearings, part number 6205-C3\n")
 }
 
+const deep = "Remove the cover screws and the cover.\nRemove the circlip and the output gear.\n"
+
+test "the spoiled bearing still comes off if I've taken the new one off" {
+  other_off = "Remove one bearing. Discard the two old bearings. Fit two new bearings."
+  (steps, drafted_steps, count) = each(
+    ("Replace one bearing.\nRemove the new bearing.", other_off, 3),
+    ("Discard one bearing.\nFit a new bearing.\nRemove it.", other_off, 3),
+    (
+      "Replace one bearing.\nRemove the old bearing.",
+      "Discard one old bearing. Fit a new bearing.",
+      2,
+    ),
+  )
+
+  catalog = samples.gearbox_with_spoiled_bearings()
+  expect drafted(deep + steps, catalog).lines().filter(line => line.contains("bearing")).join(" ")
+    == drafted_steps
+  expect ordered(deep + steps, catalog)
+    == "- 1 circlip, part number GX-1210\n- {count} bearings, part number 6205-C3"
+}
+
 test "work on the plug spoils nothing" {
   expect draft.write(gearbox(), "Inspect the drain plug.") fails :nothing_off
   expect instructions.write(gearbox(), "Inspect the drain plug.").contains("order\n\nNone.\n")
