@@ -105,6 +105,9 @@ pub fn Manual.add(edit self, drawn: Drawn) -> Bool {
     age == "new " or (age.is_empty() and step.job is :remove | :refit)
   }
 
+  latest = @workshop.pieces.last_where(piece => piece.part == step.part and piece.place == :fitted)
+  points_at_new = if @place is none { age == "new " } else { latest?.is_new == true }
+
   @place = match step.job {
     :remove | :remove_new => :bench
     :discard | :discard_new | :discard_old => :bin
@@ -115,7 +118,14 @@ pub fn Manual.add(edit self, drawn: Drawn) -> Bool {
   is_about_tried =
     is_the_new and @workshop.tried(step.part) > 0 and step.job is not :remove | :replace
   deeds = if is_about_tried { deeds_for_tried(@workshop, step) } else { deeds_for(@workshop, step) }
-  @carry_out(deeds else return false, step.part, if is_about_tried { true } else { wants_new })
+  first = @workshop.history.size
+  is_sound =
+    @carry_out(deeds else return false, step.part, if is_about_tried { true } else { wants_new })
+  for at in first..@workshop.history.size {
+    if points_at_new { @workshop.pointed_at_new.push(at) }
+  }
+
+  is_sound
 }
 
 fn Manual.carry_out(edit self, deeds: [Deed], part: Int, wants_new: Bool?) -> Bool {

@@ -142,6 +142,17 @@ test "pieces are spoiled as the model says, and that changes no flag or count" (
   expect_same_as_model(designs, steps, spoilings)
 }
 
+// Steps about five parts seldom leave a good piece and a spoiled one side by side.
+test "good pieces and spoiled ones come off in the order that the model says" (
+  drawn_designs: [Design; 5],
+  steps: List<Drawn>,
+) {
+  var designs = drawn_designs
+  designs[1].quantity = 3
+  mixing = drawn.opening(1) + [Drawn { job: :replace, part: 1, amount: :singular }]
+  expect_same_as_model(designs, mixing + steps.map(step => Drawn { ..step, part: 1 }), [(1, 0)])
+}
+
 fn expect_same_as_model(designs: [Design; 5], steps: [Drawn], spoilings: Spoilings = []) {
   var manual = Manual { workshop: Workshop.new(designs) }, expected = List<(Bool, Workshop)>()
   manual.workshop.spoil(spoilings)

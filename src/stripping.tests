@@ -125,6 +125,48 @@ test "the spoiled bearing still comes off if I've taken the new one off" {
     == "- 1 circlip, part number GX-1210\n- {count} bearings, part number 6205-C3"
 }
 
+// Returns how many pins a draft takes off, out of five that are spoiled before these steps.
+fn pins_taken_off(steps: Str) -> Int {
+  catalog = parts.parse("part: lid\npart: pin\nquantity: 5\nreplace: yes\nspoiled by: lid")
+  lines = drafted("Remove the lid.\n{steps}", catalog).lines()
+  counts: List<Str> = ["one", "two", "three", "four", "the five"]
+  (counts.find_where(count => lines[0].starts_with("Remove {count} pin")) else -1) + 1
+}
+
+test "however I take new pieces off, the draft still takes off every original one" {
+  fitting = each(
+    "Replace two pins.",
+    "Discard two pins. Fit two new pins.",
+    "Remove two pins. Oil two new pins and press them in.",
+    "Replace two pins. Inspect them.",
+  )
+
+  removal = each(
+    "Remove the new pin.",
+    "Pull both new pins out.",
+    "Remove them.",
+    "Remove one of them.",
+    "Remove the new one.",
+    "Discard them.",
+    "Replace the new pin.",
+    "Replace them, then remove them.",
+    "If the new pin is tight, remove it.",
+    "If the pins are tight, remove them.",
+    "Make sure you remove the new pin.",
+  )
+
+  expect pins_taken_off("{fitting} {removal}") == 3
+}
+
+test "in any other step, a spoiled piece comes off first" {
+  removal = each("Remove a pin.", "Remove the old pin.", "Remove the other one.", "Replace a pin.")
+  expect pins_taken_off("Discard a pin. Fit a new pin. {removal}") == 3
+}
+
+test "a new piece that has been spoiled too is no reason to leave another on" {
+  expect pins_taken_off("Replace a pin. Refit the lid and remove it. Remove the new pin.") == 4
+}
+
 test "work on the plug spoils nothing" {
   expect draft.write(gearbox(), "Inspect the drain plug.") fails :nothing_off
   expect instructions.write(gearbox(), "Inspect the drain plug.").contains("order\n\nNone.\n")

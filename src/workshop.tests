@@ -16,6 +16,8 @@ pub data Workshop {
   spoilings: List<(Slot, Slot)> = [],
   // What has been done to a piece of which part, from the start.
   history: List<(Deed, Int)> = [],
+  // The places in the history where the words pointed to a new piece.
+  pointed_at_new: List<Int> = [],
 }
 
 pub type Spoilings = List<(Slot, Slot)> where it.size <= 6
@@ -75,15 +77,19 @@ pub fn Workshop.tried(self, part: Int) -> Int {
 }
 
 // Goes through the history with a mark for each fitted piece, and counts those that end up spoiled.
+// A spoiled one comes off first, unless the words point to a new one.
 pub fn Workshop.spoiled(self, part: Int) -> Int {
   var marks = List.filled(@designs[part].quantity, false)
-  for (deed, moved) in @history {
+  for at, (deed, moved) in @history {
     if deed == :take_off and @spoilings.any(link => link.0 == part and link.1 == moved) {
       for edit mark in marks { mark = true }
     }
 
     if moved != part { continue }
-    if deed == :take_off { _ = marks.remove(marks.find(true) else 0) }
+    if deed == :take_off {
+      _ = marks.remove(marks.find(not @pointed_at_new.has(at)) else 0)
+    }
+
     if deed is :put_back | :put_new { marks.push(false) }
   }
 
