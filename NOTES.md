@@ -3,13 +3,6 @@
 ## Open questions
 - Is "Replace the seal on reassembly", or "… in order to replace the seal", a fitting for later? It's
   taken for one of a new piece, so it's flagged and moves nothing. Otherwise no step would fit the seal.
-- Should a draft reopen what I've closed over a spoiled piece? It does, since none may be left on. So
-  after "Remove the drain plug. Refit the drain plug." it takes the plug off again, and to reach a
-  gasket it drains oil that I've already refilled, which is then ordered twice.
-- What if a spoiled piece can't come off without a spill, as when the drain is under a cover that
-  holds the fluid? The parts file is accepted, and the draft is refused with that part's name.
-- Does "Remove the new bearing" take off a spoiled one, if the other is spoiled and the new one
-  isn't? It's counted so, since spoiled pieces come off first, and the draft then leaves the other on.
 
 ## Rules that must always hold
 1. No piece appears or vanishes. For each part, the numbers fitted, on the bench and discarded add
@@ -30,7 +23,7 @@
     none is poured into a machine that would leak.
 13. Finished instructions end with every fluid full, and order exactly what they pour in.
 14. A draft has no flag.
-15. No spoiled piece is on the machine at the end of a draft.
+15. No spoiled piece is on the machine at the end of a draft, even if I took a new one off.
 16. A parts file without `spoiled by` behaves as it did before there was such a line.
 17. "It" and "them" never skip a part in their own sentence to move one from an earlier sentence.
 18. A part that I put in a vice or a tray, or only say to refit later, stays off the machine.
@@ -191,11 +184,16 @@
   the line on a part without `replace: yes` is a mistake. Two parts may spoil each other.
 - When any piece of a listed part comes off, by whatever verb, the pieces that are fitted at that
   moment are spoiled, even new ones. A piece that's fitted afterwards is good until that happens again.
-- Where only some of a part's fitted pieces are spoiled, those count as coming off first. That doesn't
-  change which pieces "the new" and "the old" mean.
+- Where only some of a part's fitted pieces are spoiled, those count as coming off first. But a good
+  piece does in a step about "the new" one, or about "it" or "them" when that was just fitted new,
+  whether the step removes, discards or replaces it. That doesn't change which pieces "the new" and
+  "the old" mean.
 - Only the draft changes. Leaving a spoiled piece on isn't flagged, and doesn't stop me finishing.
 - A draft takes off the spoiled pieces in the file's order, and then goes on as if I'd written those
   steps. Before each, it takes off whatever is in the way, and one piece of the drain of any full fluid
   that would spill. What those steps spoil comes off too.
+- A draft reopens what I've closed over a spoiled piece, even if that orders a washer or the oil twice.
+- If a spoiled piece can't come off without a spill, the parts file is accepted, and the draft is
+  refused with that part's name.
 - If an empty fluid's filler spoils anything, the draft takes it off before any part goes back, and
   not just before the filling.

@@ -57,8 +57,10 @@ there's no draft, and the status line names the part.
 
 - Only the draft changes. No step is flagged for leaving a spoiled piece on, and you can finish with
   one on. So if you write the reassembly yourself, renewing it is up to you.
-- Where only some of a part's fitted pieces are spoiled, those count as coming off first, even if the
-  step says "the new bearing". A drafted "Remove one bearing" doesn't say which is the spoiled one.
+- Where only some of a part's fitted pieces are spoiled, those count as coming off first. But "Remove
+  the new bearing" takes off a good piece before a spoiled one, and so does "it" for a piece that was
+  just fitted new. So do "discard" and "replace". If you mean the new one, say so: "Remove a bearing"
+  is taken for the spoiled one. A drafted "Remove one bearing" doesn't say which that is.
 
 ## The sentences
 
@@ -215,8 +217,9 @@ Proved about the counts, for any parts and any moves:
 - A move shifts just the number of pieces that it names, between the places that it names, and moves
   no other part. If the pieces aren't there, or there's no room for them, no count changes.
 - A move empties a fluid just when it takes off a piece that drains or holds it.
-- A removal spoils all the fitted pieces of each part that's `spoiled by` it. Spoiled pieces count as
-  coming off first, and no other move changes how many there are.
+- A removal spoils all the fitted pieces of each part that's `spoiled by` it. It takes its own spoiled
+  pieces first, or last if it's marked as being about new ones, and no other move changes how many
+  there are. Which steps get that mark is only tested.
 
 Proved about faults:
 - A move is at fault just when:
@@ -240,7 +243,8 @@ joining them into one list, in full and in order, is only tested.
 - It has no fault, and ends with every part fitted, the bench clear and every fluid full, as long as
   each part's stock and new pieces add up to less than 2^63.
 - It leaves no spoiled piece on, going by their number. Which pieces are spoiled isn't tracked, so if
-  one of your steps takes off a good piece and leaves a spoiled one, the draft can leave that on too.
+  one of your steps takes off a good piece without saying that it's the new one, the draft can leave
+  a spoiled one on.
 - With no `spoiled by` line, it takes nothing off before it puts the parts back, and isn't refused for
   a spoiled piece. With one, it's only tested that it takes off no more than it must, and that it
   gives up on a spoiled piece only if that can't come off without a spill.

@@ -30,6 +30,9 @@ pub fn Ages.has_old(self, id: Size) -> Bool {
   places.fitted.any(batch => not batch.is_new) or places.on_bench.any(batch => not batch.is_new)
 }
 
+// Whether the piece of a part that was fitted last is a new one.
+pub fn Ages.is_latest_new(self, id: Size) -> Bool { @by_part[id].fitted.last()?.is_new == true }
+
 // Follows the moves that one verb has made on the machine.
 pub fn Ages.follow(edit self, moves: [Move], pick: Pick) {
   var just_removed = 0

@@ -17,7 +17,8 @@ pub data Tally {
 // `discard` and `refit` take pieces from the bench. `reach` is work on a piece that stays fitted.
 pub type Action = remove | discard | refit | fit_new | reach
 
-pub data Move { action: Action, part: Size, count: Count }
+// A removal takes the spoiled pieces first, unless it `is_good_first`.
+pub data Move { action: Action, part: Size, count: Count, is_good_first: Bool = false }
 
 // How many pieces of a part these moves shift by this action.
 pub spec fn pieces_moved(moves: [Move], id: Int, action: Action) -> Int {
@@ -215,13 +216,16 @@ pub fn Machine.apply(edit self, move: Move) -> Fault? {
   claim @parts == old @parts and @is_in_order == (old @is_in_order and result is none)
 
   // A removal spoils all that's fitted of the parts that it's listed for, and takes its own spoiled
-  // pieces first. Nothing else spoils a piece, or makes one good.
+  // pieces first or last. Nothing else spoils a piece, or makes one good.
   claim every id, tally in @tallies {
     is_removal = move.action == :remove and (old self).is_possible(move)
     before = (old @tallies)[id].spoiled
     tally.spoiled
       == if is_removal and @parts[move.part].spoils.has(id) {
         tally.fitted
+      } else if is_removal and id == move.part and move.is_good_first {
+        good = (old @tallies)[id].fitted - before
+        before - max(move.count - good, 0)
       } else if is_removal and id == move.part {
         max(before - move.count, 0)
       } else {
@@ -270,9 +274,11 @@ pub fn Machine.apply(edit self, move: Move) -> Fault? {
       tally.on_bench += move.count
       @removals += 1
       tally.removed_at = @removals
-
-      // The spoiled pieces come off first.
-      tally.spoiled = max(tally.spoiled - move.count, 0)
+      tally.spoiled = if move.is_good_first {
+        min(tally.spoiled, tally.fitted)
+      } else {
+        max(tally.spoiled - move.count, 0)
+      }
     }
     :discard => {
       tally.on_bench -= move.count

@@ -209,6 +209,12 @@ fn Step.move_together(
       moves_for(verb, target, current, new_on_bench)
     }
 
+    // "The new bearing" isn't the spoiled one beside it, and nor is "it" if that's just been
+    // fitted.
+    is_new_meant =
+      target.pick == :new_first or (target.pick == :latest and ages.is_latest_new(target.part))
+    for edit move in moves { move.is_good_first = is_new_meant and move.action == :remove }
+
     // A renewal ends by fitting the new pieces, which has to wait until all the old ones are off.
     fitting = if verb == :renew { moves.pop() } else { none }
     is_made = @make(moves, pick_for(verb, target, is_tried), edit current, edit ages)
