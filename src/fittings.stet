@@ -7,6 +7,14 @@ import ./phrases
 import ./verbs
 import ./words { Token, key_at }
 
+// Whether a sentence has any of the words that this module looks for. Most don't, and that saves
+// a search for each item of a long list.
+pub fn has_cue(tokens: [Token]) -> Bool {
+  tokens.any(
+    token => token.key is "order" | "how" or token.key.ends_with("assembly") or is_holder(token.key)
+  )
+}
+
 // The fitting's verbs start at token `verb_at`, and its objects end at `end`.
 pub fn is_for_later(catalog: Catalog, tokens: [Token], verb_at: Size, end: Size) -> Bool {
   if is_purpose(tokens, verb_at) { return true }
@@ -148,7 +156,10 @@ fn is_place(phrase: [Token]) -> Bool {
     and phrase[phrase.size - 1].key is not "bench" | "workbench"
 }
 
-const holders: List<Text> = ["vice", "vise", "tray", "pallet", "jig", "stand", "bag"]
+fn is_holder(word: Str) -> Bool {
+  noun = word.cut_last('-').1 else word
+  noun.trim_suffix("s") is "vice" | "vise" | "tray" | "pallet" | "jig" | "stand" | "bag"
+}
 
 // "The stand pipe" isn't a holder, and nor is a listed part.
 fn names_holder(catalog: Catalog, place: [Token]) -> Bool {
@@ -166,8 +177,7 @@ fn names_holder(catalog: Catalog, place: [Token]) -> Bool {
       or next is "holding" | "containing"
       or next is "jaws" | "ready" | "overnight" | "nearby" | "face" | "upside" | "you"
       or not phrases.could_be_in_name(next)
-    noun = place[at].key.cut_last('-').1 else place[at].key
-    if holders.has(noun.trim_suffix("s")) and is_last_noun { return true }
+    if is_holder(place[at].key) and is_last_noun { return true }
     at += 1
   }
 

@@ -171,6 +171,8 @@ type Reader {
   poured: List<Size> = [],
   // The names in this sentence. They're only looked for if it has a pronoun, or leaves one out.
   mentions: List<Mention> = [],
+  // Whether this sentence may have a fitting that's for later, or into a holder.
+  has_fitting_cue: Bool = false,
   has_object: Bool = false,
   instructions: List<Instruction> = [],
 }
@@ -199,6 +201,7 @@ fn Reader.read_objects(
 fn Reader.read_sentence(edit self, catalog: Catalog, tokens: [Token]) {
   may_need_command = tokens.any(token => token.key == "removing")
   if tokens.any(token => phrases.is_pronoun(token.key)) { @find_mentions(catalog, tokens) }
+  @has_fitting_cue = fittings.has_cue(tokens)
   var at: Size = 0, has_command = false
   while at < tokens.size {
     @read_participle(catalog, tokens, at)
@@ -362,7 +365,7 @@ fn Reader.act_on(
 
     var meanings = clauses.meanings_of(commands, group.particle)
     for edit meaning in meanings {
-      if meaning.0 != :fit { continue }
+      if meaning.0 != :fit or not @has_fitting_cue { continue }
 
       // Parts with no place of their own go where those before them did.
       is_held = fittings.is_in_holder(catalog, tokens, objects_end) else is_held
@@ -371,6 +374,7 @@ fn Reader.act_on(
 
     for (verb, word) in meanings {
       if verb is :fit | :renew
+          and @has_fitting_cue
           and fittings.is_for_later(catalog, tokens, commands[0].start, group.end) {
         says_new = tokens[commands[0].start..group.end].any(token => phrases.means_new(token.key))
         @put_off(verb, word, group.objects, may_be_new: says_new or verb == :renew)
