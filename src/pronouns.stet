@@ -53,7 +53,8 @@ pub fn mentions_in(catalog: Catalog, tokens: [Token], earlier: [Object]) -> List
 
     if role is :topic(_)
         and name is none
-        and shortened(catalog, tokens, at, earlier) is some(part) {
+        and key_at(tokens, at - 1) == "the"
+        and shortened(catalog, word, found, earlier) is some(part) {
       found.push(Mention { at, part, role })
     }
 
@@ -153,15 +154,13 @@ fn exact_target(
   if is_verb or phrases.is_phrase_end(tokens, end) { target } else { none }
 }
 
-// Returns the sealing washer for "the washer", unless an earlier part's name ends that way too.
-fn shortened(catalog: Catalog, tokens: [Token], at: Size, earlier: [Object]) -> Size? {
-  word = tokens[at].key
-  if not catalog.has_name_ending(word) or key_at(tokens, at - 1) != "the" { return none }
-  is_known = earlier.any(object => {
-    object.target() is some(target) and has_ending(catalog.parts[target.part], word)
-  })
-
-  if is_known { none } else { catalog.parts.find_where(part => has_ending(part, word)) }
+// Returns the sealing washer for "the washer". If several names end that way, it's the latest one
+// that has been used.
+fn shortened(catalog: Catalog, word: Str, found: [Mention], earlier: [Object]) -> Size? {
+  if not catalog.has_name_ending(word) { return none }
+  used = earlier.filter_map(object => object.target()?.part) + found.map(mention => mention.part)
+  used.last_where(part => has_ending(catalog.parts[part], word))
+    else catalog.parts.find_where(part => has_ending(part, word))
 }
 
 fn has_ending(part: parts.Part, word: Str) -> Bool {

@@ -205,6 +205,11 @@ test "“it” is flagged where the one part may not be what's meant" {
   expect outcome(step, key_off) == say_which
 }
 
+test "“it” doesn't skip “the washer” for the plug that the washer came off with" {
+  before = "Remove the drain plug with its sealing washer."
+  expect outcome("If the washer is crushed, replace it.", before) == say_which
+}
+
 test "naming the same part again keeps hold of the same pieces" {
   expect outcome(
     "Check that the bearing is square, and press it in.",
