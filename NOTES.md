@@ -3,6 +3,8 @@
 ## Open questions
 - Is "Replace the seal on reassembly", or "… in order to replace the seal", a fitting for later? It's
   taken for one of a new piece, so it's flagged and moves nothing. Otherwise no step would fit the seal.
+- Should a bystander stop "it" from looking back a sentence? It does, since "it" never skips a part in
+  its own sentence. So "Loosen the drain plug. Taking care to avoid the cover, remove it." is flagged.
 
 ## Rules that must always hold
 1. No piece appears or vanishes. For each part, the numbers fitted, on the bench and discarded add

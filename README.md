@@ -116,7 +116,7 @@ The reading has limits:
   ("With the cover off, …", "Taking care not to damage the seal, …"), only places something else ("the
   hose behind the cover"), comes after another "it", has the wrong number ("the bearings … it"), or has
   a longer or shorter name ("the seal lip", "the washer"). Otherwise it's taken to be meant, even in
-  "Before you refit the cover, discard it".
+  "Before you refit the cover, discard it". "If the seal leaks, report it" has to reach the seal.
 - Only listed parts that come before "it" in its own sentence count. After "Remove the key.", both "If
   the hose is worn, replace it" and "Replace it if the seal is worn" renew the key.
 - A sentence has to be on one line. A line that starts with a small letter is flagged, and moves
@@ -283,7 +283,8 @@ wording of flags and of the finished text, the screen, and saving.
   was ordered. Fillings and their amounts are tried in many phrasings on the gearbox with oil.
 - The models also get `spoiled by` lines. The number of spoiled pieces has to match at every sentence,
   with the same flags and counts. A draft has to take off just the pieces that the model says it must,
-  and end with none spoiled.
+  and end with none spoiled. New pieces are taken off in many phrasings, and a draft still has to take
+  off every original one.
 - Generated parts files with no fluid or `spoiled by` are only refused if their parts block each other
   in a circle.
 - Verbs with their particles and adverbs, words after a name, "&" and "+", and prohibitions with
@@ -291,6 +292,10 @@ wording of flags and of the finished text, the screen, and saving.
   contractions, commas that are left out, words before a name, lists, counts and repeated verbs,
   and "fit" as a noun, the bin, broken lines, second parts, names after "new", "avoid", and "by
   removing".
+- Where a sentence names one part, "it" is compared with that name spelled out. After drawn clauses
+  that name other parts, it must never move the last sentence's part. Fittings for later have to move
+  nothing, and a fitting into a holder is compared with inspecting, "using" with "with", and "make sure
+  you" with the bare command. None of these rules is proved.
 - Generated headings of any level check which text a draft replaces.
 - Saving is tried with signals, a full or failing disk, two editors at once, and another program
   that writes or deletes the file between saves or before Ctrl-S.
