@@ -1,34 +1,25 @@
 # Notes
 
-## Open questions
-- Is "Replace the seal on reassembly", or "… in order to replace the seal", a fitting for later? It's
-  taken for one of a new piece, so it's flagged and moves nothing. Otherwise no step would fit the seal.
-- Should a bystander stop "it" from looking back a sentence? It does, since "it" never skips a part in
-  its own sentence. So "Loosen the drain plug. Taking care to avoid the cover, remove it." is flagged.
-
 ## Rules that must always hold
 1. No piece appears or vanishes. For each part, the numbers fitted, on the bench and discarded add
    up to the original stock plus the replacements.
 2. A command to work on a part that's behind something still fitted is flagged, whatever its verb,
    and whatever words go with the part's name.
-3. A drafted reassembly never fits a cover before what lies beneath it.
-4. A drafted reassembly never reuses a discarded piece, or a used one that has to be replaced.
-5. A drafted reassembly leaves nothing off the machine, and nothing on the bench.
-6. Finished instructions have no flagged step, and order exactly the new pieces that they fit.
-7. What I wrote is never lost, and the editor never silently overwrites someone else's changes.
-8. A part that I say comes off, or goes in the bin, is counted so, or the step is flagged.
-9. What I tell the mechanic not to do moves nothing and flags nothing, unless it's broken over two
+3. A part that I say comes off, or goes in the bin, is counted so, or the step is flagged.
+4. What I tell the mechanic not to do moves nothing and flags nothing, unless it's broken over two
    lines.
-10. Checking a part never fits it.
-11. A new piece is ordered once, however often it's tried in place.
-12. Finished instructions never spill a fluid. Nothing that holds one comes off while it's full, and
-    none is poured into a machine that would leak.
-13. Finished instructions end with every fluid full, and order exactly what they pour in.
-14. A draft has no flag.
-15. No spoiled piece is on the machine at the end of a draft, even if I took a new one off.
-16. A parts file without `spoiled by` behaves as it did before there was such a line.
-17. "It" and "them" never skip a part in their own sentence to move one from an earlier sentence.
-18. A part that I put in a vice or a tray, or only say to refit later, stays off the machine.
+5. Checking a part, putting it in a vice or a tray, or only saying to refit it later never fits it.
+6. "It" and "them" never skip a part in their own sentence, even a bystander, to move one from an
+   earlier sentence.
+7. A draft has no flag. It never fits a cover before what lies beneath it, and never reuses a
+   discarded piece, or a used one that has to be replaced.
+8. A draft leaves nothing off the machine and nothing on the bench. It leaves no spoiled piece on,
+   even if I took a new one off.
+9. Finished instructions have no flagged step, and order exactly the new pieces that they fit and the
+   fluid that they pour in. A new piece is ordered once, however often it's tried in place.
+10. Finished instructions never spill a fluid, and end with every fluid full. Nothing that holds one
+    comes off while it's full, and none is poured into a machine that would leak.
+11. What I wrote is never lost, and the editor never silently overwrites someone else's changes.
 
 ## Other rules
 - A step that reaches through something, or is out of order, is flagged and still takes place, so
@@ -113,6 +104,8 @@
 - "In order to" and "how to" reach over "and", as far as a comma, "then" or "but". An opening "On
   reassembly," reaches to ";", "but" or "now". After a command, it covers that command, and only goes
   past a comma or "then" for what else is done to "it". A removal with any of these words still takes place.
+- "Replace the seal on reassembly" and "… in order to replace the seal" are fittings of a new piece for
+  later, so they're flagged and move nothing.
 - In a sentence with a command, "by removing" or "after removing" a part that's all fitted is
   flagged, and moves nothing. There's no flag if the sentence itself has just put the part back. A
   prohibition isn't a command there, and other verbs ("by unscrewing") aren't checked.
