@@ -1,8 +1,8 @@
 // Steps that use a verb for fitting, and what they do and don't put on the machine.
+import ./helpers { drafted, flags, ordered, outcome }
 import ./review { Review }
-import ./wording { drafted, flags, gear_off, opened, ordered, outcome }
+import ./samples { gasket_order, gear_off, key_off, opened }
 
-const key_off = "{gear_off}Remove the key.\n"
 const key_is_later = "This only speaks of fitting a new key later. Write a step for it, or a note."
 
 test "bearings that are marked in order to refit them are still to be refitted" {
@@ -124,7 +124,7 @@ test "only a fitting is put off" {
   expect outcome("Do not fit a new key on reassembly.", key_off) == ""
 }
 
-const closing = "Refit the cover. Refit the four cover screws (25 Nm, in a cross pattern)."
+const closing = "Refit the cover.\nRefit the four cover screws (25 Nm, in a cross pattern)."
 
 test "a cover that's mounted in a vice is still to be refitted" {
   step = each("Mount the cover in a soft-jawed vice.", "Slide the cover onto a pallet.")
@@ -250,14 +250,14 @@ test "a holder that's a listed part is a place on the machine" {
 test "new screws after “using” are fitted and ordered" {
   procedure = "{opened}Refit the cover using new cover screws."
   expect drafted(procedure) == "Discard the four old cover screws."
-  expect ordered(procedure) == "4 cover screws"
+  expect ordered(procedure) == "- 4 cover screws, part number GX-1040"
 }
 
 test "a new gasket after “using” goes on before the cover, if there's room" {
   step = each("Refit the cover using a new gasket.", "Using a new gasket, refit the cover.")
   before = "{opened}Discard the gasket.\n"
   expect outcome(step, before) == "fit_new 1 gasket, refit 1 cover"
-  expect ordered(before + step) == "1 gasket"
+  expect ordered(before + step) == gasket_order
   expect flags(opened + step) == ["No room: the gasket is already fitted."]
 }
 

@@ -1,21 +1,26 @@
 // What "it" and "them" stand for, when their own sentence has named a part.
-import ./wording { drafted, flags, gear_off, opened, ordered, outcome, seal_is_covered }
+import ./helpers { drafted, flags, ordered, outcome }
+import ./samples {
+  circlip_order, gear_off, key_off, opened, seal_is_covered, seal_order, washer_order,
+}
 
-const key_off = "{gear_off}Remove the key.\n"
 const say_which = "Say which part to replace."
 
 test "“it” is the washer that its sentence names, and not the plug before that" {
   procedure = "Remove the drain plug.\nIf the sealing washer is crushed, replace it."
   expect drafted(procedure) == "Refit the drain plug (30 Nm)."
-  expect ordered(procedure) == "1 sealing washer"
+  expect ordered(procedure) == washer_order
 }
 
 test "a part that's only looked at, or named in a condition, is the one that's replaced" {
   (step, orders) = each(
-    ("If the seal is worn, replace it.", "1 seal, 1 circlip"),
-    ("Look at the seal and replace it if worn.", "1 seal, 1 circlip"),
-    ("Check that the seal is sound, and replace it if not.", "1 seal, 1 circlip"),
-    ("If the bearings are pitted, replace them.", "1 circlip, 2 bearings"),
+    ("If the seal is worn, replace it.", "{seal_order}\n{circlip_order}"),
+    ("Look at the seal and replace it if worn.", "{seal_order}\n{circlip_order}"),
+    ("Check that the seal is sound, and replace it if not.", "{seal_order}\n{circlip_order}"),
+    (
+      "If the bearings are pitted, replace them.",
+      "{circlip_order}\n- 2 bearings, part number 6205-C3",
+    ),
   )
 
   expect ordered(key_off + step) == orders

@@ -1,14 +1,15 @@
 // Commands that come after "make sure you" and the like.
+import ./helpers { flags, ordered, outcome }
 import ./machine { Event }
 import ./review { Review }
-import ./samples
-import ./wording { flags, gear_off, opened, ordered, outcome, seal_is_covered }
+import ./samples { circlip_order, gear_off, opened, seal_is_covered, seal_order }
 
 test "a command after “make sure you” is carried out" {
   step = "Make sure you replace the seal."
-  expect ordered(opened + step) == "1 seal"
+  expect ordered(opened + step) == seal_order
   expect flags(step) == [seal_is_covered]
-  expect ordered("{gear_off}Remove the key and ensure that you discard it.") == "1 circlip, 1 key"
+  expect ordered("{gear_off}Remove the key and ensure that you discard it.")
+    == "{circlip_order}\n- 1 key, part number GX-1220"
 }
 
 test "a prohibition or a check after “make sure you” moves nothing" {

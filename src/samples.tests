@@ -1,4 +1,4 @@
-// Machines and procedures that several modules' tests share.
+// Machines, procedures and answers that several modules' tests share.
 import ./parts { Catalog }
 
 pub fn housing() -> Catalog {
@@ -24,6 +24,21 @@ pub const opening = "Remove the four cover screws. Remove the cover.\n"
 const gearbox_file: [u8] = embed "../examples/gearbox.parts"
 
 pub fn gearbox() -> Catalog { parts.parse(gearbox_file.utf8_lossy()) }
+
+// Each of these goes further into the gearbox, with no flag if its oil is untracked.
+pub const opened = "Remove the cover screws and the cover.\n"
+pub const gear_off = "{opened}Remove the circlip and the output gear.\n"
+pub const key_off = "{gear_off}Remove the key.\n"
+pub const bearings_off = "{gear_off}Remove the bearings.\n"
+
+pub const seal_is_covered = "Can't reach the seal: the cover is still fitted."
+
+// Lines of the gearbox's order list.
+pub const washer_order = "- 1 sealing washer, part number GX-1003"
+pub const gasket_order = "- 1 gasket, part number GX-1110"
+pub const seal_order = "- 1 seal, part number GX-1120"
+pub const circlip_order = "- 1 circlip, part number GX-1210"
+pub const oil_order = "- 1.8 L of oil, part number GX-9000"
 
 pub fn gearbox_with_untracked(name: Str) -> Catalog {
   parts.parse("untracked: {name}\n{gearbox_file.utf8_lossy()}")

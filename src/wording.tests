@@ -1,39 +1,10 @@
 // What everyday sentences do to the sample gearbox, from the text to the bench and the order list.
 import ./draft
+import ./helpers { Picks, finished, flags, outcome }
 import ./instructions
 import ./review { Review }
-import ./samples { gearbox }
+import ./samples { bearings_off, gear_off, gearbox, opened, seal_is_covered }
 
-pub const opened = "Remove the cover screws and the cover.\n"
-
-pub fn flags(procedure: Str) -> List<Text> {
-  Review.new(gearbox(), procedure).steps.flat_map(step => step.flags)
-}
-
-// Says what `steps` move once `before` has been carried out, and then gives their flags.
-pub fn outcome(steps: Str, before: Str = "") -> Text {
-  catalog = gearbox()
-  skipped = Review.new(catalog, before).steps.size
-  read = Review.new(catalog, "{before}\n{steps}").steps
-  moves = read[skipped..]
-    .flat_map(step => step.events)
-    .filter_map(event => if event is :move(move) and move.action != :reach { move } else { none })
-  moved = moves.map(move => "{move.action} {move.count} {catalog.parts[move.part].name}")
-  (moved + read.flat_map(step => step.flags)).join(", ")
-}
-
-// The steps that a draft adds, on one line.
-pub fn drafted(procedure: Str) -> Text {
-  draft.write(gearbox(), procedure).text.lines().filter(line => line.ends_with(".")).join(" ")
-}
-
-// What's on the order list after a draft, without the part numbers.
-pub fn ordered(procedure: Str) -> Text {
-  text = finished(procedure) else panic("a step is flagged")
-  text.lines().filter_map(line => line.cut(',').0.strip_prefix("- ")).join(", ")
-}
-
-pub const seal_is_covered = "Can't reach the seal: the cover is still fitted."
 const seal_is_unclear = "If the seal comes off, write “remove”."
 
 test "a step that reaches through the cover is flagged, and can't be finished" {
@@ -375,7 +346,6 @@ const forbidden_objects: List<Text> = [
   "the drain plug with its sealing washer",
 ]
 
-type Picks = List<u8> where 1 <= it.size <= 3
 type Lists = List<(Picks, Picks)> where 1 <= it.size <= 3
 
 // Returns "a, b or c", with a comma before the "or" too if it's serial.
@@ -895,12 +865,6 @@ test "the writer's numbers and bullets change no move, flag or finished step" (
   expect finished(marked) == finished(plain)
 }
 
-// Returns the instructions for a removal and its drafted reassembly, unless a step is flagged.
-fn finished(removal: Str) -> Text? {
-  reassembly = draft.write(gearbox(), removal).text catch _ { "" }
-  instructions.write(gearbox(), removal + reassembly) catch :flagged(_) { return none }
-}
-
 test "“mustn't” and “won't need to” forbid a step" {
   step = each(
     "You mustn't remove the drain plug.",
@@ -938,8 +902,6 @@ test "a denied step moves nothing, and a contraction reads as its two words do" 
     expect (step, outcome(step)) == (step, outcome(phrasing.replace("DENY", full)))
   }
 }
-
-pub const gear_off = "{opened}Remove the circlip and the output gear.\n"
 
 test "a command needs no comma before it" {
   expect outcome("Using a puller remove both bearings.", gear_off) == "remove 2 bearing"
@@ -1384,8 +1346,6 @@ test "“fit” is still a command with an object, or outside such a list" {
 
   expect outcome(step, "{gear_off}Remove the key.") == "refit 1 key"
 }
-
-const bearings_off = "{gear_off}Remove the bearings.\n"
 
 const bearings_and_circlip =
   "order\n\n- 1 circlip, part number GX-1210\n- 2 bearings, part number 6205-C3\n\n"
