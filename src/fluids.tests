@@ -1,13 +1,15 @@
 // What sentences do to the sample gearbox with oil, from the text to the order list.
 import ./draft
+import ./helpers { drafted, ordered }
 import ./instructions
 import ./parts { Catalog }
 import ./review { Review }
-import ./samples { oiled, oiled_with }
+import ./samples { oil_order, oiled, oiled_with, washer_order }
 import ./sentences
 
 // Says what `steps` do once `before` has been carried out with no flag, and then gives their flags.
-fn outcome(steps: Str, before: Str = "", catalog: Catalog = oiled()) -> Text {
+// Unlike `helpers.outcome`, this lists drainings, fillings and work too, and gives no counts.
+fn effects(steps: Str, before: Str = "", catalog: Catalog = oiled()) -> Text {
   earlier = Review.new(catalog, before)
   expect earlier.flagged_count() == 0
   review = Review.new(catalog, "{before}\n{steps}")
@@ -41,33 +43,33 @@ fn with_water() -> Catalog {
 }
 
 test "taking off what holds a full fluid is flagged once, and empties it" {
-  expect outcome("Remove the cover screws.\nRemove the cover.")
+  expect effects("Remove the cover screws.\nRemove the cover.")
     == "remove cover screw, drain oil, remove cover, {spill}"
-  expect outcome("Replace a cover screw.")
+  expect effects("Replace a cover screw.")
     == "remove cover screw, drain oil, discard cover screw, fit_new cover screw, {spill}"
-  expect outcome("Remove the cover screws.\nRemove the cover.", "Remove the drain plug.")
+  expect effects("Remove the cover screws.\nRemove the cover.", "Remove the drain plug.")
     == "remove cover screw, remove cover"
 }
 
 test "a step has a flag for each fluid that it spills, whatever else is wrong" {
-  expect outcome("Remove the cover.")
+  expect effects("Remove the cover.")
     == "remove cover, drain oil, Can't reach the cover: the cover screws are still fitted., {spill}"
-  expect outcome("Remove a cover screw.", "", with_water())
+  expect effects("Remove a cover screw.", "", with_water())
     == "remove cover screw, drain water, drain oil, The water would spill: remove the tap first., {spill}"
 }
 
 test "a fluid empties when any piece of its drain comes off, whatever the verb" {
-  expect outcome("Replace the drain plug.")
+  expect effects("Replace the drain plug.")
     == "remove drain plug, drain oil, discard drain plug, fit_new drain plug"
-  expect outcome("Discard the drain plug.") == "remove drain plug, drain oil, discard drain plug"
-  expect outcome("Take one tap off.", "", with_water()) == "remove tap, drain water"
+  expect effects("Discard the drain plug.") == "remove drain plug, drain oil, discard drain plug"
+  expect effects("Take one tap off.", "", with_water()) == "remove tap, drain water"
 }
 
 test "a fluid stays in if nothing comes off" {
-  expect outcome("Loosen the drain plug and the cover screws.")
+  expect effects("Loosen the drain plug and the cover screws.")
     == "reach drain plug, reach cover screw"
-  expect outcome("Remove five cover screws.") == "Only four cover screws are fitted."
-  expect outcome("Remove the filler plug.") == "remove filler plug"
+  expect effects("Remove five cover screws.") == "Only four cover screws are fitted."
+  expect effects("Remove the filler plug.") == "remove filler plug"
 }
 
 const not_drained = "drain oil, To drain the oil, remove the drain plug first."
@@ -83,31 +85,31 @@ test "draining a full fluid is flagged, and empties it" {
     "Use a pump to drain the oil.",
   )
 
-  expect outcome(step) == not_drained
-  expect outcome(step, "Remove the drain plug.") == ""
+  expect effects(step) == not_drained
+  expect effects(step, "Remove the drain plug.") == ""
 }
 
 test "a fluid is drained in its place among a sentence's steps" {
-  expect outcome("Remove the drain plug{each(" and", ", then", " to")} drain the oil.")
+  expect effects("Remove the drain plug{each(" and", ", then", " to")} drain the oil.")
     == "remove drain plug, drain oil"
-  expect outcome(
+  expect effects(
     "Drain the oil. Remove the cover screws. Remove the cover.",
     "Remove the drain plug.",
   ) == "remove cover screw, remove cover"
-  expect outcome("Drain the oil and remove the cover screws.")
+  expect effects("Drain the oil and remove the cover screws.")
     == "drain oil, remove cover screw, To drain the oil, remove the drain plug first."
-  expect outcome("Drain the water and the oil.", "Remove a tap.", with_water()) == not_drained
+  expect effects("Drain the water and the oil.", "Remove a tap.", with_water()) == not_drained
 }
 
 test "changing a fluid is flagged, and does nothing" {
   verb = each("Change", "Replace", "Renew", "Check and replace", "If dirty, change")
   object = each("the oil", "oil", "the old oil with fresh oil", "the oil and the sealant")
-  expect outcome("{verb} {object}.", each("", "Remove the drain plug.")) == no_steps
+  expect effects("{verb} {object}.", each("", "Remove the drain plug.")) == no_steps
 }
 
 test "a fluid is noticed in a list of parts to replace" {
   link = each(" and", ", then", " together with", " as well as")
-  expect outcome("Replace the filler plug{link} the oil.")
+  expect effects("Replace the filler plug{link} the oil.")
     == "remove filler plug, discard filler plug, fit_new filler plug, {no_steps}"
 }
 
@@ -146,7 +148,7 @@ test "other talk of a fluid reads as if it were untracked" {
     "To refill the oil, remove the filler plug.",
   )
 
-  expect outcome(step) == outcome(step, "", untracked())
+  expect effects(step) == effects(step, "", untracked())
 }
 
 fn untracked() -> Catalog {
@@ -162,14 +164,14 @@ test "a prohibition or a remark does nothing to a fluid" {
     "replace oil, or drain oil",
     "drain, flush or fill with oil",
   )
-  expect outcome("{opening} {deed}.") == ""
-  expect outcome("Neither drain nor change the oil. You can't drain or change the oil.") == ""
+  expect effects("{opening} {deed}.") == ""
+  expect effects("Neither drain nor change the oil. You can't drain or change the oil.") == ""
 }
 
 test "a prohibition hides no command about a fluid" {
   link = each(",", ";", ", so", ", but")
-  expect outcome("Do not tilt the gearbox{link} drain oil into a tray.") == not_drained
-  expect outcome("Do not reuse the oil{link} fill with fresh oil.", ready) == "fill oil"
+  expect effects("Do not tilt the gearbox{link} drain oil into a tray.") == not_drained
+  expect effects("Do not reuse the oil{link} fill with fresh oil.", ready) == "fill oil"
 }
 
 const emptied = "Remove the drain plug. Refit the drain plug."
@@ -195,39 +197,39 @@ test "a fluid is filled with its name as the object, or after “with”" {
     "You must fill with oil.",
   )
 
-  expect outcome(step, ready) == "fill oil"
-  expect outcome(step) == "The oil is already full."
-  expect outcome("Top up the oil.", ready) == ""
+  expect effects(step, ready) == "fill oil"
+  expect effects(step) == "The oil is already full."
+  expect effects("Top up the oil.", ready) == ""
 }
 
 test "filling is flagged if the machine would leak or the filler is on, and still takes place" {
   closed = "The filler plug is on: remove it to fill the oil."
   leak = "The oil would leak: the drain plug is off."
-  expect outcome("Fill the gearbox with oil.", emptied) == "fill oil, {closed}"
-  expect outcome("Refill the oil.", "Remove the filler plug. Remove the drain plug.")
+  expect effects("Fill the gearbox with oil.", emptied) == "fill oil, {closed}"
+  expect effects("Refill the oil.", "Remove the filler plug. Remove the drain plug.")
     == "fill oil, {leak}"
-  expect outcome("Refill the oil.", "Remove the drain plug.") == "fill oil, {leak}, {closed}"
-  expect outcome("Refill the oil.", "{ready} Discard a cover screw.")
+  expect effects("Refill the oil.", "Remove the drain plug.") == "fill oil, {leak}, {closed}"
+  expect effects("Refill the oil.", "{ready} Discard a cover screw.")
     == "fill oil, The oil would leak: one cover screw is off."
-  expect outcome("Refill the oil. Refill the oil.", ready) == "fill oil, The oil is already full."
+  expect effects("Refill the oil. Refill the oil.", ready) == "fill oil, The oil is already full."
 }
 
 test "a fluid is filled in its place among a sentence's steps" {
-  expect outcome(
+  expect effects(
     "Refit the drain plug, remove the filler plug, fill with oil and refit the filler plug.",
     "Remove the drain plug.",
   ) == "refit drain plug, remove filler plug, fill oil, refit filler plug"
-  expect outcome("Refill the oil, then remove the drain plug.", ready)
+  expect effects("Refill the oil, then remove the drain plug.", ready)
     == "fill oil, remove drain plug, drain oil"
 
   both = each("Refill the oil and the water.", "Fill the case with oil and the jacket with water.")
-  expect outcome(both, "{ready} Replace a tap.", with_water()) == "fill oil, fill water"
+  expect effects(both, "{ready} Replace a tap.", with_water()) == "fill oil, fill water"
 }
 
 test "filling a listed part is work on that part" {
   opened = "{ready} Remove the cover screws and the cover."
-  expect outcome("Fill the seal with oil.", opened) == "reach seal"
-  expect outcome("Fill the seal with oil.", ready)
+  expect effects("Fill the seal with oil.", opened) == "reach seal"
+  expect effects("Fill the seal with oil.", ready)
     == "reach seal, Can't reach the seal: the cover is still fitted."
 }
 
@@ -249,20 +251,20 @@ const fillings: List<Text> = [
 test "filling with another number or unit is flagged, and still takes place" {
   for filling in fillings {
     for amount in ["1.8 L", "1.80 l", "1.8L"] {
-      expect (filling, outcome(filling.replace("*", amount), ready)) == (filling, "fill oil")
+      expect (filling, effects(filling.replace("*", amount), ready)) == (filling, "fill oil")
     }
 
     for amount in [
       "2 L", "2L", "18 L", "1.8 qt", "1.8 litres", "1800 ml", "1,8 L", "1 1/2 L", "two L",
     ] {
       step = filling.replace("*", amount)
-      expect (step, outcome(step, ready)) == (step, "fill oil, The parts file gives 1.8 L of oil.")
+      expect (step, effects(step, ready)) == (step, "fill oil, The parts file gives 1.8 L of oil.")
     }
   }
 
   vague = each("2", "1.8 flagons", "3flagons", "a litre", "half", "several cans", "½ L", "1½ L")
-  expect outcome("Fill with {vague} of oil.", ready).ends_with("gives 1.8 L of oil.")
-  expect outcome("Fill the gearbox half full with oil.", ready).ends_with("gives 1.8 L of oil.")
+  expect effects("Fill with {vague} of oil.", ready).ends_with("gives 1.8 L of oil.")
+  expect effects("Fill the gearbox half full with oil.", ready).ends_with("gives 1.8 L of oil.")
 }
 
 test "not every number is an amount" {
@@ -274,48 +276,44 @@ test "not every number is an amount" {
     "Fill with oil and add 5 ml of dye.",
   )
 
-  expect outcome(step, ready) == "fill oil"
-  expect outcome("Fill with two L of oil.", ready, oiled_with("1.8 L", "2 L")) == "fill oil"
+  expect effects(step, ready) == "fill oil"
+  expect effects("Fill with two L of oil.", ready, oiled_with("1.8 L", "2 L")) == "fill oil"
 }
 
 test "each fluid in a list has its own amount" {
   (before, link) = ("{ready} Replace a tap.", each(" and", ",", ", then"))
-  expect outcome("Fill with 300 ml of water{link} 1.8 L of oil.", before, with_water())
+  expect effects("Fill with 300 ml of water{link} 1.8 L of oil.", before, with_water())
     == "fill water, fill oil"
-  expect outcome("Fill with 1.8 L of water{link} 1.8 L of oil.", before, with_water())
+  expect effects("Fill with 1.8 L of water{link} 1.8 L of oil.", before, with_water())
     == "fill water, fill oil, The parts file gives 300 ml of water."
 }
 
 test "“it” may be a fluid" {
   first = each("Drain the oil and", "Drain the oil.", "Check the oil, then")
-  expect outcome("{first} {each("refill it", "refill", "refill it with 1.8 L")}.", ready)
+  expect effects("{first} {each("refill it", "refill", "refill it with 1.8 L")}.", ready)
     == "fill oil"
-  expect outcome("{first} refill with 2 L.", ready).ends_with("gives 1.8 L of oil.")
-  expect outcome("{first} replace it.", ready) == no_steps
-  expect outcome("{first} fill it with 2 L of solvent. Wait. Refill it.", ready) == ""
-  expect outcome("{first} change into clean gloves.", ready) == ""
+  expect effects("{first} refill with 2 L.", ready).ends_with("gives 1.8 L of oil.")
+  expect effects("{first} replace it.", ready) == no_steps
+  expect effects("{first} fill it with 2 L of solvent. Wait. Refill it.", ready) == ""
+  expect effects("{first} change into clean gloves.", ready) == ""
 }
 
 test "after a fluid is drained, “it” is still the last part if it has to be" {
   (first, drained) = ("Remove the drain plug, drain the oil", "remove drain plug, drain oil")
-  expect outcome("{first} and refit it.") == "{drained}, refit drain plug"
-  expect outcome("{first} and {each("discard", "dispose of")} it.") == drained
-  expect outcome("{first} and discard it and the sealing washer.")
+  expect effects("{first} and refit it.") == "{drained}, refit drain plug"
+  expect effects("{first} and {each("discard", "dispose of")} it.") == drained
+  expect effects("{first} and discard it and the sealing washer.")
     == "{drained}, remove sealing washer, discard sealing washer"
-  expect outcome("{first}. Remove the sealing washer and discard it.")
+  expect effects("{first}. Remove the sealing washer and discard it.")
     == "{drained}, remove sealing washer, discard sealing washer"
-  expect outcome("Drain the oil. If the key is worn, discard it.", ready)
+  expect effects("Drain the oil. If the key is worn, discard it.", ready)
     == "remove key, discard key, Can't reach the key: the output gear is still fitted."
-  expect outcome("Drain the oil. Do not reuse the filler plug; replace it.", ready)
+  expect effects("Drain the oil. Do not reuse the filler plug; replace it.", ready)
     == "discard filler plug, fit_new filler plug"
-  expect outcome("Remove the cover screws, drain the oil and discard them.", ready)
+  expect effects("Remove the cover screws, drain the oil and discard them.", ready)
     == "remove cover screw, discard cover screw"
-  expect outcome("Drain the oil, check the drain plug and fill it with oil.", ready)
+  expect effects("Drain the oil, check the drain plug and fill it with oil.", ready)
     == "reach drain plug, reach drain plug"
-}
-
-fn drafted(procedure: Str, catalog: Catalog = oiled()) -> Text {
-  draft.write(catalog, procedure).text.trim().trim_prefix("# Reassembly\n")
 }
 
 const stripped =
@@ -325,7 +323,7 @@ const pouring_in = "Fill with 1.8 L of oil (ISO VG 220)."
 const refilling = "Remove the filler plug.\n{pouring_in}\nRefit the filler plug (15 Nm)."
 
 test "a draft closes the machine, and then fills it" {
-  expect drafted(stripped) == """
+  expect drafted(stripped, oiled()) == """
     Refit the cover.
     Refit the four cover screws (25 Nm, in a cross pattern).
     Fit a new sealing washer.
@@ -337,8 +335,8 @@ test "a draft closes the machine, and then fills it" {
 }
 
 test "a draft fills even if no part is off, and only what's empty" {
-  expect drafted(emptied) == refilling
-  expect drafted("Remove the filler plug.") == "Refit the filler plug (15 Nm)."
+  expect drafted(emptied, oiled()) == refilling
+  expect drafted("Remove the filler plug.", oiled()) == "Refit the filler plug (15 Nm)."
   expect draft.write(oiled(), "{emptied}\n{refilling}") fails :nothing_off
 }
 
@@ -347,12 +345,12 @@ test "a filler goes back after the filling, or a new one does" {
     ("Remove the drain plug.\nRemove the filler plug.", "Refit the drain plug (30 Nm).")
   single_use = oiled_with("note: 15 Nm", "replace: yes")
   renewal = "Discard the old filler plug.\nFit a new filler plug."
-  expect drafted(plugs_off) == "{closed}\n{pouring_in}\nRefit the filler plug (15 Nm)."
+  expect drafted(plugs_off, oiled()) == "{closed}\n{pouring_in}\nRefit the filler plug (15 Nm)."
   expect drafted(plugs_off, single_use) == "{closed}\n{pouring_in}\n{renewal}"
   expect drafted(emptied, single_use) == "Remove the filler plug.\n{pouring_in}\n{renewal}"
-  expect drafted("{emptied} Discard the filler plug.")
+  expect drafted("{emptied} Discard the filler plug.", oiled())
     == "{pouring_in}\nFit a new filler plug (15 Nm)."
-  expect drafted("{ready} Fit a new filler plug.")
+  expect drafted("{ready} Fit a new filler plug.", oiled())
     == refilling.replace("Refit", "Discard the old filler plug.\nRefit")
   expect drafted(plugs_off, oiled_with("filler: filler plug", ""))
     == "Refit the filler plug (15 Nm).\n{closed}\n{pouring_in}"
@@ -388,25 +386,17 @@ test "a drafted filling reads back, whatever the fluid is called" {
     .ends_with(" of {name} (Or 2 L [see 3]. Remove the key).")
 }
 
-// Finishes a procedure, after a draft if it needs one, and returns its order list.
-fn ordered(procedure: Str, catalog: Catalog = oiled()) -> Text {
-  reassembly = draft.write(catalog, procedure).text catch :nothing_off { "" }
-  lines = instructions.write(catalog, procedure + reassembly).lines().map(line => copy line)
-  lines[4..].split_where(line => line.is_empty())[0].join("\n")
-}
-
 test "instructions can't be finished with a fluid empty" {
   expect instructions.write(oiled(), emptied) fails :loose_end("the oil is empty")
 }
 
 test "each fluid that's filled is ordered, after the parts and in the file's order" {
-  oil = "- 1.8 L of oil, part number GX-9000"
-  expect ordered(stripped) == "- 1 sealing washer, part number GX-1003\n{oil}"
-  expect ordered(ready, oiled_with("note: 15 Nm", "replace: yes")) == "- 1 filler plug\n{oil}"
+  expect ordered(stripped, oiled()) == "{washer_order}\n{oil_order}"
+  expect ordered(ready, oiled_with("note: 15 Nm", "replace: yes")) == "- 1 filler plug\n{oil_order}"
   expect ordered("{ready} Refill the oil. Remove a tap.", with_water())
-    == "- 300 ml of water\n{oil}"
-  expect ordered(emptied, with_water()) == oil
-  expect ordered("Check the oil level.") == "None."
+    == "- 300 ml of water\n{oil_order}"
+  expect ordered(emptied, with_water()) == oil_order
+  expect ordered("Check the oil level.", oiled()) == "None."
 }
 
 test "the order is the exact total of the fillings" {
@@ -417,7 +407,7 @@ test "the order is the exact total of the fillings" {
 }
 
 test "a filling is a command, for “after removing”" {
-  expect outcome("After removing the drain plug{each(",", "")} refill the oil.", ready)
+  expect effects("After removing the drain plug{each(",", "")} refill the oil.", ready)
     == "fill oil, If the drain plug comes off, write “remove the drain plug”."
 }
 
@@ -444,11 +434,11 @@ test "no text makes the reading of fluids panic" (picks: List<u8>, extra: Text) 
 
 test "a word that can't be seen doesn't stop a filling from being read" {
   unseen = each("\u{ad}", "\u{200b}", "\u{feff}", "\u{301}")
-  expect outcome("Fill with {unseen} oil ,{unseen}.", ready) == "fill oil"
+  expect effects("Fill with {unseen} oil ,{unseen}.", ready) == "fill oil"
 }
 
 test "a stray “n't” is no number" {
-  expect outcome("Drain n't") == ""
-  expect outcome("Fill with ;n't oil.", ready) == ""
-  expect outcome("Fill with n't oil.", ready) == ""
+  expect effects("Drain n't") == ""
+  expect effects("Fill with ;n't oil.", ready) == ""
+  expect effects("Fill with n't oil.", ready) == ""
 }

@@ -1,10 +1,7 @@
 import ./drawn { Drawn, Job, Manual }
+import ./helpers { flags }
 import ./samples { housing, opening }
 import ./workshop { Design, Few, Slot, Spoilings, Workshop, listing }
-
-fn flags(procedure: Str) -> List<Text> {
-  Review.new(housing(), procedure).steps.flat_map(step => step.flags)
-}
 
 // Returns the numbers that are fitted, on the bench, discarded and new, once the housing has been
 // opened and these steps have followed with no flag.
@@ -17,37 +14,41 @@ fn counts_after(steps: Str, name: Str) -> (Int, Int, Int, Int) {
 }
 
 test "a step that reaches through something is flagged" {
-  expect flags("Remove the cover.") == ["Can't reach the cover: the cover screws are still fitted."]
-  expect flags("Remove three cover screws. Remove the cover.")
+  expect flags("Remove the cover.", housing())
+    == ["Can't reach the cover: the cover screws are still fitted."]
+  expect flags("Remove three cover screws. Remove the cover.", housing())
     == ["Can't reach the cover: one cover screw is still fitted."]
 
   verb = each("Remove", "Discard", "Inspect", "Replace", "Heat")
-  expect flags("{verb} the seal.") == ["Can't reach the seal: the cover is still fitted."]
+  expect flags("{verb} the seal.", housing())
+    == ["Can't reach the seal: the cover is still fitted."]
 }
 
 test "refitting is checked too" {
-  expect flags("{opening}Remove a bearing. Refit the cover.")
+  expect flags("{opening}Remove a bearing. Refit the cover.", housing())
     == ["Too early for the cover: one bearing is still to be fitted beneath."]
-  expect flags("{opening}Remove the seal. Refit it.")
+  expect flags("{opening}Remove the seal. Refit it.", housing())
     == ["A used seal can't go back. Fit a new one."]
-  expect flags("{opening}Discard the bearings. Refit the bearings.")
+  expect flags("{opening}Discard the bearings. Refit the bearings.", housing())
     == ["No bearing is on the bench. What was discarded needs a new one."]
 }
 
 test "pieces that aren't there" {
-  expect flags("Remove five cover screws.") == ["Only four cover screws are fitted."]
-  expect flags("{opening}Remove the cover screws.") == ["No cover screw is fitted."]
-  expect flags("Fit a new seal.") == ["No room: the seal is already fitted."]
-  expect flags("Remove a cover screw. Fit two new ones.") == ["Only one cover screw is missing."]
-  expect flags("Remove a cover screw. Discard two cover screws.")
+  expect flags("Remove five cover screws.", housing()) == ["Only four cover screws are fitted."]
+  expect flags("{opening}Remove the cover screws.", housing()) == ["No cover screw is fitted."]
+  expect flags("Fit a new seal.", housing()) == ["No room: the seal is already fitted."]
+  expect flags("Remove a cover screw. Fit two new ones.", housing())
+    == ["Only one cover screw is missing."]
+  expect flags("Remove a cover screw. Discard two cover screws.", housing())
     == ["Only one cover screw is on the bench."]
-  expect flags("{opening}Discard the old seal.") == ["No seal is on the bench."]
-  expect flags("{opening}Discard the seal. Inspect the seal.") == ["No seal is fitted."]
-  expect flags("Renew 9223372036854775807 cover screws.") == ["Only four cover screws are fitted."]
+  expect flags("{opening}Discard the old seal.", housing()) == ["No seal is on the bench."]
+  expect flags("{opening}Discard the seal. Inspect the seal.", housing()) == ["No seal is fitted."]
+  expect flags("Renew 9223372036854775807 cover screws.", housing())
+    == ["Only four cover screws are fitted."]
 }
 
 test "a step that can't be read is flagged" {
-  expect flags("Remove the lid. Wait. Discard")
+  expect flags("Remove the lid. Wait. Discard", housing())
     == ["The parts file has nothing called “lid”.", "Say which part to discard."]
 }
 
@@ -81,10 +82,11 @@ test "once a new piece has come off again, “it” is that piece and not anothe
 
 test "a new piece that has come off again can't go back if it's used up or discarded" {
   trial = "{opening}Discard the seal. Fit a new seal."
-  expect flags("{trial} Remove it. Refit it.") == ["A used seal can't go back. Fit a new one."]
-  expect flags("{trial} Discard it. Refit it.")
+  expect flags("{trial} Remove it. Refit it.", housing())
+    == ["A used seal can't go back. Fit a new one."]
+  expect flags("{trial} Discard it. Refit it.", housing())
     == ["No seal is on the bench. What was discarded needs a new one."]
-  expect flags("{trial} Discard it. Fit a new one.") == []
+  expect flags("{trial} Discard it. Fit a new one.", housing()) == []
 }
 
 test "a new piece stays new until it comes off" {
@@ -173,8 +175,8 @@ fn expect_same_as_model(designs: [Design; 5], steps: [Drawn], spoilings: Spoilin
 
 test "one piece on the bench doesn't bring a covered one within reach" {
   closed = "{opening}Remove a bearing. Fit a new bearing. Refit the cover."
-  expect flags("{closed} Inspect the bearing.") == []
-  expect flags("{closed} Inspect both bearings.")
+  expect flags("{closed} Inspect the bearing.", housing()) == []
+  expect flags("{closed} Inspect both bearings.", housing())
     == ["Can't reach the bearings: the cover is still fitted."]
 }
 

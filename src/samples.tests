@@ -59,6 +59,21 @@ pub fn oiled_with(written: Str, instead: Str) -> Catalog {
   parts.parse(oiled_file.replace(written, instead))
 }
 
+// The gearbox with oil, whose washer and gasket are spoiled, with more lines for some parts.
+pub fn spoiling(more: List<(Text, Text)> = []) -> Catalog {
+  var file = copy oiled_file
+  usual: List<(Text, Text)> = [
+    ("sealing washer", "spoiled by: drain plug"),
+    ("gasket", "spoiled by: cover"),
+  ]
+  for (name, lines) in usual + more {
+    if not file.contains("part: {name}\n") { panic("there's no {name}") }
+    file = file.replace("part: {name}\n", "part: {name}\n{lines}\n")
+  }
+
+  parts.parse(file)
+}
+
 // The knob spoils the ring. That and the tap are under a lid, which holds the oil.
 pub fn trap() -> Catalog {
   parts.parse("""

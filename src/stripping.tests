@@ -1,36 +1,13 @@
 // What a draft does about spoiled pieces, from the text to the order list.
 import ./draft
+import ./helpers { drafted, ordered }
 import ./instructions
-import ./parts { Catalog }
-import ./samples { oiled_file, oiled_with, trap }
-
-// The gearbox with oil, whose washer and gasket are spoiled, with more lines for some parts.
-fn gearbox(more: List<(Text, Text)> = []) -> Catalog {
-  var file = copy oiled_file
-  usual: List<(Text, Text)> = [
-    ("sealing washer", "spoiled by: drain plug"),
-    ("gasket", "spoiled by: cover"),
-  ]
-  for (name, lines) in usual + more {
-    if not file.contains("part: {name}\n") { panic("there's no {name}") }
-    file = file.replace("part: {name}\n", "part: {name}\n{lines}\n")
-  }
-
-  parts.parse(file)
-}
-
-fn drafted(procedure: Str, catalog: Catalog = gearbox()) -> Text {
-  draft.write(catalog, procedure).text.trim().trim_prefix("# Reassembly\n")
-}
-
-// Drafts and finishes a procedure, and returns its order list.
-fn ordered(procedure: Str, catalog: Catalog = gearbox()) -> Text {
-  finished = instructions.write(catalog, procedure + draft.write(catalog, procedure).text)
-  finished.lines().filter(line => line.starts_with("- ")).join("\n")
+import ./samples {
+  gasket_order, gear_off, oil_order, oiled_with, opened, spoiling, trap, washer_order,
 }
 
 const plug_off = "Remove the drain plug.\n"
-const cover_off = "{plug_off}Remove the cover screws and the cover.\n"
+const cover_off = "{plug_off}{opened}"
 
 const washer_renewal = """
   Remove the sealing washer.
@@ -45,18 +22,14 @@ const refilling = """
   Refit the filler plug (15 Nm).
   """
 
-const washer = "- 1 sealing washer, part number GX-1003"
-const gasket = "- 1 gasket, part number GX-1110"
-const oil = "- 1.8 L of oil, part number GX-9000"
-
 test "the washer is renewed and ordered once the plug has come off, by whatever verb" {
   step = each(plug_off, "Unscrew the drain plug.", "Take the drain plug out.")
-  expect drafted(step) == "{washer_renewal}\n{refilling}"
-  expect ordered(step) == "{washer}\n{oil}"
+  expect drafted(step, spoiling()) == "{washer_renewal}\n{refilling}"
+  expect ordered(step, spoiling()) == "{washer_order}\n{oil_order}"
 }
 
 test "the gasket is renewed once the cover has come off, and what isn't spoiled is left alone" {
-  expect drafted(cover_off) == """
+  expect drafted(cover_off, spoiling()) == """
     Remove the sealing washer.
     Remove the gasket.
     Discard the old gasket.
@@ -67,34 +40,34 @@ test "the gasket is renewed once the cover has come off, and what isn't spoiled 
     Refit the four cover screws (25 Nm, in a cross pattern).
     {refilling}
     """
-  expect ordered(cover_off) == "{washer}\n{gasket}\n{oil}"
+  expect ordered(cover_off, spoiling()) == "{washer_order}\n{gasket_order}\n{oil_order}"
 
   screws_off = "{plug_off}Remove the cover screws."
-  expect not drafted(screws_off).contains("gasket")
-  expect ordered(screws_off) == "{washer}\n{oil}"
+  expect not drafted(screws_off, spoiling()).contains("gasket")
+  expect ordered(screws_off, spoiling()) == "{washer_order}\n{oil_order}"
 }
 
 test "what I've renewed or discarded myself isn't renewed twice" {
   (replaced, discarded) =
     ("{plug_off}Replace the sealing washer.", "{plug_off}Discard the sealing washer.")
-  expect drafted(replaced) == refilling
-  expect drafted(discarded) == "Fit a new sealing washer.\n{refilling}"
-  expect ordered(each(replaced, discarded)) == "{washer}\n{oil}"
+  expect drafted(replaced, spoiling()) == refilling
+  expect drafted(discarded, spoiling()) == "Fit a new sealing washer.\n{refilling}"
+  expect ordered(each(replaced, discarded), spoiling()) == "{washer_order}\n{oil_order}"
 }
 
 test "a new washer is spoiled when the plug comes off again" {
   procedure = "{plug_off}Replace the sealing washer.\nRefit the drain plug.\n{plug_off}"
-  expect drafted(procedure) == "{washer_renewal}\n{refilling}"
-  expect ordered(procedure) == "- 2 sealing washers, part number GX-1003\n{oil}"
+  expect drafted(procedure, spoiling()) == "{washer_renewal}\n{refilling}"
+  expect ordered(procedure, spoiling()) == "- 2 sealing washers, part number GX-1003\n{oil_order}"
 }
 
 test "only the pieces that are still spoiled come off" {
-  catalog = gearbox([("bearing", "replace: yes\nspoiled by: output gear, key")])
-  gear_off = "{cover_off}Remove the circlip and the output gear.\n"
+  catalog = spoiling([("bearing", "replace: yes\nspoiled by: output gear, key")])
+  spoiled = plug_off + gear_off
   (procedure, steps) = each(
-    (copy gear_off, "Remove the two bearings. Discard the two old bearings. Fit two new bearings."),
+    (copy spoiled, "Remove the two bearings. Discard the two old bearings. Fit two new bearings."),
     (
-      "{gear_off}Replace one bearing.",
+      "{spoiled}Replace one bearing.",
       "Remove one bearing. Discard one old bearing. Fit a new bearing.",
     ),
   )
@@ -103,8 +76,6 @@ test "only the pieces that are still spoiled come off" {
     == steps
   expect ordered(procedure, catalog).contains("- 2 bearings, part number 6205-C3\n")
 }
-
-const deep = "Remove the cover screws and the cover.\nRemove the circlip and the output gear.\n"
 
 test "the spoiled bearing still comes off if I've taken the new one off" {
   other_off = "Remove one bearing. Discard the two old bearings. Fit two new bearings."
@@ -119,9 +90,12 @@ test "the spoiled bearing still comes off if I've taken the new one off" {
   )
 
   catalog = samples.gearbox_with_spoiled_bearings()
-  expect drafted(deep + steps, catalog).lines().filter(line => line.contains("bearing")).join(" ")
+  expect drafted(gear_off + steps, catalog)
+      .lines()
+      .filter(line => line.contains("bearing"))
+      .join(" ")
     == drafted_steps
-  expect ordered(deep + steps, catalog)
+  expect ordered(gear_off + steps, catalog)
     == "- 1 circlip, part number GX-1210\n- {count} bearings, part number 6205-C3"
 }
 
@@ -168,24 +142,24 @@ test "a new piece that has been spoiled too is no reason to leave another on" {
 }
 
 test "work on the plug spoils nothing" {
-  expect draft.write(gearbox(), "Inspect the drain plug.") fails :nothing_off
-  expect instructions.write(gearbox(), "Inspect the drain plug.").contains("order\n\nNone.\n")
+  expect draft.write(spoiling(), "Inspect the drain plug.") fails :nothing_off
+  expect instructions.write(spoiling(), "Inspect the drain plug.").contains("order\n\nNone.\n")
 }
 
 const closed_again = "{cover_off}Refit the cover and the cover screws.\n{refilling}\n"
 
 test "I can finish with spoiled pieces on" {
-  expect instructions.write(gearbox(), closed_again).contains("order\n\n{oil}\n\n")
+  expect instructions.write(spoiling(), closed_again).contains("order\n\n{oil_order}\n\n")
 }
 
 test "what I've closed over a spoiled piece is opened again" {
   procedure = each("{plug_off}Refit the drain plug.", "Replace the drain plug.")
-  expect drafted(procedure) == "{plug_off}{washer_renewal}\n{refilling}"
+  expect drafted(procedure, spoiling()) == "{plug_off}{washer_renewal}\n{refilling}"
 }
 
 test "the oil is drained to reach the gasket, which spoils the washer that I'd renewed" {
   procedure = closed_again.replace(plug_off, "{plug_off}Replace the sealing washer.\n")
-  expect drafted(procedure).starts_with("""
+  expect drafted(procedure, spoiling()).starts_with("""
     Remove the drain plug.
     Remove the four cover screws.
     Remove the cover.
@@ -193,12 +167,12 @@ test "the oil is drained to reach the gasket, which spoils the washer that I'd r
     Remove the sealing washer.
     Discard
     """)
-  expect ordered(procedure)
-    == "- 2 sealing washers, part number GX-1003\n{gasket}\n- 3.6 L of oil, part number GX-9000"
+  expect ordered(procedure, spoiling())
+    == "- 2 sealing washers, part number GX-1003\n{gasket_order}\n- 3.6 L of oil, part number GX-9000"
 }
 
 test "two parts that spoil each other both come off before either goes on" {
-  catalog = gearbox([("seal", "spoiled by: gasket"), ("gasket", "spoiled by: seal")])
+  catalog = spoiling([("seal", "spoiled by: gasket"), ("gasket", "spoiled by: seal")])
   procedure = "{cover_off}Replace the gasket."
   expect drafted(procedure, catalog)
     .starts_with("Remove the sealing washer.\nRemove the seal.\nRemove the gasket.\nDiscard")
@@ -231,20 +205,20 @@ test "what the draft spoils by taking off the filler is renewed too" {
     Fill with 1.8 L of oil (ISO VG 220).
     Refit the filler plug (15 Nm).
     """
-  expect ordered(procedure, catalog) == "{washer}\n- 1 o-ring\n{oil}"
+  expect ordered(procedure, catalog) == "{washer_order}\n- 1 o-ring\n{oil_order}"
   expect draft.write(catalog, "Inspect the filler plug.") fails :nothing_off
 }
 
 test "a piece that's off isn't fitted before the filler has had its chance to spoil it" {
-  catalog = gearbox([("sealing washer", "spoiled by: filler plug")])
+  catalog = spoiling([("sealing washer", "spoiled by: filler plug")])
   procedure = "{plug_off}Discard the sealing washer."
   expect drafted(procedure, catalog).starts_with("Remove the filler plug.\nFit a new sealing")
-  expect ordered(procedure, catalog) == "{washer}\n{oil}"
+  expect ordered(procedure, catalog) == "{washer_order}\n{oil_order}"
 }
 
 test "a spoiled filler is renewed once, after the filling" {
-  catalog = gearbox([("filler plug", "replace: yes\nspoiled by: drain plug")])
+  catalog = spoiling([("filler plug", "replace: yes\nspoiled by: drain plug")])
   expect drafted(plug_off, catalog)
     .ends_with("220).\nDiscard the old filler plug.\nFit a new filler plug (15 Nm).")
-  expect ordered(plug_off, catalog) == "{washer}\n- 1 filler plug\n{oil}"
+  expect ordered(plug_off, catalog) == "{washer_order}\n- 1 filler plug\n{oil_order}"
 }
