@@ -1,5 +1,5 @@
+import ./parts_model { Deed, Design, Few, Slot, Workshop, listing, names }
 import ./samples { housing, opening }
-import ./workshop { Deed, Design, Few, Slot, Workshop, listing, names }
 
 fn redrafted(catalog: Catalog, procedure: Str) -> Text {
   draft = write(catalog, procedure)

@@ -1,7 +1,7 @@
 import ./draft
-import ./drawn { Drawn, Manual }
+import ./parts_model { Design, Slot, Workshop, listing, names }
 import ./samples { housing, opening }
-import ./workshop { Design, Slot, Workshop, listing, names }
+import ./sentence_model { Drawn, Manual }
 
 const closing = "Refit the cover. Refit the cover screws.\n"
 
@@ -75,7 +75,7 @@ test "a mechanic who follows the finished steps uses just the parts that were or
   catalog = parts.parse(manual.workshop.parts_file())
 
   // The writer takes back each step that's flagged, since nothing can be finished until then.
-  for step in drawn.opening(layers) + steps {
+  for step in sentence_model.opening(layers) + steps {
     var longer = copy manual
     if longer.add(step) {
       manual = longer

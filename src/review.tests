@@ -1,7 +1,7 @@
-import ./drawn { Drawn, Job, Manual }
 import ./helpers { flags }
+import ./parts_model { Design, Few, Slot, Spoilings, Workshop, listing }
 import ./samples { housing, opening }
-import ./workshop { Design, Few, Slot, Spoilings, Workshop, listing }
+import ./sentence_model { Drawn, Job, Manual }
 
 // Returns the numbers that are fitted, on the bench, discarded and new, once the housing has been
 // opened and these steps have followed with no flag.
@@ -123,7 +123,7 @@ test "flags and counts agree with the model at every sentence, even after a flag
   layers: Slot,
   steps: List<Drawn>,
 ) {
-  expect_same_as_model(designs, drawn.opening(layers) + steps)
+  expect_same_as_model(designs, sentence_model.opening(layers) + steps)
 }
 
 // Steps about five parts seldom come back to one often enough to try a new piece in place.
@@ -151,7 +151,7 @@ test "good pieces and spoiled ones come off in the order that the model says" (
 ) {
   var designs = drawn_designs
   designs[1].quantity = 3
-  mixing = drawn.opening(1) + [Drawn { job: :replace, part: 1, amount: :singular }]
+  mixing = sentence_model.opening(1) + [Drawn { job: :replace, part: 1, amount: :singular }]
   expect_same_as_model(designs, mixing + steps.map(step => Drawn { ..step, part: 1 }), [(1, 0)])
 }
 

@@ -1,5 +1,6 @@
-// Sentences for a test to draw, and what README.md and NOTES.md say that each does to the model.
-import ./workshop { Deed, Few, Place, Slot, Workshop, listing, names }
+// A slow model of sentences: some for a test to draw, and what README.md and NOTES.md say that each
+// does to the model of the parts. It shares no code with the program.
+import ./parts_model { Deed, Few, Place, Slot, Workshop, listing, names }
 
 // "*" stands for the words that name the pieces.
 pub table Job | age: Str | usual: Str  | other: Str {

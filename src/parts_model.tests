@@ -1,5 +1,5 @@
-// A slow model, from the words of the spec. It follows each piece by itself, and shares no code
-// with the program.
+// A slow model of the parts, from the words of the spec. It follows each piece by itself, and
+// shares no code with the program.
 
 pub type Slot = Int where 0 <= it < 5
 pub type Few = Int where 1 <= it <= 3

@@ -1,10 +1,10 @@
 // A slow model of fluids, from the words of their rules. It shares no code with the program.
 import ./draft
-import ./drawn { Drawn, Manual }
 import ./instructions
 import ./parts
+import ./parts_model { Deed, Design, Slot, Spoilings, Workshop, listing, names }
 import ./review { Review }
-import ./workshop { Deed, Design, Slot, Spoilings, Workshop, listing, names }
+import ./sentence_model { Drawn, Manual }
 
 type Thousandths = Int where 1 <= it <= 5000
 type Which = Int where 0 <= it < 2
@@ -204,7 +204,7 @@ fn Plant.follow_drafted(edit self, line: Str) {
     expect @pour(fluid, amount)
   } else {
     @manual.workshop.follow_drafted(line)
-    if line.starts_with("Remove") { expect @open(workshop.part_in(line)) }
+    if line.starts_with("Remove") { expect @open(parts_model.part_in(line)) }
   }
 }
 
@@ -218,7 +218,7 @@ test "a mechanic who follows the finished steps spills nothing, and pours in jus
   catalog = parts.parse(plant.parts_file())
 
   // The writer takes back each step that's flagged, since nothing can be finished until then.
-  for job in plant.expand(jobs + drawn.opening(layers).map(step => Job.work(step))) {
+  for job in plant.expand(jobs + sentence_model.opening(layers).map(step => Job.work(step))) {
     var longer = copy plant
     if longer.add(job) { plant = longer }
   }
@@ -295,7 +295,7 @@ test "a draft leaves nothing spoiled, takes off no more than it must, and is ref
   catalog = parts.parse(plant.parts_file())
 
   // Random steps seldom close the machine over a spoiled piece, or refill it.
-  opening = drawn.opening(layers)
+  opening = sentence_model.opening(layers)
   var all_jobs = jobs + opening.map(step => Job.work(step))
   if is_closed_again {
     for step in opening.reversed() {
