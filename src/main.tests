@@ -66,6 +66,17 @@ test "a file keeps its line endings, and isn't created with nothing in it" with 
   })
 }
 
+test "a byte order mark is accepted in either file, and dropped on saving" with scenarios {
+  with_gearbox(() => {
+    write_file("gearbox.parts", "\u{feff}{gearbox}")
+    write_file("repair.txt", "\u{feff}Remove the drain plug.")
+    app = start_editor()
+    press(app, "", "1 drain plug: machine → bench.")
+    app.type_text("\x1b[1;5F {quit}")
+    expect app.wait_for_exit(5s) == 0 and read_file("repair.txt") == "Remove the drain plug. "
+  })
+}
+
 test "someone else's changes are only overwritten on request" with scenarios {
   with_gearbox(() => {
     app = start_editor()

@@ -52,6 +52,13 @@ test "a step that can't be read is flagged" {
     == ["The parts file has nothing called “lid”.", "Say which part to discard."]
 }
 
+test "a flag says what to write instead" {
+  expect flags("{samples.opened}Remove the seal.\nDiscrad it.") == ["Did you mean “discard”?"]
+  expect flags("Remove the cover screws, leaving one in place.") == ["Say how many to remove."]
+  expect flags("{samples.opened}Replace the seal or the gasket.")
+    == ["If the gasket is replaced, write “replace the gasket”."]
+}
+
 test "discarding takes a piece from the bench, or else off the machine" {
   expect counts_after("Remove a bearing. Discard the bearings.", "bearing") == (1, 0, 1, 0)
   expect counts_after("Discard the seal.", "seal") == (0, 0, 1, 0)

@@ -1,9 +1,10 @@
 // What a draft does about spoiled pieces, from the text to the order list.
 import ./draft
-import ./helpers { drafted, ordered }
+import ./helpers { drafted, flags, ordered }
 import ./instructions
 import ./samples {
-  gasket_order, gear_off, oil_order, oiled_with, opened, spoiling, trap, washer_order,
+  circlip_order, gasket_order, gear_off, oil_order, oiled_with, opened, seal_order, spoiling, trap,
+  washer_order,
 }
 
 const plug_off = "Remove the drain plug.\n"
@@ -96,7 +97,15 @@ test "the spoiled bearing still comes off if I've taken the new one off" {
       .join(" ")
     == drafted_steps
   expect ordered(gear_off + steps, catalog)
-    == "- 1 circlip, part number GX-1210\n- {count} bearings, part number 6205-C3"
+    == "{circlip_order}\n- {count} bearings, part number 6205-C3"
+}
+
+test "the spoiled bearing still comes off if I've discarded the new one" {
+  catalog = samples.gearbox_with_spoiled_bearings()
+  procedure = "{gear_off}Replace one bearing.\nDiscard the new bearing."
+  expect drafted(procedure, catalog)
+    .starts_with("Remove one bearing.\nDiscard one old bearing.\nFit two new bearings.\n")
+  expect ordered(procedure, catalog) == "{circlip_order}\n- 3 bearings, part number 6205-C3"
 }
 
 // Returns how many pins a draft takes off, out of five that are spoiled before these steps.
@@ -221,4 +230,21 @@ test "a spoiled filler is renewed once, after the filling" {
   expect drafted(plug_off, catalog)
     .ends_with("220).\nDiscard the old filler plug.\nFit a new filler plug (15 Nm).")
   expect ordered(plug_off, catalog) == "{washer_order}\n- 1 filler plug\n{oil_order}"
+}
+
+test "a repair with a reminder, a vice, a condition and a joined part is drafted and ordered" {
+  procedure = """
+    Make sure you remove the drain plug.
+    Remove the cover screws and the cover.
+    Mount the cover in a vice.
+    If the seal is worn, replace it.
+    Discard the gasket.
+    Refit the cover using a new gasket.
+    """
+
+  expect flags(procedure, spoiling()) == []
+  expect drafted(procedure, spoiling())
+    == "{washer_renewal}\nRefit the four cover screws (25 Nm, in a cross pattern).\n{refilling}"
+  expect ordered(procedure, spoiling())
+    == "{washer_order}\n{gasket_order}\n{seal_order}\n{oil_order}"
 }

@@ -2,8 +2,9 @@
 import io
 import system { FakeDisk }
 import ./document { Document }
+import ./parts { Catalog }
 import ./review
-import ./samples { housing, oiled, opening, trap }
+import ./samples { gearbox, housing, oiled, opened, opening, trap }
 
 with Fs, Disk, FileInfo, FileControl = FakeDisk.new()
 
@@ -19,6 +20,10 @@ fn Desk.new(procedure: Str, size: (Int, Int) = (80, 20)) -> Desk {
     saving: Saving { document: Document.open("repair.txt") },
     session: ui.Session.new(size),
   }
+}
+
+fn desk_for(catalog: Catalog, procedure: Str) -> Desk {
+  Desk { ..Desk.new("", (80, 24)), app: App.new(catalog, procedure) }
 }
 
 fn Desk.frame_after(edit self, keys: Str) -> tui.Frame {
@@ -43,6 +48,13 @@ test "the bench follows the caret" {
   expect not desk.press(up).contains("Discarded")
 }
 
+test "the bench lists the latest parts first, and then what's discarded and what's new" {
+  screen = desk_for(gearbox(), "{opened}Replace the seal.").press(to_end)
+  bench = screen.lines().filter_map(line => line.cut_text("││").1?.trim_suffix("│").trim())
+  expect bench.filter(line => not line.is_empty())
+    == ["1 cover", "4 cover screws", "Discarded", "1 seal", "New parts fitted", "1 seal"]
+}
+
 test "a step is flagged as it's typed, and the flag goes when it's mended" {
   var desk = Desk.new("")
   flagged = desk.press("Remove the cover.")
@@ -57,6 +69,15 @@ test "undo and redo" {
   expect desk.press("{to_end}\x1b[200~Remove the seal.\x1b[201~").contains("1 seal (replace)")
   expect not desk.press("\x1a").contains("seal") and desk.app.text == opening
   expect desk.press("\x12").contains("1 seal (replace)")
+}
+
+test "Ctrl-K cuts a line, which flags the next, and Ctrl-Y brings it back" {
+  written = "Remove the cover screws.\nRemove the cover."
+  var desk = desk_for(gearbox(), written)
+  expect desk.press("\x0b").contains("! Remove the cover.")
+  expect desk.app.text == "\nRemove the cover."
+  expect not desk.press("\x19").contains("!")
+  expect desk.app.text == written and desk.app.review.flagged_count() == 0
 }
 
 test "Up and Down keep their column past a short row" {
@@ -90,6 +111,21 @@ test "Ctrl-D drafts the reassembly, and one undo takes it back" {
   expect desk.press(draft_key).contains("The reassembly is up to date.")
   _ = desk.press("\x1a")
   expect desk.app.text == opening
+}
+
+test "with no text, the editor says what to type, and Tab and Ctrl-D change nothing" {
+  var desk = desk_for(gearbox(), "")
+  expect desk.press("").contains("Type a step, such as “Remove the cover.”")
+  expect desk.press("\t").contains("Type the start of a part's name, and then Tab.")
+  expect desk.press(draft_key).contains("Nothing is off the machine.")
+  expect desk.app.text == ""
+}
+
+test "a draft is refused if a count would read as a part's name" {
+  catalog = parts.parse("part: way valve\nquantity: 2\npart: two way valve")
+  var desk = desk_for(catalog, "Remove both way valves.")
+  expect desk.press(draft_key).contains("Can't draft: a count would read as a part's name.")
+  expect desk.app.text == "Remove both way valves."
 }
 
 test "a draft waits for a flagged step to be mended" {
@@ -216,41 +252,39 @@ test "a draft replaces the subsections of the reassembly too, after the usual qu
   expect desk.app.text == written
 }
 
-fn oiled_desk(procedure: Str) -> Desk {
-  Desk { ..Desk.new("", (80, 24)), app: App.new(oiled(), procedure) }
-}
-
 test "the bench names a fluid that's empty at the caret, and the sentence says what emptied it" {
-  var desk = oiled_desk("Wait.\nRemove the drain plug.\nRefit the drain plug.")
+  var desk = desk_for(oiled(), "Wait.\nRemove the drain plug.\nRefit the drain plug.")
   expect not desk.press("").contains("oil")
   drained = desk.press(down)
   expect drained.contains("1 drain plug: machine → bench. The oil is drained.")
   expect drained.contains("│ The oil is empty")
   closed = desk.press(down)
   expect closed.contains("│ The oil is empty") and not closed.contains("drained")
-  expect oiled_desk("Remove a cover screw.").press("").contains("plug first. The oil is drained.")
+  expect desk_for(oiled(), "Remove a cover screw.")
+    .press("")
+    .contains("plug first. The oil is drained.")
 }
 
 test "the sentence panel says when a fluid is filled" {
-  var desk = oiled_desk("Remove the filler plug. Replace the drain plug.\nRefill the oil.")
+  var desk = desk_for(oiled(), "Remove the filler plug. Replace the drain plug.\nRefill the oil.")
   filled = desk.press(to_end)
   expect filled.contains("│ The oil is filled.") and not filled.contains("empty")
 }
 
 test "Ctrl-P is refused while a fluid is empty, until Ctrl-D has drafted its filling" {
-  var desk = oiled_desk("Remove the drain plug.\nRefit the drain plug.")
+  var desk = desk_for(oiled(), "Remove the drain plug.\nRefit the drain plug.")
   expect desk.press(finish_key).contains("Not finished: the oil is empty.")
   expect desk.press("{draft_key}{finish_key}").contains("- 1.8 L of oil, part number GX-9000")
 }
 
 test "F2 shows whether each fluid is full at the caret" {
   (keys, level) = each(("", "full"), (to_end, "empty"))
-  screen = oiled_desk("Wait.\nRemove the drain plug.").press("{keys}\x1bOQ")
+  screen = desk_for(oiled(), "Wait.\nRemove the drain plug.").press("{keys}\x1bOQ")
   expect screen.lines().any(line => line.words().list().join(" ").contains("oil 1.8 L {level}"))
 }
 
 test "the help explains fluids, in lines that fit the screen" {
-  var desk = oiled_desk("")
+  var desk = desk_for(oiled(), "")
   expect desk.press("\x1bOP").contains("scroll down for fluids")
   bottom = desk.press(down.repeat(30))
   expect bottom.contains("a draft fills them last") and not bottom.contains("…")
