@@ -1,5 +1,8 @@
 // What the program makes of a procedure, in forms that a test can compare. The machine is the
 // sample gearbox without oil, unless a test gives another.
+//
+// Many tests try whole families of sentences. Their words come from the workshop, and not from the
+// program's lists, and "frob" stands for every word that nobody has thought of.
 import ./draft
 import ./instructions
 import ./parts { Catalog }
