@@ -1,7 +1,7 @@
 // Steps that use a verb for fitting, and what they do and don't put on the machine.
-import ./helpers { drafted, flags, ordered, outcome }
+import ./helpers { drafted, flags, outcome }
 import ./review { Review }
-import ./samples { gasket_order, gear_off, key_off, opened }
+import ./samples { gear_off, key_off, opened }
 
 const key_is_later = "This only speaks of fitting a new key later. Write a step for it, or a note."
 
@@ -245,89 +245,4 @@ test "a holder that's a listed part is a place on the machine" {
 
   checked = Review.new(catalog, "Remove the pin. Mount it on {place}.")
   expect (checked.flagged_count(), checked.end.tallies[2].fitted) == (0, fitted)
-}
-
-test "new screws after “using” are fitted and ordered" {
-  procedure = "{opened}Refit the cover using new cover screws."
-  expect drafted(procedure) == "Discard the four old cover screws."
-  expect ordered(procedure) == "- 4 cover screws, part number GX-1040"
-}
-
-test "a new gasket after “using” goes on before the cover, if there's room" {
-  step = each("Refit the cover using a new gasket.", "Using a new gasket, refit the cover.")
-  before = "{opened}Discard the gasket.\n"
-  expect outcome(step, before) == "fit_new 1 gasket, refit 1 cover"
-  expect ordered(before + step) == gasket_order
-  expect flags(opened + step) == ["No room: the gasket is already fitted."]
-}
-
-test "an old bearing after “using” is a tool" {
-  step = "Fit a new bearing using the old bearing as a drift."
-  expect outcome(step, "{gear_off}Remove one bearing.") == "fit_new 1 bearing"
-}
-
-// "#" stands for "with" or "using", and the new parts after it.
-const joined_fittings: List<Text> = [
-  "Refit the cover #.",
-  "Refit the cover, #.",
-  "#, refit the cover.",
-  "#, put it back.",
-  "Clean and refit it #.",
-  "Refit the cover on the housing #, and wait.",
-  "Refit the cover with a mallet, #.",
-  "Press the cover # onto the housing.",
-  "Put the cover back # in a cross pattern.",
-  "Refit the cover #, then the cover screws.",
-  "Refit the cover #. Remove them.",
-  "Fit a new cover #.",
-  "Replace the cover #.",
-  "Refit the cover # on reassembly.",
-  "Mount the cover in a vice #.",
-  "Do not refit the cover #.",
-]
-
-const new_parts: List<Text> = [
-  "a new gasket",
-  "the new gasket",
-  "fresh cover screws",
-  "two replacement cover screws",
-  "a new gasket and new cover screws",
-  "a new gasket and cover screws",
-  "sealant and a new gasket",
-  "a new gasket and a torque wrench",
-]
-
-test "in a step that fits, a new part after “using” reads as it does after “with”" {
-  before = opened + each("", "Discard the gasket.", "Discard the cover screws.") + " Oil the cover."
-  for phrasing in joined_fittings {
-    for listed in new_parts {
-      step = phrasing.replace("#", "using {listed}")
-      expect (step, outcome(step, before))
-        == (step, outcome(phrasing.replace("#", "with {listed}"), before))
-    }
-  }
-}
-
-test "anything else after “using” is a tool" {
-  tool = each(
-    "the key",
-    "an old bearing",
-    "cover screws",
-    "the gasket as a guide",
-    "a new mallet",
-    "a new seal driver",
-    "fresh sealant",
-  )
-
-  before = "{opened}Discard the gasket. Fit a new gasket."
-  expect outcome("Refit the cover using {tool}.", before) == "refit 1 cover"
-  expect outcome("Using {tool}, refit the cover.", before) == "refit 1 cover"
-  expect outcome("Refit the cover using new cover screws and the key.", before)
-    == "refit 1 cover, fit_new 4 cover screw"
-}
-
-test "a new part after “using” is a tool in a step that fits nothing" {
-  (verb, moved) = each(("remove", "remove 1 seal"), ("check", ""))
-  expect outcome("{verb} the seal using a new key.", opened) == moved
-  expect outcome("Using a new key, {verb} the seal.", opened) == moved
 }

@@ -32,6 +32,8 @@ pub const key_off = "{gear_off}Remove the key.\n"
 pub const bearings_off = "{gear_off}Remove the bearings.\n"
 
 pub const seal_is_covered = "Can't reach the seal: the cover is still fitted."
+pub const plug_and_washer_off = "remove 1 drain plug, remove 1 sealing washer"
+pub const gaskit_is_unknown = "The parts file has nothing called “gaskit”."
 
 // Lines of the gearbox's order list.
 pub const washer_order = "- 1 sealing washer, part number GX-1003"
