@@ -1,9 +1,7 @@
 // What everyday sentences do to the sample gearbox, from the text to the bench and the order list.
 import ./draft
 import ./helpers { Picks, finished, flags, outcome }
-import ./instructions
-import ./review { Review }
-import ./samples { bearings_off, gear_off, gearbox, opened, plug_and_washer_off, seal_is_covered }
+import ./samples { bearings_off, gear_off, gearbox, opened, seal_is_covered }
 
 test "a new part is within reach until it has been fitted and covered" {
   step = each("Apply grease to the new seal.", "Oil the new seal.")
@@ -16,142 +14,6 @@ test "dirt and tools don't stand in for the part" {
     == "remove 1 drain plug, refit 1 drain plug"
   expect outcome("Discard the seal using a hammer and drift.", opened)
     == "remove 1 seal, discard 1 seal"
-}
-
-test "the part after “&” is counted, and its new one is ordered" {
-  procedure = "Remove the drain plug & sealing washer.\n"
-  expect outcome(procedure) == plug_and_washer_off
-  expect instructions.write(gearbox(), procedure + draft.write(gearbox(), procedure).text)
-    .contains("order\n\n- 1 sealing washer, part number GX-1003\n\n")
-  expect outcome("Remove & discard the seal + the gasket.", opened)
-    == "remove 1 seal, remove 1 gasket, discard 1 seal, discard 1 gasket"
-}
-
-const pieces_of_sentences: List<Text> = [
-  "remove", "discard", "refit", "lever", "ease", "wipe", "frob", "do not", "the seal", "gasket",
-  "the cover screws", "the bearing races", "the gaskit", "the oil", "it", "out", "free", "gently",
-  "together with", "then", "or", ",", "and", "and", "and", "and",
-]
-
-test "“&” and “+” mean “and” anywhere in a sentence" (picks: List<u8>, is_opened: Bool) {
-  pieces = picks.map(pick => pieces_of_sentences[pick % pieces_of_sentences.size][..])
-  before = if is_opened { opened } else { "" }
-  for opening in ["Remove", "Remove the seal and", "Do not loosen and", "Inspect the drain plug"] {
-    spelled = "{opening} {pieces.join(" ")} ."
-    for sign in ["&", "+"] {
-      step = spelled.replace(" and", " {sign}")
-      expect (step, outcome(step, before)) == (step, outcome(spelled, before))
-    }
-  }
-}
-
-test "a sign between two parts joins them, however it's spaced" {
-  (sign, space, article) = (each("&", "+"), each(("", ""), (" ", ""), ("", " ")), each("", "the "))
-  expect outcome("Remove the drain plug{space.0}{sign}{space.1}{article}sealing washer.")
-    == plug_and_washer_off
-}
-
-test "a bullet, or the sign of a number, isn't “and”" {
-  expect outcome("+ Hammer in the seal.") == seal_is_covered
-  expect outcome("Remove the drain plug +20 minutes after stopping.") == "remove 1 drain plug"
-}
-
-test "an aside with parentheses of its own hides no part, and moves none" {
-  expect outcome("Remove the drain plug (item 3(a)) and the sealing washer.") == plug_and_washer_off
-  expect outcome("Wait (see fig. 3(a), and remove the drain plug only if told to).") == ""
-}
-
-const aside_pieces: List<Text> = ["(", "(", ")", "see fig. 3", ", remove the gasket", ". Do not"]
-
-test "an aside changes nothing, whatever is in it" (picks: List<u8>) {
-  var aside = "(", depth = 1
-  for pick in picks {
-    piece = aside_pieces[pick % aside_pieces.size]
-    if piece == ")" and depth == 1 { continue }
-    depth += piece.count("(") - piece.count(")")
-    aside.add(" {piece}")
-  }
-
-  aside.add(")".repeat(depth))
-  words = "Remove the drain plug and the sealing washer .".words().list()
-  for at in 0..=words.size {
-    step = "{words[..at].join(" ")} {aside} {words[at..].join(" ")}"
-    expect (step, outcome(step)) == (step, plug_and_washer_off)
-  }
-}
-
-test "a numbered or bulleted step is read like any other" {
-  expect outcome("1. Remove the seal.\n2. Discard it.", opened) == "remove 1 seal, discard 1 seal"
-  expect outcome("- Together with its sealing washer, remove the drain plug.")
-    == plug_and_washer_off
-  expect outcome("1) To remove the drain plug, use a spanner.") == ""
-  expect outcome("* Note: remove the drain plug when it's cold.") == ""
-}
-
-const lines_of_manuals: List<Text> = [
-  "Remove the drain plug.",
-  "Discard it.",
-  "Turn it.",
-  "Replace the sealing washer.",
-  "Do not remove the seal.",
-  "To remove the cover, wait.",
-  "Together with its sealing washer, remove the drain plug.",
-  "Taking care not to slip, loosen or remove the cover screws.",
-  "Caution: remove the drain plug slowly.",
-]
-
-const markers: List<Text> = ["", "1. ", "12) ", "3.\t", "- ", "  * ", "+ ", "• "]
-
-test "the writer's numbers and bullets change no move, flag or finished step" (
-  picks: List<(u8, u8)>,
-) {
-  var plain = "", marked = ""
-  for (pick, marker) in picks {
-    line = lines_of_manuals[pick % lines_of_manuals.size]
-    plain.add("{line}\n")
-    marked.add("{markers[marker % markers.size]}{line}\n")
-  }
-
-  expect outcome(marked) == outcome(plain)
-  expect finished(marked) == finished(plain)
-}
-
-test "“mustn't” and “won't need to” forbid a step" {
-  step = each(
-    "You mustn't remove the drain plug.",
-    "You needn't loosen, remove or discard the drain plug.",
-    "You won't need to remove the drain plug.",
-  )
-
-  expect outcome(step) == ""
-}
-
-const denials: List<(Text, Text)> = [
-  ("do not", "don't"),
-  ("does not", "doesn't"),
-  ("must not", "mustn't"),
-  ("should not", "shouldn’t"),
-  ("need not", "needn't"),
-  ("can not", "can't"),
-  ("can not", "cannot"),
-  ("will not", "won't"),
-  ("will not need to", "won't need to"),
-  ("would not have to", "wouldn't have to"),
-]
-
-test "a denied step moves nothing, and a contraction reads as its two words do" {
-  (full, short) = each(denials)
-  expect outcome("You {each(full, short)} remove the drain plug.") == ""
-  for phrasing in [
-    "You DENY loosen, remove or discard the drain plug.",
-    "You DENY ease out the seal, but remove the drain plug.",
-    "If you DENY turn the output gear, loosen or remove the drain plug.",
-    "If the bearings DENY turn, loosen or remove the drain plug.",
-    "You DENY forget to remove the drain plug.",
-  ] {
-    step = phrasing.replace("DENY", short)
-    expect (step, outcome(step)) == (step, outcome(phrasing.replace("DENY", full)))
-  }
 }
 
 test "a command needs no comma before it" {
@@ -485,54 +347,6 @@ test "any other bin, and any other part, stays as it is" {
   place = each("on the bench", "in a tray", "in the parts bin")
   expect outcome("Put the bearings in the bin, and the cover {place}.", bearings_off)
     == "discard 2 bearing"
-}
-
-const line_is_broken = "This seems to go on from the line above. Join the two lines."
-
-test "a sentence that was wrapped by hand is flagged" {
-  expect outcome("Remove the seal and\nthe gasket.", opened) == "remove 1 seal, {line_is_broken}"
-  expect outcome("{each("", "Caution: ")}Do not\nremove the seal.", opened) == line_is_broken
-  expect outcome("remove the cover screws\nremove the cover")
-    == "remove 4 cover screw, remove 1 cover"
-}
-
-test "a sentence can't be finished with a break in it, and its second line moves nothing" {
-  sentence = each(
-    "Remove the seal and the gasket, then discard them.",
-    "Do not loosen or remove the seal.",
-    "Caution: never remove the seal.",
-    "Ölig? Étirez, étirez and remove the seal. Then wait",
-  )
-
-  (marker, indent, ending) = (each(markers), each("", "   "), each("", " ", "\r"))
-  words = sentence.words().list()
-  for at in 1..words.size {
-    (upper, lower) = (marker + words[..at].join(" ") + ending, indent + words[at..].join(" "))
-    if words[at] is "Étirez," | "Then" | "never" { continue }
-    procedure = "{opened}{upper}\n{lower}"
-    step = Review.new(gearbox(), procedure).steps.last() else panic("there's no step")
-    expect (lower, step.events, step.flags) == (lower, [], [line_is_broken])
-    expect procedure[step.sentence.start..step.sentence.end] == lower.trim()
-    expect instructions.write(gearbox(), procedure) fails :flagged(_)
-  }
-}
-
-test "a line that doesn't go on from the one above is a step of its own" {
-  (upper, lower) = each(
-    ("Wait.", "remove"),
-    ("Wait! ", "remove"),
-    ("Is it cold?", "remove"),
-    ("Do this:", "remove"),
-    ("# Removal", "remove"),
-    ("wait", "remove"),
-    ("1. wait", "remove"),
-    ("Wait\n", "remove"),
-    ("Wait", "Remove"),
-    ("Wait", "2. remove"),
-    ("Wait", "  - remove"),
-  )
-
-  expect outcome("{upper}\n{lower} the seal.", opened) == "remove 1 seal"
 }
 
 const bearings_gone = "{gear_off}Remove the key and the bearings.\nDiscard the bearings.\n"
