@@ -1,7 +1,8 @@
-// What "it" and "them" stand for, when their own sentence has named a part.
+// What "it" and "them" stand for, and what a verb with no object does.
+import ./draft
 import ./helpers { drafted, flags, ordered, outcome }
 import ./samples {
-  circlip_order, gear_off, key_off, opened, seal_is_covered, seal_order, washer_order,
+  circlip_order, gear_off, gearbox, key_off, opened, seal_is_covered, seal_order, washer_order,
 }
 
 const say_which = "Say which part to replace."
@@ -236,4 +237,107 @@ test "a part isn't skipped if it moves too, or if nothing moves" {
     == "fit_new 1 sealing washer, refit 1 drain plug"
   expect outcome("Press it into the output gear and tap it in.", key_off) == "refit 1 key"
   expect outcome("With the cover off, clean it.", key_off) == ""
+}
+
+test "dirt and tools don't stand in for the part" {
+  expect outcome("Remove the drain plug, wipe off the oil and refit it.")
+    == "remove 1 drain plug, refit 1 drain plug"
+  expect outcome("Discard the seal using a hammer and drift.", opened)
+    == "remove 1 seal, discard 1 seal"
+}
+
+test "a verb that says more than “it” doesn't take the earlier parts" {
+  expect outcome("Remove the four cover screws and discard two.")
+    == "remove 4 cover screw, Say which part to discard."
+  expect outcome("Remove the drain plug and fit new.")
+    == "remove 1 drain plug, Say which part to fit."
+  expect outcome("Remove two cover screws, then remove and bag the drain plug.")
+    == "remove 2 cover screw, Say which part to remove."
+}
+
+test "a second verb does just what's said of its parts, or else is flagged" {
+  verb = each("discard *", "refit *", "renew *", "put * back", "throw * away")
+  for (short, full) in [
+    ("two", "two of them"),
+    ("2", "two of them"),
+    ("the last three", "three of them"),
+    ("all but one", "three of them"),
+    ("new", "new ones"),
+    ("two new", "two new ones"),
+    ("and bag the drain plug", "the drain plug"),
+  ] {
+    if short.starts_with("and") and not verb.ends_with("*") { continue }
+    step = "Remove the cover screws, then {verb.replace("*", short)}."
+    meant = outcome("Remove the cover screws, then {verb.replace("*", full)}.")
+    expect (step, outcome(step) == meant or flags(step).size > 0) == (step, true)
+  }
+}
+
+test "a second verb with no object still means the same parts" {
+  verb = each("discard", "discard both", "discard all", "dispose of safely", "discard in the bin")
+  expect outcome("Remove the seal and the gasket and {verb}.", opened)
+    == "remove 1 seal, remove 1 gasket, discard 1 seal, discard 1 gasket"
+}
+
+test "pieces aren't moved again by a second verb that means the same" {
+  expect outcome("Unscrew two cover screws and lift them out.") == "remove 2 cover screw"
+  expect outcome("Undo the four cover screws and remove them.") == "remove 4 cover screw"
+  expect outcome("Fit a new bearing and press it in.", gear_off + "Discard the bearings.")
+    == "fit_new 1 bearing"
+}
+
+test "a step that's put in other words moves its pieces once" {
+  (before, step, again) = each(
+    ("", "Unscrew two cover screws", "lift * out"),
+    ("", "Remove two cover screws", "remove *"),
+    ("", "Discard two cover screws", "throw * away"),
+    ("Remove the cover screws.", "Insert two cover screws", "screw * in"),
+    ("Discard the cover screws.", "Fit two new cover screws", "screw * in"),
+    ("", "Replace two cover screws", "fit *"),
+  )
+
+  link = each(" and", ", then", ".", ", count them and", ". Inspect them.")
+  expect outcome("{step}{link} {again.replace("*", "them")}.", before) == outcome(step, before)
+}
+
+test "another piece of the same part does move" {
+  again = each("the other one", "a bearing", "one of them")
+  expect outcome("Remove a bearing, then remove {again}.", gear_off)
+    == "remove 1 bearing, remove 1 bearing"
+}
+
+test "“them” isn't just the last of two parts that came off" {
+  procedure = "{opened}Remove the circlip, then the output gear, and discard them.\n"
+  expect not draft.write(gearbox(), procedure).text.contains("Discard the old circlip")
+  expect outcome("Remove the key, then a bearing, and discard them.", gear_off)
+    == "remove 1 key, remove 1 bearing, discard 1 key, discard 1 bearing"
+}
+
+test "“them” is every part of a list, however they're linked, and “it” is the last" {
+  removal = each(
+    "Remove the key, then a bearing",
+    "Remove the key, followed by a bearing",
+    "Remove the key as well as a bearing",
+    "Pull the key out and a bearing off",
+  )
+
+  verb = each("discard", "refit", "replace")
+  for (pronoun, named) in [("them", "the key and a bearing"), ("it", "a bearing")] {
+    step = "{removal}, and {verb} {pronoun}."
+    moved = outcome(step, gear_off).split_text(", ").list().sorted().join(", ")
+    meant = outcome("{removal}. {verb} {named}.", gear_off)
+    expect (step, moved) == (step, meant.split_text(", ").list().sorted().join(", "))
+  }
+}
+
+test "a verb with no object means just the last part of such a list" {
+  removal = "Remove the cover screws, then the cover"
+  step = each("discard", "replace with a new cover")
+  expect not outcome("{removal}, and {step}.").contains("discard 4 cover screw")
+  expect outcome("{removal}, clean them and refit.").ends_with("refit 1 cover, refit 4 cover screw")
+}
+
+test "“them” is just the last part of such a list, if that has several pieces" {
+  expect outcome("Remove the key, then the bearings, and discard them.", gear_off)
+    == "remove 1 key, remove 2 bearing, discard 2 bearing"
 }

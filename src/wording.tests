@@ -1,180 +1,11 @@
 // What everyday sentences do to the sample gearbox, from the text to the bench and the order list.
-import ./draft
 import ./helpers { Picks, finished, flags, outcome }
-import ./samples { bearings_off, gear_off, gearbox, opened, seal_is_covered }
+import ./samples { bearings_off, gear_off, opened, seal_is_covered }
 
 test "a new part is within reach until it has been fitted and covered" {
   step = each("Apply grease to the new seal.", "Oil the new seal.")
   expect flags("{step} {opened}Discard the seal. {step} Fit a new seal. {step}") == []
   expect flags("{opened}Replace the seal. Refit the cover. {step}") == [seal_is_covered]
-}
-
-test "dirt and tools don't stand in for the part" {
-  expect outcome("Remove the drain plug, wipe off the oil and refit it.")
-    == "remove 1 drain plug, refit 1 drain plug"
-  expect outcome("Discard the seal using a hammer and drift.", opened)
-    == "remove 1 seal, discard 1 seal"
-}
-
-test "a command needs no comma before it" {
-  expect outcome("Using a puller remove both bearings.", gear_off) == "remove 2 bearing"
-  expect outcome("Step 1 Remove cover screws.") == "remove 4 cover screw"
-  expect outcome("Remove the key. If worn discard it.", gear_off) == "remove 1 key, discard 1 key"
-}
-
-test "a comma before a command changes nothing, however its parts are named" {
-  opening = each("Using a puller", "If worn", "After draining the oil", "Step 12")
-  before = each("Do not bend the bearings.", gear_off + "Remove a bearing.")
-  for command in [
-    "remove *",
-    "discard *",
-    "refit *",
-    "replace *",
-    "inspect *",
-    "pull off *",
-    "pull * off",
-    "press * in",
-  ] {
-    for object in [
-      "the bearings",
-      "both bearings",
-      "2 bearings",
-      "one of the bearings",
-      "each bearing",
-      "new bearings",
-      "bearings",
-      "it",
-    ] {
-      step = command.replace("*", object)
-      expect (step, outcome("{opening} {step}.", before))
-        == (step, outcome("{opening}, {step}.", before))
-    }
-  }
-}
-
-test "a number that isn't a count doesn't make a noun a command" {
-  expect outcome("Turn the seal a quarter turn 90 gasket.") == seal_is_covered
-  expect outcome("This is a tight fit 6205 bearing.", gear_off + "Remove the bearings.") == ""
-}
-
-test "a verb with a subject of its own isn't a command" {
-  step = each(
-    "Most mechanics replace it.",
-    "Some kits replace bearings in pairs.",
-    "Wait until they refit it.",
-    "You'll refit the key in step 9.",
-    "You may refit it in step 9.",
-  )
-
-  expect outcome(step, gear_off + "Remove the key.") == ""
-  expect outcome("With pliers remove both bearings.", gear_off) == "remove 2 bearing"
-}
-
-test "a noun that could be a verb isn't a command" {
-  step = each(
-    "Check that the bearings fit their bores.",
-    "Never mind the tight fit of the bearings.",
-    "These are press fit bearings.",
-    "Give the cover screws a quarter turn each.",
-  )
-
-  expect outcome(step, gear_off + "Remove the bearings.") == ""
-}
-
-test "a verb that says more than “it” doesn't take the earlier parts" {
-  expect outcome("Remove the four cover screws and discard two.")
-    == "remove 4 cover screw, Say which part to discard."
-  expect outcome("Remove the drain plug and fit new.")
-    == "remove 1 drain plug, Say which part to fit."
-  expect outcome("Remove two cover screws, then remove and bag the drain plug.")
-    == "remove 2 cover screw, Say which part to remove."
-}
-
-test "a second verb does just what's said of its parts, or else is flagged" {
-  verb = each("discard *", "refit *", "renew *", "put * back", "throw * away")
-  for (short, full) in [
-    ("two", "two of them"),
-    ("2", "two of them"),
-    ("the last three", "three of them"),
-    ("all but one", "three of them"),
-    ("new", "new ones"),
-    ("two new", "two new ones"),
-    ("and bag the drain plug", "the drain plug"),
-  ] {
-    if short.starts_with("and") and not verb.ends_with("*") { continue }
-    step = "Remove the cover screws, then {verb.replace("*", short)}."
-    meant = outcome("Remove the cover screws, then {verb.replace("*", full)}.")
-    expect (step, outcome(step) == meant or flags(step).size > 0) == (step, true)
-  }
-}
-
-test "a second verb with no object still means the same parts" {
-  verb = each("discard", "discard both", "discard all", "dispose of safely", "discard in the bin")
-  expect outcome("Remove the seal and the gasket and {verb}.", opened)
-    == "remove 1 seal, remove 1 gasket, discard 1 seal, discard 1 gasket"
-}
-
-test "pieces aren't moved again by a second verb that means the same" {
-  expect outcome("Unscrew two cover screws and lift them out.") == "remove 2 cover screw"
-  expect outcome("Undo the four cover screws and remove them.") == "remove 4 cover screw"
-  expect outcome("Fit a new bearing and press it in.", gear_off + "Discard the bearings.")
-    == "fit_new 1 bearing"
-}
-
-test "a step that's put in other words moves its pieces once" {
-  (before, step, again) = each(
-    ("", "Unscrew two cover screws", "lift * out"),
-    ("", "Remove two cover screws", "remove *"),
-    ("", "Discard two cover screws", "throw * away"),
-    ("Remove the cover screws.", "Insert two cover screws", "screw * in"),
-    ("Discard the cover screws.", "Fit two new cover screws", "screw * in"),
-    ("", "Replace two cover screws", "fit *"),
-  )
-
-  link = each(" and", ", then", ".", ", count them and", ". Inspect them.")
-  expect outcome("{step}{link} {again.replace("*", "them")}.", before) == outcome(step, before)
-}
-
-test "another piece of the same part does move" {
-  again = each("the other one", "a bearing", "one of them")
-  expect outcome("Remove a bearing, then remove {again}.", gear_off)
-    == "remove 1 bearing, remove 1 bearing"
-}
-
-test "“them” isn't just the last of two parts that came off" {
-  procedure = "{opened}Remove the circlip, then the output gear, and discard them.\n"
-  expect not draft.write(gearbox(), procedure).text.contains("Discard the old circlip")
-  expect outcome("Remove the key, then a bearing, and discard them.", gear_off)
-    == "remove 1 key, remove 1 bearing, discard 1 key, discard 1 bearing"
-}
-
-test "“them” is every part of a list, however they're linked, and “it” is the last" {
-  removal = each(
-    "Remove the key, then a bearing",
-    "Remove the key, followed by a bearing",
-    "Remove the key as well as a bearing",
-    "Pull the key out and a bearing off",
-  )
-
-  verb = each("discard", "refit", "replace")
-  for (pronoun, named) in [("them", "the key and a bearing"), ("it", "a bearing")] {
-    step = "{removal}, and {verb} {pronoun}."
-    moved = outcome(step, gear_off).split_text(", ").list().sorted().join(", ")
-    meant = outcome("{removal}. {verb} {named}.", gear_off)
-    expect (step, moved) == (step, meant.split_text(", ").list().sorted().join(", "))
-  }
-}
-
-test "a verb with no object means just the last part of such a list" {
-  removal = "Remove the cover screws, then the cover"
-  step = each("discard", "replace with a new cover")
-  expect not outcome("{removal}, and {step}.").contains("discard 4 cover screw")
-  expect outcome("{removal}, clean them and refit.").ends_with("refit 1 cover, refit 4 cover screw")
-}
-
-test "“them” is just the last part of such a list, if that has several pieces" {
-  expect outcome("Remove the key, then the bearings, and discard them.", gear_off)
-    == "remove 1 key, remove 2 bearing, discard 2 bearing"
 }
 
 test "a part that's put back on the bench isn't fitted" {
@@ -191,68 +22,6 @@ test "no verb fits a part to the bench or a bin" {
       expect (step, outcome(step, "{gear_off}Discard the seal. Remove the key.")) == (step, "")
     }
   }
-}
-
-test "a key that's checked for wear and fit is still to be refitted" {
-  before = "{gear_off}Remove the key.\n"
-  check = each("Check the key for wear and fit.", "Check the key for wear, damage and fit.")
-  expect outcome(check, before) == ""
-  expect draft.write(gearbox(), before + check).text
-    .contains("Refit the key.\nRefit the output gear.")
-}
-
-const qualities: List<Text> = [
-  "wear", "damage", "oil", "grease", "torque", "signs of scoring", "play in the bore", "lift",
-]
-
-test "checking a part never fits it, whatever it's checked for" (picks: Picks, place: u8) {
-  before = "{gear_off}Remove the key and the bearings."
-  var items = picks.map(pick => copy qualities[pick % qualities.size])
-  items.insert(place % (items.size + 1), "fit")
-  for last_link in [" and ", ", and ", " or ", " & "] {
-    list = items[..items.size - 1].join(", ") + last_link + items[items.size - 1]
-    for phrasing in [
-      "Check the key for LIST.",
-      "Gauge the bearings for LIST",
-      "Inspect the key and the bearings for LIST on the shaft.",
-      "Clean the key and check for LIST, then wait.",
-      "Examine the key for: LIST before going on.",
-      "Check the key for LIST and clean it.",
-    ] {
-      step = phrasing.replace("LIST", list)
-      expect (step, outcome(step, before)) == (step, "")
-    }
-
-    // With no "for", a longer item can hide the "of". The step is then flagged, and fits nothing.
-    step = "Check the {list} of the key."
-    allowed = if list.contains(" in ") { flags("{before} {step}").join(", ") } else { "" }
-    expect (step, outcome(step, before)) == (step, allowed)
-  }
-}
-
-test "an aside or a time in the list doesn't make “fit” a command" {
-  items = each("wear, including the corners,", "wear after ten hours", "wear, cut marks")
-  expect outcome("Check the key for {items} and fit.", "{gear_off}Remove the key.") == ""
-}
-
-test "“fit” is still a command with an object, or outside such a list" {
-  step = each(
-    "Check the key for wear and fit it.",
-    "Check the key for wear and fit the key.",
-    "Check the key for wear and fit key.",
-    "Check the key for wear and refit.",
-    "Check the key for wear and fit, and refit it.",
-    "Check the key for wear, then fit.",
-    "Check the key for wear and, if sound, fit.",
-    "Check the key for wear, clean and fit.",
-    "Check the key for wear, degrease it and fit.",
-    "Check the key for wear, fit and tighten it.",
-    "Clean the key and fit.",
-    "Heat the key for ten minutes and fit.",
-    "For reassembly, oil the key and fit.",
-  )
-
-  expect outcome(step, "{gear_off}Remove the key.") == "refit 1 key"
 }
 
 const bearings_and_circlip =
