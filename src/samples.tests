@@ -42,6 +42,10 @@ pub const seal_order = "- 1 seal, part number GX-1120"
 pub const circlip_order = "- 1 circlip, part number GX-1210"
 pub const oil_order = "- 1.8 L of oil, part number GX-9000"
 
+// The whole list, with the end of its heading.
+pub const bearings_and_circlip =
+  "order\n\n- 1 circlip, part number GX-1210\n- 2 bearings, part number 6205-C3\n\n"
+
 pub fn gearbox_with_untracked(name: Str) -> Catalog {
   parts.parse("untracked: {name}\n{gearbox_file.utf8_lossy()}")
 }
