@@ -246,3 +246,19 @@ test "a holder that's a listed part is a place on the machine" {
   checked = Review.new(catalog, "Remove the pin. Mount it on {place}.")
   expect (checked.flagged_count(), checked.end.tallies[2].fitted) == (0, fitted)
 }
+
+test "a part that's put back on the bench isn't fitted" {
+  expect outcome("Remove the key, clean it and put it back on the bench.", gear_off)
+    == "remove 1 key"
+}
+
+test "no verb fits a part to the bench or a bin" {
+  (verb, place) =
+    (each("Put", "Slide", "Push"), each("the bench", "a clean workbench", "the parts bin"))
+  for way in ["on", "onto", "into", "back on", "back in", "gently back onto", "down onto"] {
+    for object in ["the key", "a new seal", "the key with a new seal"] {
+      step = "{verb} {object} {way} {place}."
+      expect (step, outcome(step, "{gear_off}Discard the seal. Remove the key.")) == (step, "")
+    }
+  }
+}

@@ -1,22 +1,6 @@
-// What everyday sentences do to the sample gearbox, from the text to the bench and the order list.
+// Steps that say "by removing" or "after removing".
 import ./helpers { outcome }
-import ./samples { gear_off, opened }
-
-test "a part that's put back on the bench isn't fitted" {
-  expect outcome("Remove the key, clean it and put it back on the bench.", gear_off)
-    == "remove 1 key"
-}
-
-test "no verb fits a part to the bench or a bin" {
-  (verb, place) =
-    (each("Put", "Slide", "Push"), each("the bench", "a clean workbench", "the parts bin"))
-  for way in ["on", "onto", "into", "back on", "back in", "gently back onto", "down onto"] {
-    for object in ["the key", "a new seal", "the key with a new seal"] {
-      step = "{verb} {object} {way} {place}."
-      expect (step, outcome(step, "{gear_off}Discard the seal. Remove the key.")) == (step, "")
-    }
-  }
-}
+import ./samples { opened }
 
 const plug_is_on = "If the drain plug comes off, write “remove the drain plug”."
 
