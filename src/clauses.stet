@@ -1,4 +1,5 @@
 // Finds where the commands in a sentence start, and reads their verbs and particles.
+import ./particles { Particle }
 import ./parts { Catalog }
 import ./phrases { Object }
 import ./pouring
@@ -44,7 +45,7 @@ pub fn is_placed_as_command(catalog: Catalog, tokens: [Token], at: Size) -> Bool
 fn is_binning(tokens: [Token], at: Size) -> Bool {
   if tokens[at].key == "drop" { return tokens[at..].any(token => token.key == "bin") }
   key_at(tokens, at - 1) is "and" | "then"
-    and particle_after(tokens, at + 1) == "in the bin"
+    and particles.after(tokens, at + 1) == :in_the_bin
     and tokens[at].is_word
     and phrases.could_be_verb(tokens[at].key)
 }
@@ -63,7 +64,7 @@ fn is_container(catalog: Catalog, tokens: [Token], at: Size) -> Bool {
 // to show that of a word that's a noun too, since "press fit bearings" isn't a command.
 fn has_own_object(catalog: Catalog, tokens: [Token], at: Size) -> Bool {
   word = tokens[at].key
-  is_taken_out = has_particle(tokens, at) and verbs.is_outward(key_at(tokens, at + 1))
+  is_taken_out = has_particle(tokens, at) and particles.is_outward(key_at(tokens, at + 1))
   start = if is_taken_out { at + 2 } else { at + 1 }
   if key_at(tokens, start) is "the" | "a" | "all" { return true }
   if may_have_subject(tokens, at) { return false }
@@ -79,8 +80,7 @@ fn has_own_object(catalog: Catalog, tokens: [Token], at: Size) -> Bool {
   // The number in "a tight fit 6205 bearing" isn't a count.
   is_label = key_at(tokens, name_start - 1).to_int() is some(number) and number != 1
   if not meaning.is_part() or (meaning is :singular(_) and is_label) { return false }
-  name_start > start
-    or verbs.meaning_with_particle(word, key_at(tokens, name_start + size)) is not none
+  name_start > start or verbs.takes_particle(word, key_at(tokens, name_start + size))
 }
 
 // As in "most mechanics replace it", but not "using pliers remove it".
@@ -215,7 +215,7 @@ pub fn is_listed_noun(tokens: [Token], at: Size) -> Bool {
   (word, next) = (key_at(tokens, at), key_at(tokens, at + 1))
   if word is "drift" | "lever" { return next is "," | "." | ";" | "" }
   kinds_of_dirt.has(word)
-    and verbs.is_outward(next)
+    and particles.is_outward(next)
     and tokens[..at].any(token => verbs.is_cleaning(token.key) or token.key is "scrape" | "keep")
 }
 
@@ -269,20 +269,20 @@ pub fn opens_command(catalog: Catalog, tokens: [Token], at: Size) -> Bool {
   names_part = catalog.name_at(tokens[end..]) is some((:singular(_) | :plural(_), _))
   verbs.is_applying(verb.key)
     or phrases.is_determiner(key_at(tokens, end))
-    or commands.any(command => verbs.meaning(command.word, command.particle else "") != :work_on)
+    or commands.any(command => verbs.meaning(command.word, command.particle) != :work_on)
     or (names_part and is_command(catalog, tokens, at) and catalog.name_at(tokens[at..]) is none)
     or not pouring.read(catalog, tokens, at, []).is_empty()
 }
 
 fn has_particle(tokens: [Token], at: Size) -> Bool {
-  verbs.meaning_with_particle(tokens[at].key, key_at(tokens, at + 1)) is not none
+  verbs.takes_particle(tokens[at].key, key_at(tokens, at + 1))
 }
 
 // A verb as it's written, with the particle that came before its object, if any.
-pub data Command { word: Text, particle: Text?, start: Size }
+pub data Command { word: Text, particle: Particle?, start: Size }
 
 // Returns what each verb means, with the word that it was written as.
-pub fn meanings_of(commands: [Command], particle_after_objects: Str) -> List<(Verb, Text)> {
+pub fn meanings_of(commands: [Command], particle_after_objects: Particle?) -> List<(Verb, Text)> {
   var meanings = commands.map(command => {
     (verbs.meaning(command.word, command.particle else particle_after_objects), copy command.word)
   })
@@ -296,71 +296,25 @@ pub fn meanings_of(commands: [Command], particle_after_objects: Str) -> List<(Ve
   meanings
 }
 
-pub fn moves_parts(commands: [Command], particle: Str) -> Bool {
+pub fn moves_parts(commands: [Command], particle: Particle?) -> Bool {
   meanings_of(commands, particle).any(((verb, _)) => verb.moves_parts())
 }
 
-pub fn is_plain_work(commands: [Command], particle: Str) -> Bool {
+pub fn is_plain_work(commands: [Command], particle: Particle?) -> Bool {
   meanings_of(commands, particle).all(((verb, _)) => verb == :work_on)
 }
 
 // The particle in "check the seal is out" goes with the extra words, and not with the verb.
-pub fn particle_for(tokens: [Token], commands: [Command], objects: [Object], end: Size) -> Str {
+pub fn particle_for(
+  tokens: [Token],
+  commands: [Command],
+  objects: [Object],
+  end: Size,
+) -> Particle? {
   has_extra_words =
     objects.last() is some(:longer_name(target, _)) and tokens[end - 1].end > target.end
-  if has_extra_words and commands.any(command => verbs.is_observing(command.word)) { return "" }
-  particle_after(tokens, end)
-}
-
-// Finds the particle that follows an object, as in "lift the cover gently up and off". "Back"
-// with an inward particle is returned as "back in", since "put it back on" isn't "put it on".
-// "In the bin" counts as a particle too, however it's worded.
-pub fn particle_after(tokens: [Token], start: Size) -> Str {
-  first = after_manner(tokens, start)
-  var at = first, is_back = false
-  loop {
-    word = key_at(tokens, at)
-    if word is "in" | "into" and is_scrap_bin(tokens, at + 1) { return "in the bin" }
-    if verbs.is_inward(word) and is_off_machine(tokens, at + 1) { return "" }
-    if phrases.is_in_order_to(tokens, at) {
-      return if is_back { "back" } else { "" }
-    }
-
-    if is_back and verbs.is_inward(word) { return "back in" }
-
-    // "In" and "on" only count if they're first, since "screw them down in turn" fits nothing.
-    if verbs.is_outward(word) or word is "from" | "into" | "onto" { return word }
-    is_back = is_back or word == "back"
-    is_skipped = word is "up" | "down" | "back" | "clean"
-      or (word == "and" and at > start and is_second_particle(tokens, at + 1))
-    if not is_skipped { return key_at(tokens, first) }
-    at = after_manner(tokens, at + 1)
-  }
-}
-
-// Whether this place is "the bin" or "the scrap bin", and not "the parts bin" or "bin 4".
-pub fn is_scrap_bin(tokens: [Token], start: Size) -> Bool {
-  var at = start
-  if key_at(tokens, at) == "the" { at += 1 }
-  if key_at(tokens, at) == "scrap" { at += 1 }
-  if key_at(tokens, at) != "bin" { return false }
-  if tokens[start].key != "the" { return phrases.phrase_end(tokens, at) == at + 1 }
-  key_at(tokens, at + 1) is not "marked" | "labeled" | "labelled" | "of"
-}
-
-// Whether this place is the bench or a bin, where nothing is fitted.
-fn is_off_machine(tokens: [Token], start: Size) -> Bool {
-  if not phrases.is_determiner(key_at(tokens, start)) { return false }
-  end = phrases.phrase_end(tokens, start + 1)
-  tokens[end - 1].key is "bench" | "workbench" | "bin"
-}
-
-// The "clear" in "lift it up and clear" is one, but not that in "and clear the bench".
-fn is_second_particle(tokens: [Token], at: Size) -> Bool {
-  word = key_at(tokens, at)
-  if not verbs.is_freeing(word) { return verbs.is_outward(word) }
-  next = tokens.get(at + 1) else return true
-  not next.is_word or next.key is "of" | "from" | "with"
+  if has_extra_words and commands.any(command => verbs.is_observing(command.word)) { return none }
+  particles.after(tokens, end)
 }
 
 // Skips the words that say how something is done, such as "gently and evenly" or "all the way".
@@ -396,7 +350,7 @@ pub fn read_commands(catalog: Catalog, tokens: [Token], start: Size) -> (List<Co
     // "Switch off and check the plug" and "Guard off, check the plug" say nothing of taking it off.
     ends_list = tokens[next - 1].key == "," and phrases.after_separator(tokens, next + 1) is none
     stands_alone = ends_list or command.word is "switch" | "shut" | "power"
-    if stands_alone and verbs.meaning(command.word, command.particle else "") == :unclear { break }
+    if stands_alone and verbs.meaning(command.word, command.particle) == :unclear { break }
     at = next
   }
 
@@ -415,15 +369,15 @@ pub fn read_command(tokens: [Token], start: Size, word: Str) -> (Command, Size) 
   }
 
   // A verb that moves a part may have a place here, as in "remove it and discard in the bin".
-  is_work = not verbs.meaning(word, "").moves_parts()
-  if is_work and verbs.meaning_with_particle(word, key_at(tokens, at)) is none {
+  is_work = not verbs.meaning(word, none).moves_parts()
+  if is_work and not verbs.takes_particle(word, key_at(tokens, at)) {
     if key_at(tokens, at) is "over" | "back" | "aside" { at += 1 }
   }
 
   next = key_at(tokens, at)
   is_particle = match next {
-    "in" | "into" if is_scrap_bin(tokens, at + 1) => false
-    _ if verbs.meaning_with_particle(word, next) is not none => true
+    "in" | "into" if particles.is_scrap_bin(tokens, at + 1) => false
+    _ if verbs.takes_particle(word, next) => true
     // "Out of the bearings" names a place too, and so does "check for wear and play in them".
     "off" | "out" | "away" => is_work and key_at(tokens, at + 1) != "of"
     // Neither "stand clear of it" nor "apply clear grease" has a particle.
@@ -434,5 +388,5 @@ pub fn read_command(tokens: [Token], start: Size, word: Str) -> (Command, Size) 
   }
 
   if not is_particle { return (Command { word, particle: none, start }, at) }
-  (Command { word, particle: next, start }, at + 1)
+  (Command { word, particle: particles.of(next), start }, at + 1)
 }

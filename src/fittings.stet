@@ -2,9 +2,9 @@
 // part in a holder such as a vice.
 import ./clauses
 import ./joining
+import ./particles
 import ./parts { Catalog }
 import ./phrases
-import ./verbs
 import ./words { Token, key_at }
 
 // Whether a sentence has any of the words that this module looks for. Most don't, and that saves
@@ -107,7 +107,7 @@ pub fn is_in_holder(catalog: Catalog, tokens: [Token], start: Size) -> Bool? {
 }
 
 fn is_preposition(word: Str) -> Bool {
-  verbs.is_inward(word) or word is "to" | "upon" | "inside" | "over" | "through" | "against"
+  particles.is_inward(word) or word is "to" | "upon" | "inside" | "over" | "through" | "against"
 }
 
 // Steps past a link, or past all of the aside in "mount it, if need be, in a vice".

@@ -1,6 +1,7 @@
 // Reads what follows a command's objects, for more parts that the command is about: those joined by
 // "with" or "using", and those that share its verb, as in "remove the cover, then the gasket".
 import ./clauses { Command }
+import ./particles { Particle }
 import ./parts { Catalog }
 import ./phrases { Object, Target }
 import ./verbs { Verb }
@@ -35,7 +36,7 @@ pub data Group {
   unlisted: List<Text> = [],
   // Parts that the verbs may or may not be about, as in "from its bore and the gasket".
   doubtful: List<Target> = [],
-  particle: Text,
+  particle: Particle?,
   end: Size,
   next: Size? = none,
 }
@@ -55,7 +56,7 @@ pub fn Group.read_on(edit self, catalog: Catalog, tokens: [Token], commands: [Co
     var (listed, end) = phrases.read_objects(catalog, tokens, joiner.end, recent)
     if joiner.is_using {
       listed = new_parts(listed)
-      is_fitting = fits(commands, @particle) or fits(commands, clauses.particle_after(tokens, end))
+      is_fitting = fits(commands, @particle) or fits(commands, particles.after(tokens, end))
       if listed.is_empty() or not is_fitting {
         at += 1
         continue
@@ -79,7 +80,7 @@ pub fn Group.read_on(edit self, catalog: Catalog, tokens: [Token], commands: [Co
     // The verb's particle may come last, as in "take the plug with its washer out".
     particle = clauses.particle_for(tokens, commands, listed, end)
     can_be_the_verbs = not is_description
-      or (is_own and verbs.is_outward(particle))
+      or (is_own and particles.leads_off(particle))
       or (leads_to_place(tokens, end) and clauses.moves_parts(commands, particle))
     gives_particle = can_be_the_verbs
       and clauses.is_plain_work(commands, @particle)
@@ -111,7 +112,7 @@ fn new_parts(listed: [Object]) -> List<Object> {
   found
 }
 
-fn fits(commands: [Command], particle: Str) -> Bool {
+fn fits(commands: [Command], particle: Particle?) -> Bool {
   clauses.meanings_of(commands, particle).any(((verb, _)) => verb is :fit | :renew)
 }
 
@@ -166,7 +167,7 @@ fn ends_with_name(tokens: [Token], target: Target) -> Bool {
 // in the bin, and the key in a tray".
 pub fn Group.puts_elsewhere(self, tokens: [Token], end: Size) -> Bool {
   at = clauses.after_manner(tokens, end)
-  @particle == "in the bin" and tokens.get(at)?.is_word == true and leads_to_place(tokens, at)
+  @particle == :in_the_bin and tokens.get(at)?.is_word == true and leads_to_place(tokens, at)
 }
 
 // Whether some of the pieces are then taken back, as in "the screws but one". Only after a stated
@@ -208,7 +209,7 @@ pub fn Group.leads_to_bin(self, catalog: Catalog, tokens: [Token]) -> Bool {
   for at in @end..tokens.size {
     word = tokens[at].key
     is_way = word is "in" | "into" or (word == "to" and tokens[at - 1].key is not "next" | "close")
-    if is_way and clauses.is_scrap_bin(tokens, at + 1) { return true }
+    if is_way and particles.is_scrap_bin(tokens, at + 1) { return true }
     is_aside = key_at(tokens, at + 1) is "if" | "in" | "into"
     if word == "," and not is_aside { break }
     if word is ";" | "and" | "or" | "then" | "but" | "without" or phrases.is_negation(word) {
@@ -296,7 +297,7 @@ fn describes(tokens: [Token], list_end: Size, is_own: Bool) -> Bool {
 fn leads_to_place(tokens: [Token], start: Size) -> Bool {
   at = clauses.after_manner(tokens, start)
   is_degree = key_at(tokens, start) is "completely" | "entirely" | "fully" | "partly"
-  if is_degree and verbs.is_outward(key_at(tokens, at)) { return false }
+  if is_degree and particles.is_outward(key_at(tokens, at)) { return false }
   phrases.is_determiner(key_at(tokens, at + 1)) and key_at(tokens, at + 3) != "way"
 }
 
@@ -336,9 +337,9 @@ fn Group.read_rest_of_list(edit self, catalog: Catalog, tokens: [Token], clause_
   (objects, end) = phrases.read_objects(catalog, tokens, start, [])
   if phrases.is_about_part(objects) {
     after = key_at(tokens, clauses.after_manner(tokens, end))
-    is_moved = verbs.is_outward(after)
+    is_moved = particles.is_outward(after)
       or (after is "from" | "to" | "into" | "onto" and leads_to_place(tokens, end))
-      or Group { objects, particle: "", end }.leads_to_bin(catalog, tokens)
+      or Group { objects, particle: none, end }.leads_to_bin(catalog, tokens)
     is_item = is_listing and (phrases.has_part(objects) or after is "." | "")
     if is_sequence or is_moved or is_item { @next = start }
     return

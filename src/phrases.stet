@@ -1,6 +1,7 @@
 // Reads a phrase that names parts, such as "the four cover screws and the old seal".
 import ./ages { Pick }
 import ./clauses
+import ./particles
 import ./parts { Catalog, Count }
 import ./verbs { Verb }
 import ./words { Token }
@@ -152,7 +153,7 @@ const linking_words: Set<Text> = Set.of([
 fn is_trailing(word: Str) -> Bool {
   word is "up" | "down" | "straight" | "well" | "clean" | "dry"
     or word is "complete" | "still" | "attached" | "fitted" | "removed"
-    or verbs.is_freeing(word)
+    or particles.is_freeing(word)
 }
 
 // A part only moves if the phrase ends with its name. So "the cover plate" never moves the cover.
@@ -167,7 +168,7 @@ pub fn is_phrase_end(tokens: [Token], at: Size) -> Bool {
     or is_adverb(token.key)
     or is_negation(token.key)
     or (next > at and token.key is "the" | "its")
-    or (next > at and token.key == "of" and verbs.is_freeing(tokens[next - 1].key))
+    or (next > at and token.key == "of" and particles.is_freeing(tokens[next - 1].key))
 }
 
 pub fn is_at_reassembly(tokens: [Token], at: Size) -> Bool {
@@ -406,7 +407,7 @@ fn read_longer_name(
 
   var end = start + size
   while not is_phrase_end(tokens, end) {
-    if verbs.is_freeing(tokens[end].key) or clauses.runs_on(catalog, tokens, end) { break }
+    if particles.is_freeing(tokens[end].key) or clauses.runs_on(catalog, tokens, end) { break }
     end += 1
   }
 

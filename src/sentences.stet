@@ -1,6 +1,7 @@
 // Splits a procedure into sentences, and finds what each one tells the mechanic to do.
 import unicode
 import ./fittings
+import ./particles
 import ./parts { Catalog }
 import ./phrases { Object, Target }
 import ./pouring { Pouring }
@@ -292,7 +293,7 @@ fn Reader.read_clause(edit self, catalog: Catalog, tokens: [Token], start: Size)
   if objects.is_empty() {
     end = phrases.after_modifiers(catalog, tokens, verbs_end)
     if key_at(tokens, end) is "it" | "them" { end += 1 }
-    is_work = not clauses.moves_parts(commands, clauses.particle_after(tokens, end))
+    is_work = not clauses.moves_parts(commands, particles.after(tokens, end))
     if @has_object and (is_work or leaves_out_object(tokens, verbs_end, end)) {
       @find_mentions(catalog, tokens)
       objects = @with_referents(tokens, start, meant => meant.filter(each => not each.is_earlier()))
@@ -301,7 +302,7 @@ fn Reader.read_clause(edit self, catalog: Catalog, tokens: [Token], start: Size)
 
   // In "remove the cover, wipe off the oil and refit it", "it" is still the cover.
   is_aside = not phrases.has_part(objects)
-    and not clauses.moves_parts(commands, clauses.particle_after(tokens, end))
+    and not clauses.moves_parts(commands, particles.after(tokens, end))
     and key_at(tokens, start + 1) is "off" | "out" | "away" | "up" | "down" | "over" | "in" | "on"
   if not is_aside {
     if has_own_objects { @recent_at = verbs_end }
@@ -418,7 +419,7 @@ fn Reader.act_on(
     (more, more_end) = phrases.read_objects(catalog, tokens, start, [])
     own = clauses.particle_for(tokens, commands, more, more_end)
     is_shared = clauses.is_plain_work(commands, own) and not group.puts_elsewhere(tokens, more_end)
-    particle = if is_shared { group.particle[..] } else { own }
+    particle = if is_shared { group.particle } else { own }
     group = Group { objects: more, particle, end: more_end }
   }
 }
@@ -467,7 +468,7 @@ fn Reader.read_participle(edit self, catalog: Catalog, tokens: [Token], at: Size
   previous = key_at(tokens, at - 1)
   is_run_on = stem == "discard"
     and @has_object
-    and (phrases.could_be_verb(previous) or verbs.is_outward(previous))
+    and (phrases.could_be_verb(previous) or particles.is_outward(previous))
   if not clauses.starts_clause(tokens, at) and previous != "while" and not is_run_on { return }
   if stem != "dispose" and clauses.opens_statement(catalog, tokens, at) { return }
 
@@ -477,7 +478,7 @@ fn Reader.read_participle(edit self, catalog: Catalog, tokens: [Token], at: Size
 
   (command, verb_end) = clauses.read_command(tokens, at, stem)
   (objects, end) = @read_objects(catalog, tokens, at, verb_end)
-  verb = verbs.meaning(stem, command.particle else clauses.particle_after(tokens, end))
+  verb = verbs.meaning(stem, command.particle else particles.after(tokens, end))
   if verb.takes_away() { @doubt(verb, objects) }
 }
 
@@ -514,7 +515,7 @@ fn Reader.read_other_verb(edit self, catalog: Catalog, tokens: [Token], at: Size
   if word == "including" and at == 0 { return at + 1 }
 
   // In "put it gently back in the cover", this is a particle.
-  if word == "back" and verbs.is_inward(key_at(tokens, at + 1)) { return at + 1 }
+  if word == "back" and particles.is_inward(key_at(tokens, at + 1)) { return at + 1 }
 
   // "Without bending or scratching the seal" is a warning.
   if word.ends_with("ing") and tokens[..at].any(token => token.key is "without" | "avoid") {
@@ -523,7 +524,7 @@ fn Reader.read_other_verb(edit self, catalog: Catalog, tokens: [Token], at: Size
 
   // Only "off" or "out" shows that a word before a list of verbs is one of them.
   (commands, verbs_end) = clauses.read_commands(catalog, tokens, at)
-  is_outward = verbs.is_outward(commands[0].particle else "")
+  is_outward = particles.leads_off(commands[0].particle)
   if commands.size > 1 and (not is_outward or catalog.name_at(tokens[at..]) is not none) {
     return at + 1
   }
@@ -537,18 +538,18 @@ fn Reader.read_other_verb(edit self, catalog: Catalog, tokens: [Token], at: Size
   if not is_exact and not works_on_longer_name(catalog, tokens, at, objects, end) { return at + 1 }
 
   // "Use a torch to heat the bearing" is an order, but "remove the cover to reach it" isn't.
-  particle = clauses.particle_after(tokens, end)
+  particle = particles.after(tokens, end)
   is_order = clauses.starts_clause(tokens, at)
     or is_outward
-    or (verbs.is_outward(particle) and word is not "prevent" | "stop")
+    or (particles.leads_off(particle) and word is not "prevent" | "stop")
     or tokens[..at].any(token => token.key == "use")
   if not is_order { return at + 1 }
 
   // With nothing but a name after it, the word may be an adjective, as in "spare bearing".
   may_be_adjective = catalog.name_at(tokens[at + 1..]) is not none
     and not verbs.is_applying(word)
-    and not verbs.is_outward(particle)
-    and particle is not "up" | "down" | "over"
+    and not particles.leads_off(particle)
+    and particle != :aimless
   if verbs.intended_by(word) is some(intended) {
     @instructions.push(:misspelled(intended))
   } else if not is_exact and @has_object {

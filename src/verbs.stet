@@ -1,4 +1,5 @@
 // The verbs that the editor understands.
+import ./particles { Particle }
 
 // `renew` swaps pieces for new ones. `work_on` moves nothing, but has to reach the part.
 // `unclear` is work that may or may not take the part off, as in "ease out".
@@ -17,10 +18,10 @@ pub table repeats(verb: Verb, earlier: Verb) -> Bool {
 }
 
 // No list has every verb. Whatever "Heat the bearing" means, the bearing has to be within reach.
-pub fn meaning(word: Str, particle: Str) -> Verb {
+pub fn meaning(word: Str, particle: Particle?) -> Verb {
   if meaning_with_particle(word, particle) is some(verb) { return verb }
   plain = plain_meaning(word) else :work_on
-  is_unclear = plain == :work_on and is_outward(particle) and not is_cleaning(word)
+  is_unclear = plain == :work_on and particles.leads_off(particle) and not is_cleaning(word)
   if is_unclear { :unclear } else { plain }
 }
 
@@ -29,15 +30,6 @@ pub fn is_cleaning(word: Str) -> Bool { word is "wipe" | "clean" | "wash" | "blo
 pub fn is_observing(word: Str) -> Bool {
   word is "check" | "inspect" | "examine" | "measure" | "test" | "ensure" | "verify" | "confirm"
 }
-
-pub fn is_outward(particle: Str) -> Bool {
-  particle is "off" | "out" | "away" or is_freeing(particle)
-}
-
-pub fn is_inward(particle: Str) -> Bool { particle is "in" | "into" | "on" | "onto" }
-
-// These leave it unclear whether a part comes off, even after a verb such as "pull".
-pub fn is_freeing(particle: Str) -> Bool { particle is "free" | "clear" }
 
 // What a verb means by itself. Many mean something else with a particle, as in "lift off".
 pub fn plain_meaning(word: Str) -> Verb? {
@@ -95,17 +87,22 @@ fn is_push(word: Str) -> Bool {
 // These name what they work on after "to".
 pub fn is_applying(word: Str) -> Bool { word is "apply" | "reapply" }
 
+// Whether the word after a verb gives it a meaning of its own, as in "lift off".
+pub fn takes_particle(word: Str, next: Str) -> Bool {
+  meaning_with_particle(word, particles.of(next)) is not none
+}
+
 // "Put the cover on the bench" doesn't fit it, so "put" needs "back".
-pub fn meaning_with_particle(word: Str, particle: Str) -> Verb? {
-  match particle {
-    "off" | "out" | "away" if word == "throw" => :discard
-    "off" | "out" | "away" if is_pull(word) or is_push(word) or word == "take" => :remove
-    "in the bin" if word is "throw" | "put" | "drop" => :discard
-    "from" if is_pull(word) or is_push(word) => :remove
-    "in" | "into" | "onto" if is_push(word) => :fit
-    "on" if word is "slide" | "screw" => :fit
-    "back" if word == "put" => :fit
-    "back in" if is_push(word) or word == "put" => :fit
+fn meaning_with_particle(word: Str, particle: Particle?) -> Verb? {
+  match try particle {
+    :outward if word == "throw" => :discard
+    :outward if is_pull(word) or is_push(word) or word == "take" => :remove
+    :in_the_bin if word is "throw" | "put" | "drop" => :discard
+    :from if is_pull(word) or is_push(word) => :remove
+    :inward if is_push(word) => :fit
+    :on if word is "slide" | "screw" => :fit
+    :back if word == "put" => :fit
+    :back_inward if is_push(word) or word == "put" => :fit
     else => none
   }
 }
