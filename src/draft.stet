@@ -1,10 +1,10 @@
 // Writes the planned reassembly as sentences, and finds where they go in the procedure.
+import ./line_kinds
 import ./machine { Event, Move }
 import ./parts { Catalog, Part }
 import ./phrases
 import ./reassembly
 import ./review { Review }
-import ./sentences
 
 const heading = "Reassembly"
 
@@ -52,10 +52,10 @@ fn find_section(procedure: Str) -> (Size, Size)? {
   var section: (Size, Size)? = none, section_level: Size = 0, line_start: Size = 0
   for line in procedure.split('\n') {
     next_start = min(line_start + line.size + 1, procedure.size)
-    if sentences.line_kind(line) == :heading {
-      level = sentences.heading_level(line)
+    if line_kinds.of(line) == :heading {
+      level = line_kinds.heading_level(line)
       if edit section is some(open) and level <= section_level { open.1 = min(open.1, line_start) }
-      if sentences.heading_title(line).equals_no_case_ascii(heading) {
+      if line_kinds.heading_title(line).equals_no_case_ascii(heading) {
         section = (next_start, procedure.size)
         section_level = level
       }

@@ -1,8 +1,8 @@
 // The finished instructions, in Markdown: what to order, and then the numbered steps.
+import ./line_kinds
 import ./machine { Machine }
 import ./parts { Catalog }
 import ./review { Review, fills_in, new_pieces_in }
-import ./sentences
 
 // Why the procedure isn't finished.
 pub type Unfinished = flagged(offset: Size) | loose_end(Text)
@@ -112,20 +112,20 @@ fn order_line(item: Str, number: Str) -> Text {
 
 // Each line is one step, and the numbers run on from one section to the next.
 fn numbered_steps(procedure: Str) -> Text {
-  var text = "", step_count = 0, previous = sentences.LineKind.blank
+  var text = "", step_count = 0, previous = line_kinds.LineKind.blank
   for line in procedure.split('\n') {
-    kind = sentences.line_kind(line)
+    kind = line_kinds.of(line)
     if kind == :blank { continue }
     if previous == :blank and kind != :heading { text.add("\n## Procedure\n") }
     if not (kind == :step and previous == :step) { text.add("\n") }
     if kind == :heading {
-      level = sentences.heading_level(line) + 1
-      text.add("{"#".repeat(level)} {sentences.heading_title(line)}\n")
+      level = line_kinds.heading_level(line) + 1
+      text.add("{"#".repeat(level)} {line_kinds.heading_title(line)}\n")
     } else if kind == :remark {
-      text.add("> {sentences.without_marker(line).trim()}\n")
+      text.add("> {line_kinds.without_marker(line).trim()}\n")
     } else {
       step_count += 1
-      text.add("{step_count}. {sentences.without_marker(line).trim()}\n")
+      text.add("{step_count}. {line_kinds.without_marker(line).trim()}\n")
     }
 
     previous = kind

@@ -1,6 +1,8 @@
 // Splits a procedure into sentences, and finds what each one tells the mechanic to do.
-import unicode
+import ./clauses { Command }
 import ./fittings
+import ./joining { Group }
+import ./line_kinds
 import ./particles
 import ./parts { Catalog }
 import ./phrases { Object, Target }
@@ -8,10 +10,9 @@ import ./pouring { Pouring }
 import ./prohibitions
 import ./pronouns { Mention }
 import ./reminders
+import ./respelling
 import ./verbs { Verb }
 import ./words { Token, key_at }
-import ./clauses { Command }
-import ./joining { Group }
 
 // All but the first four are steps that would move something, but can't be followed as they're
 // written.
@@ -42,38 +43,12 @@ pub fn Instruction.targets(self) -> List<Target> {
 // sentence's line. A bullet or a step number belongs to the sentence after it.
 pub data Sentence { start: Size, end: Size, line_start: Size, instructions: List<Instruction> }
 
-// Only steps are read. A remark is a line that starts with "Note:", "Caution:" or "Warning:".
-pub type LineKind = blank | heading | remark | step
-
-pub fn line_kind(line: Str) -> LineKind {
-  content = line.trim()
-  if content.is_empty() { return :blank }
-  if content.starts_with("#") { return :heading }
-  (label, rest) = without_marker(content).cut(':')
-  is_remark = ["note", "caution", "warning"].any(name => label.equals_no_case_ascii(name))
-  if is_remark and rest is not none { :remark } else { :step }
-}
-
-// Drops the writer's own bullet or step number, and the spaces before the text.
-pub fn without_marker(line: Str) -> Str {
-  content = line.trim_start()
-  marker = content.words().first() else return content
-  number = marker.strip_suffix(".") else marker.strip_suffix(")")
-  is_number = number is some(digits) and digits.parse_digits(10) is not none
-  is_bullet = marker is "-" | "*" | "+" | "•"
-  if is_number or is_bullet { content[marker.size..].trim_start() } else { content }
-}
-
-pub fn heading_level(line: Str) -> Size { line.trim().skip(0, "#") }
-
-pub fn heading_title(line: Str) -> Str { line.trim().trim_chars("#").trim() }
-
 pub fn read(catalog: Catalog, procedure: Str) -> List<Sentence> {
   var found = List<Sentence>(), recent = List<Object>(), line_start: Size = 0
   var above: Str = "", poured = List<Size>()
   for line in procedure.split('\n') {
     indent = line.size - line.trim_start().size
-    if goes_on_from(above, line) {
+    if line_kinds.goes_on_from(above, line) {
       recent.clear()
       poured.clear()
       found.push(Sentence {
@@ -82,10 +57,10 @@ pub fn read(catalog: Catalog, procedure: Str) -> List<Sentence> {
         line_start,
         instructions: [:broken_line],
       })
-    } else if line_kind(line) == :step {
-      text_start = line.size - without_marker(line).size
+    } else if line_kinds.of(line) == :step {
+      text_start = line.size - line_kinds.without_marker(line).size
       text = words.tokens(line).filter(token => token.start >= text_start)
-      for index, tokens in split_sentences(spell_out_signs(catalog, spell_out_nots(text))) {
+      for index, tokens in split_sentences(respelling.spell_out(catalog, text)) {
         var reader = Reader { recent, poured }
         bare = reminders.strip(catalog, tokens)
         reader.read_sentence(catalog, if bare is some(rest) { rest[..] } else { tokens })
@@ -105,50 +80,6 @@ pub fn read(catalog: Catalog, procedure: Str) -> List<Sentence> {
   }
 
   found
-}
-
-// Whether a line looks like the rest of a sentence that was wrapped by hand. A heading starts with
-// "#" and a step of its own with its marker, so neither starts with a letter.
-fn goes_on_from(above: Str, line: Str) -> Bool {
-  upper = without_marker(above).trim_end()
-  line.trim_start().decode_char(0) is some((first, _))
-    and unicode.is_lower(first)
-    and upper.decode_char(0) is some((first_above, _))
-    and unicode.is_upper(first_above)
-    and upper[upper.size - 1] is not '.' | '!' | '?' | ':'
-}
-
-// Turns "mustn't" into "must not", and so on. Both words have the range of the one that was
-// written.
-fn spell_out_nots(line: [Token]) -> List<Token> {
-  var spelled = List<Token>()
-  for token in line {
-    verb: Str? = match token.key {
-      "can't" | "cannot" => "can"
-      "won't" => "will"
-      else => token.key.strip_suffix("n't")
-    }
-
-    spelled.push(Token { ..token, key: verb else token.key[..] })
-    if verb is not none { spelled.push(Token { ..token, key: "not" }) }
-  }
-
-  spelled
-}
-
-// Turns "&" and "+" into "and" where they stand alone, or come before a part. One that starts a
-// line is a bullet.
-fn spell_out_signs(catalog: Catalog, take line: List<Token>) -> List<Token> {
-  for at in 1..line.size {
-    if line[at].key is not "&" | "+" { continue }
-    next = line.get(at + 1) else break
-    is_alone = line[at - 1].end < line[at].start and line[at].end < next.start
-    if is_alone or next.key is "the" | "its" or catalog.name_at(line[at + 1..]) is not none {
-      line[at] = Token { ..line[at], key: "and", is_word: true }
-    }
-  }
-
-  line
 }
 
 fn split_sentences(line: [Token]) -> List<[Token]> {

@@ -3,8 +3,8 @@
 import extra/term_ui as ui
 import extra/tui { Frame, Style, StyledRange }
 import ./app { App }
+import ./line_kinds
 import ./review { Step }
-import ./sentences
 import ./wrapping { Row }
 
 // The columns on the left, where a flag is marked.
@@ -48,7 +48,7 @@ fn draw_row(edit frame: Frame, app: App, index: Size, row: Row) {
 
 fn line_style(text: Str, row: Row) -> Style {
   line_start = if text[..row.start].find_last('\n') is some(at) { at + 1 } else { 0 }
-  match sentences.line_kind(text[line_start..].cut('\n').0) {
+  match line_kinds.of(text[line_start..].cut('\n').0) {
     :heading => Style { bold: true }
     :remark => Style { color: :yellow }
     :blank | :step => Style {}
