@@ -5,8 +5,28 @@ import ./phrases
 import ./verbs
 import ./words { Token, key_at }
 
-// Returns where the words that are denied end, if the word at `at` denies any.
-pub fn end_of(catalog: Catalog, tokens: [Token], at: Size) -> Size? {
+// The tokens that are denied, from the word that denies them.
+pub data Prohibition { start: Size, end: Size }
+
+// Returns none if the word at `at` denies nothing.
+pub fn read(catalog: Catalog, tokens: [Token], at: Size) -> Prohibition? {
+  Prohibition { start: at, end: try end_of(catalog, tokens, at) }
+}
+
+// A part that's named after "taking care not to" or "… to avoid" is only a bystander.
+pub fn Prohibition.names_bystander(self, tokens: [Token]) -> Bool {
+  key_at(tokens, @start + 1) == "to"
+    or (tokens[@start].key == "avoid"
+      and key_at(tokens, @start - 1) == "to"
+      and not spares_work(tokens, @start))
+}
+
+// What follows "avoid damage by" is to be done.
+pub fn Prohibition.gives_order(self, tokens: [Token]) -> Bool {
+  tokens[@start].key == "avoid" and key_at(tokens, @end) == "by"
+}
+
+fn end_of(catalog: Catalog, tokens: [Token], at: Size) -> Size? {
   is_warning = opens_warning(catalog, tokens, at)
   if not is_warning and not denies_verb(catalog, tokens, at) { return none }
 
@@ -37,7 +57,7 @@ fn end_of_condition(catalog: Catalog, tokens: [Token], opening: Size, limit: Siz
 }
 
 // Whether this "avoid" is in "to avoid having to", and only says what another command is for.
-pub fn spares_work(tokens: [Token], at: Size) -> Bool {
+fn spares_work(tokens: [Token], at: Size) -> Bool {
   at > 0
     and tokens[at].key == "avoid"
     and words.phrase_key(tokens[at - 1..].first_items(4)) == "to avoid having to"

@@ -137,18 +137,14 @@ fn Reader.read_sentence(edit self, catalog: Catalog, tokens: [Token]) {
   var at: Size = 0, has_command = false
   while at < tokens.size {
     @read_participle(catalog, tokens, at)
-    if prohibitions.end_of(catalog, tokens, at) is some(end) {
-      // A part that's named after "taking care not to" or "… to avoid" is only a bystander.
-      is_bystander = key_at(tokens, at + 1) == "to"
-        or (tokens[at].key == "avoid"
-          and key_at(tokens, at - 1) == "to"
-          and not prohibitions.spares_work(tokens, at))
-      if not is_bystander and not @has_object { @notice_parts(catalog, tokens[..end], at) }
-      @poured.clear()
+    if prohibitions.read(catalog, tokens, at) is some(prohibition) {
+      if not @has_object and not prohibition.names_bystander(tokens) {
+        @notice_parts(catalog, tokens[..prohibition.end], at)
+      }
 
-      // What follows "avoid damage by" is to be done.
-      has_command = has_command or (tokens[at].key == "avoid" and key_at(tokens, end) == "by")
-      at = end
+      @poured.clear()
+      has_command = has_command or prohibition.gives_order(tokens)
+      at = prohibition.end
       continue
     }
 
