@@ -8,9 +8,9 @@ import ./parts { Catalog }
 import ./phrases { Object, Target }
 import ./pouring { Pouring }
 import ./prohibitions
-import ./pronouns { Mention }
 import ./reminders
 import ./respelling
+import ./topic { Topic }
 import ./verbs { Verb }
 import ./words { Token, key_at }
 
@@ -44,13 +44,11 @@ pub fn Instruction.targets(self) -> List<Target> {
 pub data Sentence { start: Size, end: Size, line_start: Size, instructions: List<Instruction> }
 
 pub fn read(catalog: Catalog, procedure: Str) -> List<Sentence> {
-  var found = List<Sentence>(), recent = List<Object>(), line_start: Size = 0
-  var above: Str = "", poured = List<Size>()
+  var found = List<Sentence>(), reader = Reader {}, line_start: Size = 0, above: Str = ""
   for line in procedure.split('\n') {
     indent = line.size - line.trim_start().size
     if line_kinds.goes_on_from(above, line) {
-      recent.clear()
-      poured.clear()
+      reader = Reader {}
       found.push(Sentence {
         start: line_start + indent,
         end: line_start + line.trim_end().size,
@@ -61,16 +59,15 @@ pub fn read(catalog: Catalog, procedure: Str) -> List<Sentence> {
       text_start = line.size - line_kinds.without_marker(line).size
       text = words.tokens(line).filter(token => token.start >= text_start)
       for index, tokens in split_sentences(respelling.spell_out(catalog, text)) {
-        var reader = Reader { recent, poured }
         bare = reminders.strip(catalog, tokens)
-        reader.read_sentence(catalog, if bare is some(rest) { rest[..] } else { tokens })
-        recent = if reader.has_object { reader.recent } else { [] }
-        poured = if reader.instructions.any(each => each is :pour(_)) { reader.poured } else { [] }
         found.push(Sentence {
           start: line_start + if index == 0 { indent } else { tokens[0].start },
           end: line_start + tokens[tokens.size - 1].end,
           line_start,
-          instructions: reader.instructions,
+          instructions: reader.read_sentence(
+            catalog,
+            if bare is some(rest) { rest[..] } else { tokens },
+          ),
         })
       }
     }
@@ -95,65 +92,32 @@ fn split_sentences(line: [Token]) -> List<[Token]> {
 }
 
 type Reader {
-  // The last objects that were read. They're never from before the previous sentence.
-  recent: List<Object>,
-  // Where those start, if they're in this sentence.
-  recent_at: Size? = none,
-  // The fluids that have been drained or filled since then.
-  poured: List<Size> = [],
-  // The names in this sentence. They're only looked for if it has a pronoun, or leaves one out.
-  mentions: List<Mention> = [],
+  topic: Topic = Topic.new(),
   // Whether this sentence may have a fitting that's for later, or into a holder.
   has_fitting_cue: Bool = false,
-  has_object: Bool = false,
   instructions: List<Instruction> = [],
 }
 
-fn Reader.find_mentions(edit self, catalog: Catalog, tokens: [Token]) {
-  if @mentions.is_empty() { @mentions = pronouns.mentions_in(catalog, tokens, @recent) }
-}
-
-// Passes on what "it" or "them" would stand for in a command that starts here.
-fn Reader.with_referents<T: Owned>(self, tokens: [Token], at: Size, use: fn([Object]) -> T) -> T {
-  found = pronouns.referents(tokens, at, @mentions, @recent, @recent_at) else return use(@recent)
-  use(found)
-}
-
-// Reads the objects that start at `start`, for the command at `at`.
-fn Reader.read_objects(
-  self,
-  catalog: Catalog,
-  tokens: [Token],
-  at: Size,
-  start: Size,
-) -> (List<Object>, Size) {
-  @with_referents(tokens, at, meant => phrases.read_objects(catalog, tokens, start, meant))
-}
-
-fn Reader.read_sentence(edit self, catalog: Catalog, tokens: [Token]) {
+fn Reader.read_sentence(edit self, catalog: Catalog, tokens: [Token]) -> List<Instruction> {
   may_need_command = tokens.any(token => token.key == "removing")
-  if tokens.any(token => phrases.is_pronoun(token.key)) { @find_mentions(catalog, tokens) }
+  @topic.start_sentence(catalog, tokens)
   @has_fitting_cue = fittings.has_cue(tokens)
   var at: Size = 0, has_command = false
   while at < tokens.size {
     @read_participle(catalog, tokens, at)
     if prohibitions.read(catalog, tokens, at) is some(prohibition) {
-      if not @has_object and not prohibition.names_bystander(tokens) {
-        @notice_parts(catalog, tokens[..prohibition.end], at)
-      }
-
-      @poured.clear()
+      @topic.note_prohibition(catalog, tokens, prohibition)
       has_command = has_command or prohibition.gives_order(tokens)
       at = prohibition.end
       continue
     }
 
-    if not @poured.is_empty() { @recall_poured(catalog, tokens, at) }
+    @topic.recall_poured(catalog, tokens, at)
     has_command = has_command or (may_need_command and clauses.gives_order(catalog, tokens, at))
     @read_fluids(catalog, tokens, at)
     @read_removing(catalog, tokens, at)
     end = @read_parts(catalog, tokens, at)
-    if end > at + 1 { @poured.clear() }
+    if end > at + 1 { @topic.forget_poured() }
     for inner in at + 1..end {
       @read_fluids(catalog, tokens, inner)
       @read_removing(catalog, tokens, inner)
@@ -166,16 +130,8 @@ fn Reader.read_sentence(edit self, catalog: Catalog, tokens: [Token]) {
   if not has_command {
     @instructions.retain(instruction => instruction is not :taken_as_off(_))
   }
-}
 
-// After "remove the plug, drain the oil", "refit it" means the plug, and "refill it" the oil.
-fn Reader.recall_poured(edit self, catalog: Catalog, tokens: [Token], at: Size) {
-  if catalog.name_at(tokens[at..]) is some((meaning, _)) and meaning.is_part() {
-    @poured.clear()
-  } else if pouring.could_refer_to(catalog, tokens, at, @poured.size) {
-    (@recent, @has_object) = (@poured.map(fluid => Object.fluid(fluid, :unstated)), true)
-    @recent_at = at
-  }
+  replace(edit @instructions, [])
 }
 
 // Reads any command about parts that starts here, and returns where to go on from.
@@ -191,29 +147,16 @@ fn Reader.read_parts(edit self, catalog: Catalog, tokens: [Token], at: Size) -> 
 
 fn Reader.read_fluids(edit self, catalog: Catalog, tokens: [Token], at: Size) {
   if verbs.fluid_meaning(tokens[at].key) is none { return }
-  found = @with_referents(tokens, at, meant => pouring.read(catalog, tokens, at, meant))
+  found = @topic.with_referents(tokens, at, meant => pouring.read(catalog, tokens, at, meant))
   for each in found { @instructions.push(:pour(each)) }
-  if not found.is_empty() { @poured = found.map(each => each.fluid) }
-}
-
-// "It" is the seal after "do not reuse the seal", and after "do not use a hook to remove the seal".
-fn Reader.notice_parts(edit self, catalog: Catalog, tokens: [Token], opening: Size) {
-  prohibition = tokens[opening..]
-  for start in [0, prohibition.find_where(token => token.key == "to") else 0] {
-    at = prohibition[start..].find_where(token => phrases.is_determiner(token.key)) else return
-    (objects, _) = phrases.read_objects(catalog, prohibition, start + at, @recent)
-    if phrases.is_about_part(objects) {
-      (@recent, @recent_at) = (objects, opening + start + at)
-      return
-    }
-  }
+  @topic.note_poured(found.map(each => each.fluid))
 }
 
 // Reads verbs and then their objects, as in "remove and discard the seal and the gasket". Returns
 // where that ends.
 fn Reader.read_clause(edit self, catalog: Catalog, tokens: [Token], start: Size) -> Size {
   (commands, verbs_end) = clauses.read_commands(catalog, tokens, start)
-  var (objects, end) = @read_objects(catalog, tokens, start, verbs_end)
+  var (objects, end) = @topic.read_objects(catalog, tokens, start, verbs_end)
   has_own_objects = not objects.is_empty()
 
   // "Remove the seal and discard" leaves out the "it".
@@ -221,9 +164,8 @@ fn Reader.read_clause(edit self, catalog: Catalog, tokens: [Token], start: Size)
     end = phrases.after_modifiers(catalog, tokens, verbs_end)
     if key_at(tokens, end) is "it" | "them" { end += 1 }
     is_work = not clauses.moves_parts(commands, particles.after(tokens, end))
-    if @has_object and (is_work or leaves_out_object(tokens, verbs_end, end)) {
-      @find_mentions(catalog, tokens)
-      objects = @with_referents(tokens, start, meant => meant.filter(each => not each.is_earlier()))
+    if is_work or leaves_out_object(tokens, verbs_end, end) {
+      objects = @topic.left_out(catalog, tokens, start)
     }
   }
 
@@ -232,8 +174,9 @@ fn Reader.read_clause(edit self, catalog: Catalog, tokens: [Token], start: Size)
     and not clauses.moves_parts(commands, particles.after(tokens, end))
     and key_at(tokens, start + 1) is "off" | "out" | "away" | "up" | "down" | "over" | "in" | "on"
   if not is_aside {
-    if has_own_objects { @recent_at = verbs_end }
-    return @act_on(catalog, tokens, commands, objects, end)
+    (meant, after) = @act_on(catalog, tokens, commands, objects, end)
+    @topic.turn_to(meant, if has_own_objects { verbs_end } else { none })
+    return after
   }
 
   if not phrases.is_about_part(objects) { return end }
@@ -263,14 +206,14 @@ fn Reader.act_in_passing(
   objects: [Object],
   end: Size,
 ) -> Size {
-  var aside = Reader { recent: [], has_object: @has_object }
-  aside_end = aside.act_on(catalog, tokens, commands, objects, end)
-  @instructions.append(aside.instructions)
-  aside_end
+  has_fitting_cue = replace(edit @has_fitting_cue, false)
+  (_, after) = @act_on(catalog, tokens, commands, objects, end)
+  @has_fitting_cue = has_fitting_cue
+  after
 }
 
 // Adds the instructions for objects that end at `end`, and for any others that the verbs go on to.
-// Returns where the last of those ends.
+// Returns what "it" or "them" would then stand for, and where the last of those objects ends.
 fn Reader.act_on(
   edit self,
   catalog: Catalog,
@@ -278,10 +221,13 @@ fn Reader.act_on(
   commands: [Command],
   objects: [Object],
   end: Size,
-) -> Size {
+) -> (List<Object>, Size) {
   var group = Group { objects, particle: clauses.particle_for(tokens, commands, objects, end), end }
-  if not objects.is_empty() and not @has_object { group.read_opening(catalog, tokens, commands) }
-  var earlier = List<Object>(), is_after_new = false, is_held = false
+  if not objects.is_empty() and not @topic.has_object() {
+    group.read_opening(catalog, tokens, commands)
+  }
+
+  var meant = List<Object>(), earlier = List<Object>(), is_after_new = false, is_held = false
   loop {
     objects_end = group.end
     if not group.objects.is_empty() { group.read_on(catalog, tokens, commands) }
@@ -327,12 +273,11 @@ fn Reader.act_on(
     if not group.objects.is_empty() {
       // After "the key, then the gear", "it" is the gear, and "them" can only be both.
       is_one_piece = group.objects is [:part(Target { count: some(1), .. })]
-      (@recent, @has_object) =
-        (if is_one_piece { earlier + group.objects } else { group.objects }, true)
+      meant = if is_one_piece { earlier + group.objects } else { group.objects }
 
       // In "remove the new shim and refit it", "it" is on the bench, and isn't another new one.
       if meanings.last_where(((verb, _)) => verb.moves_parts()) is some((:remove | :discard, _)) {
-        for edit object in @recent { object.forget_new() }
+        for edit object in meant { object.forget_new() }
       }
     }
 
@@ -340,8 +285,8 @@ fn Reader.act_on(
       if clauses.moves_parts(commands, group.particle) { @instructions.push(:unknown_part(name)) }
     }
 
-    start = group.next else return group.end
-    earlier = phrases.targets_of(@recent)
+    start = group.next else return (meant, group.end)
+    earlier = phrases.targets_of(meant)
       .map(target => Object.part(Target { ..target, is_joined: true, is_earlier: true }))
     (more, more_end) = phrases.read_objects(catalog, tokens, start, [])
     own = clauses.particle_for(tokens, commands, more, more_end)
@@ -394,7 +339,7 @@ fn Reader.read_participle(edit self, catalog: Catalog, tokens: [Token], at: Size
   stem = verbs.stem_of(tokens[at].key) else return
   previous = key_at(tokens, at - 1)
   is_run_on = stem == "discard"
-    and @has_object
+    and @topic.has_object()
     and (phrases.could_be_verb(previous) or particles.is_outward(previous))
   if not clauses.starts_clause(tokens, at) and previous != "while" and not is_run_on { return }
   if stem != "dispose" and clauses.opens_statement(catalog, tokens, at) { return }
@@ -404,7 +349,7 @@ fn Reader.read_participle(edit self, catalog: Catalog, tokens: [Token], at: Size
   if is_set_aside and (previous != "," or tokens[at..].any(token => token.key == "or")) { return }
 
   (command, verb_end) = clauses.read_command(tokens, at, stem)
-  (objects, end) = @read_objects(catalog, tokens, at, verb_end)
+  (objects, end) = @topic.read_objects(catalog, tokens, at, verb_end)
   verb = verbs.meaning(stem, command.particle else particles.after(tokens, end))
   if verb.takes_away() { @doubt(verb, objects) }
 }
@@ -418,7 +363,7 @@ fn Reader.read_removing(edit self, catalog: Catalog, tokens: [Token], at: Size) 
   verb_at =
     clauses.after_manner(tokens, if key_at(tokens, at + 1) == "first" { at + 2 } else { at + 1 })
   if key_at(tokens, verb_at) != "removing" { return }
-  (objects, _) = @read_objects(catalog, tokens, at, verb_at + 1)
+  (objects, _) = @topic.read_objects(catalog, tokens, at, verb_at + 1)
   for object in objects {
     target = object.target() else continue
 
@@ -456,7 +401,7 @@ fn Reader.read_other_verb(edit self, catalog: Catalog, tokens: [Token], at: Size
     return at + 1
   }
 
-  (objects, end) = @with_referents(tokens, at, meant => {
+  (objects, end) = @topic.with_referents(tokens, at, meant => {
     read_applied_to(catalog, tokens, at, meant)
       else phrases.read_objects(catalog, tokens, verbs_end, meant)
   })
@@ -479,14 +424,15 @@ fn Reader.read_other_verb(edit self, catalog: Catalog, tokens: [Token], at: Size
     and particle != :aimless
   if verbs.intended_by(word) is some(intended) {
     @instructions.push(:misspelled(intended))
-  } else if not is_exact and @has_object {
+  } else if not is_exact and @topic.has_object() {
     return @act_in_passing(catalog, tokens, commands, objects, end)
   } else if not may_be_adjective {
-    @recent_at = verbs_end
-    return @act_on(catalog, tokens, commands, objects, end)
+    (meant, after) = @act_on(catalog, tokens, commands, objects, end)
+    @topic.turn_to(meant, verbs_end)
+    return after
   }
 
-  (@recent, @recent_at, @has_object) = (objects, verbs_end, true)
+  @topic.turn_to(objects, verbs_end)
   end
 }
 
