@@ -281,6 +281,10 @@ fn has_particle(tokens: [Token], at: Size) -> Bool {
 // A verb as it's written, with the particle that came before its object, if any.
 pub data Command { word: Text, particle: Particle?, start: Size }
 
+// Some verbs and their first objects, which end at token `end`. Those have no start if they were
+// left out, as in "remove the seal and discard".
+pub data Clause { commands: List<Command>, objects: List<Object>, objects_start: Size?, end: Size }
+
 // Returns what each verb means, with the word that it was written as.
 pub fn meanings_of(commands: [Command], particle_after_objects: Particle?) -> List<(Verb, Text)> {
   var meanings = commands.map(command => {

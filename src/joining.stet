@@ -1,6 +1,6 @@
 // Reads what follows a command's objects, for more parts that the command is about: those joined by
 // "with" or "using", and those that share its verb, as in "remove the cover, then the gasket".
-import ./clauses { Command }
+import ./clauses { Clause, Command }
 import ./particles { Particle }
 import ./parts { Catalog }
 import ./phrases { Object, Target }
@@ -28,8 +28,7 @@ fn joiner_at(tokens: [Token], at: Size) -> Joiner? {
   }
 }
 
-// All that a command is about, and the particle that goes with its verbs. `next` is where more
-// objects for the same verbs start, if any do.
+// Parts that a clause's verbs act on in one go, and the particle that goes with those verbs.
 pub data Group {
   objects: List<Object>,
   // Names in the list, or joined to it, that aren't in the parts file.
@@ -37,12 +36,61 @@ pub data Group {
   // Parts that the verbs may or may not be about, as in "from its bore and the gasket".
   doubtful: List<Target> = [],
   particle: Particle?,
+  // Where the objects end without the joined ones, and with them.
+  first_end: Size,
   end: Size,
+  // Where more objects for the same verbs start, if any do.
   next: Size? = none,
 }
 
+// Reads all that a clause is about. "Remove the plug with its washer, then the cover" has two
+// groups. Only the first clause of a sentence can have parts joined from before its verb.
+pub fn read_groups(
+  catalog: Catalog,
+  tokens: [Token],
+  clause: Clause,
+  is_first: Bool,
+) -> List<Group> {
+  (commands, end) = (clause.commands[..], clause.end)
+  particle = clauses.particle_for(tokens, commands, clause.objects, end)
+  var group = Group { objects: clause.objects, particle, first_end: end, end }
+  if group.objects.is_empty() { return [group] }
+  if is_first { group.read_opening(catalog, tokens, commands) }
+
+  var groups = List<Group>()
+  loop {
+    group.read_on(catalog, tokens, commands)
+    group.settle_skipped()
+    following = group.read_next(catalog, tokens, commands)
+    groups.push(group)
+    group = following else break
+  }
+
+  note_names_after_new(edit groups)
+  groups
+}
+
+// The seal in "take the cover off, then the seal" shares the cover's particle.
+fn Group.read_next(self, catalog: Catalog, tokens: [Token], commands: [Command]) -> Group? {
+  (objects, end) = phrases.read_objects(catalog, tokens, try @next, [])
+  own = clauses.particle_for(tokens, commands, objects, end)
+  is_shared = clauses.is_plain_work(commands, own) and not @puts_elsewhere(tokens, end)
+  Group { objects, particle: if is_shared { @particle } else { own }, first_end: end, end }
+}
+
+// The key in "new bearings, then key" may be new too.
+fn note_names_after_new(edit groups: [Group]) {
+  var is_after_new = false
+  for edit group in groups {
+    for edit object in group.objects {
+      if is_after_new { object.note_after_new() }
+      is_after_new = is_after_new or object.is_new()
+    }
+  }
+}
+
 // Adds the parts that are joined to these objects, up to the end of the clause.
-pub fn Group.read_on(edit self, catalog: Catalog, tokens: [Token], commands: [Command]) {
+fn Group.read_on(edit self, catalog: Catalog, tokens: [Token], commands: [Command]) {
   var at = @end, has_description = false
   while at < tokens.size and not ends_clause(catalog, tokens, at) {
     joiner = joiner_at(tokens, at) else {
@@ -165,7 +213,7 @@ fn ends_with_name(tokens: [Token], target: Target) -> Bool {
 
 // Whether later objects that end here have a place of their own, as the key does in "put the seal
 // in the bin, and the key in a tray".
-pub fn Group.puts_elsewhere(self, tokens: [Token], end: Size) -> Bool {
+fn Group.puts_elsewhere(self, tokens: [Token], end: Size) -> Bool {
   at = clauses.after_manner(tokens, end)
   @particle == :in_the_bin and tokens.get(at)?.is_word == true and leads_to_place(tokens, at)
 }
@@ -199,14 +247,14 @@ pub fn Group.skips_part(self, verb: Verb) -> Bool {
 }
 
 // A part isn't skipped if the command is about it too, as in "with a new washer, refit it".
-pub fn Group.settle_skipped(edit self) {
+fn Group.settle_skipped(edit self) {
   named = @objects.filter_map(object => object.target()?.part)
   @objects.retain(object => not (object is :skipped(part) and named.has(part)))
 }
 
-// Whether the rest of the clause puts these objects in the bin, whatever its verb.
-pub fn Group.leads_to_bin(self, catalog: Catalog, tokens: [Token]) -> Bool {
-  for at in @end..tokens.size {
+// Whether the rest of the clause puts the objects that end here in the bin, whatever its verb.
+pub fn leads_to_bin(catalog: Catalog, tokens: [Token], end: Size) -> Bool {
+  for at in end..tokens.size {
     word = tokens[at].key
     is_way = word is "in" | "into" or (word == "to" and tokens[at - 1].key is not "next" | "close")
     if is_way and particles.is_scrap_bin(tokens, at + 1) { return true }
@@ -227,7 +275,7 @@ fn names_pieces(tokens: [Token], at: Size) -> Bool {
 }
 
 // Adds the parts of a sentence that starts as "Together with its washer, remove the plug" does.
-pub fn Group.read_opening(edit self, catalog: Catalog, tokens: [Token], commands: [Command]) {
+fn Group.read_opening(edit self, catalog: Catalog, tokens: [Token], commands: [Command]) {
   joiner = joiner_at(tokens, 0) else return
   (listed, end) = phrases.read_objects(catalog, tokens, joiner.end, [])
   if key_at(tokens, end) != "," { return }
@@ -339,7 +387,7 @@ fn Group.read_rest_of_list(edit self, catalog: Catalog, tokens: [Token], clause_
     after = key_at(tokens, clauses.after_manner(tokens, end))
     is_moved = particles.is_outward(after)
       or (after is "from" | "to" | "into" | "onto" and leads_to_place(tokens, end))
-      or Group { objects, particle: none, end }.leads_to_bin(catalog, tokens)
+      or leads_to_bin(catalog, tokens, end)
     is_item = is_listing and (phrases.has_part(objects) or after is "." | "")
     if is_sequence or is_moved or is_item { @next = start }
     return

@@ -3,7 +3,7 @@
 import ./clauses
 import ./parts { Catalog }
 import ./phrases { Object, Target }
-import ./verbs
+import ./verbs { Verb }
 import ./words { Token, key_at }
 
 // What the words before a name make of it. A `topic` is in a condition or a check, which opens at
@@ -219,6 +219,30 @@ pub fn referents(
 
   for mention in rivals { unsure.push_unique(:skipped(mention.part)) }
   unsure
+}
+
+// Returns what a pronoun stands for once a command has acted on `objects`. `earlier` is what it
+// stood for after the same command's other objects, if any came first.
+pub fn after_command(
+  earlier: [Object],
+  take objects: List<Object>,
+  last_move: Verb?,
+) -> List<Object> {
+  var meant = objects
+
+  // After "the key, then the gear", "it" is the gear, and "them" can only be both.
+  if meant is [:part(Target { count: some(1), .. })] {
+    others = phrases.targets_of(earlier)
+      .map(target => Object.part(Target { ..target, is_joined: true, is_earlier: true }))
+    meant = others + meant
+  }
+
+  // In "remove the new shim and refit it", "it" is on the bench, and isn't another new one.
+  if last_move is some(:remove | :discard) {
+    for edit object in meant { object.forget_new() }
+  }
+
+  meant
 }
 
 fn Mention.agrees_with(self, pronoun: Str) -> Bool {

@@ -1,7 +1,7 @@
 // Splits a procedure into sentences, and finds what each one tells the mechanic to do.
-import ./clauses { Command }
+import ./acting
+import ./clauses { Clause }
 import ./fittings
-import ./joining { Group }
 import ./line_kinds
 import ./particles
 import ./parts { Catalog }
@@ -157,7 +157,7 @@ fn Reader.read_fluids(edit self, catalog: Catalog, tokens: [Token], at: Size) {
 fn Reader.read_clause(edit self, catalog: Catalog, tokens: [Token], start: Size) -> Size {
   (commands, verbs_end) = clauses.read_commands(catalog, tokens, start)
   var (objects, end) = @topic.read_objects(catalog, tokens, start, verbs_end)
-  has_own_objects = not objects.is_empty()
+  objects_start: Size? = if objects.is_empty() { none } else { verbs_end }
 
   // "Remove the seal and discard" leaves out the "it".
   if objects.is_empty() {
@@ -173,14 +173,9 @@ fn Reader.read_clause(edit self, catalog: Catalog, tokens: [Token], start: Size)
   is_aside = not phrases.has_part(objects)
     and not clauses.moves_parts(commands, particles.after(tokens, end))
     and key_at(tokens, start + 1) is "off" | "out" | "away" | "up" | "down" | "over" | "in" | "on"
-  if not is_aside {
-    (meant, after) = @act_on(catalog, tokens, commands, objects, end)
-    @topic.turn_to(meant, if has_own_objects { verbs_end } else { none })
-    return after
-  }
-
-  if not phrases.is_about_part(objects) { return end }
-  @act_in_passing(catalog, tokens, commands, objects, end)
+  if is_aside and not phrases.is_about_part(objects) { return end }
+  clause = Clause { commands, objects, objects_start, end }
+  if is_aside { @act_in_passing(catalog, tokens, clause) } else { @act_on(catalog, tokens, clause) }
 }
 
 // Whether a verb is about just the earlier parts, given the range of the words such as "the" and
@@ -197,141 +192,19 @@ fn leaves_out_object(tokens: [Token], start: Size, end: Size) -> Bool {
   not shares_object
 }
 
-// Like `act_on`, but doesn't change what "it" stands for.
-fn Reader.act_in_passing(
-  edit self,
-  catalog: Catalog,
-  tokens: [Token],
-  commands: [Command],
-  objects: [Object],
-  end: Size,
-) -> Size {
-  has_fitting_cue = replace(edit @has_fitting_cue, false)
-  (_, after) = @act_on(catalog, tokens, commands, objects, end)
-  @has_fitting_cue = has_fitting_cue
-  after
+// Adds a clause's instructions, and returns where it ends. "It" then stands for its objects.
+fn Reader.act_on(edit self, catalog: Catalog, tokens: [Token], clause: Clause) -> Size {
+  outcome = acting.read(catalog, tokens, clause, not @topic.has_object(), @has_fitting_cue)
+  @instructions.append(outcome.instructions)
+  @topic.turn_to(outcome.objects, clause.objects_start)
+  outcome.end
 }
 
-// Adds the instructions for objects that end at `end`, and for any others that the verbs go on to.
-// Returns what "it" or "them" would then stand for, and where the last of those objects ends.
-fn Reader.act_on(
-  edit self,
-  catalog: Catalog,
-  tokens: [Token],
-  commands: [Command],
-  objects: [Object],
-  end: Size,
-) -> (List<Object>, Size) {
-  var group = Group { objects, particle: clauses.particle_for(tokens, commands, objects, end), end }
-  if not objects.is_empty() and not @topic.has_object() {
-    group.read_opening(catalog, tokens, commands)
-  }
-
-  var meant = List<Object>(), earlier = List<Object>(), is_after_new = false, is_held = false
-  loop {
-    objects_end = group.end
-    if not group.objects.is_empty() { group.read_on(catalog, tokens, commands) }
-    group.settle_skipped()
-    for edit object in group.objects {
-      if is_after_new { object.note_after_new() }
-      is_after_new = is_after_new or object.is_new()
-    }
-
-    var meanings = clauses.meanings_of(commands, group.particle)
-    for edit meaning in meanings {
-      if meaning.0 != :fit or not @has_fitting_cue { continue }
-
-      // Parts with no place of their own go where those before them did.
-      is_held = fittings.is_in_holder(catalog, tokens, objects_end) else is_held
-      if is_held { meaning.0 = :work_on }
-    }
-
-    for (verb, word) in meanings {
-      if verb is :fit | :renew
-          and @has_fitting_cue
-          and fittings.is_for_later(catalog, tokens, commands[0].start, group.end) {
-        says_new = tokens[commands[0].start..group.end].any(token => phrases.means_new(token.key))
-        @put_off(verb, word, group.objects, may_be_new: says_new or verb == :renew)
-        continue
-      }
-
-      if verb.moves_parts() and group.has_exception(catalog, tokens) {
-        @instructions.push(:no_count(word))
-        continue
-      }
-
-      if verb.moves_parts() and group.skips_part(verb) {
-        @instructions.push(:no_object(word))
-        continue
-      }
-
-      @add_instructions(verb, word, group.objects)
-      for edit object in group.objects { object.note_move(verb) }
-    }
-
-    @add_doubts(catalog, tokens, group, meanings)
-    if not group.objects.is_empty() {
-      // After "the key, then the gear", "it" is the gear, and "them" can only be both.
-      is_one_piece = group.objects is [:part(Target { count: some(1), .. })]
-      meant = if is_one_piece { earlier + group.objects } else { group.objects }
-
-      // In "remove the new shim and refit it", "it" is on the bench, and isn't another new one.
-      if meanings.last_where(((verb, _)) => verb.moves_parts()) is some((:remove | :discard, _)) {
-        for edit object in meant { object.forget_new() }
-      }
-    }
-
-    for name in group.unlisted {
-      if clauses.moves_parts(commands, group.particle) { @instructions.push(:unknown_part(name)) }
-    }
-
-    start = group.next else return (meant, group.end)
-    earlier = phrases.targets_of(meant)
-      .map(target => Object.part(Target { ..target, is_joined: true, is_earlier: true }))
-    (more, more_end) = phrases.read_objects(catalog, tokens, start, [])
-    own = clauses.particle_for(tokens, commands, more, more_end)
-    is_shared = clauses.is_plain_work(commands, own) and not group.puts_elsewhere(tokens, more_end)
-    particle = if is_shared { group.particle } else { own }
-    group = Group { objects: more, particle, end: more_end }
-  }
-}
-
-// Nothing moves, so a piece that is or may be new would go unordered.
-fn Reader.put_off(edit self, verb: Verb, word: Str, objects: [Object], may_be_new: Bool) {
-  if may_be_new and objects.is_empty() { @instructions.push(:no_object(word)) }
-  for object in objects {
-    if may_be_new and object is :unknown(name) { @instructions.push(:unknown_part(name)) }
-    target = object.target() else continue
-    if (verb == :renew or target.age is :new | :maybe_new) and not object.is_done_by(verb) {
-      @instructions.push(:new_for_later(target))
-    }
-  }
-}
-
-fn Reader.add_doubts(
-  edit self,
-  catalog: Catalog,
-  tokens: [Token],
-  group: Group,
-  meanings: [(Verb, Text)],
-) {
-  if meanings.last_where(((verb, _)) => verb.takes_away()) is some((verb, _)) {
-    for target in group.doubtful { @instructions.push(:doubtful(verb, target)) }
-  }
-
-  is_settled = meanings.any(((verb, word)) => {
-    verb is :discard | :renew or verbs.is_cleaning(word) or verbs.is_observing(word)
-  })
-
-  if not is_settled and group.leads_to_bin(catalog, tokens) { @doubt(:discard, group.objects) }
-}
-
-fn Reader.doubt(edit self, verb: Verb, objects: [Object]) {
-  for object in objects {
-    if object.target() is some(target) and not object.is_done_by(verb) {
-      @instructions.push(:doubtful(verb, target))
-    }
-  }
+// Like `act_on`, but doesn't change what "it" stands for, or look for holders and talk of later.
+fn Reader.act_in_passing(edit self, catalog: Catalog, tokens: [Token], clause: Clause) -> Size {
+  outcome = acting.read(catalog, tokens, clause, not @topic.has_object(), has_fitting_cue: false)
+  @instructions.append(outcome.instructions)
+  outcome.end
 }
 
 // "…, discarding the gasket" isn't a command, but the writer may well mean it as one.
@@ -351,7 +224,7 @@ fn Reader.read_participle(edit self, catalog: Catalog, tokens: [Token], at: Size
   (command, verb_end) = clauses.read_command(tokens, at, stem)
   (objects, end) = @topic.read_objects(catalog, tokens, at, verb_end)
   verb = verbs.meaning(stem, command.particle else particles.after(tokens, end))
-  if verb.takes_away() { @doubt(verb, objects) }
+  if verb.takes_away() { @instructions.append(acting.doubts(verb, objects)) }
 }
 
 // Finds the parts in "by removing the plug" and "after carefully removing the cover".
@@ -422,17 +295,16 @@ fn Reader.read_other_verb(edit self, catalog: Catalog, tokens: [Token], at: Size
     and not verbs.is_applying(word)
     and not particles.leads_off(particle)
     and particle != :aimless
+  clause = Clause { commands, objects, objects_start: verbs_end, end }
   if verbs.intended_by(word) is some(intended) {
     @instructions.push(:misspelled(intended))
   } else if not is_exact and @topic.has_object() {
-    return @act_in_passing(catalog, tokens, commands, objects, end)
+    return @act_in_passing(catalog, tokens, clause)
   } else if not may_be_adjective {
-    (meant, after) = @act_on(catalog, tokens, commands, objects, end)
-    @topic.turn_to(meant, verbs_end)
-    return after
+    return @act_on(catalog, tokens, clause)
   }
 
-  @topic.turn_to(objects, verbs_end)
+  @topic.turn_to(clause.objects, verbs_end)
   end
 }
 
@@ -479,34 +351,4 @@ fn read_applied_to(
   }
 
   if found.is_empty() { none } else { (found, end) }
-}
-
-// Work on something that isn't a part, as in "check the oil level", is just prose.
-fn Reader.add_instructions(edit self, verb: Verb, word: Str, named: [Object]) {
-  if named.is_empty() and verb.moves_parts() { @instructions.push(:no_object(word)) }
-  var objects = List<Object>()
-  for object in named {
-    if object.is_done_by(verb) { continue }
-    if verb == :fit and object is :part(target) and target.age == :maybe_new {
-      @instructions.push(:unclear_age(target))
-    } else {
-      objects.push(object)
-    }
-  }
-
-  is_together = verb.moves_parts() and objects.any(object => object.is_joined())
-  if is_together {
-    @instructions.push(:act_together(verb, phrases.targets_of(objects)))
-  }
-
-  for object in objects {
-    match object {
-      :part(target) => if not is_together { @instructions.push(:act(verb, target)) }
-      :longer_name(target, name) => @instructions.push(
-        if verb.moves_parts() { :unknown_part(name) } else { :act_if_fitted(verb, target) }
-      )
-      :unknown(name) => if verb.moves_parts() { @instructions.push(:unknown_part(name)) }
-      :fluid(_, _) | :untracked(_) | :skipped(_) => {}
-    }
-  }
 }
