@@ -3,6 +3,8 @@ import ./acting
 import ./clauses { Clause }
 import ./fittings
 import ./line_kinds
+import ./other_verbs
+import ./participles
 import ./particles
 import ./parts { Catalog }
 import ./phrases { Object, Target }
@@ -99,12 +101,12 @@ type Reader {
 }
 
 fn Reader.read_sentence(edit self, catalog: Catalog, tokens: [Token]) -> List<Instruction> {
-  may_need_command = tokens.any(token => token.key == "removing")
+  has_removing = tokens.any(token => token.key == "removing")
   @topic.start_sentence(catalog, tokens)
   @has_fitting_cue = fittings.has_cue(tokens)
   var at: Size = 0, has_command = false
   while at < tokens.size {
-    @read_participle(catalog, tokens, at)
+    @instructions.append(participles.read(catalog, tokens, at, @topic))
     if prohibitions.read(catalog, tokens, at) is some(prohibition) {
       @topic.note_prohibition(catalog, tokens, prohibition)
       has_command = has_command or prohibition.gives_order(tokens)
@@ -113,15 +115,11 @@ fn Reader.read_sentence(edit self, catalog: Catalog, tokens: [Token]) -> List<In
     }
 
     @topic.recall_poured(catalog, tokens, at)
-    has_command = has_command or (may_need_command and clauses.gives_order(catalog, tokens, at))
-    @read_fluids(catalog, tokens, at)
-    @read_removing(catalog, tokens, at)
+    has_command = has_command or (has_removing and clauses.gives_order(catalog, tokens, at))
+    @read_anywhere(catalog, tokens, at)
     end = @read_parts(catalog, tokens, at)
     if end > at + 1 { @topic.forget_poured() }
-    for inner in at + 1..end {
-      @read_fluids(catalog, tokens, inner)
-      @read_removing(catalog, tokens, inner)
-    }
+    for inner in at + 1..end { @read_anywhere(catalog, tokens, inner) }
 
     at = end
   }
@@ -145,7 +143,9 @@ fn Reader.read_parts(edit self, catalog: Catalog, tokens: [Token], at: Size) -> 
   }
 }
 
-fn Reader.read_fluids(edit self, catalog: Catalog, tokens: [Token], at: Size) {
+// Reads what may start even inside a command about parts: "by removing", or a command about fluids.
+fn Reader.read_anywhere(edit self, catalog: Catalog, tokens: [Token], at: Size) {
+  @instructions.append(participles.read_removing(catalog, tokens, at, @topic))
   if verbs.fluid_meaning(tokens[at].key) is none { return }
   found = @topic.with_referents(tokens, at, meant => pouring.read(catalog, tokens, at, meant))
   for each in found { @instructions.push(:pour(each)) }
@@ -207,148 +207,17 @@ fn Reader.act_in_passing(edit self, catalog: Catalog, tokens: [Token], clause: C
   outcome.end
 }
 
-// "…, discarding the gasket" isn't a command, but the writer may well mean it as one.
-fn Reader.read_participle(edit self, catalog: Catalog, tokens: [Token], at: Size) {
-  stem = verbs.stem_of(tokens[at].key) else return
-  previous = key_at(tokens, at - 1)
-  is_run_on = stem == "discard"
-    and @topic.has_object()
-    and (phrases.could_be_verb(previous) or particles.is_outward(previous))
-  if not clauses.starts_clause(tokens, at) and previous != "while" and not is_run_on { return }
-  if stem != "dispose" and clauses.opens_statement(catalog, tokens, at) { return }
-
-  // "Without bending, removing or discarding it" is one list.
-  is_set_aside = tokens[..at].any(token => token.key is "without" | "before" | "than")
-  if is_set_aside and (previous != "," or tokens[at..].any(token => token.key == "or")) { return }
-
-  (command, verb_end) = clauses.read_command(tokens, at, stem)
-  (objects, end) = @topic.read_objects(catalog, tokens, at, verb_end)
-  verb = verbs.meaning(stem, command.particle else particles.after(tokens, end))
-  if verb.takes_away() { @instructions.append(acting.doubts(verb, objects)) }
-}
-
-// Finds the parts in "by removing the plug" and "after carefully removing the cover".
-fn Reader.read_removing(edit self, catalog: Catalog, tokens: [Token], at: Size) {
-  if tokens[at].key is not "by" | "after" or key_at(tokens, at - 1) is "not" | "never" | "than" {
-    return
-  }
-
-  verb_at =
-    clauses.after_manner(tokens, if key_at(tokens, at + 1) == "first" { at + 2 } else { at + 1 })
-  if key_at(tokens, verb_at) != "removing" { return }
-  (objects, _) = @topic.read_objects(catalog, tokens, at, verb_at + 1)
-  for object in objects {
-    target = object.target() else continue
-
-    // A command may run on from the name, but "the cover plate" isn't the cover.
-    after = tokens.partition_point(token => token.end <= target.end)
-    if phrases.is_phrase_end(tokens, after) or clauses.gives_order(catalog, tokens, after) {
-      @instructions.push(:taken_as_off(target))
-    }
-  }
-}
-
-// Reads a word that isn't a known verb as a verb, if a listed part comes after it. Returns where to
-// go on from.
+// Reads a command whose verb isn't a known one, and returns where to go on from.
 fn Reader.read_other_verb(edit self, catalog: Catalog, tokens: [Token], at: Size) -> Size {
-  word = tokens[at].key
-  is_verb = tokens[at].is_word and phrases.could_be_verb(word) and verbs.plain_meaning(word) is none
-  if not is_verb or clauses.is_listed_noun(tokens, at) { return at + 1 }
-  if phrases.is_at_reassembly(tokens, at) { return at + 1 }
-
-  // "Including its washer, remove the plug" is read with its command.
-  if word == "including" and at == 0 { return at + 1 }
-
-  // In "put it gently back in the cover", this is a particle.
-  if word == "back" and particles.is_inward(key_at(tokens, at + 1)) { return at + 1 }
-
-  // "Without bending or scratching the seal" is a warning.
-  if word.ends_with("ing") and tokens[..at].any(token => token.key is "without" | "avoid") {
-    return at + 1
-  }
-
-  // Only "off" or "out" shows that a word before a list of verbs is one of them.
-  (commands, verbs_end) = clauses.read_commands(catalog, tokens, at)
-  is_outward = particles.leads_off(commands[0].particle)
-  if commands.size > 1 and (not is_outward or catalog.name_at(tokens[at..]) is not none) {
-    return at + 1
-  }
-
-  (objects, end) = @topic.with_referents(tokens, at, meant => {
-    read_applied_to(catalog, tokens, at, meant)
-      else phrases.read_objects(catalog, tokens, verbs_end, meant)
-  })
-
-  is_exact = phrases.has_part(objects)
-  if not is_exact and not works_on_longer_name(catalog, tokens, at, objects, end) { return at + 1 }
-
-  // "Use a torch to heat the bearing" is an order, but "remove the cover to reach it" isn't.
-  particle = particles.after(tokens, end)
-  is_order = clauses.starts_clause(tokens, at)
-    or is_outward
-    or (particles.leads_off(particle) and word is not "prevent" | "stop")
-    or tokens[..at].any(token => token.key == "use")
-  if not is_order { return at + 1 }
-
-  // With nothing but a name after it, the word may be an adjective, as in "spare bearing".
-  may_be_adjective = catalog.name_at(tokens[at + 1..]) is not none
-    and not verbs.is_applying(word)
-    and not particles.leads_off(particle)
-    and particle != :aimless
-  clause = Clause { commands, objects, objects_start: verbs_end, end }
-  if verbs.intended_by(word) is some(intended) {
+  clause = other_verbs.read(catalog, tokens, at, @topic) else return at + 1
+  if verbs.intended_by(tokens[at].key) is some(intended) {
     @instructions.push(:misspelled(intended))
-  } else if not is_exact and @topic.has_object() {
+  } else if not phrases.has_part(clause.objects) and @topic.has_object() {
     return @act_in_passing(catalog, tokens, clause)
-  } else if not may_be_adjective {
+  } else if not other_verbs.may_be_adjective(catalog, tokens, at, clause.end) {
     return @act_on(catalog, tokens, clause)
   }
 
-  @topic.turn_to(clause.objects, verbs_end)
-  end
-}
-
-// With more words after a name, there's less to show that an unknown word before it is a verb, or
-// that it's about the part. "Loose bearings wear out", "use a bearing puller" and "apply bearing
-// grease to the shaft" aren't work on the bearings.
-fn works_on_longer_name(
-  catalog: Catalog,
-  tokens: [Token],
-  at: Size,
-  objects: [Object],
-  end: Size,
-) -> Bool {
-  word = tokens[at].key
-  if not phrases.is_about_part(objects) or word == "use" { return false }
-  if verbs.is_applying(word) {
-    return tokens[at..end].any(token => token.key == "to") or key_at(tokens, end) != "to"
-  }
-
-  (_, verbs_end) = clauses.read_commands(catalog, tokens, at)
-  (verbs_end > at + 1 or phrases.is_determiner(key_at(tokens, at + 1)))
-    and not clauses.opens_statement(catalog, tokens, at)
-}
-
-// Finds the parts in "apply oil to the seal and grease to the bearings", and where they end.
-fn read_applied_to(
-  catalog: Catalog,
-  tokens: [Token],
-  verb_at: Size,
-  recent: [Object],
-) -> (List<Object>, Size)? {
-  if not verbs.is_applying(tokens[verb_at].key) { return none }
-  var found = List<Object>(), end = verb_at
-  for at in verb_at + 1..tokens.size {
-    is_new_command = clauses.is_command(catalog, tokens, at) or clauses.starts_clause(tokens, at)
-    if is_new_command and clauses.opens_command(catalog, tokens, at) { break }
-    if tokens[at].key is ";" | "then" | "but" or phrases.is_negation(tokens[at].key) { break }
-    if tokens[at].key != "to" { continue }
-    (objects, objects_end) = phrases.read_objects(catalog, tokens, at + 1, recent)
-    if phrases.is_about_part(objects) {
-      found.append(objects)
-      end = objects_end
-    }
-  }
-
-  if found.is_empty() { none } else { (found, end) }
+  @topic.turn_to(clause.objects, clause.objects_start)
+  clause.end
 }
