@@ -1,4 +1,5 @@
 // The finished instructions, in Markdown: what to order, and then the numbered steps.
+import ./flagging
 import ./line_kinds
 import ./machine { Machine }
 import ./parts { Catalog }
@@ -28,7 +29,7 @@ pub fn loose_end(current: Machine) -> Text? {
   for id, tally in current.tallies {
     missing = current.missing(id)
     if missing > 0 {
-      return "{review.pieces_are(current, id, missing)} still to be fitted"
+      return "{flagging.pieces_are(current, id, missing)} still to be fitted"
     }
 
     if tally.on_bench > 0 {

@@ -1,6 +1,7 @@
 // Plays a procedure on the machine, sentence by sentence, and flags the steps that are wrong.
 import ./ages { Ages, Pick }
-import ./machine { Action, Event, Fault, FillingFault, Machine, Move }
+import ./flagging
+import ./machine { Action, Event, Machine, Move }
 import ./parts { Catalog, Count, Part, is_layered }
 import ./phrases { Target }
 import ./pouring { Pouring }
@@ -100,34 +101,25 @@ fn Step.follow(edit self, instruction: Instruction, edit current: Machine, edit 
   claim @accounts_for(current, old self, old current)
 
   match instruction {
-    :unknown_part(name) => @flags.push("The parts file has nothing called “{name}”.")
-    :no_object(verb) => @flags.push("Say which part to {verb}.")
-    :no_count(verb) => @flags.push("Say how many to {verb}.")
-    :misspelled(intended) => @flags.push("Did you mean “{intended}”?")
-    :broken_line => @flags.push("This seems to go on from the line above. Join the two lines.")
-    :unclear_age(target) => {
-      name = current.parts[target.part].noun(target.count else 2)
-      @flags.push("Say which {name} to fit: write “the” or “new” before it.")
+    :unknown_part(name) => @flags.push(flagging.unknown_part(name))
+    :no_object(verb) => @flags.push(flagging.no_object(verb))
+    :no_count(verb) => @flags.push(flagging.no_count(verb))
+    :misspelled(intended) => @flags.push(flagging.misspelled(intended))
+    :broken_line => @flags.push(flagging.broken_line)
+    :unclear_age(target) =>
+      @flags.push(flagging.unclear_age(current.parts[target.part], target.count))
+    :doubtful(verb, target) => if could_be_meant(verb, target, current, ages) {
+      @flags.push_unique(flagging.doubtful(verb, current.parts[target.part]))
     }
-    :doubtful(verb, target) => if doubt(verb, target, current, ages) is some(flag) {
-      @flags.push_unique(flag)
+    :taken_as_off(target) => if current.missing(target.part) == 0
+        and @net_fitted(target.part) == 0 {
+      @flags.push_unique(flagging.doubtful(:remove, current.parts[target.part]))
     }
-    :taken_as_off(target) => {
-      is_on = current.missing(target.part) == 0 and @net_fitted(target.part) == 0
-      if is_on {
-        @flags.push_unique(ask_to_remove(current.parts[target.part].name))
-      }
-    }
-    :new_for_later(target) => {
-      name = current.parts[target.part].name
-      @flags.push_unique(
-        "This only speaks of fitting a new {name} later. Write a step for it, or a note."
-      )
-    }
+    :new_for_later(target) => @flags.push_unique(flagging.new_for_later(current.parts[target.part]))
     :act(verb, target) => {
       @move_together(verb, [target], edit current, edit ages)
       if verb == :unclear and current.tallies[target.part].fitted > 0 {
-        @flags.push_unique("If the {current.parts[target.part].name} comes off, write “remove”.")
+        @flags.push_unique(flagging.unclear_verb(current.parts[target.part]))
       }
     }
     :act_if_fitted(verb, target) => if current.tallies[target.part].fitted > 0 {
@@ -142,37 +134,32 @@ fn Step.pour(edit self, pouring: Pouring, edit current: Machine) {
   claim @accounts_for(current, old self, old current)
 
   id = pouring.fluid
-  name = copy current.fluids[id].name
   match pouring.verb {
     :drain => if not current.drain(id) {
-      @flags.push_unique("To drain the {name}, {how_to_drain(current, id)}.")
+      @flags.push_unique(flagging.not_drained(id, current))
       @events.push(:drain(id))
     }
     :fill => {
       if not current.levels[id].is_full { @events.push(:fill(id)) }
       faults = current.fill(id)
-      for fault in faults { @flags.push_unique(explain_filling(fault, name, current)) }
+      for fault in faults {
+        @flags.push_unique(flagging.filling_fault(fault, id, current))
+      }
+
       if pouring.has_other_amount {
-        @flags.push_unique("The parts file gives {current.fluids[id].amount.spell()} of {name}.")
+        @flags.push_unique(flagging.other_amount(current.fluids[id]))
       }
     }
-    :change => @flags.push_unique("Write the steps to drain the {name}, and then to refill it.")
+    :change => @flags.push_unique(flagging.fluid_change(current.fluids[id]))
   }
 }
 
 // There's only doubt if some piece could be meant.
-fn doubt(verb: Verb, target: Target, current: Machine, ages: Ages) -> Text? {
-  (tally, name) = (current.tallies[target.part], current.parts[target.part].name[..])
-  if tally.fitted == 0 and (verb == :remove or tally.on_bench == 0) { return none }
-  if target.age == :used and not ages.has_old(target.part) { return none }
-  match verb {
-    :discard => "If the {name} goes in the bin, write “discard the {name}”."
-    :renew => "If the {name} is replaced, write “replace the {name}”."
-    else => ask_to_remove(name)
-  }
+fn could_be_meant(verb: Verb, target: Target, current: Machine, ages: Ages) -> Bool {
+  tally = current.tallies[target.part]
+  (tally.fitted > 0 or (verb != :remove and tally.on_bench > 0))
+    and (target.age != :used or ages.has_old(target.part))
 }
-
-fn ask_to_remove(name: Str) -> Text { "If the {name} comes off, write “remove the {name}”." }
 
 // How many more pieces of a part are fitted than when this step began. "Fit a new seal after
 // removing the old one" is sound if that's off already.
@@ -199,7 +186,7 @@ fn Step.move_together(
     new_on_bench = ages.new_on_bench(target.part)
     is_tried = new_on_bench > 0 and names_the_new(verb, target)
     if is_tried and target.count is some(count) and count > new_on_bench {
-      @flags.push(only(new_on_bench, current.parts[target.part], "on the bench", age: "new "))
+      @flags.push(flagging.too_few_new(current.parts[target.part], new_on_bench))
       continue
     }
 
@@ -271,14 +258,17 @@ fn Step.make(edit self, moves: [Move], pick: Pick, edit current: Machine, edit a
   for at, move in moves {
     (emptied, spilled) = (current.emptied_by(move), current.spilled_by(move))
     fault = current.apply(move)
-    if fault is some(found) { @flags.push_unique(explain(found, move, current)) }
+    if fault is some(found) { @flags.push_unique(flagging.fault(found, move, current)) }
     if fault is some(:impossible(_)) {
       ages.follow(moves[..at], pick)
       return false
     }
 
     // A move has one fault at most, but may spill several fluids, and be out of reach as well.
-    for id in spilled { @flags.push_unique(explain(:spills(id), move, current)) }
+    for id in spilled {
+      @flags.push_unique(flagging.fault(:spills(id), move, current))
+    }
+
     @events.push(:move(move))
     for id in emptied { @events.push(:drain(id)) }
   }
@@ -353,58 +343,4 @@ fn moves_for_tried(verb: Verb, target: Target, current: Machine, new_on_bench: I
 
 fn as_moves(part: Size, wanted: List<(Action, Int)>) -> List<Move> {
   wanted.filter_map(((action, pieces)) => Move { action, part, count: try Count.of(pieces) })
-}
-
-// Returns words such as "the cover is" or "three screws are".
-pub fn pieces_are(current: Machine, id: Size, count: Int) -> Text {
-  part = current.parts[id]
-  amount = if count == part.quantity { "the" } else { phrases.spell(count) }
-  "{amount} {part.noun(count)} {if count == 1 { "is" } else { "are" }}"
-}
-
-fn explain(fault: Fault, move: Move, current: Machine) -> Text {
-  part = current.parts[move.part]
-  tally = current.tallies[move.part]
-  name = part.noun(part.quantity)
-  match fault {
-    :blocked_by(cover) => {
-      fitted = pieces_are(current, cover, current.tallies[cover].fitted)
-      "Can't reach the {name}: {fitted} still fitted."
-    }
-    :covers(inner) => {
-      missing = pieces_are(current, inner, current.missing(inner))
-      "Too early for the {name}: {missing} still to be fitted beneath."
-    }
-    :needs_new => "A used {part.name} can't go back. Fit a new one."
-    :spills(id) => "The {current.fluids[id].name} would spill: {how_to_drain(current, id)}."
-    :impossible(:too_many_to_count) => "That's more {part.plural} than can be counted."
-    :impossible(:too_few_fitted) => only(tally.fitted, part, "fitted")
-    :impossible(:no_room) if tally.fitted == part.quantity =>
-      "No room: {pieces_are(current, move.part, tally.fitted)} already fitted."
-    :impossible(:no_room) => only(current.missing(move.part), part, "missing")
-    :impossible(:too_few_on_bench) if move.action == :refit =>
-      "{only(tally.on_bench, part, "on the bench")} What was discarded needs a new one."
-    :impossible(:too_few_on_bench) => only(tally.on_bench, part, "on the bench")
-  }
-}
-
-fn explain_filling(fault: FillingFault, fluid: Str, current: Machine) -> Text {
-  match fault {
-    :already_full => "The {fluid} is already full."
-    :leaks_at(part) =>
-      "The {fluid} would leak: {pieces_are(current, part, current.missing(part))} off."
-    :closed_by(filler) => "The {current.parts[filler].name} is on: remove it to fill the {fluid}."
-  }
-}
-
-fn how_to_drain(current: Machine, id: Size) -> Text {
-  "remove the {current.parts[current.fluids[id].drain].name} first"
-}
-
-fn only(count: Int, part: Part, place: Str, age: Str = "") -> Text {
-  match count {
-    0 => "No {age}{part.name} is {place}."
-    1 => "Only one {age}{part.name} is {place}."
-    else => "Only {phrases.spell(count)} {age}{part.plural} are {place}."
-  }
 }
