@@ -1,8 +1,9 @@
 // Plays a procedure on the machine, sentence by sentence, and flags the steps that are wrong.
 import ./ages { Ages, Pick }
 import ./flagging
-import ./machine { Action, Event, Machine, Move }
-import ./parts { Catalog, Count, Part, is_layered }
+import ./machine { Event, Machine, Move }
+import ./moving
+import ./parts { Catalog, is_layered }
 import ./phrases { Target }
 import ./pouring { Pouring }
 import ./sentences { Instruction, Sentence }
@@ -108,7 +109,7 @@ fn Step.follow(edit self, instruction: Instruction, edit current: Machine, edit 
     :broken_line => @flags.push(flagging.broken_line)
     :unclear_age(target) =>
       @flags.push(flagging.unclear_age(current.parts[target.part], target.count))
-    :doubtful(verb, target) => if could_be_meant(verb, target, current, ages) {
+    :doubtful(verb, target) => if moving.could_be_meant(verb, target, current, ages) {
       @flags.push_unique(flagging.doubtful(verb, current.parts[target.part]))
     }
     :taken_as_off(target) => if current.missing(target.part) == 0
@@ -154,13 +155,6 @@ fn Step.pour(edit self, pouring: Pouring, edit current: Machine) {
   }
 }
 
-// There's only doubt if some piece could be meant.
-fn could_be_meant(verb: Verb, target: Target, current: Machine, ages: Ages) -> Bool {
-  tally = current.tallies[target.part]
-  (tally.fitted > 0 or (verb != :remove and tally.on_bench > 0))
-    and (target.age != :used or ages.has_old(target.part))
-}
-
 // How many more pieces of a part are fitted than when this step began. "Fit a new seal after
 // removing the old one" is sound if that's off already.
 fn Step.net_fitted(self, part: Size) -> Int {
@@ -182,73 +176,22 @@ fn Step.move_together(
   claim @accounts_for(current, old self, old current)
 
   var new_pieces = List<Move>()
-  for target in in_working_order(verb, targets, current.parts.value) {
-    new_on_bench = ages.new_on_bench(target.part)
-    is_tried = new_on_bench > 0 and names_the_new(verb, target)
-    if is_tried and target.count is some(count) and count > new_on_bench {
-      @flags.push(flagging.too_few_new(current.parts[target.part], new_on_bench))
+  for target in moving.in_working_order(verb, targets, current.parts.value) {
+    choice = moving.choose(verb, target, ages)
+    if choice.is_short_of(target.count) {
+      @flags.push(flagging.too_few_new(current.parts[target.part], choice.new_on_bench))
       continue
     }
 
-    var moves = if is_tried {
-      moves_for_tried(verb, target, current, new_on_bench)
-    } else {
-      moves_for(verb, target, current, new_on_bench)
-    }
-
-    // "The new bearing" isn't the spoiled one beside it, and nor is "it" if that's just been
-    // fitted.
-    is_new_meant =
-      target.pick == :new_first or (target.pick == :latest and ages.is_latest_new(target.part))
-    for edit move in moves { move.is_good_first = is_new_meant and move.action == :remove }
+    var moves = moving.moves_for(verb, target, choice, current)
 
     // A renewal ends by fitting the new pieces, which has to wait until all the old ones are off.
     fitting = if verb == :renew { moves.pop() } else { none }
-    is_made = @make(moves, pick_for(verb, target, is_tried), edit current, edit ages)
+    is_made = @make(moves, choice.pick, edit current, edit ages)
     if is_made and fitting is some(move) { new_pieces.push(move) }
   }
 
   _ = @make(new_pieces.reversed(), :new_first, edit current, edit ages)
-}
-
-// Whether a step is about the new pieces on the bench, if there are any.
-fn names_the_new(verb: Verb, target: Target) -> Bool {
-  match verb {
-    :fit | :discard | :work_on => target.is_the_new()
-    :renew => target.has_definite_successor
-    :remove | :unclear => false
-  }
-}
-
-// Unless the words say otherwise, new pieces are the ones to try in place, and old ones to scrap.
-fn pick_for(verb: Verb, target: Target, is_tried: Bool) -> Pick {
-  if is_tried {
-    return if verb == :renew { :old_first } else { :new_first }
-  }
-
-  target.pick else if verb is :discard | :renew { :old_first } else { :new_first }
-}
-
-// Parts come off outermost first, and go on innermost first.
-fn in_working_order(verb: Verb, targets: [Target], listed: [Part]) -> List<Target> {
-  proved require is_layered(listed)
-
-  claim is_permutation(result, targets)
-
-  // No part comes off before one that blocks it, or goes on after one.
-  claim every later in 0..result.size {
-    every earlier in 0..later {
-      (first, second) = (result[earlier].part, result[later].part)
-      if verb == :fit {
-        not listed[first].beneath.has(second)
-      } else {
-        not listed[second].beneath.has(first)
-      }
-    }
-  }
-
-  direction = if verb == :fit { -1 } else { 1 }
-  targets.sorted_by(target => direction * listed[target.part].depth)
 }
 
 // Stops at a move that's impossible, and then returns false.
@@ -275,72 +218,4 @@ fn Step.make(edit self, moves: [Move], pick: Pick, edit current: Machine, edit a
 
   ages.follow(moves, pick)
   true
-}
-
-// Works out what the words mean for the machine as it is now.
-fn moves_for(verb: Verb, target: Target, current: Machine, new_on_bench: Int) -> List<Move> {
-  tally = current.tallies[target.part]
-  missing = current.missing(target.part)
-
-  // With no number, a step is about all the pieces that it could apply to. If there are none, it's
-  // about the whole quantity, and so is flagged.
-  available = match verb {
-    :remove | :work_on | :unclear => tally.fitted
-    :discard if target.age == :used and tally.on_bench > new_on_bench =>
-      tally.on_bench - new_on_bench
-    :discard => if tally.on_bench > 0 { tally.on_bench } else { tally.fitted }
-    :fit if target.age != :new => min(tally.on_bench, missing)
-    :fit | :renew => missing
-  }
-
-  count = target.count else Count.of(available) else current.parts[target.part].quantity
-  wanted: List<(Action, Int)> = match verb {
-    :remove => [(:remove, count)]
-    :discard if tally.on_bench == 0 and tally.fitted > 0 and target.age != :used => [
-      (:remove, count),
-      (:discard, count),
-    ]
-    :discard => [(:discard, count)]
-    :fit => [(if target.age == :new { :fit_new } else { :refit }, count)]
-    :renew => {
-      removed = max(count - missing, 0)
-      [
-        (:remove, removed),
-        (:discard, removed + min(tally.on_bench, count - removed)),
-        (:fit_new, count),
-      ]
-    }
-    // Loose pieces, and new ones that are still in their box, are within reach. A number beyond
-    // those on the bench has to be made up from the machine.
-    :work_on | :unclear if tally.on_bench > 0 and target.age != :new => [
-      (:reach, min((target.count else 0) - tally.on_bench, tally.fitted)),
-    ]
-    :work_on | :unclear if target.age == :new and (missing > 0 or tally.replacements == 0) => []
-    :work_on | :unclear => [(:reach, count)]
-  }
-
-  as_moves(target.part, wanted)
-}
-
-// Like `moves_for`, where "the new" pieces are those on the bench, so that no more are ordered.
-fn moves_for_tried(verb: Verb, target: Target, current: Machine, new_on_bench: Int) -> List<Move> {
-  old_on_bench = current.tallies[target.part].on_bench - new_on_bench
-  missing = current.missing(target.part)
-  room = if missing == 0 { current.parts[target.part].quantity } else { missing }
-  count = target.count else min(new_on_bench, room)
-  removed = max(count - missing, 0)
-  as_moves(target.part, match verb {
-    :fit => [(:refit, count)]
-    :discard => [(:discard, target.count else new_on_bench)]
-    :renew => [
-      (:remove, removed),
-      (:discard, removed + min(old_on_bench, count - removed)),
-      (:refit, count),
-    ]
-    :remove | :work_on | :unclear => []
-  })
-}
-
-fn as_moves(part: Size, wanted: List<(Action, Int)>) -> List<Move> {
-  wanted.filter_map(((action, pieces)) => Move { action, part, count: try Count.of(pieces) })
 }
