@@ -257,58 +257,62 @@ pub fn Machine.apply(edit self, move: Move) -> Fault? {
 
   fault = @fault(move)
   if fault is not none { @is_in_order = false }
-  emptied = @emptied_by(move)
-  for at, id in emptied {
-    invariant every other, level in @levels {
-      level.is_full == ((old @levels)[other].is_full and not emptied[..at].has(other))
-        and level.fills == (old @levels)[other].fills
+  empty(edit @levels, @emptied_by(move))
+  if move.action == :remove { @removals += 1 }
+  @tallies[move.part].shift(move, @removals)
+  if move.action == :remove { spoil(edit @tallies, @parts[move.part].spoils) }
+  fault
+}
+
+fn empty(edit levels: [Level], ids: [Size]) {
+  for at, id in ids {
+    invariant every other, level in levels {
+      level.is_full == ((old levels)[other].is_full and not ids[..at].has(other))
+        and level.fills == (old levels)[other].fills
     }
 
-    @levels[id].is_full = false
+    levels[id].is_full = false
   }
+}
 
-  edit tally = @tallies[move.part]
+// `removals` counts those so far, including this move if it's one.
+fn Tally.shift(edit self, move: Move, removals: Int) {
   match move.action {
     :remove => {
-      tally.fitted -= move.count
-      tally.on_bench += move.count
-      @removals += 1
-      tally.removed_at = @removals
-      tally.spoiled = if move.is_good_first {
-        min(tally.spoiled, tally.fitted)
+      @fitted -= move.count
+      @on_bench += move.count
+      @removed_at = removals
+      @spoiled = if move.is_good_first {
+        min(@spoiled, @fitted)
       } else {
-        max(tally.spoiled - move.count, 0)
+        max(@spoiled - move.count, 0)
       }
     }
     :discard => {
-      tally.on_bench -= move.count
-      tally.discarded += move.count
+      @on_bench -= move.count
+      @discarded += move.count
     }
     :refit => {
-      tally.on_bench -= move.count
-      tally.fitted += move.count
+      @on_bench -= move.count
+      @fitted += move.count
     }
     :fit_new => {
-      tally.replacements += move.count
-      tally.fitted += move.count
+      @replacements += move.count
+      @fitted += move.count
     }
     :reach => {}
   }
+}
 
-  if move.action == :remove {
-    spec moved = @tallies
-    for at, id in @parts[move.part].spoils {
-      invariant every other, each_tally in @tallies {
-        was = moved[other]
-        is_done = @parts[move.part].spoils[..at].has(other)
-        each_tally == Tally { ..was, spoiled: if is_done { was.fitted } else { was.spoiled } }
-      }
-
-      @tallies[id].spoiled = @tallies[id].fitted
+fn spoil(edit tallies: [Tally], ids: [Size]) {
+  for at, id in ids {
+    invariant every other, tally in tallies {
+      was = (old tallies)[other]
+      tally == Tally { ..was, spoiled: if ids[..at].has(other) { was.fitted } else { was.spoiled } }
     }
-  }
 
-  fault
+    tallies[id].spoiled = tallies[id].fitted
+  }
 }
 
 fn Machine.shortage(self, move: Move) -> Shortage? {
