@@ -148,35 +148,71 @@ spec fn Machine.would_spill(self, move: Move) -> Bool {
     and any id in 0..@fluids.size { @levels[id].is_full and @fluids[id].holders.has(move.part) }
 }
 
+// A move mustn't reach through a fitted part, spill a fluid, fit a cover over a gap, or reuse a
+// piece that has to be replaced.
 spec fn Machine.is_sound(self, move: Move) -> Bool {
-  part = @parts[move.part]
-  tally = @tallies[move.part]
-  can_fit = tally.fitted + move.count <= part.quantity
-    and not @is_buried(move.part)
-    and not @has_gap_beneath(move.part)
-  match move.action {
-    :remove | :reach =>
-      move.count <= tally.fitted and not @is_buried(move.part) and not @would_spill(move)
-    :discard => move.count <= tally.on_bench
-    :refit => can_fit and move.count <= tally.on_bench and not part.is_single_use
-    :fit_new => can_fit and part.quantity + tally.replacements + move.count <= Int.max_value()
+  is_open = not @is_buried(move.part)
+  can_fit = is_open and not @has_gap_beneath(move.part)
+  @is_possible(move) and match move.action {
+    :remove | :reach => is_open and not @would_spill(move)
+    :discard => true
+    :refit => can_fit and not @parts[move.part].is_single_use
+    :fit_new => can_fit
   }
+}
+
+// Whether a part's pieces have gone between just the places that a move names, in its number. So
+// nothing comes back out of the bin, and only fitting a new piece counts as a replacement.
+spec fn Tally.is_shifted(self, before: Tally, move: Move) -> Bool {
+  to_machine = @fitted - before.fitted
+  to_bench = @on_bench - before.on_bench
+  to_bin = @discarded - before.discarded
+  brought_in = @replacements - before.replacements
+  brought_in == (if move.action == :fit_new { move.count } else { 0 }) and match move.action {
+    :remove => to_machine == -move.count and to_bench == move.count and to_bin == 0
+    :discard => to_machine == 0 and to_bench == -move.count and to_bin == move.count
+    :refit => to_machine == move.count and to_bench == -move.count and to_bin == 0
+    :fit_new => to_machine == move.count and to_bench == 0 and to_bin == 0
+    :reach => self == before
+  }
+}
+
+spec fn Machine.takes_off(self, move: Move) -> Bool {
+  move.action == :remove and @is_possible(move)
+}
+
+// A removal spoils all that's fitted of the parts that it's listed for, and takes its own spoiled
+// pieces first or last. Nothing else spoils a piece, or makes one good.
+spec fn Machine.spoiled_after(self, move: Move, id: Size, still_fitted: Int) -> Int {
+  before = @tallies[id]
+  if @takes_off(move) and @parts[move.part].spoils.has(id) {
+    still_fitted
+  } else if @takes_off(move) and id == move.part and move.is_good_first {
+    good = before.fitted - before.spoiled
+    before.spoiled - max(move.count - good, 0)
+  } else if @takes_off(move) and id == move.part {
+    max(before.spoiled - move.count, 0)
+  } else {
+    before.spoiled
+  }
+}
+
+// A fluid empties just when a piece that drains or holds it comes off. No move fills one.
+spec fn Machine.level_after(self, move: Move, id: Size) -> Level {
+  is_opened =
+    @takes_off(move) and (@fluids[id].drain == move.part or @fluids[id].holders.has(move.part))
+  Level { ..@levels[id], is_full: @levels[id].is_full and not is_opened }
 }
 
 pub fn Machine.apply(edit self, move: Move) -> Fault? {
   require move.part < @parts.size
 
-  // A step that reaches through something still fitted is always flagged.
-  claim if move.action != :discard and (old self).is_buried(move.part) { result is not none }
+  // A sound move has no fault, and every other has one.
+  claim (result is none) == (old self).is_sound(move)
+  claim (result is some(:impossible(_))) == not (old self).is_possible(move)
+  claim @is_in_order == (old @is_in_order and result is none)
 
-  // So is one that fits a cover over a gap, or reuses a piece that has to be replaced.
-  claim if move.action is :refit | :fit_new and (old self).has_gap_beneath(move.part) {
-    result is not none
-  }
-
-  claim if move.action == :refit and @parts[move.part].is_single_use { result is not none }
-
-  // The part that a flag blames really is in the way, or really is missing.
+  // The part that a fault blames really is in the way, or really is missing.
   claim if result is some(:blocked_by(cover)) {
     @parts[cover].beneath.has(move.part) and (old @tallies)[cover].fitted > 0
   }
@@ -185,70 +221,24 @@ pub fn Machine.apply(edit self, move: Move) -> Fault? {
     @parts[move.part].beneath.has(inner) and (old @tallies)[inner].fitted < @parts[inner].quantity
   }
 
-  // A sound step isn't flagged, and every other is.
-  claim (result is none) == (old self).is_sound(move)
-
-  // A step about pieces that aren't there is flagged as impossible, and changes no count.
-  claim (result is some(:impossible(_))) == not (old self).is_possible(move)
+  // An impossible move changes no count. Any other shifts its pieces, even if it has a fault, and
+  // no piece of another part.
   claim if not (old self).is_possible(move) { @tallies == old @tallies }
-
-  // Any other shifts just as many pieces as it says, between these places, even if it's flagged.
   claim if (old self).is_possible(move) {
-    (before, after) = ((old @tallies)[move.part], @tallies[move.part])
-    to_machine = after.fitted - before.fitted
-    to_bench = after.on_bench - before.on_bench
-    to_bin = after.discarded - before.discarded
-    match move.action {
-      :remove => to_machine == -move.count and to_bench == move.count and to_bin == 0
-      :discard => to_machine == 0 and to_bench == -move.count and to_bin == move.count
-      :refit => to_machine == move.count and to_bench == -move.count and to_bin == 0
-      :fit_new => to_machine == move.count and to_bench == 0 and to_bin == 0
-      :reach => after == before
-    }
+    @tallies[move.part].is_shifted((old @tallies)[move.part], move)
   }
 
-  // Nothing comes back out of the bin, and no piece of another part moves.
-  claim @tallies[move.part].discarded >= (old @tallies)[move.part].discarded
   claim every id, tally in @tallies {
     id == move.part or tally == Tally { ..(old @tallies)[id], spoiled: tally.spoiled }
   }
 
-  claim @parts == old @parts and @is_in_order == (old @is_in_order and result is none)
-
-  // A removal spoils all that's fitted of the parts that it's listed for, and takes its own spoiled
-  // pieces first or last. Nothing else spoils a piece, or makes one good.
+  // Beyond that, it can only spoil pieces and empty fluids.
   claim every id, tally in @tallies {
-    is_removal = move.action == :remove and (old self).is_possible(move)
-    before = (old @tallies)[id].spoiled
-    tally.spoiled
-      == if is_removal and @parts[move.part].spoils.has(id) {
-        tally.fitted
-      } else if is_removal and id == move.part and move.is_good_first {
-        good = (old @tallies)[id].fitted - before
-        before - max(move.count - good, 0)
-      } else if is_removal and id == move.part {
-        max(before - move.count, 0)
-      } else {
-        before
-      }
+    tally.spoiled == (old self).spoiled_after(move, id, tally.fitted)
   }
 
-  // Replacements are counted exactly when new pieces are fitted.
-  claim @tallies[move.part].replacements - (old @tallies)[move.part].replacements
-    == if move.action == :fit_new and result is not some(:impossible(_)) { move.count } else { 0 }
-
-  // Taking off what holds a full fluid is always flagged.
-  claim if (old self).would_spill(move) { result is not none }
-
-  // A fluid empties just when a piece that drains or holds it comes off. No move fills one.
-  claim @fluids == old @fluids
-  claim every id, level in @levels {
-    is_opened = move.action == :remove
-      and (old self).is_possible(move)
-      and (@fluids[id].drain == move.part or @fluids[id].holders.has(move.part))
-    level.is_full == ((old @levels)[id].is_full and not is_opened)
-      and level.fills == (old @levels)[id].fills
-  }
+  claim every id, level in @levels { level == (old self).level_after(move, id) }
+  claim @parts == old @parts and @fluids == old @fluids
 
   if @shortage(move) is some(shortage) {
     @is_in_order = false
