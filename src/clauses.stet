@@ -102,6 +102,9 @@ fn is_modal(word: Str) -> Bool {
   word is "will" | "would" | "can" | "could" | "may" | "might" | "must" | "should"
 }
 
+// Whether this word shows that a bare name before it is a verb, as in "seal the hole".
+pub fn shows_verb(word: Str) -> Bool { word is "the" | "it" | "them" | "its" | "any" }
+
 // Whether a name of `size` words is the subject or the verb of a new clause, as in "and the gear
 // will turn" or "and seal the hole".
 pub fn opens_with_name(catalog: Catalog, tokens: [Token], at: Size, size: Size) -> Bool {
@@ -113,9 +116,10 @@ pub fn opens_with_name(catalog: Catalog, tokens: [Token], at: Size, size: Size) 
   }
 
   if size > 1 or not starts_clause(tokens, at) { return false }
+
+  // Where a command could start, "both" shows a verb too, as in "and seal both holes".
   is_verb = verbs.plain_meaning(tokens[at].key) is not none
-  next is "the" | "it" | "them" | "its" | "any" | "both"
-    or (is_verb and phrases.starts_object(catalog, tokens, at + 1))
+  shows_verb(next) or next == "both" or (is_verb and phrases.starts_object(catalog, tokens, at + 1))
 }
 
 const statement_openers: Set<Text> = Set.of([
@@ -138,8 +142,7 @@ pub fn opens_statement(catalog: Catalog, tokens: [Token], at: Size) -> Bool {
     return kinds_of_dirt.has(word) or word is "wear" | "play" | "damage" | "corrosion" | "pitting"
   }
 
-  word.ends_with("ing")
-    and word is not "bring" | "spring" | "swing" | "sling" | "wring"
+  verbs.is_ing_form(word)
     and key_at(tokens, at - 1) is "" | ";" | ":"
     and not has_command_after(catalog, tokens, at)
 }
@@ -165,7 +168,7 @@ pub fn gives_order(catalog: Catalog, tokens: [Token], at: Size) -> Bool {
   }
 
   if phrases.is_determiner(next) or verbs.is_observing(word) or next == "sure" { return true }
-  if is_subject(tokens, at) { return false }
+  if has_verb_ahead(tokens, at) { return false }
 
   // Otherwise it may be a name, as in "oil runs out" and "… the screws, lid and cover".
   if catalog.name_at(tokens[at..]) is not none {
@@ -180,8 +183,7 @@ pub fn gives_order(catalog: Catalog, tokens: [Token], at: Size) -> Bool {
 
 pub fn could_be_imperative(catalog: Catalog, tokens: [Token], at: Size) -> Bool {
   word = tokens[at].key
-  is_participle = (word.ends_with("ed") and not word.ends_with("eed"))
-    or (word.ends_with("ing") and word is not "bring" | "spring" | "swing" | "sling" | "wring")
+  is_participle = (word.ends_with("ed") and not word.ends_with("eed")) or verbs.is_ing_form(word)
   tokens[at].is_word
     and (phrases.could_be_verb(word) or word is "keep" | "leave" | "note")
     and word is not "it" | "they" | "you" | "we" | "i" | "these" | "those" | "there" | "is"
@@ -191,7 +193,7 @@ pub fn could_be_imperative(catalog: Catalog, tokens: [Token], at: Size) -> Bool 
 }
 
 // Whether a verb such as "is" follows in the same clause, as in "easy access is gained".
-fn is_subject(tokens: [Token], start: Size) -> Bool {
+fn has_verb_ahead(tokens: [Token], start: Size) -> Bool {
   for token in tokens[start + 1..] {
     word = token.key
     if is_modal(word) or word is "is" | "are" | "was" | "were" | "has" | "have" { return true }

@@ -96,8 +96,10 @@ fn role_from(catalog: Catalog, tokens: [Token], at: Size, role: Role) -> Role? {
 }
 
 // Whether a bare name that ends here is a verb, as in "seal the hole" and "seal and refit it".
+// Unlike in `clauses.opens_with_name`, the name may be a subject here. So "both" doesn't count,
+// since "if bearings both leak" is about the bearings.
 fn reads_as_verb(tokens: [Token], end: Size) -> Bool {
-  key_at(tokens, end) is "the" | "it" | "them" | "its" | "any"
+  clauses.shows_verb(key_at(tokens, end))
     or (end == 1
       and key_at(tokens, 1) == "and"
       and verbs.plain_meaning(key_at(tokens, 2)) is not none)

@@ -192,6 +192,12 @@ test "a tool or a verb isn't a part that's skipped" {
   expect outcome(step, key_off) == "discard 1 key"
 }
 
+test "“both” after a bare name only makes it a verb where a command could start" {
+  expect outcome("If bearings both leak, replace them.", key_off)
+    == "remove 2 bearing, discard 2 bearing, fit_new 2 bearing"
+  expect outcome("Check the drain plug and seal both holes.") == ""
+}
+
 test "“it” is flagged where the one part may not be what's meant" {
   step = each(
     "If the seal lip is worn, replace it.",

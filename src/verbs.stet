@@ -61,6 +61,11 @@ pub fn fluid_meaning(word: Str) -> FluidVerb? {
   }
 }
 
+// A few plain verbs end in "ing" too.
+pub fn is_ing_form(word: Str) -> Bool {
+  word.ends_with("ing") and word is not "bring" | "spring" | "swing" | "sling" | "wring"
+}
+
 // Returns "remove" for "removing", and "scrap" for "scrapping".
 pub fn stem_of(word: Str) -> Text? {
   stem = try word.strip_suffix("ing")
