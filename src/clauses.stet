@@ -13,6 +13,17 @@ pub fn starts_clause(tokens: [Token], at: Size) -> Bool {
     or phrases.is_adverb(previous.key)
 }
 
+// Whether this word ends what's said of an object, of a part or a fluid alike.
+// `joining.ends_clause` and `pouring.item_end` each add a few more.
+pub fn is_break(tokens: [Token], at: Size) -> Bool {
+  match key_at(tokens, at) {
+    ";" | "." | "or" | "but" | "then" | "followed" | "so" | "not" | "never" | "without" => true
+    "if" | "when" | "before" | "after" | "while" => true
+    "as" => key_at(tokens, at + 1) == "well"
+    else => false
+  }
+}
+
 // "Drain" and the like are only known where there's a fluid.
 pub fn is_known_verb(catalog: Catalog, word: Str) -> Bool {
   verbs.plain_meaning(word) is not none

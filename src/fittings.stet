@@ -66,7 +66,9 @@ fn is_purpose(tokens: [Token], verb_at: Size) -> Bool {
   false
 }
 
-// Returns where the words about a command end, looking on from its objects.
+// Returns where the words about a command end, looking on from its objects. Unlike
+// `joining.ends_clause`, this goes on past conditions and lists, since a place or a time after
+// those still counts, as in "refit the key, if sound, on reassembly".
 fn command_end(catalog: Catalog, tokens: [Token], start: Size) -> Size {
   for at in start..tokens.size {
     is_end = match tokens[at].key {

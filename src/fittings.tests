@@ -54,6 +54,7 @@ const talk_of_later: List<Text> = [
   "* on reassembly.",
   "* during reassembly.",
   "*, during reassembly.",
+  "*, if sound, on reassembly.",
   "Remember to * on reassembly, and wait.",
   "On reassembly, *.",
   "During reassembly *.",

@@ -184,6 +184,7 @@ test "a fluid is filled with its name as the object, or after “with”" {
     "Fill with oil (ISO VG 220).",
     "Fill up the oil tank slowly with clean gear oil of the right grade.",
     "Flush and refill the gearbox to the correct level with oil.",
+    "Fill the gearbox until level with oil.",
     "Fill the gearbox, using a funnel, with oil via the hole.",
     "Fill through the filler plug hole with oil.",
     "Fill the gearbox and the sump with oil.",

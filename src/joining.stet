@@ -349,21 +349,19 @@ fn leads_to_place(tokens: [Token], start: Size) -> Bool {
   phrases.is_determiner(key_at(tokens, at + 1)) and key_at(tokens, at + 3) != "way"
 }
 
-// After this, a "with" is about something else, as in "so that it lines up with the key".
+// After this, a "with" is about something else, as in "so that it lines up with the key". It ends
+// sooner than `pouring.item_end` or `fittings.command_end`, since going too far would move a part.
 pub fn ends_clause(catalog: Catalog, tokens: [Token], at: Size) -> Bool {
   (word, next) = (key_at(tokens, at), key_at(tokens, at + 1))
   match word {
     "," => joiner_at(tokens, at + 1) is none
     "and" => joiner_at(tokens, at) is none
-    "or" | "but" | "then" | "followed" | "so" | "that" | "which" | "until" | "while" => true
-    "if" | "when" | "before" | "after" | "without" => true
-    "as" => next == "well"
+    "that" | "which" | "until" | "plus" => true
     "to" => not phrases.starts_object(catalog, tokens, at + 1)
     "flush" | "level" | "line" | "aligned" | "contact" | "mesh" | "square" => next == "with"
-    "plus" => true
     "using" | "including" => false
     else => not tokens[at].is_word
-      or phrases.is_negation(word)
+      or clauses.is_break(tokens, at)
       or (word.ends_with("ing") and phrases.is_determiner(next))
       or clauses.is_command(catalog, tokens, at)
   }

@@ -167,17 +167,18 @@ fn ends_name(catalog: Catalog, tokens: [Token], at: Size) -> Bool {
     or clauses.runs_on(catalog, tokens, at)
 }
 
-// Returns where all that's said of one object ends, as after "the oil into a clean tray".
+// Returns where all that's said of one object ends, as after "the oil into a clean tray". Unlike
+// `joining.ends_clause`, this goes on to find the fluid in "fill the sump until level with oil",
+// and the amount in "with oil: 2 L". It stops at "together with", since fluids are listed and never
+// joined.
 fn item_end(tokens: [Token], start: Size) -> Size {
   for at in start..tokens.size {
     next = key_at(tokens, at + 1)
     is_end = match tokens[at].key {
       "," => next is not "using" | "with" and not adds_amount(tokens, at)
-      ";" | "." | "and" | "or" | "but" | "then" | "so" | "not" | "never" | "without" => true
-      "if" | "when" | "before" | "after" | "while" | "followed" => true
-      "as" => next == "well"
+      "and" => true
       "together" | "along" => next == "with"
-      else => false
+      else => clauses.is_break(tokens, at)
     }
 
     if is_end { return at }
