@@ -7,12 +7,20 @@ import ./parts { Catalog }
 import ./phrases
 import ./words { Token, key_at }
 
-// Whether a sentence has any of the words that this module looks for. Most don't, and that saves
-// a search for each item of a long list.
+// Whether a sentence has anything that this module looks for. Most don't, and that saves a search
+// for each item of a long list. It asks what the searches ask, so it has no words of its own.
 pub fn has_cue(tokens: [Token]) -> Bool {
-  tokens.any(
-    token => token.key is "order" | "how" or token.key.ends_with("assembly") or is_holder(token.key)
-  )
+  for at, token in tokens {
+    if opens_purpose(tokens, at) or phrases.is_at_reassembly(tokens, at) or is_holder(token.key) {
+      return true
+    }
+  }
+
+  false
+}
+
+fn opens_purpose(tokens: [Token], at: Size) -> Bool {
+  (tokens[at].key == "how" and key_at(tokens, at + 1) == "to") or phrases.is_in_order_to(tokens, at)
 }
 
 // The fitting's verbs start at token `verb_at`, and its objects end at `end`.
@@ -50,9 +58,9 @@ fn is_purpose(tokens: [Token], verb_at: Size) -> Bool {
   var has_comma = false
   for at in reverse 0..verb_at {
     word = tokens[at].key
-    if word == "how" and key_at(tokens, at + 1) == "to" { return true }
-    if phrases.is_in_order_to(tokens, at) {
-      return not (has_comma and clauses.starts_clause(tokens, at))
+    if opens_purpose(tokens, at) {
+      // A comma ends an "in order to" that opens its clause.
+      return not (word == "in" and has_comma and clauses.starts_clause(tokens, at))
     }
 
     // A list of verbs goes on past its commas, as in "how to clean, oil and refit it".
