@@ -55,7 +55,10 @@ pub fn is_placed_as_command(catalog: Catalog, tokens: [Token], at: Size) -> Bool
 // "remove it and toss in the bin".
 fn is_binning(tokens: [Token], at: Size) -> Bool {
   if tokens[at].key == "drop" { return tokens[at..].any(token => token.key == "bin") }
+
+  // "The" is no verb, and ruling it out early saves a search for each item of a list.
   key_at(tokens, at - 1) is "and" | "then"
+    and tokens[at].key != "the"
     and particles.after(tokens, at + 1) == :in_the_bin
     and tokens[at].is_word
     and phrases.could_be_verb(tokens[at].key)

@@ -52,7 +52,8 @@ pub fn read(catalog: Catalog, procedure: Str) -> List<Sentence> {
       })
     } else if line_kinds.of(line) == :step {
       text_start = line.size - line_kinds.without_marker(line).size
-      text = words.tokens(line).filter(token => token.start >= text_start)
+      written = words.tokens(line)
+      text = written[written.partition_point(token => token.start < text_start)..]
       for index, tokens in split_sentences(respelling.spell_out(catalog, text)) {
         bare = reminders.strip(catalog, tokens)
         found.push(Sentence {
