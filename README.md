@@ -205,11 +205,62 @@ This reading has limits too. The panel below the text says when a fluid is drain
   ("… and add 1 L more"), isn't checked. Write "0.5 L", since the period in ".5 L" ends the sentence.
 - "Fill with oil" may need a comma after an opening phrase ("Using a funnel, fill with oil").
 
+## Limits
+
+The editor knows a fixed set of phrasings, and can misread others. So read the panel below the text
+as you write, and check the draft and the order list.
+
+### Mistakes that give no flag
+
+- Some counts move the wrong pieces, or too few: "the other", "the remaining", "all", "then the other"
+  and "on each side". Give the number, as in "Replace both bearings". Write "a through bolt" too, since
+  "one through bolt" can be taken for the last part that you named.
+- "It" and "them" can miss. "Them" after two sentences only means the second one's parts, and "Discard
+  it" is dropped after an untracked name. After "Remove the key.", both "If the hose is worn, replace
+  it" and "Replace it if the seal is worn" renew the key. Name the part.
+- A list can lose its parts after an aside, as in "the seal and, if they are pitted, the bearings" or
+  "the seal [12] and the bearings". Put the aside in parentheses.
+- Some text that's no step is carried out: "It is not recommended to …", "Rather than …", "To avoid
+  the need to …", "Do \*\*not\*\* …", bullets under "Do not:", and lines that start with "> Note:" or
+  "Note 1:". Write a plain "Do not …" in each sentence, or start the line with `Note:`.
+- "After you", "but first" and "after refitting" can hide a spill or a closed filler. Write the steps
+  in the order in which they're done.
+- "Pry open the cover", "Please heat …", "You must heat …" and "Heat bearing" aren't checked, and "4.Replace",
+  "4.1" and "#1" can hide a step too. Start with the verb, put "the" and the part straight after it,
+  and number a step as "4." with a space.
+- Slackening counts as removing, as in "Unscrew the screws slightly". Write "loosen".
+- "Change", "swap", "put in", "must be replaced" and "making sure you replace" order no part. Write
+  "Replace the seal" or "Fit a new seal". "Pull the bearings", "Repeat for the gasket" and "by
+  unscrewing the plug" move nothing, so write "Remove …".
+- "Mark them to refit them …", "Refit it at reassembly", "Mount the cover in a fixture" and "In a vice,
+  mount the cover" all fit the part now. Write "in order to refit", "on reassembly" or "Clamp the cover".
+- A name ends at a small word such as "back", or at one that ends in "ly". So "Remove the cover back
+  plate" takes the cover off, until that name is in the parts file.
+- "Half fill", "Fill a jug with oil" and "Fill with oil (3 L)" are each a whole filling, while "Pour in
+  the oil" and "Fill the gearbox" are none. Write "Fill with 1.8 L of oil", and put other uses of the
+  oil in a `Note:`.
+- Only a draft renews spoiled pieces. If you write the reassembly yourself, you can finish with one on.
+- The finished steps are numbered afresh, so check any reference such as "Repeat step 3".
+- Ctrl-Y pastes only the last cut, so paste before you cut again, or get the text back with Ctrl-Z.
+- Text that couldn't be saved is lost if the terminal is closed. If you see "NOT SAVED", press Ctrl-S,
+  or quit with Ctrl-Q and have your text printed.
+
+### False flags and refusals
+
+- A name that starts with a verb or a word in "ly", such as "drive shaft" or "supply hose", can get a
+  false flag. Put "the" before it.
+- Extra words around a name are taken to be about that part, so "Clean the bearing housing" has to
+  reach the bearings. List the longer name under `untracked`. The same goes for "penetrating oil".
+- A statement that starts as a command could, such as "Oil on the seal lip means a leak", is taken for
+  one. Put it in a `Note:`.
+- Units aren't converted, so write an amount as the parts file does.
+- A second job in one file gets no draft. Give each job a file of its own.
+
 ## What's proved and what's tested
 
 Each sentence is turned into moves, such as "two screws from the machine to the bench", drainings and
 fillings. The proofs start from those, so none of them says that a sentence was understood. A misread
-sentence can give a wrong draft or order list with no flag, and REVIEWS.md has examples.
+sentence can give a wrong draft or order list with no flag.
 
 Proved about the counts, for any parts and any moves:
 - For each part, the numbers fitted, on the bench and discarded add up to the stock plus the
