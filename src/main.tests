@@ -3,7 +3,7 @@ import extra/tui
 import server/scenarios {
   HostProcess, becomes_true, main_host, read_file, run_command, start_command, wait, write_file,
 }
-import ./samples
+import ./samples { circlip_order, gasket_order, oil_order, seal_order, washer_order }
 
 const gearbox: Str = embed "../examples/gearbox.parts"
 const seal_change: Str = embed "../examples/seal-change.txt"
@@ -221,8 +221,13 @@ test "the example in README.md is drafted, refilled and finished" with scenarios
     write_file("gearbox.parts", samples.oiled_file)
     write_file("repair.txt", seal_change)
     app = start_editor()
-    press(app, "\x04\x10", "- 1.8 L of oil, part number GX-9000")
+    press(app, "\x1b[1;5FRemove the cover.", "No cover is fitted.")
+
+    // Ctrl-U, Ctrl-D and Ctrl-P.
+    press(app, "\x15\x04\x10", oil_order)
     press(app, "\r", "Wrote")
+    orders = [washer_order, gasket_order, seal_order, circlip_order, oil_order].join("\n")
+    expect read_file("repair.md")?.contains("order\n\n{orders}\n\n") == true
     expect read_file("repair.md")?.ends_with("(ISO VG 220).\n19. Refit the filler plug (15 Nm).\n")
       == true
   })
