@@ -187,6 +187,7 @@ fn moves(current: Machine) -> List<Move> {
       any done in 0..at { refits[done].has_move(move) }
     }
 
+    // The moves keep the plan's order, so no cover comes before what lies beneath it.
     invariant every later in 0..found.size {
       every earlier in 0..later {
         found[later].action == :discard
